@@ -1,0 +1,106 @@
+// Sizes, rates and times as whole numbers, and how people write them.
+//
+// The ranges are far beyond any tram's. They're here so that the product of a rate and a time
+// always fits in an i128, and the sum of a few times in an Int.
+
+pub const max_bytes = 1_000_000_000
+pub const max_rate = 1_000_000_000_000
+pub const picoseconds_per_second = 1_000_000_000_000
+pub const max_time = 10 * 24 * 3600 * picoseconds_per_second
+
+pub type ByteCount = Int where 1 <= it <= max_bytes
+pub type Rate = Int where 1 <= it <= max_rate  // in bits per second
+pub type Time = Int where 0 <= it <= max_time  // in picoseconds
+
+pub table Quantity | step: Str     | range: Str {
+  size             | "bytes"       | "1B to 1000MB"
+  rate             | "bit/s"       | "1bit/s to 1000Gbit/s"
+  time             | "picoseconds" | "0s to 10 days"
+}
+
+// A unit is 10 to the power `places` of its quantity's step.
+table Unit | symbol: Str | quantity: Quantity | places: Size {
+  byte     | "B"         | :size              | 0
+  kilobyte | "kB"        | :size              | 3
+  megabyte | "MB"        | :size              | 6
+  bit      | "bit/s"     | :rate              | 0
+  kilobit  | "kbit/s"    | :rate              | 3
+  megabit  | "Mbit/s"    | :rate              | 6
+  gigabit  | "Gbit/s"    | :rate              | 9
+  nano     | "ns"        | :time              | 3
+  micro    | "us"        | :time              | 6
+  milli    | "ms"        | :time              | 9
+  second   | "s"         | :time              | 12
+}
+
+pub type Problem = not_a_number(Quantity) | not_whole(Quantity) | out_of_range(Quantity)
+
+pub fn Problem.reason(self) -> Text {
+  match self {
+    :not_a_number(quantity) => {
+      symbols = Unit.all.filter(unit => unit.quantity == quantity).map(unit => unit.symbol)
+      "has to be a number followed by one of {symbols.join(", ")}"
+    }
+    :not_whole(quantity) => "has to be a whole number of {quantity.step}"
+    :out_of_range(quantity) => "has to be from {quantity.range}"
+  }
+}
+
+pub fn parse_size(text: Str) -> ByteCount {
+  ByteCount.of(parse(text, :size)) else fail Problem.out_of_range(:size)
+}
+
+pub fn parse_rate(text: Str) -> Rate {
+  Rate.of(parse(text, :rate)) else fail Problem.out_of_range(:rate)
+}
+
+pub fn parse_time(text: Str) -> Time {
+  Time.of(parse(text, :time)) else fail Problem.out_of_range(:time)
+}
+
+const number_bytes = ascii_set("0123456789.")
+
+// Reads text such as "1.5kB" exactly. What isn't a whole number of steps is refused and not
+// rounded, since the safe direction depends on what the number is for.
+fn parse(text: Str, quantity: Quantity) -> Int {
+  number_end = text.bytes.skip(0, number_bytes)
+  symbol = text[number_end..]
+  unit = Unit.all.first_where(unit => unit.quantity == quantity and unit.symbol == symbol)
+    else fail Problem.not_a_number(quantity)
+
+  (whole, after_point) = text[..number_end].cut('.')
+  fraction = after_point else "0"
+  if whole.is_empty() or fraction.is_empty() or fraction.has('.') {
+    fail Problem.not_a_number(quantity)
+  }
+
+  padded = fraction.pad_end(unit.places, '0')
+  if padded[unit.places..].bytes.any(digit => digit != '0') { fail Problem.not_whole(quantity) }
+  "{whole}{padded[..unit.places]}".to_int() else fail Problem.out_of_range(quantity)
+}
+
+// Writes a rate exactly, in the largest unit that it reaches.
+pub fn rate_text(rate: Int) -> Text {
+  require rate >= 1
+
+  unit = Unit.all.last_where(unit => unit.quantity == :rate and Int(10).pow(unit.places) <= rate)
+    else panic("every rate reaches 1bit/s")
+  scale = Int(10).pow(unit.places)
+  var number = "{rate / scale}.{(rate % scale).zero_pad(unit.places)}"
+  while number.ends_with("0") { _ = number.pop() }
+  "{number.trim_suffix(".")}{unit.symbol}"
+}
+
+// Writes a time in microseconds, rounded up to a nanosecond.
+pub fn microseconds_text(picoseconds: Int) -> Text {
+  nanoseconds = picoseconds.ceil_div(1000)
+  "{(nanoseconds / 1000).with_commas()}.{(nanoseconds % 1000).zero_pad(3)}"
+}
+
+// Writes a share as a percentage, rounded up to a tenth.
+pub fn percent_text(part: Int, whole: Int) -> Text {
+  require whole >= 1
+
+  tenths = (i128(part) * 1000 + whole - 1) / whole
+  "{tenths / 10}.{tenths % 10}%"
+}
