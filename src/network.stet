@@ -1,4 +1,5 @@
 // A network as its description gives it. Priorities, links and flows are known by their positions.
+import ./curves { picobits_per_byte }
 import ./units { ByteCount, Rate, Time }
 
 // One direction of a cable. Its sender has a first-in, first-out queue for each priority, always
@@ -23,3 +24,22 @@ pub data Network { priorities: List<Text>, links: List<Link>, flows: List<Flow> 
 pub data Refusal { reason: Text }
 
 pub fn Link.name(self) -> Text { "{@from}->{@to}" }
+
+// The picoseconds that a byte takes. Where that isn't whole, the link counts as a little slower.
+pub fn Link.byte_time(self) -> Int {
+  claim (result - 1) * @rate < picobits_per_byte <= result * @rate
+
+  picobits_per_byte.ceil_div(@rate)
+}
+
+// The rate that the link can be relied on for, whether it runs at `rate` or at `byte_time`.
+pub fn Link.usable_rate(self) -> Rate {
+  claim result <= @rate and result * @byte_time() <= picobits_per_byte
+
+  picobits_per_byte / @byte_time()
+}
+
+test "a rate is only rounded if a byte doesn't take a whole number of picoseconds" {
+  (rate, usable) = each((1, 1), (100_000_000, 100_000_000), (1_500_000, 1_499_999))
+  expect Link { from: "a", to: "b", rate, latency: 0 }.usable_rate() == usable
+}
