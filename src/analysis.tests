@@ -1,0 +1,65 @@
+// These cases are worked by hand. At 8Mbit/s, a byte takes a microsecond.
+import ./description
+
+const microsecond = 1_000_000
+
+const line = """
+  priorities high low
+  link a -> b rate=8Mbit/s latency=0s
+  link b -> c rate=8Mbit/s latency=0s
+  link c -> d rate=8Mbit/s latency=7us
+  """
+
+fn bounds_of(flows: [Str]) -> Bounds {
+  network = description.parse("{line}\n{flows.join("\n")}")
+  analyse(network, Layout(network))
+}
+
+test "a lone flow waits for its own burst, and a packet keeps its room while it's sent" {
+  bounds = bounds_of(["flow f priority=low packet=100B burst=300B rate=800kbit/s route=c,d"])
+
+  // Another 10B can arrive in the 100us before the first packet has gone.
+  expect bounds.queues == [QueueBound { size: 310, wait: 300 * microsecond }]
+  expect bounds.delays == [307 * microsecond]
+}
+
+test "an urgent packet waits for one that has begun, and a less urgent one for all urgent traffic" {
+  bounds = bounds_of([
+    "flow brake priority=high packet=100B burst=100B rate=4Mbit/s route=a,b",
+    "flow video priority=low packet=1000B burst=2000B rate=800kbit/s route=a,b",
+  ])
+
+  // Brake gains half a byte in each of 1,000 + 100us. Video gets half of the link, after 200us.
+  expect bounds.queues == [
+    QueueBound { size: 100 + 550, wait: (1000 + 100) * microsecond },
+    QueueBound { size: 2000 + 120, wait: (200 + 4000) * microsecond },
+  ]
+}
+
+test "a flow pays for its own burst only once" {
+  bounds = bounds_of([
+    "flow f priority=low packet=100B burst=5000B rate=800kbit/s route=a,b,c",
+    "flow x priority=high packet=100B burst=100B rate=4Mbit/s route=a,b",
+    "flow y priority=high packet=100B burst=100B rate=4Mbit/s route=b,c",
+  ])
+
+  // Each hop adds 200us for the urgent burst and 100us for a whole packet.
+  expect bounds.delays[0] == (2 * 300 + 10_000) * microsecond
+}
+
+test "a burst grows at each hop, by what arrives while the flow is held up" {
+  bounds = bounds_of([
+    "flow f priority=low packet=100B burst=100B rate=800kbit/s route=a,b,c",
+    "flow x priority=high packet=400B burst=400B rate=4Mbit/s route=a,b",
+  ])
+
+  // It's held for 800 + 100us, so it reaches b with a burst of 190B.
+  expect bounds.queues[2].size == 190 + 10
+}
+
+test "a delay that's too long to count is refused" {
+  expect bounds_of([
+    "flow f priority=low packet=1B burst=1MB rate=1bit/s route=a,b",
+    "flow x priority=high packet=1B burst=1B rate=7999999bit/s route=a,b",
+  ]) fails Refusal { reason: "packets could take more than 10 days to get through queue a->b low" }
+}
