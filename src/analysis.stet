@@ -3,6 +3,7 @@
 import ./curves { Arrival, Service, TooLong }
 import ./layout { Layout, Queue }
 import ./network { Flow, Link, Network, Refusal }
+import ./shaping { Shaped }
 import ./units { Time }
 
 pub data QueueBound {
@@ -25,17 +26,11 @@ pub fn analyse(network: Network, layout: Layout) -> Bounds {
   for id in layout.order {
     queue = layout.queues[id]
     link = network.links[queue.link]
-    urgent = if layout.next_more_urgent(id) is some(ahead) {
-      traffic_down_to[ahead]
-    } else {
-      curves.silence
-    }
+    urgent = layout.next_more_urgent(id).map(ahead => traffic_down_to[ahead]) else curves.silence
+    inputs = inputs_of(queue, network, layout, journeys)
+    traffic_down_to[id] = urgent.plus(unshaped_total(inputs))
 
-    var total = curves.silence
-    for visit in queue.visits { total = total.plus(journeys[visit.flow].arrival) }
-    traffic_down_to[id] = urgent.plus(total)
-
-    queues[id] = serve(queue, link, urgent, total, edit journeys) catch TooLong {} {
+    queues[id] = serve(queue, link, urgent, inputs, edit journeys) catch TooLong {} {
       fail too_long("queue {link.name()} {network.priorities[queue.priority]}")
     }
   }
@@ -47,23 +42,54 @@ fn too_long(place: Str) -> Refusal {
   Refusal { reason: "packets could take more than 10 days to get through {place}" }
 }
 
+// The traffic that each other link brings to a queue, and any that starts there.
+fn inputs_of(queue: Queue, network: Network, layout: Layout, journeys: [Journey]) -> List<Shaped> {
+  var inputs = List<Shaped>()
+  for upstream, visits in queue.visits.group_by(visit => layout.upstream(visit)) {
+    var bucket = curves.silence, largest_packet = 0
+    for visit in visits {
+      bucket = bucket.plus(journeys[visit.flow].arrival)
+      largest_packet = max(largest_packet, network.flows[visit.flow].packet)
+    }
+
+    line = if upstream is some(feeder) {
+      link = network.links[layout.queues[feeder].link]
+      Arrival { burst: curves.from_bytes(largest_packet), rate: link.rate }
+    } else {
+      bucket  // A source can hand over its whole burst at once.
+    }
+
+    inputs.push(Shaped { line, bucket })
+  }
+
+  inputs
+}
+
+fn unshaped_total(inputs: [Shaped]) -> Arrival {
+  var total = curves.silence
+  for input in inputs { total = total.plus(input.bucket) }
+  total
+}
+
 // Bounds one queue, and moves its flows on to their next queues.
 fn serve(
   queue: Queue,
   link: Link,
   urgent: Arrival,
-  total: Arrival,
+  inputs: [Shaped],
   edit journeys: [Journey],
 ) -> QueueBound {
   bit_service = curves.leftover(link.usable_rate(), urgent, curves.from_bytes(queue.blocking))
+  wait = curves.delay(shaping.envelope(inputs, bit_service.rate, start: 0), bit_service)
 
   // A packet's first bits neither free their room nor move on until its last bit has been sent.
-  // That doesn't delay the last bit itself, so the wait can leave it out.
-  packet_service =
-    bit_service.delayed(curves.checked_time(i128(queue.largest_packet) * link.byte_time()))
-  wait = curves.delay(total, bit_service)
-  size = curves.to_bytes(curves.backlog(total, packet_service))
+  // That doesn't delay the last bit itself, so the wait leaves it out.
+  packet_time = curves.checked_time(i128(queue.largest_packet) * link.byte_time())
+  packet_service = bit_service.delayed(packet_time)
+  input = shaping.envelope(inputs, packet_service.rate, start: packet_service.latency)
+  size = curves.to_bytes(curves.backlog(input, packet_service))
 
+  total = unshaped_total(inputs)
   for visit in queue.visits {
     edit journey = journeys[visit.flow]
     share = curves.fifo_share(packet_service, others: total.minus(journey.arrival))

@@ -57,6 +57,14 @@ test "a burst grows at each hop, by what arrives while the flow is held up" {
   expect bounds.queues[2].size == 190 + 10
 }
 
+test "a burst that one link has spread out doesn't pile up at the next" {
+  bounds = bounds_of(["flow f priority=low packet=100B burst=5000B rate=800kbit/s route=a,b,c"])
+
+  // One packet can arrive just as the one before it finishes.
+  expect bounds.queues[1] == QueueBound { size: 200, wait: 100 * microsecond }
+  expect bounds.delays == [5100 * microsecond]
+}
+
 test "a delay that's too long to count is refused" {
   expect bounds_of([
     "flow f priority=low packet=1B burst=1MB rate=1bit/s route=a,b",
