@@ -1,0 +1,54 @@
+// Small, busy networks for tests.
+import random
+import ./layout { Layout }
+import ./network { Flow, Link, Network }
+
+// Makes a ring of five nodes with links both ways, and loads it until some link is nearly or
+// exactly full. Each link gets one of `rates`. A byte may take only a few picoseconds, so that ties
+// are common and rounding matters.
+pub fn busy_ring(edit rng: random.Rng, rates: [Int], largest_packet: Int) -> Network {
+  var network = Network { priorities: ["high", "middle", "low"], links: [], flows: [] }
+  for step in [1, 4] {
+    for node in 0..5 {
+      rate = rates[rng.below(rates.size)]
+      latency = rng.below(3) * rng.below(20)
+      network.links.push(Link { from: "n{node}", to: "n{(node + step) % 5}", rate, latency })
+    }
+  }
+
+  var spare: List<Int> = network.links.map(link => link.usable_rate())
+  for id in 0..rng.between(1, 12) {
+    (start, hops, is_forward) = (rng.below(5), rng.between(1, 4), rng.chance(0.8))
+    route = List<Size>.filled_by(hops, hop => if is_forward {
+      (start + hop) % 5
+    } else {
+      5 + (start + 5 - hop) % 5
+    })
+
+    rate = (route.map(link => spare[link]).min() else 0) / [1, 2, 3, 5, 10, 1000][rng.below(6)]
+    if rate == 0 { continue }
+
+    packet = rng.between(1, largest_packet)
+    burst = packet + rng.below(2) * rng.below(4 * packet)
+    network.flows.push(Flow { name: "f{id}", priority: rng.below(3), packet, burst, rate, route })
+    if has_layout(network) {
+      for link in route { spare[link] -= rate }
+    } else {
+      _ = network.flows.pop()  // It closed a circle.
+    }
+  }
+
+  network
+}
+
+fn has_layout(network: Network) -> Bool {
+  _ = Layout(network) catch refusal {
+    expect refusal.reason.starts_with("circular dependency")
+    return false
+  }
+
+  true
+}
+
+// A byte takes 8, 16 or nearly 27 picoseconds.
+pub const fast_rates = [1_000_000_000_000, 500_000_000_000, 300_000_000_000]

@@ -1,0 +1,195 @@
+// Sends packets through the queues, one event at a time. It uses no curves, so that it can catch a
+// mistake in them.
+//
+// What happens at one instant is taken in the order that's hardest on the queues. First come the
+// releases, then the arrivals from each link, and only then do finished packets give up their room.
+// An idle link starts on the first packet that it's given, however urgent the next one is.
+import ./analysis { Bounds }
+import ./layout { Layout }
+import ./network { Network }
+
+// A source hands a packet to the first queue of its route.
+pub data Release { time: Int, flow: u32, bytes: u32 }
+
+pub data QueueTally { peak: Int = 0, dropped: Int = 0 }
+pub data FlowTally { sent: Int = 0, late: Int = 0, worst_delay: Int = 0 }
+pub data Tally { queues: List<QueueTally>, flows: List<FlowTally> }
+
+pub fn Tally.add(edit self, other: Tally) {
+  for id, edit queue in @queues {
+    queue.peak = max(queue.peak, other.queues[id].peak)
+    queue.dropped += other.queues[id].dropped
+  }
+
+  for id, edit flow in @flows {
+    flow.sent += other.flows[id].sent
+    flow.late += other.flows[id].late
+    flow.worst_delay = max(flow.worst_delay, other.flows[id].worst_delay)
+  }
+}
+
+pub fn Tally.sent(self) -> Int { @flows.sum(flow => flow.sent) }
+pub fn Tally.dropped(self) -> Int { @queues.sum(queue => queue.dropped) }
+pub fn Tally.late(self) -> Int { @flows.sum(flow => flow.late) }
+
+// `release` is a position in the round's releases, and `hop` is one in `Simulator.hops`.
+type Packet { release: u32, hop: u32, bytes: u32 }
+type Hop { queue: u32, link: u32, is_last: Bool }
+
+type Buffer {
+  size: Int,
+  used: Int = 0,
+  packets: Deque<Packet> = Deque(),
+  tally: QueueTally = QueueTally {},
+}
+
+type Sender { first_hop: u32, delay_bound: Int, tally: FlowTally = FlowTally {} }
+
+// The sending end of a link. A packet that nothing is waiting behind gets no event for its finish,
+// and gives up its room when the next one arrives.
+type Port {
+  byte_time: Int,
+  latency: Int,
+  backlogged: Heap<u32> = Heap(),  // the queues with packets waiting, most urgent first
+  // The latest packet to be started:
+  round: Int = 0,
+  finish: Int = 0,
+  queue: u32 = 0,
+  bytes: u32 = 0,
+}
+
+// A packet's arrival from link n has the rank n. Its finish on that link has the rank n plus the
+// number of links, so that it comes after all of that instant's arrivals.
+type Event { time: Int, rank: u32, packet: Packet }
+
+fn is_earlier(a: Event, b: Event) -> Bool { (a.time, a.rank) < (b.time, b.rank) }
+fn is_more_urgent(queue: u32, other: u32) -> Bool { queue < other }
+
+pub type Simulator {
+  hops: List<Hop>,  // all of the routes, end to end
+  senders: List<Sender>,
+  buffers: List<Buffer>,
+  ports: List<Port>,
+  events: Heap<Event> = Heap(),
+  round: Int = 0,
+}
+
+pub fn Simulator.new(network: Network, layout: Layout, bounds: Bounds) -> Simulator {
+  var hops = List<Hop>(), senders = List<Sender>()
+  for flow, path in layout.paths {
+    senders.push(Sender { first_hop: u32(hops.size), delay_bound: bounds.delays[flow] })
+    for at, queue in path {
+      hops.push(Hop {
+        queue: u32(queue),
+        link: u32(layout.queues[queue].link),
+        is_last: at == path.size - 1,
+      })
+    }
+  }
+
+  Simulator {
+    hops,
+    senders,
+    buffers: bounds.queues.map(bound => Buffer { size: bound.size }),
+    ports: network.links.map(link => Port { byte_time: link.byte_time(), latency: link.latency }),
+  }
+}
+
+// What has happened in all of the rounds so far.
+pub fn Simulator.tally(self) -> Tally {
+  Tally {
+    queues: @buffers.map(buffer => buffer.tally),
+    flows: @senders.map(sender => sender.tally),
+  }
+}
+
+// Starts with empty queues, and runs until each packet has been delivered or dropped. The releases
+// have to be in order of time.
+pub fn Simulator.run_round(edit self, releases: [Release]) {
+  @round += 1
+  for id, release in releases {
+    @run_events_before(release.time, releases)
+    edit sender = @senders[release.flow]
+    sender.tally.sent += 1
+    packet = Packet { release: u32(id), hop: sender.first_hop, bytes: release.bytes }
+    @arrive(release.time, packet, releases)
+  }
+
+  @run_events_before(Int.max_value(), releases)
+}
+
+fn Simulator.run_events_before(edit self, end: Int, releases: [Release]) {
+  while @events.peek() is some(next) and next.time < end {
+    event = @events.pop(is_earlier) else panic("an event was just seen")
+    if event.rank < @ports.size {
+      @arrive(event.time, event.packet, releases)
+    } else {
+      @start_next(event.time, event.rank - @ports.size, releases)
+    }
+  }
+}
+
+inline fn Simulator.arrive(edit self, now: Int, packet: Packet, releases: [Release]) {
+  hop = @hops[packet.hop]
+  edit port = @ports[hop.link]
+  is_idle = port.round < @round or port.finish < now
+  if is_idle { @buffers[port.queue].used -= replace(edit port.bytes, 0) }
+
+  edit buffer = @buffers[hop.queue]
+  if buffer.used + packet.bytes > buffer.size {
+    buffer.tally.dropped += 1
+    return
+  }
+
+  buffer.used += packet.bytes
+  buffer.tally.peak = max(buffer.tally.peak, buffer.used)
+  if is_idle { return @transmit(now, packet, releases) }
+
+  is_first_to_wait = port.backlogged.is_empty()
+  if buffer.packets.is_empty() { port.backlogged.push(hop.queue, is_more_urgent) }
+  buffer.packets.push_back(packet)
+  if is_first_to_wait { @schedule_finish(hop.link, packet) }
+}
+
+// A link has finished a packet, and others are waiting.
+inline fn Simulator.start_next(edit self, now: Int, link: Int, releases: [Release]) {
+  edit port = @ports[link]
+  @buffers[port.queue].used -= port.bytes
+
+  queue = port.backlogged.peek() else panic("a finish is only scheduled if a packet is waiting")
+  edit packets = @buffers[queue].packets
+  packet = packets.pop_front() else panic("a backlogged queue has a packet")
+  if packets.is_empty() { port.backlogged.pop(is_more_urgent) }
+
+  @transmit(now, packet, releases)
+  if not @ports[link].backlogged.is_empty() { @schedule_finish(link, packet) }
+}
+
+// A finish makes no use of its packet.
+inline fn Simulator.schedule_finish(edit self, link: Int, packet: Packet) {
+  @events.push(
+    Event { time: @ports[link].finish, rank: u32(link + @ports.size), packet },
+    is_earlier,
+  )
+}
+
+inline fn Simulator.transmit(edit self, now: Int, packet: Packet, releases: [Release]) {
+  hop = @hops[packet.hop]
+  edit port = @ports[hop.link]
+  port.round = @round
+  port.finish = now + port.byte_time * packet.bytes
+  port.queue = hop.queue
+  port.bytes = packet.bytes
+
+  arrival = port.finish + port.latency
+  if hop.is_last {
+    release = releases[packet.release]
+    edit sender = @senders[release.flow]
+    delay = arrival - release.time
+    sender.tally.worst_delay = max(sender.tally.worst_delay, delay)
+    if delay > sender.delay_bound { sender.tally.late += 1 }
+  } else {
+    moved = Packet { ..packet, hop: packet.hop + 1 }
+    @events.push(Event { time: arrival, rank: hop.link, packet: moved }, is_earlier)
+  }
+}
