@@ -36,7 +36,7 @@ pub fn to_bytes(amount: Amount) -> Int {
   Int(divide_up(amount, picobits_per_byte))
 }
 
-fn divide_up(amount: Amount, divisor: Int) -> Amount {
+pub fn divide_up(amount: Amount, divisor: Int) -> Amount {
   require divisor >= 1
   claim (result - 1) * divisor < amount <= result * divisor
 
