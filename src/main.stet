@@ -2,24 +2,40 @@
 import cli
 import io
 import system
-import ./analysis
+import ./analysis { Bounds }
 import ./description
 import ./layout { Layout }
-import ./network { Refusal }
+import ./network { Network, Refusal }
 import ./report
+import ./trial
 
 // Calculates safe queue sizes and delay bounds for a tram's control network.
 type Command =
-  | size(file: cli.FileOrDash)  // print each queue's size and each flow's delay bound
+  | size(file: cli.FileOrDash)               // print each queue's size and each flow's delay bound
+  | simulate(file: cli.FileOrDash, Options)  // fire bursts through queues of those sizes
+
+data Options {
+  packets: PacketCount = 1_000_000,  // how many packets to send
+  seed: Int = 1,                     // chooses the random bursts
+  shrink_to: Percent = 100,          // try queues that are this share of their safe sizes
+}
+
+type PacketCount = Int where 1 <= it <= 1_000_000_000_000_000
+type Percent = Int where 1 <= it <= 100
 
 Command is cli.Cli
+Options is cli.Cli { shrink_to as "--shrink-to PERCENT" }
 
 const exit_refused = 1
 const exit_unreadable = 2
 const exit_output_lost = 3
+const exit_bound_broken = 4
 
 fn run(command: Command) -> u8 {
-  :size(file) = command
+  file = match command {
+    :size(named) | :simulate(named, _) => named
+  }
+
   input = io.reader_or_stdin(file.path()).read_all() catch e {
     return complain(exit_unreadable, "{e}")
   }
@@ -27,15 +43,30 @@ fn run(command: Command) -> u8 {
   network = description.parse(input)
   layout = Layout(network)
   bounds = analysis.analyse(network, layout)
-  print(report.sizes(network, layout, bounds))
+  match command {
+    :size(_) => print(report.sizes(network, layout, bounds), exit_code: 0)
+    :simulate(_, options) => run_simulation(network, layout, bounds, options)
+  }
 }
 
-fn print(output: Str) -> u8 {
+fn run_simulation(network: Network, layout: Layout, take bounds: Bounds, options: Options) -> u8 {
+  for edit queue in bounds.queues {
+    queue.size =
+      queue.size.mul_div(options.shrink_to, 100, :ceiling) else panic("a share of a size fits")
+  }
+
+  tally = trial.run(network, layout, bounds, options.packets, options.seed)
+  exit_code: u8 = if tally.is_clean() { 0 } else { exit_bound_broken }
+  print(report.simulation(network, layout, bounds, tally), exit_code)
+}
+
+// Returns `exit_code`, unless the output is lost.
+fn print(output: Str, exit_code: u8) -> u8 {
   io.with_stdout(add => add(output)) catch e {
     return complain(exit_output_lost, "the output is incomplete: {e.text()}")
   }
 
-  0
+  exit_code
 }
 
 fn complain(exit_code: u8, message: Str) -> u8 {

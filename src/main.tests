@@ -33,6 +33,41 @@ test "size prints each queue and each flow" with scenarios {
   })
 }
 
+test "simulate says how close each queue and flow came" with scenarios {
+  stdout = """
+    link  priority  size (B)  peak (B)  filled  dropped
+    a->b  brake          650       620   95.4%        0
+    a->b  video        2,120     2,067   97.5%        0
+
+    flow  priority  packets  bound (us)  worst (us)  reached  late
+    stop  brake       4,981   1,103.000   1,103.000   100.0%     0
+    view  video       1,019   4,203.000   3,529.783    84.0%     0
+
+    passed: 6,000 packets sent, 0 dropped, 0 late
+
+    """
+
+  with_tool(() => {
+    expect run_command("simulate two.net --packets 6000") == CommandResult { stdout }
+  })
+}
+
+test "queues that are too small overflow, and the run fails" with scenarios {
+  with_tool(() => {
+    result = run_command("simulate two.net --packets 6000 --shrink-to 50")
+    expect result.exit_code == 4
+    expect result.stdout.lines().last() is some(verdict)
+      and verdict.starts_with("FAILED: 6,000 packets sent")
+  })
+}
+
+test "a run too short to try every flow says so" with scenarios {
+  with_tool(() => {
+    expect run_command("simulate tram.net --packets 1").stdout.lines().last()
+      == "passed: 1 packet sent, 0 dropped, 0 late (13 flows sent nothing, so try more packets)"
+  })
+}
+
 test "a refused description gets a reason and no sizes" with scenarios {
   (good, bad, reason) = each(
     (
@@ -44,7 +79,7 @@ test "a refused description gets a reason and no sizes" with scenarios {
   )
 
   with_tool(() => {
-    expect run_command("size -", input: two_flows.replace(good, bad))
+    expect run_command(each("size -", "simulate -"), input: two_flows.replace(good, bad))
       == CommandResult { exit_code: 1, stderr: "tramq: {reason}\n" }
   })
 }
@@ -54,6 +89,8 @@ test "a missing file or a wrong command line exits with 2" with scenarios {
     expect run_command("size x")
       == CommandResult { exit_code: 2, stderr: "tramq: \"x\": no such file or folder\n" }
     expect run_command("").exit_code == 2
+    expect run_command("simulate two.net --packets 0").exit_code == 2
+    expect run_command("simulate two.net --shrink-to 0").exit_code == 2
     expect run_command("--help").stdout.contains("usage")
   })
 }

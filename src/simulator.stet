@@ -32,6 +32,8 @@ pub fn Tally.sent(self) -> Int { @flows.sum(flow => flow.sent) }
 pub fn Tally.dropped(self) -> Int { @queues.sum(queue => queue.dropped) }
 pub fn Tally.late(self) -> Int { @flows.sum(flow => flow.late) }
 
+pub fn Tally.is_clean(self) -> Bool { @dropped() == 0 and @late() == 0 }
+
 // `release` is a position in the round's releases, and `hop` is one in `Simulator.hops`.
 type Packet { release: u32, hop: u32, bytes: u32 }
 type Hop { queue: u32, link: u32, is_last: Bool }
