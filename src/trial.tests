@@ -18,6 +18,32 @@ test "no packet is dropped or late in a busy network" (seed: u32, is_fast: Bool,
   expect_safe(network, packets: 3001, seed)
 }
 
+test "numbers at the ends of their ranges are safe or refused, and never crash" (seed: u32) {
+  var rng = random.new(seed)
+  sizes = ["1B", "2B", "1500B", "999999999B", "1000MB"]
+  rates = ["1bit/s", "3bit/s", "1kbit/s", "333Gbit/s", "999999999999bit/s", "1000Gbit/s"]
+  latencies = ["0s", "0.001ns", "1s", "431999s", "864000s"]
+  for _ in 0..20 {
+    var text = "priorities p0 p1\n"
+    for link in ["a -> b", "b -> c"] {
+      text.add("link {link} rate={rates[rng.below(6)]} latency={latencies[rng.below(5)]}\n")
+    }
+
+    for id in 0..rng.between(1, 3) {
+      packet = rng.below(5)
+      bucket =
+        "packet={sizes[packet]} burst={sizes[rng.between(packet, 4)]} rate={rates[rng.below(6)]}"
+      route = ["a,b", "b,c", "a,b,c"][rng.below(3)]
+      text.add("flow f{id} priority=p{rng.below(2)} {bucket} route={route}\n")
+    }
+
+    expect_safe(description.parse(text), packets: 200, seed) catch refusal {
+      expect refusal.reason.contains("is overloaded")
+        or refusal.reason.contains("more than 10 days")
+    }
+  }
+}
+
 // This owes nothing to the burst strategies. Every flow fires its whole burst at each picosecond of
 // a span, in every combination, and then goes on as fast as its bucket allows.
 test "no timing of three flows over two links breaks a bound" {
