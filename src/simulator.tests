@@ -167,3 +167,9 @@ test "tallies add their counts, and keep the worst of each figure" {
   expect (tally.sent(), tally.dropped(), tally.late()) == (10, 3, 4)
   expect (tally.queues[0].peak, tally.flows[0].worst_delay) == (5, 9)
 }
+
+test "one dropped or late packet is enough to fail a run" {
+  (dropped, late) = (each(0, 1), each(0, 1))
+  tally = Tally { queues: [QueueTally { dropped }], flows: [FlowTally { sent: 2, late }] }
+  expect tally.is_clean() == (dropped + late == 0)
+}
