@@ -64,6 +64,4 @@ fn Shaped.tilted(self, tilt: Int) -> Arrival {
 proof fn saving_is_safe(gap: Int, headroom: Int, tilt: Int, saving: Int, t: Int) {
   require 0 < tilt <= headroom, saving * headroom <= gap * tilt
   claim min(headroom * t - gap, 0) <= tilt * t - saving
-
-  prove tilt * (headroom * t - gap) <= headroom * (tilt * t - saving)
 }
