@@ -60,7 +60,7 @@ urgent packet. In *scattered* rounds the times, sizes and pauses are random.
 and src/shaping.stet) meets its min-plus definition or errs on the safe side of it, at every whole
 picosecond up to 10 days. That covers convolution, deconvolution, backlog, delay, what's left for a
 priority, a flow's share of a queue, and shaping by a link. Turning a backlog into bytes rounds up, and
-a link is never credited with more than its rate.
+rounding a link's rate never raises it.
 
 **Only tested:**
 - That those operations are put together rightly, so that no packet is dropped or late. The tests work
