@@ -52,3 +52,37 @@ fn has_layout(network: Network) -> Bool {
 
 // A byte takes 8, 16 or nearly 27 picoseconds.
 pub const fast_rates = [1_000_000_000_000, 500_000_000_000, 300_000_000_000]
+
+// Makes six nodes with a link from each to every later one, so that streams often merge and part,
+// and flows of up to seven priorities. No link is overloaded if its rate is at least 30bit/s.
+pub fn mesh(edit rng: random.Rng, rates: [Int], largest_packet: Int) -> Network {
+  priorities = List.filled_by(rng.between(1, 7), rank => "p{rank}")
+  var network = Network { priorities, links: [], flows: [] }
+  var ends = List<(Int, Int)>()
+  for to in 1..6 {
+    for from in 0..to { ends.push((from, to)) }
+  }
+
+  rng.shuffle(edit ends)
+  for (from, to) in ends {
+    (rate, latency) = (rates[rng.below(rates.size)], rng.below(3) * 8 * rng.below(5))
+    network.links.push(Link { from: "n{from}", to: "n{to}", rate, latency })
+  }
+
+  for id in 0..rng.between(1, 30) {
+    var node = rng.below(5), route = List<Size>()
+    while node < 5 and (route.is_empty() or rng.chance(0.8)) {
+      next = if rng.chance(0.6) { node + 1 } else { rng.between(node + 1, 5) }
+      route.push(ends.find((node, next)) else panic("a node has a link to every later one"))
+      node = next
+    }
+
+    rate = max((rates.min() else 0) / [31, 31, 50, 1000][rng.below(4)], 1)
+    packet = rng.between(1, largest_packet)
+    burst = packet + rng.below(2) * rng.below(4 * packet)
+    priority = rng.below(priorities.size)
+    network.flows.push(Flow { name: "f{id}", priority, packet, burst, rate, route })
+  }
+
+  network
+}

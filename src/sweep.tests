@@ -1,0 +1,105 @@
+import random
+import ./analysis { Bounds, QueueBound }
+import ./description
+import ./layout { Layout }
+import ./network { Network }
+import ./samples
+import ./simulator { Simulator }
+
+fn swept(network: Network, bounds: Bounds, rounds: [List<Release>], window: Int) -> Tally? {
+  wiring = try Wiring.of(network, Layout(network), bounds)
+  {
+    var sweep = Sweep(wiring, window)
+    for releases in rounds {
+      sweep.begin_round(releases[0].time)
+      for release in releases { sweep.release(release) }
+    }
+
+    some(sweep.finish())
+  } catch GaveUp {} {
+    none
+  }
+}
+
+fn simulated(network: Network, bounds: Bounds, rounds: [List<Release>]) -> Tally {
+  var simulator = Simulator(network, Layout(network), bounds)
+  for releases in rounds { simulator.run_round(releases) }
+  simulator.tally()
+}
+
+fn loose_bounds(network: Network, delay: Int) -> Bounds {
+  Bounds {
+    queues: Layout(network).queues.map(_ => QueueBound { size: 1_000_000, wait: 0 }),
+    delays: network.flows.map(_ => delay),
+  }
+}
+
+// The times are multiples of a byte's, so that ties are common. No bucket is kept to.
+fn any_rounds(network: Network, edit rng: random.Rng) -> List<List<Release>> {
+  List.filled_by(rng.between(1, 4), _ => {
+    (start, span) = (rng.below(1000), 1 + rng.below(1 << rng.below(10)))
+    releases = List.filled_by(rng.between(1, 120), _ => {
+      flow = rng.below(network.flows.size)
+      bytes = rng.between(1, network.flows[flow].packet)
+      Release { time: start + 8 * rng.below(span), flow: u32(flow), bytes: u32(bytes) }
+    })
+
+    releases.sorted_by(release => release.time)
+  })
+}
+
+test "it gives the simulator's tally, whatever its window" (seed: u32) {
+  var rng = random.new(seed)
+  network = samples.mesh(edit rng, samples.fast_rates, largest_packet: rng.between(1, 9))
+  rounds = any_rounds(network, edit rng)
+
+  // The longer delay makes the clock go back to 0 between rounds.
+  bounds = loose_bounds(network, delay: [1_000_000, 10_000_000_000_000_000][rng.below(2)])
+  expected = simulated(network, bounds, rounds)
+  for window in [1, 7, 1000] { expect swept(network, bounds, rounds, window) == expected }
+}
+
+test "it gives up if a queue is a byte too small, or a bound a picosecond too short" (seed: u32) {
+  var rng = random.new(seed)
+  network = samples.mesh(edit rng, samples.fast_rates, largest_packet: 5)
+  (rounds, window) = (any_rounds(network, edit rng), rng.between(1, 50))
+  tally = simulated(network, loose_bounds(network, delay: 1_000_000), rounds)
+  exact = Bounds {
+    queues: tally.queues.map(queue => QueueBound { size: queue.peak, wait: 0 }),
+    delays: tally.flows.map(flow => flow.worst_delay),
+  }
+
+  expect swept(network, exact, rounds, window) == tally
+
+  flow = rounds[0][0].flow
+  var smaller = copy exact, shorter = copy exact
+  smaller.queues[Layout(network).paths[flow].last() else 0].size -= 1
+  shorter.delays[flow] -= 1
+  expect swept(network, smaller, rounds, window) is none
+  expect swept(network, shorter, rounds, window) is none
+  expect swept(network, loose_bounds(network, delay: 0), rounds, window) is none
+}
+
+test "it leaves links that feed each other in a circle to the simulator" {
+  network = description.parse("""
+    priorities high low
+    link a -> b rate=1Mbit/s latency=0s
+    link b -> c rate=1Mbit/s latency=0s
+    link c -> a rate=1Mbit/s latency=0s
+    flow x priority=low packet=1B burst=1B rate=1bit/s route=a,b,c
+    flow y priority=low packet=1B burst=1B rate=1bit/s route=b,c,a
+    flow z priority=high packet=1B burst=1B rate=1bit/s route=c,a,b
+    """)
+  expect Wiring.of(network, Layout(network), loose_bounds(network, delay: 0)) is none
+}
+
+test "it gives up on a time that's too large for a key" {
+  network = description.parse("""
+    priorities only
+    link a -> b rate=1000Gbit/s latency=0s
+    flow f priority=only packet=1B burst=1B rate=1bit/s route=a,b
+    """)
+  (time, fits) = each((1 << 57, true), (1 << 61, false))
+  round: List<Release> = [0, time].map(at => Release { time: at, flow: 0, bytes: 1 })
+  expect (swept(network, loose_bounds(network, delay: 8), [round], window: 1) is not none) == fits
+}
