@@ -1,160 +1,154 @@
 // Makes rounds of bursty traffic that keeps to its buckets. Each round begins with full buckets.
 import random
 import ./analysis { Bounds }
-import ./curves { from_bytes, picobits_per_byte }
 import ./layout { Layout, Visit }
-import ./network { Flow, Network }
+import ./network { Network }
 import ./simulator { Release }
+import ./sources { Bucket, Erratic, Greedy }
+import ./turns
 import ./units { max_time }
-
-// No source sends later than this, which leaves an Int plenty of room for the packets' journeys.
-const horizon = 4 * max_time
 
 // When a flow begins. If two begin together, the one that's listed first goes first.
 pub data Start { flow: Size, time: Int }
 
-// A greedy source empties its bucket, and then sends a full packet whenever it has the tokens. An
-// erratic one sends packets of any size, and pauses now and then.
 pub type Manner = greedy | erratic
 
-pub data Plan { starts: List<Start>, manner: Manner }
+// A round sends `length` packets, unless its sources are too slow for that.
+pub data Plan { starts: List<Start>, manner: Manner, length: Int }
+
+// No packet needs longer than this to reach any link.
+const meeting = max_time
+
+// When flows have to begin, for their first packets to reach a queue at `meeting`.
+type Approach {
+  starts: List<Start>,  // the queue's own flows
+  blocker: Start?,      // The largest less urgent packet gets there a picosecond sooner.
+}
+
+pub type Traffic {
+  layout: read Layout,
+  bounds: read Bounds,
+  priorities: List<Size>,      // for each flow
+  buckets: List<Bucket>,       // for each flow
+  approaches: List<Approach>,  // for each queue
+}
+
+pub fn Traffic.new(network: Network, layout: Layout, bounds: Bounds) -> Traffic {
+  byte_times = network.links.map(link => link.byte_time())
+  var approaches = layout.queues.map(queue => Approach {
+    starts: queue.visits.map(visit => start_to_meet(network, byte_times, visit)),
+    blocker: none,
+  })
+
+  // This doesn't rely on the queue's own `blocking`, which is part of what's being tested.
+  for id in reverse 0..approaches.size {
+    ahead = layout.next_more_urgent(id) else continue
+    var blocker = approaches[id].starts.max_by(start => network.flows[start.flow].packet)
+      else panic("a queue has a flow")
+    blocker.time -= 1
+    if approaches[id].blocker is some(below)
+        and network.flows[below.flow].packet > network.flows[blocker.flow].packet {
+      blocker = below
+    }
+
+    approaches[ahead].blocker = blocker
+  }
+
+  Traffic {
+    layout,
+    bounds,
+    priorities: network.flows.map(flow => flow.priority),
+    buckets: network.flows.map(flow => Bucket(flow)),
+    approaches,
+  }
+}
+
+// A full packet that's sent then reaches the queue at `meeting`, if nothing is in its way.
+fn start_to_meet(network: Network, byte_times: [Int], visit: Visit) -> Start {
+  flow = network.flows[visit.flow]
+  travel_time =
+    flow.route[..visit.hop].sum(id => byte_times[id] * flow.packet + network.links[id].latency)
+  Start { flow: visit.flow, time: meeting - travel_time }
+}
 
 // Every flow fires at one instant. The least urgent go first, so that they get in the way.
-pub fn aligned(network: Network, edit rng: random.Rng) -> Plan {
-  var starts = List.filled_by(network.flows.size, flow => Start { flow, time: 0 })
+pub fn Traffic.aligned(self, limit: Int, edit rng: random.Rng) -> Plan {
+  var starts = List.filled_by(@buckets.size, flow => Start { flow, time: 0 })
   rng.shuffle(edit starts)
-  starts.sort_by_int(start => -network.flows[start.flow].priority)
-  Plan { starts, manner: :greedy }
+  starts.sort_by_int(start => -@priorities[start.flow])
+  @plan(starts, :greedy, limit, edit rng)
 }
 
 // The bursts of one queue and of the more urgent ones are timed to reach their link together, just
 // after it has begun the largest less urgent packet. In half of the rounds they're a little ragged.
-pub fn converging(
-  network: Network,
-  layout: Layout,
-  bounds: Bounds,
-  target: Size,
-  edit rng: random.Rng,
-) -> Plan {
+pub fn Traffic.converging(self, target: Size, limit: Int, edit rng: random.Rng) -> Plan {
   // Even a tight round has a picosecond's play, or the same flow would win every tie.
-  spread = if rng.chance(0.5) { 1 } else { some_fraction(bounds.queues[target].wait, edit rng) }
+  spread = if rng.chance(0.5) { 1 } else { some_fraction(@bounds.queues[target].wait, edit rng) }
 
-  // No packet needs longer than this to reach any link.
-  meeting = max_time
   var starts = List<Start>(), queue: Size? = target
+  starts.reserve(16)
   while queue is some(id) {
-    for visit in layout.queues[id].visits {
-      time = meeting + rng.between(0, spread) - travel_time(network, visit)
-      starts.push(Start { flow: visit.flow, time })
+    for start in @approaches[id].starts {
+      starts.push(Start { flow: start.flow, time: start.time + rng.between(0, spread) })
     }
 
-    queue = layout.next_more_urgent(id)
+    queue = @layout.next_more_urgent(id)
   }
 
-  if worst_blocker(network, layout, target) is some(visit) {
-    starts.push(Start { flow: visit.flow, time: meeting - 1 - travel_time(network, visit) })
-  }
-
+  if @approaches[target].blocker is some(blocker) { starts.push(blocker) }
   rng.shuffle(edit starts)
-  Plan { starts, manner: :greedy }
-}
-
-// This doesn't rely on the queue's own `blocking`, which is part of what's being tested.
-fn worst_blocker(network: Network, layout: Layout, target: Size) -> Visit? {
-  var less_urgent = List<Visit>()
-  for queue in layout.queues[target + 1..] {
-    if queue.link != layout.queues[target].link { break }
-    less_urgent.extend(queue.visits)
-  }
-
-  less_urgent.max_by(visit => network.flows[visit.flow].packet)
+  @plan(starts, :greedy, limit, edit rng)
 }
 
 // Every flow begins at a random moment, within a span that's sometimes long and sometimes short.
-pub fn scattered(bounds: Bounds, edit rng: random.Rng) -> Plan {
-  spread = some_fraction(bounds.delays[rng.below(bounds.delays.size)], edit rng)
-  starts = List.filled_by(bounds.delays.size, flow => Start { flow, time: rng.between(0, spread) })
-  Plan { starts, manner: :erratic }
+pub fn Traffic.scattered(self, limit: Int, edit rng: random.Rng) -> Plan {
+  spread = some_fraction(@bounds.delays[rng.below(@bounds.delays.size)], edit rng)
+  starts = List.filled_by(@buckets.size, flow => Start { flow, time: rng.between(0, spread) })
+  @plan(starts, :erratic, limit, edit rng)
 }
 
 fn some_fraction(time: Int, edit rng: random.Rng) -> Int { time >> rng.below(8) }
 
-// How long a full packet takes to reach a queue if nothing is in its way.
-fn travel_time(network: Network, visit: Visit) -> Int {
-  flow = network.flows[visit.flow]
-  flow.route[..visit.hop].sum(
-    id => network.links[id].byte_time() * flow.packet + network.links[id].latency
-  )
-}
-
-// Returns from 1 to `limit` releases, in order of time. A round is usually twice as long as its
-// flows' bursts, but a few are far longer, since a busy link's queues can take that long to peak.
-pub fn Plan.releases(self, network: Network, limit: Int, edit rng: random.Rng) -> List<Release> {
+// A round is usually twice as long as its flows' bursts, but a few are far longer, since a busy
+// link's queues can take that long to peak.
+fn Traffic.plan(
+  self,
+  take starts: List<Start>,
+  manner: Manner,
+  limit: Int,
+  edit rng: random.Rng,
+) -> Plan {
   require limit >= 1
 
-  var length = 2 * @starts.sum(start => packets_per_burst(network.flows[start.flow]))
+  var length = 2 * starts.sum(start => Int(@buckets[start.flow].packets_per_burst))
   while length < limit and rng.below(3) == 0 { length *= 2 }
-  length = min(length, limit)
-
-  var sources = @starts.map(start => Source(network.flows[start.flow], start.time))
-  var turns = Heap.of(List.filled_by(@starts.size, at => (@starts[at].time, at)), is_sooner)
-  var releases = List<Release>()
-  while releases.size < length and turns.peek() is some(turn) {
-    (time, at) = turn
-    flow = @starts[at].flow
-    edit source = sources[at]
-    releases.push(Release { time, flow: u32(flow), bytes: u32(source.next_bytes) })
-
-    next_time = source.send(network.flows[flow], time, @manner, edit rng)
-    if next_time <= horizon {
-      turns.replace_first((Int(next_time), at), is_sooner)
-    } else {
-      turns.pop(is_sooner)
-    }
-  }
-
-  releases
+  Plan { starts, manner, length: min(length, limit) }
 }
 
-fn is_sooner(a: (Int, Int), b: (Int, Int)) -> Bool { a < b }
-
-fn packets_per_burst(flow: Flow) -> Int { flow.burst.ceil_div(flow.packet) }
-
-// At time t, the bucket holds `rate * t - spent` picobits, or its burst if that's less.
-type Source { spent: i128, next_bytes: Int }
-
-fn Source.new(flow: Flow, start: Int) -> Source {
-  Source { spent: i128(flow.rate) * start - from_bytes(flow.burst), next_bytes: flow.packet }
+pub fn Plan.first_time(self) -> Int {
+  var time = Int.max_value()
+  for start in @starts { time = min(time, start.time) }
+  time
 }
 
-// Pays for the packet that's sent now, chooses the next one, and returns the time to send that.
-fn Source.send(edit self, flow: Flow, now: Int, manner: Manner, edit rng: random.Rng) -> i128 {
-  earned = i128(flow.rate) * now
-  @spent = max(@spent, earned - from_bytes(flow.burst)) + from_bytes(@next_bytes)
-  tokens = earned - @spent
-
-  var earliest = i128(now)
-  @next_bytes = flow.packet
-  match manner {
+// Passes on a round's releases in order of time, and returns how many there were, which is at
+// least 1.
+pub fn Traffic.send<E>(self, plan: Plan, edit rng: random.Rng, add: fn(Release) fails E) -> Int {
+  times = plan.starts.map(start => start.time)
+  match plan.manner {
     :greedy => {
-      // A burst that isn't a whole number of packets ends with a short one.
-      if picobits_per_byte <= tokens < from_bytes(flow.packet) {
-        @next_bytes = Int(tokens / picobits_per_byte)
-      }
+      var senders = plan.starts.map(start => Greedy(start.flow, @buckets[start.flow]))
+      turns.run(times, plan.length, (at, now) => senders[at].send(now, add))
     }
     :erratic => {
-      if rng.below(2) == 0 { @next_bytes = rng.between(1, flow.packet) }
-      if rng.below(2 * packets_per_burst(flow)) == 0 {
-        refill_time = Int(min(from_bytes(flow.burst) / flow.rate, max_time))
-        earliest += rng.between(0, 2 * refill_time)
-      }
+      var senders = plan.starts.map(start => Erratic(start.flow, @buckets[start.flow], start.time))
+      turns.run(times, plan.length, (at, now) => senders[at].send(now, edit rng, add))
     }
   }
+}
 
-  shortfall = from_bytes(@next_bytes) - tokens
-  if shortfall <= 0 {
-    earliest
-  } else {
-    max(earliest, curves.divide_up(shortfall, flow.rate) + now)
-  }
+pub fn Traffic.releases(self, plan: Plan, edit rng: random.Rng) -> List<Release> {
+  var releases = List<Release>()
+  _ = @send(plan, edit rng, release => releases.push(release))
+  releases
 }

@@ -1,5 +1,7 @@
 import ./analysis
 import ./description
+import ./network { Flow }
+import ./plain_traffic
 import ./samples
 import ./simulator { Simulator }
 
@@ -24,14 +26,15 @@ test "every strategy's traffic is in order and keeps to its buckets" (seed: u32,
   layout = Layout(network)
   bounds = analysis.analyse(network, layout)
   target = rng.below(layout.queues.size)
+  traffic = Traffic(network, layout, bounds)
   plans = [
-    aligned(network, edit rng),
-    converging(network, layout, bounds, target, edit rng),
-    scattered(bounds, edit rng),
+    traffic.aligned(limit: 150, edit rng),
+    traffic.converging(target, limit: 150, edit rng),
+    traffic.scattered(limit: 150, edit rng),
   ]
 
   for plan in plans {
-    releases = plan.releases(network, limit: 150, edit rng)
+    releases = traffic.releases(plan, edit rng)
     expect 1 <= releases.size <= 150
     expect releases.map(release => release.time).is_sorted()
     for id, flow in network.flows {
@@ -40,14 +43,21 @@ test "every strategy's traffic is in order and keeps to its buckets" (seed: u32,
   }
 }
 
+fn aligned_releases(network: Network, limit: Int) -> List<Release> {
+  layout = Layout(network)
+  bounds = analysis.analyse(network, layout)
+  traffic = Traffic(network, layout, bounds)
+  var rng = random.new(1)
+  traffic.releases(traffic.aligned(limit, edit rng), edit rng)
+}
+
 test "a greedy source empties its bucket, and then sends as soon as it may" {
   network = description.parse("""
     priorities only
     link a -> b rate=1Gbit/s latency=0s
     flow f priority=only packet=100B burst=250B rate=3Mbit/s route=a,b
     """)
-  var rng = random.new(1)
-  releases = aligned(network, edit rng).releases(network, limit: 6, edit rng)
+  releases = aligned_releases(network, limit: 6)
 
   expect releases.map(release => (release.time, Int(release.bytes)))
     == [(0, 100), (0, 100), (0, 50), (266_666_667, 100), (533_333_334, 100), (800_000_000, 100)]
@@ -67,9 +77,10 @@ test "converging bursts meet at their link, a picosecond behind the largest less
   layout = Layout(network)
   bounds = analysis.analyse(network, layout)
   var rng = random.new(1), simulator = Simulator(network, layout, bounds)
+  traffic = Traffic(network, layout, bounds)
   for _ in 0..50 {
-    plan = converging(network, layout, bounds, target: layout.paths[1][0], edit rng)
-    simulator.run_round(plan.releases(network, limit: 100, edit rng))
+    plan = traffic.converging(target: layout.paths[1][0], limit: 100, edit rng)
+    simulator.run_round(traffic.releases(plan, edit rng))
   }
 
   // Each of `near` and `far` sometimes waits for `large` and then for the other.
@@ -83,6 +94,46 @@ test "a source too slow for the clock ends its round early" {
     link a -> b rate=1000Gbit/s latency=0s
     flow f priority=only packet=1000MB burst=1000MB rate=1bit/s route=a,b
     """)
-  var rng = random.new(1)
-  expect aligned(network, edit rng).releases(network, limit: 100, edit rng).size == 1
+  expect aligned_releases(network, limit: 100).size == 1
+}
+
+fn expect_plain_traffic(network: Network, edit rng: random.Rng) {
+  layout = Layout(network)
+  bounds = analysis.analyse(network, layout)
+  traffic = Traffic(network, layout, bounds)
+  for strategy in 0..6 {
+    (target, limit) = (rng.below(layout.queues.size), rng.between(1, 300))
+    var plain_rng = copy rng
+    (plan, plain_plan) = match strategy % 3 {
+      0 => (traffic.aligned(limit, edit rng), plain_traffic.aligned(network, edit plain_rng))
+      1 => (
+        traffic.converging(target, limit, edit rng),
+        plain_traffic.converging(network, layout, bounds, target, edit plain_rng),
+      )
+      else => (traffic.scattered(limit, edit rng), plain_traffic.scattered(bounds, edit plain_rng))
+    }
+
+    expect traffic.releases(plan, edit rng) == plain_plan.releases(network, limit, edit plain_rng)
+    expect rng.next() == plain_rng.next()
+  }
+}
+
+test "it makes the plain version's traffic" (seed: u32, is_fast: Bool, is_tiny: Bool) {
+  var rng = random.new(seed)
+  rates: [Int] = if is_fast { samples.fast_rates } else { [9600, 1_500_000, 100_000_000] }
+  network = samples.mesh(edit rng, rates, largest_packet: if is_tiny { 3 } else { 1500 })
+  expect_plain_traffic(network, edit rng)
+}
+
+test "it makes the plain version's traffic from huge bursts and days-long pauses" (seed: u32) {
+  var rng = random.new(seed)
+  var text = "priorities high low\nlink a -> b rate=1000Gbit/s latency=0s\n"
+  for id in 0..rng.between(1, 40) {
+    packet = rng.between(1, Int(10).pow(rng.below(10)))
+    burst = min(packet + rng.below(2) * rng.below(3 * packet), 1_000_000_000)
+    bucket = "packet={packet}B burst={burst}B rate={rng.between(1, Int(10).pow(rng.below(5)))}bit/s"
+    text.add("flow f{id} priority={["high", "low"][rng.below(2)]} {bucket} route=a,b\n")
+  }
+
+  expect_plain_traffic(description.parse(text), edit rng)
 }

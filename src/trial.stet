@@ -4,9 +4,9 @@ import random
 import ./analysis { Bounds }
 import ./layout { Layout }
 import ./network { Network }
-import ./simulator { Release, Simulator, Tally }
+import ./simulator { Simulator, Tally }
 import ./sweep { GaveUp, Sweep }
-import ./traffic
+import ./traffic { Plan, Traffic }
 import ./wiring { Wiring }
 
 type Strategy = aligned | converging | scattered
@@ -15,7 +15,7 @@ type Strategy = aligned | converging | scattered
 const lanes_per_strategy = 4
 const lanes = lanes_per_strategy * Strategy.all.size
 
-// A round's releases are all in memory at once.
+// The simulator has all of a round's releases in memory at once.
 const max_round_packets = 1 << 22
 
 // What the lanes of a run share.
@@ -23,6 +23,7 @@ type Trial {
   network: read Network,
   layout: read Layout,
   bounds: read Bounds,
+  traffic: Traffic,
   packets: Size,
   seed: Int,
   // The converging lanes take these queues in turn, so each is aimed at once before any is again.
@@ -34,7 +35,16 @@ pub fn run(network: Network, layout: Layout, bounds: Bounds, packets: Size, seed
   var targets = List<Size>.filled_by(layout.queues.size, id => id), shuffler = random.new(seed)
   shuffler.shuffle(edit targets)
 
-  trial = Trial { network, layout, bounds, packets, seed, targets }
+  trial = Trial {
+    network,
+    layout,
+    bounds,
+    traffic: Traffic(network, layout, bounds),
+    packets,
+    seed,
+    targets,
+  }
+
   wiring = Wiring.of(network, layout, bounds)
   tallies = parallel.filled_by(lanes, lane => trial.run_lane(lane, wiring))
 
@@ -54,9 +64,9 @@ fn Trial.run_lane(self, lane: Int, wiring: Wiring?) -> Tally {
 
 fn Trial.sweep_lane(self, lane: Int, wiring: Wiring) -> Tally {
   var sweeper = Sweep(wiring, sweep.usual_window(wiring))
-  @each_round(lane, releases => {
-    sweeper.begin_round(releases[0].time)
-    for release in releases { sweeper.release(release) }
+  @each_round(lane, (plan, edit rng) => {
+    sweeper.begin_round(plan.first_time())
+    @traffic.send(plan, edit rng, release => sweeper.release(release))
   })
 
   sweeper.finish()
@@ -64,24 +74,28 @@ fn Trial.sweep_lane(self, lane: Int, wiring: Wiring) -> Tally {
 
 fn Trial.simulate_lane(self, lane: Int) -> Tally {
   var simulator = Simulator(@network, @layout, @bounds)
-  @each_round(lane, releases => simulator.run_round(releases))
+  @each_round(lane, (plan, edit rng) => {
+    releases = @traffic.releases(plan, edit rng)
+    simulator.run_round(releases)
+    releases.size
+  })
+
   simulator.tally()
 }
 
-fn Trial.each_round<E>(self, lane: Int, run_round: fn([Release]) fails E) {
+// `run_round` returns how many packets it sent.
+fn Trial.each_round<E>(self, lane: Int, run_round: fn(Plan, edit random.Rng) -> Int fails E) {
   var rng = random.stream(@seed, 1 + lane)
   var unsent = @packets / lanes + Int(lane < @packets % lanes), turn = lane / Strategy.all.size
   while unsent > 0 {
+    limit = min(unsent, max_round_packets)
     plan = match Strategy.all[lane % Strategy.all.size] {
-      :aligned => traffic.aligned(@network, edit rng)
-      :converging =>
-        traffic.converging(@network, @layout, @bounds, @targets[turn % @targets.size], edit rng)
-      :scattered => traffic.scattered(@bounds, edit rng)
+      :aligned => @traffic.aligned(limit, edit rng)
+      :converging => @traffic.converging(@targets[turn % @targets.size], limit, edit rng)
+      :scattered => @traffic.scattered(limit, edit rng)
     }
 
-    releases = plan.releases(@network, limit: min(unsent, max_round_packets), edit rng)
-    run_round(releases)
-    unsent -= releases.size
+    unsent -= run_round(plan, edit rng)
     turn += lanes_per_strategy
   }
 }
