@@ -4,10 +4,9 @@ import ./units
 
 // What has been declared so far.
 type Parser {
+  network: Network = Network([], []),
   priorities: Map<Text, Size> = Map(),
-  links: List<Link> = [],
-  link_between: Map<(Text, Text), Size> = Map(),
-  flows: List<Flow> = [],
+  link_between: Map<(Text, Text), u32> = Map(),
   flow_names: Set<Text> = Set(),
 }
 
@@ -19,8 +18,8 @@ pub fn parse(bytes: [u8]) -> Network {
     parser.declare(statement.words().list()) catch e { refuse("line {index + 1}: {e.reason}") }
   }
 
-  if parser.flows.is_empty() { refuse("the description has no flows") }
-  Network { priorities: parser.priorities.keys(), links: parser.links, flows: parser.flows }
+  if parser.network.flows.is_empty() { refuse("the description has no flows") }
+  parser.network
 }
 
 fn refuse(reason: Str) -> never { fail Refusal { reason } }
@@ -51,6 +50,7 @@ fn Parser.declare_priorities(edit self, names: [Str]) {
     check_name(name)
     if @priorities.has(name) { refuse("priority `{name}` is listed twice") }
     @priorities[name] = rank
+    @network.priorities.push(name)
   }
 }
 
@@ -65,8 +65,8 @@ fn Parser.declare_link(edit self, from: Str, to: Str, words: [Str]) {
   link = Link { from, to, rate, latency }
   if @link_between.has((from, to)) { refuse("link {link.name()} is declared twice") }
 
-  @link_between[(from, to)] = @links.size
-  @links.push(link)
+  @link_between[(from, to)] = u32(@network.links.size)
+  @network.links.push(link)
 }
 
 fn Parser.declare_flow(edit self, name: Str, words: [Str]) {
@@ -87,10 +87,10 @@ fn Parser.declare_flow(edit self, name: Str, words: [Str]) {
   route = @links_along(fields.text("route").split(',').list())
 
   @flow_names.add(name)
-  @flows.push(Flow { name, priority, packet, burst, rate, route })
+  @network.add_flow(name, Flow { priority, packet, burst, rate }, route)
 }
 
-fn Parser.links_along(self, nodes: [Str]) -> List<Size> {
+fn Parser.links_along(self, nodes: [Str]) -> List<u32> {
   if nodes.size < 2 or nodes.any(node => node.is_empty()) {
     refuse("a route is two or more nodes, with a comma between each and the next")
   }
@@ -101,7 +101,7 @@ fn Parser.links_along(self, nodes: [Str]) -> List<Size> {
     visited.add(node)
   }
 
-  var route = List<Size>()
+  var route = List<u32>()
   for hop in 1..nodes.size {
     (from, to) = (nodes[hop - 1], nodes[hop])
     route.push(@link_between.get((from, to)) else refuse("link {from}->{to} isn't declared above"))

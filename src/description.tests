@@ -21,15 +21,13 @@ test "a description is read into links and flows" {
     flow f route=a,b,tür priority=door packet=84B burst=1kB rate=8kbit/s
     """
 
-  expect parse(text) == Network {
-    priorities: ["brake", "door"],
-    links: [
-      Link { from: "a", to: "b", rate: 1_000_000, latency: 2_000_000 },
-      Link { from: "b", to: "a", rate: 1_000_000, latency: 2_000_000 },
-      Link { from: "b", to: "tür", rate: 10_000_000, latency: 0 },
-    ],
-    flows: [Flow { name: "f", priority: 1, packet: 84, burst: 1000, rate: 8000, route: [0, 2] }],
-  }
+  var expected = Network(priorities: ["brake", "door"], links: [
+    Link { from: "a", to: "b", rate: 1_000_000, latency: 2_000_000 },
+    Link { from: "b", to: "a", rate: 1_000_000, latency: 2_000_000 },
+    Link { from: "b", to: "tür", rate: 10_000_000, latency: 0 },
+  ])
+  expected.add_flow("f", Flow { priority: 1, packet: 84, burst: 1000, rate: 8000 }, route: [0, 2])
+  expect parse(text) == expected
 }
 
 test "a description has to be text, with at least one flow" {

@@ -26,7 +26,7 @@ pub type Layout {
 pub fn Layout.new(network: Network) -> Layout {
   loads = checked_loads(network)
   queues = find_queues(network)
-  var paths = network.flows.map(flow => List<Size>.filled(flow.route.size, 0))
+  var paths = List.filled_by(network.flows.size, id => List<Size>.filled(network.route(id).size, 0))
   for id, queue in queues {
     for visit in queue.visits { paths[visit.flow][visit.hop] = id }
   }
@@ -48,8 +48,8 @@ pub fn Layout.next_more_urgent(self, id: Size) -> Size? {
 
 fn checked_loads(network: Network) -> List<Int> {
   var loads = List.filled(network.links.size, 0)
-  for flow in network.flows {
-    for link in flow.route {
+  for id, flow in network.flows {
+    for link in network.route(id) {
       loads[link] = loads[link].checked_add(flow.rate) else fail Refusal {
         reason: "link {network.links[link].name()} is overloaded a million times over",
       }
@@ -70,8 +70,8 @@ fn checked_loads(network: Network) -> List<Int> {
 fn find_queues(network: Network) -> List<Queue> {
   var found = Map<(Size, Size), Queue>()
   for id, flow in network.flows {
-    for hop, link in flow.route {
-      edit queue = found.get_or_insert((link, flow.priority), Queue {
+    for hop, link in network.route(id) {
+      edit queue = found.get_or_insert((Size(link), flow.priority), Queue {
         link,
         priority: flow.priority,
         visits: [],
@@ -119,7 +119,7 @@ fn Layout.describe_circle(self, network: Network, circle: [Size]) -> Text {
     visit = fed.visits.first_where(visit => @upstream(visit) == feeder)
       else panic("a circle only follows routes")
     (from, to) = (network.links[@queues[feeder].link], network.links[fed.link])
-    steps.push("{from.name()} feeds {to.name()} (flow {network.flows[visit.flow].name})")
+    steps.push("{from.name()} feeds {to.name()} (flow {network.flow_name(visit.flow)})")
   }
 
   priority = network.priorities[@queues[circle[0]].priority]

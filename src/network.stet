@@ -10,15 +10,45 @@ pub data Link { from: Text, to: Text, rate: Rate, latency: Time }
 // In any span of time, a flow sends at most `burst` plus `rate` times that span, in packets of at
 // most `packet` bytes.
 pub data Flow {
-  name: Text,
   priority: Size,  // 0 is the most urgent.
   packet: ByteCount,
   burst: ByteCount,
   rate: Rate,
-  route: List<Size>,  // the links that it crosses, in order
-} where packet <= burst and route.size > 0
+} where packet <= burst
 
-pub data Network { priorities: List<Text>, links: List<Link>, flows: List<Flow> }
+// The flows' names and routes are kept end to end, since thousands of small lists are slow to make.
+pub type Network {
+  pub priorities: List<Text>,
+  pub links: List<Link>,
+  pub readonly flows: List<Flow> = [],
+  names: Text = "",
+  name_bounds: List<Size> = [0],
+  routes: List<u32> = [],
+  route_bounds: List<Size> = [0],
+}
+
+pub fn Network.new(take priorities: List<Text>, take links: List<Link>) -> Network {
+  Network { priorities, links }
+}
+
+pub fn Network.add_flow(edit self, name: Str, flow: Flow, route: [u32]) {
+  require route.size > 0
+
+  @flows.push(flow)
+  @names.add(name)
+  @name_bounds.push(@names.size)
+  @routes.extend(route)
+  @route_bounds.push(@routes.size)
+}
+
+pub fn Network.flow_name(self, flow: Size) -> Str {
+  @names[@name_bounds[flow]..@name_bounds[flow + 1]]
+}
+
+// The links that a flow crosses, in order.
+pub fn Network.route(self, flow: Size) -> [u32] {
+  @routes[@route_bounds[flow]..@route_bounds[flow + 1]]
+}
 
 // Why a description gets no sizes.
 pub data Refusal { reason: Text }

@@ -83,9 +83,8 @@ fn some_fraction(time: Int, edit rng: random.Rng) -> Int { time >> rng.below(8) 
 // How long a full packet takes to reach a queue if nothing is in its way.
 fn travel_time(network: Network, visit: Visit) -> Int {
   flow = network.flows[visit.flow]
-  flow.route[..visit.hop].sum(
-    id => network.links[id].byte_time() * flow.packet + network.links[id].latency
-  )
+  network.route(visit.flow)[..visit.hop]
+    .sum(id => network.links[id].byte_time() * flow.packet + network.links[id].latency)
 }
 
 // Returns from 1 to `limit` releases, in order of time. A round is usually twice as long as its

@@ -25,9 +25,9 @@ pub fn sizes(network: Network, layout: Layout, bounds: Bounds) -> Text {
   var flow_rows: List<List<Text>> = [["flow", "priority", "hops", "delay bound (us)"]]
   for id, flow in network.flows {
     flow_rows.push([
-      flow.name,
+      network.flow_name(id),
       network.priorities[flow.priority],
-      flow.route.size.with_commas(),
+      network.route(id).size.with_commas(),
       microseconds_text(bounds.delays[id]),
     ])
   }
@@ -57,7 +57,7 @@ pub fn simulation(network: Network, layout: Layout, bounds: Bounds, tally: Tally
   for id, flow in network.flows {
     (bound, seen) = (bounds.delays[id], tally.flows[id])
     flow_rows.push([
-      flow.name,
+      network.flow_name(id),
       network.priorities[flow.priority],
       seen.sent.with_commas(),
       microseconds_text(bound),

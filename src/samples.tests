@@ -7,7 +7,7 @@ import ./network { Flow, Link, Network }
 // exactly full. Each link gets one of `rates`. A byte may take only a few picoseconds, so that ties
 // are common and rounding matters.
 pub fn busy_ring(edit rng: random.Rng, rates: [Int], largest_packet: Int) -> Network {
-  var network = Network { priorities: ["high", "middle", "low"], links: [], flows: [] }
+  var network = Network(priorities: ["high", "middle", "low"], links: [])
   for step in [1, 4] {
     for node in 0..5 {
       rate = rates[rng.below(rates.size)]
@@ -19,10 +19,10 @@ pub fn busy_ring(edit rng: random.Rng, rates: [Int], largest_packet: Int) -> Net
   var spare: List<Int> = network.links.map(link => link.usable_rate())
   for id in 0..rng.between(1, 12) {
     (start, hops, is_forward) = (rng.below(5), rng.between(1, 4), rng.chance(0.8))
-    route = List<Size>.filled_by(hops, hop => if is_forward {
-      (start + hop) % 5
+    route = List<u32>.filled_by(hops, hop => if is_forward {
+      u32((start + hop) % 5)
     } else {
-      5 + (start + 5 - hop) % 5
+      u32(5 + (start + 5 - hop) % 5)
     })
 
     rate = (route.map(link => spare[link]).min() else 0) / [1, 2, 3, 5, 10, 1000][rng.below(6)]
@@ -30,12 +30,12 @@ pub fn busy_ring(edit rng: random.Rng, rates: [Int], largest_packet: Int) -> Net
 
     packet = rng.between(1, largest_packet)
     burst = packet + rng.below(2) * rng.below(4 * packet)
-    network.flows.push(Flow { name: "f{id}", priority: rng.below(3), packet, burst, rate, route })
-    if has_layout(network) {
-      for link in route { spare[link] -= rate }
-    } else {
-      _ = network.flows.pop()  // It closed a circle.
-    }
+    var larger = network
+    larger.add_flow("f{id}", Flow { priority: rng.below(3), packet, burst, rate }, route)
+    if not has_layout(larger) { continue }  // It closed a circle.
+
+    network = larger
+    for link in route { spare[link] -= rate }
   }
 
   network
@@ -57,7 +57,7 @@ pub const fast_rates = [1_000_000_000_000, 500_000_000_000, 300_000_000_000]
 // and flows of up to seven priorities. No link is overloaded if its rate is at least 30bit/s.
 pub fn mesh(edit rng: random.Rng, rates: [Int], largest_packet: Int) -> Network {
   priorities = List.filled_by(rng.between(1, 7), rank => "p{rank}")
-  var network = Network { priorities, links: [], flows: [] }
+  var network = Network(priorities, links: [])
   var ends = List<(Int, Int)>()
   for to in 1..6 {
     for from in 0..to { ends.push((from, to)) }
@@ -70,10 +70,10 @@ pub fn mesh(edit rng: random.Rng, rates: [Int], largest_packet: Int) -> Network 
   }
 
   for id in 0..rng.between(1, 30) {
-    var node = rng.below(5), route = List<Size>()
+    var node = rng.below(5), route = List<u32>()
     while node < 5 and (route.is_empty() or rng.chance(0.8)) {
       next = if rng.chance(0.6) { node + 1 } else { rng.between(node + 1, 5) }
-      route.push(ends.find((node, next)) else panic("a node has a link to every later one"))
+      route.push(u32(ends.find((node, next)) else panic("a node has a link to every later one")))
       node = next
     }
 
@@ -81,7 +81,7 @@ pub fn mesh(edit rng: random.Rng, rates: [Int], largest_packet: Int) -> Network 
     packet = rng.between(1, largest_packet)
     burst = packet + rng.below(2) * rng.below(4 * packet)
     priority = rng.below(priorities.size)
-    network.flows.push(Flow { name: "f{id}", priority, packet, burst, rate, route })
+    network.add_flow("f{id}", Flow { priority, packet, burst, rate }, route)
   }
 
   network

@@ -18,9 +18,7 @@ type Model {
 
 fn Model.queue(self, packet: ModelPacket) -> Int { @layout.paths[packet.release.flow][packet.hop] }
 
-fn Model.link(self, packet: ModelPacket) -> Int {
-  @network.flows[packet.release.flow].route[packet.hop]
-}
+fn Model.link(self, packet: ModelPacket) -> Int { @network.route(packet.release.flow)[packet.hop] }
 
 fn Model.run(edit self, releases: [Release]) {
   @packets = releases.map(release => ModelPacket { release })
@@ -47,7 +45,7 @@ fn Model.move_on(edit self, now: Int) {
 
   for id in due.sorted_by(id => @link(@packets[id])) {
     release = @packets[id].release
-    if @packets[id].hop + 1 < @network.flows[release.flow].route.size {
+    if @packets[id].hop + 1 < @network.route(release.flow).size {
       @packets[id].hop += 1
       @admit(id, now)
     } else {

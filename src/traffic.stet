@@ -66,8 +66,8 @@ pub fn Traffic.new(network: Network, layout: Layout, bounds: Bounds) -> Traffic 
 // A full packet that's sent then reaches the queue at `meeting`, if nothing is in its way.
 fn start_to_meet(network: Network, byte_times: [Int], visit: Visit) -> Start {
   flow = network.flows[visit.flow]
-  travel_time =
-    flow.route[..visit.hop].sum(id => byte_times[id] * flow.packet + network.links[id].latency)
+  travel_time = network.route(visit.flow)[..visit.hop]
+    .sum(id => byte_times[id] * flow.packet + network.links[id].latency)
   Start { flow: visit.flow, time: meeting - travel_time }
 }
 

@@ -56,7 +56,7 @@ pub fn Wiring.of(network: Network, layout: Layout, bounds: Bounds) -> Wiring? {
         flow.packet
       )
       junctions[id].largest_packet = max(junctions[id].largest_packet, flow.packet)
-      if visit.hop + 1 == flow.route.size { outputs[id].push_unique((0, delivered)) }
+      if visit.hop + 1 == network.route(visit.flow).size { outputs[id].push_unique((0, delivered)) }
     }
 
     junctions[id].first_input = 1 + ids.size
