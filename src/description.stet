@@ -1,28 +1,87 @@
 // Reads the description of a network. README.md has the format.
+part usual_flows
+
+import ./lookup { Names, Table }
 import ./network { Flow, Link, Network, Refusal }
 import ./units
+import ./words
 
-// What has been declared so far.
-type Parser {
+// Takes a description a piece at a time, so that it's never all in memory.
+pub type Parser {
+  line_count: Int = 0,
+  partial_line: List<u8> = [],
+  fault: Refusal? = none,  // the first
+  is_text: Bool = true,
+
+  // What has been declared so far:
   network: Network = Network([], []),
-  priorities: Map<Text, Size> = Map(),
-  link_between: Map<(Text, Text), u32> = Map(),
-  flow_names: Set<Text> = Set(),
+  priorities: Names = Names(),
+  nodes: Names = Names(),
+  link_between: Table = Table(),
+  // A hash table of the flows' names. A slot has a flow's number plus 1, or 0 if it's free.
+  flow_slots: List<u32> = List.filled(64, u32(0)),
+
+  route: List<u32> = [],        // of the flow in hand
+  last_visits: List<Int> = [],  // for each node, the latest line with a route through it
 }
 
 pub fn parse(bytes: [u8]) -> Network {
-  text = bytes.utf8() else refuse("the description isn't UTF-8 text")
-  var parser = Parser {}
-  for index, line in text.lines() {
-    (statement, _) = line.cut('#')
-    parser.declare(statement.words().list()) catch e { refuse("line {index + 1}: {e.reason}") }
+  var parser = Parser()
+  parser.add(bytes)
+  parser.finish()
+}
+
+pub fn Parser.new() -> Parser { Parser {} }
+
+pub fn Parser.add(edit self, piece: [u8]) {
+  (some(first), some(last)) = (piece.find('\n'), piece.find_last('\n')) else {
+    @partial_line.extend(piece)
+    return
   }
 
-  if parser.network.flows.is_empty() { refuse("the description has no flows") }
-  parser.network
+  @partial_line.extend(piece[..first + 1])
+  @read_lines(replace(edit @partial_line, copy piece[last + 1..]))
+  @read_lines(piece[first + 1..last + 1])
+}
+
+pub fn Parser.finish(take self) -> Network {
+  @read_lines(replace(edit @partial_line, []))
+  if not @is_text { refuse("the description isn't UTF-8 text") }
+  if @fault is some(fault) { fail fault }
+  if @network.flows.is_empty() { refuse("the description has no flows") }
+  @network
 }
 
 fn refuse(reason: Str) -> never { fail Refusal { reason } }
+
+// After a fault, it only checks that the rest is text.
+fn Parser.read_lines(edit self, bytes: [u8]) {
+  all = bytes.utf8() else {
+    @is_text = false
+    return
+  }
+
+  text = if @line_count == 0 { all.trim_prefix("\u{feff}") } else { all }
+  var at = 0
+  while at < text.size and @fault is none {
+    @line_count += 1
+    if @read_usual_flow(text, at) is some(next_line) {
+      at = next_line
+    } else {
+      (line, _) = text[at..].cut('\n')
+      @read_line(line) catch e {
+        @fault = Refusal { reason: "line {@line_count}: {e.reason}" }
+      }
+
+      at += line.size + 1
+    }
+  }
+}
+
+fn Parser.read_line(edit self, line: Str) {
+  (statement, _) = line.cut('#')
+  @declare(statement.words().list())
+}
 
 fn Parser.declare(edit self, words: [Str]) {
   match words {
@@ -41,15 +100,15 @@ fn Parser.declare(edit self, words: [Str]) {
 }
 
 fn Parser.declare_priorities(edit self, names: [Str]) {
-  if not @priorities.is_empty() { refuse("the priorities were already listed") }
+  if @priorities.count() > 0 { refuse("the priorities were already listed") }
   if names.is_empty() {
     refuse("list at least one priority, with the most urgent first")
   }
 
-  for rank, name in names {
+  for name in names {
     check_name(name)
-    if @priorities.has(name) { refuse("priority `{name}` is listed twice") }
-    @priorities[name] = rank
+    if @priorities.get(name) is not none { refuse("priority `{name}` is listed twice") }
+    _ = @priorities.get_or_add(name)
     @network.priorities.push(name)
   }
 }
@@ -63,15 +122,25 @@ fn Parser.declare_link(edit self, from: Str, to: Str, words: [Str]) {
   rate = fields.quantity("rate", text => units.parse_rate(text))
   latency = fields.quantity("latency", text => units.parse_time(text))
   link = Link { from, to, rate, latency }
-  if @link_between.has((from, to)) { refuse("link {link.name()} is declared twice") }
+  key = link_key(@nodes.get_or_add(from), @nodes.get_or_add(to))
+  if @link_between.get(key) is not none { refuse("link {link.name()} is declared twice") }
 
-  @link_between[(from, to)] = u32(@network.links.size)
+  @link_between.add(key, u32(@network.links.size))
   @network.links.push(link)
+  @last_visits.grow_to(@nodes.count(), 0)
+}
+
+// It's only 0 for a link from the first node to itself, which can't be declared.
+inline fn link_key(from: u32, to: u32) -> u64 { (u64(from) << 32) | u64(to) }
+
+fn Parser.find_link(self, from: Str, to: Str) -> u32? {
+  @link_between.get(link_key(try @nodes.get(from), try @nodes.get(to)))
 }
 
 fn Parser.declare_flow(edit self, name: Str, words: [Str]) {
   check_name(name)
-  if @flow_names.has(name) { refuse("flow `{name}` is declared twice") }
+  slot = @flow_slot(name)
+  if @flow_slots[slot] != 0 { refuse("flow `{name}` is declared twice") }
 
   fields = Fields.parse(words, ["priority", "packet", "burst", "rate", "route"])
   priority_name = fields.text("priority")
@@ -86,8 +155,32 @@ fn Parser.declare_flow(edit self, name: Str, words: [Str]) {
   rate = fields.quantity("rate", text => units.parse_rate(text))
   route = @links_along(fields.text("route").split(',').list())
 
-  @flow_names.add(name)
   @network.add_flow(name, Flow { priority, packet, burst, rate }, route)
+  @index_last_flow(slot)
+}
+
+// The slot of the flow with this name, or else the free one where it belongs.
+inline fn Parser.flow_slot(self, name: Str) -> Int {
+  mask = @flow_slots.size - 1
+  var slot = lookup.hash(name) & mask
+  while @flow_slots[slot] != 0 and @network.flow_name(@flow_slots[slot] - 1) != name {
+    slot = (slot + 1) & mask
+  }
+
+  slot
+}
+
+inline fn Parser.index_last_flow(edit self, slot: Int) {
+  count = @network.flows.size
+  @flow_slots[slot] = u32(count)
+  if 2 * count > @flow_slots.size { @grow_flow_slots() }
+}
+
+fn Parser.grow_flow_slots(edit self) {
+  @flow_slots = List.filled(4 * @flow_slots.size, u32(0))
+  for flow in 0..@network.flows.size {
+    @flow_slots[@flow_slot(@network.flow_name(flow))] = u32(flow + 1)
+  }
 }
 
 fn Parser.links_along(self, nodes: [Str]) -> List<u32> {
@@ -104,7 +197,7 @@ fn Parser.links_along(self, nodes: [Str]) -> List<u32> {
   var route = List<u32>()
   for hop in 1..nodes.size {
     (from, to) = (nodes[hop - 1], nodes[hop])
-    route.push(@link_between.get((from, to)) else refuse("link {from}->{to} isn't declared above"))
+    route.push(@find_link(from, to) else refuse("link {from}->{to} isn't declared above"))
   }
 
   route

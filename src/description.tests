@@ -1,3 +1,5 @@
+import random
+
 const preamble = "priorities brake door\nlink a <-> b rate=1Mbit/s latency=2us\n"
 const flow = "flow f priority=door packet=84B burst=168B rate=8kbit/s route=a,b"
 
@@ -88,5 +90,127 @@ test "a damaged description is read or refused, and never crashes" (position: u1
   _ = parse(bytes) catch refusal {
     expect not refusal.reason.is_empty()
     return
+  }
+}
+
+// Reads a whole description line by line, without the quick way for usual flows.
+fn plain_parse(bytes: [u8]) -> Network {
+  text = bytes.utf8() else refuse("the description isn't UTF-8 text")
+  var parser = Parser()
+  for index, line in text.lines() {
+    parser.read_line(line) catch e { refuse("line {index + 1}: {e.reason}") }
+  }
+
+  parser.finish()
+}
+
+fn pick(edit rng: random.Rng, choices: [Str]) -> Text { choices[rng.below(choices.size)] }
+
+const nodes: List<Text> = [
+  "a", "b+", "seven_7", "eight_88", "a_rather_long_name", "tür", "a-1", "b",
+]
+
+// Valid, and written in many ways.
+fn any_description(edit rng: random.Rng, flow_count: Int) -> Text {
+  var text = pick(edit rng, ["", "\u{feff}"]) + "priorities p traction b!\n"
+  for at in 1..nodes.size {
+    text.add("link {nodes[at - 1]} <-> {nodes[at]} rate=1Gbit/s latency=0s\n")
+  }
+
+  for id in 0..flow_count {
+    start = rng.below(nodes.size - 1)
+    route = nodes[start..rng.between(start + 2, nodes.size)]
+    var fields: List<Text> = [
+      "priority=" + pick(edit rng, ["p", "p", "traction", "b!"]),
+      "packet=" + pick(edit rng, ["1B", "84B", "0.1kB", "1.538kB", "0000084B", "7.0B"]),
+      "burst=" + pick(edit rng, ["1538B", "9999999B", "10000000B", "1000MB", "1.234567MB", "2kB"]),
+      "rate=" + pick(edit rng, ["1bit/s", "134.4kbit/s", "1.0000001Gbit/s", "1.00000001Gbit/s"]),
+      "route=" + if rng.chance(0.5) { route.join(",") } else { route.reversed().join(",") },
+    ]
+    rng.shuffle(edit fields)
+    name = pick(edit rng, ["f", "f", "a_flow_with_a_long_name_", "é", "$"])
+    text.add("flow {name}{id} " + fields.join(pick(edit rng, [" ", " ", " ", "   ", "\t"])))
+    text.add(pick(edit rng, ["\n", "\n", "\r\n", " # é\n", "#\n\n"]))
+  }
+
+  text
+}
+
+fn expect_plain_outcome(bytes: [u8], edit rng: random.Rng) {
+  var parser = Parser(), at = 0
+  while at < bytes.size {
+    end = min(at + rng.below(1 << rng.between(1, 12)), bytes.size)
+    parser.add(bytes[at..end])
+    at = end
+  }
+
+  expected = plain_parse(bytes) catch refusal {
+    expect parser.finish() fails Refusal { reason: refusal.reason }
+    return
+  }
+
+  expect parser.finish() == expected
+}
+
+test "a description is read the same way quickly and in pieces" (seed: u32) {
+  var rng = random.new(seed)
+  text = any_description(edit rng, flow_count: rng.between(1, 40))
+  expect reason_for(text) == "accepted"
+  expect_plain_outcome(text, edit rng)
+}
+
+test "a damaged description gets the same outcome quickly and in pieces" (seed: u32) {
+  var rng = random.new(seed)
+  text = any_description(edit rng, flow_count: 4)
+  first_flow = text.find_bytes("flow") else panic("it has flows")
+  for _ in 0..10 {
+    var bytes = copy text.bytes
+    for _ in 0..rng.between(1, 2) {
+      at = rng.between(first_flow, bytes.size - 1)
+      odd = " \t\n#,=.<-019abBk\u{0}\u{b}\u{7f}é"
+      match rng.below(4) {
+        0 => _ = bytes.remove(at)
+        1 => bytes.insert(at, odd[rng.below(odd.size)])
+        2 => bytes[at] = odd[rng.below(odd.size)]
+        else => bytes.truncate(at + 1)
+      }
+    }
+
+    expect_plain_outcome(bytes, edit rng)
+  }
+}
+
+test "a flow that's nearly usual is still refused" {
+  (good, bad) = each(
+    ("a,b", "a,b,a"),
+    ("a,b", "a"),
+    ("a,b", "a,b rate=1bit/s"),
+    ("burst=168B", "packet=168B"),
+    ("priority=door", "route=b,a"),
+    ("168B", "83B"),
+    ("168B", "1001MB"),
+    ("84B", "0B"),
+    ("84B", "84bit/s"),
+    ("8kbit/s", "0.0001kbit/s"),
+    ("8kbit/s", "1001Gbit/s"),
+    ("flow f", "flow f=g"),
+  )
+
+  var rng = random.new(1)
+  text = "{preamble}{flow.replace(good, bad)}\n# There's room to read whole words.\n"
+  expect reason_for(text).starts_with("line 3: ")
+  expect_plain_outcome(text, edit rng)
+}
+
+test "a repeated name is found among many flows" {
+  lines = List.filled_by(300, id => flow.replace("flow f", "flow f{id}") + "\n")
+  id = each(0, 31, 32, 299)
+  expect reason_for("{preamble}{lines.join("")}{lines[id]}# the end\n")
+    == "line 303: flow `f{id}` is declared twice"
+}
+
+test "bytes that aren't text are reported ahead of an earlier fault" {
+  expect parse(concat(["nonsense\n\n", [u8(0xff)]])) fails Refusal {
+    reason: "the description isn't UTF-8 text",
   }
 }

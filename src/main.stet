@@ -36,17 +36,19 @@ fn run(command: Command) -> u8 {
     :size(named) | :simulate(named, _) => named
   }
 
-  input = io.reader_or_stdin(file.path()).read_all() catch e {
-    return complain(exit_unreadable, "{e}")
-  }
-
-  network = description.parse(input)
+  network = read_network(file) catch io.Error(e) { return complain(exit_unreadable, "{e}") }
   layout = Layout(network)
   bounds = analysis.analyse(network, layout)
   match command {
     :size(_) => print(report.sizes(network, layout, bounds), exit_code: 0)
     :simulate(_, options) => run_simulation(network, layout, bounds, options)
   }
+}
+
+fn read_network(file: cli.FileOrDash) -> Network {
+  var input = io.reader_or_stdin(file.path()), parser = description.Parser()
+  while input.next() is some(piece) { parser.add(piece) }
+  parser.finish()
 }
 
 fn run_simulation(network: Network, layout: Layout, take bounds: Bounds, options: Options) -> u8 {

@@ -2,6 +2,8 @@
 //
 // The ranges are far beyond any tram's. They're here so that the product of a rate and a time
 // always fits in an i128, and the sum of a few times in an Int.
+import ./lookup
+import ./words
 
 pub const max_bytes = 1_000_000_000
 pub const max_rate = 1_000_000_000_000
@@ -77,6 +79,35 @@ fn parse(text: Str, quantity: Quantity) -> Int {
   padded = fraction.pad_end(unit.places, '0')
   if padded[unit.places..].bytes.any(digit => digit != '0') { fail Problem.not_whole(quantity) }
   "{whole}{padded[..unit.places]}".to_int() else fail Problem.out_of_range(quantity)
+}
+
+const unit_keys: List<u64> =
+  Unit.all.map(unit => lookup.short_key(unit.symbol.bytes.load_le64_padded(), unit.symbol.size))
+
+const powers_of_ten: List<Int> = List.filled_by(13, places => Int(10).pow(places))
+
+// A quicker `parse`, for a number at `at` that has up to seven digits on each side of any point.
+// Returns its value and where its unit ends, or none if `parse` has to decide.
+pub inline fn read_short(bytes: [u8], at: Int, quantity: Quantity) -> (Int, Int)? {
+  (whole, whole_size) = words.leading_number(try bytes.le64(at))
+  if not 1 <= whole_size <= 7 { return none }
+
+  var end = at + whole_size, fraction = 0, fraction_size = 0
+  if bytes[end] == '.' {
+    (fraction, fraction_size) = words.leading_number(try bytes.le64(end + 1))
+    if not 1 <= fraction_size <= 7 { return none }
+    end += 1 + fraction_size
+  }
+
+  symbol = try bytes.le64(end)
+  symbol_size = words.name_size(symbol)
+  if symbol_size == 8 { return none }
+
+  unit = Unit.all[try unit_keys.find(lookup.short_key(symbol, symbol_size))]
+  if unit.quantity != quantity or fraction_size > unit.places { return none }
+
+  value = whole * powers_of_ten[unit.places] + fraction * powers_of_ten[unit.places - fraction_size]
+  (value, end + symbol_size)
 }
 
 // Writes a rate exactly, in the largest unit that it reaches.
