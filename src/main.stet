@@ -40,7 +40,7 @@ fn run(command: Command) -> u8 {
   layout = Layout(network)
   bounds = analysis.analyse(network, layout)
   match command {
-    :size(_) => print(report.sizes(network, layout, bounds), exit_code: 0)
+    :size(_) => print(exit_code: 0, add => report.sizes(network, layout, bounds, add))
     :simulate(_, options) => run_simulation(network, layout, bounds, options)
   }
 }
@@ -59,12 +59,12 @@ fn run_simulation(network: Network, layout: Layout, take bounds: Bounds, options
 
   tally = trial.run(network, layout, bounds, options.packets, options.seed)
   exit_code: u8 = if tally.is_clean() { 0 } else { exit_bound_broken }
-  print(report.simulation(network, layout, bounds, tally), exit_code)
+  print(exit_code, add => report.simulation(network, layout, bounds, tally, add))
 }
 
 // Returns `exit_code`, unless the output is lost.
-fn print(output: Str, exit_code: u8) -> u8 {
-  io.with_stdout(add => add(output)) catch e {
+fn print(exit_code: u8, write: fn(fn([u8]) fails io.Error) fails io.Error) -> u8 {
+  io.with_stdout(write) catch e {
     return complain(exit_output_lost, "the output is incomplete: {e.text()}")
   }
 

@@ -1,74 +1,87 @@
 // Lays out the results as tables. Every figure is rounded up.
-import unicode
 import ./analysis { Bounds }
 import ./layout { Layout }
 import ./network { Network }
 import ./simulator { Tally }
-import ./units { microseconds_text, percent_text }
+import ./tables { Column, Row }
+import ./units { to_nanoseconds, to_tenths_of_percent }
 
-pub fn sizes(network: Network, layout: Layout, bounds: Bounds) -> Text {
-  var queue_rows: List<List<Text>> = [
-    ["link", "priority", "flows", "link load", "wait (us)", "size (B)"],
+pub fn sizes<E>(network: Network, layout: Layout, bounds: Bounds, add: fn([u8]) fails E) {
+  link_names = network.links.map(link => link.name())
+  queue_columns = [
+    count("flows"),
+    percent("link load"),
+    microseconds("wait (us)"),
+    count("size (B)"),
   ]
-  for id, queue in layout.queues {
-    link = network.links[queue.link]
-    queue_rows.push([
-      link.name(),
-      network.priorities[queue.priority],
-      queue.visits.size.with_commas(),
-      percent_text(layout.loads[queue.link], link.rate),
-      microseconds_text(bounds.queues[id].wait),
-      bounds.queues[id].size.with_commas(),
-    ])
-  }
+  tables.write("link", queue_columns, layout.queues.size, id => {
+    (queue, bound) = (layout.queues[id], bounds.queues[id])
+    load = to_tenths_of_percent(layout.loads[queue.link], network.links[queue.link].rate)
+    Row {
+      name: link_names[queue.link],
+      priority: network.priorities[queue.priority],
+      numbers: [queue.visits.size, load, to_nanoseconds(bound.wait), bound.size],
+    }
+  }, add)
 
-  var flow_rows: List<List<Text>> = [["flow", "priority", "hops", "delay bound (us)"]]
-  for id, flow in network.flows {
-    flow_rows.push([
-      network.flow_name(id),
-      network.priorities[flow.priority],
-      network.route(id).size.with_commas(),
-      microseconds_text(bounds.delays[id]),
-    ])
-  }
-
-  "{format_table(queue_rows)}\n{format_table(flow_rows)}"
+  add("\n")
+  flow_columns = [count("hops"), microseconds("delay bound (us)")]
+  tables.write(
+    "flow",
+    flow_columns,
+    network.flows.size,
+    id => Row {
+      name: network.flow_name(id),
+      priority: network.priorities[network.flows[id].priority],
+      numbers: [network.route(id).size, to_nanoseconds(bounds.delays[id])],
+    },
+    add,
+  )
 }
 
-pub fn simulation(network: Network, layout: Layout, bounds: Bounds, tally: Tally) -> Text {
-  var queue_rows: List<List<Text>> = [
-    ["link", "priority", "size (B)", "peak (B)", "filled", "dropped"],
-  ]
-  for id, queue in layout.queues {
-    (size, seen) = (bounds.queues[id].size, tally.queues[id])
-    queue_rows.push([
-      network.links[queue.link].name(),
-      network.priorities[queue.priority],
-      size.with_commas(),
-      seen.peak.with_commas(),
-      percent_text(seen.peak, size),
-      seen.dropped.with_commas(),
-    ])
-  }
+pub fn simulation<E>(
+  network: Network,
+  layout: Layout,
+  bounds: Bounds,
+  tally: Tally,
+  add: fn([u8]) fails E,
+) {
+  link_names = network.links.map(link => link.name())
+  queue_columns = [count("size (B)"), count("peak (B)"), percent("filled"), count("dropped")]
+  tables.write("link", queue_columns, layout.queues.size, id => {
+    (queue, size, seen) = (layout.queues[id], bounds.queues[id].size, tally.queues[id])
+    Row {
+      name: link_names[queue.link],
+      priority: network.priorities[queue.priority],
+      numbers: [size, seen.peak, to_tenths_of_percent(seen.peak, size), seen.dropped],
+    }
+  }, add)
 
-  var flow_rows: List<List<Text>> = [
-    ["flow", "priority", "packets", "bound (us)", "worst (us)", "reached", "late"],
+  add("\n")
+  flow_columns = [
+    count("packets"),
+    microseconds("bound (us)"),
+    microseconds("worst (us)"),
+    percent("reached"),
+    count("late"),
   ]
-  for id, flow in network.flows {
+  tables.write("flow", flow_columns, network.flows.size, id => {
     (bound, seen) = (bounds.delays[id], tally.flows[id])
-    flow_rows.push([
-      network.flow_name(id),
-      network.priorities[flow.priority],
-      seen.sent.with_commas(),
-      microseconds_text(bound),
-      microseconds_text(seen.worst_delay),
-      percent_text(seen.worst_delay, bound),
-      seen.late.with_commas(),
-    ])
-  }
+    (worst, reached) =
+      (to_nanoseconds(seen.worst_delay), to_tenths_of_percent(seen.worst_delay, bound))
+    Row {
+      name: network.flow_name(id),
+      priority: network.priorities[network.flows[id].priority],
+      numbers: [seen.sent, to_nanoseconds(bound), worst, reached, seen.late],
+    }
+  }, add)
 
-  "{format_table(queue_rows)}\n{format_table(flow_rows)}\n{verdict(tally)}\n"
+  add("\n{verdict(tally)}\n")
 }
+
+fn count(title: Str) -> Column { Column { title, style: :count } }
+fn microseconds(title: Str) -> Column { Column { title, style: :microseconds } }
+fn percent(title: Str) -> Column { Column { title, style: :percent } }
 
 fn verdict(tally: Tally) -> Text {
   counts = "{tally.sent().with_noun("packet")} sent, {tally.dropped().with_commas()} dropped, {tally.late().with_commas()} late"
@@ -80,11 +93,4 @@ fn verdict(tally: Tally) -> Text {
   }
 
   "{if tally.is_clean() { "passed" } else { "FAILED" }}: {counts}{caveat}"
-}
-
-// Every table has two columns of names, and then numbers.
-fn format_table(rows: [List<Text>]) -> Text {
-  alignments =
-    List<unicode.Align>.filled_by(rows[0].size, column => if column < 2 { :left } else { :right })
-  unicode.format_table(rows, alignments)
 }

@@ -122,16 +122,12 @@ pub fn rate_text(rate: Int) -> Text {
   "{number.trim_suffix(".")}{unit.symbol}"
 }
 
-// Writes a time in microseconds, rounded up to a nanosecond.
-pub fn microseconds_text(picoseconds: Int) -> Text {
-  nanoseconds = picoseconds.ceil_div(1000)
-  "{(nanoseconds / 1000).with_commas()}.{(nanoseconds % 1000).zero_pad(3)}"
-}
+// Rounds up.
+pub fn to_nanoseconds(picoseconds: Int) -> Int { picoseconds.ceil_div(1000) }
 
-// Writes a share as a percentage, rounded up to a tenth.
-pub fn percent_text(part: Int, whole: Int) -> Text {
+// Rounds up.
+pub fn to_tenths_of_percent(part: Int, whole: Int) -> Int {
   require whole >= 1
 
-  tenths = (i128(part) * 1000 + whole - 1) / whole
-  "{tenths / 10}.{tenths % 10}%"
+  Int((i128(part) * 1000 + whole - 1) / whole)
 }

@@ -1,3 +1,13 @@
+import ./tables { Style }
+
+fn microseconds_text(picoseconds: Int) -> Text {
+  Style.microseconds.text(to_nanoseconds(picoseconds))
+}
+
+fn percent_text(part: Int, whole: Int) -> Text {
+  Style.percent.text(to_tenths_of_percent(part, whole))
+}
+
 test "each unit is read exactly" {
   expect ["84B", "1.5kB", "2MB", "7.000B"].map(text => parse_size(text)) == [84, 1500, 2_000_000, 7]
   expect ["1bit/s", "67.2kbit/s", "100Mbit/s", "2.5Gbit/s"].map(text => parse_rate(text))
