@@ -1,10 +1,10 @@
 // Bounds every queue's backlog and every flow's delay, by carrying each flow's curves along its
 // route.
-import ./curves { Arrival, Service, TooLong }
-import ./layout { Layout, Queue }
+import ./curves { Amount, Arrival, Service, TooLong }
+import ./layout { Layout, Queue, sources }
 import ./network { Flow, Link, Network, Refusal }
 import ./shaping { Shaped }
-import ./units { Time }
+import ./units { Time, max_rate }
 
 pub data QueueBound {
   size: Int,   // in bytes, counting the whole of a packet that's being sent
@@ -17,8 +17,9 @@ pub data Bounds {
 }
 
 pub fn analyse(network: Network, layout: Layout) -> Bounds {
-  var journeys = network.flows.map(flow => Journey.start(flow))
+  var journeys = network.flows.map(flow => Journey.start(flow)), inputs = List<Shaped>()
   var queues = List.filled(layout.queues.size, QueueBound { size: 0, wait: 0 })
+  var sums = List<InputSum>()
 
   // The traffic of each queue, together with that of the more urgent ones on its link
   var traffic_down_to = List.filled(layout.queues.size, curves.silence)
@@ -27,10 +28,22 @@ pub fn analyse(network: Network, layout: Layout) -> Bounds {
     queue = layout.queues[id]
     link = network.links[queue.link]
     urgent = layout.next_more_urgent(id).map(ahead => traffic_down_to[ahead]) else curves.silence
-    inputs = inputs_of(queue, network, layout, journeys)
-    traffic_down_to[id] = urgent.plus(unshaped_total(inputs))
+    add_up_inputs(id, network, layout, journeys, edit sums)
+    inputs.clear()
+    for at, feeder in layout.feeders(id) { inputs.push(sums[at].shaped(feeder, network, layout)) }
+    total = unshaped_total(inputs)
+    traffic_down_to[id] = urgent.plus(total)
 
-    queues[id] = serve(queue, link, urgent, inputs, edit journeys) catch TooLong {} {
+    {
+      (bound, service) = serve(queue, link, urgent, inputs)
+      queues[id] = bound
+      for visit in layout.visits(id) {
+        flow = network.flows[visit.flow]
+        edit journey = journeys[visit.flow]
+        share = curves.fifo_share(service, others: total.minus(journey.arrival(flow)))
+        journey.cross(flow, share, bound.wait, link.latency)
+      }
+    } catch TooLong {} {
       fail too_long("queue {link.name()} {network.priorities[queue.priority]}")
     }
   }
@@ -42,27 +55,33 @@ fn too_long(place: Str) -> Refusal {
   Refusal { reason: "packets could take more than 10 days to get through {place}" }
 }
 
-// The traffic that each other link brings to a queue, and any that starts there.
-fn inputs_of(queue: Queue, network: Network, layout: Layout, journeys: [Journey]) -> List<Shaped> {
-  var inputs = List<Shaped>()
-  for upstream, visits in queue.visits.group_by(visit => layout.upstream(visit)) {
-    var bucket = curves.silence, largest_packet = 0
-    for visit in visits {
-      bucket = bucket.plus(journeys[visit.flow].arrival)
-      largest_packet = max(largest_packet, network.flows[visit.flow].packet)
-    }
+// The traffic that one other link brings to a queue, or that starts there.
+type InputSum { bucket: Arrival = curves.silence, largest_packet: Size = 0 }
 
-    line = if upstream is some(feeder) {
-      link = network.links[layout.queues[feeder].link]
-      Arrival { burst: curves.from_bytes(largest_packet), rate: link.rate }
-    } else {
-      bucket  // A source can hand over its whole burst at once.
-    }
-
-    inputs.push(Shaped { line, bucket })
+fn add_up_inputs(
+  queue: Size,
+  network: Network,
+  layout: Layout,
+  journeys: [Journey],
+  edit sums: List<InputSum>,
+) {
+  sums.clear()
+  sums.grow_to(layout.feeders(queue).size, InputSum {})
+  for visit in layout.visits(queue) {
+    flow = network.flows[visit.flow]
+    edit sum = sums[visit.input]
+    sum.bucket = sum.bucket.plus(journeys[visit.flow].arrival(flow))
+    sum.largest_packet = max(sum.largest_packet, flow.packet)
   }
+}
 
-  inputs
+fn InputSum.shaped(self, feeder: u32, network: Network, layout: Layout) -> Shaped {
+  // A source can hand over its whole burst at once.
+  if feeder == sources { return Shaped { line: @bucket, bucket: @bucket } }
+
+  link = network.links[layout.queues[feeder].link]
+  line = Arrival { burst: curves.from_bytes(@largest_packet), rate: link.rate }
+  Shaped { line, bucket: @bucket }
 }
 
 fn unshaped_total(inputs: [Shaped]) -> Arrival {
@@ -71,14 +90,8 @@ fn unshaped_total(inputs: [Shaped]) -> Arrival {
   total
 }
 
-// Bounds one queue, and moves its flows on to their next queues.
-fn serve(
-  queue: Queue,
-  link: Link,
-  urgent: Arrival,
-  inputs: [Shaped],
-  edit journeys: [Journey],
-) -> QueueBound {
+// Bounds one queue, and returns the service that its whole packets get.
+fn serve(queue: Queue, link: Link, urgent: Arrival, inputs: [Shaped]) -> (QueueBound, Service) {
   bit_service = curves.leftover(link.usable_rate(), urgent, curves.from_bytes(queue.blocking))
   wait = curves.delay(shaping.envelope(inputs, bit_service.rate, start: 0), bit_service)
 
@@ -88,40 +101,40 @@ fn serve(
   packet_service = bit_service.delayed(packet_time)
   input = shaping.envelope(inputs, packet_service.rate, start: packet_service.latency)
   size = curves.to_bytes(curves.backlog(input, packet_service))
-
-  total = unshaped_total(inputs)
-  for visit in queue.visits {
-    edit journey = journeys[visit.flow]
-    share = curves.fifo_share(packet_service, others: total.minus(journey.arrival))
-    journey.cross(share, wait, link.latency)
-  }
-
-  QueueBound { size, wait }
+  (QueueBound { size, wait }, packet_service)
 }
 
 // What's known of a flow, as far along its route as the analysis has come.
 type Journey {
-  source: Arrival,
-  arrival: Arrival,   // at its next queue
-  service: Service?,  // the convolution of all its hops so far
+  burst: Amount,     // at its next queue
+  service: Service,  // the convolution of all its hops so far
   delay: Time,
 }
 
-fn Journey.start(flow: Flow) -> Journey {
-  source = Arrival { burst: curves.from_bytes(flow.burst), rate: flow.rate }
-  Journey { source, arrival: source, service: none, delay: 0 }
+fn source_of(flow: Flow) -> Arrival {
+  Arrival { burst: curves.from_bytes(flow.burst), rate: flow.rate }
 }
+
+// No link is faster than this service, so a convolution with it changes nothing.
+fn Journey.start(flow: Flow) -> Journey {
+  Journey {
+    burst: source_of(flow).burst,
+    service: Service { rate: max_rate, latency: 0 },
+    delay: 0,
+  }
+}
+
+fn Journey.arrival(self, flow: Flow) -> Arrival { Arrival { burst: @burst, rate: flow.rate } }
 
 // The flow's own share of the queue and the wait of the whole queue each give safe bounds. Neither
 // is always the better, so this takes the lower each time.
-fn Journey.cross(edit self, share: Service, wait: Time, latency: Time) {
-  by_share = curves.deconvolve(@arrival, share)
-  by_wait = @arrival.delayed(wait)
-  @arrival = if by_share.burst < by_wait.burst { by_share } else { by_wait }
+fn Journey.cross(edit self, flow: Flow, share: Service, wait: Time, latency: Time) {
+  by_share = curves.deconvolve(@arrival(flow), share)
+  by_wait = @arrival(flow).delayed(wait)
+  @burst = min(by_share.burst, by_wait.burst)
 
   // Convolving the hops charges the flow for its own burst once, and not at every hop.
-  hop = share.delayed(latency)
-  service = if @service is some(before) { curves.convolve(before, hop) } else { hop }
-  @service = service
-  @delay = min(curves.delay(@source, service), curves.checked_time(@delay + wait + latency))
+  @service = curves.convolve(@service, share.delayed(latency))
+  @delay =
+    min(curves.delay(source_of(flow), @service), curves.checked_time(@delay + wait + latency))
 }

@@ -1,5 +1,9 @@
 // These cases are worked by hand. At 8Mbit/s, a byte takes a microsecond.
+import random
 import ./description
+import ./plain_analysis
+import ./plain_layout
+import ./samples
 
 const microsecond = 1_000_000
 
@@ -10,10 +14,9 @@ const line = """
   link c -> d rate=8Mbit/s latency=7us
   """
 
-fn bounds_of(flows: [Str]) -> Bounds {
-  network = description.parse("{line}\n{flows.join("\n")}")
-  analyse(network, Layout(network))
-}
+fn analysed(network: Network) -> Bounds { analyse(network, Layout(network)) }
+
+fn bounds_of(flows: [Str]) -> Bounds { analysed(description.parse("{line}\n{flows.join("\n")}")) }
 
 test "a lone flow waits for its own burst, and a packet keeps its room while it's sent" {
   bounds = bounds_of(["flow f priority=low packet=100B burst=300B rate=800kbit/s route=c,d"])
@@ -70,4 +73,43 @@ test "a delay that's too long to count is refused" {
     "flow f priority=low packet=1B burst=1MB rate=1bit/s route=a,b",
     "flow x priority=high packet=1B burst=1B rate=7999999bit/s route=a,b",
   ]) fails Refusal { reason: "packets could take more than 10 days to get through queue a->b low" }
+}
+
+fn expect_plain_bounds(network: Network) {
+  expected = plain_analysis.analyse(network, plain_layout.Layout(network)) catch refusal {
+    expect analysed(network) fails Refusal { reason: refusal.reason }
+    return
+  }
+
+  expect analysed(network) == expected
+}
+
+test "it gives the plain version's bounds" (seed: u32, is_fast: Bool, is_tiny: Bool) {
+  var rng = random.new(seed)
+  rates: [Int] = if is_fast { samples.fast_rates } else { [9600, 1_500_000, 100_000_000] }
+  largest_packet = if is_tiny { 3 } else { Int(10).pow(rng.between(3, 8)) }
+  expect_plain_bounds(samples.mesh(edit rng, rates, largest_packet))
+  expect_plain_bounds(samples.busy_ring(edit rng, rates, min(largest_packet, 1500)))
+}
+
+test "it gives the plain version's bounds or refusal for any routes round a ring" (seed: u32) {
+  var rng = random.new(seed)
+  var network = Network(["high", "middle", "low"], List.filled_by(5, node => Link {
+    from: "n{node}",
+    to: "n{(node + 1) % 5}",
+    rate: 1000,
+    latency: [0, 0, 1, units.max_time / 2][rng.below(4)],
+  }))
+
+  for id in 0..rng.between(1, 14) {
+    start = rng.below(5)
+    flow = Flow { priority: rng.below(3), packet: 5, burst: 9, rate: rng.between(1, 300) }
+    network.add_flow(
+      "f{id}",
+      flow,
+      List.filled_by(rng.between(1, 4), hop => u32((start + hop) % 5)),
+    )
+  }
+
+  expect_plain_bounds(network)
 }

@@ -3,42 +3,59 @@ import graph
 import ./network { Network, Refusal }
 import ./units { ByteCount, rate_text }
 
-// A flow's visit to a queue. `hop` is the position in its route.
-pub data Visit { flow: Size, hop: Size }
+// A flow's visit to a queue. `input` is the way that it comes in, as a position in `feeders`.
+pub data Visit { flow: u32, input: u32 }
 
 // A link has a queue for each priority that crosses it.
 pub data Queue {
   link: Size,
   priority: Size,
-  visits: List<Visit>,
   largest_packet: ByteCount,
   blocking: Size = 0,  // the largest less urgent packet on the link
 }
 
+// Every queue's visits are kept end to end, and so are its feeders.
 pub type Layout {
-  pub readonly queues: List<Queue>,      // by link, and then with the most urgent first
-  pub readonly paths: List<List<Size>>,  // each flow's queues
-  pub readonly loads: List<Int>,         // each link's traffic, in bits per second
-  pub readonly order: List<Size>,        // each queue, after all that it depends on
+  pub readonly queues: List<Queue>,    // by link, and then with the most urgent first
+  pub readonly loads: List<Int>,       // each link's traffic, in bits per second
+  pub readonly order: List<u32> = [],  // each queue, after all that it depends on
+  all_visits: List<Visit> = [],
+  visit_bounds: List<Size>,
+  all_feeders: List<u32> = [],
+  feeder_bounds: List<Size> = [0],
 }
+
+// In place of a queue, this stands for the sources that hand their packets straight to one.
+pub const sources = u32.max_value()
 
 // Refuses a network whose queues have no bounds, or none that can be worked out hop by hop.
 pub fn Layout.new(network: Network) -> Layout {
-  loads = checked_loads(network)
-  queues = find_queues(network)
-  var paths = List.filled_by(network.flows.size, id => List<Size>.filled(network.route(id).size, 0))
-  for id, queue in queues {
-    for visit in queue.visits { paths[visit.flow][visit.hop] = id }
-  }
-
-  var layout = Layout { queues, paths, loads, order: [] }
+  by_priority = flows_by_priority(network)
+  var layout = Layout.count(network, by_priority)
+  layout.check_loads(network)
+  layout.place_visits(network, by_priority)
+  layout.find_feeders()
   layout.order = layout.dependency_order(network)
   layout
 }
 
-// The queue that a visit's packets come from, or none at the flow's source.
-pub fn Layout.upstream(self, visit: Visit) -> Size? {
-  if visit.hop == 0 { none } else { @paths[visit.flow][visit.hop - 1] }
+// In the order of their flows.
+pub fn Layout.visits(self, queue: Size) -> [Visit] {
+  @all_visits[@visit_bounds[queue]..@visit_bounds[queue + 1]]
+}
+
+// The queues that a queue's packets come from, which may include `sources`, in the order of their
+// first visits.
+pub fn Layout.feeders(self, queue: Size) -> [u32] {
+  @all_feeders[@feeder_bounds[queue]..@feeder_bounds[queue + 1]]
+}
+
+// The queues that a flow passes through.
+pub fn Layout.path(self, network: Network, flow: Size) -> List<Size> {
+  priority = network.flows[flow].priority
+  network.route(flow).map(
+    link => @queues.partition_point(queue => (queue.link, queue.priority) < (Size(link), priority))
+  )
 }
 
 // The queue on the same link that's served just ahead of this one.
@@ -46,79 +63,146 @@ pub fn Layout.next_more_urgent(self, id: Size) -> Size? {
   if id > 0 and @queues[id - 1].link == @queues[id].link { id - 1 } else { none }
 }
 
-fn checked_loads(network: Network) -> List<Int> {
-  var loads = List.filled(network.links.size, 0)
+fn flows_by_priority(network: Network) -> List<u32> {
+  var next = List.filled(network.priorities.size + 1, 0)
+  for flow in network.flows { next[flow.priority + 1] += 1 }
+  for priority in 1..next.size { next[priority] += next[priority - 1] }
+
+  var sorted = List.filled(network.flows.size, u32(0))
   for id, flow in network.flows {
-    for link in network.route(id) {
-      loads[link] = loads[link].checked_add(flow.rate) else fail Refusal {
-        reason: "link {network.links[link].name()} is overloaded a million times over",
-      }
-    }
+    sorted[next[flow.priority]] = u32(id)
+    next[flow.priority] += 1
   }
 
-  for id, link in network.links {
-    if loads[id] > link.usable_rate() {
-      rates =
-        "its flows need {rate_text(loads[id])}, but it carries {rate_text(link.usable_rate())}"
-      fail Refusal { reason: "link {link.name()} is overloaded: {rates}" }
-    }
-  }
-
-  loads
+  sorted
 }
 
-fn find_queues(network: Network) -> List<Queue> {
-  var found = Map<(Size, Size), Queue>()
-  for id, flow in network.flows {
-    for hop, link in network.route(id) {
-      edit queue = found.get_or_insert((Size(link), flow.priority), Queue {
-        link,
-        priority: flow.priority,
-        visits: [],
-        largest_packet: flow.packet,
-      })
+// What has been seen of one link's traffic, at the priority in hand.
+type Census { visits: Int = 0, largest_packet: Int = 0 }
 
-      queue.visits.push(Visit { flow: id, hop })
-      queue.largest_packet = max(queue.largest_packet, flow.packet)
+// Finds the queues, the loads, and how many visits each queue has.
+fn Layout.count(network: Network, by_priority: [u32]) -> Layout {
+  var found = List<(Queue, Int)>(), loads = List.filled(network.links.size, 0)
+  var censuses = List.filled(network.links.size, Census {}), crossed = List<u32>()
+  for flows in by_priority.chunks_by(id => network.flows[id].priority) {
+    for id in flows {
+      flow = network.flows[id]
+      for link in network.route(id) {
+        edit census = censuses[link]
+        if census.visits == 0 { crossed.push(link) }
+        census.visits += 1
+        census.largest_packet = max(census.largest_packet, flow.packet)
+        loads[link] = loads[link].checked_add(flow.rate) else fail vast_overload(network)
+      }
     }
+
+    priority = network.flows[flows[0]].priority
+    for link in crossed {
+      Census { visits, largest_packet } = replace(edit censuses[link], Census {})
+      found.push((Queue { link, priority, largest_packet }, visits))
+    }
+
+    crossed.clear()
   }
 
-  var queues = found.values()
-  queues.sort_by(queue => (queue.link, queue.priority))
+  found.sort_by_int(((queue, _)) => queue.link)
+  var queues = found.map(((queue, _)) => queue), visit_bounds: List<Size> = [0]
+  for id, (_, visits) in found { visit_bounds.push(visit_bounds[id] + visits) }
   for id in reverse 1..queues.size {
     if queues[id - 1].link == queues[id].link {
       queues[id - 1].blocking = max(queues[id].blocking, queues[id].largest_packet)
     }
   }
 
-  queues
+  Layout { queues, loads, visit_bounds }
+}
+
+// Names the first link whose load passes what an Int can hold, with the flows in their own order.
+fn vast_overload(network: Network) -> Refusal {
+  var loads = List.filled(network.links.size, 0)
+  for id, flow in network.flows {
+    for link in network.route(id) {
+      loads[link] = loads[link].checked_add(flow.rate) else return Refusal {
+        reason: "link {network.links[link].name()} is overloaded a million times over",
+      }
+    }
+  }
+
+  panic("a sum overflows in any order")
+}
+
+fn Layout.check_loads(self, network: Network) {
+  for id, link in network.links {
+    if @loads[id] > link.usable_rate() {
+      rates =
+        "its flows need {rate_text(@loads[id])}, but it carries {rate_text(link.usable_rate())}"
+      fail Refusal { reason: "link {link.name()} is overloaded: {rates}" }
+    }
+  }
+}
+
+// For now, a visit's `input` is the queue that it comes from.
+fn Layout.place_visits(edit self, network: Network, by_priority: [u32]) {
+  // A link's queues fill one after another, since the flows come in order of priority.
+  var places = List.filled(network.links.size, (0, 0))
+  for id, queue in reverse @queues { places[queue.link] = (id, @visit_bounds[id]) }
+
+  var visits = List.filled(@visit_bounds[@queues.size], Visit { flow: 0, input: 0 })
+  for flow in by_priority {
+    var from = sources
+    for link in network.route(flow) {
+      (queue, at) = places[link]
+      visits[at] = Visit { flow, input: from }
+      places[link] = (queue + Int(at + 1 == @visit_bounds[queue + 1]), at + 1)
+      from = u32(queue)
+    }
+  }
+
+  @all_visits = visits
+}
+
+fn Layout.find_feeders(edit self) {
+  // Where each queue, and then the sources, was last put in `all_feeders`
+  var positions = List.filled(@queues.size + 1, -1)
+  for queue in 0..@queues.size {
+    first = @all_feeders.size
+    for edit visit in @all_visits[@visit_bounds[queue]..@visit_bounds[queue + 1]] {
+      edit position = positions[min(Int(visit.input), @queues.size)]
+      if position < first {
+        position = @all_feeders.size
+        @all_feeders.push(visit.input)
+      }
+
+      visit.input = u32(position - first)
+    }
+
+    @feeder_bounds.push(@all_feeders.size)
+  }
 }
 
 // A queue depends on those that feed it, and on the more urgent ones on its link. It needs only a
 // packet size from the less urgent ones, so a circle never mixes priorities.
-fn Layout.dependency_order(self, network: Network) -> List<Size> {
+fn Layout.dependency_order(self, network: Network) -> List<u32> {
   dependencies = graph.Graph.filled_by(@queues.size, (edit edges, id) => {
     if @next_more_urgent(id) is some(ahead) { edges.add(ahead) }
-    for visit in @queues[id].visits {
-      if @upstream(visit) is some(feeder) { edges.add(feeder) }
+    for feeder in @feeders(id) {
+      if feeder != sources { edges.add(feeder) }
     }
   })
 
-  order = dependencies.reverse_toposort() catch cycle {
+  dependencies.reverse_toposort() catch cycle {
     fail Refusal { reason: @describe_circle(network, cycle.nodes.reversed().map(id => Size(id))) }
   }
-
-  order.map(id => Size(id))
 }
 
 // Each queue in `circle` feeds the next, and the last feeds the first.
 fn Layout.describe_circle(self, network: Network, circle: [Size]) -> Text {
   var steps = List<Text>()
   for at, feeder in circle {
-    fed = @queues[circle[(at + 1) % circle.size]]
-    visit = fed.visits.first_where(visit => @upstream(visit) == feeder)
+    fed = circle[(at + 1) % circle.size]
+    visit = @visits(fed).first_where(visit => @feeders(fed)[visit.input] == feeder)
       else panic("a circle only follows routes")
-    (from, to) = (network.links[@queues[feeder].link], network.links[fed.link])
+    (from, to) = (network.links[@queues[feeder].link], network.links[@queues[fed].link])
     steps.push("{from.name()} feeds {to.name()} (flow {network.flow_name(visit.flow)})")
   }
 

@@ -11,20 +11,22 @@ fn flow(name: Str, priority: Str, route: Str, packet: Int = 100, rate: Str = "1k
   "flow {name} priority={priority} packet={packet}B burst=1kB rate={rate} route={route}"
 }
 
-fn on_ring(flows: [Text]) -> Layout { Layout(description.parse("{ring}\n{flows.join("\n")}")) }
+fn ring_with(flows: [Text]) -> Network { description.parse("{ring}\n{flows.join("\n")}") }
+fn on_ring(flows: [Text]) -> Layout { Layout(ring_with(flows)) }
 
 test "each priority on a link has a queue, blocked by the largest packet of any below it" {
-  layout = on_ring([
+  network = ring_with([
     flow("w", "low", "a,b", packet: 900),
     flow("x", "middle", "a,b,c", packet: 200),
     flow("y", "middle", "a,b", packet: 100),
     flow("z", "high", "a,b", packet: 950),
   ])
+  layout = Layout(network)
 
   expect layout.queues.map(
     queue => (queue.link, queue.priority, queue.largest_packet, queue.blocking)
   ) == [(0, 0, 950, 900), (0, 1, 200, 900), (0, 2, 900, 0), (1, 1, 200, 0)]
-  expect layout.paths == [[2], [1, 3], [1], [0]]
+  expect List.filled_by(4, id => layout.path(network, id)) == [[2], [1, 3], [1], [0]]
   expect layout.loads == [4000, 1000, 0]
 }
 

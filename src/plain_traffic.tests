@@ -42,10 +42,11 @@ pub fn converging(
 
   // No packet needs longer than this to reach any link.
   meeting = max_time
+  link = layout.queues[target].link
   var starts = List<Start>(), queue: Size? = target
   while queue is some(id) {
-    for visit in layout.queues[id].visits {
-      time = meeting + rng.between(0, spread) - travel_time(network, visit)
+    for visit in layout.visits(id) {
+      time = meeting + rng.between(0, spread) - travel_time(network, visit, link)
       starts.push(Start { flow: visit.flow, time })
     }
 
@@ -53,7 +54,7 @@ pub fn converging(
   }
 
   if worst_blocker(network, layout, target) is some(visit) {
-    starts.push(Start { flow: visit.flow, time: meeting - 1 - travel_time(network, visit) })
+    starts.push(Start { flow: visit.flow, time: meeting - 1 - travel_time(network, visit, link) })
   }
 
   rng.shuffle(edit starts)
@@ -63,9 +64,9 @@ pub fn converging(
 // This doesn't rely on the queue's own `blocking`, which is part of what's being tested.
 fn worst_blocker(network: Network, layout: Layout, target: Size) -> Visit? {
   var less_urgent = List<Visit>()
-  for queue in layout.queues[target + 1..] {
-    if queue.link != layout.queues[target].link { break }
-    less_urgent.extend(queue.visits)
+  for id in target + 1..layout.queues.size {
+    if layout.queues[id].link != layout.queues[target].link { break }
+    less_urgent.extend(layout.visits(id))
   }
 
   less_urgent.max_by(visit => network.flows[visit.flow].packet)
@@ -81,9 +82,10 @@ pub fn scattered(bounds: Bounds, edit rng: random.Rng) -> Plan {
 fn some_fraction(time: Int, edit rng: random.Rng) -> Int { time >> rng.below(8) }
 
 // How long a full packet takes to reach a queue if nothing is in its way.
-fn travel_time(network: Network, visit: Visit) -> Int {
+fn travel_time(network: Network, visit: Visit, link: Size) -> Int {
+  hop = network.route(visit.flow).find(u32(link)) else panic("a visit is on its route")
   flow = network.flows[visit.flow]
-  network.route(visit.flow)[..visit.hop]
+  network.route(visit.flow)[..hop]
     .sum(id => network.links[id].byte_time() * flow.packet + network.links[id].latency)
 }
 

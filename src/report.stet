@@ -20,7 +20,7 @@ pub fn sizes<E>(network: Network, layout: Layout, bounds: Bounds, add: fn([u8]) 
     Row {
       name: link_names[queue.link],
       priority: network.priorities[queue.priority],
-      numbers: [queue.visits.size, load, to_nanoseconds(bound.wait), bound.size],
+      numbers: [layout.visits(id).size, load, to_nanoseconds(bound.wait), bound.size],
     }
   }, add)
 

@@ -14,7 +14,7 @@ fn plain_sizes(network: Network, layout: Layout, bounds: Bounds) -> Text {
     queue_rows.push([
       link.name(),
       network.priorities[queue.priority],
-      queue.visits.size.with_commas(),
+      layout.visits(id).size.with_commas(),
       percent_text(layout.loads[queue.link], link.rate),
       microseconds_text(bounds.queues[id].wait),
       bounds.queues[id].size.with_commas(),

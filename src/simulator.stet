@@ -78,7 +78,8 @@ pub type Simulator {
 
 pub fn Simulator.new(network: Network, layout: Layout, bounds: Bounds) -> Simulator {
   var hops = List<Hop>(), senders = List<Sender>()
-  for flow, path in layout.paths {
+  for flow in 0..network.flows.size {
+    path = layout.path(network, flow)
     senders.push(Sender { first_hop: u32(hops.size), delay_bound: bounds.delays[flow] })
     for at, queue in path {
       hops.push(Hop {

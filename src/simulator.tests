@@ -16,7 +16,9 @@ type Model {
   admitted: Int = 0,
 }
 
-fn Model.queue(self, packet: ModelPacket) -> Int { @layout.paths[packet.release.flow][packet.hop] }
+fn Model.queue(self, packet: ModelPacket) -> Int {
+  @layout.path(@network, packet.release.flow)[packet.hop]
+}
 
 fn Model.link(self, packet: ModelPacket) -> Int { @network.route(packet.release.flow)[packet.hop] }
 

@@ -73,7 +73,7 @@ test "it gives up if a queue is a byte too small, or a bound a picosecond too sh
 
   flow = rounds[0][0].flow
   var smaller = copy exact, shorter = copy exact
-  smaller.queues[Layout(network).paths[flow].last() else 0].size -= 1
+  smaller.queues[Layout(network).path(network, flow).last() else 0].size -= 1
   shorter.delays[flow] -= 1
   expect swept(network, smaller, rounds, window) is none
   expect swept(network, shorter, rounds, window) is none

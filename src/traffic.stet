@@ -1,7 +1,7 @@
 // Makes rounds of bursty traffic that keeps to its buckets. Each round begins with full buckets.
 import random
 import ./analysis { Bounds }
-import ./layout { Layout, Visit }
+import ./layout { Layout }
 import ./network { Network }
 import ./simulator { Release }
 import ./sources { Bucket, Erratic, Greedy }
@@ -35,8 +35,9 @@ pub type Traffic {
 
 pub fn Traffic.new(network: Network, layout: Layout, bounds: Bounds) -> Traffic {
   byte_times = network.links.map(link => link.byte_time())
-  var approaches = layout.queues.map(queue => Approach {
-    starts: queue.visits.map(visit => start_to_meet(network, byte_times, visit)),
+  var approaches = List.filled_by(layout.queues.size, id => Approach {
+    starts: layout.visits(id)
+      .map(visit => start_to_meet(network, byte_times, visit.flow, layout.queues[id].link)),
     blocker: none,
   })
 
@@ -63,12 +64,15 @@ pub fn Traffic.new(network: Network, layout: Layout, bounds: Bounds) -> Traffic 
   }
 }
 
-// A full packet that's sent then reaches the queue at `meeting`, if nothing is in its way.
-fn start_to_meet(network: Network, byte_times: [Int], visit: Visit) -> Start {
-  flow = network.flows[visit.flow]
-  travel_time = network.route(visit.flow)[..visit.hop]
-    .sum(id => byte_times[id] * flow.packet + network.links[id].latency)
-  Start { flow: visit.flow, time: meeting - travel_time }
+// A full packet that's sent then reaches the link at `meeting`, if nothing is in its way.
+fn start_to_meet(network: Network, byte_times: [Int], flow: Size, link: Size) -> Start {
+  var time = meeting
+  for id in network.route(flow) {
+    if id == link { break }
+    time -= byte_times[id] * network.flows[flow].packet + network.links[id].latency
+  }
+
+  Start { flow, time }
 }
 
 // Every flow fires at one instant. The least urgent go first, so that they get in the way.

@@ -79,7 +79,7 @@ test "converging bursts meet at their link, a picosecond behind the largest less
   var rng = random.new(1), simulator = Simulator(network, layout, bounds)
   traffic = Traffic(network, layout, bounds)
   for _ in 0..50 {
-    plan = traffic.converging(target: layout.paths[1][0], limit: 100, edit rng)
+    plan = traffic.converging(target: layout.path(network, 1)[0], limit: 100, edit rng)
     simulator.run_round(traffic.releases(plan, edit rng))
   }
 

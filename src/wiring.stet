@@ -3,7 +3,7 @@
 // A *stream* is the packets that one queue passes to another, or that sources hand to a queue.
 import graph
 import ./analysis { Bounds }
-import ./layout { Layout }
+import ./layout { Layout, sources }
 import ./network { Network }
 
 // The stream of packets that have left their last queue.
@@ -39,58 +39,53 @@ pub type Wiring {
   pub readonly link_count: Size,
 }
 
-// `from` is a queue, or none for the sources.
-type Stream { from: Size?, to: Size }
-
 // Returns none if the network doesn't suit a sweep, as when its links feed each other in a circle.
 pub fn Wiring.of(network: Network, layout: Layout, bounds: Bounds) -> Wiring? {
+  var routes = List<u32>(), entrances = List<Entrance>()
+  for flow in 0..network.flows.size {
+    entrances.push(Entrance { hop: u32(routes.size), link: network.route(flow)[0] })
+    routes.grow_by(network.route(flow).size + 1, delivered)
+    routes.push(u32(flow))
+  }
+
   var junctions = bounds.queues.map(bound => Junction { size: bound.size })
-  var ids = Map<Stream, u32>(), source_streams = List<u32>()
-  var feeders = List.filled(network.links.size, List<Int>())
-  var outputs = List.filled(layout.queues.size, List<(Int, u32)>())
+  var outputs = List.filled(layout.queues.size, List<(Int, u32)>()), source_streams = List<u32>()
+  var feeding_links = List.filled(network.links.size, List<Int>()), stream_count = 1
   for id, queue in layout.queues {
-    var rates = Map<Stream, Int>()
-    for visit in queue.visits {
+    feeders = layout.feeders(id)
+    var rates = List.filled(feeders.size, 0), streams = List.filled(feeders.size, u32(0))
+    for visit in layout.visits(id) {
       flow = network.flows[visit.flow]
-      rates.get_or_insert(Stream { from: layout.upstream(visit), to: id }, 0) += flow.rate.ceil_div(
-        flow.packet
-      )
+      rates[visit.input] += flow.rate.ceil_div(flow.packet)
       junctions[id].largest_packet = max(junctions[id].largest_packet, flow.packet)
-      if visit.hop + 1 == network.route(visit.flow).size { outputs[id].push_unique((0, delivered)) }
     }
 
-    junctions[id].first_input = 1 + ids.size
-    for input in rates.entry_list().sorted_by(entry => entry.value) {
-      stream = u32(1 + ids.size)
-      ids[input.key] = stream
-      if input.key.from is some(feeder) {
-        outputs[feeder].push((input.value, stream))
-        feeders[queue.link].push(layout.queues[feeder].link)
+    junctions[id].first_input = stream_count
+    for input in rates.sorted_indexes((a, b) => a < b) {
+      streams[input] = u32(stream_count)
+      stream_count += 1
+      if feeders[input] == sources {
+        source_streams.push(streams[input])
       } else {
-        source_streams.push(stream)
+        outputs[feeders[input]].push((rates[input], streams[input]))
+        feeding_links[queue.link].push(layout.queues[feeders[input]].link)
       }
     }
 
-    junctions[id].end_input = 1 + ids.size
+    junctions[id].end_input = stream_count
+    for visit in layout.visits(id) {
+      route = network.route(visit.flow)
+      hop = route.find(u32(queue.link)) else panic("a visit is on its flow's route")
+      routes[entrances[visit.flow].hop + hop] = streams[visit.input]
+      if hop + 1 == route.size { outputs[id].push_unique((0, delivered)) }
+    }
   }
 
   for id, edit junction in junctions {
     junction.outputs = outputs[id].sorted().map(((_, stream)) => stream)
   }
 
-  var routes = List<u32>(), entrances = List<Entrance>()
-  for flow, path in layout.paths {
-    entrances.push(Entrance { hop: u32(routes.size), link: u32(layout.queues[path[0]].link) })
-    var from: Size? = none
-    for to in path {
-      routes.push(ids.get(Stream { from, to }) else panic("every visit has a stream"))
-      from = to
-    }
-
-    routes.extend([delivered, u32(flow)])
-  }
-
-  order = graph.Graph.of_lists(feeders).reverse_toposort() catch _ { return none }
+  order = graph.Graph.of_lists(feeding_links).reverse_toposort() catch _ { return none }
   stages = order.filter_map(link => stage_of(Size(link), network, layout))
   if stages.any(stage => stage.end_queue - stage.first_queue > max_queues_per_link) { return none }
 
@@ -99,7 +94,7 @@ pub fn Wiring.of(network: Network, layout: Layout, bounds: Bounds) -> Wiring? {
     junctions,
     entrances,
     source_streams,
-    stream_count: 1 + ids.size,
+    stream_count,
     routes,
     delay_bounds: bounds.delays.map(delay => Int(delay)),
     link_count: network.links.size,
