@@ -1,7 +1,8 @@
 // Bounds every queue's backlog and every flow's delay, by carrying each flow's curves along its
 // route.
+import hint
 import ./curves { Amount, Arrival, Service, TooLong }
-import ./layout { Layout, Queue, sources }
+import ./layout { Layout, Queue, Visit, sources }
 import ./network { Flow, Link, Network, Refusal }
 import ./shaping { Shaped }
 import ./units { Time, max_rate }
@@ -37,12 +38,15 @@ pub fn analyse(network: Network, layout: Layout) -> Bounds {
     {
       (bound, service) = serve(queue, link, urgent, inputs)
       queues[id] = bound
-      for visit in layout.visits(id) {
-        flow = network.flows[visit.flow]
-        edit journey = journeys[visit.flow]
-        share = curves.fifo_share(service, others: total.minus(journey.arrival(flow)))
-        journey.cross(flow, share, bound.wait, link.latency)
-      }
+      move_on(
+        layout.visits(id),
+        network.flows,
+        total,
+        service,
+        bound.wait,
+        link.latency,
+        edit journeys,
+      )
     } catch TooLong {} {
       fail too_long("queue {link.name()} {network.priorities[queue.priority]}")
     }
@@ -104,6 +108,25 @@ fn serve(queue: Queue, link: Link, urgent: Arrival, inputs: [Shaped]) -> (QueueB
   (QueueBound { size, wait }, packet_service)
 }
 
+// Moves a queue's flows on to their next queues.
+fn move_on(
+  visits: [Visit],
+  flows: [Flow],
+  total: Arrival,
+  service: Service,
+  wait: Time,
+  latency: Time,
+  edit journeys: [Journey],
+) {
+  hint.no_inline()
+  for visit in visits {
+    flow = flows[visit.flow]
+    edit journey = journeys[visit.flow]
+    share = curves.fifo_share(service, others: total.minus(journey.arrival(flow)))
+    journey.cross(flow, share, wait, latency)
+  }
+}
+
 // What's known of a flow, as far along its route as the analysis has come.
 type Journey {
   burst: Amount,     // at its next queue
@@ -135,6 +158,8 @@ fn Journey.cross(edit self, flow: Flow, share: Service, wait: Time, latency: Tim
 
   // Convolving the hops charges the flow for its own burst once, and not at every hop.
   @service = curves.convolve(@service, share.delayed(latency))
-  @delay =
-    min(curves.delay(source_of(flow), @service), curves.checked_time(@delay + wait + latency))
+  @delay = min(
+    curves.delay(source_of(flow), @service),
+    curves.add_times(@delay, curves.add_times(wait, latency)),
+  )
 }

@@ -48,9 +48,28 @@ pub fn checked_time(picoseconds: i128) -> Time {
   Int(picoseconds)
 }
 
+// The same for a sum of two times, which needs no i128.
+pub fn add_times(a: Time, b: Time) -> Time {
+  claim if succeeds { result == a + b }
+
+  if a + b > units.max_time { fail TooLong {} }
+  a + b
+}
+
+// `checked_time(divide_up(amount, rate))`, with one division instruction.
+inline fn time_to_send(amount: Amount, rate: Rate) -> Time {
+  claim if succeeds { (result - 1) * rate < amount <= result * rate }
+
+  high = u64(amount >> 64)
+  if high >= rate { fail TooLong {} }
+  (quotient, rest) = high.div_wide(u64.wrap(amount), u64(rate))
+  if quotient > units.max_time { fail TooLong {} }
+  add_times(Int(quotient), Int(rest > 0))
+}
+
 // Two flows together.
 pub fn Arrival.plus(self, other: Arrival) -> Arrival {
-  require @rate + other.rate <= max_rate
+  require @rate <= max_rate - other.rate
   claim every t: Time { result.at(t) == @at(t) + other.at(t) }
 
   Arrival { burst: @burst + other.burst, rate: @rate + other.rate }
@@ -72,10 +91,7 @@ pub fn convolve(first: Service, second: Service) -> Service {
     }
   }
 
-  Service {
-    rate: min(first.rate, second.rate),
-    latency: checked_time(first.latency + second.latency),
-  }
+  Service { rate: min(first.rate, second.rate), latency: add_times(first.latency, second.latency) }
 }
 
 // Convolution with a pure delay: the service if the output can be held back that long.
@@ -84,7 +100,7 @@ pub fn Service.delayed(self, delay: Time) -> Service {
     every t: Time { result.at(t) == @at(t - delay) }
   }
 
-  Service { rate: @rate, latency: checked_time(@latency + delay) }
+  Service { rate: @rate, latency: add_times(@latency, delay) }
 }
 
 // Min-plus deconvolution: what can leave a server. Its burst is also the most that can be inside.
@@ -124,7 +140,7 @@ pub fn delay(input: Arrival, service: Service) -> Time {
 
   claim if succeeds and input.burst > 0 { input.at(0) > service.at(result - 1) }
 
-  checked_time(service.latency + divide_up(input.burst, service.rate))
+  add_times(service.latency, time_to_send(input.burst, service.rate))
 }
 
 // What a link has left for one priority. It first finishes a less urgent packet of `blocking`, and
@@ -138,7 +154,7 @@ pub fn leftover(link_rate: Rate, urgent: Arrival, blocking: Amount) -> Service {
   }
 
   rate = link_rate - urgent.rate
-  Service { rate, latency: checked_time(divide_up(urgent.burst + blocking, rate)) }
+  Service { rate, latency: time_to_send(urgent.burst + blocking, rate) }
 }
 
 // What one flow gets of a first-in, first-out queue that it shares with `others`. This is

@@ -1,6 +1,7 @@
 // Reads the description of a network. README.md has the format.
 part usual_flows
 
+import hint
 import ./lookup { Names, Table }
 import ./network { Flow, Link, Network, Refusal }
 import ./units
@@ -21,7 +22,7 @@ pub type Parser {
   // A hash table of the flows' names. A slot has a flow's number plus 1, or 0 if it's free.
   flow_slots: List<u32> = List.filled(64, u32(0)),
 
-  route: List<u32> = [],        // of the flow in hand
+  route: List<u32> = [],        // room for the longest that there could be
   last_visits: List<Int> = [],  // for each node, the latest line with a route through it
 }
 
@@ -32,6 +33,13 @@ pub fn parse(bytes: [u8]) -> Network {
 }
 
 pub fn Parser.new() -> Parser { Parser {} }
+
+// A flow's line has some 64 bytes or more, and a hop four. A file that's very large may well be
+// the wrong one, so it gets no more room than a large description would.
+pub fn Parser.expect_bytes(edit self, size: Size) {
+  likely = min(size, 1 << 24)
+  @network.reserve(flows: likely / 64, hops: likely / 4)
+}
 
 pub fn Parser.add(edit self, piece: [u8]) {
   (some(first), some(last)) = (piece.find('\n'), piece.find_last('\n')) else {
@@ -128,6 +136,7 @@ fn Parser.declare_link(edit self, from: Str, to: Str, words: [Str]) {
   @link_between.add(key, u32(@network.links.size))
   @network.links.push(link)
   @last_visits.grow_to(@nodes.count(), 0)
+  @route.grow_to(@nodes.count(), 0)
 }
 
 // It's only 0 for a link from the first node to itself, which can't be declared.

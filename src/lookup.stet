@@ -2,28 +2,30 @@
 
 const multiplier: u64 = 0x9e37_79b9_7f4a_7c15
 
-// Mixes a number into 32 bits, each of which depends on all of it.
-inline fn spread(key: u64) -> Int {
-  Int(u32.wrap(key.mul_high(multiplier) ^ ((key *% multiplier) >> 32)))
-}
-
 type Slot { key: u64, id: u32 }
 
+const free = Slot { key: 0, id: 0 }
+
 // Maps numbers other than 0 to ids. It's kept sparse, so that a search seldom takes a second step.
-pub type Table { slots: List<Slot> = List.filled(16, Slot { key: 0, id: 0 }), count: Size = 0 }
+pub type Table {
+  slots: List<Slot> = List.filled(64, free),
+  shift: Int where 1 <= it <= 58 = 58,  // This leaves as many bits as a position has.
+  count: Size = 0,
+}
 
 pub fn Table.new() -> Table { Table {} }
 
 // Where the key is, or else where it belongs.
 inline fn Table.position(self, key: u64) -> Int {
-  var at = spread(key) & (@slots.size - 1)
+  var at = Int((key *% multiplier) >> @shift)
   while @slots[at].key != key and @slots[at].key != 0 { at = (at + 1) & (@slots.size - 1) }
   at
 }
 
 pub inline fn Table.get(self, key: u64) -> u32? {
-  slot = @slots[@position(key)]
-  if slot.key == 0 { none } else { slot.id }
+  var at = Int((key *% multiplier) >> @shift)
+  if @slots[at].key != key { at = @position(key) }
+  if @slots[at].key == 0 { none } else { @slots[at].id }
 }
 
 // The key has to be new.
@@ -31,8 +33,9 @@ pub fn Table.add(edit self, key: u64, id: u32) {
   require key != 0
 
   @count += 1
-  if @count * 4 > @slots.size {
-    for slot in replace(edit @slots, List.filled(4 * @slots.size, Slot { key: 0, id: 0 })) {
+  if @count * 8 > @slots.size {
+    @shift -= 1
+    for slot in replace(edit @slots, List.filled(2 * @slots.size, free)) {
       if slot.key != 0 { @slots[@position(slot.key)] = slot }
     }
   }
@@ -87,5 +90,6 @@ pub inline fn hash(name: [u8]) -> Int {
     at += 8
   }
 
-  spread(mixed ^ name[at..].load_le64_padded())
+  last = mixed ^ name[at..].load_le64_padded()
+  Int(u32.wrap(last.mul_high(multiplier) ^ ((last *% multiplier) >> 32)))
 }

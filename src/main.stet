@@ -47,6 +47,7 @@ fn run(command: Command) -> u8 {
 
 fn read_network(file: cli.FileOrDash) -> Network {
   var input = io.reader_or_stdin(file.path()), parser = description.Parser()
+  if input.size() is some(size) { parser.expect_bytes(size) }
   while input.next() is some(piece) { parser.add(piece) }
   parser.finish()
 }

@@ -31,6 +31,14 @@ pub fn Network.new(take priorities: List<Text>, take links: List<Link>) -> Netwo
   Network { priorities, links }
 }
 
+// Makes room, which costs nothing until it's used, so that the lists needn't move as they grow.
+pub fn Network.reserve(edit self, flows: Size, hops: Size) {
+  @flows.reserve(flows)
+  @name_bounds.reserve(flows)
+  @route_bounds.reserve(flows)
+  @routes.reserve(hops)
+}
+
 pub fn Network.add_flow(edit self, name: Str, flow: Flow, route: [u32]) {
   require route.size > 0
 

@@ -81,7 +81,7 @@ const triples: List<[u8; 3]> =
   List.filled_by(1000, n => [u8('0' + n / 100), u8('0' + n / 10 % 10), u8('0' + n % 10)])
 
 // Writes a number at the end of `room`.
-fn Style.write(self, number: Int, edit room: [u8]) {
+inline fn Style.write(self, number: Int, edit room: [u8]) {
   require number >= 0
 
   var rest = u64(number), end = room.size

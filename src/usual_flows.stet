@@ -16,8 +16,7 @@ fn Parser.read_usual_flow(edit self, text: Str, start: Int) -> Int? {
   if name.is_empty() { return none }
 
   // There are five fields, so if none is missing then none is repeated.
-  var priority: u32? = none, packet = 0, burst = 0, rate = 0
-  @route.clear()
+  var priority: u32? = none, packet = 0, burst = 0, rate = 0, hops = 0
   for _ in 0..5 {
     if bytes.get(at) != ' ' { return none }
     at = skip_spaces(bytes, at + 1)
@@ -32,14 +31,22 @@ fn Parser.read_usual_flow(edit self, text: Str, start: Int) -> Int? {
     } else if begins_with(word, "rate=") {
       (rate, at) = try units.read_short(bytes, at + 5, :rate)
     } else if begins_with(word, "route=") {
-      at = try @read_route(text, at + 6)
+      (hops, at) = try read_route(
+        text,
+        at + 6,
+        @nodes,
+        @link_between,
+        @line_count,
+        edit @last_visits,
+        edit @route,
+      )
     } else {
       return none
     }
   }
 
   if bytes.get(at) != '\n' { at = try end_of_statement(bytes, at) }
-  if burst < packet or @route.is_empty() { return none }
+  if burst < packet or hops == 0 { return none }
 
   flow = Flow {
     priority: try priority,
@@ -51,7 +58,7 @@ fn Parser.read_usual_flow(edit self, text: Str, start: Int) -> Int? {
   slot = @flow_slot(name)
   if @flow_slots[slot] != 0 { return none }
 
-  @network.add_flow(name, flow, @route)
+  @network.add_flow(name, flow, @route[..hops])
   @index_last_flow(slot)
   at + 1
 }
@@ -79,23 +86,34 @@ inline fn find_name(names: Names, text: Str, at: Int) -> (u32, Int)? {
   size = words.name_size(word)
   if size < 8 { return (try names.get_short(word, size), at + size) }
 
+  hint.cold_path()
   var end = at + 8
   while end < text.size and text[end] >= '-' { end += 1 }
   (try names.get(text[at..end]), end)
 }
 
-// Adds the route's links to `route`, and returns where it ends.
-inline fn Parser.read_route(edit self, text: Str, start: Int) -> Int? {
-  (first, first_end) = try find_name(@nodes, text, start)
-  @last_visits[first] = @line_count
-  var from = first, at = first_end
+// Puts the route's links in `route`, and returns how many there are and where it ends. It notes
+// the line's number in `last_visits`, for each node that it passes.
+simd fn read_route(
+  text: Str,
+  start: Int,
+  nodes: Names,
+  link_between: Table,
+  line: Int,
+  edit last_visits: [Int],
+  edit route: [u32],
+) -> (Size, Int)? {
+  hint.no_inline()
+  (first, first_end) = try find_name(nodes, text, start)
+  last_visits[first] = line
+  var from = first, at = first_end, hops = 0
   while text.get(at) == ',' {
-    (to, end) = try find_name(@nodes, text, at + 1)
-    if replace(edit @last_visits[to], @line_count) == @line_count { return none }
+    (to, end) = try find_name(nodes, text, at + 1)
+    if replace(edit last_visits[to], line) == line { return none }
 
-    @route.push(try @link_between.get(link_key(from, to)))
-    (from, at) = (to, end)
+    route[hops] = try link_between.get(link_key(from, to))
+    (from, at, hops) = (to, end, hops + 1)
   }
 
-  at
+  (hops, at)
 }
