@@ -1,183 +1,240 @@
-// The inner loops of a sweep. Each takes runs of packets that are in order of arrival, and avoids
-// the branches that bursty traffic would make unpredictable.
+// Where a sweep keeps its packets, and the loops that move them about, eight at a time.
 import hint
+import cpu/simd
+import cpu/simd512
 
 // A time and a rank in one number, so that one comparison orders two arrivals at a link. The rank
-// is in the low bits, and says which comes first at one instant.
-pub type Key = Int where -1 <= it <= far
-pub const far = 1 << 61
+// is in the low bits, and says which comes first at one instant. A merge uses four more bits.
+pub type Key = Int where 0 <= it < 1 << 59
 
-// `key` is when it reaches its next queue, and `hop` is a position in `Wiring.routes`.
-pub data Packet { key: Key, released: Int, hop: u32, bytes: u32 }
+// No packet arrives this late.
+pub const far = 1 << 58
 
-// This marks the end of a run.
-pub const never_arrives = Packet { key: far, released: 0, hop: 0, bytes: 0 }
+// A tag has a packet's hop, above its position in a list of releases, above its size in bytes.
+pub const max_tag_hop = (1 << 24) - 1
+pub const max_tag_release = (1 << 24) - 1
+pub const max_tag_bytes = (1 << 16) - 1
 
-// Positions in a list of packets.
-pub data Run { start: Size, end: Size } where start <= end
+pub type Hop = u32 where it <= max_tag_hop
 
-pub fn Run.size(self) -> Size { @end - @start }
+pub inline fn tag_of(hop: Int, release: Int, bytes: Int) -> u64 {
+  require 0 <= hop <= max_tag_hop, 0 <= release <= max_tag_release, 0 <= bytes <= max_tag_bytes
 
-// Merges two runs that have no key in common, and have a spare place on either side. It works from
-// both ends, since each step has to wait for the one before it.
-pub fn merge(edit packets: [Packet], a: Run, b: Run, to: Size) {
+  (u64(hop) << 40) | (u64(release) << 16) | u64(bytes)
+}
+
+pub inline fn hop_of(tag: u64) -> Int { Int(tag >> 40) }
+pub inline fn release_of(tag: u64) -> Int { Int((tag >> 16) & max_tag_release) }
+pub inline fn bytes_of(tag: u64) -> Int { Int(tag & max_tag_bytes) }
+
+// The time of a byte on a link, in the steps of a key. That of any packet is then a `Ticks`.
+pub type ByteTime = Int where 0 <= it < 1 << 42
+pub type Ticks = Int where 0 <= it < far
+
+// The loops here may read and write this many places beyond the end of a run.
+pub const slack = 8
+
+// Positions in a Packets.
+pub data Run { start: Int, end: Int }
+
+pub inline fn Run.size(self) -> Int { @end - @start }
+
+// A packet is a key, which says when it reaches its next queue, and a tag.
+pub data Packets { keys: List<Key> = [], tags: List<u64> = [] } where tags.size == keys.size
+
+pub inline fn Packets.make_room(edit self, size: Int) {
+  if @keys.size < size + slack { @grow(size + slack) }
+}
+
+fn Packets.grow(edit self, size: Int) {
   hint.no_inline()
-  packets[a.start - 1].key = -1
-  packets[b.start - 1].key = -1
-  packets[a.end].key = far
-  packets[b.end].key = far
+  @keys.grow_to(size, 0)
+  @tags.grow_to(size, 0)
+}
 
-  var a_front = Int(a.start), b_front = Int(b.start), a_back = a.end - 1, b_back = b.end - 1
-  var front = Int(to), back = to + a.size() + b.size() - 1
-  while front <= back {
-    is_a_first = packets[a_front].key < packets[b_front].key
-    packets[front] = packets[if is_a_first { a_front } else { b_front }]
-    a_front += Int(is_a_first)
-    b_front += 1 - Int(is_a_first)
-    front += 1
+inline fn row<T: Plain>(items: [T], at: Int) -> [T; 8] {
+  part = items[at..at + 8]
+  var loaded = [part[0]; 8]
+  for k in 0..8 { loaded[k] = part[k] }
+  loaded
+}
 
-    is_a_last = packets[a_back].key > packets[b_back].key
-    packets[back] = packets[if is_a_last { a_back } else { b_back }]
-    a_back -= Int(is_a_last)
-    b_back -= 1 - Int(is_a_last)
-    back -= 1
+inline fn store<T: Plain>(edit items: [T], at: Int, values: [T; 8]) {
+  edit part = items[at..at + 8]
+  for k in 0..8 { part[k] = values[k] }
+}
+
+pub simd fn Packets.copy_in(edit self, from: Packets, run: Run, to: Int) {
+  simd512.enable()
+  for at in 0..run.size() by 8 {
+    store(edit @keys, to + at, row(from.keys, run.start + at))
+    store(edit @tags, to + at, row(from.tags, run.start + at))
   }
 }
 
-// A link, with its times as keys.
-pub data Line {
-  byte_time: Key,
-  last_rank: Key,  // all of a rank's bits
-  free: Key,       // when it finished its latest packet, with the last rank
-  limit: Key,      // It leaves a packet for later if it wouldn't finish before this.
+pub simd fn Packets.copy_run(edit self, run: Run, to: Int) {
+  simd512.enable()
+  for at in 0..run.size() by 8 {
+    (keys, tags) = (row(@keys, run.start + at), row(@tags, run.start + at))
+    store(edit @keys, to + at, keys)
+    store(edit @tags, to + at, tags)
+  }
 }
 
-// Sends packets until the line's limit, and notes when each finishes. `heads` has each queue's next
-// packet, the most urgent first, and each queue ends with `never_arrives`.
+// Merges two runs that are in order and have no key in common. Equal keys keep their order.
 //
-// Packets that have arrived are all ready when the link is free, and the most urgent wins that tie.
-// If none has, the first to arrive is ready first.
-pub fn serve(packets: [Packet], edit finishes: [Key], edit heads: [Size], edit line: Line) {
-  require finishes.size == packets.size
-
-  hint.no_inline()
-  match heads.size {
-    1 => serve_few(1, packets, edit finishes, edit heads, edit line)
-    2 => serve_few(2, packets, edit finishes, edit heads, edit line)
-    3 => serve_few(3, packets, edit finishes, edit heads, edit line)
-    4 => serve_few(4, packets, edit finishes, edit heads, edit line)
-    else => serve_many(packets, edit finishes, edit heads, edit line)
-  }
-}
-
-fn serve_many(packets: [Packet], edit finishes: [Key], edit heads: [Size], edit line: Line) {
-  loop {
-    var queue = 0, start = far
-    for at, head in heads {
-      ready = max(packets[head].key, line.free)
-      queue = if ready < start { at } else { queue }
-      start = min(start, ready)
+// Of eight from `a` and eight from `b` reversed, the lower of each pair are the eight that come
+// next. They rise and then fall, so three rounds of exchanges sort them.
+pub simd fn Packets.merge(edit self, a: Run, b: Run, to: Int) {
+  simd512.enable()
+  var at_a = a.start, at_b = b.start
+  for at in to..to + a.size() + b.size() by 8 {
+    from_a = numbered(row(@keys, at_a), first: 0, count: a.end - at_a)
+    from_b = numbered(row(@keys, at_b), first: 8, count: b.end - at_b)
+    var lower: [Numbered; 8] = [0; 8], is_from_a: u8 = 0
+    for k in 0..8 {
+      lower[k] = min(from_a[k], from_b[7 - k])
+      is_from_a |= if from_a[k] < from_b[7 - k] { u8(1) << k } else { 0 }
     }
 
-    chosen = heads[queue]
-    finish = (start | line.last_rank) + line.byte_time * packets[chosen].bytes
-    if finish >= line.limit { return }
-
-    finishes[chosen] = finish
-    line.free = finish
-    heads[queue] += 1
+    order = exchanged(exchanged(exchanged(lower, 4), 2), 1)
+    var keys: [Key; 8] = [0; 8]
+    for k in 0..8 { keys[k] = order[k] >> 4 }
+    tags = picked(row(@tags, at_a), row(@tags, at_b), order)
+    store(edit @keys, at, keys)
+    store(edit @tags, at, tags)
+    at_a += is_from_a.count_ones()
+    at_b += 8 - is_from_a.count_ones()
   }
 }
 
-// The same for up to four queues, with their heads in registers. `count` has to be a literal.
-inline fn serve_few(
-  count: Int,
-  packets: [Packet],
-  edit finishes: [Key],
-  edit heads: [Size],
-  edit line: Line,
+// A key with a number from 0 to 15 below it.
+type Numbered = Int where 0 <= it
+
+// Numbers the first `count` keys from `first`, and makes the others come last.
+inline fn numbered(keys: [Key; 8], first: Int, count: Int) -> [Numbered; 8] {
+  require 0 <= first <= 8
+
+  var out: [Numbered; 8] = [0; 8]
+  for k in 0..8 {
+    out[k] = if k < count { (keys[k] << 4) + first + k } else { Int.max_value() }
+  }
+
+  out
+}
+
+inline fn exchanged(values: [Numbered; 8], distance: Int) -> [Numbered; 8] {
+  var out = values
+  for k in 0..8 {
+    other = values[(k ^ distance) & 7]
+    out[k] = if k & distance == 0 { min(values[k], other) } else { max(values[k], other) }
+  }
+
+  out
+}
+
+// The tags of two rows, in the order of their numbers.
+inline fn picked(first: [u64; 8], second: [u64; 8], order: [Numbered; 8]) -> [u64; 8] {
+  var out = first
+  for k in 0..8 {
+    out[k] = if order[k] & 8 == 0 { first[order[k] & 7] } else { second[order[k] & 7] }
+  }
+
+  out
+}
+
+// Moves the packets of a run whose hops are in `first_hop..end_hop` to `to`, and closes up the
+// rest. Returns how many it moved.
+pub simd fn Packets.peel(edit self, run: Run, first_hop: Int, end_hop: Int, to: Int) -> Int {
+  simd512.enable()
+  var moved_end = to, kept_end = run.start
+  for at in run.start..run.end by 8 {
+    (keys, tags) = (row(@keys, at), row(@tags, at))
+    var matching: u8 = 0
+    for k in 0..8 {
+      hop = hop_of(tags[k])
+      matching |= if (first_hop <= hop) & (hop < end_hop) { u8(1) << k } else { 0 }
+    }
+
+    present = u8((1 << min(run.end - at, 8)) - 1)
+    (moved, kept) = (present & matching, present & ~matching)
+    store(edit @keys, moved_end, packed(keys, moved))
+    store(edit @tags, moved_end, packed(tags, moved))
+    moved_end += moved.count_ones()
+
+    store(edit @keys, kept_end, packed(keys, kept))
+    store(edit @tags, kept_end, packed(tags, kept))
+    kept_end += kept.count_ones()
+  }
+
+  moved_end - to
+}
+
+// Brings the values whose bits are set to the front.
+inline fn packed<T: Plain>(values: [T; 8], bits: u8) -> [T; 8] {
+  var order = [0; 8], out = values
+  for k in 0..8 { order[k] = set_bits[bits][k] }
+  for k in 0..8 { out[k] = values[order[k] & 7] }
+  out
+}
+
+// For each byte, the positions of its set bits.
+const set_bits: [[u8; 8]; 256] = positions_of_set_bits()
+
+fn positions_of_set_bits() -> [[u8; 8]; 256] {
+  var all = [[u8(0); 8]; 256]
+  for bits in 0..256 {
+    var count = 0
+    for position in 0..8 {
+      if (bits >> position) & 1 == 1 {
+        all[bits][count] = u8(position)
+        count += 1
+      }
+    }
+  }
+
+  all
+}
+
+// Notes how long each packet of a run takes to send.
+pub simd fn Packets.note_durations(self, run: Run, byte_time: ByteTime, edit durations: [Ticks]) {
+  simd512.enable()
+  for at in 0..run.size() by 8 {
+    var times: [Ticks; 8] = [0; 8]
+    tags = row(@tags, run.start + at)
+    for k in 0..8 { times[k] = bytes_of(tags[k]) * byte_time }
+    store(edit durations, at, times)
+  }
+}
+
+// What a packet's key gains between its finish on a link and its next queue.
+pub data Crossing { last_rank: Ticks, latency_and_rank: Ticks }
+
+pub inline fn Crossing.key_after(self, finish: Ticks) -> Key {
+  (finish & ~@last_rank) + @latency_and_rank
+}
+
+// Readies packets that have been sent for their next hops, and puts them at `to`.
+pub simd fn Packets.cross(
+  edit self,
+  run: Run,
+  finishes: [Ticks],
+  crossing: Crossing,
+  next_hops: [Hop],
+  to: Int,
 ) {
-  require finishes.size == packets.size, heads.size == count, count >= 1
-
-  var a = heads[0], b = heads[min(1, count - 1)]
-  var c = heads[min(2, count - 1)], d = heads[count - 1]
-  Line { byte_time, last_rank, limit, .. } = line
-  var free = line.free
-  loop {
-    var best = (a, max(packets[a].key, free))
-    if count >= 2 { best = sooner(best, (b, max(packets[b].key, free))) }
-    if count >= 3 {
-      var rest = (c, max(packets[c].key, free))
-      if count >= 4 { rest = sooner(rest, (d, max(packets[d].key, free))) }
-      best = sooner(best, rest)
+  simd512.enable()
+  simd.enable_gathers()
+  for at in 0..run.size() by 8 {
+    var keys: [Key; 8] = [0; 8], tags = row(@tags, run.start + at), hops: [Hop; 8] = [0; 8]
+    times = row(finishes, at)
+    for k in 0..8 { keys[k] = crossing.key_after(times[k]) }
+    for k in 0..8 { hops[k] = next_hops[hop_of(tags[k])] }
+    for k in 0..8 {
+      tags[k] = tag_of(hops[k], release_of(tags[k]), bytes_of(tags[k]))
     }
 
-    (chosen, start) = best
-    finish = (start | last_rank) + byte_time * packets[chosen].bytes
-    if finish >= limit { break }
-
-    finishes[chosen] = finish
-    free = finish
-    next = chosen + 1
-    a = if count == 1 or a == chosen { next } else { a }
-    if count >= 2 {
-      b = if b == chosen { next } else { b }
-    }
-
-    if count >= 3 {
-      c = if c == chosen { next } else { c }
-    }
-
-    if count >= 4 {
-      d = if d == chosen { next } else { d }
-    }
-  }
-
-  line.free = free
-  heads[0] = a
-  if count >= 2 { heads[1] = b }
-  if count >= 3 { heads[2] = c }
-  if count >= 4 { heads[3] = d }
-}
-
-// Of two packets and when they're ready, the one that goes first.
-inline fn sooner(urgent: (Size, Key), other: (Size, Key)) -> (Size, Key) {
-  if other.1 < urgent.1 { other } else { urgent }
-}
-
-// The most that one queue held as any of its sent packets finished, or `known` if that's more.
-// `packets` ends with `never_arrives`, and `finishes` has the times of those that were sent.
-pub fn peak(packets: [Packet], finishes: [Key], largest_packet: Int, known: Int) -> Int {
-  require largest_packet >= 1
-
-  hint.no_inline()
-  var most = known, few = known / largest_packet, at = 0
-
-  // Packets `first..end` add up to `held`, which is within `most`.
-  var first = 0, end = 0, held = 0
-  loop {
-    // So few packets can't beat the peak, whatever their sizes.
-    stop = min(finishes.size, packets.size - few)
-    while at < stop and packets[at + few].key > finishes[at] { at += 1 }
-    if at >= stop { return most }
-
-    if end <= at { (first, end, held) = (at, at, 0) }
-    for gone in packets[first..at] { held -= gone.bytes }
-    first = at
-
-    while end < packets.size - 1 and held + packets[end].bytes <= most {
-      held += packets[end].bytes
-      end += 1
-    }
-
-    while packets[end].key <= finishes[at] {
-      held += packets[end].bytes
-      end += 1
-    }
-
-    if held > most { (most, few) = (held, held / largest_packet) }
-
-    // Nothing can beat it until the next packet has arrived.
-    while at < finishes.size and finishes[at] < packets[end].key { at += 1 }
+    store(edit @keys, to + at, keys)
+    store(edit @tags, to + at, tags)
   }
 }

@@ -6,43 +6,45 @@
 // window is held for the next one. Rounds follow each other on one clock, far enough apart that
 // only a late packet could meet the next round.
 import hint
-import ./packets { Key, Line, Packet, Run, far, never_arrives }
+import ./packets { ByteTime, Crossing, Key, Packets, Run, Ticks, far, release_of, slack, tag_of }
+import ./sending { Line }
 import ./simulator { FlowTally, QueueTally, Release, Tally }
-import ./wiring { Junction, Stage, Wiring, delivered }
+import ./streams { Streams }
+import ./wiring { Wiring, delivered }
 
-// A packet was dropped or late, or a time is too large for a key.
+// A packet was dropped or late, or a number is too large for a key or a tag.
 pub data GaveUp {}
+
+type RankBits = Int where 0 <= it <= 40
 
 pub type Sweep {
   wiring: read Wiring,
   window: Int,  // how many releases to collect
-  rank_bits: Int where 0 <= it <= 60,
-  max_clock: Int,   // Twice this fits in a key.
+  rank_bits: RankBits,
+  max_clock: Int,   // Four times this fits in a key.
   round_gap: Int,   // longer than any delay bound
   offset: Int = 0,  // from the round's times to the clock
   clock: Int = 0,   // when the latest release was
 
-  released: List<Packet> = [],
+  // With their times on the clock: the held packets' releases, and from `first_new` the window's
+  released: List<Release> = [],
+  first_new: Size = 0,
   last_releases: List<Int>,  // for each link
-
-  // All of the window's streams, and then the packets of the link in hand
-  arena: List<Packet> = [],
-  arena_used: Size = 0,
-  streams: List<Run>,
-  counts: List<Size>,  // for each stream, and all 0 between uses
+  free_times: List<Key>,     // for each stage
+  streams: Streams,
 
   // The packets that are left from the last window, and those for the next, link by link
-  held: List<Packet> = [],
-  held_taken: Size = 0,
-  holding: List<Packet> = [],
-  held_counts: List<Size>,  // for each queue
-  free_times: List<Key>,    // for each stage
+  held: Packets = Packets {},
+  held_taken: Int = 0,
+  held_counts: List<Int>,  // for each queue
+  holding: Packets = Packets {},
+  holding_count: Int = 0,
+  held_releases: List<Release> = [],
 
   // Space for the link in hand
   busy_queues: List<(Size, Run)> = [],
   heads: List<Size> = [],
-  finishes: List<Key> = [],
-  inputs: List<Run> = [],
+  times: List<Ticks> = [],
 
   peaks: List<Int>,
   sent: List<Int>,
@@ -59,11 +61,7 @@ pub fn Sweep.new(wiring: Wiring, window: Int) -> Sweep {
   round_gap = (wiring.delay_bounds.max() else 0) + 1
   if round_gap > max_clock { fail GaveUp {} }
   for stage in wiring.stages {
-    for junction in wiring.junctions[stage.first_queue..stage.end_queue] {
-      if i128(stage.byte_time) * junction.largest_packet + stage.latency > max_clock {
-        fail GaveUp {}
-      }
-    }
+    if stage.latency > max_clock or stage.byte_time >= (1 << 42) >> rank_bits { fail GaveUp {} }
   }
 
   Sweep {
@@ -73,10 +71,9 @@ pub fn Sweep.new(wiring: Wiring, window: Int) -> Sweep {
     max_clock,
     round_gap,
     last_releases: List.filled(wiring.link_count, -1),
-    streams: List.filled(wiring.stream_count, Run { start: 0, end: 0 }),
-    counts: List.filled(wiring.stream_count, 0),
+    free_times: List<Key>.filled(wiring.stages.size, 0),
+    streams: Streams(wiring),
     held_counts: List.filled(wiring.junctions.size, 0),
-    free_times: List.filled(wiring.stages.size, -1),
     peaks: List.filled(wiring.junctions.size, 0),
     sent: List.filled(wiring.entrances.size, 0),
     worst_delays: List.filled(wiring.entrances.size, 0),
@@ -89,7 +86,7 @@ pub fn Sweep.begin_round(edit self, start: Int) {
     @drain()
     @clock = 0
     @last_releases.fill(-1)
-    @free_times.fill(-1)
+    @free_times.fill(0)
   }
 
   @offset = @clock + @round_gap - start
@@ -98,17 +95,9 @@ pub fn Sweep.begin_round(edit self, start: Int) {
 // A round's releases have to be in order of time, and no larger than their flows' packets.
 pub inline fn Sweep.release(edit self, release: Release) {
   now = release.time + @offset
-  if now > 2 * @max_clock { fail GaveUp {} }
-  if @released.size >= @window and now > @clock { @sweep_until(now) }
+  if @released.size - @first_new >= @window and now > @clock { @sweep_until(now) }
 
-  // An idle link starts on the first release of an instant, and the order of the rest only matters
-  // within a queue.
-  entrance = @wiring.entrances[release.flow]
-  rank = Int(replace(edit @last_releases[entrance.link], now) == now)
-  key = (now << @rank_bits) + rank
-  @released.push(Packet { key, released: now, hop: entrance.hop, bytes: release.bytes })
-  @counts[@wiring.routes[entrance.hop]] += 1
-  @sent[release.flow] += 1
+  @released.push(Release { ..release, time: now })
   @clock = now
 }
 
@@ -130,186 +119,184 @@ pub fn Sweep.finish(edit self) -> Tally {
 
 fn Sweep.drain(edit self) {
   @sweep_until(@clock + @round_gap)
-  if not @held.is_empty() { fail GaveUp {} }
+  if not @released.is_empty() { fail GaveUp {} }
 }
 
 // Moves every packet as far as it gets before `end`.
 fn Sweep.sweep_until(edit self, end: Int) {
   hint.no_inline()
-  @arena_used = 0
-  @make_room(@released.size + 2 * @wiring.source_streams.size)
-  @place_streams(@wiring.source_streams)
-  for packet in @released {
-    edit stream = @streams[@wiring.routes[packet.hop]]
-    @arena[stream.end] = Packet { ..packet, hop: packet.hop + 1 }
-    stream.end += 1
+  if end > 3 * @max_clock or @released.size > packets.max_tag_release { fail GaveUp {} }
+
+  @deal_releases()
+  for id in 0..@wiring.stages.size { @run_stage(id, end) }
+  @carry_over()
+}
+
+fn Sweep.deal_releases(edit self) {
+  hint.no_inline()
+  count = @released.size - @first_new
+  @streams.packets.make_room(2 * count)
+  entrances = @wiring.entrances[..]
+  edit keys = @streams.packets.keys[count..2 * count]
+  edit tags = @streams.packets.tags[count..2 * count]
+  var previous = Release { time: -1, flow: 0, bytes: 0 }, rank = 0
+  for at, release in @released[@first_new..] {
+    entrance = entrances[release.flow]
+    @sent[release.flow] += 1
+
+    // An idle link starts on its first release of an instant, so that flow has the rank 0. The
+    // order of the rest only matters within a queue.
+    is_tie = release.time == previous.time
+    rank &= Int(is_tie)
+    if is_tie & (release.flow != previous.flow) {
+      @last_releases[entrances[previous.flow].link] = release.time
+      rank = Int(@last_releases[entrance.link] == release.time)
+    }
+
+    keys[at] = (release.time << @rank_bits) + rank
+    tags[at] = tag_of(entrance.hop, @first_new + at, release.bytes)
+    previous = release
+  }
+
+  @streams.begin_window()
+  @streams.deal(@wiring, Run { start: count, end: 2 * count }, @wiring.source_streams)
+}
+
+// Keeps the packets that are being held, and only their releases, for the next window.
+fn Sweep.carry_over(edit self) {
+  @held_releases.clear()
+  for at, edit tag in @holding.tags[..@holding_count] {
+    @held_releases.push(@released[release_of(tag)])
+    tag = tag_of(packets.hop_of(tag), at, packets.bytes_of(tag))
   }
 
   @released.clear()
-  for id in 0..@wiring.stages.size { @run_stage(id, end) }
-
+  @released.extend(@held_releases)
+  @first_new = @released.size
   swap(edit @held, edit @holding)
-  @holding.clear()
-  @held_taken = 0
+  (@held_taken, @holding_count) = (0, 0)
 
   // Or a long backlog would be copied from window to window too often.
-  @window = max(@window, @held.size / 2)
-}
-
-// Gives each of these streams an empty run, with room for its count and a spare place on each side.
-inline fn Sweep.place_streams(edit self, streams: [u32]) {
-  var used = @arena_used
-  for stream in streams {
-    @streams[stream] = Run { start: used + 1, end: used + 1 }
-    used += replace(edit @counts[stream], 0) + 2
-  }
-
-  @arena_used = used
-}
-
-inline fn Sweep.make_room(edit self, size: Int) {
-  if @arena.size < size { @arena.grow_to(size, never_arrives) }
+  @window = max(@window, @first_new / 2)
 }
 
 fn Sweep.run_stage(edit self, id: Int, end: Int) {
   stage = @wiring.stages[id]
-
-  // The link's packets are laid out above all of the room that its own streams could need.
-  var packet_count = 0, output_count = 0
+  var size = 0
   @busy_queues.clear()
   for queue in stage.first_queue..stage.end_queue {
-    junction = @wiring.junctions[queue]
-    var count = @held_counts[queue]
-    for stream in @streams[junction.first_input..junction.end_input] { count += stream.size() }
+    count = @held_counts[queue] + @streams.count_into(@wiring.junctions[queue])
     if count == 0 { continue }
 
-    start = packet_count + @busy_queues.size
-    @busy_queues.push((queue, Run { start, end: start + count }))
-    packet_count += count
-    output_count += junction.outputs.size
+    @busy_queues.push((queue, Run { start: size, end: size + count }))
+    size += (count + slack).round_up(8)
   }
 
-  if packet_count == 0 { return }
+  if size == 0 { return }
 
-  base = @arena_used + packet_count + 2 * output_count
-  size = packet_count + @busy_queues.size
-  @make_room(base + size)
-  if @finishes.size < size { @finishes.grow_to(size, 0) }
-
-  @heads.clear()
-  for at in 0..@busy_queues.size {
-    (queue, run) = @busy_queues[at]
-    @gather(queue, to: base + run.start, spare: base + size)
-    @arena[base + run.end] = never_arrives
-    @heads.push(run.start)
-  }
+  // The link's queues are laid out above all of the room that its own streams could need.
+  base = @streams.used.round_up(8) + size
+  @gather(base, size)
 
   last_rank = (1 << @rank_bits) - 1
-  var line = Line {
-    byte_time: stage.byte_time << @rank_bits,
-    last_rank,
-    free: @free_times[id],
-    limit: max(end - stage.latency, 0) << @rank_bits,
-  }
-
-  packets.serve(@arena[base..base + size], edit @finishes[..size], edit @heads, edit line)
+  limit = max(end - stage.latency, 0) << @rank_bits
+  var line = Line { last_rank, free: @free_times[id], limit }
+  byte_time = ByteTime(stage.byte_time << @rank_bits)
+  @streams.packets.note_durations(Run { start: base, end: base + size }, byte_time, edit @times)
+  sending.serve(
+    @streams.packets.keys[base..base + size],
+    edit @times[..size],
+    edit @heads,
+    edit line,
+  )
   @free_times[id] = line.free
 
-  // This turns a packet's finish into its key at the next link.
-  crossing = (stage.latency << @rank_bits) - last_rank + stage.link + 2
+  latency_and_rank = (stage.latency << @rank_bits) + stage.link + 2
+  crossing = Crossing { last_rank, latency_and_rank }
   for at in 0..@busy_queues.size {
     (queue, run) = @busy_queues[at]
-    unsent = @heads[at]
-    junction = @wiring.junctions[queue]
-    @peaks[queue] = packets.peak(
-      @arena[base + run.start..base + run.end + 1],
-      @finishes[run.start..unsent],
-      junction.largest_packet,
-      known: @peaks[queue],
-    )
-    if @peaks[queue] > junction.size { fail GaveUp {} }
-
-    @holding.extend(@arena[base + unsent..base + run.end])
-    @held_counts[queue] = run.end - unsent
-    @pass_on(junction, base, Run { start: run.start, end: unsent }, crossing)
+    sent = Run { start: base + run.start, end: base + @heads[at] }
+    @note_peak(queue, sent, end: base + run.end, first_time: run.start)
+    @hold(queue, Run { start: sent.end, end: base + run.end })
+    @pass_on(queue, sent, first_time: run.start, crossing)
   }
 }
 
-// Puts all of a queue's packets in order of arrival, starting at `to`, and empties its streams.
-fn Sweep.gather(edit self, queue: Size, to: Size, spare: Size) {
-  held = @held[@held_taken..@held_taken + @held_counts[queue]]
-  @arena[to..to + held.size].copy_from(held)
-  @held_taken += held.size
-  after_held = to + held.size
+// Lays out each busy queue's packets in order of arrival, with those that were held first.
+inline fn Sweep.gather(edit self, base: Int, size: Int) {
+  @streams.packets.make_room(base + size)
+  if @times.size < size { @times.grow_to(size, 0) }
 
+  @heads.clear()
+  for (queue, run) in @busy_queues {
+    held = Run { start: @held_taken, end: @held_taken + @held_counts[queue] }
+    if held.size() > 0 { @streams.packets.copy_in(@held, held, to: base + run.start) }
+    @held_taken = held.end
+
+    to = base + run.start + held.size()
+    @streams.take_into(@wiring.junctions[queue], to, spare: base + size)
+    @streams.packets.keys[base + run.end] = far
+    @heads.push(run.start)
+  }
+}
+
+// The queue's packets stop at `end`, and their finishes are in `times` from `first_time`.
+inline fn Sweep.note_peak(edit self, queue: Size, sent: Run, end: Int, first_time: Int) {
   junction = @wiring.junctions[queue]
-  @inputs.clear()
-  for edit stream in @streams[junction.first_input..junction.end_input] {
-    if stream.size() > 0 { @inputs.push(stream) }
-    stream.end = stream.start
+  if (end - sent.start) * junction.largest_packet <= @peaks[queue] { return }
+
+  @peaks[queue] = sending.peak(
+    @streams.packets.keys[sent.start..end + 1],
+    @streams.packets.tags[sent.start..end + 1],
+    @times[first_time..first_time + sent.size()],
+    junction.largest_packet,
+    known: @peaks[queue],
+  )
+  if @peaks[queue] > junction.size { fail GaveUp {} }
+}
+
+inline fn Sweep.hold(edit self, queue: Size, unsent: Run) {
+  @held_counts[queue] = unsent.size()
+  if unsent.size() == 0 { return }
+
+  @holding.make_room(@holding_count + unsent.size())
+  @holding.copy_in(@streams.packets, unsent, to: @holding_count)
+  @holding_count += unsent.size()
+}
+
+inline fn Sweep.pass_on(edit self, queue: Size, sent: Run, first_time: Int, crossing: Crossing) {
+  junction = @wiring.junctions[queue]
+  if junction.only_output() == delivered {
+    finishes = @times[first_time..first_time + sent.size()]
+    tags = @streams.packets.tags[sent.start..sent.end]
+    return deliver(
+      tags,
+      at => crossing.key_after(finishes[at]) >> @rank_bits,
+      @released,
+      edit @worst_delays,
+    )
   }
 
-  if @inputs is [only] { @arena.copy_items(only.start, after_held, only.size()) }
-
-  // As in Huffman's method, the two shortest runs are merged each time. The streams are roughly in
-  // order of length, and so are the merged runs that follow them.
-  stream_count = @inputs.size
-  var next_stream = 0, next_merged = stream_count, free = spare
-  for merges_left in reverse 1..stream_count {
-    var pair = [Run { start: 0, end: 0 }; 2]
-    for edit run in pair {
-      is_stream = next_merged == @inputs.size
-        or (next_stream < stream_count
-          and @inputs[next_stream].size() < @inputs[next_merged].size())
-      run = @inputs[if is_stream { next_stream } else { next_merged }]
-      next_stream += Int(is_stream)
-      next_merged += Int(not is_stream)
-    }
-
-    var start = after_held
-    if merges_left > 1 {
-      merged = Run { start: free + 1, end: free + 1 + pair[0].size() + pair[1].size() }
-      (start, free) = (merged.start, merged.end + 1)
-      @make_room(free)
-      @inputs.push(merged)
-    }
-
-    packets.merge(edit @arena, pair[0], pair[1], start)
+  @streams.pass_on(@wiring, junction, sent, @times[first_time..], crossing)
+  if junction.delivers {
+    Run { start, end } = @streams.runs[delivered]
+    (keys, tags) = (@streams.packets.keys[start..end], @streams.packets.tags[start..end])
+    deliver(tags, at => keys[at] >> @rank_bits, @released, edit @worst_delays)
   }
 }
 
-// Deals out the packets that a queue has sent, which are at `base` plus `sent`, to its streams.
-fn Sweep.pass_on(edit self, junction: Junction, base: Size, sent: Run, crossing: Int) {
-  finishes = @finishes[sent.start..sent.end]
-  first = base + sent.start
-  routes = @wiring.routes
-  if junction.outputs == [delivered] {
-    for at, packet in @arena[first..first + finishes.size] {
-      edit worst = @worst_delays[routes[packet.hop + 1]]
-      worst = max(worst, ((finishes[at] + crossing) >> @rank_bits) - packet.released)
-    }
-
-    return
-  }
-
-  if junction.outputs is [only] {
-    @counts[only] = finishes.size
-  } else {
-    for packet in @arena[first..first + finishes.size] { @counts[routes[packet.hop]] += 1 }
-  }
-
-  @place_streams(junction.outputs)
-  for at, finish in @finishes[sent.start..sent.end] {
-    packet = @arena[first + at]
-    edit stream = @streams[routes[packet.hop]]
-    @arena[stream.end] = Packet { ..packet, key: finish + crossing, hop: packet.hop + 1 }
-    stream.end += 1
-  }
-
-  if junction.outputs[0] == delivered {
-    for packet in @arena[@streams[delivered].start..@streams[delivered].end] {
-      edit worst = @worst_delays[routes[packet.hop]]
-      worst = max(worst, (packet.key >> @rank_bits) - packet.released)
+simd fn deliver(
+  tags: [u64],
+  arrival: fn(Size) -> Int,
+  released: [Release],
+  edit worst_delays: [Int],
+) {
+  for at, tag in tags {
+    release = released[release_of(tag)]
+    delay = arrival(at) - release.time
+    if delay > worst_delays[release.flow] {
+      hint.cold_path()
+      worst_delays[release.flow] = delay
     }
   }
 }

@@ -54,7 +54,7 @@ test "it gives the simulator's tally, whatever its window" (seed: u32) {
   rounds = any_rounds(network, edit rng)
 
   // The longer delay makes the clock go back to 0 between rounds.
-  bounds = loose_bounds(network, delay: [1_000_000, 10_000_000_000_000_000][rng.below(2)])
+  bounds = loose_bounds(network, delay: [1_000_000, 1_000_000_000_000_000][rng.below(2)])
   expected = simulated(network, bounds, rounds)
   for window in [1, 7, 1000] { expect swept(network, bounds, rounds, window) == expected }
 }
@@ -99,7 +99,7 @@ test "it gives up on a time that's too large for a key" {
     link a -> b rate=1000Gbit/s latency=0s
     flow f priority=only packet=1B burst=1B rate=1bit/s route=a,b
     """)
-  (time, fits) = each((1 << 57, true), (1 << 61, false))
+  (time, fits) = each((1 << 54, true), (1 << 57, false))
   round: List<Release> = [0, time].map(at => Release { time: at, flow: 0, bytes: 1 })
   expect (swept(network, loose_bounds(network, delay: 8), [round], window: 1) is not none) == fits
 }

@@ -1,0 +1,130 @@
+// The packets that are between one queue and the next, during one window of a sweep.
+import hint
+import ./packets { Crossing, Packets, Run, Ticks, hop_of }
+import ./wiring { Junction, Wiring }
+
+const nothing = Run { start: 0, end: 0 }
+
+pub type Streams {
+  // The streams are below `used`, and the rest is free for the link in hand.
+  pub packets: Packets = Packets {},
+  pub readonly used: Int = 0,
+  pub readonly runs: List<Run>,  // for each stream
+
+  counts: List<Int>,  // for each stream, and all 0 between uses
+  ids: List<u32> = [],
+  merging: List<Run>,
+}
+
+pub fn Streams.new(wiring: Wiring) -> Streams {
+  most_inputs = wiring.junctions.map(each => each.end_input - each.first_input).max() else 0
+  Streams {
+    runs: List.filled(wiring.stream_count, nothing),
+    counts: List.filled(wiring.stream_count, 0),
+    merging: List.filled(2 * most_inputs, nothing),
+  }
+}
+
+// Every stream has to have been taken.
+pub fn Streams.begin_window(edit self) { @used = 0 }
+
+// How many packets are on their way to a queue.
+pub inline fn Streams.count_into(self, junction: Junction) -> Int {
+  @runs[junction.first_input..junction.end_input].sum(run => run.size())
+}
+
+// Takes all that are on their way to a queue, and puts them at `to` in order of arrival. It may
+// write over anything from `spare` on.
+pub fn Streams.take_into(edit self, junction: Junction, to: Int, spare: Int) {
+  var count = 0
+  for edit run in @runs[junction.first_input..junction.end_input] {
+    @merging[count] = run
+    count += Int(run.size() > 0)
+    run = nothing
+  }
+
+  if count == 1 { return @packets.copy_run(@merging[0], to) }
+
+  // As in Huffman's method, the two shortest runs are merged each time. The streams are roughly in
+  // order of length, and so are the merged runs that follow them.
+  var next_stream = 0, next_merged = count, end_merged = count, free = spare
+  for merges_left in reverse 1..count {
+    var pair = [nothing; 2]
+    for edit run in pair {
+      is_shorter = @merging[next_stream].size() < @merging[next_merged].size()
+      is_stream = (next_merged == end_merged) | ((next_stream < count) & is_shorter)
+      run = @merging[if is_stream { next_stream } else { next_merged }]
+      next_stream += Int(is_stream)
+      next_merged += Int(not is_stream)
+    }
+
+    var start = to
+    if merges_left > 1 {
+      (start, free) = (free, free + pair[0].size() + pair[1].size())
+      @packets.make_room(free)
+      @merging[end_merged] = Run { start, end: free }
+      end_merged += 1
+    }
+
+    @packets.merge(pair[0], pair[1], start)
+  }
+}
+
+// Shares out what a queue has sent among the streams that leave it.
+pub fn Streams.pass_on(
+  edit self,
+  wiring: Wiring,
+  junction: Junction,
+  sent: Run,
+  finishes: [Ticks],
+  crossing: Crossing,
+) {
+  if junction.only_output() is some(stream) {
+    @packets.cross(sent, finishes, crossing, wiring.next_hops, to: @used)
+    return @claim_run(stream, sent.size())
+  }
+
+  @packets.cross(sent, finishes, crossing, wiring.next_hops, to: sent.start)
+  var rest = sent
+  for output in junction.thick_outputs {
+    count = @packets.peel(rest, output.first_hop, output.end_hop, to: @used)
+    @claim_run(output.stream, count)
+    rest.end -= count
+  }
+
+  if junction.thin_outputs is [stream] {
+    @packets.copy_run(rest, to: @used)
+    return @claim_run(stream, rest.size())
+  }
+
+  @deal(wiring, rest, junction.thin_outputs)
+}
+
+// The next `count` packets are this stream's.
+inline fn Streams.claim_run(edit self, stream: u32, count: Int) {
+  @runs[stream] = Run { start: @used, end: @used + count }
+  @used += count
+}
+
+// Shares out a run's packets one at a time. `outputs` has every stream that leads to their hops.
+pub fn Streams.deal(edit self, wiring: Wiring, run: Run, outputs: [u32]) {
+  hint.no_inline()
+
+  // This is a loop of its own, since a store whose address is slow to come holds up later loads.
+  @ids.grow_to(run.size(), 0)
+  edit ids = @ids[..run.size()]
+  for at, tag in @packets.tags[run.start..run.end] { ids[at] = wiring.streams_into[hop_of(tag)] }
+  for id in ids { @counts[id] += 1 }
+
+  for id in outputs {
+    @runs[id] = Run { start: @used, end: @used }
+    @used += replace(edit @counts[id], 0)
+  }
+
+  for at, id in ids {
+    to = @runs[id].end
+    @runs[id].end = to + 1
+    @packets.keys[to] = @packets.keys[run.start + at]
+    @packets.tags[to] = @packets.tags[run.start + at]
+  }
+}
