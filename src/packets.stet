@@ -7,6 +7,8 @@ import cpu/simd512
 // is in the low bits, and says which comes first at one instant. A merge uses four more bits.
 pub type Key = Int where 0 <= it < 1 << 59
 
+pub type RankBits = Int where 0 <= it <= 40
+
 // No packet arrives this late.
 pub const far = 1 << 58
 

@@ -1,5 +1,4 @@
-// The plain way to make traffic, which src/traffic.stet and src/sources.stet have to match draw for
-// draw.
+// The plain way to make traffic, which src/traffic.stet has to match draw for draw.
 import random
 import ./analysis { Bounds }
 import ./curves { from_bytes, picobits_per_byte }

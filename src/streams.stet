@@ -1,6 +1,7 @@
 // The packets that are between one queue and the next, during one window of a sweep.
 import hint
-import ./packets { Crossing, Packets, Run, Ticks, hop_of }
+import ./packets { Crossing, Key, Packets, RankBits, Run, Ticks, hop_of, max_tag_release, tag_of }
+import ./simulator { Release }
 import ./wiring { Junction, Wiring }
 
 const nothing = Run { start: 0, end: 0 }
@@ -11,7 +12,8 @@ pub type Streams {
   pub readonly used: Int = 0,
   pub readonly runs: List<Run>,  // for each stream
 
-  counts: List<Int>,  // for each stream, and all 0 between uses
+  counts: List<Int>,         // for each stream, and all 0 between uses
+  last_releases: List<Int>,  // for each link
   ids: List<u32> = [],
   merging: List<Run>,
 }
@@ -21,12 +23,69 @@ pub fn Streams.new(wiring: Wiring) -> Streams {
   Streams {
     runs: List.filled(wiring.stream_count, nothing),
     counts: List.filled(wiring.stream_count, 0),
+    last_releases: List.filled(wiring.link_count, -1),
     merging: List.filled(2 * most_inputs, nothing),
   }
 }
 
-// Every stream has to have been taken.
-pub fn Streams.begin_window(edit self) { @used = 0 }
+// Fills the sources' streams with the releases from `first` on, and adds those to each flow's count
+// in `sent`. Every stream has to have been taken.
+pub simd fn Streams.begin_window(
+  edit self,
+  wiring: Wiring,
+  released: [Release],
+  first: Size,
+  rank_bits: RankBits,
+  edit sent: [Int],
+) {
+  require first <= released.size <= max_tag_release
+
+  // Each stream's count is how much its flows' counts grow.
+  entrances = wiring.entrances[..]
+  for flow, entrance in entrances { @counts[entrance.stream] -= sent[flow] }
+  for release in released[first..] { sent[release.flow] += 1 }
+  for flow, entrance in entrances { @counts[entrance.stream] += sent[flow] }
+
+  @used = 0
+  @place(wiring.source_streams)
+  @packets.make_room(@used)
+  @last_releases.fill(-1)
+  var last_time = -1, last_flow: u32 = 0, rank = 0
+  for at in first..released.size {
+    Release { time, flow, bytes } = released[at]
+    entrance = entrances[flow]
+
+    // An idle link starts on its first release of an instant, so that flow has the rank 0. The
+    // order of the rest only matters within a queue.
+    is_tie = time == last_time
+    rank &= Int(is_tie)
+    if is_tie & (flow != last_flow) {
+      @last_releases[entrances[last_flow].link] = time
+      rank = Int(@last_releases[entrance.link] == time)
+    }
+
+    @push(entrance.stream, time * (1 << rank_bits) + rank, tag_of(entrance.hop, at, bytes))
+    (last_time, last_flow) = (time, flow)
+  }
+}
+
+// Gives each of these streams an empty run, with room for its count.
+inline fn Streams.place(edit self, streams: [u32]) {
+  var used = @used
+  for stream in streams {
+    @runs[stream] = Run { start: used, end: used }
+    used += replace(edit @counts[stream], 0)
+  }
+
+  @used = used
+}
+
+inline fn Streams.push(edit self, stream: u32, key: Key, tag: u64) {
+  to = @runs[stream].end
+  @packets.keys[to] = key
+  @packets.tags[to] = tag
+  @runs[stream].end = to + 1
+}
 
 // How many packets are on their way to a queue.
 pub inline fn Streams.count_into(self, junction: Junction) -> Int {
@@ -107,7 +166,7 @@ inline fn Streams.claim_run(edit self, stream: u32, count: Int) {
 }
 
 // Shares out a run's packets one at a time. `outputs` has every stream that leads to their hops.
-pub fn Streams.deal(edit self, wiring: Wiring, run: Run, outputs: [u32]) {
+fn Streams.deal(edit self, wiring: Wiring, run: Run, outputs: [u32]) {
   hint.no_inline()
 
   // This is a loop of its own, since a store whose address is slow to come holds up later loads.
@@ -116,15 +175,8 @@ pub fn Streams.deal(edit self, wiring: Wiring, run: Run, outputs: [u32]) {
   for at, tag in @packets.tags[run.start..run.end] { ids[at] = wiring.streams_into[hop_of(tag)] }
   for id in ids { @counts[id] += 1 }
 
-  for id in outputs {
-    @runs[id] = Run { start: @used, end: @used }
-    @used += replace(edit @counts[id], 0)
-  }
-
-  for at, id in ids {
-    to = @runs[id].end
-    @runs[id].end = to + 1
-    @packets.keys[to] = @packets.keys[run.start + at]
-    @packets.tags[to] = @packets.tags[run.start + at]
+  @place(outputs)
+  for at in 0..run.size() {
+    @push(@ids[at], @packets.keys[run.start + at], @packets.tags[run.start + at])
   }
 }

@@ -6,7 +6,9 @@
 // window is held for the next one. Rounds follow each other on one clock, far enough apart that
 // only a late packet could meet the next round.
 import hint
-import ./packets { ByteTime, Crossing, Key, Packets, Run, Ticks, far, release_of, slack, tag_of }
+import ./packets {
+  ByteTime, Crossing, Key, Packets, RankBits, Run, Ticks, far, release_of, slack, tag_of,
+}
 import ./sending { Line }
 import ./simulator { FlowTally, QueueTally, Release, Tally }
 import ./streams { Streams }
@@ -14,8 +16,6 @@ import ./wiring { Wiring, delivered }
 
 // A packet was dropped or late, or a number is too large for a key or a tag.
 pub data GaveUp {}
-
-type RankBits = Int where 0 <= it <= 40
 
 pub type Sweep {
   wiring: read Wiring,
@@ -29,8 +29,7 @@ pub type Sweep {
   // With their times on the clock: the held packets' releases, and from `first_new` the window's
   released: List<Release> = [],
   first_new: Size = 0,
-  last_releases: List<Int>,  // for each link
-  free_times: List<Key>,     // for each stage
+  free_times: List<Key>,  // for each stage
   streams: Streams,
 
   // The packets that are left from the last window, and those for the next, link by link
@@ -70,7 +69,6 @@ pub fn Sweep.new(wiring: Wiring, window: Int) -> Sweep {
     rank_bits,
     max_clock,
     round_gap,
-    last_releases: List.filled(wiring.link_count, -1),
     free_times: List<Key>.filled(wiring.stages.size, 0),
     streams: Streams(wiring),
     held_counts: List.filled(wiring.junctions.size, 0),
@@ -85,7 +83,6 @@ pub fn Sweep.begin_round(edit self, start: Int) {
   if @clock > @max_clock / 8 {
     @drain()
     @clock = 0
-    @last_releases.fill(-1)
     @free_times.fill(0)
   }
 
@@ -93,12 +90,26 @@ pub fn Sweep.begin_round(edit self, start: Int) {
 }
 
 // A round's releases have to be in order of time, and no larger than their flows' packets.
-pub inline fn Sweep.release(edit self, release: Release) {
-  now = release.time + @offset
-  if @released.size - @first_new >= @window and now > @clock { @sweep_until(now) }
+pub fn Sweep.release(edit self, releases: [Release]) {
+  // A window can't end in the middle of an instant.
+  var taken = (@window - (@released.size - @first_new)).clamp(0, releases.size)
+  @collect(releases[..taken])
+  while taken < releases.size and releases[taken].time + @offset == @clock {
+    @collect(releases[taken..taken + 1])
+    taken += 1
+  }
 
-  @released.push(Release { ..release, time: now })
-  @clock = now
+  if taken < releases.size {
+    @sweep_until(releases[taken].time + @offset)
+    @release(releases[taken..])
+  }
+}
+
+inline fn Sweep.collect(edit self, releases: [Release]) {
+  first = @released.size
+  @released.extend(releases)
+  for edit release in @released[first..] { release.time += @offset }
+  if releases.last() is some(last) { @clock = last.time + @offset }
 }
 
 // What has happened in all of the rounds.
@@ -127,39 +138,9 @@ fn Sweep.sweep_until(edit self, end: Int) {
   hint.no_inline()
   if end > 3 * @max_clock or @released.size > packets.max_tag_release { fail GaveUp {} }
 
-  @deal_releases()
+  @streams.begin_window(@wiring, @released, @first_new, @rank_bits, edit @sent)
   for id in 0..@wiring.stages.size { @run_stage(id, end) }
   @carry_over()
-}
-
-fn Sweep.deal_releases(edit self) {
-  hint.no_inline()
-  count = @released.size - @first_new
-  @streams.packets.make_room(2 * count)
-  entrances = @wiring.entrances[..]
-  edit keys = @streams.packets.keys[count..2 * count]
-  edit tags = @streams.packets.tags[count..2 * count]
-  var previous = Release { time: -1, flow: 0, bytes: 0 }, rank = 0
-  for at, release in @released[@first_new..] {
-    entrance = entrances[release.flow]
-    @sent[release.flow] += 1
-
-    // An idle link starts on its first release of an instant, so that flow has the rank 0. The
-    // order of the rest only matters within a queue.
-    is_tie = release.time == previous.time
-    rank &= Int(is_tie)
-    if is_tie & (release.flow != previous.flow) {
-      @last_releases[entrances[previous.flow].link] = release.time
-      rank = Int(@last_releases[entrance.link] == release.time)
-    }
-
-    keys[at] = (release.time << @rank_bits) + rank
-    tags[at] = tag_of(entrance.hop, @first_new + at, release.bytes)
-    previous = release
-  }
-
-  @streams.begin_window()
-  @streams.deal(@wiring, Run { start: count, end: 2 * count }, @wiring.source_streams)
 }
 
 // Keeps the packets that are being held, and only their releases, for the next window.

@@ -12,7 +12,7 @@ fn swept(network: Network, bounds: Bounds, rounds: [List<Release>], window: Int)
     var sweep = Sweep(wiring, window)
     for releases in rounds {
       sweep.begin_round(releases[0].time)
-      for release in releases { sweep.release(release) }
+      for batch in releases.chunks(10) { sweep.release(batch) }
     }
 
     some(sweep.finish())

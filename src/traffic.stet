@@ -1,15 +1,13 @@
 // Makes rounds of bursty traffic that keeps to its buckets. Each round begins with full buckets.
 import random
 import ./analysis { Bounds }
+import ./buckets { Bucket, Start }
+import ./erratic
+import ./greedy
 import ./layout { Layout }
 import ./network { Network }
 import ./simulator { Release }
-import ./sources { Bucket, Erratic, Greedy }
-import ./turns
 import ./units { max_time }
-
-// When a flow begins. If two begin together, the one that's listed first goes first.
-pub data Start { flow: Size, time: Int }
 
 pub type Manner = greedy | erratic
 
@@ -135,24 +133,17 @@ pub fn Plan.first_time(self) -> Int {
   time
 }
 
-// Passes on a round's releases in order of time, and returns how many there were, which is at
-// least 1.
-pub fn Traffic.send<E>(self, plan: Plan, edit rng: random.Rng, add: fn(Release) fails E) -> Int {
-  times = plan.starts.map(start => start.time)
+// Passes on a round's releases in order of time, a few at a time, and returns how many there were,
+// which is at least 1.
+pub fn Traffic.send<E>(self, plan: Plan, edit rng: random.Rng, add: fn([Release]) fails E) -> Int {
   match plan.manner {
-    :greedy => {
-      var senders = plan.starts.map(start => Greedy(start.flow, @buckets[start.flow]))
-      turns.run(times, plan.length, (at, now) => senders[at].send(now, add))
-    }
-    :erratic => {
-      var senders = plan.starts.map(start => Erratic(start.flow, @buckets[start.flow], start.time))
-      turns.run(times, plan.length, (at, now) => senders[at].send(now, edit rng, add))
-    }
+    :greedy => greedy.send(plan.starts, @buckets, plan.length, add)
+    :erratic => erratic.send(plan.starts, @buckets, plan.length, edit rng, add)
   }
 }
 
 pub fn Traffic.releases(self, plan: Plan, edit rng: random.Rng) -> List<Release> {
   var releases = List<Release>()
-  _ = @send(plan, edit rng, release => releases.push(release))
+  _ = @send(plan, edit rng, batch => releases.extend(batch))
   releases
 }

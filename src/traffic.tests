@@ -97,12 +97,12 @@ test "a source too slow for the clock ends its round early" {
   expect aligned_releases(network, limit: 100).size == 1
 }
 
-fn expect_plain_traffic(network: Network, edit rng: random.Rng) {
+fn expect_plain_traffic(network: Network, edit rng: random.Rng, most_packets: Int = 300) {
   layout = Layout(network)
   bounds = analysis.analyse(network, layout)
   traffic = Traffic(network, layout, bounds)
   for strategy in 0..6 {
-    (target, limit) = (rng.below(layout.queues.size), rng.between(1, 300))
+    (target, limit) = (rng.below(layout.queues.size), rng.between(1, most_packets))
     var plain_rng = copy rng
     (plan, plain_plan) = match strategy % 3 {
       0 => (traffic.aligned(limit, edit rng), plain_traffic.aligned(network, edit plain_rng))
@@ -136,4 +136,17 @@ test "it makes the plain version's traffic from huge bursts and days-long pauses
   }
 
   expect_plain_traffic(description.parse(text), edit rng)
+}
+
+test "it makes the plain version's traffic in rounds of many batches" {
+  network = description.parse("""
+    priorities high low
+    link a -> b rate=1Gbit/s latency=1s
+    link b -> c rate=1Gbit/s latency=0s
+    flow slow priority=high packet=100B burst=70050B rate=3kbit/s route=a,b,c
+    flow fast priority=high packet=3B burst=3000B rate=7Mbit/s route=b,c
+    flow large priority=low packet=1500B burst=400kB rate=90Mbit/s route=a,b,c
+    """)
+  var rng = random.new(1)
+  expect_plain_traffic(network, edit rng, most_packets: 6000)
 }

@@ -66,7 +66,7 @@ fn Trial.sweep_lane(self, lane: Int, wiring: Wiring) -> Tally {
   var sweeper = Sweep(wiring, sweep.usual_window(wiring))
   @each_round(lane, (plan, edit rng) => {
     sweeper.begin_round(plan.first_time())
-    @traffic.send(plan, edit rng, release => sweeper.release(release))
+    @traffic.send(plan, edit rng, batch => sweeper.release(batch))
   })
 
   sweeper.finish()

@@ -1,53 +1,68 @@
-// Lets many sources take turns in order of time.
+// Says whose time is soonest among many sources, or which is the first of several that tie.
 import hint
-import ./units { max_time }
+import ./buckets { horizon }
 
-// No source sends later than this, which leaves an Int plenty of room for the packets' journeys.
-pub const horizon = 4 * max_time
+// A tournament, where node n has the lower of nodes 2n and 2n + 1. Each turn is one number, with
+// its time since `base` above its source. A time that's `reach` or more after `base` counts as just
+// that, and is kept in `far_times` until the others have caught up with it.
+pub type Turns {
+  nodes: List<Int>,
+  bits: Int where 0 <= it <= 40,
+  base: Int = 0,
+  reach: Int = 0,
+  winner: Int = 0,  // node 1
+  far_times: List<Int>,
+}
 
-// Calls `send(source, now)` for the source whose time is soonest, or for the first of several that
-// tie. That returns the source's next time. It stops after `limit` calls, or when every time is
-// beyond the horizon, and returns the number of calls.
-//
-// The turns are in a tournament, where node n has the lower of nodes 2n and 2n + 1. Each is one
-// number, with its time since `base` above its source. A time that doesn't fit counts as `far`, and
-// is kept in `times` until the others have caught up with it.
-pub inline fn run<E>(take times: List<Int>, limit: Int, send: fn(Size, Int) -> Int fails E) -> Int {
+pub fn Turns.new(take times: List<Int>) -> Turns {
   require times.size >= 1
 
   bits = u64(times.size - 1).bit_width()
-  leaves = 1 << bits
-  far = Int.max_value() >> bits
-  var nodes = List.filled(2 * leaves, far << bits), count = 0
-  while count < limit and times.min() is some(base) and base <= horizon {
-    reach = min(far, horizon + 1 - base)
-    for source, time in times {
-      nodes[leaves + source] = (min(time - base, reach) << bits) + source
-    }
+  Turns { nodes: List.filled(2 << bits, Int.max_value()), bits, far_times: times }
+}
 
-    for node in reverse 1..leaves { nodes[node] = min(nodes[2 * node], nodes[2 * node + 1]) }
+// The soonest source and its time, or none if it's time to catch up.
+pub inline fn Turns.first(self) -> (Int, Int)? {
+  since = @winner >> @bits
+  if since < @reach { (@winner & ((1 << @bits) - 1), @base + since) } else { none }
+}
 
-    var turn = nodes[1]
-    while count < limit and turn >> bits < reach {
-      (source, now) = (turn & (leaves - 1), base + (turn >> bits))
-      next = send(source, now)
-      count += 1
-      if next == now { continue }
+// Makes sure that there's a first turn. Returns false if every time is beyond the horizon.
+pub fn Turns.catch_up(edit self) -> Bool {
+  if @first() is not none { return true }
 
-      if next - base >= reach {
-        hint.cold_path()
-        times[source] = next
-      }
+  @base = @far_times.min() else panic("there's a source")
+  @reach = min(Int.max_value() >> @bits, horizon + 1 - @base)
+  if @reach <= 0 { return false }
 
-      turn = (min(next - base, reach) << bits) + source
-      var node = leaves + source
-      while node > 1 {
-        nodes[node] = turn
-        turn = min(turn, nodes[node ^ 1])
-        node >>= 1
-      }
-    }
+  leaves = 1 << @bits
+  for source, time in @far_times { @nodes[leaves + source] = @turn(source, time) }
+  for node in reverse 1..leaves { @nodes[node] = min(@nodes[2 * node], @nodes[2 * node + 1]) }
+  @winner = @nodes[1]
+  true
+}
+
+inline fn Turns.turn(self, source: Int, time: Int) -> Int {
+  (min(time - @base, @reach) << @bits) | source
+}
+
+// Gives the first source a later time.
+pub inline fn Turns.move_first(edit self, source: Int, to: Int) {
+  if to - @base >= @reach {
+    hint.cold_path()
+    @far_times[source] = to
   }
 
-  count
+  var turn = @turn(source, to), node = (1 << @bits) + source
+  if node | 1 >= @nodes.size { panic("every source has a leaf") }
+
+  while node > 1 {
+    invariant node | 1 < @nodes.size
+
+    @nodes[node] = turn
+    turn = min(turn, @nodes[node ^ 1])
+    node >>= 1
+  }
+
+  @winner = turn
 }

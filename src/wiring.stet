@@ -39,7 +39,7 @@ pub inline fn Junction.only_output(self) -> u32? {
 }
 
 // Where a flow's packets begin.
-pub data Entrance { hop: u32, link: u32 }
+pub data Entrance { hop: Hop, stream: u32, link: u32 }
 
 pub type Wiring {
   pub readonly stages: List<Stage>,                    // each after all that feed it
@@ -152,7 +152,8 @@ fn Wiring.join_hops(
 
   for id, flow in network.flows {
     path = layout.path(network, id)
-    @entrances.push(Entrance { hop: unused[path[0]], link: network.route(id)[0] })
+    (hop, link) = (unused[path[0]], network.route(id)[0])
+    @entrances.push(Entrance { hop, stream: @streams_into[hop], link })
     for at, queue in path {
       if at + 1 < path.size {
         @next_hops[unused[queue]] = unused[path[at + 1]]

@@ -1,0 +1,102 @@
+// Sources that send packets of any size, and pause now and then.
+//
+// They share one generator, so they have to take their turns strictly in order of time.
+import hint
+import random
+import ./buckets { Bucket, Start, Wait, batch_size, horizon }
+import ./curves { Amount, from_bytes, picobits_per_byte }
+import ./simulator { Release }
+import ./turns { Turns }
+import ./units { Rate, Time }
+
+// Passes on up to `limit` releases, in order of time, and returns how many there were.
+pub fn send<E>(
+  starts: [Start],
+  buckets: [Bucket],
+  limit: Int,
+  edit rng: random.Rng,
+  add: fn([Release]) fails E,
+) -> Int {
+  var sources = starts.map(start => Source(start.flow, buckets[start.flow]))
+  var turns = Turns(starts.map(start => start.time)), count = 0
+  var batch = List.filled(min(limit, batch_size), Release { time: 0, flow: 0, bytes: 0 })
+  while count < limit and turns.catch_up() {
+    made = fill(edit batch[..min(limit - count, batch.size)], edit sources, edit turns, edit rng)
+    add(batch[..made])
+    count += made
+  }
+
+  count
+}
+
+// Returns how many releases it made.
+simd fn fill(
+  edit batch: [Release],
+  edit sources: [Source],
+  edit turns: Turns,
+  edit shared_rng: random.Rng,
+) -> Int {
+  hint.no_inline()
+  var rng = shared_rng, made = 0
+  while made < batch.size and turns.first() is some((at, now)) {
+    edit source = sources[at]
+    batch[made] = Release { time: now, flow: source.flow, bytes: source.next_bytes }
+    made += 1
+    wait = source.pay(edit rng)
+    if wait > 0 { turns.move_first(at, to: now + wait) }
+  }
+
+  shared_rng = rng
+  made
+}
+
+// Three times a bucket of this many bytes fits in an Int, as picobits.
+const small_burst = 300_000
+
+type Source {
+  flow: u32,
+  packet: u32,
+  burst: u32,
+  packets_per_burst: u32,
+  next_bytes: u32,
+  rate: Rate,
+  refill_time: Time,
+  tokens: Amount,  // what its bucket will hold when its next packet is due
+}
+
+fn Source.new(flow: Size, bucket: Bucket) -> Source {
+  Bucket { packet, burst, packets_per_burst, rate, refill_time, .. } = bucket
+  Source {
+    flow: u32(flow),
+    packet,
+    burst,
+    packets_per_burst,
+    next_bytes: packet,
+    rate,
+    refill_time,
+    tokens: from_bytes(burst),
+  }
+}
+
+// Pays for the packet that's sent now, chooses the next one, and returns how long that has to wait.
+inline fn Source.pay(edit self, edit rng: random.Rng) -> Int {
+  sent = @next_bytes
+  @next_bytes = if rng.below(2) == 0 { u32(rng.between(1, @packet)) } else { @packet }
+  is_pausing = rng.below(2 * Int(@packets_per_burst)) == 0
+  pause = if is_pausing { rng.between(0, 2 * @refill_time) } else { 0 }
+  if @burst > small_burst { return @wait_with_large_bucket(sent, pause) }
+
+  left = Int(@tokens) - Int(sent) * picobits_per_byte
+  shortfall = max(Int(@next_bytes) * picobits_per_byte - left, 0)
+  wait = max(pause, Int((u64(shortfall) + u64(@rate - 1)) / u64(@rate)))
+  @tokens = min(left + @rate * wait, Int(@burst) * picobits_per_byte)
+  wait
+}
+
+fn Source.wait_with_large_bucket(edit self, sent: u32, pause: Int) -> Wait {
+  hint.no_inline()
+  left = @tokens - from_bytes(sent)
+  wait = max(pause, curves.divide_up(max(from_bytes(@next_bytes) - left, 0), @rate))
+  @tokens = min(left + wait * @rate, from_bytes(@burst))
+  Int(min(wait, horizon + 1))
+}
