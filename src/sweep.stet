@@ -112,6 +112,9 @@ inline fn Sweep.collect(edit self, releases: [Release]) {
   if releases.last() is some(last) { @clock = last.time + @offset }
 }
 
+// Counts packets from a round that it has run before.
+pub fn Sweep.count_repeated(edit self, flow: Size, count: Int) { @sent[flow] += count }
+
 // What has happened in all of the rounds.
 pub fn Sweep.finish(edit self) -> Tally {
   @drain()

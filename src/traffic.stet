@@ -9,7 +9,8 @@ import ./network { Network }
 import ./simulator { Release }
 import ./units { max_time }
 
-pub type Manner = greedy | erratic
+// Tight sources are greedy ones whose starts have at most a picosecond's play.
+pub type Manner = tight | greedy | erratic
 
 // A round sends `length` packets, unless its sources are too slow for that.
 pub data Plan { starts: List<Start>, manner: Manner, length: Int }
@@ -78,7 +79,7 @@ pub fn Traffic.aligned(self, limit: Int, edit rng: random.Rng) -> Plan {
   var starts = List.filled_by(@buckets.size, flow => Start { flow, time: 0 })
   rng.shuffle(edit starts)
   starts.sort_by_int(start => -@priorities[start.flow])
-  @plan(starts, :greedy, limit, edit rng)
+  @plan(starts, :tight, limit, edit rng)
 }
 
 // The bursts of one queue and of the more urgent ones are timed to reach their link together, just
@@ -99,7 +100,7 @@ pub fn Traffic.converging(self, target: Size, limit: Int, edit rng: random.Rng) 
 
   if @approaches[target].blocker is some(blocker) { starts.push(blocker) }
   rng.shuffle(edit starts)
-  @plan(starts, :greedy, limit, edit rng)
+  @plan(starts, if spread <= 1 { :tight } else { :greedy }, limit, edit rng)
 }
 
 // Every flow begins at a random moment, within a span that's sometimes long and sometimes short.
@@ -137,7 +138,7 @@ pub fn Plan.first_time(self) -> Int {
 // which is at least 1.
 pub fn Traffic.send<E>(self, plan: Plan, edit rng: random.Rng, add: fn([Release]) fails E) -> Int {
   match plan.manner {
-    :greedy => greedy.send(plan.starts, @buckets, plan.length, add)
+    :tight | :greedy => greedy.send(plan.starts, @buckets, plan.length, add)
     :erratic => erratic.send(plan.starts, @buckets, plan.length, edit rng, add)
   }
 }

@@ -4,6 +4,7 @@ import random
 import ./analysis { Bounds }
 import ./layout { Layout }
 import ./network { Network }
+import ./repeats { Repeats }
 import ./simulator { Simulator, Tally }
 import ./sweep { GaveUp, Sweep }
 import ./traffic { Plan, Traffic }
@@ -63,10 +64,23 @@ fn Trial.run_lane(self, lane: Int, wiring: Wiring?) -> Tally {
 }
 
 fn Trial.sweep_lane(self, lane: Int, wiring: Wiring) -> Tally {
-  var sweeper = Sweep(wiring, sweep.usual_window(wiring))
+  var sweeper = Sweep(wiring, sweep.usual_window(wiring)), earlier = Repeats(wiring)
   @each_round(lane, (plan, edit rng) => {
-    sweeper.begin_round(plan.first_time())
-    @traffic.send(plan, edit rng, batch => sweeper.release(batch))
+    if not repeats.may_repeat(plan) {
+      sweeper.begin_round(plan.first_time())
+      return @traffic.send(plan, edit rng, batch => sweeper.release(batch))
+    }
+
+    releases = @traffic.releases(plan, edit rng)
+    parts = earlier.parts_of(plan.starts, releases)
+    if earlier.has_seen(parts) {
+      for part in parts { sweeper.count_repeated(part.flow, part.packets) }
+    } else {
+      sweeper.begin_round(plan.first_time())
+      sweeper.release(releases)
+    }
+
+    releases.size
   })
 
   sweeper.finish()

@@ -1,5 +1,6 @@
 // The analysis and the simulator, each as the other's check.
 import ./description
+import ./plain_traffic
 import ./samples
 import ./simulator { Release }
 
@@ -101,4 +102,75 @@ test "a seed repeats its run, and another seed doesn't" {
   [first, again, other] = [1, 1, 2].map(seed => run(network, layout, bounds, packets: 1000, seed))
     else panic("three seeds give three tallies")
   expect first == again and first != other
+}
+
+// The plain version: every round is made and simulated the plain way.
+fn plain_run(network: Network, layout: Layout, bounds: Bounds, packets: Size, seed: Int) -> Tally {
+  var targets = List<Size>.filled_by(layout.queues.size, id => id), shuffler = random.new(seed)
+  shuffler.shuffle(edit targets)
+
+  var simulator = Simulator(network, layout, bounds)
+  for lane in 0..12 {
+    var rng = random.stream(seed, 1 + lane)
+    var unsent = packets / 12 + Int(lane < packets % 12), turn = lane / 3
+    while unsent > 0 {
+      target = targets[turn % targets.size]
+      plan = match lane % 3 {
+        0 => plain_traffic.aligned(network, edit rng)
+        1 => plain_traffic.converging(network, layout, bounds, target, edit rng)
+        else => plain_traffic.scattered(bounds, edit rng)
+      }
+
+      releases = plan.releases(network, limit: min(unsent, 1 << 22), edit rng)
+      simulator.run_round(releases)
+      unsent -= releases.size
+      turn += 4
+    }
+  }
+
+  simulator.tally()
+}
+
+fn expect_plain_run(network: Network, packets: Size, seed: Int, percent: Int = 100) {
+  layout = Layout(network)
+  var bounds = analysis.analyse(network, layout)
+  for edit queue in bounds.queues { queue.size = (queue.size * percent).ceil_div(100) }
+  expect run(network, layout, bounds, packets, seed)
+    == plain_run(network, layout, bounds, packets, seed)
+}
+
+test "a run is the plain version's, even with queues that are too small" (
+  seed: u32,
+  is_ring: Bool,
+) {
+  var rng = random.new(seed)
+  rates: [Int] = if rng.chance(0.5) { samples.fast_rates } else { [9600, 1_500_000, 100_000_000] }
+  largest_packet = [3, 1500, 100_000][rng.below(3)]
+  network = if is_ring {
+    samples.busy_ring(edit rng, rates, min(largest_packet, 1500))
+  } else {
+    samples.mesh(edit rng, rates, largest_packet)
+  }
+
+  expect_plain_run(network, packets: 2000, seed, percent: [100, 100, 90, 40][rng.below(4)])
+}
+
+test "the sample tram's run is the plain version's" {
+  set_time_limit(120s)
+  expect_plain_run(description.parse(tram), packets: 60_000, seed: 1, percent: each(100, 90))
+}
+
+// The flows have one period, so that rounds are cut short in the middle of a tie.
+test "a run of rounds that repeat is the plain version's" (seed: u32) {
+  network = description.parse("""
+    priorities high low
+    link a -> c rate=10Mbit/s latency=0s
+    link b -> c rate=10Mbit/s latency=0s
+    link c -> d rate=10Mbit/s latency=0s
+    flow w priority=high packet=100B burst=100B rate=1Mbit/s route=a,c,d
+    flow x priority=high packet=200B burst=400B rate=2Mbit/s route=a,c
+    flow y priority=high packet=300B burst=300B rate=3Mbit/s route=b,c,d
+    flow z priority=low packet=300B burst=450B rate=3Mbit/s route=b,c,d
+    """)
+  expect_plain_run(network, packets: 100 + seed % 2000, seed)
 }

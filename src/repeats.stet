@@ -1,0 +1,57 @@
+// In a small network, the same greedy round comes up again and again. A repeat can't raise a peak
+// or a delay, and nothing in it is dropped or late if nothing was the first time. So a sweep, which
+// gives up at either, only has to count its packets.
+import ./buckets { Start }
+import ./simulator { Release }
+import ./traffic { Plan }
+import ./wiring { Wiring }
+
+// A round with more flows or packets than these is unlikely to come up twice.
+const max_flows = 24
+const max_packets = 8192
+
+// How many parts are remembered in all, which bounds the memory.
+const max_parts = 8192
+
+// What one flow does in a round. Its bucket decides the rest.
+pub data Part { flow: u32, packets: u32, start: Int }
+
+pub type Repeats {
+  wiring: read Wiring,
+  seen: Set<List<Part>> = Set(),
+  remembered_parts: Int = 0,
+  counts: List<u32>,  // for each flow, and all 0 between uses
+}
+
+pub fn Repeats.new(wiring: Wiring) -> Repeats {
+  Repeats { wiring, counts: List.filled(wiring.entrances.size, u32(0)) }
+}
+
+pub fn may_repeat(plan: Plan) -> Bool {
+  plan.manner is :tight and plan.starts.size <= max_flows and plan.length <= max_packets
+}
+
+// All that decides a greedy round. The order of two flows only matters if they share a first link.
+pub fn Repeats.parts_of(edit self, starts: [Start], releases: [Release]) -> List<Part> {
+  for release in releases { @counts[release.flow] += 1 }
+  var parts = starts.map(start => Part {
+    flow: u32(start.flow),
+    packets: replace(edit @counts[start.flow], 0),
+    start: start.time,
+  })
+
+  parts.sort_by_int(part => @wiring.entrances[part.flow].link)
+  parts
+}
+
+// Whether this round has come up before. If it hasn't, it's remembered while there's room.
+pub fn Repeats.has_seen(edit self, parts: [Part]) -> Bool {
+  if @seen.has(parts) { return true }
+
+  if @remembered_parts < max_parts {
+    @seen.add(parts.list())
+    @remembered_parts += parts.size
+  }
+
+  false
+}
