@@ -72,7 +72,7 @@ fn turns_within(span: F64, sources: [Source], base: Int) -> F64 {
 // Lists the turns in a span, and returns the time of the first that comes after it.
 simd fn Schedule.list(edit self, edit sources: [Source], from: Int, span: Int) -> Int {
   @turns.clear()
-  @turns.reserve(2 * sources.size + 32)
+  @turns.reserve(4 * sources.size + 32)
   (@taken, @base) = (0, from)
   var soonest = Int.max_value()
   for at, edit source in sources {

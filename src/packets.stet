@@ -44,6 +44,14 @@ pub inline fn Run.size(self) -> Int { @end - @start }
 // A packet is a key, which says when it reaches its next queue, and a tag.
 pub data Packets { keys: List<Key> = [], tags: List<u64> = [] } where tags.size == keys.size
 
+// Room that's only reserved costs no memory, and saves moving the lists as they grow.
+pub fn Packets.new(reserved: Int) -> Packets {
+  var packets = Packets {}
+  packets.keys.reserve(reserved)
+  packets.tags.reserve(reserved)
+  packets
+}
+
 pub inline fn Packets.make_room(edit self, size: Int) {
   if @keys.size < size + slack { @grow(size + slack) }
 }

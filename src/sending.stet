@@ -1,6 +1,7 @@
 // How a sweep sends one link's packets, and finds how full its queues got. Each queue's packets are
 // a run in order of arrival, and the run ends with the key `far`.
 import hint
+import cpu/simd512
 import ./packets { Key, Ticks, bytes_of, far }
 
 // A link, with its times as keys.
@@ -114,10 +115,16 @@ inline fn first_ready(keys: [Key], urgent: Size, other: Size, free: Key) -> (Siz
 
 // The most that one queue held as any of its sent packets finished, or `known` if that's more.
 // `finishes` has the times of those that were sent.
-pub fn peak(keys: [Key], tags: [u64], finishes: [Ticks], largest_packet: Int, known: Int) -> Int {
+pub simd fn peak(
+  keys: [Key],
+  tags: [u64],
+  finishes: [Ticks],
+  largest_packet: Int,
+  known: Int,
+) -> Int {
   require largest_packet >= 1, tags.size == keys.size
 
-  hint.no_inline()
+  simd512.enable()
   var most = known, few = known / largest_packet, at = 0
 
   // Packets `first..end` add up to `held`, which is within `most`.
@@ -125,7 +132,7 @@ pub fn peak(keys: [Key], tags: [u64], finishes: [Ticks], largest_packet: Int, kn
   loop {
     // So few packets can't beat the peak, whatever their sizes.
     stop = min(finishes.size, keys.size - few)
-    while at < stop and keys[at + few] > finishes[at] { at += 1 }
+    at = first_not_later(keys[min(few, keys.size)..], finishes, at, stop)
     if at >= stop { return most }
 
     if end <= at { (first, end, held) = (at, at, 0) }
@@ -147,4 +154,22 @@ pub fn peak(keys: [Key], tags: [u64], finishes: [Ticks], largest_packet: Int, kn
     // Nothing can beat it until the next packet has arrived.
     while at < finishes.size and finishes[at] < keys[end] { at += 1 }
   }
+}
+
+// The first position from `start` whose key isn't after its finish, or else `stop` or more.
+inline fn first_not_later(keys: [Key], finishes: [Ticks], start: Int, stop: Int) -> Int {
+  var at = start
+  while at + 8 <= stop {
+    (some_keys, some_finishes) = (keys[at..at + 8], finishes[at..at + 8])
+    var found: u8 = 0
+    for k in 0..8 {
+      found |= if some_keys[k] <= some_finishes[k] { u8(1) << k } else { 0 }
+    }
+
+    if found != 0 { return at + found.trailing_zeros() }
+    at += 8
+  }
+
+  while at < stop and keys[at] > finishes[at] { at += 1 }
+  at
 }

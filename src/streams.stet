@@ -8,7 +8,7 @@ const nothing = Run { start: 0, end: 0 }
 
 pub type Streams {
   // The streams are below `used`, and the rest is free for the link in hand.
-  pub packets: Packets = Packets {},
+  pub packets: Packets,
   pub readonly used: Int = 0,
   pub readonly runs: List<Run>,  // for each stream
 
@@ -18,9 +18,10 @@ pub type Streams {
   merging: List<Run>,
 }
 
-pub fn Streams.new(wiring: Wiring) -> Streams {
+pub fn Streams.new(wiring: Wiring, reserved: Int) -> Streams {
   most_inputs = wiring.junctions.map(each => each.end_input - each.first_input).max() else 0
   Streams {
+    packets: Packets(reserved),
     runs: List.filled(wiring.stream_count, nothing),
     counts: List.filled(wiring.stream_count, 0),
     last_releases: List.filled(wiring.link_count, -1),

@@ -33,10 +33,10 @@ pub type Sweep {
   streams: Streams,
 
   // The packets that are left from the last window, and those for the next, link by link
-  held: Packets = Packets {},
+  held: Packets,
   held_taken: Int = 0,
   held_counts: List<Int>,  // for each queue
-  holding: Packets = Packets {},
+  holding: Packets,
   holding_count: Int = 0,
   held_releases: List<Release> = [],
 
@@ -51,7 +51,7 @@ pub type Sweep {
 }
 
 // Enough releases to outweigh the cost of visiting every stream, but few enough to stay in cache.
-pub fn usual_window(wiring: Wiring) -> Int { max(2048, 3 * wiring.stream_count) }
+pub fn usual_window(wiring: Wiring) -> Int { max(2048, 2 * wiring.stream_count) }
 
 pub fn Sweep.new(wiring: Wiring, window: Int) -> Sweep {
   // A link's releases have ranks 0 and 1, and what comes from link n has n + 2.
@@ -63,19 +63,26 @@ pub fn Sweep.new(wiring: Wiring, window: Int) -> Sweep {
     if stage.latency > max_clock or stage.byte_time >= (1 << 42) >> rank_bits { fail GaveUp {} }
   }
 
-  Sweep {
+  var sweep = Sweep {
     wiring,
     window,
     rank_bits,
     max_clock,
     round_gap,
     free_times: List<Key>.filled(wiring.stages.size, 0),
-    streams: Streams(wiring),
+    streams: Streams(wiring, reserved: 32 * window),
+    held: Packets(reserved: 8 * window),
+    holding: Packets(reserved: 8 * window),
     held_counts: List.filled(wiring.junctions.size, 0),
     peaks: List.filled(wiring.junctions.size, 0),
     sent: List.filled(wiring.entrances.size, 0),
     worst_delays: List.filled(wiring.entrances.size, 0),
   }
+
+  sweep.released.reserve(8 * window)
+  sweep.held_releases.reserve(8 * window)
+  sweep.times.reserve(8 * window)
+  sweep
 }
 
 // The round begins with empty queues, and its first release is at `start`.

@@ -47,7 +47,11 @@ pub fn run(network: Network, layout: Layout, bounds: Bounds, packets: Size, seed
   }
 
   wiring = Wiring.of(network, layout, bounds)
-  tallies = parallel.filled_by(lanes, lane => trial.run_lane(lane, wiring))
+
+  // The later strategies take longer, so they go first, and the cores finish at about the same
+  // time.
+  slowest_first = List.filled_by(lanes, lane => lane).sorted_by(lane => -(lane % Strategy.all.size))
+  tallies = parallel.map(slowest_first, lane => trial.run_lane(lane, wiring))
 
   var total = tallies[0]
   for tally in tallies[1..] { total.add(tally) }
