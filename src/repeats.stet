@@ -10,6 +10,9 @@ import ./wiring { Wiring }
 const max_flows = 24
 const max_packets = 8192
 
+// A shorter round is quicker to sweep than to look up.
+const min_packets = 8
+
 // How many parts are remembered in all, which bounds the memory.
 const max_parts = 8192
 
@@ -28,7 +31,9 @@ pub fn Repeats.new(wiring: Wiring) -> Repeats {
 }
 
 pub fn may_repeat(plan: Plan) -> Bool {
-  plan.manner is :tight and plan.starts.size <= max_flows and plan.length <= max_packets
+  plan.manner is :tight
+    and plan.starts.size <= max_flows
+    and min_packets <= plan.length <= max_packets
 }
 
 // All that decides a greedy round. The order of two flows only matters if they share a first link.

@@ -14,12 +14,13 @@ import ./simulator { FlowTally, QueueTally, Release, Tally }
 import ./streams { Streams }
 import ./wiring { Wiring, delivered }
 
-// A packet was dropped or late, or a number is too large for a key or a tag.
+// A packet was dropped or late, or a time or a backlog is too large for a sweep.
 pub data GaveUp {}
 
 pub type Sweep {
   wiring: read Wiring,
-  window: Int,  // how many releases to collect
+  window: Int,        // how many releases to collect
+  max_releases: Int,  // A larger burst or backlog would take less memory in the simulator.
   rank_bits: RankBits,
   max_clock: Int,   // Four times this fits in a key.
   round_gap: Int,   // longer than any delay bound
@@ -51,7 +52,12 @@ pub type Sweep {
 }
 
 // Enough releases to outweigh the cost of visiting every stream, but few enough to stay in cache.
-pub fn usual_window(wiring: Wiring) -> Int { max(2048, 2 * wiring.stream_count) }
+// A packet takes more room if its route is long.
+pub fn usual_window(wiring: Wiring) -> Int {
+  flows = wiring.entrances.size
+  room_each = max(wiring.next_hops.size / flows, 10)
+  max(flows, max(16_384, 20 * wiring.stream_count) / room_each)
+}
 
 pub fn Sweep.new(wiring: Wiring, window: Int) -> Sweep {
   // A link's releases have ranks 0 and 1, and what comes from link n has n + 2.
@@ -66,6 +72,7 @@ pub fn Sweep.new(wiring: Wiring, window: Int) -> Sweep {
   var sweep = Sweep {
     wiring,
     window,
+    max_releases: (16 * window).clamp(1 << 16, packets.max_tag_release),
     rank_bits,
     max_clock,
     round_gap,
@@ -102,6 +109,7 @@ pub fn Sweep.release(edit self, releases: [Release]) {
   var taken = (@window - (@released.size - @first_new)).clamp(0, releases.size)
   @collect(releases[..taken])
   while taken < releases.size and releases[taken].time + @offset == @clock {
+    if @released.size > @max_releases { fail GaveUp {} }
     @collect(releases[taken..taken + 1])
     taken += 1
   }
@@ -146,7 +154,7 @@ fn Sweep.drain(edit self) {
 // Moves every packet as far as it gets before `end`.
 fn Sweep.sweep_until(edit self, end: Int) {
   hint.no_inline()
-  if end > 3 * @max_clock or @released.size > packets.max_tag_release { fail GaveUp {} }
+  if end > 3 * @max_clock or @released.size > @max_releases { fail GaveUp {} }
 
   @streams.begin_window(@wiring, @released, @first_new, @rank_bits, edit @sent)
   for id in 0..@wiring.stages.size { @run_stage(id, end) }

@@ -103,3 +103,30 @@ test "it gives up on a time that's too large for a key" {
   round: List<Release> = [0, time].map(at => Release { time: at, flow: 0, bytes: 1 })
   expect (swept(network, loose_bounds(network, delay: 8), [round], window: 1) is not none) == fits
 }
+
+test "it leaves huge packets, and links with many queues, to the simulator" {
+  (packet, priorities, suits) = each((65_535, 16, true), (65_536, 16, false), (1, 17, false))
+  var text = "priorities {List.filled_by(priorities, id => "p{id}").join(" ")}\n"
+  text.add("link a -> b rate=1Gbit/s latency=0s\n")
+  for id in 0..priorities {
+    text.add("flow f{id} priority=p{id} packet={packet}B burst=1MB rate=1bit/s route=a,b\n")
+  }
+
+  network = description.parse(text)
+  bounds = loose_bounds(network, delay: 1_000_000_000_000)
+  round = List.filled_by(priorities, id => Release { time: 0, flow: u32(id), bytes: u32(packet) })
+  expected = if suits { some(simulated(network, bounds, [round])) } else { none }
+  expect swept(network, bounds, [round], window: 1) == expected
+}
+
+test "it gives up on a huge burst" {
+  network = description.parse("""
+    priorities only
+    link a -> b rate=1000Gbit/s latency=0s
+    flow f priority=only packet=1B burst=1MB rate=1bit/s route=a,b
+    """)
+  (count, fits) = each((60_000, true), (70_000, false))
+  round = List.filled(count, Release { time: 0, flow: 0, bytes: 1 })
+  expect (swept(network, loose_bounds(network, delay: 1_000_000), [round], window: 9) is not none)
+    == fits
+}

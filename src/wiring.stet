@@ -13,7 +13,7 @@ import ./packets { Hop, max_tag_bytes, max_tag_hop }
 pub const delivered = 0
 
 // Choosing among more queues than this is quicker with the simulator's heap.
-const max_queues_per_link = 64
+const max_queues_per_link = 16
 
 // A link that has traffic. Its queues are `first_queue..end_queue`, the most urgent first.
 pub data Stage { link: Size, byte_time: Int, latency: Int, first_queue: Size, end_queue: Size }
