@@ -1,6 +1,5 @@
 // Bounds every queue's backlog and every flow's delay, by carrying each flow's curves along its
 // route.
-import hint
 import ./curves { Amount, Arrival, Service, TooLong }
 import ./layout { Layout, Queue, Visit, sources }
 import ./network { Flow, Link, Network, Refusal }
@@ -108,8 +107,8 @@ fn serve(queue: Queue, link: Link, urgent: Arrival, inputs: [Shaped]) -> (QueueB
   (QueueBound { size, wait }, packet_service)
 }
 
-// Moves a queue's flows on to their next queues.
-fn move_on(
+// Moves a queue's flows on to their next queues. `simd` keeps this loop out of its caller.
+simd fn move_on(
   visits: [Visit],
   flows: [Flow],
   total: Arrival,
@@ -118,7 +117,6 @@ fn move_on(
   latency: Time,
   edit journeys: [Journey],
 ) {
-  hint.no_inline()
   for visit in visits {
     flow = flows[visit.flow]
     edit journey = journeys[visit.flow]

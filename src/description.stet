@@ -1,7 +1,6 @@
 // Reads the description of a network. README.md has the format.
 part usual_flows
 
-import hint
 import ./lookup { Names, Table }
 import ./network { Flow, Link, Network, Refusal }
 import ./units

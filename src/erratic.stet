@@ -1,7 +1,6 @@
 // Sources that send packets of any size, and pause now and then.
 //
 // They share one generator, so they have to take their turns strictly in order of time.
-import hint
 import random
 import ./buckets { Bucket, Start, Wait, batch_size, horizon }
 import ./curves { Amount, from_bytes, picobits_per_byte }
@@ -36,7 +35,6 @@ simd fn fill(
   edit turns: Turns,
   edit shared_rng: random.Rng,
 ) -> Int {
-  hint.no_inline()
   var rng = shared_rng, made = 0
   while made < batch.size and turns.first() is some((at, now)) {
     edit source = sources[at]
@@ -94,7 +92,6 @@ inline fn Source.pay(edit self, edit rng: random.Rng) -> Int {
 }
 
 fn Source.wait_with_large_bucket(edit self, sent: u32, pause: Int) -> Wait {
-  hint.no_inline()
   left = @tokens - from_bytes(sent)
   wait = max(pause, curves.divide_up(max(from_bytes(@next_bytes) - left, 0), @rate))
   @tokens = min(left + wait * @rate, from_bytes(@burst))

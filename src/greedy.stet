@@ -1,7 +1,6 @@
 // Sources that empty their buckets, and then send a full packet whenever they have the tokens.
 //
 // None depends on another, so each lists its times for a while ahead, and those are then sorted.
-import hint
 import sorted/numbers
 import ./buckets { Bucket, Start, Wait, batch_size, horizon }
 import ./simulator { Release }
@@ -95,23 +94,27 @@ simd fn Schedule.list(edit self, edit sources: [Source], from: Int, span: Int) -
 
 // Makes releases of the next turns, and returns how many it made.
 simd fn Schedule.fill(edit self, edit batch: [Release], edit senders: [Sender]) -> Int {
-  hint.no_inline()
   var made = 0, taken = @taken
-  while made < batch.size and taken < @turns.size {
-    turn = @turns[taken]
+  for turn in @turns[taken..] {
+    if made == batch.size { break }
+
     edit sender = senders[turn & ((1 << @bits) - 1)]
+    time = @base + (turn >> @bits)
+    while sender.unsent > sender.packet {
+      batch[made] = Release { time, flow: sender.flow, bytes: sender.packet }
+      sender.unsent -= sender.packet
+      made += 1
+      if made == batch.size {
+        @taken = taken
+        return made
+      }
+    }
 
     // A burst that isn't a whole number of packets ends with a short one.
-    bytes = min(sender.unsent, sender.packet)
-    batch[made] = Release { time: @base + (turn >> @bits), flow: sender.flow, bytes }
+    bytes = replace(edit sender.unsent, sender.packet)
+    batch[made] = Release { time, flow: sender.flow, bytes }
     made += 1
-    if sender.unsent > sender.packet {
-      hint.cold_path()  // With no branch, each release would wait for the one before.
-      sender.unsent -= sender.packet
-    } else {
-      sender.unsent = sender.packet
-      taken += 1
-    }
+    taken += 1
   }
 
   @taken = taken

@@ -1,5 +1,4 @@
 // Where a sweep keeps its packets, and the loops that move them about, eight at a time.
-import hint
 import cpu/simd
 import cpu/simd512
 
@@ -57,7 +56,6 @@ pub inline fn Packets.make_room(edit self, size: Int) {
 }
 
 fn Packets.grow(edit self, size: Int) {
-  hint.no_inline()
   @keys.grow_to(size, 0)
   @tags.grow_to(size, 0)
 }

@@ -1,6 +1,5 @@
 // How a sweep sends one link's packets, and finds how full its queues got. Each queue's packets are
 // a run in order of arrival, and the run ends with the key `far`.
-import hint
 import cpu/simd512
 import ./packets { Key, Ticks, bytes_of, far }
 
@@ -16,10 +15,9 @@ pub data Line {
 //
 // Packets that have arrived are all ready when the link is free, and the most urgent wins that tie.
 // If none has, the first to arrive is ready first.
-pub fn serve(keys: [Key], edit times: [Ticks], edit heads: [Size], edit line: Line) {
+pub simd fn serve(keys: [Key], edit times: [Ticks], edit heads: [Size], edit line: Line) {
   require times.size == keys.size
 
-  hint.no_inline()
   match heads.size {
     1 => serve_few(1, keys, edit times, edit heads, edit line)
     2 => serve_few(2, keys, edit times, edit heads, edit line)

@@ -1,5 +1,4 @@
 // The packets that are between one queue and the next, during one window of a sweep.
-import hint
 import ./packets { Crossing, Key, Packets, RankBits, Run, Ticks, hop_of, max_tag_release, tag_of }
 import ./simulator { Release }
 import ./wiring { Junction, Wiring }
@@ -168,8 +167,6 @@ inline fn Streams.claim_run(edit self, stream: u32, count: Int) {
 
 // Shares out a run's packets one at a time. `outputs` has every stream that leads to their hops.
 fn Streams.deal(edit self, wiring: Wiring, run: Run, outputs: [u32]) {
-  hint.no_inline()
-
   // This is a loop of its own, since a store whose address is slow to come holds up later loads.
   @ids.grow_to(run.size(), 0)
   edit ids = @ids[..run.size()]

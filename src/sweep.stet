@@ -5,7 +5,6 @@
 // a time, each after those that feed it. A packet that wouldn't reach its next queue within the
 // window is held for the next one. Rounds follow each other on one clock, far enough apart that
 // only a late packet could meet the next round.
-import hint
 import ./packets {
   ByteTime, Crossing, Key, Packets, RankBits, Run, Ticks, far, release_of, slack, tag_of,
 }
@@ -153,7 +152,6 @@ fn Sweep.drain(edit self) {
 
 // Moves every packet as far as it gets before `end`.
 fn Sweep.sweep_until(edit self, end: Int) {
-  hint.no_inline()
   if end > 3 * @max_clock or @released.size > @max_releases { fail GaveUp {} }
 
   @streams.begin_window(@wiring, @released, @first_new, @rank_bits, edit @sent)
@@ -293,9 +291,6 @@ simd fn deliver(
   for at, tag in tags {
     release = released[release_of(tag)]
     delay = arrival(at) - release.time
-    if delay > worst_delays[release.flow] {
-      hint.cold_path()
-      worst_delays[release.flow] = delay
-    }
+    if delay > worst_delays[release.flow] { worst_delays[release.flow] = delay }
   }
 }

@@ -1,5 +1,4 @@
 // Says whose time is soonest among many sources, or which is the first of several that tie.
-import hint
 import ./buckets { horizon }
 
 // A tournament, where node n has the lower of nodes 2n and 2n + 1. Each turn is one number, with
@@ -48,10 +47,7 @@ inline fn Turns.turn(self, source: Int, time: Int) -> Int {
 
 // Gives the first source a later time.
 pub inline fn Turns.move_first(edit self, source: Int, to: Int) {
-  if to - @base >= @reach {
-    hint.cold_path()
-    @far_times[source] = to
-  }
+  if to - @base >= @reach { @far_times[source] = to }
 
   var turn = @turn(source, to), node = (1 << @bits) + source
   if node | 1 >= @nodes.size { panic("every source has a leaf") }

@@ -86,7 +86,6 @@ inline fn find_name(names: Names, text: Str, at: Int) -> (u32, Int)? {
   size = words.name_size(word)
   if size < 8 { return (try names.get_short(word, size), at + size) }
 
-  hint.cold_path()
   var end = at + 8
   while end < text.size and text[end] >= '-' { end += 1 }
   (try names.get(text[at..end]), end)
@@ -103,7 +102,6 @@ simd fn read_route(
   edit last_visits: [Int],
   edit route: [u32],
 ) -> (Size, Int)? {
-  hint.no_inline()
   (first, first_end) = try find_name(nodes, text, start)
   last_visits[first] = line
   var from = first, at = first_end, hops = 0
