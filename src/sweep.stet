@@ -13,13 +13,14 @@ import ./simulator { FlowTally, QueueTally, Release, Tally }
 import ./streams { Streams }
 import ./wiring { Wiring, delivered }
 
-// A packet was dropped or late, or a time or a backlog is too large for a sweep.
+// A packet was dropped or late, or the times or the backlog don't suit a sweep.
 pub data GaveUp {}
 
 pub type Sweep {
   wiring: read Wiring,
   window: Int,        // how many releases to collect
   max_releases: Int,  // A larger burst or backlog would take less memory in the simulator.
+  credit: Int,        // This runs out if windows keep ending less than an eighth full.
   rank_bits: RankBits,
   max_clock: Int,   // Four times this fits in a key.
   round_gap: Int,   // longer than any delay bound
@@ -72,6 +73,7 @@ pub fn Sweep.new(wiring: Wiring, window: Int) -> Sweep {
     wiring,
     window,
     max_releases: (16 * window).clamp(1 << 16, packets.max_tag_release),
+    credit: 32 * window,
     rank_bits,
     max_clock,
     round_gap,
@@ -93,7 +95,7 @@ pub fn Sweep.new(wiring: Wiring, window: Int) -> Sweep {
 
 // The round begins with empty queues, and its first release is at `start`.
 pub fn Sweep.begin_round(edit self, start: Int) {
-  if @clock > @max_clock / 8 {
+  if @clock > @max_clock / 2 {
     @drain()
     @clock = 0
     @free_times.fill(0)
@@ -153,6 +155,10 @@ fn Sweep.drain(edit self) {
 // Moves every packet as far as it gets before `end`.
 fn Sweep.sweep_until(edit self, end: Int) {
   if end > 3 * @max_clock or @released.size > @max_releases { fail GaveUp {} }
+
+  // Each window visits every stream, which doesn't pay if the clock keeps cutting windows short.
+  @credit += 8 * (@released.size - @first_new) - @window
+  if @credit < 0 { fail GaveUp {} }
 
   @streams.begin_window(@wiring, @released, @first_new, @rank_bits, edit @sent)
   for id in 0..@wiring.stages.size { @run_stage(id, end) }

@@ -130,3 +130,14 @@ test "it gives up on a huge burst" {
   expect (swept(network, loose_bounds(network, delay: 1_000_000), [round], window: 9) is not none)
     == fits
 }
+
+test "it gives up if the clock keeps cutting its windows short" {
+  network = description.parse("""
+    priorities only
+    link a -> b rate=1000Gbit/s latency=0s
+    flow f priority=only packet=1B burst=1B rate=1bit/s route=a,b
+    """)
+  (delay, pays) = each((8, true), (1 << 53, false))
+  rounds = List.filled(100, [Release { time: 0, flow: 0, bytes: 1 }].list())
+  expect (swept(network, loose_bounds(network, delay), rounds, window: 1000) is not none) == pays
+}
