@@ -174,3 +174,16 @@ test "a run of rounds that repeat is the plain version's" (seed: u32) {
     """)
   expect_plain_run(network, packets: 100 + seed % 2000, seed)
 }
+
+// Otherwise the simulator would quietly take over, and only the time would show it.
+test "a sweep finishes each strategy's lane in the sample tram" {
+  network = description.parse(tram)
+  layout = Layout(network)
+  bounds = analysis.analyse(network, layout)
+  wiring = Wiring.of(network, layout, bounds) else panic("the tram suits a sweep")
+  traffic = Traffic(network, layout, bounds)
+  targets = List<Size>.filled_by(layout.queues.size, id => id)
+  trial = Trial { network, layout, bounds, traffic, packets: 60_000, seed: 1, targets }
+  lane = each(0..3)
+  expect trial.sweep_lane(lane, wiring) == trial.simulate_lane(lane)
+}
