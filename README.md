@@ -9,8 +9,8 @@ simulated bursts. Build it with `stet build -o tmp/tramq`, and try the sample tr
 
 `size` prints each queue's size in bytes and each flow's delay bound. `simulate` sends packets through
 queues of those sizes, and prints how full each got and how near each flow came to its bound. A file
-named `-` is standard input. On four cores, 5,000 flows take 0.02 s to size, and 5 million of their
-packets take about a second to simulate.
+named `-` is standard input. On four cores, 5,000 flows take about 5 ms to size, and 30 million of
+their packets take a little over a second to simulate. `sh slow/load.sh tmp/tramq` times that.
 
 | Exit code | Meaning |
 |-|-|
@@ -19,6 +19,7 @@ packets take about a second to simulate.
 | 2 | A wrong command line, or a file that can't be read |
 | 3 | The output couldn't be written |
 | 4 | A simulated packet was dropped or late |
+| 141 | The output's reader stopped early, as `head` does |
 
 ## Describing a network
 
@@ -54,6 +55,14 @@ The simulator gives a third of its packets to each strategy. In *aligned* rounds
 once. In *converging* rounds the bursts are timed to meet at one queue, just behind the largest less
 urgent packet. In *scattered* rounds the times, sizes and pauses are random.
 
+There are two simulators, which give the same results. The *sweep* (src/sweep.stet) takes thousands of
+packets through one link at a time, and only counts the packets of a round that it has run before. It
+gives up if a packet is dropped or late, and the *event simulator* (src/simulator.stet), which is about
+four times slower, starts that part of the run again. So a run that `--shrink-to` makes overflow is
+slower. The event simulator also takes what doesn't suit a sweep: links that feed each other in a
+circle, over 16 priorities on a link, packets of over 65,535 bytes, huge bursts, and very slow links or
+very long times.
+
 ## What's proved, and what's tested
 
 **Proved,** for every input on which they return a result: each operation on curves (src/curves.stet
@@ -66,9 +75,11 @@ rounding a link's rate never raises it.
 - That those operations are put together rightly, so that no packet is dropped or late. The tests work
   cases by hand, simulate random networks loaded to as much as 100%, try the ends of every range, and
   sweep the timing of one small network.
-- That the simulator matches a plain picosecond-by-picosecond model, and that its traffic keeps to its
-  buckets.
+- That the event simulator matches a plain picosecond-by-picosecond model, that the sweep matches the
+  event simulator, and that the traffic keeps to its buckets.
+- That the quick ways to read a description, find and bound its queues, make traffic and write tables
+  give the same answers as plain versions, which are kept in the tests.
 - Reading descriptions, each refusal, rounding up the printed figures, and speed.
 
 **Checked at run time:** arithmetic and indexes that aren't proved stop the program if they go out of
-range. Nothing wraps.
+range. Only hashes, and the tricks that read eight bytes of text at once, are meant to wrap.
