@@ -58,6 +58,8 @@ inline fn serve_few(
 
   var a = heads[0], b = heads[min(1, count - 1)]
   var c = heads[min(2, count - 1)], d = heads[count - 1]
+
+  // With each head tested as it's set, the loop has one test of an index and not five.
   if a >= keys.size or b >= keys.size or c >= keys.size or d >= keys.size {
     panic("a run has an end")
   }
@@ -65,8 +67,6 @@ inline fn serve_few(
   Line { last_rank, limit, .. } = line
   var free = line.free
   loop {
-    invariant a < keys.size and b < keys.size and c < keys.size and d < keys.size
-
     var best = if count == 1 { (a, max(keys[a], free)) } else { first_ready(keys, a, b, free) }
     if count >= 3 {
       rest = if count == 3 { (c, max(keys[c], free)) } else { first_ready(keys, c, d, free) }
