@@ -26,6 +26,14 @@ pub type Network {
   routes: List<u32> = [],
   route_bounds: List<Size> = [0],
 }
+  // Each flow has a name and a route, and nothing is left over.
+  claim @name_bounds.size == @flows.size + 1 and @name_bounds[@flows.size] == @names.size
+  claim @route_bounds.size == @flows.size + 1 and @route_bounds[@flows.size] == @routes.size
+  claim @name_bounds[0] == 0 and @route_bounds[0] == 0
+  claim every id in 0..@flows.size { @name_bounds[id] <= @name_bounds[id + 1] <= @names.size }
+  claim every bound in @name_bounds { @names.is_boundary(bound) }
+  // No route is empty.
+  claim every id in 0..@flows.size { @route_bounds[id] < @route_bounds[id + 1] <= @routes.size }
 
 pub fn Network.new(take priorities: List<Text>, take links: List<Link>) -> Network {
   Network { priorities, links }
@@ -41,6 +49,15 @@ pub fn Network.reserve(edit self, flows: Size, hops: Size) {
 
 pub fn Network.add_flow(edit self, name: Str, flow: Flow, route: [u32]) {
   require route.size > 0
+  proved require route.size > 0
+
+  // The new flow reads back as it was given, and the earlier ones are as they were.
+  spec id = old @flows.size
+  claim @flows == old @flows + [flow] and @flow_name(id) == name and @route(id) == route
+  claim every earlier in 0..id {
+    @flow_name(earlier) == (old self).flow_name(earlier)
+      and @route(earlier) == (old self).route(earlier)
+  }
 
   @flows.push(flow)
   @names.add(name)
@@ -50,11 +67,16 @@ pub fn Network.add_flow(edit self, name: Str, flow: Flow, route: [u32]) {
 }
 
 pub fn Network.flow_name(self, flow: Size) -> Str {
+  require flow < @flows.size
+
   @names[@name_bounds[flow]..@name_bounds[flow + 1]]
 }
 
 // The links that a flow crosses, in order.
 pub fn Network.route(self, flow: Size) -> [u32] {
+  require flow < @flows.size
+  claim result.size > 0
+
   @routes[@route_bounds[flow]..@route_bounds[flow + 1]]
 }
 
