@@ -68,6 +68,12 @@ test "a burst that one link has spread out doesn't pile up at the next" {
   expect bounds.delays == [5100 * microsecond]
 }
 
+test "a flow that fills its links exactly is still spread out by them" {
+  bounds = bounds_of(["flow f priority=low packet=54B burst=54B rate=8Mbit/s route=a,b,c"])
+  expect bounds.queues.map(queue => queue.size) == [108, 108]
+  expect bounds.delays == [108 * microsecond]
+}
+
 test "a delay that's too long to count is refused" {
   expect bounds_of([
     "flow f priority=low packet=1B burst=1MB rate=1bit/s route=a,b",

@@ -11,8 +11,8 @@ pub data Shaped { line: Arrival, bucket: Arrival }
 pub spec fn Shaped.at(self, t: Int) -> Int { min(@line.at(t), @bucket.at(t)) }
 
 // Returns one token bucket, no steeper than `rate`, that covers the sum of the inputs. Of all
-// those, it's the closest to a service of that rate that begins at `start`, so that it gives the
-// same bounds as the sum itself would.
+// those, it's the closest to a service of that rate that begins at `start`. So it gives the bounds
+// that the sum itself would, or slightly larger ones if a knee falls between two picoseconds.
 pub fn envelope(inputs: [Shaped], rate: Rate, start: Time) -> Arrival {
   require inputs.sum(input => input.bucket.rate) <= rate
   claim result.rate <= rate
@@ -44,12 +44,14 @@ fn Shaped.knee(self) -> i128 {
   if @headroom() == 0 { 0 } else { (@bucket.burst - @line.burst) / @headroom() }
 }
 
-// Turns `bucket` about its knee, to be steeper by `tilt`.
+// Turns `bucket` about its knee, to be steeper by `tilt`. Flows that fill their link have no knee,
+// since `line` is always the lower.
 fn Shaped.tilted(self, tilt: Int) -> Arrival {
   require 0 <= tilt <= @headroom()
   claim result.rate == @bucket.rate + tilt
   claim every t: Time { @at(t) <= result.at(t) }
 
+  if @headroom() == 0 { return @line }
   if tilt == 0 { return @bucket }
   saving = (@bucket.burst - @line.burst).mul_div(tilt, @headroom(), :floor)
     else panic("a share of a burst fits where the burst does")

@@ -1,23 +1,33 @@
 import ./curves { Service }
 
-// An input whose knee is at a whole time, so that nothing has to be rounded.
-data Sample { packet: u8, rate: u8, headroom: u8, knee: u8 }
+// An input whose knee is at a whole time, so that nothing has to be rounded. If its flows fill
+// their link exactly, it has no headroom, and its bucket stays `knee` above its line for ever.
+data Sample { packet: u8, rate: u8, headroom: u8, knee: u8, fills_link: Bool }
 
 fn Sample.shaped(self) -> Shaped {
+  (headroom, gap) = if @fills_link {
+    (0, Int(@knee))
+  } else {
+    (Int(@headroom), Int(@headroom) * @knee)
+  }
+
   Shaped {
-    line: Arrival { burst: @packet, rate: Int(@rate) + @headroom },
-    bucket: Arrival { burst: Int(@headroom) * @knee + @packet, rate: @rate },
+    line: Arrival { burst: @packet, rate: Int(@rate) + headroom },
+    bucket: Arrival { burst: gap + @packet, rate: @rate },
   }
 }
 
-fn Sample.brings(self, t: Int) -> Int { Int(@rate) * t + Int(@headroom) * min(t, @knee) + @packet }
+fn Sample.brings(self, t: Int) -> Int {
+  Shaped { line, bucket } = @shaped()
+  Int(min(line.burst + line.rate * t, bucket.burst + bucket.rate * t))
+}
 
-test "the envelope gives exactly the backlog of the sum" (
+test "the envelope gives exactly the backlog of the sum, if its knees are at whole times" (
   samples: List<Sample>,
   spare: u8,
   latency: u8,
 ) {
-  rate = samples.sum(sample => Int(sample.rate)) + spare + 1
+  rate = max(samples.sum(sample => Int(sample.rate)) + spare, 1)
   var worst = 0
   for t in 0..=256 {
     worst = max(worst, samples.sum(sample => sample.brings(t)) - rate * max(t - latency, 0))
