@@ -30,9 +30,12 @@ pub const sources = u32.max_value()
 
 // Refuses a network whose queues have no bounds, or none that can be worked out hop by hop.
 pub fn Layout.new(network: Network) -> Layout {
+  claim if succeeds { not network.is_overloaded() }
+
+  loads = add_up_loads(network)
+  check_loads(network, loads)
   by_priority = flows_by_priority(network)
-  var layout = Layout.count(network, by_priority)
-  layout.check_loads(network)
+  var layout = Layout.count(network, by_priority, loads)
   layout.place_visits(network, by_priority)
   layout.find_feeders()
   layout.order = layout.dependency_order(network)
@@ -63,6 +66,45 @@ pub fn Layout.next_more_urgent(self, id: Size) -> Size? {
   if id > 0 and @queues[id - 1].link == @queues[id].link { id - 1 } else { none }
 }
 
+fn add_up_loads(network: Network) -> List<Int> {
+  claim if succeeds { result.size == network.links.size }
+  claim if succeeds {
+    every link, load in result { load == network.load(link) }
+  }
+
+  var loads = List.filled(network.links.size, 0)
+  for id, flow in network.flows {
+    invariant every link, load in loads { load == network.load_of_first(id, link) }
+
+    route = network.route(id)
+    for hop, crossed in route {
+      invariant every link, load in loads {
+        load
+          == network.load_of_first(id, link) + flow.rate * route[..hop].count(each => each == link)
+      }
+
+      loads[crossed] = loads[crossed].checked_add(flow.rate) else fail Refusal {
+        reason: "link {network.links[crossed].name()} is overloaded a million times over",
+      }
+    }
+  }
+
+  loads
+}
+
+fn check_loads(network: Network, loads: [Int]) {
+  require loads.size == network.links.size
+  claim succeeds == every id, link in network.links { loads[id] <= link.usable_rate() }
+
+  for id, link in network.links {
+    if loads[id] > link.usable_rate() {
+      rates =
+        "its flows need {rate_text(loads[id])}, but it carries {rate_text(link.usable_rate())}"
+      fail Refusal { reason: "link {link.name()} is overloaded: {rates}" }
+    }
+  }
+}
+
 fn flows_by_priority(network: Network) -> List<u32> {
   var next = List.filled(network.priorities.size + 1, 0)
   for flow in network.flows { next[flow.priority + 1] += 1 }
@@ -80,9 +122,9 @@ fn flows_by_priority(network: Network) -> List<u32> {
 // What has been seen of one link's traffic, at the priority in hand.
 type Census { visits: Int = 0, largest_packet: Int = 0 }
 
-// Finds the queues, the loads, and how many visits each queue has.
-fn Layout.count(network: Network, by_priority: [u32]) -> Layout {
-  var found = List<(Queue, Int)>(), loads = List.filled(network.links.size, 0)
+// Finds the queues, and how many visits each has.
+fn Layout.count(network: Network, by_priority: [u32], take loads: List<Int>) -> Layout {
+  var found = List<(Queue, Int)>()
   var censuses = List.filled(network.links.size, Census {}), crossed = List<u32>()
   for flows in by_priority.chunks_by(id => network.flows[id].priority) {
     for id in flows {
@@ -92,7 +134,6 @@ fn Layout.count(network: Network, by_priority: [u32]) -> Layout {
         if census.visits == 0 { crossed.push(link) }
         census.visits += 1
         census.largest_packet = max(census.largest_packet, flow.packet)
-        loads[link] = loads[link].checked_add(flow.rate) else fail vast_overload(network)
       }
     }
 
@@ -115,30 +156,6 @@ fn Layout.count(network: Network, by_priority: [u32]) -> Layout {
   }
 
   Layout { queues, loads, visit_bounds }
-}
-
-// Names the first link whose load passes what an Int can hold, with the flows in their own order.
-fn vast_overload(network: Network) -> Refusal {
-  var loads = List.filled(network.links.size, 0)
-  for id, flow in network.flows {
-    for link in network.route(id) {
-      loads[link] = loads[link].checked_add(flow.rate) else return Refusal {
-        reason: "link {network.links[link].name()} is overloaded a million times over",
-      }
-    }
-  }
-
-  panic("a sum overflows in any order")
-}
-
-fn Layout.check_loads(self, network: Network) {
-  for id, link in network.links {
-    if @loads[id] > link.usable_rate() {
-      rates =
-        "its flows need {rate_text(@loads[id])}, but it carries {rate_text(link.usable_rate())}"
-      fail Refusal { reason: "link {link.name()} is overloaded: {rates}" }
-    }
-  }
 }
 
 // For now, a visit's `input` is the queue that it comes from.

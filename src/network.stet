@@ -80,6 +80,19 @@ pub fn Network.route(self, flow: Size) -> [u32] {
   @routes[@route_bounds[flow]..@route_bounds[flow + 1]]
 }
 
+// The traffic on a link, in bits per second, from the first `count` flows.
+pub spec fn Network.load_of_first(self, count: Int, link: Int) -> Int {
+  require 0 <= count <= @flows.size
+
+  range_list(0, count).sum(id => @flows[id].rate * @route(id).count(each => each == link))
+}
+
+pub spec fn Network.load(self, link: Int) -> Int { @load_of_first(@flows.size, link) }
+
+pub spec fn Network.is_overloaded(self) -> Bool {
+  any id, link in @links { @load(id) > link.rate }
+}
+
 // Why a description gets no sizes.
 pub data Refusal { reason: Text }
 
