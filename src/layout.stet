@@ -1,4 +1,6 @@
 // Finds a network's queues, and an order in which they can be analysed.
+part census
+
 import graph
 import ./network { Network, Refusal }
 import ./units { ByteCount, rate_text }
@@ -12,6 +14,30 @@ pub data Queue {
   priority: Size,
   largest_packet: ByteCount,
   blocking: Size = 0,  // the largest less urgent packet on the link
+}
+
+// The queues are in order, and each allows for the packets of its own flows, and for those of every
+// less urgent flow that crosses its link.
+pub spec fn are_queues_of(network: Network, queues: [Queue]) -> Bool {
+  are_in_order(queues) and every queue in queues {
+    every id, flow in network.flows {
+      if network.crosses(id, queue.link) {
+        (if flow.priority == queue.priority { flow.packet <= queue.largest_packet })
+          and (if flow.priority > queue.priority { flow.packet <= queue.blocking })
+      }
+    }
+  }
+}
+
+// By link, and then with the most urgent first.
+pub spec fn are_in_order(queues: [Queue]) -> Bool {
+  every later in 0..queues.size {
+    every id in 0..later { queues[id].is_before(queues[later]) }
+  }
+}
+
+pub spec fn Queue.is_before(self, other: Queue) -> Bool {
+  @link < other.link or (@link == other.link and @priority < other.priority)
 }
 
 // Every queue's visits are kept end to end, and so are its feeders.
@@ -30,12 +56,15 @@ pub const sources = u32.max_value()
 
 // Refuses a network whose queues have no bounds, or none that can be worked out hop by hop.
 pub fn Layout.new(network: Network) -> Layout {
-  claim if succeeds { not network.is_overloaded() }
+  claim if succeeds {
+    not network.is_overloaded() and are_queues_of(network, result.queues)
+  }
 
   loads = add_up_loads(network)
   check_loads(network, loads)
   by_priority = flows_by_priority(network)
-  var layout = Layout.count(network, by_priority, loads)
+  (queues, visit_bounds) = find_queues(network, by_priority)
+  var layout = Layout { queues, loads, visit_bounds }
   layout.place_visits(network, by_priority)
   layout.find_feeders()
   layout.order = layout.dependency_order(network)
@@ -103,59 +132,6 @@ fn check_loads(network: Network, loads: [Int]) {
       fail Refusal { reason: "link {link.name()} is overloaded: {rates}" }
     }
   }
-}
-
-fn flows_by_priority(network: Network) -> List<u32> {
-  var next = List.filled(network.priorities.size + 1, 0)
-  for flow in network.flows { next[flow.priority + 1] += 1 }
-  for priority in 1..next.size { next[priority] += next[priority - 1] }
-
-  var sorted = List.filled(network.flows.size, u32(0))
-  for id, flow in network.flows {
-    sorted[next[flow.priority]] = u32(id)
-    next[flow.priority] += 1
-  }
-
-  sorted
-}
-
-// What has been seen of one link's traffic, at the priority in hand.
-type Census { visits: Int = 0, largest_packet: Int = 0 }
-
-// Finds the queues, and how many visits each has.
-fn Layout.count(network: Network, by_priority: [u32], take loads: List<Int>) -> Layout {
-  var found = List<(Queue, Int)>()
-  var censuses = List.filled(network.links.size, Census {}), crossed = List<u32>()
-  for flows in by_priority.chunks_by(id => network.flows[id].priority) {
-    for id in flows {
-      flow = network.flows[id]
-      for link in network.route(id) {
-        edit census = censuses[link]
-        if census.visits == 0 { crossed.push(link) }
-        census.visits += 1
-        census.largest_packet = max(census.largest_packet, flow.packet)
-      }
-    }
-
-    priority = network.flows[flows[0]].priority
-    for link in crossed {
-      Census { visits, largest_packet } = replace(edit censuses[link], Census {})
-      found.push((Queue { link, priority, largest_packet }, visits))
-    }
-
-    crossed.clear()
-  }
-
-  found.sort_by_int(((queue, _)) => queue.link)
-  var queues = found.map(((queue, _)) => queue), visit_bounds: List<Size> = [0]
-  for id, (_, visits) in found { visit_bounds.push(visit_bounds[id] + visits) }
-  for id in reverse 1..queues.size {
-    if queues[id - 1].link == queues[id].link {
-      queues[id - 1].blocking = max(queues[id].blocking, queues[id].largest_packet)
-    }
-  }
-
-  Layout { queues, loads, visit_bounds }
 }
 
 // For now, a visit's `input` is the queue that it comes from.

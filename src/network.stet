@@ -80,11 +80,18 @@ pub fn Network.route(self, flow: Size) -> [u32] {
   @routes[@route_bounds[flow]..@route_bounds[flow + 1]]
 }
 
+// How many times a flow crosses a link.
+pub spec fn Network.crossings(self, flow: Int, link: Int) -> Int {
+  if 0 <= flow < @flows.size { @route(flow).count(each => each == link) } else { 0 }
+}
+
+pub spec fn Network.crosses(self, flow: Int, link: Int) -> Bool { @crossings(flow, link) > 0 }
+
 // The traffic on a link, in bits per second, from the first `count` flows.
 pub spec fn Network.load_of_first(self, count: Int, link: Int) -> Int {
   require 0 <= count <= @flows.size
 
-  range_list(0, count).sum(id => @flows[id].rate * @route(id).count(each => each == link))
+  range_list(0, count).sum(id => @flows[id].rate * @crossings(id, link))
 }
 
 pub spec fn Network.load(self, link: Int) -> Int { @load_of_first(@flows.size, link) }
