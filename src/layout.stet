@@ -1,5 +1,5 @@
 // Finds a network's queues, and an order in which they can be analysed.
-part census
+part census, placing
 
 import graph
 import ./network { Network, Refusal }
@@ -45,10 +45,51 @@ pub type Layout {
   pub readonly queues: List<Queue>,    // by link, and then with the most urgent first
   pub readonly loads: List<Int>,       // each link's traffic, in bits per second
   pub readonly order: List<u32> = [],  // each queue, after all that it depends on
-  all_visits: List<Visit> = [],
+  all_visits: List<Visit>,
   visit_bounds: List<Size>,
-  all_feeders: List<u32> = [],
-  feeder_bounds: List<Size> = [0],
+  all_feeders: List<u32>,
+  feeder_bounds: List<Size>,
+  pub readonly paths: ProofOnly<List<List<Place>>>,  // for each flow and hop
+}
+
+// Which of a queue's visits is a given hop of a flow.
+pub spec data Place { queue: Int, slot: Int }
+
+pub spec fn queue_before(path: [Place], hop: Int) -> Int {
+  if 0 < hop <= path.size { path[hop - 1].queue } else { sources }
+}
+
+// Each hop of each route is a visit to the queue of that link and priority, and comes from the
+// queue of the hop before. There are no other visits.
+pub spec fn Layout.follows_routes(self, network: Network) -> Bool {
+  @has_slices()
+    and @paths.size == network.flows.size
+    and (every flow, path in @paths {
+      path.size == network.route(flow).size and every hop, place in path {
+        0 <= place.queue < @queues.size
+          and @queues[place.queue].link == network.route(flow)[hop]
+          and @queues[place.queue].priority == network.flows[flow].priority
+          and 0 <= place.slot < @visits(place.queue).size
+          and @visits(place.queue)[place.slot].flow == flow
+          and @visits(place.queue)[place.slot].input < @feeders(place.queue).size
+          and @feeders(place.queue)[@visits(place.queue)[place.slot].input]
+            == queue_before(path, hop)
+      }
+    })
+    and every queue in 0..@queues.size {
+      every slot, visit in @visits(queue) {
+        visit.flow < @paths.size and @paths[visit.flow].has(Place { queue, slot })
+      }
+    }
+}
+
+pub spec fn Layout.has_slices(self) -> Bool {
+  cuts_up(@visit_bounds, @queues.size, @all_visits.size)
+    and cuts_up(@feeder_bounds, @queues.size, @all_feeders.size)
+}
+
+spec fn cuts_up(bounds: [Size], pieces: Int, size: Int) -> Bool {
+  bounds.size == pieces + 1 and every at in 0..pieces { bounds[at] <= bounds[at + 1] <= size }
 }
 
 // In place of a queue, this stands for the sources that hand their packets straight to one.
@@ -56,17 +97,27 @@ pub const sources = u32.max_value()
 
 // Refuses a network whose queues have no bounds, or none that can be worked out hop by hop.
 pub fn Layout.new(network: Network) -> Layout {
+  claim if succeeds { not network.is_overloaded() }
   claim if succeeds {
-    not network.is_overloaded() and are_queues_of(network, result.queues)
+    are_queues_of(network, result.queues) and result.follows_routes(network)
   }
 
   loads = add_up_loads(network)
   check_loads(network, loads)
   by_priority = flows_by_priority(network)
   (queues, visit_bounds) = find_queues(network, by_priority)
-  var layout = Layout { queues, loads, visit_bounds }
-  layout.place_visits(network, by_priority)
-  layout.find_feeders()
+  var placing = place_visits(network, by_priority, queues, visit_bounds)
+  (all_feeders, feeder_bounds) = find_feeders(edit placing.visits, visit_bounds)
+  var layout = Layout {
+    queues,
+    loads,
+    all_visits: take placing.visits,
+    visit_bounds,
+    all_feeders,
+    feeder_bounds,
+    paths: placing.paths,
+  }
+
   layout.order = layout.dependency_order(network)
   layout
 }
@@ -131,45 +182,6 @@ fn check_loads(network: Network, loads: [Int]) {
         "its flows need {rate_text(loads[id])}, but it carries {rate_text(link.usable_rate())}"
       fail Refusal { reason: "link {link.name()} is overloaded: {rates}" }
     }
-  }
-}
-
-// For now, a visit's `input` is the queue that it comes from.
-fn Layout.place_visits(edit self, network: Network, by_priority: [u32]) {
-  // A link's queues fill one after another, since the flows come in order of priority.
-  var places = List.filled(network.links.size, (0, 0))
-  for id, queue in reverse @queues { places[queue.link] = (id, @visit_bounds[id]) }
-
-  var visits = List.filled(@visit_bounds[@queues.size], Visit { flow: 0, input: 0 })
-  for flow in by_priority {
-    var from = sources
-    for link in network.route(flow) {
-      (queue, at) = places[link]
-      visits[at] = Visit { flow, input: from }
-      places[link] = (queue + Int(at + 1 == @visit_bounds[queue + 1]), at + 1)
-      from = u32(queue)
-    }
-  }
-
-  @all_visits = visits
-}
-
-fn Layout.find_feeders(edit self) {
-  // Where each queue, and then the sources, was last put in `all_feeders`
-  var positions = List.filled(@queues.size + 1, -1)
-  for queue in 0..@queues.size {
-    first = @all_feeders.size
-    for edit visit in @all_visits[@visit_bounds[queue]..@visit_bounds[queue + 1]] {
-      edit position = positions[min(Int(visit.input), @queues.size)]
-      if position < first {
-        position = @all_feeders.size
-        @all_feeders.push(visit.input)
-      }
-
-      visit.input = u32(position - first)
-    }
-
-    @feeder_bounds.push(@all_feeders.size)
   }
 }
 
