@@ -1,5 +1,5 @@
 // Finds a network's queues, and an order in which they can be analysed.
-part census, placing
+part census, placing, ordering
 
 import graph
 import ./network { Network, Refusal }
@@ -95,12 +95,38 @@ spec fn cuts_up(bounds: [Size], pieces: Int, size: Int) -> Bool {
 // In place of a queue, this stands for the sources that hand their packets straight to one.
 pub const sources = u32.max_value()
 
+// The position of a queue in `order`.
+pub spec fn turn_in(order: [u32], queue: Int) -> Int {
+  order.find_where(each => each == queue) else -1
+}
+
+pub spec fn Layout.turn(self, queue: Int) -> Int { turn_in(@order, queue) }
+
+pub spec fn Layout.has_safe_order(self) -> Bool { @is_safe_order(@order) }
+
+// Each queue has one turn, which is after those of its feeders and the more urgent on its link.
+pub spec fn Layout.is_safe_order(self, order: [u32]) -> Bool {
+  order.size == @queues.size
+    and @queues.size <= sources
+    and (every turn, queue in order { queue < @queues.size and turn_in(order, queue) == turn })
+    and every queue in 0..@queues.size {
+      0 <= turn_in(order, queue)
+        and (if queue > 0 and @queues[queue - 1].link == @queues[queue].link {
+          turn_in(order, queue - 1) < turn_in(order, queue)
+        })
+        and every feeder in @feeders(queue) {
+          feeder == sources or 0 <= turn_in(order, feeder) < turn_in(order, queue)
+        }
+    }
+}
+
+pub spec fn Layout.fits(self, network: Network) -> Bool {
+  are_queues_of(network, @queues) and @follows_routes(network) and @has_safe_order()
+}
+
 // Refuses a network whose queues have no bounds, or none that can be worked out hop by hop.
 pub fn Layout.new(network: Network) -> Layout {
-  claim if succeeds { not network.is_overloaded() }
-  claim if succeeds {
-    are_queues_of(network, result.queues) and result.follows_routes(network)
-  }
+  claim if succeeds { network.may_be_sized() and result.fits(network) }
 
   loads = add_up_loads(network)
   check_loads(network, loads)
@@ -118,7 +144,10 @@ pub fn Layout.new(network: Network) -> Layout {
     paths: placing.paths,
   }
 
+  prove layout.follows_routes(network)
   layout.order = layout.dependency_order(network)
+  prove layout.follows_routes(network) and layout.has_safe_order()
+  proof order_rules_out_circles(layout, network)
   layout
 }
 
@@ -183,34 +212,4 @@ fn check_loads(network: Network, loads: [Int]) {
       fail Refusal { reason: "link {link.name()} is overloaded: {rates}" }
     }
   }
-}
-
-// A queue depends on those that feed it, and on the more urgent ones on its link. It needs only a
-// packet size from the less urgent ones, so a circle never mixes priorities.
-fn Layout.dependency_order(self, network: Network) -> List<u32> {
-  dependencies = graph.Graph.filled_by(@queues.size, (edit edges, id) => {
-    if @next_more_urgent(id) is some(ahead) { edges.add(ahead) }
-    for feeder in @feeders(id) {
-      if feeder != sources { edges.add(feeder) }
-    }
-  })
-
-  dependencies.reverse_toposort() catch cycle {
-    fail Refusal { reason: @describe_circle(network, cycle.nodes.reversed().map(id => Size(id))) }
-  }
-}
-
-// Each queue in `circle` feeds the next, and the last feeds the first.
-fn Layout.describe_circle(self, network: Network, circle: [Size]) -> Text {
-  var steps = List<Text>()
-  for at, feeder in circle {
-    fed = circle[(at + 1) % circle.size]
-    visit = @visits(fed).first_where(visit => @feeders(fed)[visit.input] == feeder)
-      else panic("a circle only follows routes")
-    (from, to) = (network.links[@queues[feeder].link], network.links[@queues[fed].link])
-    steps.push("{from.name()} feeds {to.name()} (flow {network.flow_name(visit.flow)})")
-  }
-
-  priority = network.priorities[@queues[circle[0]].priority]
-  "circular dependency at priority {priority}: {steps.join(", ")}"
 }

@@ -53,6 +53,8 @@ fn read_network(file: cli.FileOrDash) -> Network {
 }
 
 fn run_simulation(network: Network, layout: Layout, take bounds: Bounds, options: Options) -> u8 {
+  proved require network.may_be_sized()
+
   for edit queue in bounds.queues {
     queue.size =
       queue.size.mul_div(options.shrink_to, 100, :ceiling) else panic("a share of a size fits")

@@ -100,6 +100,29 @@ pub spec fn Network.is_overloaded(self) -> Bool {
   any id, link in @links { @load(id) > link.rate }
 }
 
+// A flow of this priority goes straight from one link to the other.
+pub spec fn Network.feeds(self, priority: Int, from: Int, to: Int) -> Bool {
+  any id, flow in @flows {
+    flow.priority == priority
+      and any hop in 1..@route(id).size { @route(id)[hop - 1] == from and @route(id)[hop] == to }
+  }
+}
+
+// At this priority each link feeds the next, and the last is the first again.
+pub spec fn Network.has_circle(self, priority: Int, links: [u32]) -> Bool {
+  links.size >= 2
+    and links[0] == links[links.size - 1]
+    and every at in 1..links.size { @feeds(priority, links[at - 1], links[at]) }
+}
+
+pub spec fn Network.has_no_circle(self) -> Bool {
+  every priority: Size {
+    every links: List<u32> { not @has_circle(priority, links) }
+  }
+}
+
+pub spec fn Network.may_be_sized(self) -> Bool { not @is_overloaded() and @has_no_circle() }
+
 // Why a description gets no sizes.
 pub data Refusal { reason: Text }
 

@@ -7,6 +7,8 @@ import ./tables { Column, Row }
 import ./units { to_nanoseconds, to_tenths_of_percent }
 
 pub fn sizes<E>(network: Network, layout: Layout, bounds: Bounds, add: fn([u8]) fails E) {
+  proved require network.may_be_sized()
+
   link_names = network.links.map(link => link.name())
   queue_columns = [
     count("flows"),
@@ -46,6 +48,8 @@ pub fn simulation<E>(
   tally: Tally,
   add: fn([u8]) fails E,
 ) {
+  proved require network.may_be_sized()
+
   link_names = network.links.map(link => link.name())
   queue_columns = [count("size (B)"), count("peak (B)"), percent("filled"), count("dropped")]
   tables.write("link", queue_columns, layout.queues.size, id => {
