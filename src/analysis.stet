@@ -1,5 +1,7 @@
 // Bounds every queue's backlog and every flow's delay, by carrying each flow's curves along its
 // route.
+part safety
+
 import ./curves { Amount, Arrival, Service, TooLong }
 import ./layout { Layout, Queue, Visit, sources }
 import ./network { Flow, Link, Network, Refusal }
@@ -95,8 +97,14 @@ fn unshaped_total(inputs: [Shaped]) -> Arrival {
 
 // Bounds one queue, and returns the service that its whole packets get.
 fn serve(queue: Queue, link: Link, urgent: Arrival, inputs: [Shaped]) -> (QueueBound, Service) {
+  spec contest = Contest { link, queue, urgent, inputs }
+  claim if succeeds { contest.is_bounded_by(result.0) and contest.gives(result.1) }
+
   bit_service = curves.leftover(link.usable_rate(), urgent, curves.from_bytes(queue.blocking))
   wait = curves.delay(shaping.envelope(inputs, bit_service.rate, start: 0), bit_service)
+  prove every t: Time { bit_service.at(t + wait) <= contest.sent(t + wait) } by {
+    leftover_is_sent(contest, bit_service, t + wait)
+  }
 
   // A packet's first bits neither free their room nor move on until its last bit has been sent.
   // That doesn't delay the last bit itself, so the wait leaves it out.
@@ -150,6 +158,10 @@ fn Journey.arrival(self, flow: Flow) -> Arrival { Arrival { burst: @burst, rate:
 // The flow's own share of the queue and the wait of the whole queue each give safe bounds. Neither
 // is always the better, so this takes the lower each time.
 fn Journey.cross(edit self, flow: Flow, share: Service, wait: Time, latency: Time) {
+  claim if succeeds {
+    Passage { flow, before: old self, after: self, share, wait, latency }.is_safe()
+  }
+
   by_share = curves.deconvolve(@arrival(flow), share)
   by_wait = @arrival(flow).delayed(wait)
   @burst = min(by_share.burst, by_wait.burst)
