@@ -1,9 +1,9 @@
 // Bounds every queue's backlog and every flow's delay, by carrying each flow's curves along its
 // route.
-part safety
+part safety, proofs/analysis
 
 import ./curves { Amount, Arrival, Service, TooLong }
-import ./layout { Layout, Queue, Visit, sources }
+import ./layout { Layout, Place, Queue, Visit, are_in_order, sources }
 import ./network { Flow, Link, Network, Refusal }
 import ./shaping { Shaped }
 import ./units { Time, max_rate }
@@ -19,41 +19,98 @@ pub data Bounds {
 }
 
 pub fn analyse(network: Network, layout: Layout) -> Bounds {
-  var journeys = network.flows.map(flow => Journey.start(flow)), inputs = List<Shaped>()
+  proved require layout.fits(network)
+  claim if succeeds { result.are_safe(network, layout) }
+
+  var journeys = network.flows.map(flow => Journey.start(flow)), scratch = Scratch {}
   var queues = List.filled(layout.queues.size, QueueBound { size: 0, wait: 0 })
-  var sums = List<InputSum>()
 
   // The traffic of each queue, together with that of the more urgent ones on its link
   var traffic_down_to = List.filled(layout.queues.size, curves.silence)
 
-  for id in layout.order {
-    queue = layout.queues[id]
-    link = network.links[queue.link]
-    urgent = layout.next_more_urgent(id).map(ahead => traffic_down_to[ahead]) else curves.silence
-    add_up_inputs(id, network, layout, journeys, edit sums)
-    inputs.clear()
-    for at, feeder in layout.feeders(id) { inputs.push(sums[at].shaped(feeder, network, layout)) }
-    total = unshaped_total(inputs)
-    traffic_down_to[id] = urgent.plus(total)
-
-    {
-      (bound, service) = serve(queue, link, urgent, inputs)
-      queues[id] = bound
-      move_on(
-        layout.visits(id),
-        network.flows,
-        total,
-        service,
-        bound.wait,
-        link.latency,
-        edit journeys,
-      )
-    } catch TooLong {} {
-      fail too_long("queue {link.name()} {network.priorities[queue.priority]}")
+  spec var steps = layout.queues.map(_ => no_step())
+  proof turns_rise_along_paths(network, layout)
+  for turn, id in layout.order {
+    invariant steps.size == layout.queues.size and journeys.size == network.flows.size
+    invariant have_come_to(turn, journeys, steps, network, layout)
+    invariant every done, step in steps {
+      if layout.turn(done) < turn {
+        step.is_safe(done, queues[done], network, layout)
+          and follows_more_urgent(steps, done, layout)
+          and traffic_down_to[done].burst == step.urgent.burst + step.total.burst
+          and traffic_down_to[done].rate == step.urgent.rate + step.total.rate
+      }
     }
+
+    urgent = layout.next_more_urgent(id).map(ahead => traffic_down_to[ahead]) else curves.silence
+    proof visits_are_distinct(network, layout, id)
+    (bound, total, step) = take_step(id, network, layout, urgent, edit journeys, edit scratch)
+    queues[id] = bound
+    traffic_down_to[id] = urgent.plus(total)
+    proof step_keeps_up(turn, steps, step, network, layout)
+    spec steps = steps.with_item_at(id, step)
   }
 
-  Bounds { queues, delays: journeys.map(journey => journey.delay) }
+  bounds = Bounds { queues, delays: journeys.map(journey => journey.delay) }
+  proof working_is_complete(Working { steps }, journeys, bounds, network, layout)
+  bounds
+}
+
+// Lists that are kept from one queue to the next, only to save making them again.
+type Scratch { sums: List<InputSum> = [], inputs: List<Shaped> = [] }
+
+// Bounds one queue, and moves its flows on. It also returns the sum of their buckets.
+inline fn take_step(
+  id: Size,
+  network: Network,
+  layout: Layout,
+  urgent: Arrival,
+  edit journeys: [Journey],
+  edit scratch: Scratch,
+) -> (QueueBound, Arrival, ProofOnly<Step>) {
+  proved require layout.has_slices()
+    and id < layout.queues.size
+    and journeys.size == network.flows.size
+  proved require layout.visits(id).all_distinct(visit => visit.flow)
+  claim if succeeds {
+    (bound, total, step) = result
+    step.is_safe(id, bound, network, layout)
+      and step.urgent == urgent
+      and step.total == total
+      and step.before == old journeys
+      and step.after == journeys
+      and are_alike_but_for(layout.visits(id), old journeys, journeys)
+  }
+
+  queue = layout.queues[id]
+  link = network.links[queue.link]
+  find_inputs(id, network, layout, journeys, edit scratch.sums, edit scratch.inputs)
+  total = unshaped_total(scratch.inputs)
+  {
+    (bound, service) = serve(queue, link, urgent, scratch.inputs)
+    shares = move_on(
+      layout.visits(id),
+      network.flows,
+      total,
+      service,
+      bound.wait,
+      link.latency,
+      edit journeys,
+    )
+    spec step = Step {
+      urgent,
+      inputs: scratch.inputs,
+      total,
+      service,
+      shares,
+      before: old journeys,
+      after: journeys,
+    }
+
+    (bound, total, proof_only(step))
+  } catch TooLong {} {
+    fail too_long("queue {link.name()} {network.priorities[queue.priority]}")
+  }
 }
 
 fn too_long(place: Str) -> Refusal {
@@ -63,17 +120,59 @@ fn too_long(place: Str) -> Refusal {
 // The traffic that one other link brings to a queue, or that starts there.
 type InputSum { bucket: Arrival = curves.silence, largest_packet: Size = 0 }
 
-fn add_up_inputs(
-  queue: Size,
+fn find_inputs(
+  id: Size,
   network: Network,
   layout: Layout,
   journeys: [Journey],
   edit sums: List<InputSum>,
+  edit inputs: List<Shaped>,
 ) {
+  proved require layout.has_slices() and id < layout.queues.size
+  claim are_inputs(inputs, id, network, layout, journeys)
+  claim inputs.sum(input => input.bucket.burst)
+    == layout.visits(id).sum(visit => burst_of(journeys, visit))
+  claim inputs.sum(input => input.bucket.rate)
+    == layout.visits(id).sum(visit => rate_of(network.flows, visit))
+
+  feeders = layout.feeders(id)
+  add_up(layout.visits(id), feeders.size, network.flows, journeys, edit sums)
+  inputs.clear()
+  for at, feeder in feeders {
+    invariant inputs.size == at and every done, input in inputs {
+      input.bucket == sums[done].bucket
+        and if feeders[done] == sources {
+          input.line == input.bucket
+        } else {
+          feeders[done] < layout.queues.size
+            and layout.queues[feeders[done]].link < network.links.size
+            and input.line.rate == network.links[layout.queues[feeders[done]].link].rate
+            and input.line.burst == picobits(sums[done].largest_packet)
+        }
+    }
+
+    invariant inputs.sum(input => input.bucket.burst) == sums[..at].sum(sum => sum.bucket.burst)
+    invariant inputs.sum(input => input.bucket.rate) == sums[..at].sum(sum => sum.bucket.rate)
+
+    inputs.push(sums[at].shaped(feeder, network, layout))
+  }
+}
+
+fn add_up(
+  visits: [Visit],
+  input_count: Size,
+  flows: [Flow],
+  journeys: [Journey],
+  edit sums: List<InputSum>,
+) {
+  claim sums.size == input_count and are_sums(sums, visits, flows, journeys)
+
   sums.clear()
-  sums.grow_to(layout.feeders(queue).size, InputSum {})
-  for visit in layout.visits(queue) {
-    flow = network.flows[visit.flow]
+  sums.grow_to(input_count, InputSum {})
+  for slot, visit in visits {
+    invariant sums.size == input_count and are_sums(sums, visits[..slot], flows, journeys)
+
+    flow = flows[visit.flow]
     edit sum = sums[visit.input]
     sum.bucket = sum.bucket.plus(journeys[visit.flow].arrival(flow))
     sum.largest_packet = max(sum.largest_packet, flow.packet)
@@ -90,6 +189,9 @@ fn InputSum.shaped(self, feeder: u32, network: Network, layout: Layout) -> Shape
 }
 
 fn unshaped_total(inputs: [Shaped]) -> Arrival {
+  claim result.burst == inputs.sum(input => input.bucket.burst)
+  claim result.rate == inputs.sum(input => input.bucket.rate)
+
   var total = curves.silence
   for input in inputs { total = total.plus(input.bucket) }
   total
@@ -124,13 +226,43 @@ simd fn move_on(
   wait: Time,
   latency: Time,
   edit journeys: [Journey],
-) {
-  for visit in visits {
+) -> ProofOnly<List<Service>> {
+  proved require visits.all_distinct(visit => visit.flow)
+  claim if succeeds { are_alike_but_for(visits, old journeys, journeys) }
+  claim if succeeds {
+    Step {
+      ..no_step(),
+      total,
+      service,
+      shares: result,
+      before: old journeys,
+      after: journeys,
+    }.moves_on(visits, flows, wait, latency)
+  }
+
+  spec var shares = List<Service>()
+  for slot, visit in visits {
+    invariant are_alike_but_for(visits[..slot], old journeys, journeys)
+    invariant Step {
+      ..no_step(),
+      total,
+      service,
+      shares,
+      before: old journeys,
+      after: journeys,
+    }.moves_on(visits[..slot], flows, wait, latency)
+
     flow = flows[visit.flow]
     edit journey = journeys[visit.flow]
+    spec before = journey
+    prove before == (old journeys)[visit.flow]
     share = curves.fifo_share(service, others: total.minus(journey.arrival(flow)))
     journey.cross(flow, share, wait, latency)
+    prove Passage { flow, before, after: journey, share, wait, latency }.is_safe_in(service, total)
+    spec shares = shares + [share]
   }
+
+  proof_only(shares)
 }
 
 // What's known of a flow, as far along its route as the analysis has come.

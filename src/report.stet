@@ -8,6 +8,8 @@ import ./units { to_nanoseconds, to_tenths_of_percent }
 
 pub fn sizes<E>(network: Network, layout: Layout, bounds: Bounds, add: fn([u8]) fails E) {
   proved require network.may_be_sized()
+    and layout.fits(network)
+    and bounds.are_safe(network, layout)
 
   link_names = network.links.map(link => link.name())
   queue_columns = [

@@ -57,6 +57,18 @@ spec data Passage {
 
 spec fn bucket_at(journey: Journey, flow: Flow, t: Int) -> Int { journey.burst + flow.rate * t }
 
+// Its share is what a first-in, first-out queue has left after the buckets of all the other flows.
+spec fn Passage.is_safe_in(self, queue: Service, total: Arrival) -> Bool {
+  opaque
+
+  @is_safe() and every t: Time {
+    since = t - @share.latency
+    if since > 0 {
+      @share.at(t) <= queue.at(t) - (total.at(since) - bucket_at(@before, @flow, since))
+    }
+  }
+}
+
 spec fn Passage.is_safe(self) -> Bool { @bounds_burst() and @bounds_service() and @bounds_delay() }
 
 // What leaves covers what came in, either deconvolved by its share or held back for the whole wait.
@@ -85,5 +97,134 @@ spec fn Passage.bounds_service(self) -> Bool {
 spec fn Passage.bounds_delay(self) -> Bool {
   @after.delay >= @before.delay + @wait + @latency or every t: Time {
     picobits(@flow.burst) + @flow.rate * t <= @after.service.at(t + @after.delay)
+  }
+}
+
+// How one queue was bounded.
+spec data Step {
+  urgent: Arrival,
+  inputs: List<Shaped>,   // for each feeder
+  total: Arrival,         // all of its flows' buckets
+  service: Service,       // in whole packets
+  shares: List<Service>,  // for each visit
+  before: List<Journey>,  // for each flow of the network
+  after: List<Journey>,
+}
+
+spec data Working { steps: List<Step> }  // for each queue
+
+// The promise of `analyse`: there's a working in which each queue faces all of its traffic and is
+// bounded safely, and each flow is followed from its source along the whole of its route.
+pub spec fn Bounds.are_safe(self, network: Network, layout: Layout) -> Bool {
+  any working: Working { working.justifies(self, network, layout) }
+}
+
+spec fn Working.justifies(self, bounds: Bounds, network: Network, layout: Layout) -> Bool {
+  @steps.size == layout.queues.size
+    and bounds.queues.size == layout.queues.size
+    and bounds.delays.size == network.flows.size
+    and layout.paths.size == network.flows.size
+    and (every id, step in @steps {
+      step.is_safe(id, bounds.queues[id], network, layout) and has_all_urgent(@steps, id, layout)
+    })
+    and every id, path in layout.paths {
+      (every hop, place in path {
+        @steps[place.queue].before[id] == journey_after(@steps, network, id, path[..hop])
+      }) and bounds.delays[id] == journey_after(@steps, network, id, path).delay
+    }
+}
+
+// A flow sets out with the burst of its source, and no delay.
+spec fn journey_after(steps: [Step], network: Network, flow: Int, path: [Place]) -> Journey {
+  if path.last() is some(last) { return steps[last.queue].after[flow] }
+  Journey {
+    burst: picobits(network.flows[flow].burst),
+    service: Service { rate: max_rate, latency: 0 },
+    delay: 0,
+  }
+}
+
+// A queue gives way to the traffic of every more urgent one on its link.
+spec fn has_all_urgent(steps: [Step], id: Int, layout: Layout) -> Bool {
+  ahead = range_list(0, steps.size).filter(
+    other => layout.queues[other].link == layout.queues[id].link
+      and layout.queues[other].priority < layout.queues[id].priority
+  )
+  steps[id].urgent.burst == ahead.sum(other => steps[other].total.burst)
+    and steps[id].urgent.rate == ahead.sum(other => steps[other].total.rate)
+}
+
+spec fn Step.contest(self, id: Int, network: Network, layout: Layout) -> Contest {
+  queue = layout.queues[id]
+  Contest { link: network.links[queue.link], queue, urgent: @urgent, inputs: @inputs }
+}
+
+spec fn Step.is_safe(self, id: Int, bound: QueueBound, network: Network, layout: Layout) -> Bool {
+  opaque
+
+  layout.queues[id].link < network.links.size
+    and @before.size == network.flows.size
+    and @after.size == network.flows.size
+    and are_inputs(@inputs, id, network, layout, @before)
+    and is_sum(@total, layout.visits(id), network.flows, @before)
+    and @contest(id, network, layout).is_bounded_by(bound)
+    and @contest(id, network, layout).gives(@service)
+    and @moves_on(
+      layout.visits(id),
+      network.flows,
+      bound.wait,
+      network.links[layout.queues[id].link].latency,
+    )
+}
+
+spec fn is_sum(bucket: Arrival, visits: [Visit], flows: [Flow], journeys: [Journey]) -> Bool {
+  bucket.burst == visits.sum(visit => burst_of(journeys, visit))
+    and bucket.rate == visits.sum(visit => rate_of(flows, visit))
+}
+
+spec fn burst_of(journeys: [Journey], visit: Visit) -> Int {
+  journeys.get(visit.flow)?.burst else 0
+}
+
+spec fn rate_of(flows: [Flow], visit: Visit) -> Int { flows.get(visit.flow)?.rate else 0 }
+
+// Each input has the buckets of all the flows that come that way. If they come over a link, they
+// can bring any one of their packets at once, and then as much as the link's full rate.
+spec fn are_inputs(
+  inputs: [Shaped],
+  id: Int,
+  network: Network,
+  layout: Layout,
+  journeys: [Journey],
+) -> Bool {
+  inputs.size == layout.feeders(id).size and every at, feeder in layout.feeders(id) {
+    visits = layout.visits(id).filter(visit => visit.input == at)
+    is_sum(inputs[at].bucket, visits, network.flows, journeys)
+      and if feeder == sources {
+        inputs[at].line == inputs[at].bucket
+      } else {
+        feeder < layout.queues.size
+          and layout.queues[feeder].link < network.links.size
+          and inputs[at].line.rate == network.links[layout.queues[feeder].link].rate
+          and every visit in visits {
+            visit.flow < network.flows.size
+              and picobits(network.flows[visit.flow].packet) <= inputs[at].line.burst
+          }
+      }
+  }
+}
+
+spec fn Step.moves_on(self, visits: [Visit], flows: [Flow], wait: Time, latency: Time) -> Bool {
+  @shares.size == visits.size and every slot, visit in visits {
+    id = visit.flow
+    id < min(flows.size, min(@before.size, @after.size))
+      and Passage {
+        flow: flows[id],
+        before: @before[id],
+        after: @after[id],
+        share: @shares[slot],
+        wait,
+        latency,
+      }.is_safe_in(@service, @total)
   }
 }
