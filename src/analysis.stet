@@ -1,8 +1,8 @@
 // Bounds every queue's backlog and every flow's delay, by carrying each flow's curves along its
 // route.
-part safety, proofs/analysis
+part safety, proofs/analysis, proofs/harm
 
-import ./curves { Amount, Arrival, Service, TooLong }
+import ./curves { Amount, Arrival, Service, Span, TooLong }
 import ./layout { Layout, Place, Queue, Visit, are_in_order, sources }
 import ./network { Flow, Link, Network, Refusal }
 import ./shaping { Shaped }
@@ -21,6 +21,7 @@ pub data Bounds {
 pub fn analyse(network: Network, layout: Layout) -> Bounds {
   proved require layout.fits(network)
   claim if succeeds { result.are_safe(network, layout) }
+  claim if succeeds { result.do_no_plain_harm(network, layout) }
 
   var journeys = network.flows.map(flow => Journey.start(flow)), scratch = Scratch {}
   var queues = List.filled(layout.queues.size, QueueBound { size: 0, wait: 0 })
@@ -53,6 +54,7 @@ pub fn analyse(network: Network, layout: Layout) -> Bounds {
 
   bounds = Bounds { queues, delays: journeys.map(journey => journey.delay) }
   proof working_is_complete(Working { steps }, journeys, bounds, network, layout)
+  proof safe_bounds_do_no_plain_harm(Working { steps }, bounds, network, layout)
   bounds
 }
 
@@ -68,9 +70,7 @@ inline fn take_step(
   edit journeys: [Journey],
   edit scratch: Scratch,
 ) -> (QueueBound, Arrival, ProofOnly<Step>) {
-  proved require layout.has_slices()
-    and id < layout.queues.size
-    and journeys.size == network.flows.size
+  proved require id < layout.queues.size and journeys.size == network.flows.size
   proved require layout.visits(id).all_distinct(visit => visit.flow)
   claim if succeeds {
     (bound, total, step) = result
@@ -128,7 +128,7 @@ fn find_inputs(
   edit sums: List<InputSum>,
   edit inputs: List<Shaped>,
 ) {
-  proved require layout.has_slices() and id < layout.queues.size
+  proved require id < layout.queues.size
   claim are_inputs(inputs, id, network, layout, journeys)
   claim inputs.sum(input => input.bucket.burst)
     == layout.visits(id).sum(visit => burst_of(journeys, visit))
@@ -204,7 +204,7 @@ fn serve(queue: Queue, link: Link, urgent: Arrival, inputs: [Shaped]) -> (QueueB
 
   bit_service = curves.leftover(link.usable_rate(), urgent, curves.from_bytes(queue.blocking))
   wait = curves.delay(shaping.envelope(inputs, bit_service.rate, start: 0), bit_service)
-  prove every t: Time { bit_service.at(t + wait) <= contest.sent(t + wait) } by {
+  prove every t: Span { bit_service.at(t + wait) <= contest.sent(t + wait) } by {
     leftover_is_sent(contest, bit_service, t + wait)
   }
 

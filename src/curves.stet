@@ -10,6 +10,9 @@ pub const picobits_per_byte = 8 * picoseconds_per_second
 pub type Amount = i128 where 0 <= it            // in picobits
 pub type Slope = Int where 0 <= it <= max_rate  // a Rate, or 0
 
+// The claims hold for any span of picoseconds that an Int can count, which is up to 106 days.
+pub type Span = Int where 0 <= it
+
 // A token bucket: no span of time t, including both of its ends, brings more than `at(t)`.
 pub data Arrival { burst: Amount, rate: Slope }
 
@@ -70,7 +73,7 @@ inline fn time_to_send(amount: Amount, rate: Rate) -> Time {
 // Two flows together.
 pub fn Arrival.plus(self, other: Arrival) -> Arrival {
   require @rate <= max_rate - other.rate
-  claim every t: Time { result.at(t) == @at(t) + other.at(t) }
+  claim every t: Span { result.at(t) == @at(t) + other.at(t) }
 
   Arrival { burst: @burst + other.burst, rate: @rate + other.rate }
 }
@@ -78,7 +81,7 @@ pub fn Arrival.plus(self, other: Arrival) -> Arrival {
 // What's left of a sum without one of its flows.
 pub fn Arrival.minus(self, part: Arrival) -> Arrival {
   require part.burst <= @burst, part.rate <= @rate
-  claim every t: Time { result.at(t) == @at(t) - part.at(t) }
+  claim every t: Span { result.at(t) == @at(t) - part.at(t) }
 
   Arrival { burst: @burst - part.burst, rate: @rate - part.rate }
 }
@@ -86,8 +89,8 @@ pub fn Arrival.minus(self, part: Arrival) -> Arrival {
 // Min-plus convolution: the service of two servers, one after the other.
 pub fn convolve(first: Service, second: Service) -> Service {
   claim if succeeds {
-    every s: Time {
-      every u: Time { result.at(s + u) <= first.at(s) + second.at(u) }
+    every s: Span {
+      every u: Span { result.at(s + u) <= first.at(s) + second.at(u) }
     }
   }
 
@@ -97,7 +100,7 @@ pub fn convolve(first: Service, second: Service) -> Service {
 // Convolution with a pure delay: the service if the output can be held back that long.
 pub fn Service.delayed(self, delay: Time) -> Service {
   claim if succeeds {
-    every t: Time { result.at(t) == @at(t - delay) }
+    every t: Span { result.at(t) == @at(t - delay) }
   }
 
   Service { rate: @rate, latency: add_times(@latency, delay) }
@@ -106,8 +109,8 @@ pub fn Service.delayed(self, delay: Time) -> Service {
 // Min-plus deconvolution: what can leave a server. Its burst is also the most that can be inside.
 pub fn deconvolve(input: Arrival, service: Service) -> Arrival {
   require input.rate <= service.rate
-  claim every t: Time {
-    every u: Time { input.at(t + u) - service.at(u) <= result.at(t) }
+  claim every t: Span {
+    every u: Span { input.at(t + u) - service.at(u) <= result.at(t) }
   }
 
   claim result.rate == input.rate
@@ -117,7 +120,7 @@ pub fn deconvolve(input: Arrival, service: Service) -> Arrival {
 
 // Deconvolution by a pure delay: what can leave a server that keeps nothing longer than that.
 pub fn Arrival.delayed(self, delay: Time) -> Arrival {
-  claim every t: Time { result.at(t) == @at(t + delay) }
+  claim every t: Span { result.at(t) == @at(t + delay) }
 
   Arrival { burst: @burst + i128(@rate) * delay, rate: @rate }
 }
@@ -125,7 +128,7 @@ pub fn Arrival.delayed(self, delay: Time) -> Arrival {
 // The greatest vertical distance between the curves.
 pub fn backlog(input: Arrival, service: Service) -> Amount {
   require input.rate <= service.rate
-  claim every t: Time { input.at(t) - service.at(t) <= result }
+  claim every t: Span { input.at(t) - service.at(t) <= result }
   claim result == input.at(service.latency) - service.at(service.latency)
 
   deconvolve(input, service).burst
@@ -135,7 +138,7 @@ pub fn backlog(input: Arrival, service: Service) -> Amount {
 pub fn delay(input: Arrival, service: Service) -> Time {
   require input.rate <= service.rate
   claim if succeeds {
-    every t: Time { input.at(t) <= service.at(t + result) }
+    every t: Span { input.at(t) <= service.at(t + result) }
   }
 
   claim if succeeds and input.burst > 0 { input.at(0) > service.at(result - 1) }
@@ -148,7 +151,7 @@ pub fn delay(input: Arrival, service: Service) -> Time {
 pub fn leftover(link_rate: Rate, urgent: Arrival, blocking: Amount) -> Service {
   require urgent.rate < link_rate
   claim if succeeds {
-    every t: Time {
+    every t: Span {
       result.at(t) <= max(link_rate * t - urgent.at(t) - blocking, 0)
     }
   }
@@ -162,7 +165,7 @@ pub fn leftover(link_rate: Rate, urgent: Arrival, blocking: Amount) -> Service {
 pub fn fifo_share(queue: Service, others: Arrival) -> Service {
   require others.rate < queue.rate
   claim if succeeds {
-    every t: Time {
+    every t: Span {
       if t > result.latency { result.at(t) <= queue.at(t) - others.at(t - result.latency) }
     }
   }

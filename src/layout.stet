@@ -51,6 +51,8 @@ pub type Layout {
   feeder_bounds: List<Size>,
   pub readonly paths: ProofOnly<List<List<Place>>>,  // for each flow and hop
 }
+  claim cuts_up(@visit_bounds, @queues.size, @all_visits.size)
+  claim cuts_up(@feeder_bounds, @queues.size, @all_feeders.size)
 
 // Which of a queue's visits is a given hop of a flow.
 pub spec data Place { queue: Int, slot: Int }
@@ -62,8 +64,7 @@ pub spec fn queue_before(path: [Place], hop: Int) -> Int {
 // Each hop of each route is a visit to the queue of that link and priority, and comes from the
 // queue of the hop before. There are no other visits.
 pub spec fn Layout.follows_routes(self, network: Network) -> Bool {
-  @has_slices()
-    and @paths.size == network.flows.size
+  @paths.size == network.flows.size
     and (every flow, path in @paths {
       path.size == network.route(flow).size and every hop, place in path {
         0 <= place.queue < @queues.size
@@ -81,11 +82,6 @@ pub spec fn Layout.follows_routes(self, network: Network) -> Bool {
         visit.flow < @paths.size and @paths[visit.flow].has(Place { queue, slot })
       }
     }
-}
-
-pub spec fn Layout.has_slices(self) -> Bool {
-  cuts_up(@visit_bounds, @queues.size, @all_visits.size)
-    and cuts_up(@feeder_bounds, @queues.size, @all_feeders.size)
 }
 
 spec fn cuts_up(bounds: [Size], pieces: Int, size: Int) -> Bool {
@@ -153,12 +149,16 @@ pub fn Layout.new(network: Network) -> Layout {
 
 // In the order of their flows.
 pub fn Layout.visits(self, queue: Size) -> [Visit] {
+  require queue < @queues.size
+
   @all_visits[@visit_bounds[queue]..@visit_bounds[queue + 1]]
 }
 
 // The queues that a queue's packets come from, which may include `sources`, in the order of their
 // first visits.
 pub fn Layout.feeders(self, queue: Size) -> [u32] {
+  require queue < @queues.size
+
   @all_feeders[@feeder_bounds[queue]..@feeder_bounds[queue + 1]]
 }
 

@@ -137,7 +137,8 @@ pub fn Link.byte_time(self) -> Int {
 
 // The rate that the link can be relied on for, whether it runs at `rate` or at `byte_time`.
 pub fn Link.usable_rate(self) -> Rate {
-  claim result <= @rate and result * @byte_time() <= picobits_per_byte
+  claim result <= @rate
+  claim result * @byte_time() <= picobits_per_byte < (result + 1) * @byte_time()
 
   picobits_per_byte / @byte_time()
 }

@@ -4,7 +4,6 @@ part of layout
 // A queue depends on those that feed it, and on the more urgent ones on its link. It needs only a
 // packet size from the less urgent ones, so a circle never mixes priorities.
 fn Layout.dependency_order(self, network: Network) -> List<u32> {
-  proved require @has_slices()
   claim if succeeds { @is_safe_order(result) }
 
   edges = @dependencies()
@@ -21,7 +20,6 @@ fn Layout.dependency_order(self, network: Network) -> List<u32> {
 
 // Pairs of a queue and one that it depends on.
 fn Layout.dependencies(self) -> List<(Int, Int)> {
-  proved require @has_slices()
   claim every id in 0..@queues.size { @has_dependencies(id, result) }
 
   var edges = List<(Int, Int)>()

@@ -30,15 +30,15 @@ spec fn Contest.freed(self, t: Int) -> Int { @sent(t - @queue.largest_packet * @
 
 // All that can arrive is sent within the wait, and fits in the size until its room is freed.
 spec fn Contest.is_bounded_by(self, bound: QueueBound) -> Bool {
-  (every t: Time { @offered(t) <= @sent(t + bound.wait) })
-    and every t: Time { @offered(t) - @freed(t) <= picobits(bound.size) }
+  (every t: Span { @offered(t) <= @sent(t + bound.wait) })
+    and every t: Span { @offered(t) - @freed(t) <= picobits(bound.size) }
 }
 
 spec fn Contest.gives(self, service: Service) -> Bool {
-  every t: Time { service.at(t) <= @freed(t) }
+  every t: Span { service.at(t) <= @freed(t) }
 }
 
-// A wait can end beyond the last Time, where `curves.leftover` claims nothing.
+// A wait can end beyond the longest Span, where `curves.leftover` claims nothing.
 proof fn leftover_is_sent(contest: Contest, service: Service, t: Int) {
   require service.rate == contest.link.usable_rate() - contest.urgent.rate
   require service.latency * service.rate >= contest.urgent.burst + picobits(contest.queue.blocking)
@@ -61,7 +61,7 @@ spec fn bucket_at(journey: Journey, flow: Flow, t: Int) -> Int { journey.burst +
 spec fn Passage.is_safe_in(self, queue: Service, total: Arrival) -> Bool {
   opaque
 
-  @is_safe() and every t: Time {
+  @is_safe() and every t: Span {
     since = t - @share.latency
     if since > 0 {
       @share.at(t) <= queue.at(t) - (total.at(since) - bucket_at(@before, @flow, since))
@@ -73,20 +73,20 @@ spec fn Passage.is_safe(self) -> Bool { @bounds_burst() and @bounds_service() an
 
 // What leaves covers what came in, either deconvolved by its share or held back for the whole wait.
 spec fn Passage.bounds_burst(self) -> Bool {
-  (every t: Time {
-    every u: Time {
+  (every t: Span {
+    every u: Span {
       bucket_at(@before, @flow, t + u) - @share.at(u) <= bucket_at(@after, @flow, t)
     }
   })
-    or every t: Time {
+    or every t: Span {
       bucket_at(@before, @flow, t + @wait) <= bucket_at(@after, @flow, t)
     }
 }
 
 // Its service so far is convolved with its share, which comes the link's latency late.
 spec fn Passage.bounds_service(self) -> Bool {
-  every s: Time {
-    every u: Time {
+  every s: Span {
+    every u: Span {
       @after.service.at(s + u) <= @before.service.at(s) + @share.at(u - @latency)
     }
   }
@@ -95,7 +95,7 @@ spec fn Passage.bounds_service(self) -> Bool {
 // Its delay so far either gains the wait and the latency, or is enough for that service to deliver
 // all that its source may send.
 spec fn Passage.bounds_delay(self) -> Bool {
-  @after.delay >= @before.delay + @wait + @latency or every t: Time {
+  @after.delay >= @before.delay + @wait + @latency or every t: Span {
     picobits(@flow.burst) + @flow.rate * t <= @after.service.at(t + @after.delay)
   }
 }
@@ -124,6 +124,12 @@ spec fn Working.justifies(self, bounds: Bounds, network: Network, layout: Layout
     and bounds.queues.size == layout.queues.size
     and bounds.delays.size == network.flows.size
     and layout.paths.size == network.flows.size
+    and (every step in @steps {
+      step.before.size == network.flows.size and step.after.size == network.flows.size
+    })
+    and (every path in layout.paths {
+      every place in path { 0 <= place.queue < @steps.size }
+    })
     and (every id, step in @steps {
       step.is_safe(id, bounds.queues[id], network, layout) and has_all_urgent(@steps, id, layout)
     })
@@ -227,4 +233,24 @@ spec fn Step.moves_on(self, visits: [Visit], flows: [Flow], wait: Time, latency:
         latency,
       }.is_safe_in(@service, @total)
   }
+}
+
+// What must never happen, said without any curves. No queue is too small for one of its packets, or
+// for a burst that starts there. No delay bound is missed by a lone packet that finds the largest
+// less urgent one just begun on each of its links.
+pub spec fn Bounds.do_no_plain_harm(self, network: Network, layout: Layout) -> Bool {
+  every id, path in layout.paths {
+    flow = network.flows[id]
+    @queues[path[0].queue].size >= flow.burst
+      and (every place in path { @queues[place.queue].size >= flow.packet })
+      and @delays[id] >= blocked_trip(flow, path, network, layout)
+  }
+}
+
+spec fn blocked_trip(flow: Flow, path: [Place], network: Network, layout: Layout) -> Int {
+  path.sum(place => {
+    queue = layout.queues[place.queue]
+    link = network.links[queue.link]
+    (queue.blocking + flow.packet) * link.byte_time() + link.latency
+  })
 }

@@ -1,6 +1,6 @@
 // Traffic that comes in over a link can't come faster than the link. Without allowing for that, a
 // burst would count in full at every hop, and bounds would balloon along a long route.
-import ./curves { Arrival }
+import ./curves { Arrival, Span }
 import ./units { Rate, Time }
 
 // The min-plus convolution of two token buckets, which is the lower of them at each moment. `line`
@@ -16,7 +16,7 @@ pub spec fn Shaped.at(self, t: Int) -> Int { min(@line.at(t), @bucket.at(t)) }
 pub fn envelope(inputs: [Shaped], rate: Rate, start: Time) -> Arrival {
   require inputs.sum(input => input.bucket.rate) <= rate
   claim result.rate <= rate
-  claim every t: Time { inputs.sum(input => input.at(t)) <= result.at(t) }
+  claim every t: Span { inputs.sum(input => input.at(t)) <= result.at(t) }
 
   // Each bit per second that an input is tilted by takes `knee` off its burst, so the spare rate
   // goes to the latest knees first.
@@ -26,7 +26,7 @@ pub fn envelope(inputs: [Shaped], rate: Rate, start: Time) -> Arrival {
   for done, input in by_knee {
     invariant spare >= 0
     invariant total.rate + spare + by_knee[done..].sum(each => each.bucket.rate) == rate
-    invariant every t: Time { by_knee[..done].sum(each => each.at(t)) <= total.at(t) }
+    invariant every t: Span { by_knee[..done].sum(each => each.at(t)) <= total.at(t) }
 
     tilt = if input.knee() >= start { min(spare, input.headroom()) } else { 0 }
     spare -= tilt
@@ -49,13 +49,13 @@ fn Shaped.knee(self) -> i128 {
 fn Shaped.tilted(self, tilt: Int) -> Arrival {
   require 0 <= tilt <= @headroom()
   claim result.rate == @bucket.rate + tilt
-  claim every t: Time { @at(t) <= result.at(t) }
+  claim every t: Span { @at(t) <= result.at(t) }
 
   if @headroom() == 0 { return @line }
   if tilt == 0 { return @bucket }
   saving = (@bucket.burst - @line.burst).mul_div(tilt, @headroom(), :floor)
     else panic("a share of a burst fits where the burst does")
-  prove every t: Time { @at(t) <= @bucket.at(t) + tilt * t - saving } by {
+  prove every t: Span { @at(t) <= @bucket.at(t) + tilt * t - saving } by {
     saving_is_safe(@bucket.burst - @line.burst, @headroom(), tilt, saving, t)
   }
 

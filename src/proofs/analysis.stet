@@ -213,11 +213,10 @@ proof fn working_is_complete(
       and follows_more_urgent(working.steps, id, layout)
   }
 
+  claim working.justifies(bounds, network, layout)
   claim bounds.are_safe(network, layout)
 
   prove every id in 0..working.steps.size { has_all_urgent(working.steps, id, layout) } by {
     urgent_adds_up(working.steps, id, layout)
   }
-
-  prove working.justifies(bounds, network, layout)
 }

@@ -1,0 +1,177 @@
+// Why safe bounds do no plain harm. This follows from safety.stet alone, and not from the code, so
+// that it tests the definitions there: if one left out a packet's time, say, this would fail.
+part of analysis
+
+// Each span that's claimed of a queue includes a single instant.
+proof fn instant_is_allowed_for(contest: Contest, bound: QueueBound, bytes: Int) {
+  require contest.is_bounded_by(bound), bytes >= 1, picobits(bytes) <= contest.offered(0)
+  claim bound.size >= bytes
+  claim bound.wait >= (contest.queue.blocking + bytes) * contest.link.byte_time()
+
+  prove contest.offered(0) <= contest.sent(bound.wait)
+  prove contest.offered(0) - contest.freed(0) <= picobits(bound.size)
+
+  sending_takes_time(contest, bound.wait, picobits(bytes))
+  prove picobits(contest.queue.blocking + bytes) <= contest.link.usable_rate() * bound.wait
+  link_is_no_faster(contest.link, contest.queue.blocking + bytes, bound.wait)
+}
+
+proof fn sending_takes_time(contest: Contest, t: Int, amount: Int) {
+  require 1 <= amount <= contest.sent(t)
+  claim t >= 0 and amount + picobits(contest.queue.blocking) <= contest.link.usable_rate() * t
+}
+
+proof fn link_is_no_faster(link: Link, bytes: Int, t: Int) {
+  require bytes >= 0, picobits(bytes) <= link.usable_rate() * t
+  claim t >= bytes * link.byte_time()
+
+  prove link.usable_rate() * (bytes * link.byte_time()) <= picobits(bytes)
+}
+
+proof fn service_starts_late(contest: Contest, service: Service) {
+  require contest.gives(service)
+  claim service.latency
+    >= (contest.queue.blocking + contest.queue.largest_packet) * contest.link.byte_time()
+
+  t = service.latency + 1 - contest.queue.largest_packet * contest.link.byte_time()
+  prove 1 <= service.at(service.latency + 1) <= contest.freed(service.latency + 1)
+  sending_takes_time(contest, t, 1)
+  prove contest.link.usable_rate() * (contest.queue.blocking * contest.link.byte_time())
+    <= picobits(contest.queue.blocking)
+}
+
+// The least of a flow's two ways to count its delay.
+spec fn Journey.least_delay(self) -> Int { min(@delay, @service.latency) }
+
+proof fn passage_takes_time(passage: Passage, service: Service, total: Arrival, least: Int) {
+  require passage.is_safe_in(service, total)
+  require passage.before.burst <= total.burst, passage.flow.rate <= total.rate
+  require least <= passage.wait, least <= service.latency
+  claim passage.after.least_delay() >= passage.before.least_delay() + least + passage.latency
+
+  Passage { flow, before, after, share, latency, .. } = passage
+  prove passage.is_safe()
+  prove share.at(share.latency + 1)
+    <= service.at(share.latency + 1) - (total.at(1) - bucket_at(before, flow, 1))
+  prove share.latency >= service.latency
+  prove after.service.at(before.service.latency + (share.latency + latency))
+    <= before.service.at(before.service.latency) + share.at(share.latency + latency - latency)
+  prove after.service.latency >= before.service.latency + share.latency + latency
+  prove after.delay >= before.delay + passage.wait + latency
+    or picobits(flow.burst) + flow.rate * 0 <= after.service.at(0 + after.delay)
+}
+
+proof fn visit_is_in_sum(
+  bucket: Arrival,
+  visits: [Visit],
+  flows: [Flow],
+  journeys: [Journey],
+  visit: Visit,
+) {
+  require is_sum(bucket, visits, flows, journeys), visits.has(visit)
+  claim burst_of(journeys, visit) <= bucket.burst and rate_of(flows, visit) <= bucket.rate
+}
+
+proof fn input_is_offered(contest: Contest, at: Int) {
+  require 0 <= at < contest.inputs.size
+  claim contest.inputs[at].line.burst <= contest.offered(0)
+}
+
+proof fn hop_does_no_harm(
+  working: Working,
+  bounds: Bounds,
+  network: Network,
+  layout: Layout,
+  id: Int,
+  hop: Int,
+) {
+  require layout.fits(network), working.justifies(bounds, network, layout)
+  require 0 <= id < layout.paths.size, 0 <= hop < layout.paths[id].size
+
+  spec (flow, place) = (network.flows[id], layout.paths[id][hop])
+  spec step = working.steps[place.queue]
+  claim bounds.queues[place.queue].size >= if hop == 0 { flow.burst } else { flow.packet }
+  claim step.after[id].least_delay()
+    >= step.before[id].least_delay() + blocked_trip(flow, [place], network, layout)
+
+  (bound, visits) = (bounds.queues[place.queue], layout.visits(place.queue))
+  (contest, visit) = (step.contest(place.queue, network, layout), visits[place.slot])
+  prove step.is_safe(place.queue, bound, network, layout)
+  prove network.crosses(id, contest.queue.link)
+  prove flow.packet <= contest.queue.largest_packet
+  alike = visits.filter(each => each.input == visit.input)
+  prove alike.has(visit)
+  prove (layout.feeders(place.queue)[visit.input] == sources) == (hop == 0)
+  visit_is_in_sum(step.inputs[visit.input].bucket, alike, network.flows, step.before, visit)
+  visit_is_in_sum(step.total, visits, network.flows, step.before, visit)
+  input_is_offered(contest, visit.input)
+  prove if hop == 0 { step.before[id].burst == picobits(flow.burst) }
+  prove picobits(if hop == 0 { flow.burst } else { flow.packet })
+    <= step.inputs[visit.input].line.burst
+  instant_is_allowed_for(contest, bound, if hop == 0 { flow.burst } else { flow.packet })
+  instant_is_allowed_for(contest, bound, flow.packet)
+  service_starts_late(contest, step.service)
+  passage = Passage {
+    flow,
+    before: step.before[id],
+    after: step.after[id],
+    share: step.shares[place.slot],
+    wait: bound.wait,
+    latency: contest.link.latency,
+  }
+
+  passage_takes_time(
+    passage,
+    step.service,
+    step.total,
+    (contest.queue.blocking + flow.packet) * contest.link.byte_time(),
+  )
+}
+
+proof fn trip_takes_time(
+  working: Working,
+  bounds: Bounds,
+  network: Network,
+  layout: Layout,
+  id: Int,
+  hops: Int,
+) {
+  require layout.fits(network), working.justifies(bounds, network, layout)
+  require 0 <= id < layout.paths.size, 0 <= hops <= layout.paths[id].size
+  decreases hops
+
+  spec path = layout.paths[id][..hops]
+  claim journey_after(working.steps, network, id, path).least_delay()
+    >= blocked_trip(network.flows[id], path, network, layout)
+
+  if hops > 0 {
+    trip_takes_time(working, bounds, network, layout, id, hops - 1)
+    hop_does_no_harm(working, bounds, network, layout, id, hops - 1)
+    prove path == layout.paths[id][..hops - 1] + [layout.paths[id][hops - 1]]
+  }
+}
+
+proof fn safe_bounds_do_no_plain_harm(
+  working: Working,
+  bounds: Bounds,
+  network: Network,
+  layout: Layout,
+) {
+  require layout.fits(network), working.justifies(bounds, network, layout)
+  claim bounds.do_no_plain_harm(network, layout)
+
+  prove every id, path in layout.paths {
+    every hop, place in path {
+      bounds.queues[place.queue].size
+        >= if hop == 0 { network.flows[id].burst } else { network.flows[id].packet }
+    }
+  } by {
+    hop_does_no_harm(working, bounds, network, layout, id, hop)
+  }
+
+  prove every id, path in layout.paths {
+    bounds.delays[id] >= blocked_trip(network.flows[id], path, network, layout)
+  } by {
+    trip_takes_time(working, bounds, network, layout, id, path.size)
+  }
+}
