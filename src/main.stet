@@ -53,7 +53,7 @@ fn read_network(file: cli.FileOrDash) -> Network {
 }
 
 fn run_simulation(network: Network, layout: Layout, take bounds: Bounds, options: Options) -> u8 {
-  proved require network.may_be_sized()
+  proved require network.may_be_sized() and layout.fits(network)
 
   for edit queue in bounds.queues {
     queue.size =

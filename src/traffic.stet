@@ -4,7 +4,7 @@ import ./analysis { Bounds }
 import ./buckets { Bucket, Start }
 import ./erratic
 import ./greedy
-import ./layout { Layout }
+import ./layout { Layout, are_in_order }
 import ./network { Network }
 import ./simulator { Release }
 import ./units { max_time }
@@ -13,7 +13,13 @@ import ./units { max_time }
 pub type Manner = tight | greedy | erratic
 
 // A round sends `length` packets, unless its sources are too slow for that.
-pub data Plan { starts: List<Start>, manner: Manner, length: Int }
+pub type Plan {
+  pub readonly starts: List<Start>,
+  pub readonly manner: Manner,
+  pub readonly length: Int,
+}
+  // A flow that began twice would have two buckets.
+  claim @starts.all_distinct(start => start.flow)
 
 // No packet needs longer than this to reach any link.
 const meeting = max_time
@@ -31,8 +37,26 @@ pub type Traffic {
   buckets: List<Bucket>,       // for each flow
   approaches: List<Approach>,  // for each queue
 }
+  claim are_in_order(@layout.queues) and @approaches.size == @layout.queues.size
+  claim every id, approach in @approaches {
+    approach.suits(@layout.queues[id].priority, @priorities)
+  }
+
+spec fn Approach.suits(self, priority: Int, priorities: [Size]) -> Bool {
+  @starts.all_distinct(start => start.flow)
+    and (every start in @starts {
+      start.flow < priorities.size and priorities[start.flow] == priority
+    })
+    and if @blocker is some(start) {
+      start.flow < priorities.size and priorities[start.flow] > priority
+    }
+}
 
 pub fn Traffic.new(network: Network, layout: Layout, bounds: Bounds) -> Traffic {
+  proved require layout.fits(network)
+
+  proof analysis.no_queue_is_visited_twice(network, layout)
+  priorities = network.flows.map(flow => flow.priority)
   byte_times = network.links.map(link => link.byte_time())
   var approaches = List.filled_by(layout.queues.size, id => Approach {
     starts: layout.visits(id)
@@ -42,6 +66,10 @@ pub fn Traffic.new(network: Network, layout: Layout, bounds: Bounds) -> Traffic 
 
   // This doesn't rely on the queue's own `blocking`, which is part of what's being tested.
   for id in reverse 0..approaches.size {
+    invariant approaches.size == layout.queues.size and every at, approach in approaches {
+      approach.suits(layout.queues[at].priority, priorities)
+    }
+
     ahead = layout.next_more_urgent(id) else continue
     var blocker = approaches[id].starts.max_by(start => network.flows[start.flow].packet)
       else panic("a queue has a flow")
@@ -57,7 +85,7 @@ pub fn Traffic.new(network: Network, layout: Layout, bounds: Bounds) -> Traffic 
   Traffic {
     layout,
     bounds,
-    priorities: network.flows.map(flow => flow.priority),
+    priorities,
     buckets: network.flows.map(flow => Bucket(flow)),
     approaches,
   }
@@ -91,7 +119,26 @@ pub fn Traffic.converging(self, target: Size, limit: Int, edit rng: random.Rng) 
   var starts = List<Start>(), queue: Size? = target
   starts.reserve(16)
   while queue is some(id) {
-    for start in @approaches[id].starts {
+    invariant starts.all_distinct(start => start.flow)
+    invariant if queue is some(next) { next == target or next < target < @approaches.size }
+    invariant every start in starts {
+      start.flow < @priorities.size
+        and target < @approaches.size
+        and @priorities[start.flow] <= @layout.queues[target].priority
+        and if queue is some(next) { @priorities[start.flow] > @layout.queues[next].priority }
+    }
+
+    invariant if queue is some(next) and target < @approaches.size {
+      @layout.queues[next].priority <= @layout.queues[target].priority
+    }
+
+    spec earlier = starts
+    for at, start in @approaches[id].starts {
+      invariant starts.size == earlier.size + at and starts[..earlier.size] == earlier
+      invariant every done in 0..at {
+        starts[earlier.size + done].flow == @approaches[id].starts[done].flow
+      }
+
       starts.push(Start { flow: start.flow, time: start.time + rng.between(0, spread) })
     }
 
@@ -106,7 +153,8 @@ pub fn Traffic.converging(self, target: Size, limit: Int, edit rng: random.Rng) 
 // Every flow begins at a random moment, within a span that's sometimes long and sometimes short.
 pub fn Traffic.scattered(self, limit: Int, edit rng: random.Rng) -> Plan {
   spread = some_fraction(@bounds.delays[rng.below(@bounds.delays.size)], edit rng)
-  starts = List.filled_by(@buckets.size, flow => Start { flow, time: rng.between(0, spread) })
+  var starts = List.filled_by(@buckets.size, flow => Start { flow, time: 0 })
+  for edit start in starts { start.time = rng.between(0, spread) }
   @plan(starts, :erratic, limit, edit rng)
 }
 
@@ -122,6 +170,7 @@ fn Traffic.plan(
   edit rng: random.Rng,
 ) -> Plan {
   require limit >= 1
+  proved require starts.all_distinct(start => start.flow)
 
   var length = 2 * starts.sum(start => Int(@buckets[start.flow].packets_per_burst))
   while length < limit and rng.below(3) == 0 { length *= 2 }

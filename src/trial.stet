@@ -33,6 +33,8 @@ type Trial {
 
 // Sends exactly `packets` packets, shared equally among the strategies.
 pub fn run(network: Network, layout: Layout, bounds: Bounds, packets: Size, seed: Int) -> Tally {
+  proved require layout.fits(network)
+
   var targets = List<Size>.filled_by(layout.queues.size, id => id), shuffler = random.new(seed)
   shuffler.shuffle(edit targets)
 

@@ -61,6 +61,18 @@ proof fn rise_is_transitive(layout: Layout, path: [Place]) {
   claim turns_rise(layout, path)
 }
 
+pub proof fn no_queue_is_visited_twice(network: Network, layout: Layout) {
+  require layout.fits(network)
+  claim every id in 0..layout.queues.size { layout.visits(id).all_distinct(visit => visit.flow) }
+
+  turns_rise_along_paths(network, layout)
+  prove every id in 0..layout.queues.size {
+    layout.visits(id).all_distinct(visit => visit.flow)
+  } by {
+    visits_are_distinct(network, layout, id)
+  }
+}
+
 proof fn visits_are_distinct(network: Network, layout: Layout, id: Int) {
   require layout.follows_routes(network), 0 <= id < layout.queues.size
   require every path in layout.paths { turns_rise(layout, path) }
