@@ -1,6 +1,9 @@
 // What the two kinds of source have in common. Each begins with a full bucket, and keeps to it.
+part proofs/buckets
+
 import ./curves { from_bytes }
 import ./network { Flow }
+import ./simulator { Release }
 import ./units { Rate, Time, max_time }
 
 // No source sends later than this, which leaves an Int plenty of room for the packets' journeys.
@@ -16,18 +19,27 @@ pub data Start { flow: Size, time: Int where 0 <= it }
 pub type Wait = Int where 0 <= it <= horizon + 1
 
 // What's worked out once for each flow.
-pub data Bucket {
-  packet: u32,
-  burst: u32,
-  packets_per_burst: u32,
-  rate: Rate,
-  refill_time: Time,
+pub type Bucket {
+  pub readonly packet: u32,
+  pub readonly burst: u32,
+  pub readonly packets_per_burst: u32,
+  pub readonly rate: Rate,
+  pub readonly refill_time: Time,
   // A full packet costs the tokens that are earned in `period`, less `change` picobits.
-  period: Wait,
-  change: Int,
+  pub readonly period: Wait,
+  pub readonly change: Int,
+}
+  claim 1 <= @packet <= @burst and @period >= 1
+  claim 0 <= @change < @rate and (@change == 0 or @burst > @packet)
+  claim @period > horizon or @period * @rate - @change >= picobits(@packet)
+
+pub spec fn Bucket.is_of(self, flow: Flow) -> Bool {
+  @packet == flow.packet and @burst == flow.burst and @rate == flow.rate
 }
 
 pub fn Bucket.new(flow: Flow) -> Bucket {
+  claim result.is_of(flow)
+
   cost = from_bytes(flow.packet)
   period = curves.divide_up(cost, flow.rate)
   Bucket {
@@ -44,4 +56,55 @@ pub fn Bucket.new(flow: Flow) -> Bucket {
       0
     },
   }
+}
+
+pub spec fn picobits(bytes: Int) -> Int { bytes * 8_000_000_000_000 }
+
+// What a flow sends from one time to another, including both.
+spec fn bytes_in(releases: [Release], flow: Int, from: Int, to: Int) -> Int {
+  releases.sum(each => if each.flow == flow and from <= each.time <= to {
+    Int(each.bytes)
+  } else {
+    0
+  })
+}
+
+spec fn span_keeps_to(releases: [Release], flow: Int, bucket: Bucket, from: Int, to: Int) -> Bool {
+  if from <= to {
+    picobits(bytes_in(releases, flow, from, to))
+      <= picobits(bucket.burst) + bucket.rate * (to - from)
+  }
+}
+
+spec fn are_packets(releases: [Release], buckets: [Bucket]) -> Bool {
+  every each in releases {
+    each.flow < buckets.size and 1 <= each.bytes <= buckets[each.flow].packet
+  }
+}
+
+// No packet is too large, and in no span of time does a flow send more than its bucket allows.
+pub spec fn keep_to(releases: [Release], buckets: [Bucket]) -> Bool {
+  are_packets(releases, buckets) and every flow in 0..buckets.size {
+    every from: Int {
+      every to: Int { span_keeps_to(releases, flow, buckets[flow], from, to) }
+    }
+  }
+}
+
+pub spec fn are_in_order(releases: [Release]) -> Bool {
+  every at in 1..releases.size { releases[at - 1].time <= releases[at].time }
+}
+
+// Every release of a round leaves its source through here. `sent` has those that already have.
+pub inline fn pass_on<E>(
+  batch: [Release],
+  buckets: [Bucket],
+  edit sent: ProofOnly<List<Release>>,
+  add: fn([Release]) fails E,
+) {
+  proved require are_in_order(sent + batch) and keep_to(sent + batch, buckets)
+  claim if succeeds { sent == old sent + batch }
+
+  add(batch)
+  sent = proof_only(sent + batch)
 }

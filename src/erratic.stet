@@ -1,8 +1,13 @@
 // Sources that send packets of any size, and pause now and then.
 //
 // They share one generator, so they have to take their turns strictly in order of time.
+part proofs/erratic
+
 import random
-import ./buckets { Bucket, Start, Wait, batch_size, horizon }
+import ./buckets {
+  Bucket, Start, Wait, are_paid_for, batch_size, full_at, horizon, pass_on, paying_keeps_to_buckets,
+  picobits,
+}
 import ./curves { Amount, from_bytes, picobits_per_byte }
 import ./simulator { Release }
 import ./turns { Turns }
@@ -16,12 +21,25 @@ pub fn send<E>(
   edit rng: random.Rng,
   add: fn([Release]) fails E,
 ) -> Int {
+  proved require starts.all_distinct(start => start.flow)
+
+  var sent: ProofOnly<List<Release>> = proof_only([])
   var sources = starts.map(start => Source(start.flow, buckets[start.flow]))
   var turns = Turns(starts.map(start => start.time)), count = 0
   var batch = List.filled(min(limit, batch_size), Release { time: 0, flow: 0, bytes: 0 })
   while count < limit and turns.catch_up() {
-    made = fill(edit batch[..min(limit - count, batch.size)], edit sources, edit turns, edit rng)
-    add(batch[..made])
+    invariant are_paid_for(sent, buckets) and are_ready(sources, turns.times, sent, buckets)
+
+    made = fill(
+      edit batch[..min(limit - count, batch.size)],
+      edit sources,
+      edit turns,
+      edit rng,
+      sent,
+      proof_only(buckets.list()),
+    )
+    proof paying_keeps_to_buckets(sent + batch[..made], buckets)
+    pass_on(batch[..made], buckets, edit sent, add)
     count += made
   }
 
@@ -34,14 +52,28 @@ simd fn fill(
   edit sources: [Source],
   edit turns: Turns,
   edit shared_rng: random.Rng,
+  sent: ProofOnly<List<Release>>,
+  buckets: ProofOnly<List<Bucket>>,
 ) -> Int {
+  proved require are_paid_for(sent, buckets) and are_ready(sources, turns.times, sent, buckets)
+  claim 0 <= result <= batch.size and are_paid_for(sent + batch[..result], buckets)
+  claim are_ready(sources, turns.times, sent + batch[..result], buckets)
+
   var rng = shared_rng, made = 0
   while made < batch.size and turns.first() is some((at, now)) {
+    invariant 0 <= made <= batch.size and are_paid_for(sent + batch[..made], buckets)
+    invariant are_ready(sources, turns.times, sent + batch[..made], buckets)
+
+    spec (earlier, before, times) = (sent + batch[..made], sources.list(), turns.times)
     edit source = sources[at]
     batch[made] = Release { time: now, flow: source.flow, bytes: source.next_bytes }
     made += 1
     wait = source.pay(edit rng)
     if wait > 0 { turns.move_first(at, to: now + wait) }
+    prove sent + batch[..made] == earlier + [batch[made - 1]]
+    prove sources == before.with_item_at(at, sources[at])
+      and turns.times == times.with_item_at(at, now + wait)
+    proof turn_is_paid_for(before, times, earlier, buckets, at, sources[at], wait, batch[made - 1])
   }
 
   shared_rng = rng
@@ -78,6 +110,9 @@ fn Source.new(flow: Size, bucket: Bucket) -> Source {
 
 // Pays for the packet that's sent now, chooses the next one, and returns how long that has to wait.
 inline fn Source.pay(edit self, edit rng: random.Rng) -> Int {
+  proved require @can_pay()
+  claim @follows(old self, wait: result)
+
   sent = @next_bytes
   @next_bytes = if rng.below(2) == 0 { u32(rng.between(1, @packet)) } else { @packet }
   is_pausing = rng.below(2 * Int(@packets_per_burst)) == 0

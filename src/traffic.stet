@@ -54,6 +54,8 @@ spec fn Approach.suits(self, priority: Int, priorities: [Size]) -> Bool {
 
 pub fn Traffic.new(network: Network, layout: Layout, bounds: Bounds) -> Traffic {
   proved require layout.fits(network)
+  claim result.buckets.size == network.flows.size
+  claim every id, flow in network.flows { result.buckets[id].is_of(flow) }
 
   proof analysis.no_queue_is_visited_twice(network, layout)
   priorities = network.flows.map(flow => flow.priority)
