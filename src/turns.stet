@@ -3,7 +3,7 @@ part proofs/turns
 
 import ./buckets { horizon }
 
-type Bits = Int where 0 <= it <= 40
+pub type Bits = Int where 0 <= it <= 40
 
 // A tournament, where node n has the lower of nodes 2n and 2n + 1. Each turn is one number, with
 // its time since `base` above its source. A time that's `reach` or more after `base` counts as just

@@ -49,7 +49,7 @@ proof fn node_is_a_leaf(tree: [Int], leaves: Int, node: Int) {
   }
 }
 
-proof fn turn_comes_apart(since: Int, source: Int, bits: Bits) {
+pub proof fn turn_comes_apart(since: Int, source: Int, bits: Bits) {
   require since >= 0, 0 <= source < 1 << bits, since * (1 << bits) + source <= Int.max_value()
 
   spec turn = since * (1 << bits) + source
