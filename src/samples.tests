@@ -86,3 +86,39 @@ pub fn mesh(edit rng: random.Rng, rates: [Int], largest_packet: Int) -> Network 
 
   network
 }
+
+// Makes two hubs, with up to twelve links into the first and twelve out of the second, and flows of
+// up to 16 priorities. Idle links bring the total to `link_count`, and any link may have any number.
+// Every packet is 1 to 15 times `grain`. No link is overloaded if its rate is at least 60bit/s.
+pub fn hubs(
+  edit rng: random.Rng,
+  link_count: Int,
+  rates: [Int],
+  latencies: [Int],
+  grain: Int,
+) -> Network {
+  require link_count >= 25
+
+  var network = Network(List.filled_by(rng.between(1, 16), rank => "p{rank}"), links: [])
+  for id in 0..link_count {
+    (rate, latency) = (rates[rng.below(rates.size)], latencies[rng.below(latencies.size)])
+    network.links.push(Link { from: "a{id}", to: "b{id}", rate, latency })
+  }
+
+  // The last link is among those that are used, since its rank has the most bits.
+  var ids = List.filled_by(link_count - 1, id => u32(id))
+  rng.shuffle(edit ids)
+  var used = ids[..24] + [u32(link_count - 1)]
+  rng.shuffle(edit used)
+
+  (ins, outs) = (rng.between(1, 12), rng.between(1, 12))
+  for id in 0..rng.between(1, 60) {
+    whole = [used[rng.below(ins)], used[24], used[12 + rng.below(outs)]]
+    route = whole[Int(rng.chance(0.2))..3 - Int(rng.chance(0.2))]
+    packet = grain * [15, rng.between(1, 15)][rng.below(2)]
+    priority = rng.below(1 + rng.below(network.priorities.size))
+    network.add_flow("f{id}", Flow { priority, packet, burst: packet, rate: 1 }, route)
+  }
+
+  network
+}

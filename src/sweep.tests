@@ -2,7 +2,7 @@ import random
 import ./analysis { Bounds, QueueBound }
 import ./description
 import ./layout { Layout }
-import ./network { Network }
+import ./network { Flow, Link, Network }
 import ./samples
 import ./simulator { Simulator }
 
@@ -29,7 +29,7 @@ fn simulated(network: Network, bounds: Bounds, rounds: [List<Release>]) -> Tally
 
 fn loose_bounds(network: Network, delay: Int) -> Bounds {
   Bounds {
-    queues: Layout(network).queues.map(_ => QueueBound { size: 1_000_000, wait: 0 }),
+    queues: Layout(network).queues.map(_ => QueueBound { size: 1_000_000_000, wait: 0 }),
     delays: network.flows.map(_ => delay),
   }
 }
@@ -57,6 +57,83 @@ test "it gives the simulator's tally, whatever its window" (seed: u32) {
   bounds = loose_bounds(network, delay: [1_000_000, 1_000_000_000_000_000][rng.below(2)])
   expected = simulated(network, bounds, rounds)
   for window in [1, 7, 1000] { expect swept(network, bounds, rounds, window) == expected }
+}
+
+// The longest time that has room in a key, beside the rank of any of these links.
+fn longest_time(link_count: Int) -> Int { 1 << (56 - u64(link_count + 1).bit_width()) }
+
+// The packets go up to the largest that a tag holds, and the times to about the longest that a key
+// does. Sizes and times are mostly whole steps, so that ties are still common.
+test "it gives the simulator's tally at every scale" (seed: u32) {
+  var rng = random.new(seed)
+  link_count = [25, 30, 31, 254, 255, 1022][rng.below(6)]
+  (longest, grain) = (longest_time(link_count), [1, 17, 257, 4369][rng.below(4)])
+
+  // These byte times divide a second, and are 1, 2 and 4 times the shortest.
+  var byte_time = 8
+  while byte_time * grain * 5_000_000 < longest and rng.chance(0.9) { byte_time *= 10 }
+  rates = [1, 2, 4].map(slowness => 8_000_000_000_000 / (byte_time * slowness))
+  step = byte_time * grain
+  latencies = [0, step, 3 * step + 1, longest / 16 / step * step]
+  network = samples.hubs(edit rng, link_count, rates, latencies[..rng.between(1, 4)], grain)
+
+  rounds = List.filled_by(rng.between(1, 3), _ => {
+    (start, span) = (rng.below(1 << 61), 1 + rng.below(1 << rng.below(12)))
+    releases = List.filled_by(rng.between(1, 300), _ => {
+      flow = rng.below(network.flows.size)
+      packet = network.flows[flow].packet
+      bytes = [packet, grain * rng.between(1, packet / grain), rng.between(1, packet)][rng.below(3)]
+      time = start + step * rng.below(span) + Int(rng.chance(0.2)) * (longest - step * span)
+      Release { time, flow: u32(flow), bytes: u32(bytes) }
+    })
+
+    releases.sorted_by(release => release.time)
+  })
+
+  bounds = loose_bounds(network, delay: longest / 2)
+  expected = simulated(network, bounds, rounds)
+  for window in [3, 40, 1000] { expect swept(network, bounds, rounds, window) == expected }
+}
+
+test "it gives the simulator's tally when hops and releases need over 16 bits" {
+  set_time_limit(120s)
+  var rng = random.new(1), network = Network(priorities: ["high", "low"], links: [])
+  for id in 0..12 {
+    network.links.push(Link { from: "n{id}", to: "n{id + 1}", rate: 1_000_000_000, latency: id })
+  }
+
+  line = List.filled_by(12, id => u32(id))
+  for id in 0..7000 {
+    packet = rng.between(1, 65_535)
+    flow = Flow { priority: rng.below(2), packet, burst: packet, rate: 1 }
+    network.add_flow("f{id}", flow, line[rng.below(2)..rng.between(11, 12)])
+  }
+
+  // Most of the releases are of one more flow, which is quick to simulate.
+  network.add_flow("short", Flow { priority: 0, packet: 1, burst: 1, rate: 1 }, line[..1])
+  round = List.filled_by(70_000, at => {
+    flow = if at % 50 == 0 { rng.below(7000) } else { 7000 }
+    Release { time: at * 1_000_000, flow: u32(flow), bytes: u32(network.flows[flow].packet) }
+  })
+
+  expect List.filled_by(7000, flow => network.route(flow).size).sum() > 1 << 16
+  bounds = loose_bounds(network, delay: 1_000_000_000_000)
+  expect swept(network, bounds, [round], window: 70_000) == simulated(network, bounds, [round])
+}
+
+test "it's exact up to the slowest link and the longest delay that it takes" {
+  (rate, latency, fits) = each(
+    (8, 0, true),
+    (7, 0, false),
+    (1000, longest_time(1) - 16_000_000_001, true),
+    (1000, longest_time(1) - 16_000_000_000, false),
+  )
+  var network = Network(priorities: ["only"], links: [Link { from: "a", to: "b", rate, latency }])
+  network.add_flow("f", Flow { priority: 0, packet: 1, burst: 2, rate: 1 }, [0])
+  rounds = List.filled(3, List.filled(2, Release { time: 0, flow: 0, bytes: 1 }))
+  bounds = loose_bounds(network, delay: 2 * network.links[0].byte_time() + latency)
+  expected = if fits { some(simulated(network, bounds, rounds)) } else { none }
+  expect swept(network, bounds, rounds, window: 1) == expected
 }
 
 test "it gives up if a queue is a byte too small, or a bound a picosecond too short" (seed: u32) {
