@@ -8,6 +8,15 @@ pub type Key = Int where 0 <= it < 1 << 59
 
 pub type RankBits = Int where 0 <= it <= 40
 
+pub inline fn key_of(time: Int, rank: Int, rank_bits: RankBits) -> Key {
+  proved require 0 <= rank < 1 << rank_bits
+
+  // Keys compare by their times, and then by their ranks.
+  claim result >> rank_bits == time and result & ((1 << rank_bits) - 1) == rank
+
+  time * (1 << rank_bits) + rank
+}
+
 // No packet arrives this late.
 pub const far = 1 << 58
 
@@ -20,6 +29,7 @@ pub type Hop = u32 where it <= max_tag_hop
 
 pub inline fn tag_of(hop: Int, release: Int, bytes: Int) -> u64 {
   require 0 <= hop <= max_tag_hop, 0 <= release <= max_tag_release, 0 <= bytes <= max_tag_bytes
+  claim hop_of(result) == hop and release_of(result) == release and bytes_of(result) == bytes
 
   (u64(hop) << 40) | (u64(release) << 16) | u64(bytes)
 }
@@ -217,6 +227,17 @@ pub simd fn Packets.note_durations(self, run: Run, byte_time: ByteTime, edit dur
 
 // What a packet's key gains between its finish on a link and its next queue.
 pub data Crossing { last_rank: Ticks, latency_and_rank: Ticks }
+
+pub inline fn Crossing.new(latency: Int, rank: Int, rank_bits: RankBits) -> Crossing {
+  proved require 0 <= rank < 1 << rank_bits
+
+  // The packet arrives `latency` later with this rank, whatever rank its finish had.
+  claim every finish: Ticks {
+    result.key_after(finish) == ((finish >> rank_bits) + latency) * (1 << rank_bits) + rank
+  }
+
+  Crossing { last_rank: (1 << rank_bits) - 1, latency_and_rank: key_of(latency, rank, rank_bits) }
+}
 
 pub inline fn Crossing.key_after(self, finish: Ticks) -> Key {
   (finish & ~@last_rank) + @latency_and_rank

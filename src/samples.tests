@@ -88,8 +88,9 @@ pub fn mesh(edit rng: random.Rng, rates: [Int], largest_packet: Int) -> Network 
 }
 
 // Makes two hubs, with up to twelve links into the first and twelve out of the second, and flows of
-// up to 16 priorities. Idle links bring the total to `link_count`, and any link may have any number.
-// Every packet is 1 to 15 times `grain`. No link is overloaded if its rate is at least 60bit/s.
+// up to 16 priorities. Idle links bring the total to `link_count`, and any link may have any
+// number. Every packet is 1 to 15 times `grain`. No link is overloaded if its rate is at least
+// 60bit/s.
 pub fn hubs(
   edit rng: random.Rng,
   link_count: Int,

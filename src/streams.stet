@@ -1,5 +1,7 @@
 // The packets that are between one queue and the next, during one window of a sweep.
-import ./packets { Crossing, Key, Packets, RankBits, Run, Ticks, hop_of, max_tag_release, tag_of }
+import ./packets {
+  Crossing, Key, Packets, RankBits, Run, Ticks, hop_of, key_of, max_tag_release, tag_of,
+}
 import ./simulator { Release }
 import ./wiring { Junction, Wiring }
 
@@ -39,6 +41,7 @@ pub simd fn Streams.begin_window(
   edit sent: [Int],
 ) {
   require first <= released.size <= max_tag_release
+  proved require rank_bits >= 1
 
   // Each stream's count is how much its flows' counts grow.
   entrances = wiring.entrances[..]
@@ -64,7 +67,7 @@ pub simd fn Streams.begin_window(
       rank = Int(@last_releases[entrance.link] == time)
     }
 
-    @push(entrance.stream, time * (1 << rank_bits) + rank, tag_of(entrance.hop, at, bytes))
+    @push(entrance.stream, key_of(time, rank, rank_bits), tag_of(entrance.hop, at, bytes))
     (last_time, last_flow) = (time, flow)
   }
 }

@@ -50,6 +50,7 @@ pub type Sweep {
   sent: List<Int>,
   worst_delays: List<Int>,
 }
+  claim @wiring.link_count + 2 <= 1 << @rank_bits
 
 // Enough releases to outweigh the cost of visiting every stream, but few enough to stay in cache.
 // A packet takes more room if its route is long.
@@ -214,8 +215,7 @@ fn Sweep.run_stage(edit self, id: Int, end: Int) {
   )
   @free_times[id] = line.free
 
-  latency_and_rank = (stage.latency << @rank_bits) + stage.link + 2
-  crossing = Crossing { last_rank, latency_and_rank }
+  crossing = Crossing(stage.latency, rank: stage.link + 2, @rank_bits)
   for at in 0..@busy_queues.size {
     (queue, run) = @busy_queues[at]
     sent = Run { start: base + run.start, end: base + @heads[at] }

@@ -52,6 +52,7 @@ pub type Wiring {
   pub readonly stream_count: Size = 1,
   pub readonly link_count: Size,
 }
+  claim every stage in @stages { stage.link < @link_count }
 
 // Returns none if the network doesn't suit a sweep, as when its links feed each other in a circle.
 pub fn Wiring.of(network: Network, layout: Layout, bounds: Bounds) -> Wiring? {
@@ -77,6 +78,10 @@ pub fn Wiring.of(network: Network, layout: Layout, bounds: Bounds) -> Wiring? {
 }
 
 fn stages_of(network: Network, layout: Layout) -> List<Stage>? {
+  claim if result is some(stages) {
+    every stage in stages { stage.link < network.links.size }
+  }
+
   var feeding_links = List.filled(network.links.size, List<Int>())
   for id, queue in layout.queues {
     for feeder in layout.feeders(id) {
