@@ -7,6 +7,7 @@ import ./description
 import ./layout { Layout }
 import ./network { Network, Refusal }
 import ./report
+import ./simulator { Tally }
 import ./trial
 
 // Calculates safe queue sizes and delay bounds for a tram's control network.
@@ -40,7 +41,7 @@ fn run(command: Command) -> u8 {
   layout = Layout(network)
   bounds = analysis.analyse(network, layout)
   match command {
-    :size(_) => print(exit_code: 0, add => report.sizes(network, layout, bounds, add))
+    :size(_) => print_sizes(network, layout, bounds)
     :simulate(_, options) => run_simulation(network, layout, bounds, options)
   }
 }
@@ -52,6 +53,15 @@ fn read_network(file: cli.FileOrDash) -> Network {
   parser.finish()
 }
 
+fn print_sizes(network: Network, layout: Layout, bounds: Bounds) -> u8 {
+  proved require network.may_be_sized()
+    and layout.fits(network)
+    and bounds.are_safe(network, layout)
+
+  io.with_stdout(add => report.sizes(network, layout, bounds, add)) catch e { return lost(e) }
+  0
+}
+
 fn run_simulation(network: Network, layout: Layout, take bounds: Bounds, options: Options) -> u8 {
   proved require network.may_be_sized() and layout.fits(network)
 
@@ -61,17 +71,22 @@ fn run_simulation(network: Network, layout: Layout, take bounds: Bounds, options
   }
 
   tally = trial.run(network, layout, bounds, options.packets, options.seed)
-  exit_code: u8 = if tally.is_clean() { 0 } else { exit_bound_broken }
-  print(exit_code, add => report.simulation(network, layout, bounds, tally, add))
-}
-
-// Returns `exit_code`, unless the output is lost.
-fn print(exit_code: u8, write: fn(fn([u8]) fails io.Error) fails io.Error) -> u8 {
-  io.with_stdout(write) catch e {
-    return complain(exit_output_lost, "the output is incomplete: {e.text()}")
+  io.with_stdout(add => report.simulation(network, layout, bounds, tally, add)) catch e {
+    return lost(e)
   }
 
-  exit_code
+  exit_code_of(tally, proof_only(bounds))
+}
+
+fn exit_code_of(tally: Tally, bounds: ProofOnly<Bounds>) -> u8 {
+  proved require tally.agrees_with(bounds)
+  claim result == if tally.is_within(bounds) { 0 } else { 4 }
+
+  if tally.is_clean() { 0 } else { exit_bound_broken }
+}
+
+fn lost(error: io.Error) -> u8 {
+  complain(exit_output_lost, "the output is incomplete: {error.text()}")
 }
 
 fn complain(exit_code: u8, message: Str) -> u8 {

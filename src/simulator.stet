@@ -15,7 +15,37 @@ pub data QueueTally { peak: Int = 0, dropped: Int = 0 }
 pub data FlowTally { sent: Int = 0, late: Int = 0, worst_delay: Int = 0 }
 pub data Tally { queues: List<QueueTally>, flows: List<FlowTally> }
 
+// No queue held more than its size, and a flow has late packets just if its worst delay is too
+// long.
+pub spec fn Tally.agrees_with(self, bounds: Bounds) -> Bool {
+  @queues.size == bounds.queues.size
+    and @flows.size <= bounds.delays.size
+    and (every id, queue in @queues { queue.agrees_with(bounds.queues[id].size) })
+    and every id, flow in @flows { flow.agrees_with(bounds.delays[id]) }
+}
+
+pub spec fn QueueTally.agrees_with(self, size: Int) -> Bool {
+  @dropped >= 0 and @peak <= max(size, 0)
+}
+
+pub spec fn FlowTally.agrees_with(self, bound: Int) -> Bool {
+  @late >= 0 and (@late > 0) == (@worst_delay > bound)
+}
+
 pub fn Tally.add(edit self, other: Tally) {
+  claim @queues.size == (old @queues).size <= other.queues.size
+    and @flows.size == (old @flows).size <= other.flows.size
+  claim every id, before in old @queues {
+    @queues[id].peak == max(before.peak, other.queues[id].peak)
+      and @queues[id].dropped == before.dropped + other.queues[id].dropped
+  }
+
+  claim every id, before in old @flows {
+    @flows[id].sent == before.sent + other.flows[id].sent
+      and @flows[id].late == before.late + other.flows[id].late
+      and @flows[id].worst_delay == max(before.worst_delay, other.flows[id].worst_delay)
+  }
+
   for id, edit queue in @queues {
     queue.peak = max(queue.peak, other.queues[id].peak)
     queue.dropped += other.queues[id].dropped
@@ -32,7 +62,19 @@ pub fn Tally.sent(self) -> Int { @flows.sum(flow => flow.sent) }
 pub fn Tally.dropped(self) -> Int { @queues.sum(queue => queue.dropped) }
 pub fn Tally.late(self) -> Int { @flows.sum(flow => flow.late) }
 
-pub fn Tally.is_clean(self) -> Bool { @dropped() == 0 and @late() == 0 }
+pub fn Tally.is_clean(self) -> Bool {
+  claim every bounds: Bounds {
+    if @agrees_with(bounds) { result == @is_within(bounds) }
+  }
+
+  @dropped() == 0 and @late() == 0
+}
+
+pub spec fn Tally.is_within(self, bounds: Bounds) -> Bool {
+  (every queue in @queues { queue.dropped == 0 }) and every id, flow in @flows {
+    id < bounds.delays.size and flow.worst_delay <= bounds.delays[id]
+  }
+}
 
 // `release` is a position in the round's releases, and `hop` is one in `Simulator.hops`.
 type Packet { release: u32, hop: u32, bytes: u32 }
@@ -74,9 +116,20 @@ pub type Simulator {
   ports: List<Port>,
   events: Heap<Event> = Heap(),
   round: Int = 0,
+  pub readonly bounds: ProofOnly<Bounds>,
 }
+  claim @buffers.size == @bounds.queues.size and @senders.size <= @bounds.delays.size
+  claim every id, buffer in @buffers {
+    buffer.size == @bounds.queues[id].size and buffer.tally.agrees_with(buffer.size)
+  }
+
+  claim every id, sender in @senders {
+    sender.delay_bound == @bounds.delays[id] and sender.tally.agrees_with(sender.delay_bound)
+  }
 
 pub fn Simulator.new(network: Network, layout: Layout, bounds: Bounds) -> Simulator {
+  claim result.bounds == bounds
+
   var hops = List<Hop>(), senders = List<Sender>()
   for flow in 0..network.flows.size {
     path = layout.path(network, flow)
@@ -95,11 +148,14 @@ pub fn Simulator.new(network: Network, layout: Layout, bounds: Bounds) -> Simula
     senders,
     buffers: bounds.queues.map(bound => Buffer { size: bound.size }),
     ports: network.links.map(link => Port { byte_time: link.byte_time(), latency: link.latency }),
+    bounds: proof_only(bounds),
   }
 }
 
 // What has happened in all of the rounds so far.
 pub fn Simulator.tally(self) -> Tally {
+  claim result.agrees_with(@bounds)
+
   Tally {
     queues: @buffers.map(buffer => buffer.tally),
     flows: @senders.map(sender => sender.tally),
@@ -109,6 +165,8 @@ pub fn Simulator.tally(self) -> Tally {
 // Starts with empty queues, and runs until each packet has been delivered or dropped. The releases
 // have to be in order of time.
 pub fn Simulator.run_round(edit self, releases: [Release]) {
+  claim @bounds == old @bounds
+
   @round += 1
   for id, release in releases {
     @run_events_before(release.time, releases)

@@ -5,6 +5,7 @@
 // a time, each after those that feed it. A packet that wouldn't reach its next queue within the
 // window is held for the next one. Rounds follow each other on one clock, far enough apart that
 // only a late packet could meet the next round.
+import ./analysis { Bounds }
 import ./packets {
   ByteTime, Crossing, Key, Packets, RankBits, Run, Ticks, far, release_of, slack, tag_of,
 }
@@ -51,6 +52,8 @@ pub type Sweep {
   worst_delays: List<Int>,
 }
   claim @wiring.link_count + 2 <= 1 << @rank_bits
+  claim @peaks.size == @wiring.junctions.size
+  claim every queue, peak in @peaks { peak <= max(@wiring.junctions[queue].size, 0) }
 
 // Enough releases to outweigh the cost of visiting every stream, but few enough to stay in cache.
 // A packet takes more room if its route is long.
@@ -134,6 +137,10 @@ pub fn Sweep.count_repeated(edit self, flow: Size, count: Int) { @sent[flow] += 
 
 // What has happened in all of the rounds.
 pub fn Sweep.finish(edit self) -> Tally {
+  claim every bounds: Bounds {
+    if succeeds and @wiring.has_limits_of(bounds) { result.agrees_with(bounds) }
+  }
+
   @drain()
   for flow, worst_delay in @worst_delays {
     if worst_delay > @wiring.delay_bounds[flow] { fail GaveUp {} }
@@ -248,14 +255,15 @@ inline fn Sweep.note_peak(edit self, queue: Size, sent: Run, end: Int, first_tim
   junction = @wiring.junctions[queue]
   if (end - sent.start) * junction.largest_packet <= @peaks[queue] { return }
 
-  @peaks[queue] = sending.peak(
+  peak = sending.peak(
     @streams.packets.keys[sent.start..end + 1],
     @streams.packets.tags[sent.start..end + 1],
     @times[first_time..first_time + sent.size()],
     junction.largest_packet,
     known: @peaks[queue],
   )
-  if @peaks[queue] > junction.size { fail GaveUp {} }
+  if peak > junction.size { fail GaveUp {} }
+  @peaks[queue] = peak
 }
 
 inline fn Sweep.hold(edit self, queue: Size, unsent: Run) {

@@ -34,6 +34,7 @@ type Trial {
 // Sends exactly `packets` packets, shared equally among the strategies.
 pub fn run(network: Network, layout: Layout, bounds: Bounds, packets: Size, seed: Int) -> Tally {
   proved require layout.fits(network)
+  claim result.agrees_with(bounds)
 
   var targets = List<Size>.filled_by(layout.queues.size, id => id), shuffler = random.new(seed)
   shuffler.shuffle(edit targets)
@@ -62,6 +63,10 @@ pub fn run(network: Network, layout: Layout, bounds: Bounds, packets: Size, seed
 
 // If a sweep can't finish the lane, the simulator starts it again.
 fn Trial.run_lane(self, lane: Int, wiring: Wiring?) -> Tally {
+  claim if wiring is none or (wiring is some(tables) and tables.has_limits_of(@bounds)) {
+    result.agrees_with(@bounds)
+  }
+
   if wiring is some(tables) {
     return @sweep_lane(lane, tables) catch GaveUp {} { @simulate_lane(lane) }
   }
@@ -70,6 +75,8 @@ fn Trial.run_lane(self, lane: Int, wiring: Wiring?) -> Tally {
 }
 
 fn Trial.sweep_lane(self, lane: Int, wiring: Wiring) -> Tally {
+  claim if succeeds and wiring.has_limits_of(@bounds) { result.agrees_with(@bounds) }
+
   var sweeper = Sweep(wiring, sweep.usual_window(wiring)), earlier = Repeats(wiring)
   @each_round(lane, (plan, edit rng) => {
     if not repeats.may_repeat(plan) {
@@ -93,6 +100,8 @@ fn Trial.sweep_lane(self, lane: Int, wiring: Wiring) -> Tally {
 }
 
 fn Trial.simulate_lane(self, lane: Int) -> Tally {
+  claim result.agrees_with(@bounds)
+
   var simulator = Simulator(@network, @layout, @bounds)
   @each_round(lane, (plan, edit rng) => {
     releases = @traffic.releases(plan, edit rng)

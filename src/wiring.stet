@@ -54,8 +54,17 @@ pub type Wiring {
 }
   claim every stage in @stages { stage.link < @link_count }
 
+pub spec fn Wiring.has_limits_of(self, bounds: Bounds) -> Bool {
+  @junctions.size == bounds.queues.size
+    and @delay_bounds.size == bounds.delays.size
+    and (every id, junction in @junctions { junction.size == bounds.queues[id].size })
+    and every id, bound in @delay_bounds { bound == bounds.delays[id] }
+}
+
 // Returns none if the network doesn't suit a sweep, as when its links feed each other in a circle.
 pub fn Wiring.of(network: Network, layout: Layout, bounds: Bounds) -> Wiring? {
+  claim if result is some(wiring) { wiring.has_limits_of(bounds) }
+
   var wiring = Wiring {
     stages: try stages_of(network, layout),
     delay_bounds: bounds.delays.map(delay => Int(delay)),

@@ -29,3 +29,12 @@ expect_text err 'link middle->front is overloaded'
 
 expect_exit 2 "$PROGRAM" size missing
 expect_text err 'no such file or folder'
+
+expect_exit 4 "$PROGRAM" simulate "$tram" --packets 20000 --shrink-to 50
+expect_text out 'FAILED: 20,000 packets sent'
+
+# Every write to /dev/full fails.
+for command in size simulate; do
+  expect_exit 3 sh -c '"$@" > /dev/full' - "$PROGRAM" $command "$tram"
+  expect_text err 'the output is incomplete'
+done
