@@ -122,12 +122,15 @@ pub fn rate_text(rate: Int) -> Text {
   "{number.trim_suffix(".")}{unit.symbol}"
 }
 
-// Rounds up.
-pub fn to_nanoseconds(picoseconds: Int) -> Int { picoseconds.ceil_div(1000) }
+pub fn to_nanoseconds(picoseconds: Int) -> Int {
+  claim (result - 1) * 1000 < picoseconds <= result * 1000
 
-// Rounds up.
+  picoseconds.ceil_div(1000)
+}
+
 pub fn to_tenths_of_percent(part: Int, whole: Int) -> Int {
   require whole >= 1
+  claim if part >= 0 { (result - 1) * whole < part * 1000 <= result * whole }
 
   Int((i128(part) * 1000 + whole - 1) / whole)
 }
