@@ -1,5 +1,7 @@
 // How a sweep sends one link's packets, and finds how full its queues got. Each queue's packets are
 // a run in order of arrival, and the run ends with the key `far`.
+part proofs/sending
+
 import cpu/simd512
 import ./packets { Key, Ticks, bytes_of, far }
 
@@ -111,6 +113,31 @@ inline fn first_ready(keys: [Key], urgent: Size, other: Size, free: Key) -> (Siz
   (if keys[urgent] <= ready { urgent } else { other }, ready)
 }
 
+// A queue's packets, in order of arrival, and then the place that ends their run.
+spec fn is_run(keys: [Key], tags: [u64], largest_packet: Int) -> Bool {
+  (every later in 0..keys.size {
+    every at in 0..later { keys[at] <= keys[later] }
+  }) and every at in 0..tags.size - 1 { tags[at] & 0xffff <= largest_packet }
+}
+
+// As any of the first `count` packets finishes, it and those that have come since are within
+// `most`.
+spec fn stays_within(most: Int, keys: [Key], tags: [u64], finishes: [Ticks], count: Int) -> Bool {
+  every at in 0..min(count, finishes.size) {
+    every last in at..keys.size - 1 {
+      if keys[last] <= finishes[at] { total(tags, last + 1) - total(tags, at) <= most }
+    }
+  }
+}
+
+spec fn reaches(most: Int, keys: [Key], tags: [u64], finishes: [Ticks]) -> Bool {
+  any at in 0..finishes.size {
+    any last in at..keys.size - 1 {
+      keys[last] <= finishes[at] and total(tags, last + 1) - total(tags, at) == most
+    }
+  }
+}
+
 // The most that one queue held as any of its sent packets finished, or `known` if that's more.
 // `finishes` has the times of those that were sent.
 pub simd fn peak(
@@ -122,27 +149,59 @@ pub simd fn peak(
 ) -> Int {
   require largest_packet >= 1, tags.size == keys.size
 
+  spec is_sound = known >= 0 and is_run(keys, tags, largest_packet)
+  claim result >= known
+  claim if is_sound { stays_within(result, keys, tags, finishes, finishes.size) }
+  claim if is_sound { result == known or reaches(result, keys, tags, finishes) }
+
+  proof if is_sound { totals_grow(tags, largest_packet) }
   simd512.enable()
   var most = known, few = known / largest_packet, at = 0
 
   // Packets `first..end` add up to `held`, which is within `most`.
   var first = 0, end = 0, held = 0
   loop {
+    invariant most >= known and 0 <= first <= at
+    invariant if is_sound {
+      0 <= few
+        and few * largest_packet <= most
+        and first <= end <= max(keys.size - 1, 0)
+        and held == total(tags, end) - total(tags, first) <= most
+        and stays_within(most, keys, tags, finishes, at)
+        and (most == known or reaches(most, keys, tags, finishes))
+    }
+
     // So few packets can't beat the peak, whatever their sizes.
     stop = min(finishes.size, keys.size - few)
     at = first_not_later(keys[min(few, keys.size)..], finishes, at, stop)
+    prove if is_sound { stays_within(most, keys, tags, finishes, at) }
     if at >= stop { return most }
 
     if end <= at { (first, end, held) = (at, at, 0) }
-    for tag in tags[first..at] { held -= bytes_of(tag) }
+    for done, tag in tags[first..at] {
+      invariant if is_sound { held == total(tags, end) - total(tags, first + done) }
+
+      held -= bytes_of(tag)
+    }
+
     first = at
 
     while end < keys.size - 1 and held + bytes_of(tags[end]) <= most {
+      invariant if is_sound {
+        at <= end < keys.size and held == total(tags, end) - total(tags, at) <= most
+      }
+
       held += bytes_of(tags[end])
       end += 1
     }
 
     while keys[end] <= finishes[at] {
+      invariant if is_sound {
+        at <= end <= keys.size
+          and held == total(tags, end) - total(tags, at)
+          and (held <= most or (end > at and keys[end - 1] <= finishes[at]))
+      }
+
       held += bytes_of(tags[end])
       end += 1
     }
@@ -150,12 +209,20 @@ pub simd fn peak(
     if held > most { (most, few) = (held, held / largest_packet) }
 
     // Nothing can beat it until the next packet has arrived.
-    while at < finishes.size and finishes[at] < keys[end] { at += 1 }
+    while at < finishes.size and finishes[at] < keys[end] {
+      invariant first <= at and if is_sound { stays_within(most, keys, tags, finishes, at) }
+
+      at += 1
+    }
   }
 }
 
 // The first position from `start` whose key isn't after its finish, or else `stop` or more.
 inline fn first_not_later(keys: [Key], finishes: [Ticks], start: Int, stop: Int) -> Int {
+  claim result >= start and every at in start..result {
+    0 <= at < min(keys.size, finishes.size) and keys[at] > finishes[at]
+  }
+
   var at = start
   while at + 8 <= stop {
     (some_keys, some_finishes) = (keys[at..at + 8], finishes[at..at + 8])
