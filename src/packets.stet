@@ -229,7 +229,8 @@ pub simd fn Packets.note_durations(self, run: Run, byte_time: ByteTime, edit dur
 pub data Crossing { last_rank: Ticks, latency_and_rank: Ticks }
 
 pub inline fn Crossing.new(latency: Int, rank: Int, rank_bits: RankBits) -> Crossing {
-  proved require 0 <= rank < 1 << rank_bits
+  // Ranks 0 and 1 are for releases.
+  proved require 2 <= rank < 1 << rank_bits
 
   // The packet arrives `latency` later with this rank, whatever rank its finish had.
   claim every finish: Ticks {
