@@ -51,6 +51,9 @@ pub fn Repeats.parts_of(edit self, starts: [Start], releases: [Release]) -> List
 
 // Whether this round has come up before. If it hasn't, it's remembered while there's room.
 pub fn Repeats.has_seen(edit self, parts: [Part]) -> Bool {
+  claim result == (old @seen).has(parts)
+  claim every round in @seen { round == parts or (old @seen).has(round) }
+
   if @seen.has(parts) { return true }
 
   if @remembered_parts < max_parts {

@@ -1,5 +1,6 @@
 // Small, busy networks for tests.
 import random
+import ./description
 import ./layout { Layout }
 import ./network { Flow, Link, Network }
 
@@ -122,4 +123,22 @@ pub fn hubs(
   }
 
   network
+}
+
+// So few flows that rounds come up again, with periods so alike that they're cut short in a tie.
+pub fn tiny(edit rng: random.Rng) -> Network {
+  var text = "priorities high low\n"
+  for link in ["a -> c", "b -> c", "c -> d"] {
+    text.add("link {link} rate=1000Gbit/s latency={["0s", "0.008ns", "1us"][rng.below(3)]}\n")
+  }
+
+  for id in 0..rng.between(2, 4) {
+    packet = rng.between(1, 3)
+    bucket =
+      "packet={packet}B burst={packet + rng.below(8)}B rate={packet * rng.between(1, 2) * 40}Gbit/s"
+    route = ["a,c,d", "a,c", "b,c,d", "c,d"][rng.below(4)]
+    text.add("flow f{id} priority={["high", "low"][rng.below(2)]} {bucket} route={route}\n")
+  }
+
+  description.parse(text)
 }

@@ -175,6 +175,11 @@ test "a run of rounds that repeat is the plain version's" (seed: u32) {
   expect_plain_run(network, packets: 100 + seed % 2000, seed)
 }
 
+test "a run of a tiny network, in which most rounds repeat, is the plain version's" (seed: u32) {
+  var rng = random.new(seed)
+  expect_plain_run(samples.tiny(edit rng), packets: 3000, seed)
+}
+
 // Otherwise the simulator would quietly take over, and only the time would show it.
 test "a sweep finishes each strategy's lane in the sample tram" {
   network = description.parse(tram)
