@@ -19,6 +19,14 @@ const max_parts = 8192
 // What one flow does in a round. Its bucket decides the rest.
 pub data Part { flow: u32, packets: u32, start: Int }
 
+spec fn packets_of(flow: Int, releases: [Release]) -> Int {
+  releases.count(release => release.flow == flow)
+}
+
+spec fn Part.is_of(self, start: Start, releases: [Release]) -> Bool {
+  @flow == start.flow and @start == start.time and @packets == packets_of(start.flow, releases)
+}
+
 pub type Repeats {
   wiring: read Wiring,
   seen: Set<List<Part>> = Set(),
@@ -38,12 +46,45 @@ pub fn may_repeat(plan: Plan) -> Bool {
 
 // All that decides a greedy round. The order of two flows only matters if they share a first link.
 pub fn Repeats.parts_of(edit self, starts: [Start], releases: [Release]) -> List<Part> {
-  for release in releases { @counts[release.flow] += 1 }
-  var parts = starts.map(start => Part {
-    flow: u32(start.flow),
-    packets: replace(edit @counts[start.flow], 0),
-    start: start.time,
-  })
+  proved require starts.all_distinct(start => start.flow)
+
+  // Each flow has its part, which counts just its own packets.
+  spec is_clear = every count in old @counts { count == 0 }
+  claim result.size == starts.size
+  claim if is_clear {
+    every start in starts {
+      any part in result { part.is_of(start, releases) }
+    }
+  }
+
+  claim if is_clear
+      and (every release in releases {
+        any start in starts { start.flow == release.flow }
+      }) {
+    every count in @counts { count == 0 }
+  }
+
+  for at, release in releases {
+    invariant @counts.size == (old @counts).size and every flow, count in @counts {
+      count == (old @counts)[flow] + packets_of(flow, releases[..at])
+    }
+
+    @counts[release.flow] += 1
+  }
+
+  spec counted = @counts
+  var parts = List<Part>()
+  parts.reserve(starts.size)
+  for at, start in starts {
+    invariant parts.size == at and @counts.size == counted.size
+    invariant every done in 0..at { not is_clear or parts[done].is_of(starts[done], releases) }
+    invariant every flow, count in @counts {
+      count == if any done in 0..at { starts[done].flow == flow } { 0 } else { counted[flow] }
+    }
+
+    packets = replace(edit @counts[start.flow], 0)
+    parts.push(Part { flow: u32(start.flow), packets, start: start.time })
+  }
 
   parts.sort_by_int(part => @wiring.entrances[part.flow].link)
   parts
