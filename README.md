@@ -65,21 +65,54 @@ very long times.
 
 ## What's proved, and what's tested
 
-**Proved,** for every input on which they return a result: each operation on curves (src/curves.stet
-and src/shaping.stet) meets its min-plus definition or errs on the safe side of it, at every whole
-picosecond up to 10 days. That covers convolution, deconvolution, backlog, delay, what's left for a
-priority, a flow's share of a queue, and shaping by a link. Turning a backlog into bytes rounds up, and
-rounding a link's rate never raises it.
+A proof covers every input on which the code returns a result. None says that it will return, and not
+stop at a run-time check. The proofs start from the network that was read, and end at the bounds and
+the tally that are handed to the report.
 
-**Only tested:**
-- That those operations are put together rightly, so that no packet is dropped or late. The tests work
-  cases by hand, simulate random networks loaded to as much as 100%, try the ends of every range, and
-  sweep the timing of one small network.
-- That the event simulator matches a plain picosecond-by-picosecond model, that the sweep matches the
-  event simulator, and that the traffic keeps to its buckets.
+### Proved
+
+- **An overloaded or circular network gets no sizes,** and no simulation (src/layout.stet). Each flow
+  keeps the name and the route that it was added with, and no route is empty (src/network.stet).
+- **Every hop of every route is counted,** in the queue of its link and priority.
+- **Each queue's size and wait allow for** all that its flows can bring, the largest less urgent packet,
+  all more urgent traffic, and a packet keeping its room until it has all gone. **Each flow's delay bound
+  allows for** every queue on its route, and each link's latency. These are the inequalities of network
+  calculus, in src/safety.stet, for every span of whole picoseconds up to 106 days. `size` only prints
+  bounds that meet them.
+- **No queue is too small** for one of its packets, or for any one burst that starts there. No delay
+  bound is missed by a lone packet that finds the largest less urgent one just begun on each link.
+- **Each operation on curves** meets its min-plus definition or errs on the safe side of it
+  (src/curves.stet and src/shaping.stet).
+- **Rounding is towards safety** for a link's rate and a queue's bytes, and in the functions that give a
+  report its nanoseconds and percentages.
+- **The simulated sources keep to their buckets.** In each round, the releases are in order of time, no
+  packet is too large, and no flow sends more than it may in any span of time (src/buckets.stet).
+- **A simulation only exits with 0** if its tally has no dropped packet, and no delay over its bound. No peak
+  in it is over its queue's size. That holds for either simulator.
+- **Parts of the sweep.** A packet's hop, release, size, time and rank read back as they were packed,
+  and crossing a link adds just its latency. Given a queue's packets in order, the quick search for its
+  peak finds the true one. A round's record of flows, starts and counts of packets is only taken for a
+  repeat if an equal one was seen before.
+
+### Only tested
+
+- **That bounds which meet those inequalities hold for real packets.** That step is the theorems of
+  network calculus, which are taken on trust. The tests work cases by hand, simulate random networks
+  loaded to as much as 100%, try the ends of every range, and sweep the timing of one small network.
+- That the bounds aren't needlessly large, that a sound network is accepted, and that the sources send
+  as much as they may.
+- That a tally is what really happened. The event simulator is compared with a plain
+  picosecond-by-picosecond model. The sweep is compared with the event simulator, with packets of up to
+  65,535 bytes, over a thousand links, and the longest times that it accepts. So its merging, its choice
+  of the next packet, its windows, and what it hands to the search for a peak are only tested.
+- That rounds with equal records have equal tallies, so that a repeat can be skipped.
 - That the quick ways to read a description, find and bound its queues, make traffic and write tables
   give the same answers as plain versions, which are kept in the tests.
-- Reading descriptions, each refusal, rounding up the printed figures, and speed.
+- Reading descriptions, refusing malformed ones, the reason for each refusal, laying out the report, and
+  speed.
 
-**Checked at run time:** arithmetic and indexes that aren't proved stop the program if they go out of
-range. Only hashes, and the tricks that read eight bytes of text at once, are meant to wrap.
+### Checked at run time
+
+Arithmetic and indexes that aren't proved stop the program if they go out of range. So does a number
+that doesn't fit its place in a sweep's tag or key, or a source that would start before time 0. Only
+hashes, and the tricks that read eight bytes of text at once, are meant to wrap.
