@@ -87,8 +87,8 @@ the tally that are handed to the report.
   report its nanoseconds and percentages.
 - **The simulated sources keep to their buckets.** In each round, the releases are in order of time, no
   packet is too large, and no flow sends more than it may in any span of time (src/buckets.stet).
-- **A simulation only exits with 0** if its tally has no dropped packet, and no delay over its bound. No peak
-  in it is over its queue's size. That holds for either simulator.
+- **A simulation only exits with 0** if its tally has no dropped packet, and no delay over its bound.
+  No peak in it is over its queue's size. That holds for either simulator.
 - **Parts of the sweep.** A packet's hop, release, size, time and rank read back as they were packed,
   and crossing a link adds just its latency. Given a queue's packets in order, the quick search for its
   peak finds the true one. A round's record of flows, starts and counts of packets is only taken for a

@@ -151,9 +151,6 @@ fn find_inputs(
         }
     }
 
-    invariant inputs.sum(input => input.bucket.burst) == sums[..at].sum(sum => sum.bucket.burst)
-    invariant inputs.sum(input => input.bucket.rate) == sums[..at].sum(sum => sum.bucket.rate)
-
     inputs.push(sums[at].shaped(feeder, network, layout))
   }
 }

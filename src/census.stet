@@ -29,7 +29,6 @@ fn flows_by_priority(network: Network) -> List<u32> {
   claim is_by_priority(network, result)
 
   var ids = List.filled_by(network.flows.size, id => u32(id))
-  prove every flow in 0..network.flows.size { ids[flow] == flow }
   ids.sort_by_int(id => network.flows[id].priority)
   ids
 }
@@ -54,21 +53,7 @@ inline fn Census.add(edit self, route: [u32], packet: ByteCount) {
       and (crossings == 0 or count.largest_packet >= packet)
   }
 
-  for hop, link in route {
-    invariant every each in route[..hop] { each < @counts.size }
-    invariant every each in @crossed { each < @counts.size and @counts[each].visits > 0 }
-    invariant every id, count in @counts {
-      count.visits == 0 or any each in @crossed { each == id }
-    }
-
-    invariant @crossed.all_distinct(each => each)
-    invariant every id, count in @counts {
-      crossings = route[..hop].count(each => each == id)
-      count.visits == (old @counts)[id].visits + crossings
-        and count.largest_packet >= (old @counts)[id].largest_packet
-        and (crossings == 0 or count.largest_packet >= packet)
-    }
-
+  for link in route {
     edit seen = @counts[link]
     if seen.visits == 0 { @crossed.push(link) }
     seen.visits += 1
@@ -101,10 +86,8 @@ fn Census.take_queues(edit self, priority: Size) -> List<Found> {
     visits: @counts[link].visits,
   })
 
-  prove every at, link in @crossed { queues[at].queue.link == link }
   for at, link in @crossed {
     invariant every each in @crossed[..at] { @counts[each].visits == 0 }
-    invariant every id, count in @counts { count.visits == 0 or counts[id].visits > 0 }
 
     @counts[link] = Count {}
   }
@@ -150,7 +133,6 @@ fn Census.count(edit self, network: Network, ids: [u32], priority: Size) -> List
   claim has_queues(network, ids, result) and result.all_distinct(found => found.queue.link)
 
   for at, id in ids {
-    invariant @counts.size == network.links.size
     invariant every link, count in @counts {
       count.visits == visit_count(network, ids[..at], link, priority)
     }
@@ -179,11 +161,6 @@ fn count_by_priority(network: Network, ids: [u32]) -> List<Found> {
   var census = Census { counts: List.filled(network.links.size, Count {}) }
   var all = List<Found>(), start: Size = 0
   while start < ids.size {
-    invariant start <= ids.size
-    invariant census.counts.size == network.links.size
-    invariant every count in census.counts { count.visits == 0 }
-    invariant every found in all { found.is_right(network, ids) }
-    invariant has_queues(network, ids[..start], all) and are_by_priority(all)
     invariant start == ids.size or every at in 0..start {
       priority_of(network, ids[at]) < priority_of(network, ids[start])
     }
@@ -193,12 +170,7 @@ fn count_by_priority(network: Network, ids: [u32]) -> List<Found> {
 
     priority = network.flows[ids[start]].priority
     var end = start + 1
-    while end < ids.size and network.flows[ids[end]].priority == priority {
-      invariant start < end <= ids.size
-      invariant every at in start..end { priority_of(network, ids[at]) == priority }
-
-      end += 1
-    }
+    while end < ids.size and network.flows[ids[end]].priority == priority { end += 1 }
 
     queues = census.count(network, ids[start..end], priority)
     prove every found in queues { found.is_right(network, ids) } by {
@@ -228,10 +200,6 @@ proof fn others_do_not_count(network: Network, ids: [u32], start: Int, end: Int,
   }
 
   claim found.is_right(network, ids)
-
-  prove ids == ids[..start] + ids[start..end] + ids[end..]
-  prove visit_count(network, ids[..start], found.queue.link, found.queue.priority) == 0
-  prove visit_count(network, ids[end..], found.queue.link, found.queue.priority) == 0
 }
 
 // Each queue has room for its visits, from its own bound to the next one's.
@@ -263,14 +231,8 @@ fn find_queues(network: Network, ids: [u32]) -> (List<Queue>, List<Size>) {
   prove every found in all { found.is_right(network, ids) }
   prove has_queues(network, ids, all)
   var queues = all.map(found => found.queue), bounds: List<Size> = [0]
-  prove are_in_order(queues)
   prove has_every_queue(network, queues)
-  for id, found in all {
-    invariant bounds.size == id + 1 and bounds[0] == 0
-    invariant every done in 0..id { bounds[done + 1] == bounds[done] + all[done].visits }
-
-    bounds.push(bounds[id] + found.visits)
-  }
+  for id, found in all { bounds.push(bounds[id] + found.visits) }
 
   note_blocking(edit queues)
   prove every id, queue in queues {
@@ -304,10 +266,7 @@ fn note_blocking(edit queues: [Queue]) {
   }
 
   for id in reverse 1..queues.size {
-    invariant every at, queue in queues {
-      queue == Queue { ..(old queues)[at], blocking: queue.blocking }
-    }
-
+    // Each queue that's done allows for all of the later ones on its link.
     invariant every later in 0..queues.size {
       every at in max(id - 1, 0)..later {
         if queues[at].link == queues[later].link {

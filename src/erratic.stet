@@ -28,8 +28,6 @@ pub fn send<E>(
   var turns = Turns(starts.map(start => start.time)), count = 0
   var batch = List.filled(min(limit, batch_size), Release { time: 0, flow: 0, bytes: 0 })
   while count < limit and turns.catch_up() {
-    invariant are_paid_for(sent, buckets) and are_ready(sources, turns.times, sent, buckets)
-
     made = fill(
       edit batch[..min(limit - count, batch.size)],
       edit sources,
@@ -61,7 +59,6 @@ simd fn fill(
 
   var rng = shared_rng, made = 0
   while made < batch.size and turns.first() is some((at, now)) {
-    invariant 0 <= made <= batch.size and are_paid_for(sent + batch[..made], buckets)
     invariant are_ready(sources, turns.times, sent + batch[..made], buckets)
 
     spec (earlier, before, times) = (sent + batch[..made], sources.list(), turns.times)
@@ -70,9 +67,6 @@ simd fn fill(
     made += 1
     wait = source.pay(edit rng)
     if wait > 0 { turns.move_first(at, to: now + wait) }
-    prove sent + batch[..made] == earlier + [batch[made - 1]]
-    prove sources == before.with_item_at(at, sources[at])
-      and turns.times == times.with_item_at(at, now + wait)
     proof turn_is_paid_for(before, times, earlier, buckets, at, sources[at], wait, batch[made - 1])
   }
 

@@ -41,10 +41,8 @@ pub fn send<E>(starts: [Start], buckets: [Bucket], limit: Int, add: fn([Release]
   var soonest = Int.max_value(), last_start = 0, frequency = 0.0, extra_in_bursts = 0
   sources.reserve(starts.size)
   senders.reserve(starts.size)
-  for at, start in starts {
+  for start in starts {
     invariant soonest >= 0 and are_at_rest(senders, sources, courses, [], soonest)
-    invariant courses.size == at and are_courses_in(courses, buckets)
-    invariant every done in 0..at { courses[done].flow == starts[done].flow }
 
     Bucket { packet, burst, packets_per_burst, rate, period, change, .. } = buckets[start.flow]
     spec courses =
@@ -59,7 +57,6 @@ pub fn send<E>(starts: [Start], buckets: [Bucket], limit: Int, add: fn([Release]
   var schedule = Schedule { bits: u64(starts.size - 1).bit_width() }, count = 0
   var batch = List.filled(min(limit, batch_size), Release { time: 0, flow: 0, bytes: 0 })
   while count < limit and soonest <= horizon {
-    invariant soonest >= 0 and sources.size <= 1 << schedule.bits
     invariant count >= limit
       or (are_paid_for(sent, buckets) and are_at_rest(senders, sources, courses, sent, soonest))
 
@@ -76,7 +73,6 @@ pub fn send<E>(starts: [Start], buckets: [Bucket], limit: Int, add: fn([Release]
     spec listed = Span { end: soonest + length, sources, courses, buckets: buckets.list() }
     soonest = schedule.list(edit sources, from: soonest, span: length, proof_only(courses))
     while count < limit and schedule.taken < schedule.turns.size {
-      invariant sources.size <= 1 << schedule.bits
       invariant schedule.is_under_way(schedule.taken, senders, listed, sent)
 
       made = schedule.fill(
@@ -123,8 +119,6 @@ simd fn Schedule.list(
   var soonest = Int.max_value()
   for at, edit source in sources {
     invariant soonest >= from + span and @turns.all_distinct(turn => turn)
-    invariant sources.size == before.size
-      and every other in at..sources.size { sources[other] == before[other] }
     invariant every turn in @turns {
       source_of(turn, @bits) < at and is_listed(turn, from, @bits, from + span, before, courses)
     }
@@ -144,7 +138,6 @@ simd fn Schedule.list(
     while since < span {
       invariant from + since >= source.time and course.is_on(from + since, saved)
       invariant @turns.size >= earlier.size and @turns[..earlier.size] == earlier
-      invariant @turns.all_distinct(turn => turn)
       invariant from + since == source.time
         or (source.time < from + span and has_turn(@turns, from, @bits, at, source.time))
       invariant every turn in @turns {
@@ -195,7 +188,6 @@ simd fn Schedule.fill(
   var made = 0, taken = @taken
   for done, turn in @turns[taken..] {
     invariant taken == @taken + done and 0 <= made <= batch.size
-    invariant @is_under_way(taken, senders, span, sent + batch[..made])
 
     if made == batch.size { break }
 
@@ -203,14 +195,10 @@ simd fn Schedule.fill(
     edit sender = senders[at]
     time = @base + (turn >> @bits)
     while sender.unsent > sender.packet {
-      invariant 0 <= made < batch.size and @is_under_way(taken, senders, span, sent + batch[..made])
-
       spec (before, earlier) = (senders.list(), sent + batch[..made])
       batch[made] = Release { time, flow: sender.flow, bytes: sender.packet }
       sender.unsent -= sender.packet
       proof release_is_paid_for(self, taken, before, span, earlier, sender, batch[made])
-      prove senders == before.with_item_at(at, sender)
-        and sent + batch[..made + 1] == earlier + [batch[made]]
       made += 1
       if made == batch.size {
         @taken = taken
@@ -225,8 +213,6 @@ simd fn Schedule.fill(
     bytes = replace(edit sender.unsent, sender.packet)
     batch[made] = Release { time, flow: sender.flow, bytes }
     proof release_is_paid_for(self, taken, before, span, earlier, sender, batch[made])
-    prove senders == before.with_item_at(at, sender)
-      and sent + batch[..made + 1] == earlier + [batch[made]]
     made += 1
     taken += 1
   }

@@ -142,7 +142,6 @@ pub fn Layout.new(network: Network) -> Layout {
 
   prove layout.follows_routes(network)
   layout.order = layout.dependency_order(network)
-  prove layout.follows_routes(network) and layout.has_safe_order()
   proof order_rules_out_circles(layout, network)
   layout
 }

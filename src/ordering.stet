@@ -12,7 +12,6 @@ fn Layout.dependency_order(self, network: Network) -> List<u32> {
     fail Refusal { reason: @describe_circle(network, cycle.nodes.reversed().map(id => Size(id))) }
   }
 
-  prove every queue in 0..@queues.size { turn_in(order, queue) >= 0 }
   proof each_has_one_turn(order)
   prove every (queue, needed) in edges { 0 <= turn_in(order, needed) < turn_in(order, queue) }
   order
@@ -24,15 +23,9 @@ fn Layout.dependencies(self) -> List<(Int, Int)> {
 
   var edges = List<(Int, Int)>()
   for id in 0..@queues.size {
-    invariant every done in 0..id { @has_dependencies(done, edges) }
-
     if @next_more_urgent(id) is some(ahead) { edges.push((id, ahead)) }
     feeders = @feeders(id)
-    for at, feeder in feeders {
-      invariant every done in 0..id { @has_dependencies(done, edges) }
-      invariant if @next_more_urgent(id) is some(ahead) { edges.has((id, Int(ahead))) }
-      invariant every done in feeders[..at] { done == sources or edges.has((id, Int(done))) }
-
+    for feeder in feeders {
       if feeder != sources { edges.push((id, feeder)) }
     }
   }

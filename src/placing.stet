@@ -60,16 +60,7 @@ fn Placing.new(network: Network, queues: [Queue], bounds: [Size]) -> Placing {
   claim result.paths.size == network.flows.size and every path in result.paths { path.size == 0 }
 
   var cursors = List.filled(network.links.size, (0, 0))
-  for id, queue in reverse queues {
-    invariant every at in id..queues.size {
-      queues[at].link < cursors.size
-        and if at == id or queues[at - 1].link != queues[at].link {
-          cursors[queues[at].link] == (at, Int(bounds[at]))
-        }
-    }
-
-    cursors[queue.link] = (id, bounds[id])
-  }
+  for id, queue in reverse queues { cursors[queue.link] = (id, bounds[id]) }
 
   Placing {
     cursors,
@@ -109,11 +100,9 @@ inline fn Placing.put(
   claim @paths == (old @paths).with_item_at(visit.flow, (old @paths)[visit.flow] + [place])
 
   (queue, at) = @cursors[link]
-  prove queue == target and at == bounds[target] + place.slot
-  prove every id, count in @filled {
-    every slot in 0..count { bounds[id] + slot != at }
-  }
 
+  // The cursor is at its queue's first free place.
+  prove queue == target and at == bounds[target] + place.slot
   @visits[at] = visit
   @cursors[link] = (queue + Int(at + 1 == bounds[queue + 1]), at + 1)
   @filled = proof_only(@filled.with_item_at(target, place.slot + 1))
@@ -169,9 +158,6 @@ inline fn Placing.add_flow(
   var from = sources
   for hop, link in route {
     invariant @has_cursors(queues, bounds) and @matches_paths(bounds)
-    invariant @cursors.size == old @cursors.size and @visits.size == old @visits.size
-    invariant @paths.size == old @paths.size
-      and every other, path in @paths { other == flow or path == (old @paths)[other] }
 
     invariant @paths[flow].size == hop and from == queue_before(@paths[flow], hop)
     invariant starts_route(network, queues, flow, @paths[flow])
@@ -217,16 +203,9 @@ proof fn counts_are_so_far(network: Network, ids: [u32], at: Int, link: Int, pri
   require is_by_priority(network, ids), 0 <= at < ids.size
   claim counts_so_far(network, ids, at, link, priority)
 
-  prove ids == ids[..at] + [ids[at]] + ids[at + 1..]
-  prove visit_count(network, ids[at + 1..], link, priority) >= 0
   prove if priority < priority_of(network, ids[at]) {
     visit_count(network, ids[at + 1..], link, priority) == 0
   }
-}
-
-proof fn bounds_rise(bounds: [Size]) {
-  require every at in 1..bounds.size { bounds[at - 1] < bounds[at] }
-  claim are_rising(bounds)
 }
 
 fn place_visits(network: Network, ids: [u32], queues: [Queue], bounds: [Size]) -> Placing {
@@ -242,17 +221,8 @@ fn place_visits(network: Network, ids: [u32], queues: [Queue], bounds: [Size]) -
     path.size == network.route(flow).size and starts_route(network, queues, flow, path)
   }
 
-  proof bounds_rise(bounds)
   var placing = Placing(network, queues, bounds)
   for at in 0..ids.size {
-    invariant placing.has_cursors(queues, bounds) and placing.matches_paths(bounds)
-    invariant placing.cursors.size == network.links.size
-      and placing.visits.size == bounds[queues.size]
-    invariant placing.paths.size == network.flows.size
-    invariant every id, queue in queues {
-      placing.filled[id] == visit_count(network, ids[..at], queue.link, queue.priority)
-    }
-
     invariant every later in at..ids.size { placing.paths[ids[later]].size == 0 }
     invariant every flow in ids[..at] {
       placing.paths[flow].size == network.route(flow).size
@@ -297,19 +267,6 @@ fn find_feeders(edit visits: [Visit], bounds: [Size]) -> (List<u32>, List<Size>)
   var positions = List.filled(queue_count + 1, -1)
   for queue in 0..queue_count {
     invariant cuts_up(feeder_bounds, queue, feeders.size) and feeder_bounds[queue] == feeders.size
-    invariant are_positions(positions, feeders, count)
-    invariant every at, visit in visits { visit.flow == (old visits)[at].flow }
-    invariant every at in bounds[queue]..visits.size { visits[at] == (old visits)[at] }
-    invariant every done in 0..queue {
-      every at in bounds[done]..bounds[done + 1] {
-        visits[at].comes_from(
-          (old visits)[at].input,
-          feeders,
-          feeder_bounds[done],
-          feeder_bounds[done + 1],
-        )
-      }
-    }
 
     number_inputs(edit visits[bounds[queue]..bounds[queue + 1]], edit feeders, edit positions)
     feeder_bounds.push(feeders.size)
@@ -338,13 +295,7 @@ inline fn number_inputs(edit visits: [Visit], edit feeders: List<u32>, edit posi
   }
 
   first = feeders.size
-  for at, edit visit in visits {
-    invariant are_positions(positions, feeders, count) and (old feeders).is_prefix_of(feeders)
-    invariant every done in 0..at {
-      visits[done].flow == (old visits)[done].flow
-        and visits[done].comes_from((old visits)[done].input, feeders, first, feeders.size)
-    }
-
+  for edit visit in visits {
     edit position = positions[min(Int(visit.input), positions.size - 1)]
     if position < first {
       position = feeders.size

@@ -48,17 +48,7 @@ proof fn turns_rise_along_paths(network: Network, layout: Layout) {
     prove every hop in 1..path.size {
       layout.turn(path[hop - 1].queue) < layout.turn(path[hop].queue)
     }
-
-    rise_is_transitive(layout, path)
   }
-}
-
-proof fn rise_is_transitive(layout: Layout, path: [Place]) {
-  require every hop in 1..path.size {
-    layout.turn(path[hop - 1].queue) < layout.turn(path[hop].queue)
-  }
-
-  claim turns_rise(layout, path)
 }
 
 pub proof fn no_queue_is_visited_twice(network: Network, layout: Layout) {
@@ -136,9 +126,6 @@ proof fn step_keeps_up(turn: Int, steps: [Step], step: Step, network: Network, l
   prove every flow, journey in step.after {
     has_come_to(turn + 1, journey, flow, steps.with_item_at(id, step), network, layout)
   } by {
-    path = layout.paths[flow]
-    prove every place in path { (layout.turn(place.queue) == turn) == (place.queue == id) }
-    prove journey == step.before[flow] or any place in path { place.queue == id }
     flow_keeps_up(turn, id, flow, steps, step, network, layout)
   }
 }

@@ -37,7 +37,6 @@ proof fn span_is_paid_for(releases: [Release], buckets: [Bucket], flow: Int, fro
   if releases.last() is some(last) {
     earlier = releases[..releases.size - 1]
     span_is_paid_for(earlier, buckets, flow, from, to)
-    prove releases == earlier + [last]
   }
 }
 

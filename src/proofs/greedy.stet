@@ -30,7 +30,8 @@ proof fn next_is_a_turn(bucket: Bucket, since: Int, is_early: Bool) {
   spec saved = saved_at(bucket, since) + bucket.change - Int(is_early) * bucket.rate
   claim saved_at(bucket, next) == saved by {
     unfold saved_at(bucket, since)
-    unfold saved_at(bucket, next)
+
+    // It has earned the price of just one more packet.
     prove next * bucket.rate == (since * bucket.rate / price(bucket) + 1) * price(bucket) + saved
   }
 }
@@ -38,11 +39,7 @@ proof fn next_is_a_turn(bucket: Bucket, since: Int, is_early: Bool) {
 proof fn turns_are_apart(bucket: Bucket, since: Int, later: Int) {
   require is_turn(bucket, since), is_turn(bucket, later), since < later
   claim (later - since) * bucket.rate + saved_at(bucket, since) - saved_at(bucket, later)
-      >= picobits(bucket.packet) by {
-    unfold saved_at(bucket, since)
-    unfold saved_at(bucket, later)
-    prove since * bucket.rate / price(bucket) < later * bucket.rate / price(bucket)
-  }
+    >= picobits(bucket.packet)
 }
 
 // What a source is given, and never changes.
@@ -179,12 +176,6 @@ spec fn Schedule.is_under_way(
     }
 }
 
-proof fn turns_are_in_order(turn: Int, later: Int, bits: Bits) {
-  require turn < later
-  claim turn >> bits <= later >> bits
-  claim if source_of(turn, bits) == source_of(later, bits) { turn >> bits < later >> bits }
-}
-
 // The next turn sends a packet, which is either part of a burst or the last of that turn.
 proof fn release_is_paid_for(
   schedule: Schedule,
@@ -222,16 +213,13 @@ proof fn release_is_paid_for(
       and if source_of(schedule.turns[next], schedule.bits) == at {
         time < time_of(schedule.turns[next], schedule.base, schedule.bits)
       }
-  } by {
-    turns_are_in_order(turn, schedule.turns[next], schedule.bits)
   }
 
   course = span.courses[at]
   if sender.last < course.start {
+    // Its first turn was listed, and no other of its turns can be sorted ahead of that.
     prove time == course.start
   } else {
     turns_are_apart(course.bucket, sender.last - course.start, time - course.start)
   }
-
-  prove are_paid_for(sent + [release], span.buckets) and after.can_pay(course, sent + [release])
 }

@@ -8,17 +8,10 @@ proof fn instant_is_allowed_for(contest: Contest, bound: QueueBound, bytes: Int)
   claim bound.size >= bytes
   claim bound.wait >= (contest.queue.blocking + bytes) * contest.link.byte_time()
 
-  prove contest.offered(0) <= contest.sent(bound.wait)
-  prove contest.offered(0) - contest.freed(0) <= picobits(bound.size)
-
-  sending_takes_time(contest, bound.wait, picobits(bytes))
+  // Within the wait, the link has sent both the packet in the way and these bytes.
   prove picobits(contest.queue.blocking + bytes) <= contest.link.usable_rate() * bound.wait
-  link_is_no_faster(contest.link, contest.queue.blocking + bytes, bound.wait)
-}
 
-proof fn sending_takes_time(contest: Contest, t: Int, amount: Int) {
-  require 1 <= amount <= contest.sent(t)
-  claim t >= 0 and amount + picobits(contest.queue.blocking) <= contest.link.usable_rate() * t
+  link_is_no_faster(contest.link, contest.queue.blocking + bytes, bound.wait)
 }
 
 proof fn link_is_no_faster(link: Link, bytes: Int, t: Int) {
@@ -33,9 +26,7 @@ proof fn service_starts_late(contest: Contest, service: Service) {
   claim service.latency
     >= (contest.queue.blocking + contest.queue.largest_packet) * contest.link.byte_time()
 
-  t = service.latency + 1 - contest.queue.largest_packet * contest.link.byte_time()
   prove 1 <= service.at(service.latency + 1) <= contest.freed(service.latency + 1)
-  sending_takes_time(contest, t, 1)
   prove contest.link.usable_rate() * (contest.queue.blocking * contest.link.byte_time())
     <= picobits(contest.queue.blocking)
 }
@@ -50,15 +41,10 @@ proof fn passage_takes_time(passage: Passage, service: Service, total: Arrival, 
   claim passage.after.least_delay() >= passage.before.least_delay() + least + passage.latency
 
   Passage { flow, before, after, share, latency, .. } = passage
-  prove passage.is_safe()
   prove share.at(share.latency + 1)
     <= service.at(share.latency + 1) - (total.at(1) - bucket_at(before, flow, 1))
-  prove share.latency >= service.latency
   prove after.service.at(before.service.latency + (share.latency + latency))
     <= before.service.at(before.service.latency) + share.at(share.latency + latency - latency)
-  prove after.service.latency >= before.service.latency + share.latency + latency
-  prove after.delay >= before.delay + passage.wait + latency
-    or picobits(flow.burst) + flow.rate * 0 <= after.service.at(0 + after.delay)
 }
 
 proof fn visit_is_in_sum(
@@ -100,16 +86,12 @@ proof fn hop_does_no_harm(
   prove network.crosses(id, contest.queue.link)
   prove flow.packet <= contest.queue.largest_packet
   alike = visits.filter(each => each.input == visit.input)
-  prove alike.has(visit)
   prove (layout.feeders(place.queue)[visit.input] == sources) == (hop == 0)
   visit_is_in_sum(step.inputs[visit.input].bucket, alike, network.flows, step.before, visit)
   visit_is_in_sum(step.total, visits, network.flows, step.before, visit)
   input_is_offered(contest, visit.input)
   prove if hop == 0 { step.before[id].burst == picobits(flow.burst) }
-  prove picobits(if hop == 0 { flow.burst } else { flow.packet })
-    <= step.inputs[visit.input].line.burst
   instant_is_allowed_for(contest, bound, if hop == 0 { flow.burst } else { flow.packet })
-  instant_is_allowed_for(contest, bound, flow.packet)
   service_starts_late(contest, step.service)
   passage = Passage {
     flow,

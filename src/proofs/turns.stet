@@ -70,24 +70,8 @@ proof fn winner_is_soonest(turns: Turns) {
     (tree, leaves) = (turns.nodes.with_item_at(1, turns.winner), 1 << turns.bits)
     prove every at, time in turns.times { min(since, turns.reach) <= time - turns.base } by {
       root_is_lowest(tree, leaves, leaves + at)
-      turn_comes_apart(min(time - turns.base, turns.reach), at, turns.bits)
     }
 
     node_is_a_leaf(tree, leaves, 1)
-    prove every leaf in leaves..tree.size {
-      if tree[leaf] == turns.winner and since < turns.reach {
-        source == leaf - leaves
-          and source < turns.times.size
-          and turns.times[source] == turns.base + since
-      }
-    } by {
-      if leaf - leaves < turns.times.size {
-        turn_comes_apart(
-          min(turns.times[leaf - leaves] - turns.base, turns.reach),
-          leaf - leaves,
-          turns.bits,
-        )
-      }
-    }
   }
 }
