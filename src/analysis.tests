@@ -81,6 +81,17 @@ test "a delay that's too long to count is refused" {
   ]) fails Refusal { reason: "packets could take more than 10 days to get through queue a->b low" }
 }
 
+// Its own share of the full link is 1kbit/s, which would take over 10 days to send its burst. But
+// the queue is first-in, first-out, so nothing waits longer than both bursts take at 8Mbit/s.
+test "a slow flow with a large burst is bounded by its queue's wait" {
+  bounds = bounds_of([
+    "flow log priority=low packet=1000B burst=110MB rate=1kbit/s route=a,b",
+    "flow video priority=low packet=1000B burst=1MB rate=7999kbit/s route=a,b",
+  ])
+
+  expect bounds.delays == [111_000_000 * microsecond, 111_000_000 * microsecond]
+}
+
 fn expect_plain_bounds(network: Network) {
   expected = plain_analysis.analyse(network, plain_layout.Layout(network)) catch refusal {
     expect analysed(network) fails Refusal { reason: refusal.reason }
