@@ -6,7 +6,7 @@ import ./curves { Amount, Arrival, Service, Span, TooLong }
 import ./layout { Layout, Place, Queue, Visit, are_in_order, sources }
 import ./network { Flow, Link, Network, Refusal }
 import ./shaping { Shaped }
-import ./units { Time, max_rate }
+import ./units { Time, max_rate, max_time }
 
 pub data QueueBound {
   size: Int,   // in bytes, counting the whole of a packet that's being sent
@@ -225,6 +225,10 @@ simd fn move_on(
   edit journeys: [Journey],
 ) -> ProofOnly<List<Service>> {
   proved require visits.all_distinct(visit => visit.flow)
+  claim if fails {
+    any visit in visits { (old journeys)[visit.flow].delay + wait + latency > max_time }
+  }
+
   claim if succeeds { are_alike_but_for(visits, old journeys, journeys) }
   claim if succeeds {
     Step {
@@ -287,6 +291,13 @@ fn Journey.arrival(self, flow: Flow) -> Arrival { Arrival { burst: @burst, rate:
 // The flow's own share of the queue and the wait of the whole queue each give safe bounds. Neither
 // is always the better, so this takes the lower each time.
 fn Journey.cross(edit self, flow: Flow, share: Service, wait: Time, latency: Time) {
+  // It only gives up if neither way keeps the flow's delay within the limit.
+  claim if fails { old @delay + wait + latency > max_time }
+  claim if fails {
+    rate = min((old @service).rate, share.rate)
+    picobits(flow.burst) > rate * (max_time - (old @service).latency - share.latency - latency)
+  }
+
   claim if succeeds {
     Passage { flow, before: old self, after: self, share, wait, latency }.is_safe()
   }

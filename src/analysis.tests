@@ -92,6 +92,58 @@ test "a slow flow with a large burst is bounded by its queue's wait" {
   expect bounds.delays == [111_000_000 * microsecond, 111_000_000 * microsecond]
 }
 
+// Makes a line of three links that are often exactly full, and that runs `slowness` times as slowly
+// as it could. That has to divide a million, so that no rate is rounded.
+fn slowed_line(seed: Int, slowness: Int) -> Network {
+  var rng = random.new(seed), spare = List.filled_by(3, _ => [1, 8, 100][rng.below(3)])
+  rate_step = 1_000_000 / slowness
+  var network = Network(["high", "low"], List.filled_by(3, id => Link {
+    from: "n{id}",
+    to: "n{id + 1}",
+    rate: spare[id] * rate_step,
+    latency: rng.below(2) * rng.below(400_000_000_000) * slowness,
+  }))
+
+  for id in 0..rng.between(1, 4) {
+    start = rng.below(3)
+    route = List.filled_by(rng.between(1, 3 - start), hop => u32(start + hop))
+    most = route.map(link => spare[link]).min() else panic("a route has a link")
+    steps = [1, most / 2, most - 1, most][rng.below(4)]
+    if not 1 <= steps <= most and id > 0 { continue }
+
+    burst = rng.between(1, Int(10).pow(rng.between(3, 7)))
+    packet = rng.between(1, min(burst, 1500))
+    flow = Flow { priority: rng.below(2), packet, burst, rate: max(steps, 1) * rate_step }
+    network.add_flow("f{id}", flow, route)
+    for link in route { spare[link] -= max(steps, 1) }
+  }
+
+  network
+}
+
+fn longest_time(bounds: Bounds) -> Int {
+  times = bounds.delays + bounds.queues.map(queue => queue.wait)
+  times.max() else panic("a network has a flow")
+}
+
+// Slowing a whole network down stretches every time alike. So its bounds at full speed, which are
+// far from the limit, say whether it should be refused. Rounding moves them by far under a second.
+test "a network is only refused as too slow if a wait or a delay is over 10 days" (seed: u32) {
+  (second, ten_days) = (1_000_000 * microsecond, 864_000_000_000 * microsecond)
+  at_full_speed = longest_time(analysed(slowed_line(seed, slowness: 1)))
+  for twos in 0..=6 {
+    for fives in 0..=6 {
+      slowness = Int(2).pow(twos) * Int(5).pow(fives)
+      (network, expected) = (slowed_line(seed, slowness), i128(at_full_speed) * slowness)
+      if expected < ten_days - second {
+        expect expected - second < longest_time(analysed(network)) < expected + second
+      } else if expected > ten_days + second {
+        expect analysed(network) fails Refusal { .. }
+      }
+    }
+  }
+}
+
 fn expect_plain_bounds(network: Network) {
   expected = plain_analysis.analyse(network, plain_layout.Layout(network)) catch refusal {
     expect analysed(network) fails Refusal { reason: refusal.reason }
