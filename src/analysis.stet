@@ -2,7 +2,7 @@
 // route.
 part safety, proofs/analysis, proofs/harm
 
-import ./curves { Amount, Arrival, Service, Span, TooLong }
+import ./curves { Amount, Arrival, Lag, Service, Span }
 import ./layout { Layout, Place, Queue, Visit, are_in_order, sources }
 import ./network { Flow, Link, Network, Refusal }
 import ./shaping { Shaped }
@@ -113,6 +113,16 @@ inline fn take_step(
   }
 }
 
+// A queue's wait or a flow's delay bound is beyond `max_time`.
+data TooLong {}
+
+fn within_limit(bound: Lag) -> Time {
+  claim if bound > max_time { fails } else { succeeds and result == bound }
+
+  if bound > max_time { fail TooLong {} }
+  Int(bound)
+}
+
 fn too_long(place: Str) -> Refusal {
   Refusal { reason: "packets could take more than 10 days to get through {place}" }
 }
@@ -200,14 +210,15 @@ fn serve(queue: Queue, link: Link, urgent: Arrival, inputs: [Shaped]) -> (QueueB
   claim if succeeds { contest.is_bounded_by(result.0) and contest.gives(result.1) }
 
   bit_service = curves.leftover(link.usable_rate(), urgent, curves.from_bytes(queue.blocking))
-  wait = curves.delay(shaping.envelope(inputs, bit_service.rate, start: 0), bit_service)
+  offered = shaping.envelope(inputs, bit_service.rate, start: 0)
+  wait = within_limit(curves.delay(offered, bit_service))
   prove every t: Span { bit_service.at(t + wait) <= contest.sent(t + wait) } by {
     leftover_is_sent(contest, bit_service, t + wait)
   }
 
   // A packet's first bits neither free their room nor move on until its last bit has been sent.
   // That doesn't delay the last bit itself, so the wait leaves it out.
-  packet_time = curves.checked_time(i128(queue.largest_packet) * link.byte_time())
+  packet_time = i128(queue.largest_packet) * link.byte_time()
   packet_service = bit_service.delayed(packet_time)
   input = shaping.envelope(inputs, packet_service.rate, start: packet_service.latency)
   size = curves.to_bytes(curves.backlog(input, packet_service))
@@ -226,7 +237,9 @@ simd fn move_on(
 ) -> ProofOnly<List<Service>> {
   proved require visits.all_distinct(visit => visit.flow)
   claim if fails {
-    any visit in visits { (old journeys)[visit.flow].delay + wait + latency > max_time }
+    any visit in visits {
+      (old journeys).get(visit.flow) is some(journey) and journey.delay + wait + latency > max_time
+    }
   }
 
   claim if succeeds { are_alike_but_for(visits, old journeys, journeys) }
@@ -308,8 +321,7 @@ fn Journey.cross(edit self, flow: Flow, share: Service, wait: Time, latency: Tim
 
   // Convolving the hops charges the flow for its own burst once, and not at every hop.
   @service = curves.convolve(@service, share.delayed(latency))
-  @delay = min(
-    curves.delay(source_of(flow), @service),
-    curves.add_times(@delay, curves.add_times(wait, latency)),
-  )
+  by_service = curves.delay(source_of(flow), @service)
+  prove if by_service > max_time { picobits(flow.burst) > @service.at(max_time) }
+  @delay = within_limit(min(by_service, @delay + wait + latency))
 }

@@ -81,6 +81,18 @@ test "a delay that's too long to count is refused" {
   ]) fails Refusal { reason: "packets could take more than 10 days to get through queue a->b low" }
 }
 
+test "a delay of exactly 10 days is accepted, and a picosecond more is refused" {
+  (extra, longest) = (each(0, 1), 864_000_000_000 * microsecond)
+  link = Link { from: "a", to: "b", rate: 8_000_000, latency: longest - microsecond + extra }
+  var network = Network(["only"], [link])
+  network.add_flow("f", Flow { priority: 0, packet: 1, burst: 1, rate: 1 }, [0])
+  if extra == 0 {
+    expect analysed(network).delays == [longest]
+  } else {
+    expect analysed(network) fails Refusal { .. }
+  }
+}
+
 // Its own share of the full link is 1kbit/s, which would take over 10 days to send its burst. But
 // the queue is first-in, first-out, so nothing waits longer than both bursts take at 8Mbit/s.
 test "a slow flow with a large burst is bounded by its queue's wait" {

@@ -3,11 +3,15 @@
 // Data is counted in picobits, so that a rate in bits per second times a time in picoseconds is
 // exact. Only a division rounds. Each claim gives an operation's definition as an inequality, in
 // the direction that's safe, so none of them can round the wrong way.
-import ./units { Rate, Time, max_rate, picoseconds_per_second }
+//
+// No operation can fail. A curve may lag by far more than the longest time that's reported, and yet
+// do no harm, since another way of bounding the same thing is lower.
+import ./units { Rate, max_rate, picoseconds_per_second }
 
 pub const picobits_per_byte = 8 * picoseconds_per_second
 
 pub type Amount = i128 where 0 <= it            // in picobits
+pub type Lag = i128 where 0 <= it               // in picoseconds
 pub type Slope = Int where 0 <= it <= max_rate  // a Rate, or 0
 
 // The claims hold for any span of picoseconds that an Int can count, which is up to 106 days.
@@ -17,10 +21,7 @@ pub type Span = Int where 0 <= it
 pub data Arrival { burst: Amount, rate: Slope }
 
 // A rate-latency curve: the output is at least the input's convolution with `at`.
-pub data Service { rate: Rate, latency: Time }
-
-// A time is beyond `units.max_time`.
-pub data TooLong {}
+pub data Service { rate: Rate, latency: Lag }
 
 pub const silence = Arrival { burst: 0, rate: 0 }
 
@@ -46,28 +47,14 @@ pub fn divide_up(amount: Amount, divisor: Int) -> Amount {
   (amount + divisor - 1) / divisor
 }
 
-pub fn checked_time(picoseconds: i128) -> Time {
-  if not 0 <= picoseconds <= units.max_time { fail TooLong {} }
-  Int(picoseconds)
-}
-
-// The same for a sum of two times, which needs no i128.
-pub fn add_times(a: Time, b: Time) -> Time {
-  claim if succeeds { result == a + b }
-
-  if a + b > units.max_time { fail TooLong {} }
-  a + b
-}
-
-// `checked_time(divide_up(amount, rate))`, with one division instruction.
-inline fn time_to_send(amount: Amount, rate: Rate) -> Time {
-  claim if succeeds { (result - 1) * rate < amount <= result * rate }
+// `divide_up(amount, rate)`, with one division instruction unless that's over 200 days.
+inline fn time_to_send(amount: Amount, rate: Rate) -> Lag {
+  claim (result - 1) * rate < amount <= result * rate
 
   high = u64(amount >> 64)
-  if high >= rate { fail TooLong {} }
+  if high >= rate { return divide_up(amount, rate) }
   (quotient, rest) = high.div_wide(u64.wrap(amount), u64(rate))
-  if quotient > units.max_time { fail TooLong {} }
-  add_times(Int(quotient), Int(rest > 0))
+  i128(quotient) + Int(rest > 0)
 }
 
 // Two flows together.
@@ -88,22 +75,18 @@ pub fn Arrival.minus(self, part: Arrival) -> Arrival {
 
 // Min-plus convolution: the service of two servers, one after the other.
 pub fn convolve(first: Service, second: Service) -> Service {
-  claim if succeeds {
-    every s: Span {
-      every u: Span { result.at(s + u) <= first.at(s) + second.at(u) }
-    }
+  claim every s: Span {
+    every u: Span { result.at(s + u) <= first.at(s) + second.at(u) }
   }
 
-  Service { rate: min(first.rate, second.rate), latency: add_times(first.latency, second.latency) }
+  Service { rate: min(first.rate, second.rate), latency: first.latency + second.latency }
 }
 
 // Convolution with a pure delay: the service if the output can be held back that long.
-pub fn Service.delayed(self, delay: Time) -> Service {
-  claim if succeeds {
-    every t: Span { result.at(t) == @at(t - delay) }
-  }
+pub fn Service.delayed(self, delay: Lag) -> Service {
+  claim every t: Span { result.at(t) == @at(t - delay) }
 
-  Service { rate: @rate, latency: add_times(@latency, delay) }
+  Service { rate: @rate, latency: @latency + delay }
 }
 
 // Min-plus deconvolution: what can leave a server. Its burst is also the most that can be inside.
@@ -119,7 +102,7 @@ pub fn deconvolve(input: Arrival, service: Service) -> Arrival {
 }
 
 // Deconvolution by a pure delay: what can leave a server that keeps nothing longer than that.
-pub fn Arrival.delayed(self, delay: Time) -> Arrival {
+pub fn Arrival.delayed(self, delay: Lag) -> Arrival {
   claim every t: Span { result.at(t) == @at(t + delay) }
 
   Arrival { burst: @burst + i128(@rate) * delay, rate: @rate }
@@ -135,25 +118,21 @@ pub fn backlog(input: Arrival, service: Service) -> Amount {
 }
 
 // The greatest horizontal distance between the curves.
-pub fn delay(input: Arrival, service: Service) -> Time {
+pub fn delay(input: Arrival, service: Service) -> Lag {
   require input.rate <= service.rate
-  claim if succeeds {
-    every t: Span { input.at(t) <= service.at(t + result) }
-  }
+  claim every t: Span { input.at(t) <= service.at(t + result) }
 
-  claim if succeeds and input.burst > 0 { input.at(0) > service.at(result - 1) }
+  claim if input.burst > 0 { input.at(0) > service.at(result - 1) }
 
-  add_times(service.latency, time_to_send(input.burst, service.rate))
+  service.latency + time_to_send(input.burst, service.rate)
 }
 
 // What a link has left for one priority. It first finishes a less urgent packet of `blocking`, and
 // gives way to everything that's more urgent.
 pub fn leftover(link_rate: Rate, urgent: Arrival, blocking: Amount) -> Service {
   require urgent.rate < link_rate
-  claim if succeeds {
-    every t: Span {
-      result.at(t) <= max(link_rate * t - urgent.at(t) - blocking, 0)
-    }
+  claim every t: Span {
+    result.at(t) <= max(link_rate * t - urgent.at(t) - blocking, 0)
   }
 
   rate = link_rate - urgent.rate
@@ -164,10 +143,8 @@ pub fn leftover(link_rate: Rate, urgent: Arrival, blocking: Amount) -> Service {
 // proposition 6.2.1 of Le Boudec and Thiran's Network Calculus, where θ is the result's latency.
 pub fn fifo_share(queue: Service, others: Arrival) -> Service {
   require others.rate < queue.rate
-  claim if succeeds {
-    every t: Span {
-      if t > result.latency { result.at(t) <= queue.at(t) - others.at(t - result.latency) }
-    }
+  claim every t: Span {
+    if t > result.latency { result.at(t) <= queue.at(t) - others.at(t - result.latency) }
   }
 
   Service { rate: queue.rate - others.rate, latency: delay(others, queue) }

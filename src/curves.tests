@@ -16,9 +16,13 @@ test "a division rounds towards more delay, and only if it has to" {
   expect [from_bytes(3), from_bytes(3) + 1].map(amount => to_bytes(amount)) == [3, 4]
 }
 
-test "a time that's out of range is a failure" {
+test "a time is exact however long it is" {
   slowest = Service { rate: 1, latency: units.max_time }
   expect delay(silence, slowest) == units.max_time
-  expect delay(Arrival { burst: 1, rate: 1 }, slowest) fails TooLong {}
-  expect convolve(slowest, server) fails TooLong {}
+  expect delay(Arrival { burst: 1, rate: 1 }, slowest) == units.max_time + 1
+  expect convolve(slowest, server) == Service { rate: 1, latency: units.max_time + 5 }
+
+  // These are on each side of what one division instruction can give.
+  time = (i128(1) << 64) + each(-1, 0, 1)
+  expect delay(Arrival { burst: 8 * time - each(0, 7), rate: 1 }, server) == 5 + time
 }

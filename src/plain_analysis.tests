@@ -1,6 +1,6 @@
 // The plain way to bound a network, which src/analysis.stet has to match.
 import ./analysis { Bounds, QueueBound }
-import ./curves { Arrival, Service, TooLong }
+import ./curves { Arrival, Lag, Service }
 import ./plain_layout { Layout, Queue }
 import ./network { Flow, Link, Network, Refusal }
 import ./shaping { Shaped }
@@ -26,6 +26,13 @@ pub fn analyse(network: Network, layout: Layout) -> Bounds {
   }
 
   Bounds { queues, delays: journeys.map(journey => journey.delay) }
+}
+
+data TooLong {}
+
+fn within_limit(bound: Lag) -> Time {
+  if bound > units.max_time { fail TooLong {} }
+  Int(bound)
 }
 
 fn too_long(place: Str) -> Refusal {
@@ -70,11 +77,12 @@ fn serve(
   edit journeys: [Journey],
 ) -> QueueBound {
   bit_service = curves.leftover(link.usable_rate(), urgent, curves.from_bytes(queue.blocking))
-  wait = curves.delay(shaping.envelope(inputs, bit_service.rate, start: 0), bit_service)
+  offered = shaping.envelope(inputs, bit_service.rate, start: 0)
+  wait = within_limit(curves.delay(offered, bit_service))
 
   // A packet's first bits neither free their room nor move on until its last bit has been sent.
   // That doesn't delay the last bit itself, so the wait leaves it out.
-  packet_time = curves.checked_time(i128(queue.largest_packet) * link.byte_time())
+  packet_time = i128(queue.largest_packet) * link.byte_time()
   packet_service = bit_service.delayed(packet_time)
   input = shaping.envelope(inputs, packet_service.rate, start: packet_service.latency)
   size = curves.to_bytes(curves.backlog(input, packet_service))
@@ -113,5 +121,5 @@ fn Journey.cross(edit self, share: Service, wait: Time, latency: Time) {
   hop = share.delayed(latency)
   service = if @service is some(before) { curves.convolve(before, hop) } else { hop }
   @service = service
-  @delay = min(curves.delay(@source, service), curves.checked_time(@delay + wait + latency))
+  @delay = within_limit(min(curves.delay(@source, service), @delay + wait + latency))
 }

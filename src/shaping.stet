@@ -1,7 +1,7 @@
 // Traffic that comes in over a link can't come faster than the link. Without allowing for that, a
 // burst would count in full at every hop, and bounds would balloon along a long route.
-import ./curves { Arrival, Span }
-import ./units { Rate, Time }
+import ./curves { Arrival, Lag, Span }
+import ./units { Rate }
 
 // The min-plus convolution of two token buckets, which is the lower of them at each moment. `line`
 // is lower at first: one whole packet, and then the link's rate. `bucket` is lower in the long run.
@@ -13,7 +13,7 @@ pub spec fn Shaped.at(self, t: Int) -> Int { min(@line.at(t), @bucket.at(t)) }
 // Returns one token bucket, no steeper than `rate`, that covers the sum of the inputs. Of all
 // those, it's the closest to a service of that rate that begins at `start`. So it gives the bounds
 // that the sum itself would, or slightly larger ones if a knee falls between two picoseconds.
-pub fn envelope(inputs: [Shaped], rate: Rate, start: Time) -> Arrival {
+pub fn envelope(inputs: [Shaped], rate: Rate, start: Lag) -> Arrival {
   require inputs.sum(input => input.bucket.rate) <= rate
   claim result.rate <= rate
   claim every t: Span { inputs.sum(input => input.at(t)) <= result.at(t) }

@@ -22,7 +22,7 @@ proof fn link_is_no_faster(link: Link, bytes: Int, t: Int) {
 }
 
 proof fn service_starts_late(contest: Contest, service: Service) {
-  require contest.gives(service)
+  require contest.gives(service), service.latency <= max_time
   claim service.latency
     >= (contest.queue.blocking + contest.queue.largest_packet) * contest.link.byte_time()
 
@@ -37,14 +37,18 @@ spec fn Journey.least_delay(self) -> Int { min(@delay, @service.latency) }
 proof fn passage_takes_time(passage: Passage, service: Service, total: Arrival, least: Int) {
   require passage.is_safe_in(service, total)
   require passage.before.burst <= total.burst, passage.flow.rate <= total.rate
-  require least <= passage.wait, least <= service.latency
+  require 0 <= least <= passage.wait, least <= service.latency
   claim passage.after.least_delay() >= passage.before.least_delay() + least + passage.latency
 
   Passage { flow, before, after, share, latency, .. } = passage
-  prove share.at(share.latency + 1)
-    <= service.at(share.latency + 1) - (total.at(1) - bucket_at(before, flow, 1))
-  prove after.service.at(before.service.latency + (share.latency + latency))
-    <= before.service.at(before.service.latency) + share.at(share.latency + latency - latency)
+  prove if share.latency < least {
+    share.at(share.latency + 1)
+      <= service.at(share.latency + 1) - (total.at(1) - bucket_at(before, flow, 1))
+  }
+
+  prove share.latency >= least
+  prove after.service.at(before.least_delay() + (least + latency))
+    <= before.service.at(before.least_delay()) + share.at(least + latency - latency)
 }
 
 proof fn visit_is_in_sum(
@@ -92,7 +96,7 @@ proof fn hop_does_no_harm(
   input_is_offered(contest, visit.input)
   prove if hop == 0 { step.before[id].burst == picobits(flow.burst) }
   instant_is_allowed_for(contest, bound, if hop == 0 { flow.burst } else { flow.packet })
-  service_starts_late(contest, step.service)
+  if step.service.latency <= max_time { service_starts_late(contest, step.service) }
   passage = Passage {
     flow,
     before: step.before[id],
