@@ -38,6 +38,12 @@ test "a description has to be text, with at least one flow" {
   expect reason_for_line("node a") == "expected `priorities`, `link` or `flow`, but found `node`"
 }
 
+// An editor shows the last flow on a line of its own.
+test "a comment that ends in a lone carriage return doesn't swallow the next flow" {
+  expect reason_for("{preamble}{flow}\n# video\r{flow.replace("flow f", "flow g")}\n")
+    == "line 4: a comment has a line break other than LF or CR LF, which hides what follows it"
+}
+
 test "malformed priorities are refused" {
   expect reason_for("priorities")
     == "line 1: list at least one priority, with the most urgent first"
