@@ -165,6 +165,21 @@ test "a description is read the same way quickly and in pieces" (seed: u32) {
   expect_plain_outcome(text, edit rng)
 }
 
+// These are all of the characters that Unicode says end a line, apart from LF.
+test "however its lines end, a description is read whole or refused" (seed: u32) {
+  var rng = random.new(seed)
+  text = any_description(edit rng, flow_count: 6)
+  for line_break in ["\r", "\u{b}", "\u{c}", "\u{85}", "\u{2028}", "\u{2029}"] {
+    var lines = text.split('\n').map(line => "{line}\n")
+    edit line = lines[rng.below(lines.size)]
+    line = line.replace("\n", pick(edit rng, ["", "#", "\n# a remark"]) + line_break)
+
+    changed = lines.join("")
+    if reason_for(changed) == "accepted" { expect parse(changed) == parse(text) }
+    expect_plain_outcome(changed, edit rng)
+  }
+}
+
 test "a damaged description gets the same outcome quickly and in pieces" (seed: u32) {
   var rng = random.new(seed)
   text = any_description(edit rng, flow_count: 4)
