@@ -34,6 +34,8 @@ their packets take a little over a second to simulate. `sh slow/load.sh tmp/tram
 - A **flow** sends packets of at most `packet`, counting all that they take on the wire. In any span of
   time it sends at most `burst` plus `rate` times that span.
 - Every field is required, in any order. Declare priorities and links above the flows that use them.
+- Lines end with LF or CR LF. A `#` begins a comment, which is refused if it goes on after any other
+  kind of line break.
 - Sizes are in `B`, `kB` or `MB` (powers of 1,000), up to 1000MB. Rates are in `bit/s`, `kbit/s`,
   `Mbit/s` or `Gbit/s`, up to 1000Gbit/s. Times are in `ns`, `us`, `ms` or `s`, up to 10 days.
 

@@ -86,8 +86,26 @@ fn Parser.read_lines(edit self, bytes: [u8]) {
 }
 
 fn Parser.read_line(edit self, line: Str) {
-  (statement, _) = line.cut('#')
+  statement = without_comment(line)
+    else refuse("a comment has a line break other than LF or CR LF, which hides what follows it")
   @declare(statement.words().list())
+}
+
+// Returns none if an editor could show some of the comment as a line of its own, since that could
+// be a flow that the sizes have to allow for.
+fn without_comment(line: Str) -> Str? {
+  (statement, some(comment)) = line.cut('#') else return line
+
+  var is_past_break = false
+  for char in comment.chars {
+    if char is '\r' | '\u{b}' | '\u{c}' | '\u{85}' | '\u{2028}' | '\u{2029}' {
+      is_past_break = true
+    } else if is_past_break and not char.is_space() {
+      return none
+    }
+  }
+
+  statement
 }
 
 fn Parser.declare(edit self, words: [Str]) {

@@ -44,6 +44,11 @@ test "a comment that ends in a lone carriage return doesn't swallow the next flo
     == "line 4: a comment has a line break other than LF or CR LF, which hides what follows it"
 }
 
+test "a comment may end in any line break that hides nothing" {
+  ending = each("", "\r", "\r\r", "\u{c} ", "\u{2028}\r")
+  expect parse("{preamble}{flow} # é{ending}\n# the end{ending}") == parse("{preamble}{flow}")
+}
+
 test "malformed priorities are refused" {
   expect reason_for("priorities")
     == "line 1: list at least one priority, with the most urgent first"

@@ -45,7 +45,7 @@ fn Parser.read_usual_flow(edit self, text: Str, start: Int) -> Int? {
     }
   }
 
-  if bytes.get(at) != '\n' { at = try end_of_statement(bytes, at) }
+  if bytes.get(at) != '\n' { at = try end_of_statement(text, at) }
   if burst < packet or hops == 0 { return none }
 
   flow = Flow {
@@ -74,9 +74,9 @@ inline fn begins_with(word: u64, prefix: [u8]) -> Bool {
 }
 
 // Where the line ends, if it has nothing more but spaces and a comment.
-fn end_of_statement(bytes: [u8], at: Int) -> Int? {
-  (rest, _) = bytes[at..].cut('\n')
-  (statement, _) = rest.cut('#')
+fn end_of_statement(text: Str, at: Int) -> Int? {
+  (rest, _) = text[at..].cut('\n')
+  statement = try without_comment(rest)
   if statement.trim().is_empty() { at + rest.size } else { none }
 }
 
