@@ -1,4 +1,5 @@
 import ./description
+import ./network { Flow, Link }
 
 const ring = """
   priorities high middle low
@@ -36,6 +37,15 @@ test "a link may be full, but not one bit per second more" {
   expect on_ring([half, flow("y", "low", "b,c", rate: "500001bit/s")]) fails Refusal {
     reason: "link b->c is overloaded: its flows need 1.000001Mbit/s, but it carries 1Mbit/s",
   }
+}
+
+// No route that's read crosses a link twice, but this is quicker than making 9 million flows.
+test "a load that's too large to add up is refused" {
+  fastest = 1_000_000_000_000
+  var network = Network(["only"], [Link { from: "a", to: "b", rate: fastest, latency: 0 }])
+  route = List.filled(Int.max_value() / fastest + 1, u32(0))
+  network.add_flow("f", Flow { priority: 0, packet: 1, burst: 1, rate: fastest }, route)
+  expect Layout(network) fails Refusal { reason: "link a->b is overloaded a million times over" }
 }
 
 test "queues that feed each other in a circle are refused, with the flows that join them" {

@@ -33,6 +33,10 @@ const exit_output_lost = 3
 const exit_bound_broken = 4
 
 fn run(command: Command) -> u8 {
+  claim if succeeds and result == 0 and command is :simulate(_, _) {
+    any trial.run(_, _, limits, _, _) returned tally { tally.is_within(limits) }
+  }
+
   file = match command {
     :size(named) | :simulate(named, _) => named
   }
