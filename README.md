@@ -15,7 +15,7 @@ their packets take a little over a second to simulate. `sh slow/load.sh tmp/tram
 | Exit code | Meaning |
 |-|-|
 | 0 | All is well |
-| 1 | Refused, with a reason: malformed, overloaded, circular, or a delay of over 10 days |
+| 1 | Refused, with a reason: malformed, overloaded, circular, or a bound of over 10 days |
 | 2 | A wrong command line, or a file that can't be read |
 | 3 | The output couldn't be written |
 | 4 | A simulated packet was dropped or late |
@@ -51,7 +51,7 @@ Each queue is analysed after those that it depends on, in exact integers.
    bound is the lower of the sum of its waits, and its delay through the convolution of its shares.
 
 The bounds can be generous. In the sample, the simulator fills most queues to over 90%. At the lowest
-priority of a long, busy line of switches it reaches about 10%.
+priority of a busy line of 12 switches it fills some to only 2%, and on a longer line far less.
 
 The simulator gives a third of its packets to each strategy. In *aligned* rounds every flow fires at
 once. In *converging* rounds the bursts are timed to meet at one queue, just behind the largest less
@@ -83,12 +83,15 @@ the tally that are handed to the report.
   bounds that meet them.
 - **No queue is too small** for one of its packets, or for any one burst that starts there. No delay
   bound is missed by a lone packet that finds the largest less urgent one just begun on each link.
+- **A flow is only refused as too slow** at a queue where both ways of bounding its delay give over 10
+  days. That a queue is only refused if its own wait is that long is only tested.
 - **Each operation on curves** meets its min-plus definition or errs on the safe side of it
   (src/curves.stet and src/shaping.stet).
 - **Rounding is towards safety** for a link's rate and a queue's bytes, and in the functions that give a
   report its nanoseconds and percentages.
 - **The simulated sources keep to their buckets.** In each round, the releases are in order of time, no
   packet is too large, and no flow sends more than it may in any span of time (src/buckets.stet).
+  Handing the buckets to the sources, and their releases to a simulator, is only tested.
 - **A simulation only exits with 0** if its tally has no dropped packet, and no delay over its bound.
   No peak in it is over its queue's size. That holds for either simulator.
 - **Parts of the sweep.** A packet's hop, release, size, time and rank read back as they were packed,
@@ -103,6 +106,7 @@ the tally that are handed to the report.
   loaded to as much as 100%, try the ends of every range, and sweep the timing of one small network.
 - That the bounds aren't needlessly large, that a sound network is accepted, and that the sources send
   as much as they may.
+- That `simulate` tries the sizes that `size` prints, or the share of them that was asked for.
 - That a tally is what really happened. The event simulator is compared with a plain
   picosecond-by-picosecond model. The sweep is compared with the event simulator, with packets of up to
   65,535 bytes, over a thousand links, and the longest times that it accepts. So its merging, its choice
