@@ -160,7 +160,6 @@ inline fn Placing.add_flow(
     invariant @has_cursors(queues, bounds) and @matches_paths(bounds)
 
     invariant @paths[flow].size == hop and from == queue_before(@paths[flow], hop)
-    invariant starts_route(network, queues, flow, @paths[flow])
     invariant every id, queue in queues {
       @filled[id]
         == visit_count(network, ids[..at], queue.link, queue.priority)
@@ -202,10 +201,6 @@ spec fn counts_so_far(network: Network, ids: [u32], at: Int, link: Int, priority
 proof fn counts_are_so_far(network: Network, ids: [u32], at: Int, link: Int, priority: Int) {
   require is_by_priority(network, ids), 0 <= at < ids.size
   claim counts_so_far(network, ids, at, link, priority)
-
-  prove if priority < priority_of(network, ids[at]) {
-    visit_count(network, ids[at + 1..], link, priority) == 0
-  }
 }
 
 fn place_visits(network: Network, ids: [u32], queues: [Queue], bounds: [Size]) -> Placing {

@@ -76,7 +76,6 @@ pub fn Repeats.parts_of(edit self, starts: [Start], releases: [Release]) -> List
   var parts = List<Part>()
   parts.reserve(starts.size)
   for at, start in starts {
-    invariant parts.size == at and @counts.size == counted.size
     invariant every flow, count in @counts {
       count == if any done in 0..at { starts[done].flow == flow } { 0 } else { counted[flow] }
     }

@@ -46,6 +46,7 @@ proof fn passage_takes_time(passage: Passage, service: Service, total: Arrival, 
       <= service.at(share.latency + 1) - (total.at(1) - bucket_at(before, flow, 1))
   }
 
+  // So a share starts no sooner than its queue's service does, and convolving adds that lag.
   prove share.latency >= least
   prove after.service.at(before.least_delay() + (least + latency))
     <= before.service.at(before.least_delay()) + share.at(least + latency - latency)
