@@ -68,6 +68,20 @@ test "a run too short to try every flow says so" with scenarios {
   })
 }
 
+// One burst would overflow this queue twice over.
+test "a run too short for a whole burst doesn't just pass" with scenarios {
+  input = """
+    priorities p
+    link a -> b rate=10Mbit/s latency=0us
+    flow f priority=p packet=84B burst=20MB rate=1kbit/s route=a,b
+    """
+
+  with_tool(() => {
+    expect run_command("simulate - --shrink-to 50", input).stdout.lines().last()
+      == "passed: 1,000,000 packets sent, 0 dropped, 0 late (bursts were cut short, so try --packets 2857152)"
+  })
+}
+
 test "a refused description gets a reason and no sizes" with scenarios {
   (good, bad, reason) = each(
     (
