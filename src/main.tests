@@ -1,4 +1,5 @@
 // These tests run the real main on a simulated machine.
+import random
 import server/scenarios { CommandResult, run_command }
 
 const tram: Str = embed "../examples/tram.net"
@@ -79,6 +80,38 @@ test "a run too short for a whole burst doesn't just pass" with scenarios {
   with_tool(() => {
     expect run_command("simulate - --shrink-to 50", input).stdout.lines().last()
       == "passed: 1,000,000 packets sent, 0 dropped, 0 late (bursts were cut short, so try --packets 2857152)"
+  })
+}
+
+// The numbers in one of the report's columns, for its first `count` queues.
+fn queue_column(report: Str, column: Int, count: Int) -> List<Int> {
+  report.lines()[1..=count]
+    .map(row => row.words().list()[column].replace(",", "").to_int() else panic("it's a number"))
+}
+
+// Each flow has a queue of its own, which only gets as full as its burst if that comes at once. The
+// flows are too slow to add a packet in the meantime.
+test "a run with no remark has tried every whole burst, and so has one that takes its advice" (
+  seed: u32,
+) with scenarios {
+  var rng = random.new(seed), input = "priorities p\n", bursts = List<Int>()
+  for id in 0..rng.between(1, 5) {
+    packet = rng.between(1, 100)
+    bursts.push(packet + rng.below(packet << rng.below(8)))
+    input.add("link a{id} -> b rate=1Gbit/s latency=0s\n")
+    input.add("flow f{id} priority=p packet={packet}B burst={bursts[id]}B rate=1bit/s")
+    input.add(" route=a{id},b\n")
+  }
+
+  packets = rng.between(1, 4 << rng.below(11))
+  with_tool(() => {
+    var report = run_command("simulate - --packets {packets} --seed {seed}", input).stdout
+    if report.cut_text("try --packets ") is (_, some(advice)) {
+      report = run_command("simulate - --packets {advice.trim_suffix(")\n")}", input).stdout
+      expect report.ends_with(" late\n")
+    }
+
+    if report.ends_with(" late\n") { expect queue_column(report, 3, bursts.size) == bursts }
   })
 }
 
