@@ -1,10 +1,5 @@
 # Notes
 
-## Open questions
-- **Should a simulation say when it cut bursts short?** It doesn't, and only `filled` shows it. With
-  the usual million packets, a 20MB burst of 84B packets passes with its queue at half of its size.
-  The alternatives are a warning on the last line, or longer rounds.
-
 ## Rules that must always hold
 1. Traffic that keeps to its buckets never overflows a queue of the size that I was given, even
    though packets arrive and leave whole, and however the latencies vary within their ranges.
@@ -16,6 +11,7 @@
 5. The simulator's traffic keeps to its buckets, a simulated link keeps to its range and to its
    packets' order, and every overflow or late packet is reported.
 6. A few thousand flows and several million packets take seconds, even with a range on every link.
+7. A simulation with no remark on its last line has sent every flow's whole burst at once.
 
 ## Other rules
 - Sizes are in bytes, and a packet keeps all of its room until its last bit has been sent.
@@ -45,5 +41,7 @@
 - If a packet arrives just as another finishes, both count against the queue.
 - A simulation sends exactly the packets that were asked for, and its seed decides the result, with
   the latencies. If they're too few to reach every flow, its last line says so.
-- A round has at most a twelfth of the packets, and at most about 4 million. Bursts that add up to
-  more than that are cut short.
+- A round has at most a twelfth of the packets, and at most 4,194,304. Let W be the packets in all of
+  the flows' bursts, each rounded up. If W is over 4,194,304, the last line ends `(bursts were cut
+  short)`. Otherwise, with fewer than 12 × W packets, it also says to try that many. That goes for
+  `FAILED` too, but if a flow sent nothing, that remark stands alone.

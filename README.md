@@ -55,7 +55,9 @@ priority of a busy line of 12 switches it fills some to only 2%, and on a longer
 
 The simulator gives a third of its packets to each strategy. In *aligned* rounds every flow fires at
 once. In *converging* rounds the bursts are timed to meet at one queue, just behind the largest less
-urgent packet. In *scattered* rounds the times, sizes and pauses are random.
+urgent packet. In *scattered* rounds the times, sizes and pauses are random. If a run is too short for a
+round to hold every flow's whole burst, its last line says that bursts were cut short, and how many
+packets would be enough, if any would.
 
 There are two simulators, which give the same results. The *sweep* (src/sweep.stet) takes thousands of
 packets through one link at a time, and only counts the packets of a round that it has run before. It
@@ -106,6 +108,7 @@ the tally that are handed to the report.
   loaded to as much as 100%, try the ends of every range, and sweep the timing of one small network.
 - That the bounds aren't needlessly large, that a sound network is accepted, and that the sources send
   as much as they may.
+- That a simulation with no remark has sent every flow's whole burst at once.
 - That `simulate` tries the sizes that `size` prints, or the share of them that was asked for.
 - That a tally is what really happened. The event simulator is compared with a plain
   picosecond-by-picosecond model. The sweep is compared with the event simulator, with packets of up to

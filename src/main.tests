@@ -83,6 +83,63 @@ test "a run too short for a whole burst doesn't just pass" with scenarios {
   })
 }
 
+test "the remark goes once there are packets enough, unless no round could hold the bursts"
+    with scenarios {
+  (bucket, packets, stdout) = each(
+    (
+      "packet=100B burst=1950B",
+      120,
+      """
+        link  priority  size (B)  peak (B)  filled  dropped
+        a->b  video        1,951     1,000   51.3%        0
+
+        flow  priority  packets  bound (us)  worst (us)  reached  late
+        film  video         120   1,950.000   1,000.000    51.3%     0
+
+        passed: 120 packets sent, 0 dropped, 0 late (bursts were cut short, so try --packets 240)
+
+        """,
+    ),
+    (
+      "packet=100B burst=1950B",
+      240,
+      """
+        link  priority  size (B)  peak (B)  filled  dropped
+        a->b  video        1,951     1,950  100.0%        0
+
+        flow  priority  packets  bound (us)  worst (us)  reached  late
+        film  video         240   1,950.000   1,950.000   100.0%     0
+
+        passed: 240 packets sent, 0 dropped, 0 late
+
+        """,
+    ),
+    (
+      "packet=1B burst=5000000B",
+      120,
+      """
+        link  priority   size (B)  peak (B)  filled  dropped
+        a->b  video     5,000,001        10    0.1%        0
+
+        flow  priority  packets     bound (us)  worst (us)  reached  late
+        film  video         120  5,000,000.000      10.000     0.1%     0
+
+        passed: 120 packets sent, 0 dropped, 0 late (bursts were cut short)
+
+        """,
+    ),
+  )
+  input = """
+    priorities video
+    link a -> b rate=8Mbit/s latency=0us
+    flow film priority=video {bucket} rate=8kbit/s route=a,b
+    """
+
+  with_tool(() => {
+    expect run_command("simulate - --packets {packets}", input) == CommandResult { stdout }
+  })
+}
+
 // The numbers in one of the report's columns, for its first `count` queues.
 fn queue_column(report: Str, column: Int, count: Int) -> List<Int> {
   report.lines()[1..=count]

@@ -4,6 +4,7 @@ import ./layout { Layout }
 import ./network { Network }
 import ./simulator { Tally }
 import ./tables { Column, Row }
+import ./trial
 import ./units { to_nanoseconds, to_tenths_of_percent }
 
 pub fn sizes<E>(network: Network, layout: Layout, bounds: Bounds, add: fn([u8]) fails E) {
@@ -82,21 +83,25 @@ pub fn simulation<E>(
     }
   }, add)
 
-  add("\n{verdict(tally)}\n")
+  add("\n{verdict(network, tally)}\n")
 }
 
 fn count(title: Str) -> Column { Column { title, style: :count } }
 fn microseconds(title: Str) -> Column { Column { title, style: :microseconds } }
 fn percent(title: Str) -> Column { Column { title, style: :percent } }
 
-fn verdict(tally: Tally) -> Text {
+fn verdict(network: Network, tally: Tally) -> Text {
   counts = "{tally.sent().with_noun("packet")} sent, {tally.dropped().with_commas()} dropped, {tally.late().with_commas()} late"
+  "{if tally.is_clean() { "passed" } else { "FAILED" }}: {counts}{remark(network, tally)}"
+}
+
+// What the run was too short to try, if anything.
+fn remark(network: Network, tally: Tally) -> Text {
   untested = tally.flows.count(flow => flow.sent == 0)
-  caveat = if untested > 0 {
-    " ({untested.with_noun("flow")} sent nothing, so try more packets)"
-  } else {
-    ""
+  if untested > 0 {
+    return " ({untested.with_noun("flow")} sent nothing, so try more packets)"
   }
 
-  "{if tally.is_clean() { "passed" } else { "FAILED" }}: {counts}{caveat}"
+  enough = trial.packets_for_whole_bursts(network) else return " (bursts were cut short)"
+  if tally.sent() < enough { " (bursts were cut short, so try --packets {enough})" } else { "" }
 }

@@ -66,7 +66,7 @@ fn plain_simulation(network: Network, layout: Layout, bounds: Bounds, tally: Tal
     ])
   }
 
-  "{format_table(queue_rows)}\n{format_table(flow_rows)}\n{verdict(tally)}\n"
+  "{format_table(queue_rows)}\n{format_table(flow_rows)}\n{verdict(network, tally)}\n"
 }
 
 // Every table has two columns of names, and then numbers.
@@ -164,4 +164,26 @@ test "a table may be longer than a piece, and so may one row" {
   var rng = random.new(1)
   names: List<Text> = each(List.filled_by(500, id => "f{id}"), ["a", "é".repeat(20_000), "b"])
   expect_plain_reports(network_of(names, edit rng), edit rng)
+}
+
+test "the last line says if bursts were cut short, whether the run passed or failed" {
+  (burst, sent, ending) = each(
+    (3, 35, " (bursts were cut short, so try --packets 36)"),
+    (3, 36, ""),
+    (8_388_606, 50_331_647, " (bursts were cut short, so try --packets 50331648)"),
+    (8_388_606, 50_331_648, ""),
+    (8_388_607, 1_000_000_000, " (bursts were cut short)"),
+    (8_388_607, 1, " (1 flow sent nothing, so try more packets)"),
+  )
+  var network = Network(["p"], [Link { from: "a", to: "b", rate: 1000, latency: 0 }])
+  network.add_flow("one", Flow { priority: 0, packet: 9, burst: 9, rate: 1 }, [0])
+  network.add_flow("many", Flow { priority: 0, packet: 2, burst, rate: 1 }, [0])
+  (dropped, word) = each((0, "passed"), (1, "FAILED"))
+  tally = Tally {
+    queues: [QueueTally { dropped }],
+    flows: [FlowTally { sent: 1 }, FlowTally { sent: sent - 1 }],
+  }
+
+  expect verdict(network, tally)
+    == "{word}: {sent.with_noun("packet")} sent, {dropped} dropped, 0 late{ending}"
 }

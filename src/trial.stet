@@ -61,6 +61,13 @@ pub fn run(network: Network, layout: Layout, bounds: Bounds, packets: Size, seed
   total
 }
 
+// A run of this many packets gives each lane room for a round with every flow's whole burst, and an
+// aligned lane begins with one. Returns none if no round can be that long.
+pub fn packets_for_whole_bursts(network: Network) -> Int? {
+  in_bursts = network.flows.sum(flow => flow.burst.ceil_div(flow.packet))
+  if in_bursts > max_round_packets { none } else { lanes * in_bursts }
+}
+
 // If a sweep can't finish the lane, the simulator starts it again.
 fn Trial.run_lane(self, lane: Int, wiring: Wiring?) -> Tally {
   claim if wiring is none or (wiring is some(tables) and tables.has_limits_of(@bounds)) {

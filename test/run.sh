@@ -33,6 +33,13 @@ expect_text err 'no such file or folder'
 expect_exit 4 "$PROGRAM" simulate "$tram" --packets 20000 --shrink-to 50
 expect_text out 'FAILED: 20,000 packets sent'
 
+# This burst is the most that a round can hold, and it fills its queue, so all of it came at once.
+printf '%s\n' 'priorities p' 'link a -> b rate=1Gbit/s latency=0s' \
+  'flow f priority=p packet=1B burst=4194304B rate=1bit/s route=a,b' > burst.net
+expect_exit 0 "$PROGRAM" simulate burst.net --packets 50331648
+expect_text out '4,194,305  4,194,304'
+[ "$(tail -n 1 out)" = 'passed: 50,331,648 packets sent, 0 dropped, 0 late' ]
+
 # Every write to /dev/full fails.
 for command in size simulate; do
   expect_exit 3 sh -c '"$@" > /dev/full' - "$PROGRAM" $command "$tram"
