@@ -94,7 +94,7 @@ inline fn take_step(
       total,
       service,
       bound.wait,
-      link.latency,
+      link.latency.longest,
       edit journeys,
     )
     spec step = Step {

@@ -1,6 +1,7 @@
 // These cases are worked by hand. At 8Mbit/s, a byte takes a microsecond.
 import random
 import ./description
+import ./network { Latency }
 import ./plain_analysis
 import ./plain_layout
 import ./samples
@@ -83,7 +84,8 @@ test "a delay that's too long to count is refused" {
 
 test "a delay of exactly 10 days is accepted, and a picosecond more is refused" {
   (extra, longest) = (each(0, 1), 864_000_000_000 * microsecond)
-  link = Link { from: "a", to: "b", rate: 8_000_000, latency: longest - microsecond + extra }
+  latency = Latency.fixed(longest - microsecond + extra)
+  link = Link { from: "a", to: "b", rate: 8_000_000, latency }
   var network = Network(["only"], [link])
   network.add_flow("f", Flow { priority: 0, packet: 1, burst: 1, rate: 1 }, [0])
   if extra == 0 {
@@ -113,7 +115,7 @@ fn slowed_line(seed: Int, slowness: Int) -> Network {
     from: "n{id}",
     to: "n{id + 1}",
     rate: spare[id] * rate_step,
-    latency: rng.below(2) * rng.below(400_000_000_000) * slowness,
+    latency: Latency.fixed(rng.below(2) * rng.below(400_000_000_000) * slowness),
   }))
 
   for id in 0..rng.between(1, 4) {
@@ -179,7 +181,7 @@ test "it gives the plain version's bounds or refusal for any routes round a ring
     from: "n{node}",
     to: "n{(node + 1) % 5}",
     rate: 1000,
-    latency: [0, 0, 1, units.max_time / 2][rng.below(4)],
+    latency: Latency.fixed([0, 0, 1, units.max_time / 2][rng.below(4)]),
   }))
 
   for id in 0..rng.between(1, 14) {

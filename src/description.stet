@@ -2,7 +2,7 @@
 part usual_flows
 
 import ./lookup { Names, Table }
-import ./network { Flow, Link, Network, Refusal }
+import ./network { Flow, Latency, Link, Network, Refusal }
 import ./units
 import ./words
 
@@ -145,7 +145,7 @@ fn Parser.declare_link(edit self, from: Str, to: Str, words: [Str]) {
 
   fields = Fields.parse(words, ["rate", "latency"])
   rate = fields.quantity("rate", text => units.parse_rate(text))
-  latency = fields.quantity("latency", text => units.parse_time(text))
+  latency = Latency.fixed(fields.quantity("latency", text => units.parse_time(text)))
   link = Link { from, to, rate, latency }
   key = link_key(@nodes.get_or_add(from), @nodes.get_or_add(to))
   if @link_between.get(key) is not none { refuse("link {link.name()} is declared twice") }

@@ -24,9 +24,9 @@ test "a description is read into links and flows" {
     """
 
   var expected = Network(priorities: ["brake", "door"], links: [
-    Link { from: "a", to: "b", rate: 1_000_000, latency: 2_000_000 },
-    Link { from: "b", to: "a", rate: 1_000_000, latency: 2_000_000 },
-    Link { from: "b", to: "tür", rate: 10_000_000, latency: 0 },
+    Link { from: "a", to: "b", rate: 1_000_000, latency: Latency.fixed(2_000_000) },
+    Link { from: "b", to: "a", rate: 1_000_000, latency: Latency.fixed(2_000_000) },
+    Link { from: "b", to: "tür", rate: 10_000_000, latency: Latency.fixed(0) },
   ])
   expected.add_flow("f", Flow { priority: 1, packet: 84, burst: 1000, rate: 8000 }, route: [0, 2])
   expect parse(text) == expected

@@ -1,5 +1,5 @@
 import ./description
-import ./network { Flow, Link }
+import ./network { Flow, Latency, Link }
 
 const ring = """
   priorities high middle low
@@ -42,7 +42,8 @@ test "a link may be full, but not one bit per second more" {
 // No route that's read crosses a link twice, but this is quicker than making 9 million flows.
 test "a load that's too large to add up is refused" {
   fastest = 1_000_000_000_000
-  var network = Network(["only"], [Link { from: "a", to: "b", rate: fastest, latency: 0 }])
+  link = Link { from: "a", to: "b", rate: fastest, latency: Latency.fixed(0) }
+  var network = Network(["only"], [link])
   route = List.filled(Int.max_value() / fastest + 1, u32(0))
   network.add_flow("f", Flow { priority: 0, packet: 1, burst: 1, rate: fastest }, route)
   expect Layout(network) fails Refusal { reason: "link a->b is overloaded a million times over" }

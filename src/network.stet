@@ -5,7 +5,11 @@ import ./units { ByteCount, Rate, Time }
 // One direction of a cable. Its sender has a first-in, first-out queue for each priority, always
 // starts on the most urgent packet that's waiting, and never interrupts one. A packet reaches the
 // next queue, whole, `latency` after its last bit was sent.
-pub data Link { from: Text, to: Text, rate: Rate, latency: Time }
+pub data Link { from: Text, to: Text, rate: Rate, latency: Latency }
+
+pub data Latency { shortest: Time, longest: Time } where shortest <= longest
+
+pub fn Latency.fixed(time: Time) -> Latency { Latency { shortest: time, longest: time } }
 
 // In any span of time, a flow sends at most `burst` plus `rate` times that span, in packets of at
 // most `packet` bytes.
@@ -145,5 +149,5 @@ pub fn Link.usable_rate(self) -> Rate {
 
 test "a rate is only rounded if a byte doesn't take a whole number of picoseconds" {
   (rate, usable) = each((1, 1), (100_000_000, 100_000_000), (1_500_000, 1_499_999))
-  expect Link { from: "a", to: "b", rate, latency: 0 }.usable_rate() == usable
+  expect Link { from: "a", to: "b", rate, latency: Latency.fixed(0) }.usable_rate() == usable
 }

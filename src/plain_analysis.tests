@@ -91,7 +91,7 @@ fn serve(
   for visit in queue.visits {
     edit journey = journeys[visit.flow]
     share = curves.fifo_share(packet_service, others: total.minus(journey.arrival))
-    journey.cross(share, wait, link.latency)
+    journey.cross(share, wait, link.latency.longest)
   }
 
   QueueBound { size, wait }

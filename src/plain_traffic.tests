@@ -85,7 +85,7 @@ fn travel_time(network: Network, visit: Visit, link: Size) -> Int {
   hop = network.route(visit.flow).find(u32(link)) else panic("a visit is on its route")
   flow = network.flows[visit.flow]
   network.route(visit.flow)[..hop]
-    .sum(id => network.links[id].byte_time() * flow.packet + network.links[id].latency)
+    .sum(id => network.links[id].byte_time() * flow.packet + network.links[id].latency.longest)
 }
 
 // Returns from 1 to `limit` releases, in order of time. A round is usually twice as long as its

@@ -1,7 +1,7 @@
 import random
 import unicode
 import ./analysis { QueueBound }
-import ./network { Flow, Link }
+import ./network { Flow, Latency, Link }
 import ./simulator { FlowTally, QueueTally }
 
 // The plain way to write the reports, with a Text for every cell.
@@ -143,7 +143,7 @@ fn network_of(flow_names: [Text], edit rng: random.Rng) -> Network {
       from: any_name(edit rng),
       to: any_name(edit rng),
       rate: 1_000_000,
-      latency: 0,
+      latency: Latency.fixed(0),
     }),
   )
   for name in flow_names {
@@ -175,7 +175,7 @@ test "the last line says if bursts were cut short, whether the run passed or fai
     (8_388_607, 1_000_000_000, " (bursts were cut short)"),
     (8_388_607, 1, " (1 flow sent nothing, so try more packets)"),
   )
-  var network = Network(["p"], [Link { from: "a", to: "b", rate: 1000, latency: 0 }])
+  var network = Network(["p"], [Link { from: "a", to: "b", rate: 1000, latency: Latency.fixed(0) }])
   network.add_flow("one", Flow { priority: 0, packet: 9, burst: 9, rate: 1 }, [0])
   network.add_flow("many", Flow { priority: 0, packet: 2, burst, rate: 1 }, [0])
   (dropped, word) = each((0, "passed"), (1, "FAILED"))

@@ -179,7 +179,7 @@ spec fn Step.is_safe(self, id: Int, bound: QueueBound, network: Network, layout:
       layout.visits(id),
       network.flows,
       bound.wait,
-      network.links[layout.queues[id].link].latency,
+      network.links[layout.queues[id].link].latency.longest,
     )
 }
 
@@ -251,6 +251,6 @@ spec fn blocked_trip(flow: Flow, path: [Place], network: Network, layout: Layout
   path.sum(place => {
     queue = layout.queues[place.queue]
     link = network.links[queue.link]
-    (queue.blocking + flow.packet) * link.byte_time() + link.latency
+    (queue.blocking + flow.packet) * link.byte_time() + link.latency.longest
   })
 }

@@ -2,7 +2,7 @@
 import random
 import ./description
 import ./layout { Layout }
-import ./network { Flow, Link, Network }
+import ./network { Flow, Latency, Link, Network }
 
 // Makes a ring of five nodes with links both ways, and loads it until some link is nearly or
 // exactly full. Each link gets one of `rates`. A byte may take only a few picoseconds, so that ties
@@ -12,7 +12,7 @@ pub fn busy_ring(edit rng: random.Rng, rates: [Int], largest_packet: Int) -> Net
   for step in [1, 4] {
     for node in 0..5 {
       rate = rates[rng.below(rates.size)]
-      latency = rng.below(3) * rng.below(20)
+      latency = Latency.fixed(rng.below(3) * rng.below(20))
       network.links.push(Link { from: "n{node}", to: "n{(node + step) % 5}", rate, latency })
     }
   }
@@ -66,7 +66,7 @@ pub fn mesh(edit rng: random.Rng, rates: [Int], largest_packet: Int) -> Network 
 
   rng.shuffle(edit ends)
   for (from, to) in ends {
-    (rate, latency) = (rates[rng.below(rates.size)], rng.below(3) * 8 * rng.below(5))
+    (rate, latency) = (rates[rng.below(rates.size)], Latency.fixed(rng.below(3) * 8 * rng.below(5)))
     network.links.push(Link { from: "n{from}", to: "n{to}", rate, latency })
   }
 
@@ -103,7 +103,8 @@ pub fn hubs(
 
   var network = Network(List.filled_by(rng.between(1, 16), rank => "p{rank}"), links: [])
   for id in 0..link_count {
-    (rate, latency) = (rates[rng.below(rates.size)], latencies[rng.below(latencies.size)])
+    rate = rates[rng.below(rates.size)]
+    latency = Latency.fixed(latencies[rng.below(latencies.size)])
     network.links.push(Link { from: "a{id}", to: "b{id}", rate, latency })
   }
 

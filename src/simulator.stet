@@ -147,7 +147,10 @@ pub fn Simulator.new(network: Network, layout: Layout, bounds: Bounds) -> Simula
     hops,
     senders,
     buffers: bounds.queues.map(bound => Buffer { size: bound.size }),
-    ports: network.links.map(link => Port { byte_time: link.byte_time(), latency: link.latency }),
+    ports: network.links.map(link => Port {
+      byte_time: link.byte_time(),
+      latency: link.latency.longest,
+    }),
     bounds: proof_only(bounds),
   }
 }

@@ -103,7 +103,7 @@ fn Model.start_if_idle(edit self, link: Int, now: Int) {
   // What moves on is a copy, since with no latency a packet is in two queues at once.
   @packets.push(ModelPacket {
     ..@packets[id],
-    place: :crossing(finish + @network.links[link].latency),
+    place: :crossing(finish + @network.links[link].latency.longest),
   })
 }
 

@@ -2,7 +2,7 @@ import random
 import ./analysis { Bounds, QueueBound }
 import ./description
 import ./layout { Layout }
-import ./network { Flow, Link, Network }
+import ./network { Flow, Latency, Link, Network }
 import ./samples
 import ./simulator { Simulator }
 
@@ -99,7 +99,8 @@ test "it gives the simulator's tally when hops and releases need over 16 bits" {
   set_time_limit(120s)
   var rng = random.new(1), network = Network(priorities: ["high", "low"], links: [])
   for id in 0..12 {
-    network.links.push(Link { from: "n{id}", to: "n{id + 1}", rate: 1_000_000_000, latency: id })
+    latency = Latency.fixed(id)
+    network.links.push(Link { from: "n{id}", to: "n{id + 1}", rate: 1_000_000_000, latency })
   }
 
   line = List.filled_by(12, id => u32(id))
@@ -128,7 +129,8 @@ test "it's exact up to the slowest link and the longest delay that it takes" {
     (1000, longest_time(1) - 16_000_000_001, true),
     (1000, longest_time(1) - 16_000_000_000, false),
   )
-  var network = Network(priorities: ["only"], links: [Link { from: "a", to: "b", rate, latency }])
+  link = Link { from: "a", to: "b", rate, latency: Latency.fixed(latency) }
+  var network = Network(priorities: ["only"], links: [link])
   network.add_flow("f", Flow { priority: 0, packet: 1, burst: 2, rate: 1 }, [0])
   rounds = List.filled(3, List.filled(2, Release { time: 0, flow: 0, bytes: 1 }))
   bounds = loose_bounds(network, delay: 2 * network.links[0].byte_time() + latency)

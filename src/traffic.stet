@@ -98,7 +98,7 @@ fn start_to_meet(network: Network, byte_times: [Int], flow: Size, link: Size) ->
   var time = meeting
   for id in network.route(flow) {
     if id == link { break }
-    time -= byte_times[id] * network.flows[flow].packet + network.links[id].latency
+    time -= byte_times[id] * network.flows[flow].packet + network.links[id].latency.longest
   }
 
   Start { flow, time }

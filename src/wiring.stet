@@ -106,7 +106,7 @@ fn stages_of(network: Network, layout: Layout) -> List<Stage>? {
     if end_queue - first_queue > max_queues_per_link { return none }
     if first_queue == end_queue { continue }
 
-    (byte_time, latency) = (network.links[id].byte_time(), network.links[id].latency)
+    (byte_time, latency) = (network.links[id].byte_time(), network.links[id].latency.longest)
     stages.push(Stage { link: id, byte_time, latency, first_queue, end_queue })
   }
 

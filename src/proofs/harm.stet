@@ -104,7 +104,7 @@ proof fn hop_does_no_harm(
     after: step.after[id],
     share: step.shares[place.slot],
     wait: bound.wait,
-    latency: contest.link.latency,
+    latency: contest.link.latency.longest,
   }
 
   passage_takes_time(
