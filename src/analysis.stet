@@ -4,7 +4,7 @@ part safety, proofs/analysis, proofs/harm
 
 import ./curves { Amount, Arrival, Lag, Service, Span }
 import ./layout { Layout, Place, Queue, Visit, are_in_order, sources }
-import ./network { Flow, Link, Network, Refusal }
+import ./network { Flow, Latency, Link, Network, Refusal }
 import ./shaping { Shaped }
 import ./units { Time, max_rate, max_time }
 
@@ -94,7 +94,7 @@ inline fn take_step(
       total,
       service,
       bound.wait,
-      link.latency.longest,
+      link.latency,
       edit journeys,
     )
     spec step = Step {
@@ -157,7 +157,13 @@ fn find_inputs(
           feeders[done] < layout.queues.size
             and layout.queues[feeders[done]].link < network.links.size
             and input.line.rate == network.links[layout.queues[feeders[done]].link].rate
-            and input.line.burst == picobits(sums[done].largest_packet)
+            and input.line.burst == min(
+              most_at_once(
+                network.links[layout.queues[feeders[done]].link],
+                sums[done].largest_packet,
+              ),
+              input.bucket.burst,
+            )
         }
     }
 
@@ -191,7 +197,11 @@ fn InputSum.shaped(self, feeder: u32, network: Network, layout: Layout) -> Shape
   if feeder == sources { return Shaped { line: @bucket, bucket: @bucket } }
 
   link = network.links[layout.queues[feeder].link]
-  line = Arrival { burst: curves.from_bytes(@largest_packet), rate: link.rate }
+  sent = Arrival { burst: curves.from_bytes(@largest_packet), rate: link.rate }
+  delivered = sent.delayed(link.latency.jitter())
+
+  // The link may be able to bunch up more than these flows have to send.
+  line = Arrival { burst: min(delivered.burst, @bucket.burst), rate: link.rate }
   Shaped { line, bucket: @bucket }
 }
 
@@ -232,13 +242,14 @@ simd fn move_on(
   total: Arrival,
   service: Service,
   wait: Time,
-  latency: Time,
+  latency: Latency,
   edit journeys: [Journey],
 ) -> ProofOnly<List<Service>> {
   proved require visits.all_distinct(visit => visit.flow)
   claim if fails {
     any visit in visits {
-      (old journeys).get(visit.flow) is some(journey) and journey.delay + wait + latency > max_time
+      (old journeys).get(visit.flow) is some(journey)
+        and journey.delay + wait + latency.longest > max_time
     }
   }
 
@@ -303,12 +314,13 @@ fn Journey.arrival(self, flow: Flow) -> Arrival { Arrival { burst: @burst, rate:
 
 // The flow's own share of the queue and the wait of the whole queue each give safe bounds. Neither
 // is always the better, so this takes the lower each time.
-fn Journey.cross(edit self, flow: Flow, share: Service, wait: Time, latency: Time) {
+fn Journey.cross(edit self, flow: Flow, share: Service, wait: Time, latency: Latency) {
   // It only gives up if neither way keeps the flow's delay within the limit.
-  claim if fails { old @delay + wait + latency > max_time }
+  claim if fails { old @delay + wait + latency.longest > max_time }
   claim if fails {
     rate = min((old @service).rate, share.rate)
-    picobits(flow.burst) > rate * (max_time - (old @service).latency - share.latency - latency)
+    picobits(flow.burst)
+      > rate * (max_time - (old @service).latency - share.latency - latency.longest)
   }
 
   claim if succeeds {
@@ -317,11 +329,12 @@ fn Journey.cross(edit self, flow: Flow, share: Service, wait: Time, latency: Tim
 
   by_share = curves.deconvolve(@arrival(flow), share)
   by_wait = @arrival(flow).delayed(wait)
-  @burst = min(by_share.burst, by_wait.burst)
+  sent = Arrival { burst: min(by_share.burst, by_wait.burst), rate: flow.rate }
+  @burst = sent.delayed(latency.jitter()).burst
 
   // Convolving the hops charges the flow for its own burst once, and not at every hop.
-  @service = curves.convolve(@service, share.delayed(latency))
+  @service = curves.convolve(@service, share.delayed(latency.longest))
   by_service = curves.delay(source_of(flow), @service)
   prove if by_service > max_time { picobits(flow.burst) > @service.at(max_time) }
-  @delay = within_limit(min(by_service, @delay + wait + latency))
+  @delay = within_limit(min(by_service, @delay + wait + latency.longest))
 }

@@ -1,7 +1,6 @@
 // These cases are worked by hand. At 8Mbit/s, a byte takes a microsecond.
 import random
 import ./description
-import ./network { Latency }
 import ./plain_analysis
 import ./plain_layout
 import ./samples
@@ -75,6 +74,37 @@ test "a flow that fills its links exactly is still spread out by them" {
   expect bounds.delays == [108 * microsecond]
 }
 
+// The first link takes from 0 to 1ms.
+fn bounds_with_range(flows: [Str]) -> Bounds {
+  links = line.replace("b rate=8Mbit/s latency=0s", "b rate=8Mbit/s latency=0s..1ms")
+  analysed(description.parse("{links}\n{flows.join("\n")}"))
+}
+
+test "a range adds to a flow's burst, for every later queue and those that give way to it" {
+  bounds = bounds_with_range([
+    "flow f priority=high packet=100B burst=100B rate=4Mbit/s route=a,b,c,d",
+    "flow g priority=low packet=10B burst=10B rate=8kbit/s route=c,d",
+  ])
+
+  // It leaves a with a burst of 150B, and reaches b with 500B more. It leaves b with 700B, which
+  // the link spreads out for its own queue at c, but g has to wait for at the 4Mbit/s that's left.
+  expect bounds.queues.map(queue => queue.size) == [150, 700, 210, 12]
+  expect bounds.queues[3].wait == 2 * (700 + 10) * microsecond
+}
+
+test "a link bunches up no more than it can send in the width of its range" {
+  bounds =
+    bounds_with_range(["flow f priority=low packet=100B burst=5000B rate=800kbit/s route=a,b,c"])
+  expect bounds.queues[1] == QueueBound { size: 1000 + 200, wait: (1000 + 100) * microsecond }
+  expect bounds.delays == [(5000 + 1000 + 200) * microsecond]
+}
+
+test "a range on a flow's last link only adds its longest time to the delay" {
+  flows: [Str] = ["flow f priority=low packet=100B burst=300B rate=800kbit/s route=a,b"]
+  expect bounds_with_range(flows)
+    == Bounds { ..bounds_of(flows), delays: [(300 + 1000) * microsecond] }
+}
+
 test "a delay that's too long to count is refused" {
   expect bounds_of([
     "flow f priority=low packet=1B burst=1MB rate=1bit/s route=a,b",
@@ -84,7 +114,8 @@ test "a delay that's too long to count is refused" {
 
 test "a delay of exactly 10 days is accepted, and a picosecond more is refused" {
   (extra, longest) = (each(0, 1), 864_000_000_000 * microsecond)
-  latency = Latency.fixed(longest - microsecond + extra)
+  slowest = longest - microsecond + extra
+  latency = Latency { shortest: each(0, slowest), longest: slowest }
   link = Link { from: "a", to: "b", rate: 8_000_000, latency }
   var network = Network(["only"], [link])
   network.add_flow("f", Flow { priority: 0, packet: 1, burst: 1, rate: 1 }, [0])
@@ -171,8 +202,12 @@ test "it gives the plain version's bounds" (seed: u32, is_fast: Bool, is_tiny: B
   var rng = random.new(seed)
   rates: [Int] = if is_fast { samples.fast_rates } else { [9600, 1_500_000, 100_000_000] }
   largest_packet = if is_tiny { 3 } else { Int(10).pow(rng.between(3, 8)) }
-  expect_plain_bounds(samples.mesh(edit rng, rates, largest_packet))
-  expect_plain_bounds(samples.busy_ring(edit rng, rates, min(largest_packet, 1500)))
+  mesh = samples.mesh(edit rng, rates, largest_packet)
+  ring = samples.busy_ring(edit rng, rates, min(largest_packet, 1500))
+  for network in [mesh, ring] {
+    expect_plain_bounds(network)
+    expect_plain_bounds(samples.with_ranges(network, edit rng))
+  }
 }
 
 test "it gives the plain version's bounds or refusal for any routes round a ring" (seed: u32) {

@@ -145,8 +145,7 @@ fn Parser.declare_link(edit self, from: Str, to: Str, words: [Str]) {
 
   fields = Fields.parse(words, ["rate", "latency"])
   rate = fields.quantity("rate", text => units.parse_rate(text))
-  latency = Latency.fixed(fields.quantity("latency", text => units.parse_time(text)))
-  link = Link { from, to, rate, latency }
+  link = Link { from, to, rate, latency: fields.latency() }
   key = link_key(@nodes.get_or_add(from), @nodes.get_or_add(to))
   if @link_between.get(key) is not none { refuse("link {link.name()} is declared twice") }
 
@@ -257,4 +256,20 @@ fn Fields.text(self, key: Str) -> Text { @values.get(key) else refuse("`{key}` i
 fn Fields.quantity<T: Owned>(self, key: Str, parse_value: fn(Str) -> T fails units.Problem) -> T {
   value = @text(key)
   parse_value(value) catch problem { refuse("`{key}={value}` {problem.reason()}") }
+}
+
+fn Fields.latency(self) -> Latency {
+  value = @text("latency")
+  (first, some(second)) = value.cut_text("..")
+    else return Latency.fixed(@quantity("latency", text => units.parse_time(text)))
+
+  (shortest, longest) = (units.parse_time(first), units.parse_time(second)) catch problem {
+    refuse("each end of `latency={value}` {problem.reason()}")
+  }
+
+  if shortest > longest {
+    refuse("`latency={value}` has to give its shortest time first")
+  }
+
+  Latency { shortest, longest }
 }

@@ -32,6 +32,29 @@ test "a description is read into links and flows" {
   expect parse(text) == expected
 }
 
+test "a latency may be a range, which applies each way" {
+  (range, shortest, longest) = each(
+    ("2.5us..1ms", 2_500_000, 1_000_000_000),
+    ("0s..0.001ns", 0, 1),
+    ("4us..4000ns", 4_000_000, 4_000_000),
+  )
+  network = parse(preamble.replace("2us", range) + flow)
+  expect network.links.map(link => link.latency) == List.filled(2, Latency { shortest, longest })
+}
+
+test "a range that's backwards, or has a missing or malformed end, is refused" {
+  no_time = "has to be a number followed by one of ns, us, ms, s"
+  (range, reason) = each(
+    (each("..", "1us..", "..1us", "0..1ms", "1us..2", "1us...2us", "1us..2us..3us"), no_time),
+    ("0s..0.0001ns", "has to be a whole number of picoseconds"),
+    ("0s..864001s", "has to be from 0s to 10 days"),
+  )
+  expect reason_for_line("link b -> c rate=1Mbit/s latency={range}")
+    == "each end of `latency={range}` {reason}"
+  expect reason_for_line("link b -> c rate=1Mbit/s latency=1ms..999us")
+    == "`latency=1ms..999us` has to give its shortest time first"
+}
+
 test "a description has to be text, with at least one flow" {
   expect parse([0xff]) fails Refusal { reason: "the description isn't UTF-8 text" }
   expect reason_for(each("", preamble)) == "the description has no flows"

@@ -11,6 +11,14 @@ const two_flows = """
   flow view priority=video packet=1000B burst=2000B rate=800kbit/s route=a,b
   """
 
+// Six of its packets can reach b at once.
+const bunching = """
+  priorities brake
+  link a -> b rate=8Mbit/s latency=0us..1ms
+  link b -> c rate=8Mbit/s latency=0us
+  flow stop priority=brake packet=100B burst=100B rate=4Mbit/s route=a,b,c
+  """
+
 fn with_tool(scene: fn()) {
   scenarios.run(main, autostart: false, files: [("tram.net", tram), ("two.net", two_flows)], scene)
 }
@@ -31,6 +39,76 @@ test "size prints each queue and each flow" with scenarios {
     expect run_command("size two.net") == CommandResult { stdout }
     expect run_command("size -", input: two_flows) == CommandResult { stdout }
     expect run_command("size tram.net").exit_code == 0
+  })
+}
+
+test "size allows for a flow's packets bunching up" with scenarios {
+  stdout = """
+    link  priority  flows  link load  wait (us)  size (B)
+    a->b  brake         1      50.0%    100.000       150
+    b->c  brake         1      50.0%    650.000       700
+
+    flow  priority  hops  delay bound (us)
+    stop  brake        2         1,300.000
+
+    """
+
+  with_tool(() => {
+    expect run_command("size -", input: bunching) == CommandResult { stdout }
+  })
+}
+
+test "size allows for a link's packets bunching up" with scenarios {
+  input = """
+    priorities video
+    link a -> b rate=8Mbit/s latency=2.5us..102.5us
+    link b -> c rate=8Mbit/s latency=10us..30us
+    flow film priority=video packet=100B burst=5000B rate=800kbit/s route=a,b,c
+    """
+
+  stdout = """
+    link  priority  flows  link load  wait (us)  size (B)
+    a->b  video         1      10.0%  5,000.000     5,010
+    b->c  video         1      10.0%    200.000       300
+
+    flow  priority  hops  delay bound (us)
+    film  video        2         5,332.500
+
+    """
+
+  with_tool(() => {
+    expect run_command("size -", input) == CommandResult { stdout }
+  })
+}
+
+test "size allows for more urgent packets bunching up" with scenarios {
+  input = """
+    priorities brake video
+    link cab <-> switch rate=10Mbit/s latency=4us..404us
+    link camera -> switch rate=10Mbit/s latency=4us..4000ns
+    link switch -> bogie rate=10Mbit/s latency=4us
+    flow stop priority=brake packet=100B burst=100B rate=2Mbit/s route=cab,switch,bogie
+    flow film priority=video packet=1000B burst=1000B rate=2Mbit/s route=camera,switch,bogie
+    flow alarm priority=brake packet=100B burst=100B rate=1Mbit/s route=switch,cab
+    """
+
+  stdout = """
+    link            priority  flows  link load  wait (us)  size (B)
+    cab->switch     brake         1      20.0%     80.000       120
+    switch->cab     brake         1      10.0%     80.000       110
+    camera->switch  video         1      20.0%    800.000     1,200
+    switch->bogie   brake         1      40.0%    976.000       440
+    switch->bogie   video         1      40.0%  1,270.000     1,455
+
+    flow   priority  hops  delay bound (us)
+    stop   brake        2         1,448.000
+    film   video        2         2,078.000
+    alarm  brake        1           484.000
+
+    """
+
+  with_tool(() => {
+    expect run_command("size -", input) == CommandResult { stdout }
   })
 }
 
@@ -185,6 +263,22 @@ test "a refused description gets a reason and no sizes" with scenarios {
   with_tool(() => {
     expect run_command(each("size -", "simulate -"), input: two_flows.replace(good, bad))
       == CommandResult { exit_code: 1, stderr: "tramq: {reason}\n" }
+  })
+}
+
+test "a range that's backwards or malformed gets its line and no sizes" with scenarios {
+  (command, range, reason) = each(
+    ("size -", "1ms..999us", "`latency=1ms..999us` has to give its shortest time first"),
+    (
+      "simulate -",
+      "0..1ms",
+      "each end of `latency=0..1ms` has to be a number followed by one of ns, us, ms, s",
+    ),
+  )
+
+  with_tool(() => {
+    expect run_command(command, input: bunching.replace("0us..1ms", range))
+      == CommandResult { exit_code: 1, stderr: "tramq: line 2: {reason}\n" }
   })
 }
 

@@ -7,9 +7,14 @@ import ./units { ByteCount, Rate, Time }
 // next queue, whole, `latency` after its last bit was sent.
 pub data Link { from: Text, to: Text, rate: Rate, latency: Latency }
 
+// Each packet may take any time in the range, but none arrives before one that its link sent
+// earlier.
 pub data Latency { shortest: Time, longest: Time } where shortest <= longest
 
 pub fn Latency.fixed(time: Time) -> Latency { Latency { shortest: time, longest: time } }
+
+// How much closer together two packets can arrive than they were sent.
+pub fn Latency.jitter(self) -> Time { @longest - @shortest }
 
 // In any span of time, a flow sends at most `burst` plus `rate` times that span, in packets of at
 // most `packet` bytes.

@@ -2,7 +2,7 @@
 import ./analysis { Bounds, QueueBound }
 import ./curves { Arrival, Lag, Service }
 import ./plain_layout { Layout, Queue }
-import ./network { Flow, Link, Network, Refusal }
+import ./network { Flow, Latency, Link, Network, Refusal }
 import ./shaping { Shaped }
 import ./units { Time }
 
@@ -51,7 +51,8 @@ fn inputs_of(queue: Queue, network: Network, layout: Layout, journeys: [Journey]
 
     line = if upstream is some(feeder) {
       link = network.links[layout.queues[feeder].link]
-      Arrival { burst: curves.from_bytes(largest_packet), rate: link.rate }
+      sent = Arrival { burst: curves.from_bytes(largest_packet), rate: link.rate }
+      Arrival { burst: min(delivered(sent, link.latency).burst, bucket.burst), rate: link.rate }
     } else {
       bucket  // A source can hand over its whole burst at once.
     }
@@ -60,6 +61,12 @@ fn inputs_of(queue: Queue, network: Network, layout: Layout, journeys: [Journey]
   }
 
   inputs
+}
+
+// In any span, a link may deliver what it could have sent in one that's longer by its range's
+// width.
+fn delivered(sent: Arrival, latency: Latency) -> Arrival {
+  Arrival { ..sent, burst: sent.burst + i128(sent.rate) * (latency.longest - latency.shortest) }
 }
 
 fn unshaped_total(inputs: [Shaped]) -> Arrival {
@@ -91,7 +98,7 @@ fn serve(
   for visit in queue.visits {
     edit journey = journeys[visit.flow]
     share = curves.fifo_share(packet_service, others: total.minus(journey.arrival))
-    journey.cross(share, wait, link.latency.longest)
+    journey.cross(share, wait, link.latency)
   }
 
   QueueBound { size, wait }
@@ -112,14 +119,14 @@ fn Journey.start(flow: Flow) -> Journey {
 
 // The flow's own share of the queue and the wait of the whole queue each give safe bounds. Neither
 // is always the better, so this takes the lower each time.
-fn Journey.cross(edit self, share: Service, wait: Time, latency: Time) {
+fn Journey.cross(edit self, share: Service, wait: Time, latency: Latency) {
   by_share = curves.deconvolve(@arrival, share)
   by_wait = @arrival.delayed(wait)
-  @arrival = if by_share.burst < by_wait.burst { by_share } else { by_wait }
+  @arrival = delivered(if by_share.burst < by_wait.burst { by_share } else { by_wait }, latency)
 
   // Convolving the hops charges the flow for its own burst once, and not at every hop.
-  hop = share.delayed(latency)
+  hop = share.delayed(latency.longest)
   service = if @service is some(before) { curves.convolve(before, hop) } else { hop }
   @service = service
-  @delay = within_limit(min(curves.delay(@source, service), @delay + wait + latency))
+  @delay = within_limit(min(curves.delay(@source, service), @delay + wait + latency.longest))
 }

@@ -52,7 +52,7 @@ spec data Passage {
   after: Journey,
   share: Service,  // what it gets of the queue
   wait: Time,
-  latency: Time,
+  latency: Latency,
 }
 
 spec fn bucket_at(journey: Journey, flow: Flow, t: Int) -> Int { journey.burst + flow.rate * t }
@@ -72,30 +72,33 @@ spec fn Passage.is_safe_in(self, queue: Service, total: Arrival) -> Bool {
 spec fn Passage.is_safe(self) -> Bool { @bounds_burst() and @bounds_service() and @bounds_delay() }
 
 // What leaves covers what came in, either deconvolved by its share or held back for the whole wait.
+// What's delivered in a span may have left in one that's longer by the width of the latency's
+// range.
 spec fn Passage.bounds_burst(self) -> Bool {
+  width = @latency.longest - @latency.shortest
   (every t: Span {
     every u: Span {
-      bucket_at(@before, @flow, t + u) - @share.at(u) <= bucket_at(@after, @flow, t)
+      bucket_at(@before, @flow, t + width + u) - @share.at(u) <= bucket_at(@after, @flow, t)
     }
   })
     or every t: Span {
-      bucket_at(@before, @flow, t + @wait) <= bucket_at(@after, @flow, t)
+      bucket_at(@before, @flow, t + width + @wait) <= bucket_at(@after, @flow, t)
     }
 }
 
-// Its service so far is convolved with its share, which comes the link's latency late.
+// Its service so far is convolved with its share, which comes the link's longest latency late.
 spec fn Passage.bounds_service(self) -> Bool {
   every s: Span {
     every u: Span {
-      @after.service.at(s + u) <= @before.service.at(s) + @share.at(u - @latency)
+      @after.service.at(s + u) <= @before.service.at(s) + @share.at(u - @latency.longest)
     }
   }
 }
 
-// Its delay so far either gains the wait and the latency, or is enough for that service to deliver
+// Its delay so far either gains the wait and that latency, or is enough for that service to deliver
 // all that its source may send.
 spec fn Passage.bounds_delay(self) -> Bool {
-  @after.delay >= @before.delay + @wait + @latency or every t: Span {
+  @after.delay >= @before.delay + @wait + @latency.longest or every t: Span {
     picobits(@flow.burst) + @flow.rate * t <= @after.service.at(t + @after.delay)
   }
 }
@@ -179,7 +182,7 @@ spec fn Step.is_safe(self, id: Int, bound: QueueBound, network: Network, layout:
       layout.visits(id),
       network.flows,
       bound.wait,
-      network.links[layout.queues[id].link].latency.longest,
+      network.links[layout.queues[id].link].latency,
     )
 }
 
@@ -194,8 +197,14 @@ spec fn burst_of(journeys: [Journey], visit: Visit) -> Int {
 
 spec fn rate_of(flows: [Flow], visit: Visit) -> Int { flows.get(visit.flow)?.rate else 0 }
 
+// A link can deliver a packet together with all that it sends in the width of its latency's range.
+spec fn most_at_once(link: Link, packet: Int) -> Int {
+  picobits(packet) + link.rate * (link.latency.longest - link.latency.shortest)
+}
+
 // Each input has the buckets of all the flows that come that way. If they come over a link, they
-// can bring any one of their packets at once, and then as much as the link's full rate.
+// can bring all that it delivers at once with any one of their packets, unless their buckets hold
+// less, and then as much as the link's full rate.
 spec fn are_inputs(
   inputs: [Shaped],
   id: Int,
@@ -214,13 +223,19 @@ spec fn are_inputs(
           and inputs[at].line.rate == network.links[layout.queues[feeder].link].rate
           and every visit in visits {
             visit.flow < network.flows.size
-              and picobits(network.flows[visit.flow].packet) <= inputs[at].line.burst
+              and inputs[at].line.burst >= min(
+                most_at_once(
+                  network.links[layout.queues[feeder].link],
+                  network.flows[visit.flow].packet,
+                ),
+                inputs[at].bucket.burst,
+              )
           }
       }
   }
 }
 
-spec fn Step.moves_on(self, visits: [Visit], flows: [Flow], wait: Time, latency: Time) -> Bool {
+spec fn Step.moves_on(self, visits: [Visit], flows: [Flow], wait: Time, latency: Latency) -> Bool {
   @shares.size == visits.size and every slot, visit in visits {
     id = visit.flow
     id < min(flows.size, min(@before.size, @after.size))

@@ -51,6 +51,17 @@ fn has_layout(network: Network) -> Bool {
   true
 }
 
+// Gives most of a network's links a range, which may be far narrower or far wider than a packet.
+pub fn with_ranges(take network: Network, edit rng: random.Rng) -> Network {
+  packet = network.flows[rng.below(network.flows.size)].packet
+  for edit link in network.links {
+    width = rng.below(link.byte_time() * min(packet, 1500) * [0, 1, 4, 30][rng.below(4)] + 2)
+    link.latency = Latency { ..link.latency, longest: link.latency.longest + width }
+  }
+
+  network
+}
+
 // A byte takes 8, 16 or nearly 27 picoseconds.
 pub const fast_rates = [1_000_000_000_000, 500_000_000_000, 300_000_000_000]
 

@@ -38,9 +38,11 @@ proof fn passage_takes_time(passage: Passage, service: Service, total: Arrival, 
   require passage.is_safe_in(service, total)
   require passage.before.burst <= total.burst, passage.flow.rate <= total.rate
   require 0 <= least <= passage.wait, least <= service.latency
-  claim passage.after.least_delay() >= passage.before.least_delay() + least + passage.latency
+  claim passage.after.least_delay()
+    >= passage.before.least_delay() + least + passage.latency.longest
 
-  Passage { flow, before, after, share, latency, .. } = passage
+  Passage { flow, before, after, share, .. } = passage
+  latency = passage.latency.longest
   prove if share.latency < least {
     share.at(share.latency + 1)
       <= service.at(share.latency + 1) - (total.at(1) - bucket_at(before, flow, 1))
@@ -104,7 +106,7 @@ proof fn hop_does_no_harm(
     after: step.after[id],
     share: step.shares[place.slot],
     wait: bound.wait,
-    latency: contest.link.latency.longest,
+    latency: contest.link.latency,
   }
 
   passage_takes_time(
