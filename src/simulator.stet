@@ -95,6 +95,8 @@ type Port {
   byte_time: Int,
   latency: Int,
   backlogged: Heap<u32> = Heap(),  // the queues with packets waiting, most urgent first
+  // The packets that are bound for another queue, with their arrivals. Only the first has an event.
+  on_the_way: Deque<(Int, Packet)> = Deque(),
   // The latest packet to be started:
   round: Int = 0,
   finish: Int = 0,
@@ -104,7 +106,7 @@ type Port {
 
 // A packet's arrival from link n has the rank n. Its finish on that link has the rank n plus the
 // number of links, so that it comes after all of that instant's arrivals.
-type Event { time: Int, rank: u32, packet: Packet }
+type Event { time: Int, rank: u32 }
 
 fn is_earlier(a: Event, b: Event) -> Bool { (a.time, a.rank) < (b.time, b.rank) }
 fn is_more_urgent(queue: u32, other: u32) -> Bool { queue < other }
@@ -184,13 +186,27 @@ pub fn Simulator.run_round(edit self, releases: [Release]) {
 
 fn Simulator.run_events_before(edit self, end: Int, releases: [Release]) {
   while @events.peek() is some(next) and next.time < end {
-    event = @events.pop(is_earlier) else panic("an event was just seen")
-    if event.rank < @ports.size {
-      @arrive(event.time, event.packet, releases)
+    (time, rank) = (next.time, next.rank)
+    if rank < @ports.size {
+      @arrive(time, @take_arrival(rank), releases)
     } else {
-      @start_next(event.time, event.rank - @ports.size, releases)
+      @events.pop(is_earlier)
+      @start_next(time, rank - @ports.size, releases)
     }
   }
+}
+
+// The first event is an arrival from this link. The link's next arrival takes its place.
+inline fn Simulator.take_arrival(edit self, link: u32) -> Packet {
+  edit on_the_way = @ports[link].on_the_way
+  (_, packet) = on_the_way.pop_front() else panic("an arrival is only scheduled for a packet")
+  if on_the_way.first() is some((time, _)) {
+    @events.replace_first(Event { time, rank: link }, is_earlier)
+  } else {
+    @events.pop(is_earlier)
+  }
+
+  packet
 }
 
 inline fn Simulator.arrive(edit self, now: Int, packet: Packet, releases: [Release]) {
@@ -212,7 +228,7 @@ inline fn Simulator.arrive(edit self, now: Int, packet: Packet, releases: [Relea
   is_first_to_wait = port.backlogged.is_empty()
   if buffer.packets.is_empty() { port.backlogged.push(hop.queue, is_more_urgent) }
   buffer.packets.push_back(packet)
-  if is_first_to_wait { @schedule_finish(hop.link, packet) }
+  if is_first_to_wait { @schedule_finish(hop.link) }
 }
 
 // A link has finished a packet, and others are waiting.
@@ -226,15 +242,11 @@ inline fn Simulator.start_next(edit self, now: Int, link: Int, releases: [Releas
   if packets.is_empty() { port.backlogged.pop(is_more_urgent) }
 
   @transmit(now, packet, releases)
-  if not @ports[link].backlogged.is_empty() { @schedule_finish(link, packet) }
+  if not @ports[link].backlogged.is_empty() { @schedule_finish(link) }
 }
 
-// A finish makes no use of its packet.
-inline fn Simulator.schedule_finish(edit self, link: Int, packet: Packet) {
-  @events.push(
-    Event { time: @ports[link].finish, rank: u32(link + @ports.size), packet },
-    is_earlier,
-  )
+inline fn Simulator.schedule_finish(edit self, link: Int) {
+  @events.push(Event { time: @ports[link].finish, rank: u32(link + @ports.size) }, is_earlier)
 }
 
 inline fn Simulator.transmit(edit self, now: Int, packet: Packet, releases: [Release]) {
@@ -253,7 +265,10 @@ inline fn Simulator.transmit(edit self, now: Int, packet: Packet, releases: [Rel
     sender.tally.worst_delay = max(sender.tally.worst_delay, delay)
     if delay > sender.delay_bound { sender.tally.late += 1 }
   } else {
-    moved = Packet { ..packet, hop: packet.hop + 1 }
-    @events.push(Event { time: arrival, rank: hop.link, packet: moved }, is_earlier)
+    if port.on_the_way.is_empty() {
+      @events.push(Event { time: arrival, rank: hop.link }, is_earlier)
+    }
+
+    port.on_the_way.push_back((arrival, Packet { ..packet, hop: packet.hop + 1 }))
   }
 }
