@@ -7,6 +7,7 @@
 import ./analysis { Bounds }
 import ./layout { Layout }
 import ./network { Network }
+import ./pacing { Pacing, Wire }
 
 // A source hands a packet to the first queue of its route.
 pub data Release { time: Int, flow: u32, bytes: u32 }
@@ -93,7 +94,7 @@ type Sender { first_hop: u32, delay_bound: Int, tally: FlowTally = FlowTally {} 
 // and gives up its room when the next one arrives.
 type Port {
   byte_time: Int,
-  latency: Int,
+  wire: Wire,
   backlogged: Heap<u32> = Heap(),  // the queues with packets waiting, most urgent first
   // The packets that are bound for another queue, with their arrivals. Only the first has an event.
   on_the_way: Deque<(Int, Packet)> = Deque(),
@@ -118,6 +119,7 @@ pub type Simulator {
   ports: List<Port>,
   events: Heap<Event> = Heap(),
   round: Int = 0,
+  pacing: Pacing = :longest,
   pub readonly bounds: ProofOnly<Bounds>,
 }
   claim @buffers.size == @bounds.queues.size and @senders.size <= @bounds.delays.size
@@ -149,9 +151,9 @@ pub fn Simulator.new(network: Network, layout: Layout, bounds: Bounds) -> Simula
     hops,
     senders,
     buffers: bounds.queues.map(bound => Buffer { size: bound.size }),
-    ports: network.links.map(link => Port {
-      byte_time: link.byte_time(),
-      latency: link.latency.longest,
+    ports: List.filled_by(network.links.size, id => Port {
+      byte_time: network.links[id].byte_time(),
+      wire: Wire(network.links[id].latency, link: id),
     }),
     bounds: proof_only(bounds),
   }
@@ -169,10 +171,11 @@ pub fn Simulator.tally(self) -> Tally {
 
 // Starts with empty queues, and runs until each packet has been delivered or dropped. The releases
 // have to be in order of time.
-pub fn Simulator.run_round(edit self, releases: [Release]) {
+pub fn Simulator.run_round(edit self, releases: [Release], pacing: Pacing = :longest) {
   claim @bounds == old @bounds
 
   @round += 1
+  @pacing = pacing
   for id, release in releases {
     @run_events_before(release.time, releases)
     edit sender = @senders[release.flow]
@@ -252,12 +255,13 @@ inline fn Simulator.schedule_finish(edit self, link: Int) {
 inline fn Simulator.transmit(edit self, now: Int, packet: Packet, releases: [Release]) {
   hop = @hops[packet.hop]
   edit port = @ports[hop.link]
+  if port.round < @round { port.wire.begin_round() }
   port.round = @round
   port.finish = now + port.byte_time * packet.bytes
   port.queue = hop.queue
   port.bytes = packet.bytes
 
-  arrival = port.finish + port.latency
+  arrival = port.wire.carry(port.finish, @pacing)
   if hop.is_last {
     release = releases[packet.release]
     edit sender = @senders[release.flow]

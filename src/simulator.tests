@@ -14,6 +14,8 @@ type Model {
   tally: Tally,
   packets: List<ModelPacket> = [],
   admitted: Int = 0,
+  pacing: Pacing = :longest,
+  started: List<Int> = [],  // for each link
 }
 
 fn Model.queue(self, packet: ModelPacket) -> Int {
@@ -22,7 +24,8 @@ fn Model.queue(self, packet: ModelPacket) -> Int {
 
 fn Model.link(self, packet: ModelPacket) -> Int { @network.route(packet.release.flow)[packet.hop] }
 
-fn Model.run(edit self, releases: [Release]) {
+fn Model.run(edit self, releases: [Release], pacing: Pacing) {
+  (@pacing, @started) = (pacing, @network.links.map(_ => 0))
   @packets = releases.map(release => ModelPacket { release })
   var now = 0
   while @packets.any(packet => packet.place is not :gone) {
@@ -40,9 +43,12 @@ fn Model.run(edit self, releases: [Release]) {
 }
 
 fn Model.move_on(edit self, now: Int) {
-  var due = List<Int>()
+  // They're in the order in which they were sent, and none gets past one that's still on its way.
+  var due = List<Int>(), blocked = Set<Int>()
   for id, packet in @packets {
-    if packet.place == :crossing(now) { due.push(id) }
+    :crossing(until) = packet.place else continue
+    if until > now { blocked.add(@link(packet)) }
+    if not blocked.has(@link(packet)) { due.push(id) }
   }
 
   for id in due.sorted_by(id => @link(@packets[id])) {
@@ -101,15 +107,24 @@ fn Model.start_if_idle(edit self, link: Int, now: Int) {
   @packets[id].place = :sending(finish)
 
   // What moves on is a copy, since with no latency a packet is in two queues at once.
-  @packets.push(ModelPacket {
-    ..@packets[id],
-    place: :crossing(finish + @network.links[link].latency.longest),
-  })
+  latency = @pacing.time(@network.links[link].latency, link, count: @started[link])
+  @started[link] += 1
+  @packets.push(ModelPacket { ..@packets[id], place: :crossing(finish + latency) })
 }
 
 test "it matches a plain model, with queues that overflow and packets that are late" (seed: u32) {
   var rng = random.new(seed)
   network = samples.busy_ring(edit rng, samples.fast_rates, largest_packet: 3)
+  expect_plain_tally(network, edit rng)
+}
+
+test "it matches a plain model when latencies vary" (seed: u32) {
+  var rng = random.new(seed)
+  network = samples.busy_ring(edit rng, samples.fast_rates, largest_packet: 3)
+  expect_plain_tally(samples.with_ranges(network, edit rng), edit rng)
+}
+
+fn expect_plain_tally(network: Network, edit rng: random.Rng) {
   layout = Layout(network)
   bounds = Bounds {
     queues: layout.queues.map(_ => QueueBound { size: rng.below(16), wait: 0 }),
@@ -126,8 +141,9 @@ test "it matches a plain model, with queues that overflow and packets that are l
         bytes: u32(rng.between(1, 3)),
       })
       .sorted_by(release => release.time)
-    simulator.run_round(releases)
-    model.run(releases)
+    chosen = Pacing.choose(rng.below(pacing.choices), edit rng)
+    simulator.run_round(releases, chosen)
+    model.run(releases, chosen)
     expect simulator.tally() == model.tally
   }
 }
@@ -151,6 +167,29 @@ test "an urgent packet waits for one that has begun, and overtakes one that hasn
       FlowTally { sent: 3, late: 1, worst_delay: 80 + 8 + 80 + 5 },
     ],
   }
+}
+
+test "packets that arrive together keep their order, whatever their priorities" {
+  network = description.parse("""
+    priorities high low
+    link a -> b rate=1000Gbit/s latency=0s..1ns
+    link b -> c rate=1000Gbit/s latency=0s
+    flow brake priority=high packet=1B burst=1B rate=1bit/s route=a,b,c
+    flow first priority=low packet=10B burst=10B rate=1bit/s route=a,b,c
+    flow second priority=low packet=5B burst=5B rate=1bit/s route=a,b,c
+    """)
+  layout = Layout(network)
+  var simulator = Simulator(network, layout, analysis.analyse(network, layout))
+  releases = [(1, 10), (2, 5), (0, 1)].map(((flow, bytes)) => Release {
+    time: 0,
+    flow: u32(flow),
+    bytes: u32(bytes),
+  })
+
+  simulator.run_round(releases, :bunched(100))
+
+  // All three reach b with `first`, which is begun before `brake` is seen.
+  expect simulator.tally().flows.map(flow => flow.worst_delay - (80 + 1000)) == [88, 80, 128]
 }
 
 test "tallies add their counts, and keep the worst of each figure" {
