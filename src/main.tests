@@ -140,6 +140,21 @@ test "queues that are too small overflow, and the run fails" with scenarios {
   })
 }
 
+test "simulate bunches packets up, and so overflows a queue of half the size" with scenarios {
+  with_tool(() => {
+    result = run_command("simulate -", input: bunching)
+    expect result.exit_code == 0 and queue_column(result.stdout, 3, count: 2)[1] >= 600
+    expect run_command("simulate - --shrink-to 50", input: bunching).exit_code == 4
+  })
+}
+
+test "a range with equal ends is simulated as a fixed latency" with scenarios {
+  with_tool(() => {
+    expect run_command("simulate - --packets 6000", input: two_flows.replace("3us", "3us..3000ns"))
+      == run_command("simulate two.net --packets 6000")
+  })
+}
+
 test "a run too short to try every flow says so" with scenarios {
   with_tool(() => {
     expect run_command("simulate tram.net --packets 1").stdout.lines().last()

@@ -172,6 +172,17 @@ test "it leaves links that feed each other in a circle to the simulator" {
   expect Wiring.of(network, Layout(network), loose_bounds(network, delay: 0)) is none
 }
 
+test "it leaves a latency that varies to the simulator, unless that link is idle" {
+  (used, idle, suits) = each(("0s..0.001ns", "0s", false), ("1us..1us", "0s..1s", true))
+  network = description.parse("""
+    priorities only
+    link a -> b rate=1Mbit/s latency={used}
+    link b -> a rate=1Mbit/s latency={idle}
+    flow f priority=only packet=1B burst=1B rate=1bit/s route=a,b
+    """)
+  expect (Wiring.of(network, Layout(network), loose_bounds(network, delay: 0)) is not none) == suits
+}
+
 test "it gives up on a time that's too large for a key" {
   network = description.parse("""
     priorities only

@@ -4,6 +4,7 @@ import random
 import ./analysis { Bounds }
 import ./layout { Layout }
 import ./network { Network }
+import ./pacing { Pacing }
 import ./repeats { Repeats }
 import ./simulator { Simulator, Tally }
 import ./sweep { GaveUp, Sweep }
@@ -109,10 +110,14 @@ fn Trial.sweep_lane(self, lane: Int, wiring: Wiring) -> Tally {
 fn Trial.simulate_lane(self, lane: Int) -> Tally {
   claim result.agrees_with(@bounds)
 
+  // The pacings have a generator of their own, so that the traffic is the same as a sweep's. A
+  // strategy's lanes each begin with a different one, since long rounds may leave no room for more.
+  var pacer = random.stream(@seed, 1 + lanes + lane), choice = lane / Strategy.all.size
   var simulator = Simulator(@network, @layout, @bounds)
   @each_round(lane, (plan, edit rng) => {
     releases = @traffic.releases(plan, edit rng)
-    simulator.run_round(releases)
+    simulator.run_round(releases, Pacing.choose(choice, edit pacer))
+    choice = pacer.below(pacing.choices)
     releases.size
   })
 

@@ -19,11 +19,34 @@ test "no packet is dropped or late in a busy network" (seed: u32, is_fast: Bool,
   expect_safe(network, packets: 3001, seed)
 }
 
+test "no packet is dropped or late when latencies vary" (seed: u32, is_fast: Bool, is_ring: Bool) {
+  var rng = random.new(seed)
+  rates: [Int] = if is_fast { samples.fast_rates } else { [9600, 1_500_000, 100_000_000] }
+  largest_packet = [3, 1500][rng.below(2)]
+  network = if is_ring {
+    samples.busy_ring(edit rng, rates, largest_packet)
+  } else {
+    samples.mesh(edit rng, rates, largest_packet)
+  }
+
+  expect_safe(samples.with_ranges(network, edit rng), packets: 3001, seed)
+}
+
 test "numbers at the ends of their ranges are safe or refused, and never crash" (seed: u32) {
+  expect_safe_or_refused(["0s", "0.001ns", "1s", "431999s", "864000s"], seed)
+}
+
+test "the narrowest and widest latency ranges are safe or refused, and never crash" (seed: u32) {
+  expect_safe_or_refused(
+    ["0s..0.001ns", "0s..1s", "0s..431999s", "1s..863990s", "0s..864000s"],
+    seed,
+  )
+}
+
+fn expect_safe_or_refused(latencies: [Str], seed: Int) {
   var rng = random.new(seed)
   sizes = ["1B", "2B", "1500B", "999999999B", "1000MB"]
   rates = ["1bit/s", "3bit/s", "1kbit/s", "333Gbit/s", "999999999999bit/s", "1000Gbit/s"]
-  latencies = ["0s", "0.001ns", "1s", "431999s", "864000s"]
   for _ in 0..20 {
     var text = "priorities p0 p1\n"
     for link in ["a -> b", "b -> c"] {
@@ -111,7 +134,7 @@ fn plain_run(network: Network, layout: Layout, bounds: Bounds, packets: Size, se
 
   var simulator = Simulator(network, layout, bounds)
   for lane in 0..12 {
-    var rng = random.stream(seed, 1 + lane)
+    var rng = random.stream(seed, 1 + lane), pacer = random.stream(seed, 13 + lane)
     var unsent = packets / 12 + Int(lane < packets % 12), turn = lane / 3
     while unsent > 0 {
       target = targets[turn % targets.size]
@@ -122,7 +145,8 @@ fn plain_run(network: Network, layout: Layout, bounds: Bounds, packets: Size, se
       }
 
       releases = plan.releases(network, limit: min(unsent, 1 << 22), edit rng)
-      simulator.run_round(releases)
+      choice = if turn < 4 { turn } else { pacer.below(4) }
+      simulator.run_round(releases, Pacing.choose(choice, edit pacer))
       unsent -= releases.size
       turn += 4
     }
@@ -152,7 +176,9 @@ test "a run is the plain version's, even with queues that are too small" (
     samples.mesh(edit rng, rates, largest_packet)
   }
 
-  expect_plain_run(network, packets: 2000, seed, percent: [100, 100, 90, 40][rng.below(4)])
+  percent = [100, 100, 90, 40][rng.below(4)]
+  expect_plain_run(network, packets: 2000, seed, percent)
+  expect_plain_run(samples.with_ranges(network, edit rng), packets: 500, seed, percent)
 }
 
 test "the sample tram's run is the plain version's" {

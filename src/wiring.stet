@@ -61,7 +61,8 @@ pub spec fn Wiring.has_limits_of(self, bounds: Bounds) -> Bool {
     and every id, bound in @delay_bounds { bound == bounds.delays[id] }
 }
 
-// Returns none if the network doesn't suit a sweep, as when its links feed each other in a circle.
+// Returns none if the network doesn't suit a sweep, as when its links feed each other in a circle,
+// or one that has traffic has a latency that varies.
 pub fn Wiring.of(network: Network, layout: Layout, bounds: Bounds) -> Wiring? {
   claim if result is some(wiring) { wiring.has_limits_of(bounds) }
 
@@ -105,6 +106,7 @@ fn stages_of(network: Network, layout: Layout) -> List<Stage>? {
     end_queue = layout.queues.partition_point(queue => queue.link <= id)
     if end_queue - first_queue > max_queues_per_link { return none }
     if first_queue == end_queue { continue }
+    if network.links[id].latency.jitter() > 0 { return none }
 
     (byte_time, latency) = (network.links[id].byte_time(), network.links[id].latency.longest)
     stages.push(Stage { link: id, byte_time, latency, first_queue, end_queue })
