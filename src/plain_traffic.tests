@@ -89,11 +89,11 @@ fn travel_time(network: Network, visit: Visit, link: Size) -> Int {
 }
 
 // Returns from 1 to `limit` releases, in order of time. A round is usually twice as long as its
-// flows' bursts, but a few are far longer, since a busy link's queues can take that long to peak.
+// flows' bunches, but a few are far longer, since a busy link's queues can take that long to peak.
 pub fn Plan.releases(self, network: Network, limit: Int, edit rng: random.Rng) -> List<Release> {
   require limit >= 1
 
-  var length = 2 * @starts.sum(start => packets_per_burst(network.flows[start.flow]))
+  var length = 2 * @starts.sum(start => packets_per_bunch(network, start.flow))
   while length < limit and rng.below(3) == 0 { length *= 2 }
   length = min(length, limit)
 
@@ -120,6 +120,18 @@ pub fn Plan.releases(self, network: Network, limit: Int, edit rng: random.Rng) -
 fn is_sooner(a: (Int, Int), b: (Int, Int)) -> Bool { a < b }
 
 fn packets_per_burst(flow: Flow) -> Int { flow.burst.ceil_div(flow.packet) }
+
+// A burst, and the whole packets that follow it within the ranges on the way to its last queue.
+fn packets_per_bunch(network: Network, id: Size) -> Int {
+  (flow, route) = (network.flows[id], network.route(id))
+  var earned: i128 = 0
+  for link in route[..route.size - 1] {
+    latency = network.links[link].latency
+    earned += i128(flow.rate) * (latency.longest - latency.shortest)
+  }
+
+  packets_per_burst(flow) + Int(earned / from_bytes(flow.packet))
+}
 
 // At time t, the bucket holds `rate * t - spent` picobits, or its burst if that's less.
 type Source { spent: i128, next_bytes: Int }

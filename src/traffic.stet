@@ -2,6 +2,7 @@
 import random
 import ./analysis { Bounds }
 import ./buckets { Bucket, Start }
+import ./curves { from_bytes }
 import ./erratic
 import ./greedy
 import ./layout { Layout, are_in_order }
@@ -35,6 +36,7 @@ pub type Traffic {
   bounds: read Bounds,
   priorities: List<Size>,      // for each flow
   buckets: List<Bucket>,       // for each flow
+  bunches: List<Int>,          // for each flow, the most packets that can reach a queue at once
   approaches: List<Approach>,  // for each queue
 }
   claim are_in_order(@layout.queues) and @approaches.size == @layout.queues.size
@@ -89,11 +91,20 @@ pub fn Traffic.new(network: Network, layout: Layout, bounds: Bounds) -> Traffic 
     bounds,
     priorities,
     buckets: network.flows.map(flow => Bucket(flow)),
+    bunches: List.filled_by(network.flows.size, flow => largest_bunch(network, flow)),
     approaches,
   }
 }
 
-// A full packet that's sent then reaches the link at `meeting`, if nothing is in its way.
+// A flow's burst, and the packets that can catch up with it on the links before its last queue.
+fn largest_bunch(network: Network, id: Size) -> Int {
+  (flow, route) = (network.flows[id], network.route(id))
+  jitter = route[..route.size - 1].sum(link => network.links[link].latency.jitter())
+  flow.burst.ceil_div(flow.packet) + Int(i128(flow.rate) * jitter / from_bytes(flow.packet))
+}
+
+// A full packet that's sent then reaches the link at `meeting`, if nothing is in its way and each
+// link takes its longest time.
 fn start_to_meet(network: Network, byte_times: [Int], flow: Size, link: Size) -> Start {
   var time = meeting
   for id in network.route(flow) {
@@ -162,7 +173,7 @@ pub fn Traffic.scattered(self, limit: Int, edit rng: random.Rng) -> Plan {
 
 fn some_fraction(time: Int, edit rng: random.Rng) -> Int { time >> rng.below(8) }
 
-// A round is usually twice as long as its flows' bursts, but a few are far longer, since a busy
+// A round is usually twice as long as its flows' bunches, but a few are far longer, since a busy
 // link's queues can take that long to peak.
 fn Traffic.plan(
   self,
@@ -174,7 +185,7 @@ fn Traffic.plan(
   require limit >= 1
   proved require starts.all_distinct(start => start.flow)
 
-  var length = 2 * starts.sum(start => Int(@buckets[start.flow].packets_per_burst))
+  var length = 2 * starts.sum(start => min(@bunches[start.flow], limit))
   while length < limit and rng.below(3) == 0 { length *= 2 }
   Plan { starts, manner, length: min(length, limit) }
 }

@@ -123,6 +123,7 @@ test "it makes the plain version's traffic" (seed: u32, is_fast: Bool, is_tiny: 
   rates: [Int] = if is_fast { samples.fast_rates } else { [9600, 1_500_000, 100_000_000] }
   network = samples.mesh(edit rng, rates, largest_packet: if is_tiny { 3 } else { 1500 })
   expect_plain_traffic(network, edit rng)
+  expect_plain_traffic(samples.with_ranges(network, edit rng), edit rng)
 }
 
 test "it makes the plain version's traffic from huge bursts and days-long pauses" (seed: u32) {

@@ -102,6 +102,26 @@ test "no timing of three flows over two links breaks a bound" {
   expect (simulator.tally().dropped(), simulator.tally().late()) == (0, 0)
 }
 
+// Each link can bunch up 500 packets, though the flow's burst is only one.
+test "a lone flow fills its queues and reaches its bound, however wide the ranges" (seed: u32) {
+  network = description.parse("""
+    priorities only
+    link a -> b rate=8Mbit/s latency=0s..1s
+    link b -> c rate=8Mbit/s latency=5s..6s
+    link c -> d rate=8Mbit/s latency=0s
+    flow f priority=only packet=100B burst=100B rate=400kbit/s route=a,b,c,d
+    """)
+  layout = Layout(network)
+  bounds = analysis.analyse(network, layout)
+  tally = run(network, layout, bounds, packets: 12 * 1001, seed)
+
+  for id in 1..3 {
+    expect tally.queues[id].peak >= bounds.queues[id].size * 99 / 100
+  }
+
+  expect tally.flows[0].worst_delay >= bounds.delays[0] / 100 * 99 and tally.is_clean()
+}
+
 // The loosest queues are two hops after a slow link, since only the latest link's shaping counts.
 test "in the sample tram, each queue gets 40% full and each flow reaches half of its bound" {
   network = description.parse(tram)
