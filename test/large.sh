@@ -32,5 +32,10 @@ started=$(date +%s)
 "$PROGRAM" simulate large.net --packets 5000000 > results
 [ "$(tail -n 1 results)" = 'passed: 5,000,000 packets sent, 0 dropped, 0 late' ]
 
+# The same with a range on every link, which only the event simulator takes.
+sed 's/latency=[0-9]*us/&..2ms/' large.net > ranges.net
+"$PROGRAM" simulate ranges.net --packets 5000000 > results
+[ "$(tail -n 1 results)" = 'passed: 5,000,000 packets sent, 0 dropped, 0 late' ]
+
 seconds=$(($(date +%s) - started))
 [ "$seconds" -le 30 ] || { echo "it took $seconds seconds"; exit 1; }
