@@ -250,16 +250,40 @@ spec fn Step.moves_on(self, visits: [Visit], flows: [Flow], wait: Time, latency:
   }
 }
 
-// What must never happen, said without any curves. No queue is too small for one of its packets, or
-// for a burst that starts there. No delay bound is missed by a lone packet that finds the largest
-// less urgent one just begun on each of its links.
+// What must never happen, said without any curves. No queue is too small for one of its packets,
+// for a burst that starts there, or for what the links before it can bunch up of one flow. No delay
+// bound is missed by a lone packet that finds the largest less urgent one just begun on each of its
+// links, and takes their longest times.
 pub spec fn Bounds.do_no_plain_harm(self, network: Network, layout: Layout) -> Bool {
   every id, path in layout.paths {
     flow = network.flows[id]
     @queues[path[0].queue].size >= flow.burst
       and (every place in path { @queues[place.queue].size >= flow.packet })
+      and (every hop in 1..path.size {
+        picobits(@queues[path[hop].queue].size)
+          >= bunched_up(flow, network.route(id)[..hop], network)
+      })
       and @delays[id] >= blocked_trip(flow, path, network, layout)
   }
+}
+
+// If each link holds a flow's first packet and hurries the rest, they all catch up with it, as far
+// as the last link has had the time to send them.
+spec fn bunched_up(flow: Flow, route: [u32], network: Network) -> Int {
+  last = route[route.size - 1]
+  last_rate = network.links.get(last)?.rate else 0
+  min(
+    picobits(flow.burst) + flow.rate * time_to_catch_up(route, network),
+    picobits(flow.packet) + last_rate * time_to_catch_up([last], network),
+  )
+}
+
+spec fn time_to_catch_up(route: [u32], network: Network) -> Int {
+  route.sum(id => if network.links.get(id) is some(link) {
+    link.latency.longest - link.latency.shortest
+  } else {
+    0
+  })
 }
 
 spec fn blocked_trip(flow: Flow, path: [Place], network: Network, layout: Layout) -> Int {

@@ -5,7 +5,7 @@ part of analysis
 // Each span that's claimed of a queue includes a single instant.
 proof fn instant_is_allowed_for(contest: Contest, bound: QueueBound, bytes: Int) {
   require contest.is_bounded_by(bound), bytes >= 1, picobits(bytes) <= contest.offered(0)
-  claim bound.size >= bytes
+  claim bound.size >= bytes and picobits(bound.size) >= contest.offered(0)
   claim bound.wait >= (contest.queue.blocking + bytes) * contest.link.byte_time()
 
   // Within the wait, the link has sent both the packet in the way and these bytes.
@@ -70,6 +70,60 @@ proof fn input_is_offered(contest: Contest, at: Int) {
   claim contest.inputs[at].line.burst <= contest.offered(0)
 }
 
+proof fn passage_bunches_up(passage: Passage, service: Service, total: Arrival) {
+  require passage.is_safe_in(service, total)
+
+  spec width = passage.latency.longest - passage.latency.shortest
+  claim passage.after.burst >= passage.before.burst + passage.flow.rate * width
+
+  prove passage.bounds_burst()
+  prove passage.share.at(0) == 0
+  prove bucket_at(passage.before, passage.flow, 0 + width + 0) - passage.share.at(0)
+      <= bucket_at(passage.after, passage.flow, 0)
+    or bucket_at(passage.before, passage.flow, 0 + width + passage.wait)
+      <= bucket_at(passage.after, passage.flow, 0)
+}
+
+proof fn trip_bunches_up(
+  working: Working,
+  bounds: Bounds,
+  network: Network,
+  layout: Layout,
+  id: Int,
+  hops: Int,
+) {
+  require layout.fits(network), working.justifies(bounds, network, layout)
+  require 0 <= id < layout.paths.size, 0 <= hops <= layout.paths[id].size
+  decreases hops
+
+  spec (flow, path) = (network.flows[id], layout.paths[id][..hops])
+  spec route = network.route(id)
+  claim time_to_catch_up(route[..hops], network) >= 0
+  claim journey_after(working.steps, network, id, path).burst
+    >= picobits(flow.burst) + flow.rate * time_to_catch_up(route[..hops], network)
+
+  if hops > 0 {
+    trip_bunches_up(working, bounds, network, layout, id, hops - 1)
+    place = layout.paths[id][hops - 1]
+    (step, bound) = (working.steps[place.queue], bounds.queues[place.queue])
+    prove step.is_safe(place.queue, bound, network, layout)
+    passage = Passage {
+      flow,
+      before: step.before[id],
+      after: step.after[id],
+      share: step.shares[place.slot],
+      wait: bound.wait,
+      latency: network.links[layout.queues[place.queue].link].latency,
+    }
+
+    passage_bunches_up(passage, step.service, step.total)
+    prove route[..hops] == route[..hops - 1] + [route[hops - 1]]
+    prove time_to_catch_up(route[..hops], network)
+      == time_to_catch_up(route[..hops - 1], network)
+        + (passage.latency.longest - passage.latency.shortest)
+  }
+}
+
 proof fn hop_does_no_harm(
   working: Working,
   bounds: Bounds,
@@ -83,7 +137,12 @@ proof fn hop_does_no_harm(
 
   spec (flow, place) = (network.flows[id], layout.paths[id][hop])
   spec step = working.steps[place.queue]
+  spec crossed = network.route(id)[..hop]
   claim bounds.queues[place.queue].size >= if hop == 0 { flow.burst } else { flow.packet }
+  claim if hop > 0 {
+    picobits(bounds.queues[place.queue].size) >= bunched_up(flow, crossed, network)
+  }
+
   claim step.after[id].least_delay()
     >= step.before[id].least_delay() + blocked_trip(flow, [place], network, layout)
 
@@ -97,7 +156,23 @@ proof fn hop_does_no_harm(
   visit_is_in_sum(step.inputs[visit.input].bucket, alike, network.flows, step.before, visit)
   visit_is_in_sum(step.total, visits, network.flows, step.before, visit)
   input_is_offered(contest, visit.input)
-  prove if hop == 0 { step.before[id].burst == picobits(flow.burst) }
+  trip_bunches_up(working, bounds, network, layout, id, hop)
+  prove step.before[id].burst
+    >= picobits(flow.burst) + flow.rate * time_to_catch_up(crossed, network)
+  prove step.before[id].burst >= picobits(flow.burst)
+  if hop > 0 {
+    last = layout.paths[id][hop - 1]
+    link = network.links[layout.queues[last.queue].link]
+    prove layout.feeders(place.queue)[visit.input] == last.queue
+    prove step.inputs[visit.input].line.burst
+      >= min(most_at_once(link, flow.packet), step.before[id].burst)
+    prove most_at_once(link, flow.packet) >= picobits(flow.packet)
+    prove crossed[hop - 1] == layout.queues[last.queue].link
+    prove time_to_catch_up([crossed[hop - 1]], network)
+      == link.latency.longest - link.latency.shortest
+    prove contest.offered(0) >= bunched_up(flow, crossed, network)
+  }
+
   instant_is_allowed_for(contest, bound, if hop == 0 { flow.burst } else { flow.packet })
   if step.service.latency <= max_time { service_starts_late(contest, step.service) }
   passage = Passage {
@@ -153,6 +228,15 @@ proof fn safe_bounds_do_no_plain_harm(
     every hop, place in path {
       bounds.queues[place.queue].size
         >= if hop == 0 { network.flows[id].burst } else { network.flows[id].packet }
+    }
+  } by {
+    hop_does_no_harm(working, bounds, network, layout, id, hop)
+  }
+
+  prove every id, path in layout.paths {
+    every hop in 1..path.size {
+      picobits(bounds.queues[path[hop].queue].size)
+        >= bunched_up(network.flows[id], network.route(id)[..hop], network)
     }
   } by {
     hop_does_no_harm(working, bounds, network, layout, id, hop)
