@@ -62,19 +62,14 @@ pub inline fn Wire.begin_round(edit self) {
 }
 
 // Returns when a packet arrives, if its last bit is sent at `finish`.
-pub inline fn Wire.carry(edit self, finish: Int, pacing: Pacing) -> Int {
+pub fn Wire.carry(edit self, finish: Int, pacing: Pacing) -> Int {
   require finish >= @finish
 
   // It keeps to the range, and doesn't overtake.
   claim @latency == old @latency and @latency.shortest <= result - finish <= @latency.longest
   claim result >= old @arrival and @arrival == result
 
-  time = if @latency.jitter() == 0 {
-    @latency.longest
-  } else {
-    pacing.time(@latency, @link, @count)
-  }
-
+  time = pacing.time(@latency, @link, @count)
   (@count, @finish, @arrival) = (@count + 1, finish, max(finish + time, @arrival))
   @arrival
 }

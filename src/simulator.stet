@@ -193,7 +193,6 @@ fn Simulator.run_events_before(edit self, end: Int, releases: [Release]) {
     if rank < @ports.size {
       @arrive(time, @take_arrival(rank), releases)
     } else {
-      @events.pop(is_earlier)
       @start_next(time, rank - @ports.size, releases)
     }
   }
@@ -231,10 +230,11 @@ inline fn Simulator.arrive(edit self, now: Int, packet: Packet, releases: [Relea
   is_first_to_wait = port.backlogged.is_empty()
   if buffer.packets.is_empty() { port.backlogged.push(hop.queue, is_more_urgent) }
   buffer.packets.push_back(packet)
-  if is_first_to_wait { @schedule_finish(hop.link) }
+  if is_first_to_wait { @events.push(@finish_of(hop.link), is_earlier) }
 }
 
-// A link has finished a packet, and others are waiting.
+// The first event is a link's finish, and other packets are waiting. Its next finish takes that
+// event's place, which stays first meanwhile, since sending only schedules later ones.
 inline fn Simulator.start_next(edit self, now: Int, link: Int, releases: [Release]) {
   edit port = @ports[link]
   @buffers[port.queue].used -= port.bytes
@@ -245,23 +245,34 @@ inline fn Simulator.start_next(edit self, now: Int, link: Int, releases: [Releas
   if packets.is_empty() { port.backlogged.pop(is_more_urgent) }
 
   @transmit(now, packet, releases)
-  if not @ports[link].backlogged.is_empty() { @schedule_finish(link) }
+  if @ports[link].backlogged.is_empty() {
+    @events.pop(is_earlier)
+  } else {
+    @events.replace_first(@finish_of(link), is_earlier)
+  }
 }
 
-inline fn Simulator.schedule_finish(edit self, link: Int) {
-  @events.push(Event { time: @ports[link].finish, rank: u32(link + @ports.size) }, is_earlier)
+inline fn Simulator.finish_of(self, link: Int) -> Event {
+  Event { time: @ports[link].finish, rank: u32(link + @ports.size) }
 }
 
 inline fn Simulator.transmit(edit self, now: Int, packet: Packet, releases: [Release]) {
   hop = @hops[packet.hop]
   edit port = @ports[hop.link]
-  if port.round < @round { port.wire.begin_round() }
+  is_first = port.round < @round
   port.round = @round
   port.finish = now + port.byte_time * packet.bytes
   port.queue = hop.queue
   port.bytes = packet.bytes
 
-  arrival = port.wire.carry(port.finish, @pacing)
+  // A fixed latency keeps the packets in order by itself.
+  arrival = if port.wire.latency.jitter() == 0 {
+    port.finish + port.wire.latency.longest
+  } else {
+    if is_first { port.wire.begin_round() }
+    port.wire.carry(port.finish, @pacing)
+  }
+
   if hop.is_last {
     release = releases[packet.release]
     edit sender = @senders[release.flow]
