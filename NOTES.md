@@ -1,5 +1,11 @@
 # Notes
 
+## Open questions
+- **Should the remark on short runs count the packets that a range bunches up?** It only counts bursts,
+  as the ticket says. A round is made long enough for a bunch, but still has at most a twelfth of the
+  packets. So with the usual million, a queue behind 0s to 1s of latency, with 200,000 packets a second,
+  passes at half of its size with no remark. The alternative is to add those packets to W, below.
+
 ## Rules that must always hold
 1. Traffic that keeps to its buckets never overflows a queue of the size that I was given, even
    though packets arrive and leave whole, and however the latencies vary within their ranges.
@@ -41,6 +47,8 @@
 - If a packet arrives just as another finishes, both count against the queue.
 - A simulation sends exactly the packets that were asked for, and its seed decides the result, with
   the latencies. If they're too few to reach every flow, its last line says so.
+- Some rounds draw the latencies at random, some bunch packets up on purpose, and some give every packet
+  the longest time. A range on a link that no flow crosses changes nothing.
 - A round has at most a twelfth of the packets, and at most 4,194,304. Let W be the packets in all of
   the flows' bursts, each rounded up. If W is over 4,194,304, the last line ends `(bursts were cut
   short)`. Otherwise, with fewer than 12 × W packets, it also says to try that many. That goes for

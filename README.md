@@ -10,7 +10,8 @@ simulated bursts. Build it with `stet build -o tmp/tramq`, and try the sample tr
 `size` prints each queue's size in bytes and each flow's delay bound. `simulate` sends packets through
 queues of those sizes, and prints how full each got and how near each flow came to its bound. A file
 named `-` is standard input. On four cores, 5,000 flows take about 5 ms to size, and 30 million of
-their packets take a little over a second to simulate. `sh slow/load.sh tmp/tramq` times that.
+their packets take a little over a second to simulate. `sh slow/load.sh tmp/tramq` times that. If
+latencies vary, 5 million packets take about as long.
 
 | Exit code | Meaning |
 |-|-|
@@ -25,12 +26,15 @@ their packets take a little over a second to simulate. `sh slow/load.sh tmp/tram
 
     priorities brake video    # the most urgent first
     link cab <-> switch  rate=100Mbit/s latency=4us
-    link switch -> bogie rate=10Mbit/s  latency=4us
+    link switch -> bogie rate=10Mbit/s  latency=2.5us..40us
     flow stop priority=brake packet=84B burst=168B rate=134.4kbit/s route=cab,switch,bogie
 
 - A **link** has a first-in, first-out queue for each priority at its sending end. It always starts on
   the most urgent packet that's waiting, and never interrupts one. The whole packet reaches the next
   queue `latency` after its last bit was sent. `<->` declares a link each way.
+- A `latency` that varies is written `SHORTEST..LONGEST`, each with its unit. Each packet may take any
+  time in the range, but a link's packets arrive in the order in which they were sent, and several may
+  arrive at once. Giving just the longest time isn't safe, since it leaves out that bunching.
 - A **flow** sends packets of at most `packet`, counting all that they take on the wire. In any span of
   time it sends at most `burst` plus `rate` times that span.
 - Every field is required, in any order. Declare priorities and links above the flows that use them.
@@ -49,6 +53,8 @@ Each queue is analysed after those that it depends on, in exact integers.
    greatest vertical and horizontal distances between the curves are its size and its wait.
 3. Deconvolving a flow's bucket by its share of the queue gives its bucket at the next hop. Its delay
    bound is the lower of the sum of its waits, and its delay through the convolution of its shares.
+4. A link whose latencies differ by J may deliver in any span what it could have sent in one that's J
+   longer. That adds to each flow's bucket, and to the link's own curve. Delays count the longest latency.
 
 The bounds can be generous. In the sample, the simulator fills most queues to over 90%. At the lowest
 priority of a busy line of 12 switches it fills some to only 2%, and on a longer line far less.
@@ -59,13 +65,16 @@ urgent packet. In *scattered* rounds the times, sizes and pauses are random. If 
 round to hold every flow's whole burst, its last line says that bursts were cut short, and how many
 packets would be enough, if any would.
 
+Each round also chooses how latencies vary. They're drawn at random, or all the longest, or *bunched*: each
+link holds its first packet for the longest time and hurries those behind it, once or again and again.
+
 There are two simulators, which give the same results. The *sweep* (src/sweep.stet) takes thousands of
 packets through one link at a time, and only counts the packets of a round that it has run before. It
 gives up if a packet is dropped or late, and the *event simulator* (src/simulator.stet), which is about
 four times slower, starts that part of the run again. So a run that `--shrink-to` makes overflow is
-slower. The event simulator also takes what doesn't suit a sweep: links that feed each other in a
-circle, over 16 priorities on a link, packets of over 65,535 bytes, huge bursts, and very slow links or
-very long times.
+slower. The event simulator also takes what doesn't suit a sweep: latencies that vary, links that
+feed each other in a circle, over 16 priorities on a link, packets of over 65,535 bytes, huge bursts, and
+very slow links or very long times.
 
 ## What's proved, and what's tested
 
@@ -78,13 +87,14 @@ the tally that are handed to the report.
 - **An overloaded or circular network gets no sizes,** and no simulation (src/layout.stet). Each flow
   keeps the name and the route that it was added with, and no route is empty (src/network.stet).
 - **Every hop of every route is counted,** in the queue of its link and priority.
-- **Each queue's size and wait allow for** all that its flows can bring, the largest less urgent packet,
-  all more urgent traffic, and a packet keeping its room until it has all gone. **Each flow's delay bound
-  allows for** every queue on its route, and each link's latency. These are the inequalities of network
-  calculus, in src/safety.stet, for every span of whole picoseconds up to 106 days. `size` only prints
-  bounds that meet them.
-- **No queue is too small** for one of its packets, or for any one burst that starts there. No delay
-  bound is missed by a lone packet that finds the largest less urgent one just begun on each link.
+- **Each queue's size and wait allow for** all that its flows can bring, however earlier latencies
+  vary, the largest less urgent packet, all more urgent traffic, and a packet keeping its room until it
+  has all gone. **Each flow's delay bound allows for** every queue on its route, and each link's longest
+  latency. These are the inequalities of network calculus, in src/safety.stet, for every span of whole
+  picoseconds up to 106 days. `size` only prints bounds that meet them.
+- **No queue is too small** for one of its packets, for any one burst that starts there, or for what
+  the links before it can bunch up of any one flow. No delay bound is missed by a lone packet that finds
+  the largest less urgent one just begun on each link, and takes the longest latencies.
 - **A flow is only refused as too slow** at a queue where both ways of bounding its delay give over 10
   days. That a queue is only refused if its own wait is that long is only tested.
 - **Each operation on curves** meets its min-plus definition or errs on the safe side of it
@@ -94,6 +104,9 @@ the tally that are handed to the report.
 - **The simulated sources keep to their buckets.** In each round, the releases are in order of time, no
   packet is too large, and no flow sends more than it may in any span of time (src/buckets.stet).
   Handing the buckets to the sources, and their releases to a simulator, is only tested.
+- **A simulated latency keeps to its range,** and gives no packet an earlier arrival than the one sent
+  before it (src/pacing.stet). That the event simulator uses those times, and keeps the order of packets
+  that arrive together, is only tested.
 - **A simulation only exits with 0** if its tally has no dropped packet, and no delay over its bound.
   No peak in it is over its queue's size. That holds for either simulator.
 - **Parts of the sweep.** A packet's hop, release, size, time and rank read back as they were packed,
@@ -105,9 +118,10 @@ the tally that are handed to the report.
 
 - **That bounds which meet those inequalities hold for real packets.** That step is the theorems of
   network calculus, which are taken on trust. The tests work cases by hand, simulate random networks
-  loaded to as much as 100%, try the ends of every range, and sweep the timing of one small network.
-- That the bounds aren't needlessly large, that a sound network is accepted, and that the sources send
-  as much as they may.
+  loaded to as much as 100%, with fixed and varying latencies, try the ends of every range, and sweep the
+  timing of one small network.
+- That the bounds aren't needlessly large, that a sound network is accepted, that the sources send as
+  much as they may, and that the links bunch packets up.
 - That a simulation with no remark has sent every flow's whole burst at once.
 - That `simulate` tries the sizes that `size` prints, or the share of them that was asked for.
 - That a tally is what really happened. The event simulator is compared with a plain
