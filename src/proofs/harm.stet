@@ -43,12 +43,8 @@ proof fn passage_takes_time(passage: Passage, service: Service, total: Arrival, 
 
   Passage { flow, before, after, share, .. } = passage
   latency = passage.latency.longest
-  prove if share.latency < least {
-    share.at(share.latency + 1)
-      <= service.at(share.latency + 1) - (total.at(1) - bucket_at(before, flow, 1))
-  }
 
-  // So a share starts no sooner than its queue's service does, and convolving adds that lag.
+  // A share starts no sooner than its queue's service does, and convolving adds that lag.
   prove share.latency >= least
   prove after.service.at(before.least_delay() + (least + latency))
     <= before.service.at(before.least_delay()) + share.at(least + latency - latency)
@@ -76,12 +72,8 @@ proof fn passage_bunches_up(passage: Passage, service: Service, total: Arrival) 
   spec width = passage.latency.longest - passage.latency.shortest
   claim passage.after.burst >= passage.before.burst + passage.flow.rate * width
 
-  prove passage.bounds_burst()
+  // A share has served nothing at its start, so neither way of bounding the burst takes any off.
   prove passage.share.at(0) == 0
-  prove bucket_at(passage.before, passage.flow, 0 + width + 0) - passage.share.at(0)
-      <= bucket_at(passage.after, passage.flow, 0)
-    or bucket_at(passage.before, passage.flow, 0 + width + passage.wait)
-      <= bucket_at(passage.after, passage.flow, 0)
 }
 
 proof fn trip_bunches_up(
@@ -117,10 +109,6 @@ proof fn trip_bunches_up(
     }
 
     passage_bunches_up(passage, step.service, step.total)
-    prove route[..hops] == route[..hops - 1] + [route[hops - 1]]
-    prove time_to_catch_up(route[..hops], network)
-      == time_to_catch_up(route[..hops - 1], network)
-        + (passage.latency.longest - passage.latency.shortest)
   }
 }
 
@@ -154,23 +142,19 @@ proof fn hop_does_no_harm(
   alike = visits.filter(each => each.input == visit.input)
   prove (layout.feeders(place.queue)[visit.input] == sources) == (hop == 0)
   visit_is_in_sum(step.inputs[visit.input].bucket, alike, network.flows, step.before, visit)
-  visit_is_in_sum(step.total, visits, network.flows, step.before, visit)
   input_is_offered(contest, visit.input)
   trip_bunches_up(working, bounds, network, layout, id, hop)
   prove step.before[id].burst
     >= picobits(flow.burst) + flow.rate * time_to_catch_up(crossed, network)
-  prove step.before[id].burst >= picobits(flow.burst)
   if hop > 0 {
     last = layout.paths[id][hop - 1]
     link = network.links[layout.queues[last.queue].link]
     prove layout.feeders(place.queue)[visit.input] == last.queue
     prove step.inputs[visit.input].line.burst
       >= min(most_at_once(link, flow.packet), step.before[id].burst)
-    prove most_at_once(link, flow.packet) >= picobits(flow.packet)
     prove crossed[hop - 1] == layout.queues[last.queue].link
     prove time_to_catch_up([crossed[hop - 1]], network)
       == link.latency.longest - link.latency.shortest
-    prove contest.offered(0) >= bunched_up(flow, crossed, network)
   }
 
   instant_is_allowed_for(contest, bound, if hop == 0 { flow.burst } else { flow.packet })
