@@ -4,7 +4,7 @@
 - **Should the remark on short runs count the packets that a range bunches up?** It only counts bursts,
   as the ticket says. A round is made long enough for a bunch, but still has at most a twelfth of the
   packets. So with the usual million, a queue behind 0s to 1s of latency, with 200,000 packets a second,
-  passes at half of its size with no remark. The alternative is to add those packets to W, below.
+  only fills to 42%, with no remark. The alternative is to add those packets to W, below.
 
 ## Rules that must always hold
 1. Traffic that keeps to its buckets never overflows a queue of the size that I was given, even

@@ -104,9 +104,9 @@ the tally that are handed to the report.
 - **The simulated sources keep to their buckets.** In each round, the releases are in order of time, no
   packet is too large, and no flow sends more than it may in any span of time (src/buckets.stet).
   Handing the buckets to the sources, and their releases to a simulator, is only tested.
-- **A simulated latency keeps to its range,** and gives no packet an earlier arrival than the one sent
-  before it (src/pacing.stet). That the event simulator uses those times, and keeps the order of packets
-  that arrive together, is only tested.
+- **A simulated latency that varies keeps to its range,** and gives no packet an earlier arrival than the
+  one sent before it (src/pacing.stet). That the event simulator uses those times, and keeps the order of
+  packets that arrive together, is only tested.
 - **A simulation only exits with 0** if its tally has no dropped packet, and no delay over its bound.
   No peak in it is over its queue's size. That holds for either simulator.
 - **Parts of the sweep.** A packet's hop, release, size, time and rank read back as they were packed,

@@ -145,6 +145,10 @@ test "simulate bunches packets up, and so overflows a queue of half the size" wi
     result = run_command("simulate -", input: bunching)
     expect result.exit_code == 0 and queue_column(result.stdout, 3, count: 2)[1] >= 600
     expect run_command("simulate - --shrink-to 50", input: bunching).exit_code == 4
+
+    // At half size, a's queue can't hold a packet. At 70% it can, and a bunch overflows b's.
+    shrunk = run_command("simulate - --shrink-to 70 --packets 1000", input: bunching)
+    expect queue_column(shrunk.stdout, 5, count: 2)[1] > 0
   })
 }
 
