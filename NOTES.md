@@ -1,23 +1,27 @@
 # Notes
 
 ## Open questions
-- **Should the remark on short runs count the packets that a range bunches up?** It only counts bursts,
-  as the ticket says. A round is made long enough for a bunch, but still has at most a twelfth of the
-  packets. So with the usual million, a queue behind 0s to 1s of latency, with 200,000 packets a second,
-  only fills to 42%, with no remark. The alternative is to add those packets to W, below.
+- **May a `memory` be over 1000MB?** The ticket only gives its least value. It's read like every other
+  size, so a larger one is refused, though a node's queues may need up to 10^15 bytes.
 
 ## Rules that must always hold
 1. Traffic that keeps to its buckets never overflows a queue of the size that I was given, even
-   though packets arrive and leave whole, and however the latencies vary within their ranges.
+   though packets arrive and leave whole, and however the latencies vary within their ranges. That
+   goes for a queue of cells too, whatever the mix of lengths from each flow's `smallest` to its `packet`.
 2. No such packet takes longer than its flow's delay bound, even if it has to wait behind a less
    urgent one that has already begun, and however the latencies vary.
 3. Every rounding is towards safety, from the description that I write to the figures that I read.
 4. An overloaded link, a circular dependency or a malformed description gets me a reason, and never
    a size.
-5. The simulator's traffic keeps to its buckets, a simulated link keeps to its range and to its
-   packets' order, and every overflow or late packet is reported.
-6. A few thousand flows and several million packets take seconds, even with a range on every link.
+5. The simulator's traffic keeps to its buckets and its packets' lengths, a simulated link keeps to its
+   range and to its packets' order, and every overflow or late packet is reported.
+6. A few thousand flows and several million packets take seconds, even with a range on every link, or
+   cells at every node.
 7. A simulation with no remark on its last line has sent every flow's whole burst at once.
+8. `check` only exits with 0 if every given memory holds all of its node's safe queues at once, and no
+   packet can miss a given deadline.
+9. A description with no `node`, `smallest` or `deadline` pays nothing for them, in its figures or in
+   speed.
 
 ## Other rules
 - Sizes are in bytes, and a packet keeps all of its room until its last bit has been sent.
@@ -50,6 +54,24 @@
 - Some rounds draw the latencies at random, some bunch packets up on purpose, and some give every packet
   the longest time. A range on a link that no flow crosses changes nothing.
 - A round has at most a twelfth of the packets, and at most 4,194,304. Let W be the packets in all of
-  the flows' bursts, each rounded up. If W is over 4,194,304, the last line ends `(bursts were cut
-  short)`. Otherwise, with fewer than 12 × W packets, it also says to try that many. That goes for
-  `FAILED` too, but if a flow sent nothing, that remark stands alone.
+  the flows' bunches, each rounded up. A bunch is a flow's burst, and what its rate sends in the summed
+  widths of the ranges on its route, apart from the last link's. It's divided by `smallest` if the flow
+  has any queue with cells of over 1B, and otherwise by `packet`.
+- If W is over 4,194,304, the last line ends `(bursts were cut short)`. Otherwise, with fewer than
+  12 × W packets, it also says to try that many. That goes for `FAILED` too, but if a flow sent nothing,
+  that remark stands alone.
+- A `node` line goes anywhere below a link that names the node, once at most, with a `cell`, a `memory`
+  or both. It covers every link that leaves the node, even one that's declared further down.
+- `smallest` is from 1B to the flow's `packet`. A `deadline` is whole nanoseconds, from 1ns to 10 days.
+- A queue that needs S bytes gets the whole part of S × K cells, where K is the most cells per byte that
+  any packet of its flows can take. Cells change no wait or delay bound.
+- Every command refuses a node that has a `node` line and whose queues need over 10^15 bytes in all.
+- Simulated peaks and drops count whole cells, and `--shrink-to` rounds up to a whole cell.
+- A remainder of a burst that's shorter than `smallest` is left unsent, and the burst counts as whole.
+  Only a scattered round puts it towards the next packet.
+- Where cells are over 1B, half of the aligned and converging rounds' packets go to rounds that send
+  bursts at the length that takes the most cells per byte. A flow that meets several sizes of cell takes
+  their lengths in turn.
+- Only `check` judges memories and deadlines. A need or a bound that equals its limit is `ok`. A
+  deadline's `used` is worked out from the bound as it's printed, in whole nanoseconds.
+- `check` only says that there's `nothing to check` if `size` would have accepted the description.
