@@ -2,7 +2,7 @@
 part usual_flows
 
 import ./lookup { Names, Table }
-import ./network { Flow, Latency, Link, Network, Refusal }
+import ./network { Flow, Latency, Link, Network, Node, Refusal }
 import ./units
 import ./words
 
@@ -118,9 +118,11 @@ fn Parser.declare(edit self, words: [Str]) {
       @declare_link(to, from, words[4..])
     }
     ["link", ..] => refuse("a link begins with `link A -> B` or `link A <-> B`")
+    ["node", name, ..] => @declare_node(name, words[2..])
+    ["node"] => refuse("a node needs a name")
     ["flow", name, ..] => @declare_flow(name, words[2..])
     ["flow"] => refuse("a flow needs a name")
-    [other, ..] => refuse("expected `priorities`, `link` or `flow`, but found `{other}`")
+    [other, ..] => refuse("expected `priorities`, `link`, `node` or `flow`, but found `{other}`")
   }
 }
 
@@ -162,12 +164,29 @@ fn Parser.find_link(self, from: Str, to: Str) -> u32? {
   @link_between.get(link_key(try @nodes.get(from), try @nodes.get(to)))
 }
 
+fn Parser.declare_node(edit self, name: Str, words: [Str]) {
+  if @nodes.get(name) is none { refuse("node `{name}` isn't named by a link above") }
+  if @network.nodes.has(name) { refuse("node `{name}` is described twice") }
+  if words.is_empty() { refuse("node `{name}` needs a `cell`, a `memory` or both") }
+
+  @network.nodes[name] = parse_node(words) catch e { refuse("node `{name}`: {e.reason}") }
+}
+
+fn parse_node(words: [Str]) -> Node {
+  fields = Fields.parse(words, ["cell", "memory"])
+  Node {
+    cell: fields.optional("cell", text => units.parse_size(text)) else 1,
+    memory: fields.optional("memory", text => units.parse_size(text)),
+  }
+}
+
 fn Parser.declare_flow(edit self, name: Str, words: [Str]) {
   check_name(name)
   slot = @flow_slot(name)
   if @flow_slots[slot] != 0 { refuse("flow `{name}` is declared twice") }
 
-  fields = Fields.parse(words, ["priority", "packet", "burst", "rate", "route"])
+  fields =
+    Fields.parse(words, ["priority", "packet", "burst", "rate", "route", "smallest", "deadline"])
   priority_name = fields.text("priority")
   priority =
     @priorities.get(priority_name) else refuse("priority `{priority_name}` isn't listed above")
@@ -179,8 +198,13 @@ fn Parser.declare_flow(edit self, name: Str, words: [Str]) {
 
   rate = fields.quantity("rate", text => units.parse_rate(text))
   route = @links_along(fields.text("route").split(',').list())
+  smallest = fields.optional("smallest", text => units.parse_size(text)) else 1
+  if smallest > packet {
+    refuse("`smallest` is {smallest}B, which is over the packet's {packet}B")
+  }
 
-  @network.add_flow(name, Flow { priority, packet, burst, rate }, route)
+  deadline = fields.optional("deadline", text => units.parse_deadline(text))
+  @network.add_flow(name, Flow { priority, packet, burst, rate, smallest, deadline }, route)
   @index_last_flow(slot)
 }
 
@@ -236,7 +260,7 @@ fn check_name(name: Str) {
   }
 }
 
-// The `key=value` words of one line. None has a default, so that one can't be forgotten.
+// The `key=value` words of one line. Only an `optional` one may be left out.
 type Fields { values: Map<Text, Text> }
 
 fn Fields.parse(words: [Str], keys: [Str]) -> Fields {
@@ -256,6 +280,10 @@ fn Fields.text(self, key: Str) -> Text { @values.get(key) else refuse("`{key}` i
 fn Fields.quantity<T: Owned>(self, key: Str, parse_value: fn(Str) -> T fails units.Problem) -> T {
   value = @text(key)
   parse_value(value) catch problem { refuse("`{key}={value}` {problem.reason()}") }
+}
+
+fn Fields.optional<T: Owned>(self, key: Str, parse_value: fn(Str) -> T fails units.Problem) -> T? {
+  if @values.has(key) { some(@quantity(key, parse_value)) } else { none }
 }
 
 fn Fields.latency(self) -> Latency {

@@ -58,7 +58,8 @@ test "a range that's backwards, or has a missing or malformed end, is refused" {
 test "a description has to be text, with at least one flow" {
   expect parse([0xff]) fails Refusal { reason: "the description isn't UTF-8 text" }
   expect reason_for(each("", preamble)) == "the description has no flows"
-  expect reason_for_line("node a") == "expected `priorities`, `link` or `flow`, but found `node`"
+  expect reason_for_line("hub a")
+    == "expected `priorities`, `link`, `node` or `flow`, but found `hub`"
 }
 
 // An editor shows the last flow on a line of its own.
@@ -97,6 +98,62 @@ test "malformed links are refused" {
 
   expect reason_for_line(line) == reason
 }
+
+test "nodes are read in their own order, with either field or both" {
+  (fields, node) = each(
+    ("cell=128B", Node { cell: 128 }),
+    ("memory=1B", Node { cell: 1, memory: 1 }),
+    ("memory=32kB cell=64B", Node { cell: 64, memory: 32_000 }),
+  )
+  network = parse("{preamble}node b {fields}\n{flow}\nnode a cell=2B")
+  expect network.nodes.keys() == ["b", "a"] and network.nodes.values() == [node, Node { cell: 2 }]
+}
+
+test "malformed nodes are refused" {
+  (line, reason) = each(
+    ("node", "a node needs a name"),
+    ("node a", "node `a` needs a `cell`, a `memory` or both"),
+    ("node c cell=1B\nlink c -> a rate=1bit/s latency=0s", "node `c` isn't named by a link above"),
+    ("node a cell=0B", "node `a`: `cell=0B` has to be from 1B to 1000MB"),
+    ("node a memory=0.5B", "node `a`: `memory=0.5B` has to be a whole number of bytes"),
+    ("node a cell=1B cell=1B", "node `a`: `cell` is given twice"),
+    ("node a rate=1bit/s", "node `a`: `rate` isn't one of cell, memory"),
+    ("node a b cell=1B", "node `a`: expected key=value, but found `b`"),
+  )
+
+  expect reason_for_line(line) == reason
+}
+
+expect reason_for("{preamble}node a cell=2B\nnode a memory=1kB")
+  == "line 4: node `a` is described twice"
+
+test "a flow may give its shortest packet and a deadline, before or after its other fields" {
+  (fields, smallest, deadline) = each(
+    ("smallest=84B deadline=2ms", 84, some(2_000_000)),
+    ("smallest=2B", 2, none),
+    ("deadline=1ns", 1, some(1)),
+    ("deadline=864000s", 1, some(864_000_000_000_000)),
+  )
+  line = each("{flow} {fields}", flow.replace("flow f", "flow f {fields}"))
+  expect parse("{preamble}{line}\n# There's room to read whole words.\n").flows
+    == [Flow { priority: 1, packet: 84, burst: 168, rate: 8000, smallest, deadline }]
+}
+
+test "a malformed shortest packet or deadline is refused" {
+  (field, reason) = each(
+    ("smallest=0B", "has to be from 1B to 1000MB"),
+    (each("deadline=", "deadline=2B"), "has to be a number followed by one of ns, us, ms, s"),
+    (each("deadline=1.5ns", "deadline=0.0001ns"), "has to be a whole number of nanoseconds"),
+    (
+      each("deadline=0s", "deadline=864001s", "deadline=99999999s"),
+      "has to be from 1ns to 10 days",
+    ),
+  )
+
+  expect reason_for_line("{flow} {field}") == "`{field}` {reason}"
+}
+
+expect reason_for_line("{flow} smallest=85B") == "`smallest` is 85B, which is over the packet's 84B"
 
 test "malformed flows are refused" {
   bad_route = "a route is two or more nodes, with a comma between each and the next"

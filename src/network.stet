@@ -1,6 +1,6 @@
 // A network as its description gives it. Priorities, links and flows are known by their positions.
 import ./curves { picobits_per_byte }
-import ./units { ByteCount, Rate, Time }
+import ./units { ByteCount, Deadline, Rate, Time }
 
 // One direction of a cable. Its sender has a first-in, first-out queue for each priority, always
 // starts on the most urgent packet that's waiting, and never interrupts one. A packet reaches the
@@ -16,19 +16,25 @@ pub fn Latency.fixed(time: Time) -> Latency { Latency { shortest: time, longest:
 // How much closer together two packets can arrive than they were sent.
 pub fn Latency.jitter(self) -> Time { @longest - @shortest }
 
-// In any span of time, a flow sends at most `burst` plus `rate` times that span, in packets of at
-// most `packet` bytes.
+// In any span of time, a flow sends at most `burst` plus `rate` times that span, in packets of
+// `smallest` to `packet` bytes.
 pub data Flow {
   priority: Size,  // 0 is the most urgent.
   packet: ByteCount,
   burst: ByteCount,
   rate: Rate,
-} where packet <= burst
+  smallest: ByteCount = 1,
+  deadline: Deadline? = none,
+} where smallest <= packet <= burst
+
+// The queues of the links that leave a node share its memory, which is allotted in whole cells.
+pub data Node { cell: ByteCount, memory: ByteCount? = none }
 
 // The flows' names and routes are kept end to end, since thousands of small lists are slow to make.
 pub type Network {
   pub priorities: List<Text>,
   pub links: List<Link>,
+  pub nodes: Map<Text, Node> = Map(),  // only those that are described, in that order
   pub readonly flows: List<Flow> = [],
   names: Text = "",
   name_bounds: List<Size> = [0],

@@ -11,13 +11,15 @@ pub const picoseconds_per_second = 1_000_000_000_000
 pub const max_time = 10 * 24 * 3600 * picoseconds_per_second
 
 pub type ByteCount = Int where 1 <= it <= max_bytes
-pub type Rate = Int where 1 <= it <= max_rate  // in bits per second
-pub type Time = Int where 0 <= it <= max_time  // in picoseconds
+pub type Rate = Int where 1 <= it <= max_rate             // in bits per second
+pub type Time = Int where 0 <= it <= max_time             // in picoseconds
+pub type Deadline = Int where 1 <= it <= max_time / 1000  // in nanoseconds
 
 pub table Quantity | step: Str     | range: Str {
   size             | "bytes"       | "1B to 1000MB"
   rate             | "bit/s"       | "1bit/s to 1000Gbit/s"
   time             | "picoseconds" | "0s to 10 days"
+  deadline         | "nanoseconds" | "1ns to 10 days"
 }
 
 // A unit is 10 to the power `places` of its quantity's step.
@@ -58,6 +60,19 @@ pub fn parse_rate(text: Str) -> Rate {
 
 pub fn parse_time(text: Str) -> Time {
   Time.of(parse(text, :time)) else fail Problem.out_of_range(:time)
+}
+
+pub fn parse_deadline(text: Str) -> Deadline {
+  picoseconds = parse(text, :time) catch problem {
+    fail match problem {
+      :not_a_number(_) => problem
+      :not_whole(_) => Problem.not_whole(:deadline)
+      :out_of_range(_) => Problem.out_of_range(:deadline)
+    }
+  }
+
+  if picoseconds % 1000 != 0 { fail Problem.not_whole(:deadline) }
+  Deadline.of(picoseconds / 1000) else fail Problem.out_of_range(:deadline)
 }
 
 const number_bytes = ascii_set("0123456789.")
