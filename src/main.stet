@@ -3,6 +3,7 @@ import cli
 import io
 import system
 import ./analysis { Bounds }
+import ./cells
 import ./description
 import ./layout { Layout }
 import ./network { Network, Refusal }
@@ -43,7 +44,7 @@ fn run(command: Command) -> u8 {
 
   network = read_network(file) catch io.Error(e) { return complain(exit_unreadable, "{e}") }
   layout = Layout(network)
-  bounds = analysis.analyse(network, layout)
+  bounds = cells.allot(network, layout, analysis.analyse(network, layout))
   match command {
     :size(_) => print_sizes(network, layout, bounds)
     :simulate(_, options) => run_simulation(network, layout, bounds, options)

@@ -19,6 +19,14 @@ const bunching = """
   flow stop priority=brake packet=100B burst=100B rate=4Mbit/s route=a,b,c
   """
 
+// Each packet takes two cells, and a burst has 50B left over.
+const door = """
+  priorities door
+  link a -> b rate=8Mbit/s latency=0us
+  node a cell=64B
+  flow open priority=door packet=100B smallest=100B burst=450B rate=8kbit/s route=a,b
+  """
+
 fn with_tool(scene: fn()) {
   scenarios.run(main, autostart: false, files: [("tram.net", tram), ("two.net", two_flows)], scene)
 }
@@ -104,6 +112,45 @@ test "size allows for more urgent packets bunching up" with scenarios {
     stop   brake        2         1,448.000
     film   video        2         2,078.000
     alarm  brake        1           484.000
+
+    """
+
+  with_tool(() => {
+    expect run_command("size -", input) == CommandResult { stdout }
+  })
+}
+
+test "size gives a described node's queues whole cells, and judges no limit" with scenarios {
+  input = """
+    priorities brake door video
+    link cab -> switch rate=8Mbit/s latency=4us
+    node switch cell=128B
+    link switch -> bogie rate=8Mbit/s latency=4us
+    link switch -> doors rate=8Mbit/s latency=4us
+    link switch -> screen rate=8Mbit/s latency=4us
+    link doors -> switch rate=8Mbit/s latency=4us
+    flow stop priority=brake packet=100B burst=100B rate=80kbit/s route=cab,switch,bogie smallest=100B deadline=1us
+    flow release priority=door packet=84B smallest=84B burst=504B rate=32kbit/s route=switch,doors
+    flow film priority=video packet=1000B smallest=900B burst=2000B rate=800kbit/s route=switch,screen
+    flow sign priority=video packet=200B smallest=84B burst=400B rate=80kbit/s route=switch,screen
+    flow closed priority=door packet=100B burst=100B rate=8kbit/s route=doors,switch
+    node doors memory=1kB cell=16B
+    """
+
+  stdout = """
+    link            priority  flows  link load  wait (us)  size (B)
+    cab->switch     brake         1       1.0%    100.000       101
+    switch->bogie   brake         1       1.0%    100.000       128
+    switch->doors   door          1       0.4%    504.000       768
+    switch->screen  video         2      11.0%  2,400.000     4,864
+    doors->switch   door          1       0.1%    100.000     1,616
+
+    flow     priority  hops  delay bound (us)
+    stop     brake        2           208.000
+    release  door         1           508.000
+    film     video        1         2,404.000
+    sign     video        1         2,404.000
+    closed   door         1           104.000
 
     """
 
@@ -281,6 +328,25 @@ test "a refused description gets a reason and no sizes" with scenarios {
 
   with_tool(() => {
     expect run_command(each("size -", "simulate -"), input: two_flows.replace(good, bad))
+      == CommandResult { exit_code: 1, stderr: "tramq: {reason}\n" }
+  })
+}
+
+test "a shortest packet that's too long, or a node that needs too much, gets no sizes"
+    with scenarios {
+  (input, reason) = each(
+    (
+      door.replace("smallest=100B", "smallest=101B"),
+      "line 4: `smallest` is 101B, which is over the packet's 100B",
+    ),
+    (
+      door.replace("64B", "1000MB").replace("450B", "1000MB"),
+      "the queues of node `a` need over 10^15 bytes in all",
+    ),
+  )
+
+  with_tool(() => {
+    expect run_command(each("size -", "simulate -"), input)
       == CommandResult { exit_code: 1, stderr: "tramq: {reason}\n" }
   })
 }

@@ -95,6 +95,9 @@ pub fn Network.route(self, flow: Size) -> [u32] {
   @routes[@route_bounds[flow]..@route_bounds[flow + 1]]
 }
 
+// The cell of a link's queues, which are at its sending end.
+pub fn Network.cell_of(self, link: Size) -> ByteCount { @nodes.get(@links[link].from)?.cell else 1 }
+
 // How many times a flow crosses a link.
 pub spec fn Network.crossings(self, flow: Int, link: Int) -> Int {
   if 0 <= flow < @flows.size { @route(flow).count(each => each == link) } else { 0 }

@@ -2,7 +2,7 @@
 import random
 import ./description
 import ./layout { Layout }
-import ./network { Flow, Latency, Link, Network }
+import ./network { Flow, Latency, Link, Network, Node }
 
 // Makes a ring of five nodes with links both ways, and loads it until some link is nearly or
 // exactly full. Each link gets one of `rates`. A byte may take only a few picoseconds, so that ties
@@ -60,6 +60,24 @@ pub fn with_ranges(take network: Network, edit rng: random.Rng) -> Network {
   }
 
   network
+}
+
+// Gives most of a network's nodes cells, which may be smaller or larger than a packet, and most of
+// its flows a shortest packet.
+pub fn with_cells(network: Network, edit rng: random.Rng) -> Network {
+  var changed = Network(network.priorities, network.links)
+  for id, flow in network.flows {
+    smallest = [1, flow.packet, rng.between(1, flow.packet)][min(rng.below(5), 2)]
+    changed.add_flow(network.flow_name(id), Flow { ..flow, smallest }, network.route(id))
+  }
+
+  for link in network.links {
+    packet = network.flows[rng.below(network.flows.size)].packet
+    cell = rng.between(1, 2 + (packet >> rng.below(4)))
+    if rng.chance(0.5) { changed.nodes[link.from] = Node { cell } }
+  }
+
+  changed
 }
 
 // A byte takes 8, 16 or nearly 27 picoseconds.
