@@ -20,6 +20,7 @@ pub type Wait = Int where 0 <= it <= horizon + 1
 
 // What's worked out once for each flow.
 pub type Bucket {
+  pub readonly smallest: u32,
   pub readonly packet: u32,
   pub readonly burst: u32,
   pub readonly packets_per_burst: u32,
@@ -29,12 +30,15 @@ pub type Bucket {
   pub readonly period: Wait,
   pub readonly change: Int,
 }
-  claim 1 <= @packet <= @burst and @period >= 1
+  claim 1 <= @smallest <= @packet <= @burst and @period >= 1
   claim 0 <= @change < @rate and (@change == 0 or @burst > @packet)
   claim @period > horizon or @period * @rate - @change >= picobits(@packet)
 
 pub spec fn Bucket.is_of(self, flow: Flow) -> Bool {
-  @packet == flow.packet and @burst == flow.burst and @rate == flow.rate
+  @smallest == flow.smallest
+    and @packet == flow.packet
+    and @burst == flow.burst
+    and @rate == flow.rate
 }
 
 pub fn Bucket.new(flow: Flow) -> Bucket {
@@ -43,6 +47,7 @@ pub fn Bucket.new(flow: Flow) -> Bucket {
   cost = from_bytes(flow.packet)
   period = curves.divide_up(cost, flow.rate)
   Bucket {
+    smallest: u32(flow.smallest),
     packet: u32(flow.packet),
     burst: u32(flow.burst),
     packets_per_burst: u32(flow.burst.ceil_div(flow.packet)),
@@ -56,6 +61,36 @@ pub fn Bucket.new(flow: Flow) -> Bucket {
       0
     },
   }
+}
+
+// Whatever keeps to this bucket keeps to the other.
+pub spec fn Bucket.is_within(self, other: Bucket) -> Bool {
+  @smallest == other.smallest
+    and @packet <= other.packet
+    and @burst <= other.burst
+    and @rate == other.rate
+}
+
+// These bytes are some full packets, and perhaps one more that isn't too short.
+pub spec fn Bucket.can_split(self, bytes: Int) -> Bool {
+  bytes % @packet == 0 or bytes % @packet >= @smallest
+}
+
+// The bucket of a source whose full packets are `length`. Its burst leaves out a remainder that's
+// too short to send.
+pub inline fn Bucket.in_packets_of(self, length: u32) -> Bucket {
+  claim result.is_within(self) and result.can_split(result.burst)
+  claim result.packet == length and @burst - result.burst < @smallest
+
+  if length == @packet and @smallest == 1 { self } else { @cut_to(length) }
+}
+
+fn Bucket.cut_to(self, length: u32) -> Bucket {
+  require @smallest <= length <= @packet
+
+  remainder = @burst % length
+  burst = if remainder < @smallest { @burst - remainder } else { @burst }
+  Bucket(Flow { priority: 0, smallest: @smallest, packet: length, burst, rate: @rate })
 }
 
 pub spec fn picobits(bytes: Int) -> Int { bytes * 8_000_000_000_000 }
@@ -78,11 +113,13 @@ spec fn span_keeps_to(releases: [Release], flow: Int, bucket: Bucket, from: Int,
 
 spec fn are_packets(releases: [Release], buckets: [Bucket]) -> Bool {
   every each in releases {
-    each.flow < buckets.size and 1 <= each.bytes <= buckets[each.flow].packet
+    each.flow < buckets.size
+      and buckets[each.flow].smallest <= each.bytes <= buckets[each.flow].packet
   }
 }
 
-// No packet is too large, and in no span of time does a flow send more than its bucket allows.
+// No packet is too short or too long, and in no span of time does a flow send more than its bucket
+// allows.
 pub spec fn keep_to(releases: [Release], buckets: [Bucket]) -> Bool {
   are_packets(releases, buckets) and every flow in 0..buckets.size {
     every from: Int {

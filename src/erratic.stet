@@ -1,4 +1,4 @@
-// Sources that send packets of any size, and pause now and then.
+// Sources that send packets of any length that their flows allow, and pause now and then.
 //
 // They share one generator, so they have to take their turns strictly in order of time.
 part proofs/erratic
@@ -79,6 +79,7 @@ const small_burst = 300_000
 
 type Source {
   flow: u32,
+  smallest: u32,
   packet: u32,
   burst: u32,
   packets_per_burst: u32,
@@ -89,9 +90,10 @@ type Source {
 }
 
 fn Source.new(flow: Size, bucket: Bucket) -> Source {
-  Bucket { packet, burst, packets_per_burst, rate, refill_time, .. } = bucket
+  Bucket { smallest, packet, burst, packets_per_burst, rate, refill_time, .. } = bucket
   Source {
     flow: u32(flow),
+    smallest,
     packet,
     burst,
     packets_per_burst,
@@ -108,7 +110,7 @@ inline fn Source.pay(edit self, edit rng: random.Rng) -> Int {
   claim @follows(old self, wait: result)
 
   sent = @next_bytes
-  @next_bytes = if rng.below(2) == 0 { u32(rng.between(1, @packet)) } else { @packet }
+  @next_bytes = if rng.below(2) == 0 { u32(rng.between(@smallest, @packet)) } else { @packet }
   is_pausing = rng.below(2 * Int(@packets_per_burst)) == 0
   pause = if is_pausing { rng.between(0, 2 * @refill_time) } else { 0 }
   if @burst > small_burst { return @wait_with_large_bucket(sent, pause) }

@@ -44,9 +44,9 @@ pub fn send<E>(starts: [Start], buckets: [Bucket], limit: Int, add: fn([Release]
   for start in starts {
     invariant soonest >= 0 and are_at_rest(senders, sources, courses, [], soonest)
 
-    Bucket { packet, burst, packets_per_burst, rate, period, change, .. } = buckets[start.flow]
-    spec courses =
-      courses + [Course { flow: start.flow, start: start.time, bucket: buckets[start.flow] }]
+    bucket = buckets[start.flow].in_packets_of(buckets[start.flow].packet)
+    Bucket { packet, burst, packets_per_burst, rate, period, change, .. } = bucket
+    spec courses = courses + [Course { flow: start.flow, start: start.time, bucket }]
     sources.push(Source { time: start.time, change, rate, period })
     senders.push(Sender { flow: u32(start.flow), packet, unsent: burst })
     (soonest, last_start) = (min(soonest, start.time), max(last_start, start.time))

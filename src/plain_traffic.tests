@@ -97,7 +97,8 @@ pub fn Plan.releases(self, network: Network, limit: Int, edit rng: random.Rng) -
   while length < limit and rng.below(3) == 0 { length *= 2 }
   length = min(length, limit)
 
-  var sources = @starts.map(start => Source(network.flows[start.flow], start.time))
+  flows = @starts.map(start => as_sent(network.flows[start.flow], @manner))
+  var sources = List.filled_by(@starts.size, at => Source(flows[at], @starts[at].time))
   var turns = Heap.of(List.filled_by(@starts.size, at => (@starts[at].time, at)), is_sooner)
   var releases = List<Release>()
   while releases.size < length and turns.peek() is some(turn) {
@@ -106,7 +107,7 @@ pub fn Plan.releases(self, network: Network, limit: Int, edit rng: random.Rng) -
     edit source = sources[at]
     releases.push(Release { time, flow: u32(flow), bytes: u32(source.next_bytes) })
 
-    next_time = source.send(network.flows[flow], time, @manner, edit rng)
+    next_time = source.send(flows[at], time, @manner, edit rng)
     if next_time <= horizon {
       turns.replace_first((Int(next_time), at), is_sooner)
     } else {
@@ -115,6 +116,12 @@ pub fn Plan.releases(self, network: Network, limit: Int, edit rng: random.Rng) -
   }
 
   releases
+}
+
+// A greedy source does without a remainder of its burst that's too short to send.
+fn as_sent(flow: Flow, manner: Manner) -> Flow {
+  if manner is :erratic or flow.burst % flow.packet >= flow.smallest { return flow }
+  Flow { ..flow, burst: flow.burst / flow.packet * flow.packet }
 }
 
 fn is_sooner(a: (Int, Int), b: (Int, Int)) -> Bool { a < b }
@@ -156,7 +163,7 @@ fn Source.send(edit self, flow: Flow, now: Int, manner: Manner, edit rng: random
       }
     }
     :erratic => {
-      if rng.below(2) == 0 { @next_bytes = rng.between(1, flow.packet) }
+      if rng.below(2) == 0 { @next_bytes = rng.between(flow.smallest, flow.packet) }
       if rng.below(2 * packets_per_burst(flow)) == 0 {
         refill_time = Int(min(from_bytes(flow.burst) / flow.rate, max_time))
         earliest += rng.between(0, 2 * refill_time)

@@ -16,13 +16,18 @@ fn keeps_to_bucket(flow: Flow, releases: [Release]) -> Bool {
     }
   }
 
-  releases.all(release => 1 <= release.bytes <= flow.packet)
+  releases.all(release => flow.smallest <= release.bytes <= flow.packet)
 }
 
 test "every strategy's traffic is in order and keeps to its buckets" (seed: u32, is_fast: Bool) {
   var rng = random.new(seed)
   rates: [Int] = if is_fast { samples.fast_rates } else { [9600, 1_500_000, 100_000_000] }
   network = samples.busy_ring(edit rng, rates, largest_packet: 40)
+  expect_lawful_traffic(network, edit rng)
+  expect_lawful_traffic(samples.with_cells(network, edit rng), edit rng)
+}
+
+fn expect_lawful_traffic(network: Network, edit rng: random.Rng) {
   layout = Layout(network)
   bounds = analysis.analyse(network, layout)
   target = rng.below(layout.queues.size)
@@ -61,6 +66,17 @@ test "a greedy source empties its bucket, and then sends as soon as it may" {
 
   expect releases.map(release => (release.time, Int(release.bytes)))
     == [(0, 100), (0, 100), (0, 50), (266_666_667, 100), (533_333_334, 100), (800_000_000, 100)]
+}
+
+test "a remainder of a burst is only sent if it's long enough" {
+  (smallest, lengths) = each((50, [100, 100, 50].list()), (51, [100, 100].list()))
+  network = description.parse("""
+    priorities only
+    link a -> b rate=1Gbit/s latency=0s
+    flow f priority=only packet=100B smallest={smallest}B burst=250B rate=3Mbit/s route=a,b
+    """)
+  burst = aligned_releases(network, limit: 6).filter(release => release.time == 0)
+  expect burst.map(release => Int(release.bytes)) == lengths
 }
 
 test "converging bursts meet at their link, a picosecond behind the largest less urgent packet" {
@@ -123,7 +139,9 @@ test "it makes the plain version's traffic" (seed: u32, is_fast: Bool, is_tiny: 
   rates: [Int] = if is_fast { samples.fast_rates } else { [9600, 1_500_000, 100_000_000] }
   network = samples.mesh(edit rng, rates, largest_packet: if is_tiny { 3 } else { 1500 })
   expect_plain_traffic(network, edit rng)
-  expect_plain_traffic(samples.with_ranges(network, edit rng), edit rng)
+  with_ranges = samples.with_ranges(network, edit rng)
+  expect_plain_traffic(with_ranges, edit rng)
+  expect_plain_traffic(samples.with_cells(with_ranges, edit rng), edit rng)
 }
 
 test "it makes the plain version's traffic from huge bursts and days-long pauses" (seed: u32) {

@@ -13,7 +13,7 @@ pub spec fn may_follow(release: Release, earlier: [Release], buckets: [Bucket]) 
   if release.flow >= buckets.size { return false }
 
   bucket = buckets[release.flow]
-  1 <= release.bytes <= bucket.packet <= bucket.burst
+  bucket.smallest <= release.bytes <= bucket.packet <= bucket.burst
     and 0 <= release.time
     and (if earlier.last() is some(last) { last.time <= release.time })
     and full_at(earlier, release.flow, bucket.rate) + picobits(release.bytes)

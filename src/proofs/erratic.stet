@@ -2,13 +2,15 @@
 part of erratic
 
 spec fn Source.can_pay(self) -> Bool {
-  1 <= @next_bytes <= @packet <= @burst and picobits(@next_bytes) <= @tokens <= picobits(@burst)
+  1 <= @smallest <= @next_bytes <= @packet <= @burst
+    and picobits(@next_bytes) <= @tokens <= picobits(@burst)
 }
 
 // It has paid for a packet, and earned no more than its wait allows. A wait may be cut short if it
 // ends beyond the horizon anyway.
 spec fn Source.follows(self, before: Source, wait: Int) -> Bool {
   (@flow, @packet, @burst, @rate) == (before.flow, before.packet, before.burst, before.rate)
+    and @smallest == before.smallest
     and @can_pay()
     and wait >= 0
     and (wait > horizon or @tokens <= before.tokens - picobits(before.next_bytes) + @rate * wait)
@@ -18,6 +20,7 @@ spec fn Source.is_ready(self, time: Int, sent: [Release], buckets: [Bucket]) -> 
   @flow < buckets.size
     and (@packet, @burst, @rate)
       == (buckets[@flow].packet, buckets[@flow].burst, buckets[@flow].rate)
+    and @smallest == buckets[@flow].smallest
     and @can_pay()
     and 0 <= time
     and (if sent.last() is some(last) { last.time <= time })

@@ -47,7 +47,9 @@ spec data Course { flow: Int, start: Int, bucket: Bucket }
 
 spec fn are_courses_in(courses: [Course], buckets: [Bucket]) -> Bool {
   courses.all_distinct(course => course.flow) and every course in courses {
-    0 <= course.flow < buckets.size and course.start >= 0 and course.bucket == buckets[course.flow]
+    0 <= course.flow < buckets.size
+      and course.start >= 0
+      and course.bucket.is_within(buckets[course.flow])
   }
 }
 
@@ -114,7 +116,9 @@ spec fn Sender.can_pay(self, course: Course, sent: [Release]) -> Bool {
   @flow == course.flow
     and @packet == bucket.packet
     and if @last < course.start {
-      1 <= @unsent <= bucket.burst and owed + picobits(@unsent) <= bucket.rate * course.start
+      1 <= @unsent <= bucket.burst
+        and bucket.can_split(@unsent)
+        and owed + picobits(@unsent) <= bucket.rate * course.start
     } else {
       @unsent == @packet
         and is_turn(bucket, @last - course.start)
