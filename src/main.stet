@@ -70,9 +70,10 @@ fn print_sizes(network: Network, layout: Layout, bounds: Bounds) -> u8 {
 fn run_simulation(network: Network, layout: Layout, take bounds: Bounds, options: Options) -> u8 {
   proved require network.may_be_sized() and layout.fits(network)
 
-  for edit queue in bounds.queues {
-    queue.size =
+  for id, edit queue in bounds.queues {
+    share =
       queue.size.mul_div(options.shrink_to, 100, :ceiling) else panic("a share of a size fits")
+    queue.size = share.round_up(network.cell_of(layout.queues[id].link))
   }
 
   tally = trial.run(network, layout, bounds, options.packets, options.seed)

@@ -178,6 +178,32 @@ test "simulate says how close each queue and flow came" with scenarios {
   })
 }
 
+test "simulate counts whole cells, and leaves a short remainder unsent" with scenarios {
+  stdout = """
+    link  priority  size (B)  peak (B)  filled  dropped
+    a->b  door           576       512   88.9%        0
+
+    flow  priority  packets  bound (us)  worst (us)  reached  late
+    open  door        6,000     450.000     400.000    88.9%     0
+
+    passed: 6,000 packets sent, 0 dropped, 0 late
+
+    """
+
+  with_tool(() => {
+    expect run_command("simulate - --packets 6000", input: door) == CommandResult { stdout }
+  })
+}
+
+// Its burst takes eight of its nine cells, and 78% is just over seven.
+test "a shrunk queue is rounded up to a whole cell" with scenarios {
+  (percent, size, exit_code) = each((78, 512, 0), (77, 448, 4), (1, 64, 4))
+  with_tool(() => {
+    result = run_command("simulate - --packets 600 --shrink-to {percent}", input: door)
+    expect result.exit_code == exit_code and queue_column(result.stdout, 2, count: 1) == [size]
+  })
+}
+
 test "queues that are too small overflow, and the run fails" with scenarios {
   with_tool(() => {
     result = run_command("simulate two.net --packets 6000 --shrink-to 50")

@@ -8,6 +8,7 @@ import ./analysis { Bounds }
 import ./layout { Layout }
 import ./network { Network }
 import ./pacing { Pacing, Wire }
+import ./units { ByteCount }
 
 // A source hands a packet to the first queue of its route.
 pub data Release { time: Int, flow: u32, bytes: u32 }
@@ -94,6 +95,7 @@ type Sender { first_hop: u32, delay_bound: Int, tally: FlowTally = FlowTally {} 
 // and gives up its room when the next one arrives.
 type Port {
   byte_time: Int,
+  cell: ByteCount,
   wire: Wire,
   backlogged: Heap<u32> = Heap(),  // the queues with packets waiting, most urgent first
   // The packets that are bound for another queue, with their arrivals. Only the first has an event.
@@ -102,7 +104,14 @@ type Port {
   round: Int = 0,
   finish: Int = 0,
   queue: u32 = 0,
-  bytes: u32 = 0,
+  room: u32 = 0,
+}
+
+// What a packet takes of its queue, which is whole cells.
+inline fn Port.room_for(self, packet: Packet) -> u32 {
+  claim result % @cell == 0 and packet.bytes <= result < packet.bytes + @cell
+
+  if @cell == 1 { packet.bytes } else { u32(Int(packet.bytes).round_up(@cell)) }
 }
 
 // A packet's arrival from link n has the rank n. Its finish on that link has the rank n plus the
@@ -153,6 +162,7 @@ pub fn Simulator.new(network: Network, layout: Layout, bounds: Bounds) -> Simula
     buffers: bounds.queues.map(bound => Buffer { size: bound.size }),
     ports: List.filled_by(network.links.size, id => Port {
       byte_time: network.links[id].byte_time(),
+      cell: network.cell_of(id),
       wire: Wire(network.links[id].latency, link: id),
     }),
     bounds: proof_only(bounds),
@@ -215,15 +225,16 @@ inline fn Simulator.arrive(edit self, now: Int, packet: Packet, releases: [Relea
   hop = @hops[packet.hop]
   edit port = @ports[hop.link]
   is_idle = port.round < @round or port.finish < now
-  if is_idle { @buffers[port.queue].used -= replace(edit port.bytes, 0) }
+  if is_idle { @buffers[port.queue].used -= replace(edit port.room, 0) }
 
   edit buffer = @buffers[hop.queue]
-  if buffer.used + packet.bytes > buffer.size {
+  room = port.room_for(packet)
+  if buffer.used + room > buffer.size {
     buffer.tally.dropped += 1
     return
   }
 
-  buffer.used += packet.bytes
+  buffer.used += room
   buffer.tally.peak = max(buffer.tally.peak, buffer.used)
   if is_idle { return @transmit(now, packet, releases) }
 
@@ -237,7 +248,7 @@ inline fn Simulator.arrive(edit self, now: Int, packet: Packet, releases: [Relea
 // event's place, which stays first meanwhile, since sending only schedules later ones.
 inline fn Simulator.start_next(edit self, now: Int, link: Int, releases: [Release]) {
   edit port = @ports[link]
-  @buffers[port.queue].used -= port.bytes
+  @buffers[port.queue].used -= port.room
 
   queue = port.backlogged.peek() else panic("a finish is only scheduled if a packet is waiting")
   edit packets = @buffers[queue].packets
@@ -263,7 +274,7 @@ inline fn Simulator.transmit(edit self, now: Int, packet: Packet, releases: [Rel
   port.round = @round
   port.finish = now + port.byte_time * packet.bytes
   port.queue = hop.queue
-  port.bytes = packet.bytes
+  port.room = port.room_for(packet)
 
   // A fixed latency keeps the packets in order by itself.
   arrival = if port.wire.latency.jitter() == 0 {

@@ -24,6 +24,13 @@ fn Model.queue(self, packet: ModelPacket) -> Int {
 
 fn Model.link(self, packet: ModelPacket) -> Int { @network.route(packet.release.flow)[packet.hop] }
 
+fn Model.room(self, packet: ModelPacket) -> Int {
+  cell = @network.nodes.get(@network.links[@link(packet)].from)?.cell else 1
+  var room = 0
+  while room < packet.release.bytes { room += cell }
+  room
+}
+
 fn Model.run(edit self, releases: [Release], pacing: Pacing) {
   (@pacing, @started) = (pacing, @network.links.map(_ => 0))
   @packets = releases.map(release => ModelPacket { release })
@@ -69,7 +76,7 @@ fn Model.admit(edit self, id: Int, now: Int) {
   (queue, link) = (@queue(@packets[id]), @link(@packets[id]))
   held =
     @packets.filter(other => other.place is :waiting(_) | :sending(_) and @queue(other) == queue)
-  used = held.sum(other => Int(other.release.bytes)) + @packets[id].release.bytes
+  used = held.sum(other => @room(other)) + @room(@packets[id])
   if used > @bounds.queues[queue].size {
     @tally.queues[queue].dropped += 1
     @packets[id].place = :gone
@@ -122,6 +129,12 @@ test "it matches a plain model when latencies vary" (seed: u32) {
   var rng = random.new(seed)
   network = samples.busy_ring(edit rng, samples.fast_rates, largest_packet: 3)
   expect_plain_tally(samples.with_ranges(network, edit rng), edit rng)
+}
+
+test "it matches a plain model when queues have cells" (seed: u32) {
+  var rng = random.new(seed)
+  network = samples.busy_ring(edit rng, samples.fast_rates, largest_packet: 3)
+  expect_plain_tally(samples.with_cells(network, edit rng), edit rng)
 }
 
 fn expect_plain_tally(network: Network, edit rng: random.Rng) {

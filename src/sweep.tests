@@ -183,6 +183,17 @@ test "it leaves a latency that varies to the simulator, unless that link is idle
   expect (Wiring.of(network, Layout(network), loose_bounds(network, delay: 0)) is not none) == suits
 }
 
+test "it leaves cells to the simulator, unless they're a byte or hold no queue" {
+  (node, suits) = each(("a cell=2B", false), ("a cell=1B memory=1B", true), ("b cell=2B", true))
+  network = description.parse("""
+    priorities only
+    link a <-> b rate=1Mbit/s latency=0s
+    node {node}
+    flow f priority=only packet=1B burst=1B rate=1bit/s route=a,b
+    """)
+  expect (Wiring.of(network, Layout(network), loose_bounds(network, delay: 0)) is not none) == suits
+}
+
 test "it gives up on a time that's too large for a key" {
   network = description.parse("""
     priorities only

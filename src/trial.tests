@@ -1,4 +1,5 @@
 // The analysis and the simulator, each as the other's check.
+import ./cells
 import ./description
 import ./plain_traffic
 import ./samples
@@ -8,7 +9,8 @@ const tram: Str = embed "../examples/tram.net"
 
 fn expect_safe(network: Network, packets: Size, seed: Int) {
   layout = Layout(network)
-  tally = run(network, layout, analysis.analyse(network, layout), packets, seed)
+  bounds = cells.allot(network, layout, analysis.analyse(network, layout))
+  tally = run(network, layout, bounds, packets, seed)
   expect (tally.sent(), tally.dropped(), tally.late()) == (packets, 0, 0)
 }
 
@@ -30,6 +32,19 @@ test "no packet is dropped or late when latencies vary" (seed: u32, is_fast: Boo
   }
 
   expect_safe(samples.with_ranges(network, edit rng), packets: 3001, seed)
+}
+
+test "no mix of lengths overflows a queue of cells" (seed: u32, is_ring: Bool, has_ranges: Bool) {
+  var rng = random.new(seed)
+  largest_packet = [5, 40, 1500][rng.below(3)]
+  var network = if is_ring {
+    samples.busy_ring(edit rng, samples.fast_rates, largest_packet)
+  } else {
+    samples.mesh(edit rng, samples.fast_rates, largest_packet)
+  }
+
+  if has_ranges { network = samples.with_ranges(network, edit rng) }
+  expect_safe(samples.with_cells(network, edit rng), packets: 3001, seed)
 }
 
 test "numbers at the ends of their ranges are safe or refused, and never crash" (seed: u32) {

@@ -62,7 +62,7 @@ pub spec fn Wiring.has_limits_of(self, bounds: Bounds) -> Bool {
 }
 
 // Returns none if the network doesn't suit a sweep, as when its links feed each other in a circle,
-// or one that has traffic has a latency that varies.
+// or one that has traffic has a latency that varies or cells of over a byte.
 pub fn Wiring.of(network: Network, layout: Layout, bounds: Bounds) -> Wiring? {
   claim if result is some(wiring) { wiring.has_limits_of(bounds) }
 
@@ -106,7 +106,7 @@ fn stages_of(network: Network, layout: Layout) -> List<Stage>? {
     end_queue = layout.queues.partition_point(queue => queue.link <= id)
     if end_queue - first_queue > max_queues_per_link { return none }
     if first_queue == end_queue { continue }
-    if network.links[id].latency.jitter() > 0 { return none }
+    if network.links[id].latency.jitter() > 0 or network.cell_of(id) > 1 { return none }
 
     (byte_time, latency) = (network.links[id].byte_time(), network.links[id].latency.longest)
     stages.push(Stage { link: id, byte_time, latency, first_queue, end_queue })
