@@ -98,6 +98,23 @@ pub fn Network.route(self, flow: Size) -> [u32] {
 // The cell of a link's queues, which are at its sending end.
 pub fn Network.cell_of(self, link: Size) -> ByteCount { @nodes.get(@links[link].from)?.cell else 1 }
 
+// How much closer together the links before its last queue can bring a flow's packets.
+pub fn Network.jitter_of(self, flow: Size) -> Int {
+  route = @route(flow)
+  route[..route.size - 1].sum(link => @links[link].latency.jitter())
+}
+
+// The different sizes of cell that a flow's queues have, apart from 1B.
+pub fn Network.cells_along(self, flow: Size) -> List<ByteCount> {
+  var cells = List<ByteCount>()
+  for link in @route(flow) {
+    cell = @cell_of(link)
+    if cell > 1 { cells.push_unique(cell) }
+  }
+
+  cells
+}
+
 // How many times a flow crosses a link.
 pub spec fn Network.crossings(self, flow: Int, link: Int) -> Int {
   if 0 <= flow < @flows.size { @route(flow).count(each => each == link) } else { 0 }

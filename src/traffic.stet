@@ -98,8 +98,7 @@ pub fn Traffic.new(network: Network, layout: Layout, bounds: Bounds) -> Traffic 
 
 // A flow's burst, and the packets that can catch up with it on the links before its last queue.
 fn largest_bunch(network: Network, id: Size) -> Int {
-  (flow, route) = (network.flows[id], network.route(id))
-  jitter = route[..route.size - 1].sum(link => network.links[link].latency.jitter())
+  (flow, jitter) = (network.flows[id], network.jitter_of(id))
   flow.burst.ceil_div(flow.packet) + Int(i128(flow.rate) * jitter / from_bytes(flow.packet))
 }
 

@@ -2,6 +2,7 @@
 import parallel
 import random
 import ./analysis { Bounds }
+import ./curves { from_bytes }
 import ./layout { Layout }
 import ./network { Network }
 import ./pacing { Pacing }
@@ -65,8 +66,22 @@ pub fn run(network: Network, layout: Layout, bounds: Bounds, packets: Size, seed
 // A run of this many packets gives each lane room for a round with every flow's whole burst, and an
 // aligned lane begins with one. Returns none if no round can be that long.
 pub fn packets_for_whole_bursts(network: Network) -> Int? {
-  in_bursts = network.flows.sum(flow => flow.burst.ceil_div(flow.packet))
-  if in_bursts > max_round_packets { none } else { lanes * in_bursts }
+  var in_bunches = 0
+  for flow in 0..network.flows.size {
+    in_bunches += packets_in_bunch(network, flow)
+    if in_bunches > max_round_packets { return none }
+  }
+
+  lanes * in_bunches
+}
+
+// A flow's burst and what can catch up with it, in the shortest packets that a round may cut it
+// into.
+fn packets_in_bunch(network: Network, id: Size) -> Int {
+  flow = network.flows[id]
+  bunch = from_bytes(flow.burst) + i128(flow.rate) * network.jitter_of(id)
+  length = if network.cells_along(id).is_empty() { flow.packet } else { flow.smallest }
+  curves.to_bytes(bunch).ceil_div(length)
 }
 
 // If a sweep can't finish the lane, the simulator starts it again.

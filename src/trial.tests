@@ -152,6 +152,38 @@ test "in the sample tram, each queue gets 40% full and each flow reaches half of
   expect tally.dropped() == 0
 }
 
+// The flow sends a byte in each millisecond.
+test "the packets for whole bursts count bunches, and the shortest packets where there are cells" {
+  (first, second, last, node, in_bunch) = each(
+    ("0s", "0s", "0s..9s", "", 2),
+    ("0s..0.001ns", "0s", "0s", "", 3),
+    ("1s..1.1s", "0s..200ms", "0s", "", 5),
+    ("0s", "0s", "0s", "node a cell=1B\nnode d cell=64B", 2),
+    ("0s", "0s", "0s", "node c cell=2B", 7),
+    ("0s..100ms", "0s", "0s", "node a cell=64B", 10),
+  )
+  network = description.parse("""
+    priorities only
+    link a -> b rate=8Mbit/s latency={first}
+    link b -> c rate=8Mbit/s latency={second}
+    link c -> d rate=8Mbit/s latency={last}
+    flow f priority=only packet=100B smallest=30B burst=200B rate=8kbit/s route=a,b,c,d
+    {node}
+    """)
+  expect packets_for_whole_bursts(network) == 12 * in_bunch
+}
+
+test "bunches of more packets than an Int can count are too many for a round" {
+  var text = "priorities p\n"
+  for id in 0..100 {
+    text.add("link a -> b{id} rate=1000Gbit/s latency=0s..863000s\n")
+    text.add("link b{id} -> c rate=1000Gbit/s latency=0s\n")
+    text.add("flow f{id} priority=p packet=1B burst=1B rate=1000Gbit/s route=a,b{id},c\n")
+  }
+
+  expect packets_for_whole_bursts(description.parse(text)) is none
+}
+
 test "a seed repeats its run, and another seed doesn't" {
   var rng = random.new(5)
   network = samples.busy_ring(edit rng, samples.fast_rates, largest_packet: 100)
