@@ -12,8 +12,9 @@ pub const horizon = 4 * max_time
 // Sources pass on their releases this many at a time.
 pub const batch_size = 512
 
-// When a flow begins. If two begin together, the one that's listed first goes first.
-pub data Start { flow: Size, time: Int where 0 <= it }
+// When a flow begins, and the length of its packets if it's greedy. If two begin together, the one
+// that's listed first goes first.
+pub data Start { flow: u32, length: u32, time: Int where 0 <= it }
 
 // A span of time. Any that's longer than the horizon counts as just longer.
 pub type Wait = Int where 0 <= it <= horizon + 1

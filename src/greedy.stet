@@ -44,11 +44,11 @@ pub fn send<E>(starts: [Start], buckets: [Bucket], limit: Int, add: fn([Release]
   for start in starts {
     invariant soonest >= 0 and are_at_rest(senders, sources, courses, [], soonest)
 
-    bucket = buckets[start.flow].in_packets_of(buckets[start.flow].packet)
+    bucket = buckets[start.flow].in_packets_of(start.length)
     Bucket { packet, burst, packets_per_burst, rate, period, change, .. } = bucket
     spec courses = courses + [Course { flow: start.flow, start: start.time, bucket }]
     sources.push(Source { time: start.time, change, rate, period })
-    senders.push(Sender { flow: u32(start.flow), packet, unsent: burst })
+    senders.push(Sender { flow: start.flow, packet, unsent: burst })
     (soonest, last_start) = (min(soonest, start.time), max(last_start, start.time))
     frequency += 1.0 / F64(period)
     extra_in_bursts += packets_per_burst - 1

@@ -195,6 +195,25 @@ test "simulate counts whole cells, and leaves a short remainder unsent" with sce
   })
 }
 
+// Ten packets of 65B take twice the cells of any that are shortest or longest.
+test "simulate sends a burst at the length that takes the most cells" with scenarios {
+  input = door.replace("100B smallest=100B burst=450B", "128B smallest=64B burst=650B")
+  stdout = """
+    link  priority  size (B)  peak (B)  filled  dropped
+    a->b  door         1,280     1,280  100.0%        0
+
+    flow  priority    packets  bound (us)  worst (us)  reached  late
+    open  door      1,000,000     650.000     650.000   100.0%     0
+
+    passed: 1,000,000 packets sent, 0 dropped, 0 late
+
+    """
+
+  with_tool(() => {
+    expect run_command("simulate -", input) == CommandResult { stdout }
+  })
+}
+
 // Its burst takes eight of its nine cells, and 78% is just over seven.
 test "a shrunk queue is rounded up to a whole cell" with scenarios {
   (percent, size, exit_code) = each((78, 512, 0), (77, 448, 4), (1, 64, 4))

@@ -11,7 +11,7 @@ import ./units { max_time }
 const horizon = 4 * max_time
 
 // When a flow begins. If two begin together, the one that's listed first goes first.
-pub data Start { flow: Size, time: Int }
+pub data Start { flow: Size, time: Int, length: Int }
 
 // A greedy source empties its bucket, and then sends a full packet whenever it has the tokens. An
 // erratic one sends packets of any size, and pauses now and then.
@@ -19,9 +19,27 @@ pub type Manner = greedy | erratic
 
 pub data Plan { starts: List<Start>, manner: Manner }
 
-// Every flow fires at one instant. The least urgent go first, so that they get in the way.
-pub fn aligned(network: Network, edit rng: random.Rng) -> Plan {
-  var starts = List.filled_by(network.flows.size, flow => Start { flow, time: 0 })
+// Tries every length, for the longest that takes the most cells per byte.
+fn costliest(flow: Flow, cell: Int) -> Int {
+  var best: Int = flow.packet
+  if cell == 1 { return best }
+
+  for length in reverse flow.smallest..flow.packet {
+    if length.ceil_div(cell) * best > best.ceil_div(cell) * length { best = length }
+  }
+
+  best
+}
+
+// Every flow fires at one instant. The least urgent go first, so that they get in the way. In a
+// costly turn, each takes as many as it can of the next size of cell on its route.
+pub fn aligned(network: Network, costly_turn: Int?, edit rng: random.Rng) -> Plan {
+  var starts = List.filled_by(network.flows.size, flow => {
+    along = network.cells_along(flow)
+    cell = if costly_turn is some(turn) and along.size > 0 { along[turn % along.size] } else { 1 }
+    Start { flow, time: 0, length: costliest(network.flows[flow], cell) }
+  })
+
   rng.shuffle(edit starts)
   starts.sort_by_int(start => -network.flows[start.flow].priority)
   Plan { starts, manner: :greedy }
@@ -34,6 +52,7 @@ pub fn converging(
   layout: Layout,
   bounds: Bounds,
   target: Size,
+  is_costly: Bool,
   edit rng: random.Rng,
 ) -> Plan {
   // Even a tight round has a picosecond's play, or the same flow would win every tie.
@@ -45,15 +64,19 @@ pub fn converging(
   var starts = List<Start>(), queue: Size? = target
   while queue is some(id) {
     for visit in layout.visits(id) {
-      time = meeting + rng.between(0, spread) - travel_time(network, visit, link)
-      starts.push(Start { flow: visit.flow, time })
+      cell = if is_costly and id == target { network.cell_of(link) } else { 1 }
+      length = costliest(network.flows[visit.flow], cell)
+      time = meeting + rng.between(0, spread) - travel_time(network, visit, length, link)
+      starts.push(Start { flow: visit.flow, time, length })
     }
 
     queue = layout.next_more_urgent(id)
   }
 
   if worst_blocker(network, layout, target) is some(visit) {
-    starts.push(Start { flow: visit.flow, time: meeting - 1 - travel_time(network, visit, link) })
+    length = network.flows[visit.flow].packet
+    time = meeting - 1 - travel_time(network, visit, length, link)
+    starts.push(Start { flow: visit.flow, time, length })
   }
 
   rng.shuffle(edit starts)
@@ -72,20 +95,24 @@ fn worst_blocker(network: Network, layout: Layout, target: Size) -> Visit? {
 }
 
 // Every flow begins at a random moment, within a span that's sometimes long and sometimes short.
-pub fn scattered(bounds: Bounds, edit rng: random.Rng) -> Plan {
+pub fn scattered(network: Network, bounds: Bounds, edit rng: random.Rng) -> Plan {
   spread = some_fraction(bounds.delays[rng.below(bounds.delays.size)], edit rng)
-  starts = List.filled_by(bounds.delays.size, flow => Start { flow, time: rng.between(0, spread) })
+  starts = List.filled_by(bounds.delays.size, flow => Start {
+    flow,
+    time: rng.between(0, spread),
+    length: network.flows[flow].packet,
+  })
+
   Plan { starts, manner: :erratic }
 }
 
 fn some_fraction(time: Int, edit rng: random.Rng) -> Int { time >> rng.below(8) }
 
-// How long a full packet takes to reach a queue if nothing is in its way.
-fn travel_time(network: Network, visit: Visit, link: Size) -> Int {
+// How long a packet takes to reach a queue if nothing is in its way.
+fn travel_time(network: Network, visit: Visit, length: Int, link: Size) -> Int {
   hop = network.route(visit.flow).find(u32(link)) else panic("a visit is on its route")
-  flow = network.flows[visit.flow]
   network.route(visit.flow)[..hop]
-    .sum(id => network.links[id].byte_time() * flow.packet + network.links[id].latency.longest)
+    .sum(id => network.links[id].byte_time() * length + network.links[id].latency.longest)
 }
 
 // Returns from 1 to `limit` releases, in order of time. A round is usually twice as long as its
@@ -93,11 +120,11 @@ fn travel_time(network: Network, visit: Visit, link: Size) -> Int {
 pub fn Plan.releases(self, network: Network, limit: Int, edit rng: random.Rng) -> List<Release> {
   require limit >= 1
 
-  var length = 2 * @starts.sum(start => packets_per_bunch(network, start.flow))
+  var length = 2 * @starts.sum(start => packets_per_bunch(network, start))
   while length < limit and rng.below(3) == 0 { length *= 2 }
   length = min(length, limit)
 
-  flows = @starts.map(start => as_sent(network.flows[start.flow], @manner))
+  flows = @starts.map(start => as_sent(flow_of(network, start), @manner))
   var sources = List.filled_by(@starts.size, at => Source(flows[at], @starts[at].time))
   var turns = Heap.of(List.filled_by(@starts.size, at => (@starts[at].time, at)), is_sooner)
   var releases = List<Release>()
@@ -118,6 +145,10 @@ pub fn Plan.releases(self, network: Network, limit: Int, edit rng: random.Rng) -
   releases
 }
 
+fn flow_of(network: Network, start: Start) -> Flow {
+  Flow { ..network.flows[start.flow], packet: start.length }
+}
+
 // A greedy source does without a remainder of its burst that's too short to send.
 fn as_sent(flow: Flow, manner: Manner) -> Flow {
   if manner is :erratic or flow.burst % flow.packet >= flow.smallest { return flow }
@@ -129,8 +160,8 @@ fn is_sooner(a: (Int, Int), b: (Int, Int)) -> Bool { a < b }
 fn packets_per_burst(flow: Flow) -> Int { flow.burst.ceil_div(flow.packet) }
 
 // A burst, and the whole packets that follow it within the ranges on the way to its last queue.
-fn packets_per_bunch(network: Network, id: Size) -> Int {
-  (flow, route) = (network.flows[id], network.route(id))
+fn packets_per_bunch(network: Network, start: Start) -> Int {
+  (flow, route) = (flow_of(network, start), network.route(start.flow))
   var earned: i128 = 0
   for link in route[..route.size - 1] {
     latency = network.links[link].latency

@@ -16,7 +16,8 @@ const min_packets = 8
 // How many parts are remembered in all, which bounds the memory.
 const max_parts = 8192
 
-// What one flow does in a round. Its bucket decides the rest.
+// What one flow does in a round. Its bucket decides the rest, since only cells make a greedy
+// source shorten its packets, and a sweep has none.
 pub data Part { flow: u32, packets: u32, start: Int }
 
 spec fn packets_of(flow: Int, releases: [Release]) -> Int {
@@ -81,7 +82,7 @@ pub fn Repeats.parts_of(edit self, starts: [Start], releases: [Release]) -> List
     }
 
     packets = replace(edit @counts[start.flow], 0)
-    parts.push(Part { flow: u32(start.flow), packets, start: start.time })
+    parts.push(Part { flow: start.flow, packets, start: start.time })
   }
 
   parts.sort_by_int(part => @wiring.entrances[part.flow].link)

@@ -2,16 +2,21 @@
 import random
 import ./analysis { Bounds }
 import ./buckets { Bucket, Start }
+import ./cells
 import ./curves { from_bytes }
 import ./erratic
 import ./greedy
 import ./layout { Layout, are_in_order }
 import ./network { Network }
 import ./simulator { Release }
-import ./units { max_time }
+import ./units { ByteCount, max_time }
 
 // Tight sources are greedy ones whose starts have at most a picosecond's play.
 pub type Manner = tight | greedy | erratic
+
+// How greedy sources cut up their bursts: into full packets, or into those that take the most cells
+// per byte. A flow that meets several sizes of cell has several such lengths, which take turns.
+pub type Lengths = full | costliest(turn: Size)
 
 // A round sends `length` packets, unless its sources are too slow for that.
 pub type Plan {
@@ -32,11 +37,14 @@ type Approach {
 }
 
 pub type Traffic {
+  network: read Network,
   layout: read Layout,
   bounds: read Bounds,
-  priorities: List<Size>,      // for each flow
-  buckets: List<Bucket>,       // for each flow
-  bunches: List<Int>,          // for each flow, the most packets that can reach a queue at once
+  byte_times: List<Int>,  // for each link
+  priorities: List<Size>,  // for each flow
+  buckets: List<Bucket>,  // for each flow
+  bunches: List<Int>,  // for each flow, the most full packets that can reach a queue at once
+  cells: List<List<ByteCount>>,  // for each flow, those along its route
   approaches: List<Approach>,  // for each queue
 }
   claim are_in_order(@layout.queues) and @approaches.size == @layout.queues.size
@@ -63,8 +71,10 @@ pub fn Traffic.new(network: Network, layout: Layout, bounds: Bounds) -> Traffic 
   priorities = network.flows.map(flow => flow.priority)
   byte_times = network.links.map(link => link.byte_time())
   var approaches = List.filled_by(layout.queues.size, id => Approach {
-    starts: layout.visits(id)
-      .map(visit => start_to_meet(network, byte_times, visit.flow, layout.queues[id].link)),
+    starts: layout.visits(id).map(visit => {
+      length = network.flows[visit.flow].packet
+      start_to_meet(network, byte_times, visit.flow, length, layout.queues[id].link)
+    }),
     blocker: none,
   })
 
@@ -87,36 +97,62 @@ pub fn Traffic.new(network: Network, layout: Layout, bounds: Bounds) -> Traffic 
   }
 
   Traffic {
+    network,
     layout,
     bounds,
+    byte_times,
     priorities,
     buckets: network.flows.map(flow => Bucket(flow)),
-    bunches: List.filled_by(network.flows.size, flow => largest_bunch(network, flow)),
+    bunches: List.filled_by(
+      network.flows.size,
+      flow => largest_bunch(network, flow, network.flows[flow].packet),
+    ),
+    cells: List.filled_by(network.flows.size, flow => network.cells_along(flow)),
     approaches,
   }
 }
 
+pub fn Traffic.meets_cells(self) -> Bool { @cells.any(along => not along.is_empty()) }
+
 // A flow's burst, and the packets that can catch up with it on the links before its last queue.
-fn largest_bunch(network: Network, id: Size) -> Int {
+fn largest_bunch(network: Network, id: Size, length: ByteCount) -> Int {
   (flow, jitter) = (network.flows[id], network.jitter_of(id))
-  flow.burst.ceil_div(flow.packet) + Int(i128(flow.rate) * jitter / from_bytes(flow.packet))
+  flow.burst.ceil_div(length) + Int(i128(flow.rate) * jitter / from_bytes(length))
 }
 
-// A full packet that's sent then reaches the link at `meeting`, if nothing is in its way and each
+// A packet that's sent then reaches the link at `meeting`, if nothing is in its way and each
 // link takes its longest time.
-fn start_to_meet(network: Network, byte_times: [Int], flow: Size, link: Size) -> Start {
+fn start_to_meet(
+  network: Network,
+  byte_times: [Int],
+  flow: u32,
+  length: ByteCount,
+  link: Size,
+) -> Start {
   var time = meeting
   for id in network.route(flow) {
     if id == link { break }
-    time -= byte_times[id] * network.flows[flow].packet + network.links[id].latency.longest
+    time -= byte_times[id] * length + network.links[id].latency.longest
   }
 
-  Start { flow, time }
+  Start { flow, length: u32(length), time }
+}
+
+inline fn Traffic.all_at_once(self) -> List<Start> {
+  List.filled_by(@buckets.size, id => Start { flow: u32(id), length: @buckets[id].packet, time: 0 })
 }
 
 // Every flow fires at one instant. The least urgent go first, so that they get in the way.
-pub fn Traffic.aligned(self, limit: Int, edit rng: random.Rng) -> Plan {
-  var starts = List.filled_by(@buckets.size, flow => Start { flow, time: 0 })
+pub fn Traffic.aligned(self, limit: Int, edit rng: random.Rng, lengths: Lengths = :full) -> Plan {
+  var starts = @all_at_once()
+  if lengths is :costliest(turn) {
+    for edit start in starts {
+      (flow, along) = (@network.flows[start.flow], @cells[start.flow])
+      if along.is_empty() { continue }
+      start.length = u32(cells.costliest_length(flow, along[turn % along.size]))
+    }
+  }
+
   rng.shuffle(edit starts)
   starts.sort_by_int(start => -@priorities[start.flow])
   @plan(starts, :tight, limit, edit rng)
@@ -124,7 +160,13 @@ pub fn Traffic.aligned(self, limit: Int, edit rng: random.Rng) -> Plan {
 
 // The bursts of one queue and of the more urgent ones are timed to reach their link together, just
 // after it has begun the largest less urgent packet. In half of the rounds they're a little ragged.
-pub fn Traffic.converging(self, target: Size, limit: Int, edit rng: random.Rng) -> Plan {
+pub fn Traffic.converging(
+  self,
+  target: Size,
+  limit: Int,
+  edit rng: random.Rng,
+  lengths: Lengths = :full,
+) -> Plan {
   // Even a tight round has a picosecond's play, or the same flow would win every tie.
   spread = if rng.chance(0.5) { 1 } else { some_fraction(@bounds.queues[target].wait, edit rng) }
 
@@ -151,7 +193,13 @@ pub fn Traffic.converging(self, target: Size, limit: Int, edit rng: random.Rng) 
         starts[earlier.size + done].flow == @approaches[id].starts[done].flow
       }
 
-      starts.push(Start { flow: start.flow, time: start.time + rng.between(0, spread) })
+      aimed = if lengths is :costliest(_) and id == target {
+        @costliest_for(target, start)
+      } else {
+        start
+      }
+
+      starts.push(Start { ..aimed, time: aimed.time + rng.between(0, spread) })
     }
 
     queue = @layout.next_more_urgent(id)
@@ -162,10 +210,23 @@ pub fn Traffic.converging(self, target: Size, limit: Int, edit rng: random.Rng) 
   @plan(starts, if spread <= 1 { :tight } else { :greedy }, limit, edit rng)
 }
 
+// The start of a flow that meets the others at this queue with packets that waste its cells, if it
+// has any.
+fn Traffic.costliest_for(self, queue: Size, start: Start) -> Start {
+  claim result.flow == start.flow
+
+  link = @layout.queues[queue].link
+  cell = @network.cell_of(link)
+  if cell == 1 { return start }
+
+  length = cells.costliest_length(@network.flows[start.flow], cell)
+  start_to_meet(@network, @byte_times, start.flow, length, link)
+}
+
 // Every flow begins at a random moment, within a span that's sometimes long and sometimes short.
 pub fn Traffic.scattered(self, limit: Int, edit rng: random.Rng) -> Plan {
   spread = some_fraction(@bounds.delays[rng.below(@bounds.delays.size)], edit rng)
-  var starts = List.filled_by(@buckets.size, flow => Start { flow, time: 0 })
+  var starts = @all_at_once()
   for edit start in starts { start.time = rng.between(0, spread) }
   @plan(starts, :erratic, limit, edit rng)
 }
@@ -184,9 +245,14 @@ fn Traffic.plan(
   require limit >= 1
   proved require starts.all_distinct(start => start.flow)
 
-  var length = 2 * starts.sum(start => min(@bunches[start.flow], limit))
+  var length = 2 * starts.sum(start => min(@bunch_of(start), limit))
   while length < limit and rng.below(3) == 0 { length *= 2 }
   Plan { starts, manner, length: min(length, limit) }
+}
+
+inline fn Traffic.bunch_of(self, start: Start) -> Int {
+  if start.length == @buckets[start.flow].packet { return @bunches[start.flow] }
+  largest_bunch(@network, start.flow, start.length)
 }
 
 pub fn Plan.first_time(self) -> Int {

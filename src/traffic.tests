@@ -36,6 +36,8 @@ fn expect_lawful_traffic(network: Network, edit rng: random.Rng) {
     traffic.aligned(limit: 150, edit rng),
     traffic.converging(target, limit: 150, edit rng),
     traffic.scattered(limit: 150, edit rng),
+    traffic.aligned(limit: 150, edit rng, :costliest(target)),
+    traffic.converging(target, limit: 150, edit rng, :costliest(0)),
   ]
 
   for plan in plans {
@@ -119,14 +121,29 @@ fn expect_plain_traffic(network: Network, edit rng: random.Rng, most_packets: In
   traffic = Traffic(network, layout, bounds)
   for strategy in 0..6 {
     (target, limit) = (rng.below(layout.queues.size), rng.between(1, most_packets))
+    costly_turn: Int? = if strategy < 3 { none } else { target }
+    lengths: Lengths = if costly_turn is some(turn) { :costliest(turn) } else { :full }
     var plain_rng = copy rng
     (plan, plain_plan) = match strategy % 3 {
-      0 => (traffic.aligned(limit, edit rng), plain_traffic.aligned(network, edit plain_rng))
-      1 => (
-        traffic.converging(target, limit, edit rng),
-        plain_traffic.converging(network, layout, bounds, target, edit plain_rng),
+      0 => (
+        traffic.aligned(limit, edit rng, lengths),
+        plain_traffic.aligned(network, costly_turn, edit plain_rng),
       )
-      else => (traffic.scattered(limit, edit rng), plain_traffic.scattered(bounds, edit plain_rng))
+      1 => (
+        traffic.converging(target, limit, edit rng, lengths),
+        plain_traffic.converging(
+          network,
+          layout,
+          bounds,
+          target,
+          costly_turn is not none,
+          edit plain_rng,
+        ),
+      )
+      else => (
+        traffic.scattered(limit, edit rng),
+        plain_traffic.scattered(network, bounds, edit plain_rng),
+      )
     }
 
     expect traffic.releases(plan, edit rng) == plain_plan.releases(network, limit, edit plain_rng)

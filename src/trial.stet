@@ -9,7 +9,7 @@ import ./pacing { Pacing }
 import ./repeats { Repeats }
 import ./simulator { Simulator, Tally }
 import ./sweep { GaveUp, Sweep }
-import ./traffic { Plan, Traffic }
+import ./traffic { Lengths, Plan, Traffic }
 import ./wiring { Wiring }
 
 type Strategy = aligned | converging | scattered
@@ -143,11 +143,15 @@ fn Trial.simulate_lane(self, lane: Int) -> Tally {
 fn Trial.each_round<E>(self, lane: Int, run_round: fn(Plan, edit random.Rng) -> Int fails E) {
   var rng = random.stream(@seed, 1 + lane)
   var unsent = @packets / lanes + Int(lane < @packets % lanes), turn = lane / Strategy.all.size
+  meets_cells = @traffic.meets_cells()
   while unsent > 0 {
+    // Where there are cells, a strategy's lanes pair up, and each pair tries both kinds of length.
+    step = if meets_cells { turn / 2 } else { turn }
+    lengths: Lengths = if meets_cells and turn % 2 == 1 { :costliest(step) } else { :full }
     limit = min(unsent, max_round_packets)
     plan = match Strategy.all[lane % Strategy.all.size] {
-      :aligned => @traffic.aligned(limit, edit rng)
-      :converging => @traffic.converging(@targets[turn % @targets.size], limit, edit rng)
+      :aligned => @traffic.aligned(limit, edit rng, lengths)
+      :converging => @traffic.converging(@targets[step % @targets.size], limit, edit rng, lengths)
       :scattered => @traffic.scattered(limit, edit rng)
     }
 

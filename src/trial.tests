@@ -137,6 +137,29 @@ test "a lone flow fills its queues and reaches its bound, however wide the range
   expect tally.flows[0].worst_delay >= bounds.delays[0] / 100 * 99 and tally.is_clean()
 }
 
+// Only 65B packets fill a's cells, and only 101B ones fill b's. A lone flow does that in the
+// shortest run with no remark. Two only meet at b in a tight converging round, so they need longer.
+test "bursts fill each size of cell on their routes" {
+  (seed, is_alone) = (each(1..=4), each(true, false))
+  fields = "priority=only packet=1500B smallest=60B burst=6565B rate=1bit/s"
+  other = if is_alone { "" } else { "flow g {fields} route=b,c" }
+  network = description.parse("""
+    priorities only
+    link a -> b rate=1Gbit/s latency=1s
+    link b -> c rate=1Mbit/s latency=0s
+    node a cell=64B
+    node b cell=100B
+    flow f {fields} route=a,b,c
+    {other}
+    """)
+  layout = Layout(network)
+  bounds = cells.allot(network, layout, analysis.analyse(network, layout))
+  packets = packets_for_whole_bursts(network) else panic("its bursts are small")
+  tally = run(network, layout, bounds, if is_alone { packets } else { 200 * packets }, seed)
+  expect tally.queues.map(queue => queue.peak) == [101 * 128, network.flows.size * 65 * 200]
+  expect tally.is_clean()
+}
+
 // The loosest queues are two hops after a slow link, since only the latest link's shaping counts.
 test "in the sample tram, each queue gets 40% full and each flow reaches half of its bound" {
   network = description.parse(tram)
@@ -199,16 +222,19 @@ fn plain_run(network: Network, layout: Layout, bounds: Bounds, packets: Size, se
   var targets = List<Size>.filled_by(layout.queues.size, id => id), shuffler = random.new(seed)
   shuffler.shuffle(edit targets)
 
+  has_cells = layout.queues.any(queue => network.cell_of(queue.link) > 1)
   var simulator = Simulator(network, layout, bounds)
   for lane in 0..12 {
     var rng = random.stream(seed, 1 + lane), pacer = random.stream(seed, 13 + lane)
     var unsent = packets / 12 + Int(lane < packets % 12), turn = lane / 3
     while unsent > 0 {
-      target = targets[turn % targets.size]
+      step = if has_cells { turn / 2 } else { turn }
+      is_costly = has_cells and lane / 3 is 1 | 3
+      target = targets[step % targets.size]
       plan = match lane % 3 {
-        0 => plain_traffic.aligned(network, edit rng)
-        1 => plain_traffic.converging(network, layout, bounds, target, edit rng)
-        else => plain_traffic.scattered(bounds, edit rng)
+        0 => plain_traffic.aligned(network, if is_costly { step } else { none }, edit rng)
+        1 => plain_traffic.converging(network, layout, bounds, target, is_costly, edit rng)
+        else => plain_traffic.scattered(network, bounds, edit rng)
       }
 
       releases = plan.releases(network, limit: min(unsent, 1 << 22), edit rng)
@@ -224,7 +250,7 @@ fn plain_run(network: Network, layout: Layout, bounds: Bounds, packets: Size, se
 
 fn expect_plain_run(network: Network, packets: Size, seed: Int, percent: Int = 100) {
   layout = Layout(network)
-  var bounds = analysis.analyse(network, layout)
+  var bounds = cells.allot(network, layout, analysis.analyse(network, layout))
   for edit queue in bounds.queues { queue.size = (queue.size * percent).ceil_div(100) }
   expect run(network, layout, bounds, packets, seed)
     == plain_run(network, layout, bounds, packets, seed)
@@ -246,6 +272,12 @@ test "a run is the plain version's, even with queues that are too small" (
   percent = [100, 100, 90, 40][rng.below(4)]
   expect_plain_run(network, packets: 2000, seed, percent)
   expect_plain_run(samples.with_ranges(network, edit rng), packets: 500, seed, percent)
+}
+
+test "a run with cells is the plain version's" (seed: u32) {
+  var rng = random.new(seed)
+  network = samples.with_cells(samples.mesh(edit rng, samples.fast_rates, 40), edit rng)
+  expect_plain_run(network, packets: 3000, seed, percent: [100, 40][rng.below(2)])
 }
 
 test "the sample tram's run is the plain version's" {
