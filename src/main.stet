@@ -4,6 +4,7 @@ import io
 import system
 import ./analysis { Bounds }
 import ./cells
+import ./check { Findings }
 import ./description
 import ./layout { Layout }
 import ./network { Network, Refusal }
@@ -15,6 +16,7 @@ import ./trial
 type Command =
   | size(file: cli.FileOrDash)               // print each queue's size and each flow's delay bound
   | simulate(file: cli.FileOrDash, Options)  // fire bursts through queues of those sizes
+  | check(file: cli.FileOrDash)              // check the nodes' memories and the deadlines
 
 data Options {
   packets: PacketCount = 1_000_000,  // how many packets to send
@@ -32,6 +34,7 @@ const exit_refused = 1
 const exit_unreadable = 2
 const exit_output_lost = 3
 const exit_bound_broken = 4
+const exit_limit_exceeded = 5
 
 fn run(command: Command) -> u8 {
   claim if succeeds and result == 0 and command is :simulate(_, _) {
@@ -39,7 +42,7 @@ fn run(command: Command) -> u8 {
   }
 
   file = match command {
-    :size(named) | :simulate(named, _) => named
+    :size(named) | :simulate(named, _) | :check(named) => named
   }
 
   network = read_network(file) catch io.Error(e) { return complain(exit_unreadable, "{e}") }
@@ -48,6 +51,7 @@ fn run(command: Command) -> u8 {
   match command {
     :size(_) => print_sizes(network, layout, bounds)
     :simulate(_, options) => run_simulation(network, layout, bounds, options)
+    :check(_) => check_limits(network, layout, bounds)
   }
 }
 
@@ -89,6 +93,12 @@ fn exit_code_of(tally: Tally, bounds: ProofOnly<Bounds>) -> u8 {
   claim result == if tally.is_within(bounds) { 0 } else { 4 }
 
   if tally.is_clean() { 0 } else { exit_bound_broken }
+}
+
+fn check_limits(network: Network, layout: Layout, bounds: Bounds) -> u8 {
+  findings = Findings(network, layout, bounds)
+  io.with_stdout(add => report.findings(network, findings, add)) catch e { return lost(e) }
+  if findings.pass() { 0 } else { exit_limit_exceeded }
 }
 
 fn lost(error: io.Error) -> u8 {

@@ -27,6 +27,20 @@ const door = """
   flow open priority=door packet=100B smallest=100B burst=450B rate=8kbit/s route=a,b
   """
 
+// The switch's memory and the brake's deadline are only just enough.
+const limited = """
+  priorities brake video
+  link cab -> switch rate=10Mbit/s latency=4us..404us
+  link camera -> switch rate=10Mbit/s latency=4us
+  link switch -> bogie rate=10Mbit/s latency=4us
+  node switch cell=64B memory=2112B
+  node bogie memory=1kB
+  node camera cell=256B
+  node cab memory=1kB
+  flow stop priority=brake packet=100B smallest=100B burst=100B rate=2Mbit/s route=cab,switch,bogie deadline=1448us
+  flow film priority=video packet=1000B smallest=500B burst=1000B rate=2Mbit/s route=camera,switch,bogie deadline=40ms
+  """
+
 fn with_tool(scene: fn()) {
   scenarios.run(main, autostart: false, files: [("tram.net", tram), ("two.net", two_flows)], scene)
 }
@@ -361,6 +375,75 @@ test "a run with no remark has tried every whole burst, and so has one that take
   })
 }
 
+test "check passes needs and bounds that are at or below their limits" with scenarios {
+  stdout = """
+    node    queues  needs (B)  memory (B)    used  verdict
+    switch       2      2,112       2,112  100.0%       ok
+    bogie        0          0       1,000    0.0%       ok
+    cab          1        120       1,000   12.0%       ok
+
+    flow  priority  delay bound (us)  deadline (us)    used  verdict
+    stop  brake            1,448.000      1,448.000  100.0%       ok
+    film  video            2,078.000     40,000.000    5.2%       ok
+
+    passed: 0 of 3 memories and 0 of 2 deadlines exceeded
+
+    """
+
+  with_tool(() => {
+    expect run_command("check -", input: limited) == CommandResult { stdout }
+  })
+}
+
+test "check, and no other command, fails a memory that's a byte too small" with scenarios {
+  input = limited.replace("2112B", "2111B").replace("deadline=", "# ")
+  stdout = """
+    node    queues  needs (B)  memory (B)    used  verdict
+    switch       2      2,112       2,111  100.1%     OVER
+    bogie        0          0       1,000    0.0%       ok
+    cab          1        120       1,000   12.0%       ok
+
+    FAILED: 1 of 3 memories and 0 of 0 deadlines exceeded
+
+    """
+
+  with_tool(() => expect_only_check_fails(input, stdout))
+}
+
+test "check, and no other command, fails a deadline that's a nanosecond too soon" with scenarios {
+  input = limited.replace("node", "#").replace("1448us", "1447.999us").replace("deadline=40ms", "")
+  stdout = """
+    flow  priority  delay bound (us)  deadline (us)    used  verdict
+    stop  brake            1,448.000      1,447.999  100.1%     OVER
+
+    FAILED: 0 of 0 memories and 1 of 1 deadlines exceeded
+
+    """
+
+  with_tool(() => expect_only_check_fails(input, stdout))
+}
+
+fn expect_only_check_fails(input: Str, stdout: Str) {
+  expect run_command("check -", input) == CommandResult { exit_code: 5, stdout }
+  expect run_command("size -", input).exit_code == 0
+  expect run_command("simulate - --packets 600", input).exit_code == 0
+}
+
+test "check fails a bound that's a picosecond over its deadline" with scenarios {
+  with_tool(() => {
+    input = limited.replace("4us..404us", "4.000001us..404.000001us")
+    expect run_command("check -", input).exit_code == 5
+  })
+}
+
+test "check refuses a description with no memory and no deadline" with scenarios {
+  reason = "there's nothing to check, since no node has a `memory` and no flow has a `deadline`"
+  with_tool(() => {
+    expect run_command("check -", input: door)
+      == CommandResult { exit_code: 1, stderr: "tramq: {reason}\n" }
+  })
+}
+
 test "a refused description gets a reason and no sizes" with scenarios {
   (good, bad, reason) = each(
     (
@@ -372,7 +455,7 @@ test "a refused description gets a reason and no sizes" with scenarios {
   )
 
   with_tool(() => {
-    expect run_command(each("size -", "simulate -"), input: two_flows.replace(good, bad))
+    expect run_command(each("size -", "simulate -", "check -"), input: two_flows.replace(good, bad))
       == CommandResult { exit_code: 1, stderr: "tramq: {reason}\n" }
   })
 }
@@ -391,7 +474,7 @@ test "a shortest packet that's too long, or a node that needs too much, gets no 
   )
 
   with_tool(() => {
-    expect run_command(each("size -", "simulate -"), input)
+    expect run_command(each("size -", "simulate -", "check -"), input)
       == CommandResult { exit_code: 1, stderr: "tramq: {reason}\n" }
   })
 }

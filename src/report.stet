@@ -1,5 +1,6 @@
 // Lays out the results as tables. Every figure is rounded up.
 import ./analysis { Bounds }
+import ./check { DeadlineUse, Findings, MemoryUse }
 import ./layout { Layout }
 import ./network { Network }
 import ./simulator { Tally }
@@ -86,13 +87,70 @@ pub fn simulation<E>(
   add("\n{verdict(network, tally)}\n")
 }
 
+pub fn findings<E>(network: Network, found: Findings, add: fn([u8]) fails E) {
+  Findings { memories, deadlines } = found
+  if not memories.is_empty() { memory_table(memories, add) }
+  if not deadlines.is_empty() { deadline_table(network, deadlines, add) }
+
+  full = out_of(memories.count(memory => memory.bytes.is_over()), memories.size)
+  missed = out_of(deadlines.count(deadline => deadline.nanoseconds.is_over()), deadlines.size)
+  add("{outcome(found.pass())}: {full} memories and {missed} deadlines exceeded\n")
+}
+
+fn memory_table<E>(memories: [MemoryUse], add: fn([u8]) fails E) {
+  columns = [
+    count("queues"),
+    count("needs (B)"),
+    count("memory (B)"),
+    percent("used"),
+    ok_or_over(),
+  ]
+  tables.write("node", columns, memories.size, id => {
+    MemoryUse { queues, bytes, .. } = memories[id]
+    used = to_tenths_of_percent(bytes.amount, bytes.limit)
+    Row {
+      name: memories[id].node,
+      numbers: [queues, bytes.amount, bytes.limit, used, Int(bytes.is_over())],
+    }
+  }, add, has_priorities: false)
+
+  add("\n")
+}
+
+fn deadline_table<E>(network: Network, deadlines: [DeadlineUse], add: fn([u8]) fails E) {
+  columns = [
+    microseconds("delay bound (us)"),
+    microseconds("deadline (us)"),
+    percent("used"),
+    ok_or_over(),
+  ]
+  tables.write("flow", columns, deadlines.size, id => {
+    (flow, time) = (deadlines[id].flow, deadlines[id].nanoseconds)
+    used = to_tenths_of_percent(time.amount, time.limit)
+    Row {
+      name: network.flow_name(flow),
+      priority: network.priorities[network.flows[flow].priority],
+      numbers: [time.amount, time.limit, used, Int(time.is_over())],
+    }
+  }, add)
+
+  add("\n")
+}
+
+fn out_of(part: Int, whole: Int) -> Text { "{part.with_commas()} of {whole.with_commas()}" }
+
+fn outcome(has_passed: Bool) -> Str {
+  if has_passed { "passed" } else { "FAILED" }
+}
+
 fn count(title: Str) -> Column { Column { title, style: :count } }
 fn microseconds(title: Str) -> Column { Column { title, style: :microseconds } }
 fn percent(title: Str) -> Column { Column { title, style: :percent } }
+fn ok_or_over() -> Column { Column { title: "verdict", style: :verdict } }
 
 fn verdict(network: Network, tally: Tally) -> Text {
   counts = "{tally.sent().with_noun("packet")} sent, {tally.dropped().with_commas()} dropped, {tally.late().with_commas()} late"
-  "{if tally.is_clean() { "passed" } else { "FAILED" }}: {counts}{remark(network, tally)}"
+  "{outcome(tally.is_clean())}: {counts}{remark(network, tally)}"
 }
 
 // What the run was too short to try, if anything.

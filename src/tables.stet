@@ -1,5 +1,5 @@
-// Writes tables a few rows at a time. Each has two columns of names and then some of numbers, with
-// two spaces between columns.
+// Writes tables a few rows at a time. Each has one or two columns of names and then some of
+// numbers, with two spaces between columns.
 import unicode
 
 // How a number is written.
@@ -7,11 +7,12 @@ pub type Style =
   | count
   | microseconds  // given in nanoseconds
   | percent       // given in tenths
+  | verdict       // 0 is ok, and 1 is OVER
 
 pub data Column { title: Str, style: Style }
 
 // The numbers can't be negative.
-pub data Row<n> { name: Str, priority: Str, numbers: [Int; n] }
+pub data Row<n> { name: Str, priority: Str = "", numbers: [Int; n] }
 
 const piece_bytes = 16 * 1024
 
@@ -22,8 +23,10 @@ pub inline fn write<n, E>(
   row_count: Size,
   row_at: fn(Size) -> Row<n>,
   add: fn([u8]) fails E,
+  has_priorities: Bool = true,
 ) {
-  var name_width = name_title.size, priority_width = "priority".size, largest = [0; n]
+  (priority_title, gap) = if has_priorities { ("priority", "  ") } else { ("", "") }
+  var name_width = name_title.size, priority_width = priority_title.size, largest = [0; n]
   for id in 0..row_count {
     row = row_at(id)
     name_width = max(name_width, width_of(row.name))
@@ -31,7 +34,7 @@ pub inline fn write<n, E>(
     for at in 0..n { largest[at] = max(largest[at], row.numbers[at]) }
   }
 
-  var heading = "{name_title.pad_end(name_width)}  {"priority".pad_end(priority_width)}"
+  var heading = "{name_title.pad_end(name_width)}{gap}{priority_title.pad_end(priority_width)}"
   var ends = [0; n], numbers_width = 0
   for at, column in columns {
     width = max(column.title.size, column.style.text(largest[at]).size)
@@ -44,7 +47,7 @@ pub inline fn write<n, E>(
   var piece = List<u8>.filled(piece_bytes, ' '), used = 0
   for id in 0..row_count {
     row = row_at(id)
-    priority_start = row.name.size + name_width - width_of(row.name) + 2
+    priority_start = row.name.size + name_width - width_of(row.name) + gap.size
     numbers_start = priority_start + row.priority.size + priority_width - width_of(row.priority)
     size = numbers_start + numbers_width + 1
     if used + size > piece.size {
@@ -87,6 +90,7 @@ inline fn Style.write(self, number: Int, edit room: [u8]) {
   var rest = u64(number), end = room.size
   match self {
     :count => {}
+    :verdict => return room[end - 4..].copy_from(if number == 0 { "  ok" } else { "OVER" })
     :microseconds => {
       room[end - 3..end].copy_from(triples[Int(rest % 1000)])
       room[end - 4] = '.'

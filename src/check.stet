@@ -1,0 +1,59 @@
+// Holds a network's safe sizes and delay bounds against the memories and deadlines that it gives.
+import ./analysis { Bounds }
+import ./cells
+import ./layout { Layout }
+import ./network { Network, Refusal }
+import ./units { to_nanoseconds }
+
+pub data Usage { amount: Int, limit: Int }
+
+pub fn Usage.is_over(self) -> Bool { @amount > @limit }
+
+pub data MemoryUse { node: Text, queues: Int, bytes: Usage }
+pub data DeadlineUse { flow: Size, nanoseconds: Usage }
+
+// Both lists are in the description's order.
+pub data Findings { memories: List<MemoryUse>, deadlines: List<DeadlineUse> }
+
+pub fn Findings.new(network: Network, layout: Layout, bounds: Bounds) -> Findings {
+  (memories, deadlines) = (memory_uses(network, layout, bounds), deadline_uses(network, bounds))
+  if memories.is_empty() and deadlines.is_empty() {
+    fail Refusal {
+      reason: "there's nothing to check, since no node has a `memory` and no flow has a `deadline`",
+    }
+  }
+
+  Findings { memories, deadlines }
+}
+
+pub fn Findings.pass(self) -> Bool {
+  @memories.all(memory => not memory.bytes.is_over())
+    and @deadlines.all(deadline => not deadline.nanoseconds.is_over())
+}
+
+fn memory_uses(network: Network, layout: Layout, bounds: Bounds) -> List<MemoryUse> {
+  needs = cells.needs(network, layout, bounds)
+  var memories = List<MemoryUse>()
+  for name, node in network.nodes {
+    limit = node.memory else continue
+    need = needs.get(name) else panic("every described node has a need")
+    memories.push(MemoryUse {
+      node: name,
+      queues: need.queues,
+      bytes: Usage { amount: need.bytes, limit },
+    })
+  }
+
+  memories
+}
+
+fn deadline_uses(network: Network, bounds: Bounds) -> List<DeadlineUse> {
+  var deadlines = List<DeadlineUse>()
+  for id, flow in network.flows {
+    limit = flow.deadline else continue
+    nanoseconds = Usage { amount: to_nanoseconds(bounds.delays[id]), limit }
+    deadlines.push(DeadlineUse { flow: id, nanoseconds })
+  }
+
+  deadlines
+}
