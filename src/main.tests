@@ -436,6 +436,36 @@ test "check fails a bound that's a picosecond over its deadline" with scenarios 
   })
 }
 
+test "cells and limits at the ends of their ranges are judged or refused, and never crash" (
+  seed: u32,
+) with scenarios {
+  var rng = random.new(seed)
+  sizes = ["1B", "2B", "1MB", "999999999B", "1000MB"]
+  [smallest, packet, burst] = List.filled_by(3, _ => rng.below(5)).sorted().map(at => sizes[at])
+    else panic("three were drawn")
+  fields =
+    "smallest={smallest} packet={packet} burst={burst} deadline={["1ns", "864000s"][rng.below(2)]}"
+  input = """
+    priorities p
+    link a -> b rate=1000Gbit/s latency={["0s", "0s..431000s", "863000s"][rng.below(3)]}
+    link b -> c rate=1000Gbit/s latency=0s
+    node a cell={sizes[rng.below(5)]} memory={sizes[rng.below(5)]}
+    node b cell={sizes[rng.below(5)]} memory={sizes[rng.below(5)]}
+    flow f priority=p {fields} rate={["1bit/s", "1000Gbit/s"][rng.below(2)]} route=a,b,c
+    """
+
+  with_tool(() => {
+    (checked, tried) =
+      (run_command("check -", input), run_command("simulate - --packets 200", input))
+    if checked.exit_code == 1 {
+      expect checked.stderr.contains("over 10^15 bytes") and tried == checked
+    } else {
+      expect checked.exit_code == if checked.stdout.contains("OVER") { 5 } else { 0 }
+      expect tried.exit_code == 0
+    }
+  })
+}
+
 test "check refuses a description with no memory and no deadline" with scenarios {
   reason = "there's nothing to check, since no node has a `memory` and no flow has a `deadline`"
   with_tool(() => {

@@ -37,5 +37,14 @@ sed 's/latency=[0-9]*us/&..2ms/' large.net > ranges.net
 "$PROGRAM" simulate ranges.net --packets 5000000 > results
 [ "$(tail -n 1 results)" = 'passed: 5,000,000 packets sent, 0 dropped, 0 late' ]
 
+# The same with cells and a memory at every node, and a deadline for every flow.
+sed '/^flow/s/$/ smallest=84B deadline=10s/' large.net > cells.net
+awk '$1 == "link" { print $2; print $4 }' large.net | sort -u |
+  sed 's/.*/node & cell=128B memory=1000MB/' >> cells.net
+"$PROGRAM" simulate cells.net --packets 5000000 > results
+[ "$(tail -n 1 results)" = 'passed: 5,000,000 packets sent, 0 dropped, 0 late' ]
+"$PROGRAM" check cells.net > results
+[ "$(tail -n 1 results)" = 'passed: 0 of 108 memories and 0 of 5,000 deadlines exceeded' ]
+
 seconds=$(($(date +%s) - started))
 [ "$seconds" -le 30 ] || { echo "it took $seconds seconds"; exit 1; }

@@ -19,6 +19,7 @@ expect_text() {
 }
 
 tram="$(dirname "$0")/../examples/tram.net"
+checked="$(dirname "$0")/../examples/tram_checked.net"
 
 expect_exit 0 "$PROGRAM" size "$tram"
 expect_text out 'front->cab'
@@ -26,6 +27,15 @@ expect_text out 'front->cab'
 sed 's/rate=20Mbit/rate=60Mbit/' "$tram" > overloaded.net
 expect_exit 1 "$PROGRAM" size overloaded.net
 expect_text err 'link middle->front is overloaded'
+
+expect_exit 0 "$PROGRAM" check "$checked"
+expect_text out 'passed: 0 of 5 memories and 0 of 13 deadlines exceeded'
+expect_exit 0 "$PROGRAM" simulate "$checked"
+
+# Without `smallest`, each byte may take a whole cell.
+sed 's/smallest=[0-9]*B//' "$checked" > wasteful.net
+expect_exit 5 "$PROGRAM" check wasteful.net
+expect_text out 'FAILED: 4 of 5 memories and 0 of 13 deadlines exceeded'
 
 expect_exit 2 "$PROGRAM" size missing
 expect_text err 'no such file or folder'
@@ -45,3 +55,6 @@ for command in size simulate; do
   expect_exit 3 sh -c '"$@" > /dev/full' - "$PROGRAM" $command "$tram"
   expect_text err 'the output is incomplete'
 done
+
+expect_exit 3 sh -c '"$@" > /dev/full' - "$PROGRAM" check "$checked"
+expect_text err 'the output is incomplete'
