@@ -1,5 +1,4 @@
 import random
-import ./analysis { QueueBound }
 import ./description
 import ./samples
 

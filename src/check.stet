@@ -5,6 +5,28 @@ import ./layout { Layout }
 import ./network { Network, Refusal }
 import ./units { to_nanoseconds }
 
+// Each memory holds all of its node's queues at once.
+spec fn memories_suffice(network: Network, layout: Layout, bounds: Bounds) -> Bool {
+  every name, node in network.nodes {
+    if node.memory is some(memory) {
+      cells.need_of(name, layout.queues.size, network, layout, bounds) <= memory
+    }
+  }
+}
+
+// No bound is as much as a picosecond past its flow's deadline.
+spec fn deadlines_are_met(network: Network, bounds: Bounds) -> Bool {
+  every id, flow in network.flows {
+    if flow.deadline is some(deadline) {
+      id < bounds.delays.size and bounds.delays[id] <= 1000 * deadline
+    }
+  }
+}
+
+pub spec fn limits_are_met(network: Network, layout: Layout, bounds: Bounds) -> Bool {
+  memories_suffice(network, layout, bounds) and deadlines_are_met(network, bounds)
+}
+
 pub data Usage { amount: Int, limit: Int }
 
 pub fn Usage.is_over(self) -> Bool { @amount > @limit }
@@ -16,6 +38,8 @@ pub data DeadlineUse { flow: Size, nanoseconds: Usage }
 pub data Findings { memories: List<MemoryUse>, deadlines: List<DeadlineUse> }
 
 pub fn Findings.new(network: Network, layout: Layout, bounds: Bounds) -> Findings {
+  claim if succeeds { result.pass() == limits_are_met(network, layout, bounds) }
+
   (memories, deadlines) = (memory_uses(network, layout, bounds), deadline_uses(network, bounds))
   if memories.is_empty() and deadlines.is_empty() {
     fail Refusal {
@@ -32,6 +56,11 @@ pub fn Findings.pass(self) -> Bool {
 }
 
 fn memory_uses(network: Network, layout: Layout, bounds: Bounds) -> List<MemoryUse> {
+  claim if succeeds {
+    memories_suffice(network, layout, bounds)
+      == every memory in result { not memory.bytes.is_over() }
+  }
+
   needs = cells.needs(network, layout, bounds)
   var memories = List<MemoryUse>()
   for name, node in network.nodes {
@@ -48,6 +77,9 @@ fn memory_uses(network: Network, layout: Layout, bounds: Bounds) -> List<MemoryU
 }
 
 fn deadline_uses(network: Network, bounds: Bounds) -> List<DeadlineUse> {
+  claim deadlines_are_met(network, bounds)
+    == every deadline in result { not deadline.nanoseconds.is_over() }
+
   var deadlines = List<DeadlineUse>()
   for id, flow in network.flows {
     limit = flow.deadline else continue

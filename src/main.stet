@@ -41,6 +41,8 @@ fn run(command: Command) -> u8 {
     any trial.run(_, _, limits, _, _) returned tally { tally.is_within(limits) }
   }
 
+  claim if succeeds and result == 0 and command is :check(_) { check_limits returned 0 }
+
   file = match command {
     :size(named) | :simulate(named, _) | :check(named) => named
   }
@@ -65,7 +67,7 @@ fn read_network(file: cli.FileOrDash) -> Network {
 fn print_sizes(network: Network, layout: Layout, bounds: Bounds) -> u8 {
   proved require network.may_be_sized()
     and layout.fits(network)
-    and bounds.are_safe(network, layout)
+    and cells.are_safe(bounds, network, layout)
 
   io.with_stdout(add => report.sizes(network, layout, bounds, add)) catch e { return lost(e) }
   0
@@ -96,6 +98,12 @@ fn exit_code_of(tally: Tally, bounds: ProofOnly<Bounds>) -> u8 {
 }
 
 fn check_limits(network: Network, layout: Layout, bounds: Bounds) -> u8 {
+  proved require network.may_be_sized()
+    and layout.fits(network)
+    and cells.are_safe(bounds, network, layout)
+  claim if succeeds and result == 0 { check.limits_are_met(network, layout, bounds) }
+  claim if succeeds and result == 5 { not check.limits_are_met(network, layout, bounds) }
+
   findings = Findings(network, layout, bounds)
   io.with_stdout(add => report.findings(network, findings, add)) catch e { return lost(e) }
   if findings.pass() { 0 } else { exit_limit_exceeded }

@@ -1,5 +1,6 @@
 // Lays out the results as tables. Every figure is rounded up.
 import ./analysis { Bounds }
+import ./cells
 import ./check { DeadlineUse, Findings, MemoryUse }
 import ./layout { Layout }
 import ./network { Network }
@@ -11,7 +12,7 @@ import ./units { to_nanoseconds, to_tenths_of_percent }
 pub fn sizes<E>(network: Network, layout: Layout, bounds: Bounds, add: fn([u8]) fails E) {
   proved require network.may_be_sized()
     and layout.fits(network)
-    and bounds.are_safe(network, layout)
+    and cells.are_safe(bounds, network, layout)
 
   link_names = network.links.map(link => link.name())
   queue_columns = [
