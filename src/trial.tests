@@ -1,6 +1,7 @@
 // The analysis and the simulator, each as the other's check.
 import ./cells
 import ./description
+import ./network { Flow }
 import ./plain_traffic
 import ./samples
 import ./simulator { Release }
@@ -157,6 +158,39 @@ test "bursts fill each size of cell on their routes" {
   packets = packets_for_whole_bursts(network) else panic("its bursts are small")
   tally = run(network, layout, bounds, if is_alone { packets } else { 200 * packets }, seed)
   expect tally.queues.map(queue => queue.peak) == [101 * 128, network.flows.size * 65 * 200]
+  expect tally.is_clean()
+}
+
+// The room that a burst takes in packets of one length, without a remainder that's too short.
+fn room_of_burst(flow: Flow, length: Int, cell: Int) -> Int {
+  rest = if flow.burst % length < flow.smallest { 0 } else { flow.burst % length }
+  flow.burst / length * length.round_up(cell) + rest.round_up(cell)
+}
+
+test "the shortest run with no remark sends whole bursts of full and of costly packets" (
+  seed: u32,
+) {
+  var rng = random.new(seed), text = "priorities p\n"
+  for id in 0..rng.between(1, 3) {
+    packet = rng.between(1, 60)
+    text.add("link a{id} -> b rate=1Gbit/s latency=0s\n")
+    text.add("flow f{id} priority=p packet={packet}B burst={packet + rng.below(200)}B rate=1bit/s")
+    text.add(" route=a{id},b\n")
+  }
+
+  network = samples.with_cells(description.parse(text), edit rng)
+  layout = Layout(network)
+  bounds = cells.allot(network, layout, analysis.analyse(network, layout))
+  packets = packets_for_whole_bursts(network) else panic("its bursts are small")
+  tally = run(network, layout, bounds, packets, seed)
+  for id, flow in network.flows {
+    (cell, peak) = (network.cell_of(id), tally.queues[id].peak)
+    expect peak >= room_of_burst(flow, flow.packet, cell)
+    if cell > 1 {
+      expect peak >= room_of_burst(flow, cells.costliest_length(flow, cell), cell)
+    }
+  }
+
   expect tally.is_clean()
 }
 
