@@ -6,20 +6,25 @@ simulated bursts. Build it with `stet build -o tmp/tramq`, and try the sample tr
     tmp/tramq size examples/tram.net
     tmp/tramq simulate examples/tram.net --packets 5000000 --seed 7
     tmp/tramq simulate examples/tram.net --shrink-to 90    # smaller queues, which overflow
+    tmp/tramq check examples/tram_checked.net              # with cells, memories and deadlines
 
 `size` prints each queue's size in bytes and each flow's delay bound. `simulate` sends packets through
-queues of those sizes, and prints how full each got and how near each flow came to its bound. A file
-named `-` is standard input. On four cores, 5,000 flows take about 5 ms to size, and 30 million of
+queues of those sizes, and prints how full each got and how near each flow came to its bound.
+`check` compares each node's queues with its memory, and each flow's delay bound with its deadline. A
+file named `-` is standard input.
+
+On four cores, 5,000 flows take about 5 ms to size, and 30 million of
 their packets take a little over a second to simulate. `sh slow/load.sh tmp/tramq` times that. If
-latencies vary, 5 million packets take about as long.
+latencies vary or queues have cells, 5 million packets take about as long.
 
 | Exit code | Meaning |
 |-|-|
 | 0 | All is well |
-| 1 | Refused, with a reason: malformed, overloaded, circular, or a bound of over 10 days |
+| 1 | Refused, with a reason: malformed, overloaded, circular, a bound of over 10 days, a described node that needs over 10^15 bytes, or nothing to check |
 | 2 | A wrong command line, or a file that can't be read |
 | 3 | The output couldn't be written |
 | 4 | A simulated packet was dropped or late |
+| 5 | `check` found a memory or a deadline `OVER` |
 | 141 | The output's reader stopped early, as `head` does |
 
 ## Describing a network
@@ -27,7 +32,8 @@ latencies vary, 5 million packets take about as long.
     priorities brake video    # the most urgent first
     link cab <-> switch  rate=100Mbit/s latency=4us
     link switch -> bogie rate=10Mbit/s  latency=2.5us..40us
-    flow stop priority=brake packet=84B burst=168B rate=134.4kbit/s route=cab,switch,bogie
+    node switch cell=128B memory=32kB
+    flow stop priority=brake packet=84B smallest=84B burst=168B rate=134.4kbit/s route=cab,switch,bogie deadline=2ms
 
 - A **link** has a first-in, first-out queue for each priority at its sending end. It always starts on
   the most urgent packet that's waiting, and never interrupts one. The whole packet reaches the next
@@ -36,8 +42,15 @@ latencies vary, 5 million packets take about as long.
   time in the range, but a link's packets arrive in the order in which they were sent, and several may
   arrive at once. Giving just the longest time isn't safe, since it leaves out that bunching.
 - A **flow** sends packets of at most `packet`, counting all that they take on the wire. In any span of
-  time it sends at most `burst` plus `rate` times that span.
-- Every field is required, in any order. Declare priorities and links above the flows that use them.
+  time it sends at most `burst` plus `rate` times that span. It may give its `smallest` packet, which is
+  otherwise 1B, and a `deadline` in whole nanoseconds.
+- A **node** line is optional, and covers the queues of every link that leaves that node. It gives a
+  `cell`, a `memory` or both. Each packet takes whole cells, which are otherwise 1B. Only `check` judges
+  memories and deadlines.
+- **Leaving out `smallest` makes queues of cells very large,** since each byte could then be a packet
+  with a cell to itself. With cells of 128B, one such flow makes a queue 128 times its size in bytes.
+- Every other field is required, and they go in any order. Declare priorities and links above the flows
+  that use them, and put a `node` line below a link that names it.
 - Lines end with LF or CR LF. A `#` begins a comment, which is refused if it goes on after any other
   kind of line break.
 - Sizes are in `B`, `kB` or `MB` (powers of 1,000), up to 1000MB. Rates are in `bit/s`, `kbit/s`,
@@ -55,6 +68,9 @@ Each queue is analysed after those that it depends on, in exact integers.
    bound is the lower of the sum of its waits, and its delay through the convolution of its shares.
 4. A link whose latencies differ by J may deliver in any span what it could have sent in one that's J
    longer. That adds to each flow's bucket, and to the link's own curve. Delays count the longest latency.
+5. A queue of S bytes gets the whole part of S × K cells, where K is the most cells per byte that any
+   packet of its flows can take. That's at `smallest`, or at the first length that spills into one more
+   cell. Sizes are always printed in bytes.
 
 The bounds can be generous. In the sample, the simulator fills most queues to over 90%. At the lowest
 priority of a busy line of 12 switches it fills some to only 2%, and on a longer line far less.
@@ -63,7 +79,8 @@ The simulator gives a third of its packets to each strategy. In *aligned* rounds
 once. In *converging* rounds the bursts are timed to meet at one queue, just behind the largest less
 urgent packet. In *scattered* rounds the times, sizes and pauses are random. If a run is too short for a
 round to hold every flow's whole burst, its last line says that bursts were cut short, and how many
-packets would be enough, if any would.
+packets would be enough, if any would. Where there are cells, some aligned and converging rounds send
+their bursts at the length that takes the most cells per byte.
 
 Each round also chooses how latencies vary. They're drawn at random, or all the longest, or *bunched*: each
 link holds its first packet for the longest time and hurries those behind it, once or again and again.
@@ -72,15 +89,15 @@ There are two simulators, which give the same results. The *sweep* (src/sweep.st
 packets through one link at a time, and only counts the packets of a round that it has run before. It
 gives up if a packet is dropped or late, and the *event simulator* (src/simulator.stet), which is about
 four times slower, starts that part of the run again. So a run that `--shrink-to` makes overflow is
-slower. The event simulator also takes what doesn't suit a sweep: latencies that vary, links that
+slower. The event simulator also takes what doesn't suit a sweep: cells, latencies that vary, links that
 feed each other in a circle, over 16 priorities on a link, packets of over 65,535 bytes, huge bursts, and
 very slow links or very long times.
 
 ## What's proved, and what's tested
 
 A proof covers every input on which the code returns a result. None says that it will return, and not
-stop at a run-time check. The proofs start from the network that was read, and end at the bounds and
-the tally that are handed to the report.
+stop at a run-time check. The proofs start from the network that was read, and end at the bounds, the
+findings and the tally that are handed to the report.
 
 ### Proved
 
@@ -91,10 +108,17 @@ the tally that are handed to the report.
   vary, the largest less urgent packet, all more urgent traffic, and a packet keeping its room until it
   has all gone. **Each flow's delay bound allows for** every queue on its route, and each link's longest
   latency. These are the inequalities of network calculus, in src/safety.stet, for every span of whole
-  picoseconds up to 106 days. `size` only prints bounds that meet them.
-- **No queue is too small** for one of its packets, for any one burst that starts there, or for what
-  the links before it can bunch up of any one flow. No delay bound is missed by a lone packet that finds
-  the largest less urgent one just begun on each link, and takes the longest latencies.
+  picoseconds up to 106 days. `size` only prints bounds that meet them, or that did before they were
+  turned into cells.
+- **A queue of cells holds any mix of its flows' packets** that its size in bytes would, at every length
+  from `smallest` to `packet`. Cells change no wait or delay bound, and no size at a node that isn't
+  described (src/cells.stet).
+- **`check` only exits with 0** if each memory holds the sum of its node's safe sizes, and no delay bound
+  is over its deadline. It only exits with 5 if one of those limits is exceeded (src/check.stet).
+- **No queue's size in bytes is too small** for one of its packets, for any one burst that starts there,
+  or for what the links before it can bunch up of any one flow. That's the size before it's turned into
+  cells. No delay bound is missed by a lone packet that finds the largest less urgent one just begun on
+  each link, and takes the longest latencies.
 - **A flow is only refused as too slow** at a queue where both ways of bounding its delay give over 10
   days. That a queue is only refused if its own wait is that long is only tested.
 - **Each operation on curves** meets its min-plus definition or errs on the safe side of it
@@ -102,8 +126,9 @@ the tally that are handed to the report.
 - **Rounding is towards safety** for a link's rate and a queue's bytes, and in the functions that give a
   report its nanoseconds and percentages.
 - **The simulated sources keep to their buckets.** In each round, the releases are in order of time, no
-  packet is too large, and no flow sends more than it may in any span of time (src/buckets.stet).
-  Handing the buckets to the sources, and their releases to a simulator, is only tested.
+  packet is too short or too long, and no flow sends more than it may in any span of time
+  (src/buckets.stet). Handing the buckets to the sources, and their releases to a simulator, is only
+  tested.
 - **A simulated latency that varies keeps to its range,** and gives no packet an earlier arrival than the
   one sent before it (src/pacing.stet). That the event simulator uses those times, and keeps the order of
   packets that arrive together, is only tested.
@@ -118,11 +143,14 @@ the tally that are handed to the report.
 
 - **That bounds which meet those inequalities hold for real packets.** That step is the theorems of
   network calculus, which are taken on trust. The tests work cases by hand, simulate random networks
-  loaded to as much as 100%, with fixed and varying latencies, try the ends of every range, and sweep the
-  timing of one small network.
+  loaded to as much as 100%, with cells and with fixed and varying latencies, try the ends of every
+  range, and sweep the timing of one small network.
 - That the bounds aren't needlessly large, that a sound network is accepted, that the sources send as
   much as they may, and that the links bunch packets up.
-- That a simulation with no remark has sent every flow's whole burst at once.
+- That a queue gets no more than the whole part of S × K cells, and when a node needs too much or
+  there's nothing to check.
+- That a simulation with no remark has sent every flow's whole burst at once, and that some rounds send
+  it at the length that takes the most cells.
 - That `simulate` tries the sizes that `size` prints, or the share of them that was asked for.
 - That a tally is what really happened. The event simulator is compared with a plain
   picosecond-by-picosecond model. The sweep is compared with the event simulator, with packets of up to
