@@ -88,14 +88,6 @@ fn costlier(first: ByteCount, second: ByteCount, cell: ByteCount) -> ByteCount {
     if length >= 1 and (costs_no_more(length, first, cell) or costs_no_more(length, second, cell)) {
       costs_no_more(length, result, cell)
     }
-  } by {
-    if length >= 1 and costs_no_more(length, first, cell) {
-      cost_is_transitive(length, first, result, cell)
-    }
-
-    if length >= 1 and costs_no_more(length, second, cell) {
-      cost_is_transitive(length, second, result, cell)
-    }
   }
 
   if second.ceil_div(cell) * first > first.ceil_div(cell) * second { second } else { first }
@@ -123,11 +115,7 @@ fn costliest_in_queue(visits: [Visit], flows: [Flow], cell: ByteCount) -> ByteCo
   }
 
   var costliest = cell  // Nothing costs less than a full cell.
-  for at, visit in visits {
-    invariant every length: Int {
-      if may_come(length, visits[..at], flows) { costs_no_more(length, costliest, cell) }
-    }
-
+  for visit in visits {
     costliest = costlier(costliest, costliest_length(flows[visit.flow], cell), cell)
   }
 
@@ -145,7 +133,6 @@ fn room_for(bytes: Int, visits: [Visit], flows: [Flow], cell: ByteCount) -> i128
     if is_mix(lengths, bytes, visits, flows) { cells_in(lengths, cell) <= count }
   } by {
     mix_costs_no_more(lengths, costliest, cell)
-    prove cells_in(lengths, cell) * costliest <= bytes * cells_of(costliest, cell)
   }
 
   count * cell

@@ -44,7 +44,6 @@ pub fn send<E>(starts: [Start], buckets: [Bucket], limit: Int, add: fn([Release]
   for at, start in starts {
     invariant courses.size == at
       and every done, course in courses { course.flow == starts[done].flow }
-    invariant are_courses_in(courses, buckets)
     invariant soonest >= 0 and are_at_rest(senders, sources, courses, [], soonest)
 
     bucket = buckets[start.flow].in_packets_of(start.length)

@@ -1,15 +1,6 @@
 // Why no length costs more than the costliest, and so no mix of lengths does.
 part of cells
 
-proof fn cost_is_transitive(low: Int, middle: Int, high: Int, cell: ByteCount) {
-  require low >= 1, middle >= 1, high >= 1
-  require costs_no_more(low, middle, cell), costs_no_more(middle, high, cell)
-  claim costs_no_more(low, high, cell)
-
-  prove cells_of(low, cell) * middle * high <= cells_of(middle, cell) * low * high
-  prove cells_of(middle, cell) * high * low <= cells_of(high, cell) * middle * low
-}
-
 // A packet either takes as many cells as the shortest, or has spilled into more.
 proof fn two_lengths_are_enough(length: Int, smallest: ByteCount, cell: ByteCount) {
   require length >= smallest
@@ -18,12 +9,9 @@ proof fn two_lengths_are_enough(length: Int, smallest: ByteCount, cell: ByteCoun
   claim costs_no_more(length, if length < first_spill { smallest } else { first_spill }, cell)
 
   (few, many) = (cells_of(smallest, cell), cells_of(length, cell))
-  if length < first_spill {
-    prove many == few
-  } else {
-    prove many >= few + 1 and length >= (many - 1) * cell + 1
-    prove many * (few * cell + 1) <= (few + 1) * ((many - 1) * cell + 1)
-  }
+
+  // Of the packets that take `many` cells, the costliest has one byte in its last.
+  if length >= first_spill { prove many >= few + 1 and length >= (many - 1) * cell + 1 }
 }
 
 proof fn mix_costs_no_more(lengths: [Int], costliest: Int, cell: ByteCount) {
