@@ -13,9 +13,9 @@ queues of those sizes, and prints how full each got and how near each flow came 
 `check` compares each node's queues with its memory, and each flow's delay bound with its deadline. A
 file named `-` is standard input.
 
-On four cores, 5,000 flows take about 5 ms to size, and 30 million of
-their packets take a little over a second to simulate. `sh slow/load.sh tmp/tramq` times that. If
-latencies vary or queues have cells, 5 million packets take about as long.
+On four cores, 5,000 flows take about 5 ms to size, and 30 million of their packets take a little over a
+second to simulate. `sh slow/load.sh tmp/tramq` times that. If latencies vary or queues have cells,
+5 million packets take about as long.
 
 | Exit code | Meaning |
 |-|-|
