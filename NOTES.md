@@ -1,8 +1,9 @@
 # Notes
 
 ## Open questions
-- **May a `memory` be over 1000MB?** The ticket only gives its least value. It's read like every other
-  size, so a larger one is refused, though a node's queues may need up to 10^15 bytes.
+- **Should `check --node` exit with 0 if only rows that it leaves out are `OVER`?** The ticket says what
+  the last line counts, and not what the exit code is. Rule 8 stands, so it exits with 5. A yes would
+  narrow that rule to the printed rows.
 
 ## Rules that must always hold
 1. Traffic that keeps to its buckets never overflows a queue of the size that I was given, even
@@ -22,6 +23,8 @@
    packet can miss a given deadline.
 9. A description with no `node`, `smallest` or `deadline` pays nothing for them, in its figures or in
    speed.
+10. With `--node`, every figure in a printed row is the one that the whole report gives for that row,
+    with the same seed and other options. A run without `--node` pays nothing for it.
 
 ## Other rules
 - Sizes are in bytes, and a packet keeps all of its room until its last bit has been sent.
@@ -62,6 +65,7 @@
   that remark stands alone.
 - A `node` line goes anywhere below a link that names the node, once at most, with a `cell`, a `memory`
   or both. It covers every link that leaves the node, even one that's declared further down.
+- A `memory` of over 1000MB is refused, like any other size, though a node's queues may need more.
 - `smallest` is from 1B to the flow's `packet`. A `deadline` is whole nanoseconds, from 1ns to 10 days.
 - A queue that needs S bytes gets the whole part of S × K cells, where K is the most cells per byte that
   any packet of its flows can take. Cells change no wait or delay bound.
@@ -75,3 +79,13 @@
 - Only `check` judges memories and deadlines. A need or a bound that equals its limit is `ok`. A
   deadline's `used` is worked out from the bound as it's printed, in whole nanoseconds.
 - `check` only says that there's `nothing to check` if `size` would have accepted the description.
+- `--node NAME` keeps the queues of the links that leave NAME, or in `check` its memory, and the flows
+  whose routes name it anywhere. Names match whole. Rows keep their order, columns are as wide as the
+  printed rows need, and a table with no rows is left out, with its blank line.
+- With `--node`, `simulate` sends the same packets, and its last line and exit code are the whole run's.
+  So they count drops and late packets in rows that aren't printed.
+- With `--node`, the last line of `check` counts the printed rows, but `passed` or `FAILED` and the exit
+  code are the whole network's. If only other rows are `OVER`, standard error says so.
+- A description that `size` refuses is refused first. Next, a NAME that's on no flow's route exits with
+  2, even if it has a link or a `node` line. Then `check` has `nothing to check` if it has no row for
+  NAME, whatever the other rows would say.
