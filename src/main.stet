@@ -9,12 +9,13 @@ import ./description
 import ./layout { Layout }
 import ./network { Network, Refusal }
 import ./report
+import ./selection { OffRoute, Selection }
 import ./simulator { Tally }
 import ./trial
 
 // Calculates safe queue sizes and delay bounds for a tram's control network.
 type Command =
-  | size(file: cli.FileOrDash)               // print each queue's size and each flow's delay bound
+  | size(file: cli.FileOrDash, Scope)        // print each queue's size and each flow's delay bound
   | simulate(file: cli.FileOrDash, Options)  // fire bursts through queues of those sizes
   | check(file: cli.FileOrDash)              // check the nodes' memories and the deadlines
 
@@ -24,14 +25,20 @@ data Options {
   shrink_to: Percent = 100,          // try queues that are this share of their safe sizes
 }
 
+data Scope {
+  node: Text?,  // print only the rows of this node and of the flows whose routes name it
+}
+
 type PacketCount = Int where 1 <= it <= 1_000_000_000_000_000
 type Percent = Int where 1 <= it <= 100
 
 Command is cli.Cli
 Options is cli.Cli { shrink_to as "--shrink-to PERCENT" }
+Scope is cli.Cli { node as "--node NAME" }
 
 const exit_refused = 1
 const exit_unreadable = 2
+const exit_wrong_command = 2
 const exit_output_lost = 3
 const exit_bound_broken = 4
 const exit_limit_exceeded = 5
@@ -43,15 +50,20 @@ fn run(command: Command) -> u8 {
 
   claim if succeeds and result == 0 and command is :check(_) { check_limits returned 0 }
 
-  file = match command {
-    :size(named) | :simulate(named, _) | :check(named) => named
+  (file, scope) = match command {
+    :size(named, asked) => (named, asked)
+    :simulate(named, _) | :check(named) => (named, Scope { node: none })
   }
 
   network = read_network(file) catch io.Error(e) { return complain(exit_unreadable, "{e}") }
   layout = Layout(network)
   bounds = cells.allot(network, layout, analysis.analyse(network, layout))
+  shown = select_rows(network, layout, scope) catch OffRoute { node } {
+    return complain(exit_wrong_command, "--node: `{node}` is on no flow's route")
+  }
+
   match command {
-    :size(_) => print_sizes(network, layout, bounds)
+    :size(_, _) => print_sizes(network, layout, bounds, shown)
     :simulate(_, options) => run_simulation(network, layout, bounds, options)
     :check(_) => check_limits(network, layout, bounds)
   }
@@ -64,12 +76,20 @@ fn read_network(file: cli.FileOrDash) -> Network {
   parser.finish()
 }
 
-fn print_sizes(network: Network, layout: Layout, bounds: Bounds) -> u8 {
+fn select_rows(network: Network, layout: Layout, scope: Scope) -> Selection {
+  node = scope.node else return Selection.whole(network, layout)
+  Selection.of_node(network, layout, node)
+}
+
+fn print_sizes(network: Network, layout: Layout, bounds: Bounds, shown: Selection) -> u8 {
   proved require network.may_be_sized()
     and layout.fits(network)
     and cells.are_safe(bounds, network, layout)
 
-  io.with_stdout(add => report.sizes(network, layout, bounds, add)) catch e { return lost(e) }
+  io.with_stdout(add => report.sizes(network, layout, bounds, shown, add)) catch e {
+    return lost(e)
+  }
+
   0
 }
 

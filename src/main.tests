@@ -41,6 +41,24 @@ const limited = """
   flow film priority=video packet=1000B smallest=500B burst=1000B rate=2Mbit/s route=camera,switch,bogie deadline=40ms
   """
 
+// No flow crosses the link from `spare`, and no link leaves `bogie`.
+const two_switches = """
+  priorities brake video
+  link cab -> front rate=8Mbit/s latency=4us
+  link camera -> front2 rate=8Mbit/s latency=4us
+  link front2 -> front rate=8Mbit/s latency=4us
+  link front -> bogie rate=8Mbit/s latency=4us
+  link front -> cab rate=8Mbit/s latency=4us
+  link front2 -> recorder rate=8Mbit/s latency=4us
+  link spare -> front rate=8Mbit/s latency=4us
+  node front cell=64B memory=4000B
+  node front2 memory=32000B
+  flow stop priority=brake packet=100B burst=200B rate=80kbit/s route=cab,front,bogie smallest=100B deadline=2000us
+  flow platform_recording priority=video packet=1000B burst=20000B rate=800kbit/s route=camera,front2,recorder smallest=500B deadline=40000us
+  flow mirror priority=video packet=1000B burst=2000B rate=800kbit/s route=camera,front2,front,cab smallest=500B
+  flow status priority=brake packet=100B burst=100B rate=80kbit/s route=front,cab smallest=100B deadline=1500us
+  """
+
 fn with_tool(scene: fn()) {
   scenarios.run(main, autostart: false, files: [("tram.net", tram), ("two.net", two_flows)], scene)
 }
@@ -533,5 +551,59 @@ test "a missing file or a wrong command line exits with 2" with scenarios {
     expect run_command("simulate two.net --packets 0").exit_code == 2
     expect run_command("simulate two.net --shrink-to 0").exit_code == 2
     expect run_command("--help").stdout.contains("usage")
+  })
+}
+
+test "size --node prints the queues that leave a node, and the flows that name it" with scenarios {
+  stdout = """
+    link          priority  flows  link load  wait (us)  size (B)
+    front->bogie  brake         1       1.0%    100.000       256
+    front->cab    brake         1      11.0%  1,100.000       128
+    front->cab    video         1      11.0%  1,147.026     2,368
+
+    flow    priority  hops  delay bound (us)
+    stop    brake        2           308.000
+    mirror  video        3        24,159.026
+    status  brake        1         1,104.000
+
+    """
+
+  with_tool(() => {
+    expect run_command("size - --node front", input: two_switches) == CommandResult { stdout }
+  })
+}
+
+test "size --node leaves out a table with no rows" with scenarios {
+  stdout = """
+    flow  priority  hops  delay bound (us)
+    stop  brake        2           308.000
+
+    """
+
+  with_tool(() => {
+    expect run_command("size - --node bogie", input: two_switches) == CommandResult { stdout }
+  })
+}
+
+test "a node that's on no flow's route is a wrong command line" with scenarios {
+  node = each("spare", "fron", "Front", "stop", "front,cab", "")
+  input = each("", "\nnode spare memory=1kB")
+  with_tool(() => {
+    expect run_command("size - --node={node}", input: two_switches + input)
+      == CommandResult { exit_code: 2, stderr: "tramq: --node: `{node}` is on no flow's route\n" }
+  })
+}
+
+test "a description is refused before the node is looked for" with scenarios {
+  input = each(
+    two_switches.replace("route=front,cab", "route=bogie,cab"),
+    two_switches.replace("800kbit/s", "8Mbit/s"),
+    door.replace("64B", "1000MB").replace("450B", "1000MB"),
+  )
+
+  with_tool(() => {
+    refused = run_command("size -", input)
+    expect refused.exit_code == 1
+    expect run_command("size - --node {each("front", "spare")}", input) == refused
   })
 }

@@ -95,6 +95,11 @@ pub fn Network.route(self, flow: Size) -> [u32] {
   @routes[@route_bounds[flow]..@route_bounds[flow + 1]]
 }
 
+// Whether a node is at the start, in the middle or at the end of a flow's route.
+pub fn Network.route_names(self, flow: Size, node: Str) -> Bool {
+  @route(flow).any(link => @links[link].from == node or @links[link].to == node)
+}
+
 // The cell of a link's queues, which are at its sending end.
 pub fn Network.cell_of(self, link: Size) -> ByteCount { @nodes.get(@links[link].from)?.cell else 1 }
 

@@ -4,12 +4,19 @@ import ./cells
 import ./check { DeadlineUse, Findings, MemoryUse }
 import ./layout { Layout }
 import ./network { Network }
+import ./selection { Selection }
 import ./simulator { Tally }
 import ./tables { Column, Row }
 import ./trial
 import ./units { to_nanoseconds, to_tenths_of_percent }
 
-pub fn sizes<E>(network: Network, layout: Layout, bounds: Bounds, add: fn([u8]) fails E) {
+pub fn sizes<E>(
+  network: Network,
+  layout: Layout,
+  bounds: Bounds,
+  shown: Selection,
+  add: fn([u8]) fails E,
+) {
   proved require network.may_be_sized()
     and layout.fits(network)
     and cells.are_safe(bounds, network, layout)
@@ -21,29 +28,30 @@ pub fn sizes<E>(network: Network, layout: Layout, bounds: Bounds, add: fn([u8]) 
     microseconds("wait (us)"),
     count("size (B)"),
   ]
-  tables.write("link", queue_columns, layout.queues.size, id => {
-    (queue, bound) = (layout.queues[id], bounds.queues[id])
-    load = to_tenths_of_percent(layout.loads[queue.link], network.links[queue.link].rate)
-    Row {
-      name: link_names[queue.link],
-      priority: network.priorities[queue.priority],
-      numbers: [layout.visits(id).size, load, to_nanoseconds(bound.wait), bound.size],
-    }
-  }, add)
+  if not shown.queues.is_empty() {
+    tables.write("link", queue_columns, shown.queues.size, row => {
+      id = shown.queues[row]
+      (queue, bound) = (layout.queues[id], bounds.queues[id])
+      load = to_tenths_of_percent(layout.loads[queue.link], network.links[queue.link].rate)
+      Row {
+        name: link_names[queue.link],
+        priority: network.priorities[queue.priority],
+        numbers: [layout.visits(id).size, load, to_nanoseconds(bound.wait), bound.size],
+      }
+    }, add)
 
-  add("\n")
+    add("\n")
+  }
+
   flow_columns = [count("hops"), microseconds("delay bound (us)")]
-  tables.write(
-    "flow",
-    flow_columns,
-    network.flows.size,
-    id => Row {
+  tables.write("flow", flow_columns, shown.flows.size, row => {
+    id = shown.flows[row]
+    Row {
       name: network.flow_name(id),
       priority: network.priorities[network.flows[id].priority],
       numbers: [network.route(id).size, to_nanoseconds(bounds.delays[id])],
-    },
-    add,
-  )
+    }
+  }, add)
 }
 
 pub fn simulation<E>(

@@ -128,7 +128,8 @@ fn expect_plain_reports(network: Network, edit rng: random.Rng) {
   }
 
   var output = List<u8>()
-  sizes(network, layout, bounds, bytes => output.extend(bytes))
+  whole = Selection.whole(network, layout)
+  sizes(network, layout, bounds, whole, bytes => output.extend(bytes))
   expect output.utf8() == plain_sizes(network, layout, bounds)
 
   output.clear()
