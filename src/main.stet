@@ -15,9 +15,9 @@ import ./trial
 
 // Calculates safe queue sizes and delay bounds for a tram's control network.
 type Command =
-  | size(file: cli.FileOrDash, Scope)        // print each queue's size and each flow's delay bound
-  | simulate(file: cli.FileOrDash, Options)  // fire bursts through queues of those sizes
-  | check(file: cli.FileOrDash)              // check the nodes' memories and the deadlines
+  | size(file: cli.FileOrDash, Scope)  // print each queue's size and each flow's delay bound
+  | simulate(file: cli.FileOrDash, Options, Scope)  // fire bursts through queues of those sizes
+  | check(file: cli.FileOrDash)  // check the nodes' memories and the deadlines
 
 data Options {
   packets: PacketCount = 1_000_000,  // how many packets to send
@@ -44,15 +44,15 @@ const exit_bound_broken = 4
 const exit_limit_exceeded = 5
 
 fn run(command: Command) -> u8 {
-  claim if succeeds and result == 0 and command is :simulate(_, _) {
+  claim if succeeds and result == 0 and command is :simulate(_, _, _) {
     any trial.run(_, _, limits, _, _) returned tally { tally.is_within(limits) }
   }
 
   claim if succeeds and result == 0 and command is :check(_) { check_limits returned 0 }
 
   (file, scope) = match command {
-    :size(named, asked) => (named, asked)
-    :simulate(named, _) | :check(named) => (named, Scope { node: none })
+    :size(named, asked) | :simulate(named, _, asked) => (named, asked)
+    :check(named) => (named, Scope { node: none })
   }
 
   network = read_network(file) catch io.Error(e) { return complain(exit_unreadable, "{e}") }
@@ -64,7 +64,7 @@ fn run(command: Command) -> u8 {
 
   match command {
     :size(_, _) => print_sizes(network, layout, bounds, shown)
-    :simulate(_, options) => run_simulation(network, layout, bounds, options)
+    :simulate(_, options, _) => run_simulation(network, layout, bounds, options, shown)
     :check(_) => check_limits(network, layout, bounds)
   }
 }
@@ -93,7 +93,13 @@ fn print_sizes(network: Network, layout: Layout, bounds: Bounds, shown: Selectio
   0
 }
 
-fn run_simulation(network: Network, layout: Layout, take bounds: Bounds, options: Options) -> u8 {
+fn run_simulation(
+  network: Network,
+  layout: Layout,
+  take bounds: Bounds,
+  options: Options,
+  shown: Selection,
+) -> u8 {
   proved require network.may_be_sized() and layout.fits(network)
 
   for id, edit queue in bounds.queues {
@@ -103,7 +109,7 @@ fn run_simulation(network: Network, layout: Layout, take bounds: Bounds, options
   }
 
   tally = trial.run(network, layout, bounds, options.packets, options.seed)
-  io.with_stdout(add => report.simulation(network, layout, bounds, tally, add)) catch e {
+  io.with_stdout(add => report.simulation(network, layout, bounds, tally, shown, add)) catch e {
     return lost(e)
   }
 

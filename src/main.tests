@@ -585,11 +585,48 @@ test "size --node leaves out a table with no rows" with scenarios {
   })
 }
 
+test "simulate --node prints one node's rows, and the whole run's last line" with scenarios {
+  stdout = """
+    link        priority  size (B)  peak (B)  filled  dropped
+    cab->front  brake          201       200   99.6%        0
+
+    flow    priority  packets  bound (us)  worst (us)  reached  late
+    stop    brake         914     308.000     308.000   100.0%     0
+    mirror  video       1,493  24,159.026  24,012.000    99.4%     0
+    status  brake         784   1,104.000   1,104.000   100.0%     0
+
+    passed: 6,000 packets sent, 0 dropped, 0 late
+
+    """
+
+  with_tool(() => {
+    expect run_command("simulate - --packets 6000 --seed 7 --node cab", input: two_switches)
+      == CommandResult { stdout }
+  })
+}
+
+// No link leaves `bogie`, so only the last line can tell of a drop.
+test "simulate --node still reports drops and silent flows that it has no row for" with scenarios {
+  (options, exit_code, ending) = each(
+    ("--packets 6000 --shrink-to 99", 4, " dropped, 0 late"),
+    ("--packets 1", 0, "(3 flows sent nothing, so try more packets)"),
+  )
+
+  with_tool(() => {
+    whole = run_command("simulate - {options}", input: two_switches)
+    shown = run_command("simulate - {options} --node bogie", input: two_switches)
+    [heading, row, "", last] = shown.stdout.lines() else panic("there's one table, with one row")
+    expect heading.starts_with("flow ") and row.starts_with("stop ")
+    expect shown.exit_code == exit_code and last.ends_with(ending)
+    expect whole.stdout.lines().last() == last
+  })
+}
+
 test "a node that's on no flow's route is a wrong command line" with scenarios {
   node = each("spare", "fron", "Front", "stop", "front,cab", "")
   input = each("", "\nnode spare memory=1kB")
   with_tool(() => {
-    expect run_command("size - --node={node}", input: two_switches + input)
+    expect run_command("{each("size", "simulate")} - --node={node}", input: two_switches + input)
       == CommandResult { exit_code: 2, stderr: "tramq: --node: `{node}` is on no flow's route\n" }
   })
 }
@@ -604,6 +641,7 @@ test "a description is refused before the node is looked for" with scenarios {
   with_tool(() => {
     refused = run_command("size -", input)
     expect refused.exit_code == 1
-    expect run_command("size - --node {each("front", "spare")}", input) == refused
+    expect run_command("{each("size", "simulate")} - --node {each("front", "spare")}", input)
+      == refused
   })
 }

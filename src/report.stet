@@ -54,27 +54,33 @@ pub fn sizes<E>(
   }, add)
 }
 
+// The last line is the whole run's, so that no drop or late packet goes unreported.
 pub fn simulation<E>(
   network: Network,
   layout: Layout,
   bounds: Bounds,
   tally: Tally,
+  shown: Selection,
   add: fn([u8]) fails E,
 ) {
   proved require network.may_be_sized()
 
   link_names = network.links.map(link => link.name())
   queue_columns = [count("size (B)"), count("peak (B)"), percent("filled"), count("dropped")]
-  tables.write("link", queue_columns, layout.queues.size, id => {
-    (queue, size, seen) = (layout.queues[id], bounds.queues[id].size, tally.queues[id])
-    Row {
-      name: link_names[queue.link],
-      priority: network.priorities[queue.priority],
-      numbers: [size, seen.peak, to_tenths_of_percent(seen.peak, size), seen.dropped],
-    }
-  }, add)
+  if not shown.queues.is_empty() {
+    tables.write("link", queue_columns, shown.queues.size, row => {
+      id = shown.queues[row]
+      (queue, size, seen) = (layout.queues[id], bounds.queues[id].size, tally.queues[id])
+      Row {
+        name: link_names[queue.link],
+        priority: network.priorities[queue.priority],
+        numbers: [size, seen.peak, to_tenths_of_percent(seen.peak, size), seen.dropped],
+      }
+    }, add)
 
-  add("\n")
+    add("\n")
+  }
+
   flow_columns = [
     count("packets"),
     microseconds("bound (us)"),
@@ -82,7 +88,8 @@ pub fn simulation<E>(
     percent("reached"),
     count("late"),
   ]
-  tables.write("flow", flow_columns, network.flows.size, id => {
+  tables.write("flow", flow_columns, shown.flows.size, row => {
+    id = shown.flows[row]
     (bound, seen) = (bounds.delays[id], tally.flows[id])
     (worst, reached) =
       (to_nanoseconds(seen.worst_delay), to_tenths_of_percent(seen.worst_delay, bound))

@@ -133,7 +133,7 @@ fn expect_plain_reports(network: Network, edit rng: random.Rng) {
   expect output.utf8() == plain_sizes(network, layout, bounds)
 
   output.clear()
-  simulation(network, layout, bounds, tally, bytes => output.extend(bytes))
+  simulation(network, layout, bounds, tally, whole, bytes => output.extend(bytes))
   expect output.utf8() == plain_simulation(network, layout, bounds, tally)
 }
 
