@@ -50,6 +50,18 @@ pub fn Findings.new(network: Network, layout: Layout, bounds: Bounds) -> Finding
   Findings { memories, deadlines }
 }
 
+// A node's memory, and the deadlines of the flows whose routes name it.
+pub fn Findings.of_node(self, network: Network, node: Str) -> Findings {
+  memories = @memories.filter(memory => memory.node == node)
+  deadlines = @deadlines.filter(deadline => network.route_names(deadline.flow, node))
+  if memories.is_empty() and deadlines.is_empty() {
+    lacks = "node `{node}` has no `memory` and none of its flows has a `deadline`"
+    fail Refusal { reason: "there's nothing to check, since {lacks}" }
+  }
+
+  Findings { memories, deadlines }
+}
+
 pub fn Findings.pass(self) -> Bool {
   @memories.all(memory => not memory.bytes.is_over())
     and @deadlines.all(deadline => not deadline.nanoseconds.is_over())

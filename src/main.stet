@@ -17,7 +17,7 @@ import ./trial
 type Command =
   | size(file: cli.FileOrDash, Scope)  // print each queue's size and each flow's delay bound
   | simulate(file: cli.FileOrDash, Options, Scope)  // fire bursts through queues of those sizes
-  | check(file: cli.FileOrDash)  // check the nodes' memories and the deadlines
+  | check(file: cli.FileOrDash, Scope)  // check the nodes' memories and the deadlines
 
 data Options {
   packets: PacketCount = 1_000_000,  // how many packets to send
@@ -48,11 +48,10 @@ fn run(command: Command) -> u8 {
     any trial.run(_, _, limits, _, _) returned tally { tally.is_within(limits) }
   }
 
-  claim if succeeds and result == 0 and command is :check(_) { check_limits returned 0 }
+  claim if succeeds and result == 0 and command is :check(_, _) { check_limits returned 0 }
 
   (file, scope) = match command {
-    :size(named, asked) | :simulate(named, _, asked) => (named, asked)
-    :check(named) => (named, Scope { node: none })
+    :size(named, asked) | :simulate(named, _, asked) | :check(named, asked) => (named, asked)
   }
 
   network = read_network(file) catch io.Error(e) { return complain(exit_unreadable, "{e}") }
@@ -65,7 +64,7 @@ fn run(command: Command) -> u8 {
   match command {
     :size(_, _) => print_sizes(network, layout, bounds, shown)
     :simulate(_, options, _) => run_simulation(network, layout, bounds, options, shown)
-    :check(_) => check_limits(network, layout, bounds)
+    :check(_, _) => check_limits(network, layout, bounds, scope)
   }
 }
 
@@ -123,7 +122,8 @@ fn exit_code_of(tally: Tally, bounds: ProofOnly<Bounds>) -> u8 {
   if tally.is_clean() { 0 } else { exit_bound_broken }
 }
 
-fn check_limits(network: Network, layout: Layout, bounds: Bounds) -> u8 {
+// Every limit is judged, whichever rows are printed.
+fn check_limits(network: Network, layout: Layout, bounds: Bounds, scope: Scope) -> u8 {
   proved require network.may_be_sized()
     and layout.fits(network)
     and cells.are_safe(bounds, network, layout)
@@ -131,8 +131,16 @@ fn check_limits(network: Network, layout: Layout, bounds: Bounds) -> u8 {
   claim if succeeds and result == 5 { not check.limits_are_met(network, layout, bounds) }
 
   findings = Findings(network, layout, bounds)
-  io.with_stdout(add => report.findings(network, findings, add)) catch e { return lost(e) }
-  if findings.pass() { 0 } else { exit_limit_exceeded }
+  has_passed = findings.pass()
+  shown = if scope.node is some(node) { findings.of_node(network, node) } else { findings }
+  io.with_stdout(add => report.findings(network, shown, has_passed, add)) catch e { return lost(e) }
+  if has_passed { return 0 }
+  if not shown.pass() { return exit_limit_exceeded }
+
+  complain(
+    exit_limit_exceeded,
+    "a memory or a deadline is exceeded in a row that --node leaves out",
+  )
 }
 
 fn lost(error: io.Error) -> u8 {

@@ -550,6 +550,7 @@ test "a missing file or a wrong command line exits with 2" with scenarios {
     expect run_command("").exit_code == 2
     expect run_command("simulate two.net --packets 0").exit_code == 2
     expect run_command("simulate two.net --shrink-to 0").exit_code == 2
+    expect run_command("size two.net --node").exit_code == 2
     expect run_command("--help").stdout.contains("usage")
   })
 }
@@ -622,11 +623,93 @@ test "simulate --node still reports drops and silent flows that it has no row fo
   })
 }
 
+test "check --node prints and counts a node's memory and its flows' deadlines" with scenarios {
+  (node, memory, exit_code, stdout) = each(
+    (
+      "front",
+      "4000B",
+      0,
+      """
+        node   queues  needs (B)  memory (B)   used  verdict
+        front       3      2,752       4,000  68.8%       ok
+
+        flow    priority  delay bound (us)  deadline (us)   used  verdict
+        stop    brake              308.000      2,000.000  15.4%       ok
+        status  brake            1,104.000      1,500.000  73.6%       ok
+
+        passed: 0 of 1 memories and 0 of 2 deadlines exceeded
+
+        """,
+    ),
+    (
+      "front",
+      "1000B",
+      5,
+      """
+        node   queues  needs (B)  memory (B)    used  verdict
+        front       3      2,752       1,000  275.2%     OVER
+
+        flow    priority  delay bound (us)  deadline (us)   used  verdict
+        stop    brake              308.000      2,000.000  15.4%       ok
+        status  brake            1,104.000      1,500.000  73.6%       ok
+
+        FAILED: 1 of 1 memories and 0 of 2 deadlines exceeded
+
+        """,
+    ),
+    (
+      "cab",
+      "4000B",
+      0,
+      """
+        flow    priority  delay bound (us)  deadline (us)   used  verdict
+        stop    brake              308.000      2,000.000  15.4%       ok
+        status  brake            1,104.000      1,500.000  73.6%       ok
+
+        passed: 0 of 0 memories and 0 of 2 deadlines exceeded
+
+        """,
+    ),
+  )
+  input = two_switches.replace("memory=4000B", "memory={memory}")
+  with_tool(() => {
+    expect run_command("check - --node {node}", input) == CommandResult { exit_code, stdout }
+  })
+}
+
+test "check --node doesn't pass while a limit that it leaves out is exceeded" with scenarios {
+  (good, bad) = each(("memory=4000B", "memory=2751B"), ("deadline=1500us", "deadline=1103.999us"))
+  stdout = """
+    flow  priority  delay bound (us)  deadline (us)   used  verdict
+    stop  brake              308.000      2,000.000  15.4%       ok
+
+    FAILED: 0 of 0 memories and 0 of 1 deadlines exceeded
+
+    """
+  stderr = "tramq: a memory or a deadline is exceeded in a row that --node leaves out\n"
+
+  with_tool(() => {
+    expect run_command("check - --node bogie", input: two_switches.replace(good, bad))
+      == CommandResult { exit_code: 5, stdout, stderr }
+  })
+}
+
+test "check --node has nothing to check if it has no row, whatever the others say" with scenarios {
+  memory = each("memory=4000B", "memory=1000B")
+  input = two_switches.replace(" deadline=2000us", "").replace("memory=4000B", memory)
+  lacks = "node `bogie` has no `memory` and none of its flows has a `deadline`"
+  with_tool(() => {
+    expect run_command("check - --node bogie", input)
+      == CommandResult { exit_code: 1, stderr: "tramq: there's nothing to check, since {lacks}\n" }
+    expect run_command("check - --node a", input: door) == run_command("check -", input: door)
+  })
+}
+
 test "a node that's on no flow's route is a wrong command line" with scenarios {
   node = each("spare", "fron", "Front", "stop", "front,cab", "")
-  input = each("", "\nnode spare memory=1kB")
+  input = each(two_switches, two_switches + "\nnode spare memory=1kB", two_flows)
   with_tool(() => {
-    expect run_command("{each("size", "simulate")} - --node={node}", input: two_switches + input)
+    expect run_command("{each("size", "simulate", "check")} - --node={node}", input)
       == CommandResult { exit_code: 2, stderr: "tramq: --node: `{node}` is on no flow's route\n" }
   })
 }
@@ -641,7 +724,15 @@ test "a description is refused before the node is looked for" with scenarios {
   with_tool(() => {
     refused = run_command("size -", input)
     expect refused.exit_code == 1
-    expect run_command("{each("size", "simulate")} - --node {each("front", "spare")}", input)
-      == refused
+    expect run_command(
+      "{each("size", "simulate", "check")} - --node {each("front", "spare")}",
+      input,
+    ) == refused
+  })
+}
+
+test "each command's help has --node" with scenarios {
+  with_tool(() => {
+    expect run_command("{each("size", "simulate", "check")} --help").stdout.contains("--node NAME")
   })
 }

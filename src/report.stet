@@ -103,14 +103,15 @@ pub fn simulation<E>(
   add("\n{verdict(network, tally)}\n")
 }
 
-pub fn findings<E>(network: Network, found: Findings, add: fn([u8]) fails E) {
-  Findings { memories, deadlines } = found
+// The last line counts the rows that are shown, but `has_passed` is for the whole network.
+pub fn findings<E>(network: Network, shown: Findings, has_passed: Bool, add: fn([u8]) fails E) {
+  Findings { memories, deadlines } = shown
   if not memories.is_empty() { memory_table(memories, add) }
   if not deadlines.is_empty() { deadline_table(network, deadlines, add) }
 
   full = out_of(memories.count(memory => memory.bytes.is_over()), memories.size)
   missed = out_of(deadlines.count(deadline => deadline.nanoseconds.is_over()), deadlines.size)
-  add("{outcome(found.pass())}: {full} memories and {missed} deadlines exceeded\n")
+  add("{outcome(has_passed)}: {full} memories and {missed} deadlines exceeded\n")
 }
 
 fn memory_table<E>(memories: [MemoryUse], add: fn([u8]) fails E) {
