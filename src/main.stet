@@ -14,10 +14,15 @@ import ./simulator { Tally }
 import ./trial
 
 // Calculates safe queue sizes and delay bounds for a tram's control network.
+data Arguments {
+  node: Text?,  // print only the rows of this node and of the flows whose routes name it
+  command: Command,
+}
+
 type Command =
-  | size(file: cli.FileOrDash, Scope)  // print each queue's size and each flow's delay bound
-  | simulate(file: cli.FileOrDash, Options, Scope)  // fire bursts through queues of those sizes
-  | check(file: cli.FileOrDash, Scope)  // check the nodes' memories and the deadlines
+  | size(file: cli.FileOrDash)               // print each queue's size and each flow's delay bound
+  | simulate(file: cli.FileOrDash, Options)  // fire bursts through queues of those sizes
+  | check(file: cli.FileOrDash)              // check the nodes' memories and the deadlines
 
 data Options {
   packets: PacketCount = 1_000_000,  // how many packets to send
@@ -25,16 +30,11 @@ data Options {
   shrink_to: Percent = 100,          // try queues that are this share of their safe sizes
 }
 
-data Scope {
-  node: Text?,  // print only the rows of this node and of the flows whose routes name it
-}
-
 type PacketCount = Int where 1 <= it <= 1_000_000_000_000_000
 type Percent = Int where 1 <= it <= 100
 
-Command is cli.Cli
+Arguments is cli.Cli { node as "--node NAME", command as "COMMAND" }
 Options is cli.Cli { shrink_to as "--shrink-to PERCENT" }
-Scope is cli.Cli { node as "--node NAME" }
 
 const exit_refused = 1
 const exit_unreadable = 2
@@ -43,28 +43,28 @@ const exit_output_lost = 3
 const exit_bound_broken = 4
 const exit_limit_exceeded = 5
 
-fn run(command: Command) -> u8 {
-  claim if succeeds and result == 0 and command is :simulate(_, _, _) {
+fn run(command: Command, node: Text?) -> u8 {
+  claim if succeeds and result == 0 and command is :simulate(_, _) {
     any trial.run(_, _, limits, _, _) returned tally { tally.is_within(limits) }
   }
 
-  claim if succeeds and result == 0 and command is :check(_, _) { check_limits returned 0 }
+  claim if succeeds and result == 0 and command is :check(_) { check_limits returned 0 }
 
-  (file, scope) = match command {
-    :size(named, asked) | :simulate(named, _, asked) | :check(named, asked) => (named, asked)
+  file = match command {
+    :size(named) | :simulate(named, _) | :check(named) => named
   }
 
   network = read_network(file) catch io.Error(e) { return complain(exit_unreadable, "{e}") }
   layout = Layout(network)
   bounds = cells.allot(network, layout, analysis.analyse(network, layout))
-  shown = select_rows(network, layout, scope) catch OffRoute { node } {
-    return complain(exit_wrong_command, "--node: `{node}` is on no flow's route")
+  shown = select_rows(network, layout, node) catch OffRoute { name } {
+    return complain(exit_wrong_command, "--node: `{name}` is on no flow's route")
   }
 
   match command {
-    :size(_, _) => print_sizes(network, layout, bounds, shown)
-    :simulate(_, options, _) => run_simulation(network, layout, bounds, options, shown)
-    :check(_, _) => check_limits(network, layout, bounds, scope)
+    :size(_) => print_sizes(network, layout, bounds, shown)
+    :simulate(_, options) => run_simulation(network, layout, bounds, options, shown)
+    :check(_) => check_limits(network, layout, bounds, node)
   }
 }
 
@@ -75,9 +75,9 @@ fn read_network(file: cli.FileOrDash) -> Network {
   parser.finish()
 }
 
-fn select_rows(network: Network, layout: Layout, scope: Scope) -> Selection {
-  node = scope.node else return Selection.whole(network, layout)
-  Selection.of_node(network, layout, node)
+fn select_rows(network: Network, layout: Layout, node: Text?) -> Selection {
+  name = node else return Selection.whole(network, layout)
+  Selection.of_node(network, layout, name)
 }
 
 fn print_sizes(network: Network, layout: Layout, bounds: Bounds, shown: Selection) -> u8 {
@@ -123,7 +123,7 @@ fn exit_code_of(tally: Tally, bounds: ProofOnly<Bounds>) -> u8 {
 }
 
 // Every limit is judged, whichever rows are printed.
-fn check_limits(network: Network, layout: Layout, bounds: Bounds, scope: Scope) -> u8 {
+fn check_limits(network: Network, layout: Layout, bounds: Bounds, node: Text?) -> u8 {
   proved require network.may_be_sized()
     and layout.fits(network)
     and cells.are_safe(bounds, network, layout)
@@ -132,7 +132,7 @@ fn check_limits(network: Network, layout: Layout, bounds: Bounds, scope: Scope) 
 
   findings = Findings(network, layout, bounds)
   has_passed = findings.pass()
-  shown = if scope.node is some(node) { findings.of_node(network, node) } else { findings }
+  shown = if node is some(name) { findings.of_node(network, name) } else { findings }
   io.with_stdout(add => report.findings(network, shown, has_passed, add)) catch e { return lost(e) }
   if has_passed { return 0 }
   if not shown.pass() { return exit_limit_exceeded }
@@ -152,6 +152,6 @@ fn complain(exit_code: u8, message: Str) -> u8 {
 }
 
 fn main() -> u8 {
-  command = cli.read<Command>("tramq") catch e { return cli.report(e) }
-  run(command) catch Refusal { reason } { complain(exit_refused, reason) }
+  arguments = cli.read<Arguments>("tramq") catch e { return cli.report(e) }
+  run(arguments.command, arguments.node) catch Refusal { reason } { complain(exit_refused, reason) }
 }

@@ -731,8 +731,9 @@ test "a description is refused before the node is looked for" with scenarios {
   })
 }
 
-test "each command's help has --node" with scenarios {
+test "the help has --node, and so has each command's" with scenarios {
   with_tool(() => {
-    expect run_command("{each("size", "simulate", "check")} --help").stdout.contains("--node NAME")
+    expect run_command("{each("", "size ", "simulate ", "check ")}--help").stdout
+      .contains("--node NAME")
   })
 }

@@ -6,7 +6,7 @@ import ./network { Network }
 pub data Selection { queues: List<Size>, flows: List<Size> }
 
 // No flow's route names the node that was asked for.
-pub data OffRoute { node: Text }
+pub data OffRoute { name: Text }
 
 pub fn Selection.whole(network: Network, layout: Layout) -> Selection {
   Selection {
@@ -20,7 +20,7 @@ pub fn Selection.of_node(network: Network, layout: Layout, node: Str) -> Selecti
   var selection = Selection.whole(network, layout)
   selection.queues.retain(id => network.links[layout.queues[id].link].from == node)
   selection.flows.retain(id => network.route_names(id, node))
-  if selection.flows.is_empty() { fail OffRoute { node } }
+  if selection.flows.is_empty() { fail OffRoute { name: node } }
 
   selection
 }
