@@ -46,5 +46,15 @@ awk '$1 == "link" { print $2; print $4 }' large.net | sort -u |
 "$PROGRAM" check cells.net > results
 [ "$(tail -n 1 results)" = 'passed: 0 of 108 memories and 0 of 5,000 deadlines exceeded' ]
 
+# One switch's rows are those that can be picked out of each whole report. s1 isn't s10 or s11.
+for command in size simulate check; do
+  "$PROGRAM" $command cells.net > whole
+  "$PROGRAM" $command cells.net --node s1 > part
+  awk 'NR == FNR { if (/[=,]s1,/) mine[$2] = 1; next } $1 in mine || $1 ~ /^s1(->|$)/' cells.net whole |
+    tr -s ' ' > picked
+  [ "$(wc -l < picked)" -gt 1000 ]
+  grep '^[dfs][0-9]' part | tr -s ' ' | cmp - picked
+done
+
 seconds=$(($(date +%s) - started))
 [ "$seconds" -le 30 ] || { echo "it took $seconds seconds"; exit 1; }
