@@ -115,6 +115,7 @@ test "malformed nodes are refused" {
     ("node a", "node `a` needs a `cell`, a `memory` or both"),
     ("node c cell=1B\nlink c -> a rate=1bit/s latency=0s", "node `c` isn't named by a link above"),
     ("node a cell=0B", "node `a`: `cell=0B` has to be from 1B to 1000MB"),
+    ("node a memory=1001MB", "node `a`: `memory=1001MB` has to be from 1B to 1000MB"),
     ("node a memory=0.5B", "node `a`: `memory=0.5B` has to be a whole number of bytes"),
     ("node a cell=1B cell=1B", "node `a`: `cell` is given twice"),
     ("node a rate=1bit/s", "node `a`: `rate` isn't one of cell, memory"),
