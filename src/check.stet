@@ -52,6 +52,14 @@ pub fn Findings.new(network: Network, layout: Layout, bounds: Bounds) -> Finding
 
 // A node's memory, and the deadlines of the flows whose routes name it.
 pub fn Findings.of_node(self, network: Network, node: Str) -> Findings {
+  claim if succeeds {
+    every memory in result.memories { @memories.has(memory) }
+  }
+
+  claim if succeeds {
+    every deadline in result.deadlines { @deadlines.has(deadline) }
+  }
+
   memories = @memories.filter(memory => memory.node == node)
   deadlines = @deadlines.filter(deadline => network.route_names(deadline.flow, node))
   if memories.is_empty() and deadlines.is_empty() {
