@@ -7,11 +7,18 @@ simulated bursts. Build it with `stet build -o tmp/tramq`, and try the sample tr
     tmp/tramq simulate examples/tram.net --packets 5000000 --seed 7
     tmp/tramq simulate examples/tram.net --shrink-to 90    # smaller queues, which overflow
     tmp/tramq check examples/tram_checked.net              # with cells, memories and deadlines
+    tmp/tramq size examples/tram.net --node front          # just one node's rows
 
 `size` prints each queue's size in bytes and each flow's delay bound. `simulate` sends packets through
 queues of those sizes, and prints how full each got and how near each flow came to its bound.
 `check` compares each node's queues with its memory, and each flow's delay bound with its deadline. A
 file named `-` is standard input.
+
+With `--node NAME`, any of the three prints only that node's part of its report, with the same figures:
+the queues of the links that leave it, or in `check` its memory, and the flows whose routes name it. It
+needs no `node` line. `simulate` sends the same packets, and its last line is the whole run's. The last
+line of `check` counts the rows that it printed. **The verdict and the exit code are still the whole
+network's,** so `check --node` fails if a row that it leaves out is `OVER`, and says so on standard error.
 
 On four cores, 5,000 flows take about 5 ms to size, and 30 million of their packets take a little over a
 second to simulate. `sh slow/load.sh tmp/tramq` times that. If latencies vary or queues have cells,
@@ -21,10 +28,10 @@ second to simulate. `sh slow/load.sh tmp/tramq` times that. If latencies vary or
 |-|-|
 | 0 | All is well |
 | 1 | Refused, with a reason: malformed, overloaded, circular, a bound of over 10 days, a described node that needs over 10^15 bytes, or nothing to check |
-| 2 | A wrong command line, or a file that can't be read |
+| 2 | A wrong command line, such as a `--node` that's on no flow's route, or a file that can't be read |
 | 3 | The output couldn't be written |
 | 4 | A simulated packet was dropped or late |
-| 5 | `check` found a memory or a deadline `OVER` |
+| 5 | `check` found a memory or a deadline `OVER`, even one that `--node` leaves out |
 | 141 | The output's reader stopped early, as `head` does |
 
 ## Describing a network
@@ -114,7 +121,11 @@ findings and the tally that are handed to the report.
   from `smallest` to `packet`. Cells change no wait or delay bound, and no size at a node that isn't
   described (src/cells.stet).
 - **`check` only exits with 0** if each memory holds the sum of its node's safe sizes, and no delay bound
-  is over its deadline. It only exits with 5 if one of those limits is exceeded (src/check.stet).
+  is over its deadline. It only exits with 5 if one of those limits is exceeded (src/check.stet). That
+  covers the whole network, even with `--node`.
+- **The rows chosen for a node** in `size` and `simulate` are just the queues of the links that leave it
+  and the flows that cross a link to or from it. The choice fails only if there's no such flow
+  (src/selection.stet). Each row that `check` keeps for a node is one of the whole network's findings.
 - **No queue's size in bytes is too small** for one of its packets, for any one burst that starts there,
   or for what the links before it can bunch up of any one flow. That's the size before it's turned into
   cells. No delay bound is missed by a lone packet that finds the largest less urgent one just begun on
@@ -149,6 +160,8 @@ findings and the tally that are handed to the report.
   much as they may, and that the links bunch packets up.
 - That a queue gets no more than the whole part of S × K cells, and when a node needs too much or
   there's nothing to check.
+- That `--node` prints the chosen rows, in order and with the whole report's figures, and that `check`
+  keeps the right ones. Random networks' reports are compared with rows picked out of the whole ones.
 - That a simulation with no remark has sent every flow's whole burst at once, and that some rounds send
   it at the length that takes the most cells.
 - That `simulate` tries the sizes that `size` prints, or the share of them that was asked for.
