@@ -103,8 +103,8 @@ very slow links or very long times.
 ## What's proved, and what's tested
 
 A proof covers every input on which the code returns a result. None says that it will return, and not
-stop at a run-time check. The proofs start from the network that was read, and end at the bounds, the
-findings and the tally that are handed to the report.
+stop at a run-time check. The proofs start once the description has been read, and end before the figures
+are printed. A *tally* is a simulation's record of peaks, delays, and dropped or late packets.
 
 ### Proved
 
@@ -121,17 +121,18 @@ findings and the tally that are handed to the report.
   from `smallest` to `packet`. Cells change no wait or delay bound, and no size at a node that isn't
   described (src/cells.stet).
 - **`check` only exits with 0** if each memory holds the sum of its node's safe sizes, and no delay bound
-  is over its deadline. It only exits with 5 if one of those limits is exceeded (src/check.stet). That
-  covers the whole network, even with `--node`.
+  is over its deadline. It only exits with 5 if such a sum or bound is over its limit, though real traffic
+  might never reach it (src/check.stet). That covers the whole network, even with `--node`.
 - **The rows chosen for a node** in `size` and `simulate` are just the queues of the links that leave it
-  and the flows that cross a link to or from it. The choice fails only if there's no such flow
-  (src/selection.stet). Each row that `check` keeps for a node is one of the whole network's findings.
+  and the flows that cross a link to or from it. A name is refused if, and only if, there's no such flow
+  (src/selection.stet). Each row that `check` keeps for a node is one of the whole report's. That it keeps
+  the right ones is only tested.
 - **No queue's size in bytes is too small** for one of its packets, for any one burst that starts there,
   or for what the links before it can bunch up of any one flow. That's the size before it's turned into
   cells. No delay bound is missed by a lone packet that finds the largest less urgent one just begun on
   each link, and takes the longest latencies.
-- **A flow is only refused as too slow** at a queue where both ways of bounding its delay give over 10
-  days. That a queue is only refused if its own wait is that long is only tested.
+- **A flow is only refused as too slow** at a queue where both of its delay bounds, from step 3 above,
+  are over 10 days. Refusing a queue for its own wait is only tested.
 - **Each operation on curves** meets its min-plus definition or errs on the safe side of it
   (src/curves.stet and src/shaping.stet).
 - **Rounding is towards safety** for a link's rate and a queue's bytes, and in the functions that give a
@@ -144,11 +145,12 @@ findings and the tally that are handed to the report.
   one sent before it (src/pacing.stet). That the event simulator uses those times, and keeps the order of
   packets that arrive together, is only tested.
 - **A simulation only exits with 0** if its tally has no dropped packet, and no delay over its bound.
-  No peak in it is over its queue's size. That holds for either simulator.
-- **Parts of the sweep.** A packet's hop, release, size, time and rank read back as they were packed,
-  and crossing a link adds just its latency. Given a queue's packets in order, the quick search for its
-  peak finds the true one. A round's record of flows, starts and counts of packets is only taken for a
-  repeat if an equal one was seen before.
+  That holds for either simulator, with whatever sizes and bounds it's given. No peak in a tally is over
+  its queue's size, but only because that's checked on every run: a packet that doesn't fit is dropped.
+- **Parts of the sweep.** Packing a packet's details into two numbers loses none of them, and crossing a
+  link adds just its latency. Given a queue's packets in order, the quick search for its peak finds the
+  true one. A round only counts as a repeat if an earlier one had the same record: its flows, their
+  starting times and their counts of packets.
 
 ### Only tested
 
@@ -160,11 +162,13 @@ findings and the tally that are handed to the report.
   much as they may, and that the links bunch packets up.
 - That a queue gets no more than the whole part of S × K cells, and when a node needs too much or
   there's nothing to check.
-- That `--node` prints the chosen rows, in order and with the whole report's figures, and that `check`
-  keeps the right ones. Random networks' reports are compared with rows picked out of the whole ones.
-- That a simulation with no remark has sent every flow's whole burst at once, and that some rounds send
-  it at the length that takes the most cells.
-- That `simulate` tries the sizes that `size` prints, or the share of them that was asked for.
+- That `--node` prints the chosen rows, in order and with the whole report's figures. Random networks'
+  reports are compared with rows picked out of the whole ones.
+- That a simulation with no remark on its last line has sent every flow's whole burst at once, and that
+  some rounds send it at the length that takes the most cells. **A "whole" burst leaves out a remainder
+  that's shorter than `smallest`,** so `--shrink-to` can pass a queue that a real burst would overflow.
+- That `simulate` tries the delay bounds and sizes that `size` prints, or the share of the sizes that was
+  asked for, and sends as many packets as were asked for.
 - That a tally is what really happened. The event simulator is compared with a plain
   picosecond-by-picosecond model. The sweep is compared with the event simulator, with packets of up to
   65,535 bytes, over a thousand links, and the longest times that it accepts. So its merging, its choice
@@ -172,11 +176,11 @@ findings and the tally that are handed to the report.
 - That rounds with equal records have equal tallies, so that a repeat can be skipped.
 - That the quick ways to read a description, find and bound its queues, make traffic and write tables
   give the same answers as plain versions, which are kept in the tests.
-- Reading descriptions, refusing malformed ones, the reason for each refusal, laying out the report, and
-  speed.
+- Reading descriptions, refusing malformed ones, the reason and exit code of each refusal, laying out the
+  report, and speed.
 
 ### Checked at run time
 
 Arithmetic and indexes that aren't proved stop the program if they go out of range. So does a number
-that doesn't fit its place in a sweep's tag or key, or a source that would start before time 0. Only
+that's too large for the sweep to pack, or a source that would start before time 0. Only
 hashes, and the tricks that read eight bytes of text at once, are meant to wrap.
