@@ -544,6 +544,41 @@ test "a range that's backwards or malformed gets its line and no sizes" with sce
   })
 }
 
+// Both queues are meant to be a's, and together they need 3,002B.
+test "an invisible character doesn't make a second node, and so let check pass" with scenarios {
+  (pasted, code) = each(("\u{a0}", "U+00A0"), ("\u{200b}", "U+200B"))
+  input = """
+    priorities p
+    link a -> b rate=8Mbit/s latency=1us
+    link a{pasted} -> c rate=8Mbit/s latency=1us
+    node a memory=2kB
+    flow f priority=p packet=1000B burst=1500B rate=8kbit/s route=a,b
+    flow g priority=p packet=1000B burst=1500B rate=8kbit/s route=a{pasted},c
+    """
+  reason = "a name can't have the blank or invisible character {code}, but `a{pasted}` does"
+
+  with_tool(() => {
+    expect run_command("check -", input)
+      == CommandResult { exit_code: 1, stderr: "tramq: line 3: {reason}\n" }
+  })
+}
+
+test "a byte order mark, a comment and `tür` are allowed above an invisible character"
+    with scenarios {
+  input = """
+    \u{feff}priorities p  # pasted\u{a0}text
+    link tür -> b rate=8Mbit/s latency=1us
+    flow open\u{200b} priority=p packet=1000B burst=1500B rate=8kbit/s route=tür,b
+    """
+
+  with_tool(() => {
+    refused = run_command("size -", input)
+    expect refused.exit_code == 1 and refused.stdout == ""
+    expect refused.stderr.starts_with("tramq: line 3: ") and refused.stderr.contains("U+200B")
+    expect run_command("size -", input: input.replace("\u{200b}", "")).exit_code == 0
+  })
+}
+
 test "a missing file or a wrong command line exits with 2" with scenarios {
   with_tool(() => {
     expect run_command("size x")
