@@ -1,4 +1,5 @@
 import random
+import unicode
 
 const preamble = "priorities brake door\nlink a <-> b rate=1Mbit/s latency=2us\n"
 const flow = "flow f priority=door packet=84B burst=168B rate=8kbit/s route=a,b"
@@ -97,6 +98,61 @@ test "malformed links are refused" {
   )
 
   expect reason_for_line(line) == reason
+}
+
+// The characters that have either property, from Unicode's own lists.
+fn blank_or_invisible() -> Set<Int> {
+  var codes = Set<Int>()
+  for property in ["White_Space", "Default_Ignorable_Code_Point"] {
+    ranges = unicode.property_ranges(property) else panic("Unicode has that property")
+    for range in ranges.chunks(2) {
+      for code in range[0]..=range[1] { codes.add(code) }
+    }
+  }
+
+  codes
+}
+
+// Each `@` is somewhere in a name. The last line gives the quick reader room to try a flow.
+test "wherever a name stands, each blank or invisible character in it is refused by its number" {
+  set_time_limit(120s)
+  (start, rest) = each(
+    ("", "priorities p @q"),
+    (preamble, each("link a@ -> c", "link a <-> c@d") + " rate=1Mbit/s latency=0s"),
+    (preamble, "node a@ memory=1kB"),
+    (preamble, flow.replace("flow f", each("flow @", "flow f@"))),
+    (preamble, flow.replace("door", "door@")),
+    (preamble, flow.replace("a,b", each("@a,b", "a@,b", "a,b@"))),
+  )
+
+  for code in blank_or_invisible() {
+    char = Char.of(u32(code)) else panic("it's a character")
+    if char is ' ' | '\t' | '\n' | '\r' | '\u{c}' { continue }  // These end a word.
+
+    reason = reason_for("{start}{rest.replace("@", "{char}")}\n# the end\n")
+    expect reason.starts_with("line {start.count("\n") + 1}: ")
+    expect reason.contains(" U+{code.hex(4).upper_ascii()},")
+  }
+}
+
+test "a name may have any other character, apart from a control or one that the format uses" {
+  set_time_limit(120s)
+  refused = blank_or_invisible()
+  var name = ""
+  for code in 0..=0x10_ffff {
+    char = Char.of(u32(code)) else continue
+    if refused.has(code) or char is ',' | '=' | '<' | '>' | '#' or char.is_unsafe_to_print() {
+      continue
+    }
+
+    name.push_char(char)
+  }
+
+  expect reason_for(preamble + flow.replace("flow f", "flow {name}")) == "accepted"
+}
+
+test "a comment may have blank or invisible characters" {
+  expect parse("{preamble}{flow} # a\u{a0}b\u{200b}c\u{feff}") == parse("{preamble}{flow}")
 }
 
 test "nodes are read in their own order, with either field or both" {
