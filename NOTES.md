@@ -42,7 +42,8 @@
 - A dependency is only circular if queues of one priority feed each other in a circle. A ring of
   cables is fine otherwise. A route can't visit a node twice.
 - A number that isn't a whole count of bytes, bits per second or picoseconds is refused, not rounded.
-- A name is any word without `,`, `=`, `<`, `>`, `#` or control characters.
+- A name is any word without `,`, `=`, `<`, `>`, `#`, control characters, or blank or invisible ones. A
+  reason gives the first blank or invisible one, even where the name is only mentioned, as in a route.
 - Only a description's first fault is reported, but bytes that aren't UTF-8 come before any other. A
   description with no flows is refused.
 - A network is only refused as too slow if a queue's wait or a flow's delay bound would be over 10 days.

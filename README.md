@@ -58,6 +58,10 @@ second to simulate. `sh slow/load.sh tmp/tramq` times that. If latencies vary or
   with a cell to itself. With cells of 128B, one such flow makes a queue 128 times its size in bytes.
 - Every other field is required, and they go in any order. Declare priorities and links above the flows
   that use them, and put a `node` line below a link that names it.
+- A **name** may have letters such as `ü`, but no blank or invisible character, which pasted text can
+  leave behind. Any with Unicode's White_Space or Default_Ignorable_Code_Point property is refused, with
+  its line and its number, such as `U+00A0`. **Letters that merely look alike still make different names,**
+  as a Latin and a Cyrillic `a` do, or `ü` as one character and as two.
 - Lines end with LF or CR LF. A `#` begins a comment, which is refused if it goes on after any other
   kind of line break.
 - Sizes are in `B`, `kB` or `MB` (powers of 1,000), up to 1000MB. Rates are in `bit/s`, `kbit/s`,

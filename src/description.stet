@@ -1,6 +1,7 @@
 // Reads the description of a network. README.md has the format.
 part usual_flows
 
+import unicode
 import ./lookup { Names, Table }
 import ./network { Flow, Latency, Link, Network, Node, Refusal }
 import ./units
@@ -165,6 +166,7 @@ fn Parser.find_link(self, from: Str, to: Str) -> u32? {
 }
 
 fn Parser.declare_node(edit self, name: Str, words: [Str]) {
+  check_visible(name)
   if @nodes.get(name) is none { refuse("node `{name}` isn't named by a link above") }
   if @network.nodes.has(name) { refuse("node `{name}` is described twice") }
   if words.is_empty() { refuse("node `{name}` needs a `cell`, a `memory` or both") }
@@ -188,6 +190,7 @@ fn Parser.declare_flow(edit self, name: Str, words: [Str]) {
   fields =
     Fields.parse(words, ["priority", "packet", "burst", "rate", "route", "smallest", "deadline"])
   priority_name = fields.text("priority")
+  check_visible(priority_name)
   priority =
     @priorities.get(priority_name) else refuse("priority `{priority_name}` isn't listed above")
   packet = fields.quantity("packet", text => units.parse_size(text))
@@ -233,6 +236,7 @@ fn Parser.grow_flow_slots(edit self) {
 }
 
 fn Parser.links_along(self, nodes: [Str]) -> List<u32> {
+  for node in nodes { check_visible(node) }
   if nodes.size < 2 or nodes.any(node => node.is_empty()) {
     refuse("a route is two or more nodes, with a comma between each and the next")
   }
@@ -253,9 +257,21 @@ fn Parser.links_along(self, nodes: [Str]) -> List<u32> {
 }
 
 fn check_name(name: Str) {
+  check_visible(name)
   for char in name.chars {
     if char is ',' | '=' | '<' | '>' or char.is_unsafe_to_print() {
       refuse("`{name}` can't be a name, since it has a `,`, `=`, `<`, `>` or control character")
+    }
+  }
+}
+
+// Pasted text can leave a character that makes a second name, which looks just like the first. This
+// is for a name that's mentioned too, where "isn't declared" would only puzzle the reader.
+fn check_visible(name: Str) {
+  for char in name.chars {
+    if char.is_space() or unicode.is_default_ignorable(char) {
+      code = "U+{Int(char).hex(4).upper_ascii()}"
+      refuse("a name can't have the blank or invisible character {code}, but `{name}` does")
     }
   }
 }

@@ -90,7 +90,7 @@ fn percent_text(part: Int, whole: Int) -> Text {
   "{tenths / 10}.{tenths % 10}%"
 }
 
-// It has only what a description allows in a name.
+// It has no control characters, which a description refuses, but may have some of no width.
 fn any_name(edit rng: random.Rng) -> Text {
   chars = "aZ9_-üß漢😀👩\u{200d}\u{301}\u{fe0f}\u{a0}\u{200e}\u{61c}\u{600}🇳🇱".char_list()
   var name = "n"
