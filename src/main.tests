@@ -228,6 +228,65 @@ test "simulate counts whole cells, and leaves a short remainder unsent" with sce
   })
 }
 
+test "simulate sends all of a burst that only shorter packets add up to" with scenarios {
+  (bucket, packets, stdout) = each(
+    (
+      "smallest=600B burst=1500B",
+      24,
+      """
+        link  priority  size (B)  peak (B)  filled  dropped
+        a->b  p            1,501     1,500  100.0%        0
+
+        flow  priority  packets  bound (us)  worst (us)  reached  late
+        f     p              24   1,501.000   1,501.000   100.0%     0
+
+        passed: 24 packets sent, 0 dropped, 0 late
+
+        """,
+    ),
+    (
+      "smallest=900B burst=2750B",
+      36,
+      """
+        link  priority  size (B)  peak (B)  filled  dropped
+        a->b  p            2,751     2,750  100.0%        0
+
+        flow  priority  packets  bound (us)  worst (us)  reached  late
+        f     p              36   2,751.000   2,751.000   100.0%     0
+
+        passed: 36 packets sent, 0 dropped, 0 late
+
+        """,
+    ),
+  )
+  input = """
+    priorities p
+    link a -> b rate=8Mbit/s latency=1us
+    flow f priority=p packet=1000B {bucket} rate=1kbit/s route=a,b
+    """
+
+  with_tool(() => {
+    expect run_command("simulate - --packets {packets}", input) == CommandResult { stdout }
+  })
+}
+
+// Each flow may send two packets of 750B at once, which is 30,000B in all.
+test "bursts that aren't whole numbers of packets overflow a shrunk queue" with scenarios {
+  var input = "priorities p\nlink a -> b rate=8Mbit/s latency=1us\n"
+  for id in 0..20 {
+    input.add(
+      "flow f{id} priority=p packet=1000B smallest=600B burst=1500B rate=8kbit/s route=a,b\n"
+    )
+  }
+
+  with_tool(() => {
+    shrunk = run_command("simulate - --shrink-to 70 --packets 480", input)
+    expect shrunk.exit_code == 4 and queue_column(shrunk.stdout, 2, count: 1) == [21_014]
+    expect queue_column(run_command("simulate - --packets 480", input).stdout, 3, count: 1)
+      == [30_000]
+  })
+}
+
 // Ten packets of 65B take twice the cells of any that are shortest or longest.
 test "simulate sends a burst at the length that takes the most cells" with scenarios {
   input = door.replace("100B smallest=100B burst=450B", "128B smallest=64B burst=650B")
