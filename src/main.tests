@@ -427,6 +427,13 @@ fn queue_column(report: Str, column: Int, count: Int) -> List<Int> {
     .map(row => row.words().list()[column].replace(",", "").to_int() else panic("it's a number"))
 }
 
+// The most bytes, up to `burst`, that packets from `smallest` to `packet` can add up to.
+fn whole_burst(smallest: Int, packet: Int, burst: Int) -> Int {
+  var most = 0
+  for count in 1..=burst / smallest { most = max(most, min(count * packet, burst)) }
+  most
+}
+
 // Each flow has a queue of its own, which only gets as full as its burst if that comes at once. The
 // flows are too slow to add a packet in the meantime.
 test "a run with no remark has tried every whole burst, and so has one that takes its advice" (
@@ -435,10 +442,12 @@ test "a run with no remark has tried every whole burst, and so has one that take
   var rng = random.new(seed), input = "priorities p\n", bursts = List<Int>()
   for id in 0..rng.between(1, 5) {
     packet = rng.between(1, 100)
-    bursts.push(packet + rng.below(packet << rng.below(8)))
+    burst = packet + rng.below(packet << rng.below(8))
+    smallest = [1, rng.between(1, packet), packet - rng.below(1 + packet / 8)][rng.below(3)]
+    bursts.push(whole_burst(smallest, packet, burst))
     input.add("link a{id} -> b rate=1Gbit/s latency=0s\n")
-    input.add("flow f{id} priority=p packet={packet}B burst={bursts[id]}B rate=1bit/s")
-    input.add(" route=a{id},b\n")
+    input.add("flow f{id} priority=p packet={packet}B burst={burst}B rate=1bit/s")
+    input.add(" smallest={smallest}B route=a{id},b\n")
   }
 
   packets = rng.between(1, 4 << rng.below(11))

@@ -81,6 +81,30 @@ test "a remainder of a burst is only sent if it's long enough" {
   expect burst.map(release => Int(release.bytes)) == lengths
 }
 
+test "every small bucket's aligned burst is the most that its packets can add up to" {
+  packet = each(1..=8)
+  for smallest in 1..=packet {
+    var sums = Set.of([0]), most = 0
+    for burst in 1..=5 * packet {
+      if any length in smallest..=packet { sums.has(burst - length) } {
+        sums.add(burst)
+        most = burst
+      }
+
+      if burst < packet { continue }
+      network = description.parse("""
+        priorities only
+        link a -> b rate=1Gbit/s latency=0s
+        flow f priority=only packet={packet}B smallest={smallest}B burst={burst}B rate=3Mbit/s route=a,b
+        """)
+      releases = aligned_releases(network, limit: 10)
+      expect releases.filter(release => release.time == 0).sum(release => Int(release.bytes))
+        == most
+      expect keeps_to_bucket(network.flows[0], releases)
+    }
+  }
+}
+
 test "converging bursts meet at their link, a picosecond behind the largest less urgent packet" {
   network = description.parse("""
     priorities high low
