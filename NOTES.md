@@ -72,11 +72,14 @@
   any packet of its flows can take. Cells change no wait or delay bound.
 - Every command refuses a node that has a `node` line and whose queues need over 10^15 bytes in all.
 - Simulated peaks and drops count whole cells, and `--shrink-to` rounds up to a whole cell.
-- A remainder of a burst that's shorter than `smallest` is left unsent, and the burst counts as whole.
-  Only a scattered round puts it towards the next packet.
+- A whole burst is the most bytes, up to `burst`, that packets from `smallest` to `packet` can add up to.
+  It goes in as few packets as it can, the longest first: 1500B in packets of 600B to 1000B is 900B and
+  600B. The less urgent packet that a converging round puts in the way is still a full one.
 - Where cells are over 1B, half of the aligned and converging rounds' packets go to rounds that send
   bursts at the length that takes the most cells per byte. A flow that meets several sizes of cell takes
-  their lengths in turn.
+  their lengths in turn. In another quarter of the aligned rounds' packets, the flows that meet cells keep
+  to full packets, which can take more cells than a whole burst. Both kinds of round leave a remainder
+  that's shorter than `smallest` unsent.
 - Only `check` judges memories and deadlines. A need or a bound that equals its limit is `ok`. A
   deadline's `used` is worked out from the bound as it's printed, in whole nanoseconds.
 - `check` only says that there's `nothing to check` if `size` would have accepted the description.

@@ -90,8 +90,9 @@ The simulator gives a third of its packets to each strategy. In *aligned* rounds
 once. In *converging* rounds the bursts are timed to meet at one queue, just behind the largest less
 urgent packet. In *scattered* rounds the times, sizes and pauses are random. If a run is too short for a
 round to hold every flow's whole burst, its last line says that bursts were cut short, and how many
-packets would be enough, if any would. Where there are cells, some aligned and converging rounds send
-their bursts at the length that takes the most cells per byte.
+packets would be enough, if any would. A *whole* burst is the most bytes, up to `burst`, that packets from
+`smallest` to `packet` can add up to. Where there are cells, some aligned and converging rounds send their
+bursts at the length that takes the most cells per byte, and may leave a remainder unsent.
 
 Each round also chooses how latencies vary. They're drawn at random, or all the longest, or *bunched*: each
 link holds its first packet for the longest time and hurries those behind it, once or again and again.
@@ -154,7 +155,7 @@ are printed. A *tally* is a simulation's record of peaks, delays, and dropped or
 - **Parts of the sweep.** Packing a packet's details into two numbers loses none of them, and crossing a
   link adds just its latency. Given a queue's packets in order, the quick search for its peak finds the
   true one. A round only counts as a repeat if an earlier one had the same record: its flows, their
-  starting times and their counts of packets.
+  starting times, how they cut up their bursts, and their counts of packets.
 
 ### Only tested
 
@@ -169,8 +170,7 @@ are printed. A *tally* is a simulation's record of peaks, delays, and dropped or
 - That `--node` prints the chosen rows, in order and with the whole report's figures. Random networks'
   reports are compared with rows picked out of the whole ones.
 - That a simulation with no remark on its last line has sent every flow's whole burst at once, and that
-  some rounds send it at the length that takes the most cells. **A "whole" burst leaves out a remainder
-  that's shorter than `smallest`,** so `--shrink-to` can pass a queue that a real burst would overflow.
+  some rounds send it at the length that takes the most cells.
 - That `simulate` tries the delay bounds and sizes that `size` prints, or the share of the sizes that was
   asked for, and sends as many packets as were asked for.
 - That a tally is what really happened. The event simulator is compared with a plain

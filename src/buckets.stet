@@ -12,9 +12,14 @@ pub const horizon = 4 * max_time
 // Sources pass on their releases this many at a time.
 pub const batch_size = 512
 
-// When a flow begins, and the length of its packets if it's greedy. If two begin together, the one
-// that's listed first goes first.
-pub data Start { flow: u32, length: u32, time: Int where 0 <= it }
+// How a greedy source cuts up its burst.
+pub type Cut =
+  | whole            // It sends all that it can, even if that takes shorter packets.
+  | at(length: u32)  // It keeps to this length, and does without a remainder that's too short.
+
+// When a flow begins, and its cut if it's greedy. If two begin together, the one that's listed
+// first goes first.
+pub data Start { flow: u32, cut: Cut, time: Int where 0 <= it }
 
 // A span of time. Any that's longer than the horizon counts as just longer.
 pub type Wait = Int where 0 <= it <= horizon + 1
@@ -32,6 +37,7 @@ pub type Bucket {
   pub readonly change: Int,
 }
   claim 1 <= @smallest <= @packet <= @burst and @period >= 1
+  claim @packets_per_burst == Int(@burst).ceil_div(@packet)
   claim 0 <= @change < @rate and (@change == 0 or @burst > @packet)
   claim @period > horizon or @period * @rate - @change >= picobits(@packet)
 
@@ -72,18 +78,29 @@ pub spec fn Bucket.is_within(self, other: Bucket) -> Bool {
     and @rate == other.rate
 }
 
-// These bytes are some full packets, and perhaps one more that isn't too short.
+// Some packets from `smallest` to `packet` add up to just these bytes. If any do, the fewest do.
 pub spec fn Bucket.can_split(self, bytes: Int) -> Bool {
-  bytes % @packet == 0 or bytes % @packet >= @smallest
+  bytes.ceil_div(@packet) * @smallest <= bytes
 }
 
-// The bucket of a source whose full packets are `length`. Its burst leaves out a remainder that's
-// too short to send.
-pub inline fn Bucket.in_packets_of(self, length: u32) -> Bucket {
+// The bucket of a greedy source, whose burst is just what it sends at once.
+pub inline fn Bucket.as_cut(self, cut: Cut) -> Bucket {
   claim result.is_within(self) and result.can_split(result.burst)
-  claim result.packet == length and @burst - result.burst < @smallest
+  claim if cut is :at(length) {
+    result.packet == length and @burst - result.burst < @smallest
+  }
 
-  if length == @packet and @smallest == 1 { self } else { @cut_to(length) }
+  // No packets that the bucket allows at once add up to more than a whole burst.
+  claim if cut is :whole {
+    every count: Size {
+      if count * @smallest <= @burst { min(count * @packet, @burst) <= result.burst }
+    }
+  }
+
+  match cut {
+    :whole => if @packets_per_burst * @smallest <= @burst { self } else { @cut_to(@packet) }
+    :at(length) => if length == @packet and @smallest == 1 { self } else { @cut_to(length) }
+  }
 }
 
 fn Bucket.cut_to(self, length: u32) -> Bucket {
@@ -92,6 +109,19 @@ fn Bucket.cut_to(self, length: u32) -> Bucket {
   remainder = @burst % length
   burst = if remainder < @smallest { @burst - remainder } else { @burst }
   Bucket(Flow { priority: 0, smallest: @smallest, packet: length, burst, rate: @rate })
+}
+
+// The next packet of a burst is as long as it can be, while leaving `smallest` for each later one.
+pub inline fn next_length(unsent: u32, smallest: u32, packet: u32) -> u32 {
+  later = (unsent - 1) / packet
+  min(packet, unsent - later * smallest)
+}
+
+pub fn Bucket.first_length(self, cut: Cut) -> u32 {
+  match cut {
+    :whole => next_length(@as_cut(cut).burst, @smallest, @packet)
+    :at(length) => length
+  }
 }
 
 pub spec fn picobits(bytes: Int) -> Int { bytes * 8_000_000_000_000 }

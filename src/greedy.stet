@@ -5,8 +5,8 @@ part proofs/greedy
 
 import sorted/numbers
 import ./buckets {
-  Bucket, Start, Wait, are_paid_for, batch_size, full_at, horizon, pass_on, paying_keeps_to_buckets,
-  picobits,
+  Bucket, Start, Wait, are_paid_for, batch_size, full_at, horizon, next_length, pass_on,
+  paying_keeps_to_buckets, picobits,
 }
 import ./simulator { Release }
 import ./turns { Bits, turn_comes_apart }
@@ -23,6 +23,7 @@ type Source {
 // What a source has yet to send at its next turn. At first that's its whole burst.
 type Sender {
   flow: u32,
+  smallest: u32,
   packet: u32,
   unsent: u32,
   last: ProofOnly<Int> = proof_only(-1),  // the time of its latest turn that's over
@@ -44,13 +45,14 @@ pub fn send<E>(starts: [Start], buckets: [Bucket], limit: Int, add: fn([Release]
   for at, start in starts {
     invariant courses.size == at
       and every done, course in courses { course.flow == starts[done].flow }
+    invariant are_courses_in(courses, buckets)
     invariant soonest >= 0 and are_at_rest(senders, sources, courses, [], soonest)
 
-    bucket = buckets[start.flow].in_packets_of(start.length)
-    Bucket { packet, burst, packets_per_burst, rate, period, change, .. } = bucket
+    bucket = buckets[start.flow].as_cut(start.cut)
+    Bucket { smallest, packet, burst, packets_per_burst, rate, period, change, .. } = bucket
     spec courses = courses + [Course { flow: start.flow, start: start.time, bucket }]
     sources.push(Source { time: start.time, change, rate, period })
-    senders.push(Sender { flow: start.flow, packet, unsent: burst })
+    senders.push(Sender { flow: start.flow, smallest, packet, unsent: burst })
     (soonest, last_start) = (min(soonest, start.time), max(last_start, start.time))
     frequency += 1.0 / F64(period)
     extra_in_bursts += packets_per_burst - 1
@@ -198,8 +200,9 @@ simd fn Schedule.fill(
     time = @base + (turn >> @bits)
     while sender.unsent > sender.packet {
       spec (before, earlier) = (senders.list(), sent + batch[..made])
-      batch[made] = Release { time, flow: sender.flow, bytes: sender.packet }
-      sender.unsent -= sender.packet
+      length = next_length(sender.unsent, sender.smallest, sender.packet)
+      batch[made] = Release { time, flow: sender.flow, bytes: length }
+      sender.unsent -= length
       proof release_is_paid_for(self, taken, before, span, earlier, sender, batch[made])
       made += 1
       if made == batch.size {

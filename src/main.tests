@@ -211,7 +211,7 @@ test "simulate says how close each queue and flow came" with scenarios {
   })
 }
 
-test "simulate counts whole cells, and leaves a short remainder unsent" with scenarios {
+test "simulate counts whole cells, and leaves out what no packets add up to" with scenarios {
   stdout = """
     link  priority  size (B)  peak (B)  filled  dropped
     a->b  door           576       512   88.9%        0

@@ -1,7 +1,7 @@
 // The plain way to make traffic, which src/traffic.stet has to match draw for draw.
 import random
 import ./analysis { Bounds }
-import ./curves { from_bytes, picobits_per_byte }
+import ./curves { from_bytes }
 import ./layout { Layout, Visit }
 import ./network { Flow, Network }
 import ./simulator { Release }
@@ -10,8 +10,9 @@ import ./units { max_time }
 // No source sends later than this, which leaves an Int plenty of room for the packets' journeys.
 const horizon = 4 * max_time
 
-// When a flow begins. If two begin together, the one that's listed first goes first.
-pub data Start { flow: Size, time: Int, length: Int }
+// When a flow begins. If two begin together, the one that's listed first goes first. A greedy
+// source sends its whole burst, unless it's given a length to keep to.
+pub data Start { flow: Size, time: Int, length: Int? = none }
 
 // A greedy source empties its bucket, and then sends a full packet whenever it has the tokens. An
 // erratic one sends packets of any size, and pauses now and then.
@@ -19,11 +20,11 @@ pub type Manner = greedy | erratic
 
 pub data Plan { starts: List<Start>, manner: Manner }
 
-// Tries every length, for the longest that takes the most cells per byte.
-fn costliest(flow: Flow, cell: Int) -> Int {
-  var best: Int = flow.packet
-  if cell == 1 { return best }
+// Tries every length, for the longest that takes the most cells per byte, if there are cells.
+fn costliest(flow: Flow, cell: Int) -> Int? {
+  if cell == 1 { return none }
 
+  var best: Int = flow.packet
   for length in reverse flow.smallest..flow.packet {
     if length.ceil_div(cell) * best > best.ceil_div(cell) * length { best = length }
   }
@@ -32,10 +33,15 @@ fn costliest(flow: Flow, cell: Int) -> Int {
 }
 
 // Every flow fires at one instant. The least urgent go first, so that they get in the way. In a
-// costly turn, each takes as many as it can of the next size of cell on its route.
-pub fn aligned(network: Network, costly_turn: Int?, edit rng: random.Rng) -> Plan {
+// costly turn, each takes as many as it can of the next size of cell on its route. In a full
+// one, those that meet cells keep to full packets.
+pub fn aligned(network: Network, costly_turn: Int?, is_full: Bool, edit rng: random.Rng) -> Plan {
   var starts = List.filled_by(network.flows.size, flow => {
     along = network.cells_along(flow)
+    if is_full and along.size > 0 {
+      return Start { flow, time: 0, length: network.flows[flow].packet }
+    }
+
     cell = if costly_turn is some(turn) and along.size > 0 { along[turn % along.size] } else { 1 }
     Start { flow, time: 0, length: costliest(network.flows[flow], cell) }
   })
@@ -66,7 +72,8 @@ pub fn converging(
     for visit in layout.visits(id) {
       cell = if is_costly and id == target { network.cell_of(link) } else { 1 }
       length = costliest(network.flows[visit.flow], cell)
-      time = meeting + rng.between(0, spread) - travel_time(network, visit, length, link)
+      first = burst_of(network.flows[visit.flow], length)[0]
+      time = meeting + rng.between(0, spread) - travel_time(network, visit, first, link)
       starts.push(Start { flow: visit.flow, time, length })
     }
 
@@ -97,11 +104,7 @@ fn worst_blocker(network: Network, layout: Layout, target: Size) -> Visit? {
 // Every flow begins at a random moment, within a span that's sometimes long and sometimes short.
 pub fn scattered(network: Network, bounds: Bounds, edit rng: random.Rng) -> Plan {
   spread = some_fraction(bounds.delays[rng.below(bounds.delays.size)], edit rng)
-  starts = List.filled_by(bounds.delays.size, flow => Start {
-    flow,
-    time: rng.between(0, spread),
-    length: network.flows[flow].packet,
-  })
+  starts = List.filled_by(bounds.delays.size, flow => Start { flow, time: rng.between(0, spread) })
 
   Plan { starts, manner: :erratic }
 }
@@ -124,8 +127,18 @@ pub fn Plan.releases(self, network: Network, limit: Int, edit rng: random.Rng) -
   while length < limit and rng.below(3) == 0 { length *= 2 }
   length = min(length, limit)
 
-  flows = @starts.map(start => as_sent(flow_of(network, start), @manner))
-  var sources = List.filled_by(@starts.size, at => Source(flows[at], @starts[at].time))
+  var flows = List<Flow>(), sources = List<Source>()
+  for start in @starts {
+    var flow = flow_of(network, start), opening: List<Int> = [flow.packet]
+    if @manner is :greedy {
+      opening = burst_of(network.flows[start.flow], start.length)
+      flow.burst = opening.sum()
+    }
+
+    flows.push(flow)
+    sources.push(Source(flow, start.time, opening))
+  }
+
   var turns = Heap.of(List.filled_by(@starts.size, at => (@starts[at].time, at)), is_sooner)
   var releases = List<Release>()
   while releases.size < length and turns.peek() is some(turn) {
@@ -146,13 +159,30 @@ pub fn Plan.releases(self, network: Network, limit: Int, edit rng: random.Rng) -
 }
 
 fn flow_of(network: Network, start: Start) -> Flow {
-  Flow { ..network.flows[start.flow], packet: start.length }
+  flow = network.flows[start.flow]
+  Flow { ..flow, packet: start.length else flow.packet }
 }
 
-// A greedy source does without a remainder of its burst that's too short to send.
-fn as_sent(flow: Flow, manner: Manner) -> Flow {
-  if manner is :erratic or flow.burst % flow.packet >= flow.smallest { return flow }
-  Flow { ..flow, burst: flow.burst / flow.packet * flow.packet }
+// The packets that a greedy source sends at once.
+fn burst_of(flow: Flow, length: Int?) -> List<Int> {
+  if length is some(kept) {
+    rest: List<Int> = if flow.burst % kept >= flow.smallest { [flow.burst % kept] } else { [] }
+    return List.filled(flow.burst / kept, kept) + rest
+  }
+
+  // Short packets are added while they fit and are needed, and then the first ones get the rest.
+  var lengths = List<Int>(), spare: Int = flow.burst
+  while spare >= flow.smallest and lengths.size * flow.packet < flow.burst {
+    lengths.push(flow.smallest)
+    spare -= flow.smallest
+  }
+
+  for edit bytes in lengths {
+    more = min(spare, flow.packet - bytes)
+    (bytes, spare) = (bytes + more, spare - more)
+  }
+
+  lengths
 }
 
 fn is_sooner(a: (Int, Int), b: (Int, Int)) -> Bool { a < b }
@@ -172,10 +202,18 @@ fn packets_per_bunch(network: Network, start: Start) -> Int {
 }
 
 // At time t, the bucket holds `rate * t - spent` picobits, or its burst if that's less.
-type Source { spent: i128, next_bytes: Int }
+type Source {
+  spent: i128,
+  next_bytes: Int,
+  planned: List<Int>,  // the rest of the lengths that it opens with, last first
+}
 
-fn Source.new(flow: Flow, start: Int) -> Source {
-  Source { spent: i128(flow.rate) * start - from_bytes(flow.burst), next_bytes: flow.packet }
+fn Source.new(flow: Flow, start: Int, opening: [Int]) -> Source {
+  Source {
+    spent: i128(flow.rate) * start - from_bytes(flow.burst),
+    next_bytes: opening[0],
+    planned: opening[1..].reversed(),
+  }
 }
 
 // Pays for the packet that's sent now, chooses the next one, and returns the time to send that.
@@ -187,12 +225,7 @@ fn Source.send(edit self, flow: Flow, now: Int, manner: Manner, edit rng: random
   var earliest = i128(now)
   @next_bytes = flow.packet
   match manner {
-    :greedy => {
-      // A burst that isn't a whole number of packets ends with a short one.
-      if picobits_per_byte <= tokens < from_bytes(flow.packet) {
-        @next_bytes = Int(tokens / picobits_per_byte)
-      }
-    }
+    :greedy => @next_bytes = @planned.pop() else flow.packet
     :erratic => {
       if rng.below(2) == 0 { @next_bytes = rng.between(flow.smallest, flow.packet) }
       if rng.below(2 * packets_per_burst(flow)) == 0 {

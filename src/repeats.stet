@@ -1,7 +1,7 @@
 // In a small network, the same greedy round comes up again and again. A repeat can't raise a peak
 // or a delay, and nothing in it is dropped or late if nothing was the first time. So a sweep, which
 // gives up at either, only has to count its packets.
-import ./buckets { Start }
+import ./buckets { Cut, Start }
 import ./simulator { Release }
 import ./traffic { Plan }
 import ./wiring { Wiring }
@@ -16,16 +16,18 @@ const min_packets = 8
 // How many parts are remembered in all, which bounds the memory.
 const max_parts = 8192
 
-// What one flow does in a round. Its bucket decides the rest, since only cells make a greedy
-// source shorten its packets, and a sweep has none.
-pub data Part { flow: u32, packets: u32, start: Int }
+// What one flow does in a round. Its bucket decides the rest.
+pub data Part { flow: u32, cut: Cut, packets: u32, start: Int }
 
 spec fn packets_of(flow: Int, releases: [Release]) -> Int {
   releases.count(release => release.flow == flow)
 }
 
 spec fn Part.is_of(self, start: Start, releases: [Release]) -> Bool {
-  @flow == start.flow and @start == start.time and @packets == packets_of(start.flow, releases)
+  @flow == start.flow
+    and @cut == start.cut
+    and @start == start.time
+    and @packets == packets_of(start.flow, releases)
 }
 
 pub type Repeats {
@@ -82,7 +84,7 @@ pub fn Repeats.parts_of(edit self, starts: [Start], releases: [Release]) -> List
     }
 
     packets = replace(edit @counts[start.flow], 0)
-    parts.push(Part { flow: start.flow, packets, start: start.time })
+    parts.push(Part { flow: start.flow, cut: start.cut, packets, start: start.time })
   }
 
   parts.sort_by_int(part => @wiring.entrances[part.flow].link)

@@ -6,8 +6,8 @@ import ./simulator { Simulator, Tally }
 import ./traffic { Traffic }
 
 test "a round only counts as a repeat if an earlier one had just the same tally" (seed: u32) {
-  var rng = random.new(seed)
-  network = samples.tiny(edit rng)
+  var rng = random.new(seed), network = samples.tiny(edit rng)
+  if each(false, true) { network = samples.with_smallest(network, edit rng) }
   layout = Layout(network)
   bounds = analysis.analyse(network, layout)
   traffic = Traffic(network, layout, bounds)
@@ -53,7 +53,7 @@ test "once its memory is full, a new round is never taken for a repeat" {
   for pass in 0..2 {
     for start in 0..max_parts + 10 {
       is_remembered = pass == 1 and start < max_parts
-      expect repeats.has_seen([Part { flow: 0, packets: 1, start }]) == is_remembered
+      expect repeats.has_seen([Part { flow: 0, cut: :whole, packets: 1, start }]) == is_remembered
     }
   }
 }

@@ -62,15 +62,21 @@ pub fn with_ranges(take network: Network, edit rng: random.Rng) -> Network {
   network
 }
 
-// Gives most of a network's nodes cells, which may be smaller or larger than a packet, and most of
-// its flows a shortest packet.
-pub fn with_cells(network: Network, edit rng: random.Rng) -> Network {
+// Gives most of a network's flows a shortest packet.
+pub fn with_smallest(network: Network, edit rng: random.Rng) -> Network {
   var changed = Network(network.priorities, network.links)
   for id, flow in network.flows {
     smallest = [1, flow.packet, rng.between(1, flow.packet)][min(rng.below(5), 2)]
     changed.add_flow(network.flow_name(id), Flow { ..flow, smallest }, network.route(id))
   }
 
+  changed
+}
+
+// Gives most of a network's nodes cells, which may be smaller or larger than a packet, and most of
+// its flows a shortest packet.
+pub fn with_cells(network: Network, edit rng: random.Rng) -> Network {
+  var changed = with_smallest(network, edit rng)
   for link in network.links {
     packet = network.flows[rng.below(network.flows.size)].packet
     cell = rng.between(1, 2 + (packet >> rng.below(4)))

@@ -1,7 +1,7 @@
 // Makes rounds of bursty traffic that keeps to its buckets. Each round begins with full buckets.
 import random
 import ./analysis { Bounds }
-import ./buckets { Bucket, Start }
+import ./buckets { Bucket, Cut, Start }
 import ./cells
 import ./curves { from_bytes }
 import ./erratic
@@ -14,9 +14,13 @@ import ./units { ByteCount, max_time }
 // Tight sources are greedy ones whose starts have at most a picosecond's play.
 pub type Manner = tight | greedy | erratic
 
-// How greedy sources cut up their bursts: into full packets, or into those that take the most cells
-// per byte. A flow that meets several sizes of cell has several such lengths, which take turns.
-pub type Lengths = full | costliest(turn: Size)
+// How greedy sources that meet cells send their bursts. All others send theirs whole.
+pub type Lengths =
+  | whole
+  // An aligned round keeps to full packets, which can take more cells than a whole burst does.
+  | full
+  // The packets take the most cells per byte. Each size of cell on a flow's route has its turn.
+  | costliest(turn: Size)
 
 // A round sends `length` packets, unless its sources are too slow for that.
 pub type Plan {
@@ -70,10 +74,10 @@ pub fn Traffic.new(network: Network, layout: Layout, bounds: Bounds) -> Traffic 
   proof analysis.no_queue_is_visited_twice(network, layout)
   priorities = network.flows.map(flow => flow.priority)
   byte_times = network.links.map(link => link.byte_time())
+  flow_buckets = network.flows.map(flow => Bucket(flow))
   var approaches = List.filled_by(layout.queues.size, id => Approach {
     starts: layout.visits(id).map(visit => {
-      length = network.flows[visit.flow].packet
-      start_to_meet(network, byte_times, visit.flow, length, layout.queues[id].link)
+      start_to_meet(network, byte_times, flow_buckets, visit.flow, :whole, layout.queues[id].link)
     }),
     blocker: none,
   })
@@ -85,8 +89,12 @@ pub fn Traffic.new(network: Network, layout: Layout, bounds: Bounds) -> Traffic 
     }
 
     ahead = layout.next_more_urgent(id) else continue
-    var blocker = approaches[id].starts.max_by(start => network.flows[start.flow].packet)
+    largest = approaches[id].starts.max_by(start => network.flows[start.flow].packet)
       else panic("a queue has a flow")
+
+    // A whole burst might not begin with a full packet.
+    (cut, link) = (Cut.at(flow_buckets[largest.flow].packet), layout.queues[id].link)
+    var blocker = start_to_meet(network, byte_times, flow_buckets, largest.flow, cut, link)
     blocker.time -= 1
     if approaches[id].blocker is some(below)
         and network.flows[below.flow].packet > network.flows[blocker.flow].packet {
@@ -102,7 +110,7 @@ pub fn Traffic.new(network: Network, layout: Layout, bounds: Bounds) -> Traffic 
     bounds,
     byte_times,
     priorities,
-    buckets: network.flows.map(flow => Bucket(flow)),
+    buckets: flow_buckets,
     bunches: List.filled_by(
       network.flows.size,
       flow => largest_bunch(network, flow, network.flows[flow].packet),
@@ -120,36 +128,46 @@ fn largest_bunch(network: Network, id: Size, length: ByteCount) -> Int {
   flow.burst.ceil_div(length) + Int(i128(flow.rate) * jitter / from_bytes(length))
 }
 
-// A packet that's sent then reaches the link at `meeting`, if nothing is in its way and each
+// The flow's first packet then reaches the link at `meeting`, if nothing is in its way and each
 // link takes its longest time.
 fn start_to_meet(
   network: Network,
   byte_times: [Int],
+  buckets: [Bucket],
   flow: u32,
-  length: ByteCount,
+  cut: Cut,
   link: Size,
 ) -> Start {
+  claim result.flow == flow
+
+  length = buckets[flow].first_length(cut)
   var time = meeting
   for id in network.route(flow) {
     if id == link { break }
     time -= byte_times[id] * length + network.links[id].latency.longest
   }
 
-  Start { flow, length: u32(length), time }
+  Start { flow, cut, time }
 }
 
 inline fn Traffic.all_at_once(self) -> List<Start> {
-  List.filled_by(@buckets.size, id => Start { flow: u32(id), length: @buckets[id].packet, time: 0 })
+  List.filled_by(@buckets.size, id => Start { flow: u32(id), cut: :whole, time: 0 })
 }
 
 // Every flow fires at one instant. The least urgent go first, so that they get in the way.
-pub fn Traffic.aligned(self, limit: Int, edit rng: random.Rng, lengths: Lengths = :full) -> Plan {
+pub fn Traffic.aligned(self, limit: Int, edit rng: random.Rng, lengths: Lengths = :whole) -> Plan {
   var starts = @all_at_once()
-  if lengths is :costliest(turn) {
+  if lengths is not :whole {
     for edit start in starts {
       (flow, along) = (@network.flows[start.flow], @cells[start.flow])
       if along.is_empty() { continue }
-      start.length = u32(cells.costliest_length(flow, along[turn % along.size]))
+      length = if lengths is :costliest(turn) {
+        cells.costliest_length(flow, along[turn % along.size])
+      } else {
+        flow.packet
+      }
+
+      start.cut = :at(u32(length))
     }
   }
 
@@ -165,7 +183,7 @@ pub fn Traffic.converging(
   target: Size,
   limit: Int,
   edit rng: random.Rng,
-  lengths: Lengths = :full,
+  lengths: Lengths = :whole,
 ) -> Plan {
   // Even a tight round has a picosecond's play, or the same flow would win every tie.
   spread = if rng.chance(0.5) { 1 } else { some_fraction(@bounds.queues[target].wait, edit rng) }
@@ -220,7 +238,7 @@ fn Traffic.costliest_for(self, queue: Size, start: Start) -> Start {
   if cell == 1 { return start }
 
   length = cells.costliest_length(@network.flows[start.flow], cell)
-  start_to_meet(@network, @byte_times, start.flow, length, link)
+  start_to_meet(@network, @byte_times, @buckets, start.flow, :at(u32(length)), link)
 }
 
 // Every flow begins at a random moment, within a span that's sometimes long and sometimes short.
@@ -251,8 +269,11 @@ fn Traffic.plan(
 }
 
 inline fn Traffic.bunch_of(self, start: Start) -> Int {
-  if start.length == @buckets[start.flow].packet { return @bunches[start.flow] }
-  largest_bunch(@network, start.flow, start.length)
+  if start.cut is :at(length) and length != @buckets[start.flow].packet {
+    return largest_bunch(@network, start.flow, length)
+  }
+
+  @bunches[start.flow]
 }
 
 pub fn Plan.first_time(self) -> Int {

@@ -38,6 +38,7 @@ fn expect_lawful_traffic(network: Network, edit rng: random.Rng) {
     traffic.scattered(limit: 150, edit rng),
     traffic.aligned(limit: 150, edit rng, :costliest(target)),
     traffic.converging(target, limit: 150, edit rng, :costliest(0)),
+    traffic.aligned(limit: 150, edit rng, :full),
   ]
 
   for plan in plans {
@@ -70,8 +71,13 @@ test "a greedy source empties its bucket, and then sends as soon as it may" {
     == [(0, 100), (0, 100), (0, 50), (266_666_667, 100), (533_333_334, 100), (800_000_000, 100)]
 }
 
-test "a remainder of a burst is only sent if it's long enough" {
-  (smallest, lengths) = each((50, [100, 100, 50].list()), (51, [100, 100].list()))
+test "a burst's last packets are shortened to send all of it, if they may be short enough" {
+  (smallest, lengths) = each(
+    (50, [100, 100, 50].list()),
+    (51, [100, 99, 51].list()),
+    (83, [84, 83, 83].list()),
+    (84, [100, 100].list()),
+  )
   network = description.parse("""
     priorities only
     link a -> b rate=1Gbit/s latency=0s
@@ -130,6 +136,29 @@ test "converging bursts meet at their link, a picosecond behind the largest less
   expect simulator.tally().flows[0].worst_delay == 1_100_000_000 + 1_200_000_000 - 1
 }
 
+// Each whole burst is 900B and then 600B, and a byte takes a microsecond.
+test "a shortened first packet still meets the others just behind a full less urgent one" {
+  bucket = "packet=1000B smallest=600B burst=1500B rate=1bit/s"
+  network = description.parse("""
+    priorities high low
+    link a -> c rate=8Mbit/s latency=0s
+    link b -> c rate=8Mbit/s latency=0s
+    link c -> d rate=8Mbit/s latency=0s
+    flow urgent priority=high {bucket} route=a,c,d
+    flow blocker priority=low {bucket} route=b,c,d
+    """)
+  layout = Layout(network)
+  bounds = analysis.analyse(network, layout)
+  var rng = random.new(1), simulator = Simulator(network, layout, bounds)
+  traffic = Traffic(network, layout, bounds)
+  for _ in 0..50 {
+    plan = traffic.converging(target: layout.path(network, 0)[1], limit: 100, edit rng)
+    simulator.run_round(traffic.releases(plan, edit rng))
+  }
+
+  expect simulator.tally().flows[0].worst_delay == (900 + 1000 + 1500) * 1_000_000 - 1
+}
+
 test "a source too slow for the clock ends its round early" {
   network = description.parse("""
     priorities only
@@ -143,15 +172,15 @@ fn expect_plain_traffic(network: Network, edit rng: random.Rng, most_packets: In
   layout = Layout(network)
   bounds = analysis.analyse(network, layout)
   traffic = Traffic(network, layout, bounds)
-  for strategy in 0..6 {
+  for strategy in 0..7 {
     (target, limit) = (rng.below(layout.queues.size), rng.between(1, most_packets))
-    costly_turn: Int? = if strategy < 3 { none } else { target }
-    lengths: Lengths = if costly_turn is some(turn) { :costliest(turn) } else { :full }
+    lengths = [Lengths.whole, :costliest(target), :full][strategy / 3]
+    costly_turn: Int? = if lengths is :costliest(turn) { turn } else { none }
     var plain_rng = copy rng
     (plan, plain_plan) = match strategy % 3 {
       0 => (
         traffic.aligned(limit, edit rng, lengths),
-        plain_traffic.aligned(network, costly_turn, edit plain_rng),
+        plain_traffic.aligned(network, costly_turn, lengths is :full, edit plain_rng),
       )
       1 => (
         traffic.converging(target, limit, edit rng, lengths),

@@ -145,9 +145,14 @@ fn Trial.each_round<E>(self, lane: Int, run_round: fn(Plan, edit random.Rng) -> 
   var unsent = @packets / lanes + Int(lane < @packets % lanes), turn = lane / Strategy.all.size
   meets_cells = @traffic.meets_cells()
   while unsent > 0 {
-    // Where there are cells, a strategy's lanes pair up, and each pair tries both kinds of length.
+    // Where there are cells, a strategy's lanes pair up, and one of each pair wastes them.
     step = if meets_cells { turn / 2 } else { turn }
-    lengths: Lengths = if meets_cells and turn % 2 == 1 { :costliest(step) } else { :full }
+    lengths: Lengths = match turn % lanes_per_strategy {
+      1 | 3 if meets_cells => :costliest(step)
+      2 if meets_cells => :full
+      else => :whole
+    }
+
     limit = min(unsent, max_round_packets)
     plan = match Strategy.all[lane % Strategy.all.size] {
       :aligned => @traffic.aligned(limit, edit rng, lengths)

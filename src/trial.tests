@@ -194,6 +194,25 @@ test "the shortest run with no remark sends whole bursts of full and of costly p
   expect tally.is_clean()
 }
 
+// Both whole bursts are shortest packets, which spill into no cell. The first flow's costliest
+// length is its longest. The second's is 45B, but three of 56B take more than three of those.
+test "sending whole bursts doesn't spare the cells that fewer, longer packets take" {
+  (cell, bucket, peak) = each(
+    (128, "packet=129B smallest=120B burst=720B", 5 * 256),
+    (11, "packet=56B smallest=44B burst=176B", 3 * 66),
+  )
+  network = description.parse("""
+    priorities only
+    link a -> b rate=1Gbit/s latency=0s
+    node a cell={cell}B
+    flow f priority=only {bucket} rate=1bit/s route=a,b
+    """)
+  layout = Layout(network)
+  bounds = cells.allot(network, layout, analysis.analyse(network, layout))
+  packets = packets_for_whole_bursts(network) else panic("its burst is small")
+  expect run(network, layout, bounds, packets, seed: each(1..=8)).queues[0].peak >= peak
+}
+
 // The loosest queues are two hops after a slow link, since only the latest link's shaping counts.
 test "in the sample tram, each queue gets 40% full and each flow reaches half of its bound" {
   network = description.parse(tram)
@@ -264,9 +283,10 @@ fn plain_run(network: Network, layout: Layout, bounds: Bounds, packets: Size, se
     while unsent > 0 {
       step = if has_cells { turn / 2 } else { turn }
       is_costly = has_cells and lane / 3 is 1 | 3
+      is_full = has_cells and lane / 3 == 2
       target = targets[step % targets.size]
       plan = match lane % 3 {
-        0 => plain_traffic.aligned(network, if is_costly { step } else { none }, edit rng)
+        0 => plain_traffic.aligned(network, if is_costly { step } else { none }, is_full, edit rng)
         1 => plain_traffic.converging(network, layout, bounds, target, is_costly, edit rng)
         else => plain_traffic.scattered(network, bounds, edit rng)
       }
@@ -306,6 +326,7 @@ test "a run is the plain version's, even with queues that are too small" (
   percent = [100, 100, 90, 40][rng.below(4)]
   expect_plain_run(network, packets: 2000, seed, percent)
   expect_plain_run(samples.with_ranges(network, edit rng), packets: 500, seed, percent)
+  expect_plain_run(samples.with_smallest(network, edit rng), packets: 1000, seed, percent)
 }
 
 test "a run with cells is the plain version's" (seed: u32) {
@@ -336,7 +357,9 @@ test "a run of rounds that repeat is the plain version's" (seed: u32) {
 
 test "a run of a tiny network, in which most rounds repeat, is the plain version's" (seed: u32) {
   var rng = random.new(seed)
-  expect_plain_run(samples.tiny(edit rng), packets: 3000, seed)
+  network = samples.tiny(edit rng)
+  expect_plain_run(network, packets: 3000, seed)
+  expect_plain_run(samples.with_smallest(network, edit rng), packets: 3000, seed)
 }
 
 // Otherwise the simulator would quietly take over, and only the time would show it.

@@ -114,6 +114,7 @@ spec fn Sender.can_pay(self, course: Course, sent: [Release]) -> Bool {
   bucket = course.bucket
   owed = full_at(sent, course.flow, bucket.rate) - picobits(bucket.burst)
   @flow == course.flow
+    and @smallest == bucket.smallest
     and @packet == bucket.packet
     and if @last < course.start {
       1 <= @unsent <= bucket.burst
@@ -197,12 +198,14 @@ proof fn release_is_paid_for(
   spec (sender, is_over) = (senders[at], senders[at].unsent <= senders[at].packet)
 
   require (release.time, release.flow, release.bytes)
-    == (time, sender.flow, min(sender.unsent, sender.packet))
-  require after.flow == sender.flow, after.packet == sender.packet
+    == (time, sender.flow, next_length(sender.unsent, sender.smallest, sender.packet))
+  require after.flow == sender.flow,
+    after.smallest == sender.smallest,
+    after.packet == sender.packet
   require if is_over {
     after.unsent == sender.packet and after.last == time
   } else {
-    after.unsent == sender.unsent - sender.packet and after.last == sender.last
+    after.unsent == sender.unsent - release.bytes and after.last == sender.last
   }
 
   claim schedule.is_under_way(
