@@ -42,6 +42,18 @@ const limited = """
   flow film priority=video packet=1000B smallest=500B burst=1000B rate=2Mbit/s route=camera,switch,bogie deadline=40ms
   """
 
+// A burst in five packets of 129B takes ten of c's cells.
+const three_cells = """
+  priorities p
+  link a -> b rate=1Gbit/s latency=1us
+  link b -> c rate=1Gbit/s latency=1us
+  link c -> d rate=10Mbit/s latency=1us
+  node a cell=512B
+  node b cell=256B
+  node c cell=128B
+  flow f priority=p packet=256B burst=645B smallest=84B rate=1kbit/s route=a,b,c,d
+  """
+
 // No flow crosses the link from `spare`, and no link leaves `bogie`.
 const two_switches = """
   priorities brake video
@@ -303,6 +315,51 @@ test "simulate sends a burst at the length that takes the most cells" with scena
 
   with_tool(() => {
     expect run_command("simulate -", input) == CommandResult { stdout }
+  })
+}
+
+test "a run has a remark until it's long enough for each size of cell on a route" with scenarios {
+  (options, stdout) = each(
+    (
+      "--packets 96 --node d",
+      """
+        flow  priority  packets  bound (us)  worst (us)  reached  late
+        f     p              96     523.097     523.096   100.0%     0
+
+        passed: 96 packets sent, 0 dropped, 0 late (bursts were cut short, so try --packets 288)
+
+        """,
+    ),
+    (
+      "--packets 288 --node c",
+      """
+        link  priority  size (B)  peak (B)  filled  dropped
+        c->d  p            1,280     1,280  100.0%        0
+
+        flow  priority  packets  bound (us)  worst (us)  reached  late
+        f     p             288     523.097     523.096   100.0%     0
+
+        passed: 288 packets sent, 0 dropped, 0 late
+
+        """,
+    ),
+  )
+
+  with_tool(() => {
+    expect run_command("simulate - {options}", input: three_cells) == CommandResult { stdout }
+  })
+}
+
+test "at the advised count, the costliest burst for a third size of cell overflows a shrunk queue"
+    with scenarios {
+  with_tool(() => {
+    (_, some(advice)) = run_command("simulate - --packets 12", three_cells).stdout.cut_text("try ")
+      else panic("a short run has advice")
+    for seed in 1..=20 {
+      options = "{advice.trim_suffix(")\n")} --shrink-to 90 --seed {seed}"
+      shrunk = run_command("simulate - {options}", three_cells)
+      expect shrunk.exit_code == 4 and queue_column(shrunk.stdout, 5, count: 3)[2] > 0
+    }
   })
 }
 
