@@ -194,6 +194,65 @@ test "the shortest run with no remark sends whole bursts of full and of costly p
   expect tally.is_clean()
 }
 
+// The lengths of the packets that each flow sent at one instant, anywhere in a run.
+fn bursts_sent(network: Network, packets: Size, seed: Int) -> List<Set<List<Int>>> {
+  layout = Layout(network)
+  bounds = analysis.analyse(network, layout)
+  traffic = Traffic(network, layout, bounds)
+  targets = List<Size>.filled_by(layout.queues.size, id => id)
+  trial = Trial { network, layout, bounds, traffic, packets, seed, targets }
+  var bursts = List.filled(network.flows.size, Set<List<Int>>())
+  for lane in 0..lanes {
+    trial.each_round(lane, (plan, edit rng) => {
+      releases = traffic.releases(plan, edit rng)
+      for key, together in releases.group_by(release => (release.flow, release.time)) {
+        bursts[key.0].add(together.map(release => Int(release.bytes)))
+      }
+
+      releases.size
+    })
+  }
+
+  bursts
+}
+
+// A line of up to eight links, with cells at most of its nodes, and flows along parts of it.
+fn line_of_cells(edit rng: random.Rng) -> Network {
+  var text = "priorities p q\n", hops = rng.between(1, 8)
+  for hop in 0..hops {
+    text.add("link n{hop} -> n{hop + 1} rate=1Gbit/s latency=0s..{rng.below(2)}ms\n")
+    if rng.chance(0.9) { text.add("node n{hop} cell={rng.between(1, 40)}B\n") }
+  }
+
+  for id in 0..rng.between(1, 3) {
+    (smallest, from) = (rng.between(20, 60), rng.below(2) * rng.below(hops))
+    packet = smallest + rng.below(smallest)
+    route = List.filled_by(hops + 1 - from, hop => "n{from + hop}").join(",")
+    text.add("flow f{id} priority={["p", "q"][rng.below(2)]} route={route} rate=100kbit/s")
+    text.add(" smallest={smallest}B packet={packet}B burst={packet + rng.below(500)}B\n")
+  }
+
+  description.parse(text)
+}
+
+test "a run with no remark has sent each burst whole, and at each of its costliest lengths" (
+  seed: u32,
+) {
+  var rng = random.new(seed)
+  network = line_of_cells(edit rng)
+  enough = packets_for_whole_bursts(network) else panic("its bursts are small")
+  for id, bursts in bursts_sent(network, packets: enough + rng.below(2) * rng.below(enough), seed) {
+    flow = network.flows[id]
+    whole = min(flow.burst / flow.smallest * flow.packet, flow.burst)
+    expect bursts.any(burst => burst.sum() == whole)
+    for link in network.route(id) {
+      if network.cell_of(link) == 1 { continue }
+      length = cells.costliest_length(flow, network.cell_of(link))
+      expect bursts.any(burst => burst.count(bytes => bytes == length) == flow.burst / length)
+    }
+  }
+}
+
 // Both whole bursts are shortest packets, which spill into no cell. The first flow's costliest
 // length is its longest. The second's is 45B, but three of 56B take more than three of those.
 test "sending whole bursts doesn't spare the cells that fewer, longer packets take" {
