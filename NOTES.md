@@ -18,7 +18,8 @@
    range and to its packets' order, and every overflow or late packet is reported.
 6. A few thousand flows and several million packets take seconds, even with a range on every link, or
    cells at every node.
-7. A simulation with no remark on its last line has sent every flow's whole burst at once.
+7. With any seed, a simulation with no remark on its last line has sent every flow's whole burst at
+   once, and has also sent bursts of it at the costliest length for each size of cell on its route.
 8. `check` only exits with 0 if every given memory holds all of its node's safe queues at once, and no
    packet can miss a given deadline.
 9. A description with no `node`, `smallest` or `deadline` pays nothing for them, in its figures or in
@@ -61,8 +62,9 @@
   the flows' bunches, each rounded up. A bunch is a flow's burst, and what its rate sends in the summed
   widths of the ranges on its route, apart from the last link's. It's divided by `smallest` if the flow
   has any queue with cells of over 1B, and otherwise by `packet`.
+- Let C be the most different sizes of cell over 1B that any one flow's queues have, or 1 if there are none.
 - If W is over 4,194,304, the last line ends `(bursts were cut short)`. Otherwise, with fewer than
-  12 × W packets, it also says to try that many. That goes for `FAILED` too, but if a flow sent nothing,
+  12 × W × C packets, it also says to try that many. That goes for `FAILED` too, but if a flow sent nothing,
   that remark stands alone.
 - A `node` line goes anywhere below a link that names the node, once at most, with a `cell`, a `memory`
   or both. It covers every link that leaves the node, even one that's declared further down.

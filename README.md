@@ -14,6 +14,9 @@ queues of those sizes, and prints how full each got and how near each flow came 
 `check` compares each node's queues with its memory, and each flow's delay bound with its deadline. A
 file named `-` is standard input.
 
+**The simulator doesn't try all legal traffic.** So neither a pass with `--shrink-to`, nor a low `filled`
+or `reached`, makes a smaller figure safe. Only the sizes and bounds that `size` prints are.
+
 With `--node NAME`, any of the three prints only that node's part of its report, with the same figures:
 the queues of the links that leave it, or in `check` its memory, and the flows whose routes name it. It
 needs no `node` line. `simulate` sends the same packets, and its last line is the whole run's. The last
@@ -88,11 +91,12 @@ priority of a busy line of 12 switches it fills some to only 2%, and on a longer
 
 The simulator gives a third of its packets to each strategy. In *aligned* rounds every flow fires at
 once. In *converging* rounds the bursts are timed to meet at one queue, just behind the largest less
-urgent packet. In *scattered* rounds the times, sizes and pauses are random. If a run is too short for a
-round to hold every flow's whole burst, its last line says that bursts were cut short, and how many
-packets would be enough, if any would. A *whole* burst is the most bytes, up to `burst`, that packets from
-`smallest` to `packet` can add up to. Where there are cells, some aligned and converging rounds send their
-bursts at the length that takes the most cells per byte, and may leave a remainder unsent.
+urgent packet. In *scattered* rounds the times, sizes and pauses are random. A *whole* burst is the most
+bytes, up to `burst`, that packets from `smallest` to `packet` can add up to. Where there are cells, some
+aligned and converging rounds send their bursts at the length that takes the most cells per byte, and may
+leave a remainder unsent. If a run is too short to be sure of sending every flow's burst whole, and at that
+length for each size of cell on its route, its last line says that bursts were cut short, and how many
+packets would be enough, if any would.
 
 Each round also chooses how latencies vary. They're drawn at random, or all the longest, or *bunched*: each
 link holds its first packet for the longest time and hurries those behind it, once or again and again.
@@ -169,8 +173,8 @@ are printed. A *tally* is a simulation's record of peaks, delays, and dropped or
   there's nothing to check.
 - That `--node` prints the chosen rows, in order and with the whole report's figures. Random networks'
   reports are compared with rows picked out of the whole ones.
-- That a simulation with no remark on its last line has sent every flow's whole burst at once, and that
-  some rounds send it at the length that takes the most cells.
+- That a simulation with no remark on its last line has sent every flow's whole burst at once, and bursts
+  at the costliest length for each size of cell on its route.
 - That `simulate` tries the delay bounds and sizes that `size` prints, or the share of the sizes that was
   asked for, and sends as many packets as were asked for.
 - That a tally is what really happened. The event simulator is compared with a plain

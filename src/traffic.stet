@@ -120,7 +120,12 @@ pub fn Traffic.new(network: Network, layout: Layout, bounds: Bounds) -> Traffic 
   }
 }
 
-pub fn Traffic.meets_cells(self) -> Bool { @cells.any(along => not along.is_empty()) }
+// The most sizes of cell, apart from 1B, that any one flow meets.
+pub fn Traffic.most_cell_sizes(self) -> Int {
+  var most = 0
+  for along in @cells { most = max(most, along.size) }
+  most
+}
 
 // A flow's burst, and the packets that can catch up with it on the links before its last queue.
 fn largest_bunch(network: Network, id: Size, length: ByteCount) -> Int {

@@ -63,24 +63,27 @@ pub fn run(network: Network, layout: Layout, bounds: Bounds, packets: Size, seed
   total
 }
 
-// A run of this many packets gives each lane room for a round with every flow's whole burst, and an
-// aligned lane begins with one. Returns none if no round can be that long.
+// A run of this many packets gives each lane room for a round with every flow's burst, once for
+// each size of cell on a route. The aligned lanes begin with such rounds. Returns none if no round
+// can be that long.
 pub fn packets_for_whole_bursts(network: Network) -> Int? {
-  var in_bunches = 0
+  var in_bunches = 0, most_cell_sizes = 1
   for flow in 0..network.flows.size {
-    in_bunches += packets_in_bunch(network, flow)
+    cell_sizes = network.cells_along(flow).size
+    most_cell_sizes = max(most_cell_sizes, cell_sizes)
+    in_bunches += packets_in_bunch(network, flow, meets_cells: cell_sizes > 0)
     if in_bunches > max_round_packets { return none }
   }
 
-  lanes * in_bunches
+  lanes * in_bunches * most_cell_sizes
 }
 
 // A flow's burst and what can catch up with it, in the shortest packets that a round may cut it
 // into.
-fn packets_in_bunch(network: Network, id: Size) -> Int {
+fn packets_in_bunch(network: Network, id: Size, meets_cells: Bool) -> Int {
   flow = network.flows[id]
   bunch = from_bytes(flow.burst) + i128(flow.rate) * network.jitter_of(id)
-  length = if network.cells_along(id).is_empty() { flow.packet } else { flow.smallest }
+  length = if meets_cells { flow.smallest } else { flow.packet }
   curves.to_bytes(bunch).ceil_div(length)
 }
 
@@ -143,7 +146,9 @@ fn Trial.simulate_lane(self, lane: Int) -> Tally {
 fn Trial.each_round<E>(self, lane: Int, run_round: fn(Plan, edit random.Rng) -> Int fails E) {
   var rng = random.stream(@seed, 1 + lane)
   var unsent = @packets / lanes + Int(lane < @packets % lanes), turn = lane / Strategy.all.size
-  meets_cells = @traffic.meets_cells()
+  strategy = Strategy.all[lane % Strategy.all.size]
+  cell_sizes = @traffic.most_cell_sizes()
+  meets_cells = cell_sizes > 0
   while unsent > 0 {
     // Where there are cells, a strategy's lanes pair up, and one of each pair wastes them.
     step = if meets_cells { turn / 2 } else { turn }
@@ -153,8 +158,16 @@ fn Trial.each_round<E>(self, lane: Int, run_round: fn(Plan, edit random.Rng) -> 
       else => :whole
     }
 
-    limit = min(unsent, max_round_packets)
-    plan = match Strategy.all[lane % Strategy.all.size] {
+    // The two costly aligned lanes take alternate sizes of cell. Each shares its packets among the
+    // sizes that it has yet to try, so that a long round can't crowd one out.
+    rounds_due = if strategy is :aligned and lengths is :costliest(_) and step < cell_sizes {
+      (cell_sizes - step).ceil_div(2)
+    } else {
+      1
+    }
+
+    limit = min(unsent.ceil_div(rounds_due), max_round_packets)
+    plan = match strategy {
       :aligned => @traffic.aligned(limit, edit rng, lengths)
       :converging => @traffic.converging(@targets[step % @targets.size], limit, edit rng, lengths)
       :scattered => @traffic.scattered(limit, edit rng)

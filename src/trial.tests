@@ -308,6 +308,29 @@ test "the packets for whole bursts count bunches, and the shortest packets where
   expect packets_for_whole_bursts(network) == 12 * in_bunch
 }
 
+// The last node has no queue, and flow g's cell isn't on f's route.
+test "the packets for whole bursts count the most sizes of cell on any one route" {
+  (nodes, sizes) = each(
+    ("node a cell=64B\nnode b cell=64B\nnode c cell=1B\nnode d cell=32B", 1),
+    ("node a cell=64B\nnode b cell=32B\nnode c cell=64B", 2),
+    ("node a cell=64B\nnode b cell=32B\nnode c cell=16B", 3),
+  )
+  network = description.parse("""
+    priorities only
+    link a -> b rate=8Mbit/s latency=0s
+    link b -> c rate=8Mbit/s latency=0s
+    link c -> d rate=8Mbit/s latency=0s
+    link e -> d rate=8Mbit/s latency=0s
+    flow f priority=only packet=100B smallest=30B burst=200B rate=8kbit/s route=a,b,c,d
+    flow g priority=only packet=100B smallest=1B burst=4194297B rate=8kbit/s route=e,d
+    node e cell=8B
+    {nodes}
+    """)
+
+  // Only one round's packets are held against the most that a round can have.
+  expect packets_for_whole_bursts(network) == 12 * 4_194_304 * sizes
+}
+
 test "bunches of more packets than an Int can count are too many for a round" {
   var text = "priorities p\n"
   for id in 0..100 {
@@ -335,6 +358,7 @@ fn plain_run(network: Network, layout: Layout, bounds: Bounds, packets: Size, se
   shuffler.shuffle(edit targets)
 
   has_cells = layout.queues.any(queue => network.cell_of(queue.link) > 1)
+  most_sizes = List.filled_by(network.flows.size, id => network.cells_along(id).size).max() else 0
   var simulator = Simulator(network, layout, bounds)
   for lane in 0..12 {
     var rng = random.stream(seed, 1 + lane), pacer = random.stream(seed, 13 + lane)
@@ -350,7 +374,13 @@ fn plain_run(network: Network, layout: Layout, bounds: Bounds, packets: Size, se
         else => plain_traffic.scattered(network, bounds, edit rng)
       }
 
-      releases = plan.releases(network, limit: min(unsent, 1 << 22), edit rng)
+      // A costly aligned round leaves an equal share for each of its lane's untried sizes of cell.
+      var shares = 1
+      if is_costly and lane % 3 == 0 {
+        for _ in step + 2..most_sizes by 2 { shares += 1 }
+      }
+
+      releases = plan.releases(network, limit: min(unsent.ceil_div(shares), 1 << 22), edit rng)
       choice = if turn < 4 { turn } else { pacer.below(4) }
       simulator.run_round(releases, Pacing.choose(choice, edit pacer))
       unsent -= releases.size
@@ -392,6 +422,7 @@ test "a run with cells is the plain version's" (seed: u32) {
   var rng = random.new(seed)
   network = samples.with_cells(samples.mesh(edit rng, samples.fast_rates, 40), edit rng)
   expect_plain_run(network, packets: 3000, seed, percent: [100, 40][rng.below(2)])
+  expect_plain_run(line_of_cells(edit rng), packets: rng.between(1, 1000), seed)
 }
 
 test "the sample tram's run is the plain version's" {
