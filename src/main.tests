@@ -54,6 +54,17 @@ const three_cells = """
   flow f priority=p packet=256B burst=645B smallest=84B rate=1kbit/s route=a,b,c,d
   """
 
+// Node a is within its memory. Node c isn't, and its flow misses its deadline.
+const over_elsewhere = """
+  priorities p
+  link a -> b rate=8Mbit/s latency=1us
+  link c -> d rate=8Mbit/s latency=1us
+  node a memory=2kB
+  node c memory=1kB
+  flow f priority=p packet=1000B burst=1500B rate=8kbit/s route=a,b
+  flow g priority=p packet=1000B burst=1500B rate=8kbit/s route=c,d deadline=1ms
+  """
+
 // No flow crosses the link from `spare`, and no link leaves `bogie`.
 const two_switches = """
   priorities brake video
@@ -844,13 +855,45 @@ test "check --node doesn't pass while a limit that it leaves out is exceeded" wi
     flow  priority  delay bound (us)  deadline (us)   used  verdict
     stop  brake              308.000      2,000.000  15.4%       ok
 
-    FAILED: 0 of 0 memories and 0 of 1 deadlines exceeded
+    FAILED: 0 of 0 memories and 0 of 1 deadlines exceeded (and 1 more in rows not shown)
 
     """
   stderr = "tramq: a memory or a deadline is exceeded in a row that --node leaves out\n"
 
   with_tool(() => {
     expect run_command("check - --node bogie", input: two_switches.replace(good, bad))
+      == CommandResult { exit_code: 5, stdout, stderr }
+  })
+}
+
+test "the last line of check --node counts the rows that are over and not shown" with scenarios {
+  (memory, stdout, stderr) = each(
+    (
+      "2kB",
+      """
+        node  queues  needs (B)  memory (B)   used  verdict
+        a          1      1,501       2,000  75.1%       ok
+
+        FAILED: 0 of 1 memories and 0 of 0 deadlines exceeded (and 2 more in rows not shown)
+
+        """,
+      "tramq: a memory or a deadline is exceeded in a row that --node leaves out\n",
+    ),
+    (
+      "1500B",
+      """
+        node  queues  needs (B)  memory (B)    used  verdict
+        a          1      1,501       1,500  100.1%     OVER
+
+        FAILED: 1 of 1 memories and 0 of 0 deadlines exceeded (and 2 more in rows not shown)
+
+        """,
+      "",
+    ),
+  )
+
+  with_tool(() => {
+    expect run_command("check - --node a", input: over_elsewhere.replace("2kB", memory))
       == CommandResult { exit_code: 5, stdout, stderr }
   })
 }
