@@ -1035,7 +1035,12 @@ test "a node's report is the rows that could be picked out of the whole one" (se
       }
 
       counts = "{exceeded_in(picked, "node")} memories and {exceeded_in(picked, "flow")} deadlines"
-      picked.push("{if whole.exit_code == 0 { "passed" } else { "FAILED" }}: {counts} exceeded\n")
+      outcome = if whole.exit_code == 0 { "passed" } else { "FAILED" }
+
+      // Every row that's over is either printed or counted.
+      hidden = whole.stdout.count("OVER") - picked.join("").count("OVER")
+      more = if hidden == 0 { "" } else { " (and {hidden} more in rows not shown)" }
+      picked.push("{outcome}: {counts} exceeded{more}\n")
     } else if last_line is some(line) {
       picked.push(line)
     }
