@@ -1,9 +1,7 @@
 # Notes
 
 ## Open questions
-- **Should `check --node` exit with 0 if only rows that it leaves out are `OVER`?** The ticket says what
-  the last line counts, and not what the exit code is. Rule 8 stands, so it exits with 5. A yes would
-  narrow that rule to the printed rows.
+None.
 
 ## Rules that must always hold
 1. Traffic that keeps to its buckets never overflows a queue of the size that I was given, even
@@ -91,7 +89,9 @@
 - With `--node`, `simulate` sends the same packets, and its last line and exit code are the whole run's.
   So they count drops and late packets in rows that aren't printed.
 - With `--node`, the last line of `check` counts the printed rows, but `passed` or `FAILED` and the exit
-  code are the whole network's. If only other rows are `OVER`, standard error says so.
+  code are the whole network's. If N other rows are `OVER`, memories and deadlines together, the line ends
+  `(and N more in rows not shown)`, with commas in N as in its other counts. If only other rows are `OVER`,
+  standard error says so too.
 - A description that `size` refuses is refused first. Next, a NAME that's on no flow's route exits with
   2, even if it has a link or a `node` line. Then `check` has `nothing to check` if it has no row for
   NAME, whatever the other rows would say.

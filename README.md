@@ -21,7 +21,8 @@ With `--node NAME`, any of the three prints only that node's part of its report,
 the queues of the links that leave it, or in `check` its memory, and the flows whose routes name it. It
 needs no `node` line. `simulate` sends the same packets, and its last line is the whole run's. The last
 line of `check` counts the rows that it printed. **The verdict and the exit code are still the whole
-network's,** so `check --node` fails if a row that it leaves out is `OVER`, and says so on standard error.
+network's,** so `check --node` fails if a row that it leaves out is `OVER`. The last line then ends with
+their count, as in `(and 2 more in rows not shown)`.
 
 On four cores, 5,000 flows take about 5 ms to size, and 30 million of their packets take a little over a
 second to simulate. `sh slow/load.sh tmp/tramq` times that. If latencies vary or queues have cells,
@@ -171,8 +172,9 @@ are printed. A *tally* is a simulation's record of peaks, delays, and dropped or
   much as they may, and that the links bunch packets up.
 - That a queue gets no more than the whole part of S × K cells, and when a node needs too much or
   there's nothing to check.
-- That `--node` prints the chosen rows, in order and with the whole report's figures. Random networks'
-  reports are compared with rows picked out of the whole ones.
+- That `--node` prints the chosen rows, in order and with the whole report's figures, and that `check`
+  counts the others that are `OVER`. Random networks' reports are compared with rows picked out of the
+  whole ones.
 - That a simulation with no remark on its last line has sent every flow's whole burst at once, and bursts
   at the costliest length for each size of cell on its route.
 - That `simulate` tries the delay bounds and sizes that `size` prints, or the share of the sizes that was

@@ -75,6 +75,11 @@ pub fn Findings.pass(self) -> Bool {
     and @deadlines.all(deadline => not deadline.nanoseconds.is_over())
 }
 
+pub fn Findings.count_over(self) -> Int {
+  @memories.count(memory => memory.bytes.is_over())
+    + @deadlines.count(deadline => deadline.nanoseconds.is_over())
+}
+
 fn memory_uses(network: Network, layout: Layout, bounds: Bounds) -> List<MemoryUse> {
   claim if succeeds {
     memories_suffice(network, layout, bounds)
