@@ -918,6 +918,13 @@ test "a node that's on no flow's route is a wrong command line" with scenarios {
   })
 }
 
+test "a second --node is a wrong command line" with scenarios {
+  with_tool(() => {
+    refused = run_command("size - --node a --node c", input: over_elsewhere)
+    expect refused.exit_code == 2 and refused.stdout == "" and refused.stderr.contains("--node")
+  })
+}
+
 test "a description is refused before the node is looked for" with scenarios {
   input = each(
     two_switches.replace("route=front,cab", "route=bogie,cab"),
