@@ -925,6 +925,37 @@ test "a second --node is a wrong command line" with scenarios {
   })
 }
 
+test "--node is taken once and refused twice, wherever it stands and whatever it names"
+    with scenarios {
+  (command, first) = (each("size", "simulate --packets=24", "check"), each("--node a", "--node=a"))
+  with_tool(() => {
+    once = run_command("{command} - --node a", input: over_elsewhere)
+    expect run_command("{first} {command} -", input: over_elsewhere) == once and once.stdout != ""
+    for second in ["--node a", "--node=c", "--node nowhere", "--node="] {
+      for line in [
+        "{first} {second} {command} -",
+        "{first} {command} {second} -",
+        "{first} {command} - {second}",
+        "{command} {first} - {second}",
+        "{command} - {second} {first} {first}",
+      ] {
+        refused = run_command(line, input: over_elsewhere)
+        expect refused.exit_code == 2 and refused.stdout == ""
+        expect refused.stderr.contains("--node can only be given once")
+      }
+    }
+  })
+}
+
+// So that the last line's advice can be added to the end of a command.
+test "a later --packets, --seed or --shrink-to replaces an earlier one" with scenarios {
+  options = "--packets 600 --seed 3 --shrink-to 90"
+  with_tool(() => {
+    expect run_command("simulate two.net --packets 1 --seed 2 --shrink-to 50 {options}")
+      == run_command("simulate two.net {options}")
+  })
+}
+
 test "a description is refused before the node is looked for" with scenarios {
   input = each(
     two_switches.replace("route=front,cab", "route=bogie,cab"),
@@ -944,8 +975,8 @@ test "a description is refused before the node is looked for" with scenarios {
 
 test "the help has --node, and so has each command's" with scenarios {
   with_tool(() => {
-    expect run_command("{each("", "size ", "simulate ", "check ")}--help").stdout
-      .contains("--node NAME")
+    help = run_command("{each("", "size ", "simulate ", "check ")}--help").stdout
+    expect help.contains("--node NAME") and not help.contains("repeated")
   })
 }
 
