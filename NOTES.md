@@ -86,6 +86,8 @@ None.
 - `--node NAME` keeps the queues of the links that leave NAME, or in `check` its memory, and the flows
   whose routes name it anywhere. Names match whole. Rows keep their order, columns are as wide as the
   printed rows need, and a table with no rows is left out, with its blank line.
+- Any second `--node` is a wrong command line, even with the same name, and the file isn't read. If
+  `--packets`, `--seed` or `--shrink-to` is repeated, its last value counts.
 - With `--node`, `simulate` sends the same packets, and its last line and exit code are the whole run's.
   So they count drops and late packets in rows that aren't printed.
 - With `--node`, the last line of `check` counts the printed rows, but `passed` or `FAILED` and the exit

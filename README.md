@@ -32,7 +32,7 @@ second to simulate. `sh slow/load.sh tmp/tramq` times that. If latencies vary or
 |-|-|
 | 0 | All is well |
 | 1 | Refused, with a reason: malformed, overloaded, circular, a bound of over 10 days, a described node that needs over 10^15 bytes, or nothing to check |
-| 2 | A wrong command line, such as a `--node` that's on no flow's route, or a file that can't be read |
+| 2 | A wrong command line, such as a second `--node` or one that's on no flow's route, or a file that can't be read |
 | 3 | The output couldn't be written |
 | 4 | A simulated packet was dropped or late |
 | 5 | `check` found a memory or a deadline `OVER`, even one that `--node` leaves out |

@@ -150,7 +150,20 @@ fn complain(exit_code: u8, message: Str) -> u8 {
   io.report(exit_code, "tramq: {system.unquoted_line(message)}")
 }
 
+// std/cli only keeps an option's last value. It could refuse every option's repeats, or take a
+// list, but then the help would offer to repeat this one. It takes no separate value that looks
+// like an option, so each of these is one.
+fn is_node_repeated() -> Bool {
+  arguments = Env.args()
+  options = arguments[..arguments.find_where(word => word == "--") else arguments.size]
+  options.count(word => word == "--node" or word.starts_with("--node=")) > 1
+}
+
 fn main() -> u8 {
   arguments = cli.read<Arguments>("tramq") catch e { return cli.report(e) }
+  if is_node_repeated() {
+    return cli.report(cli.invalid("tramq", "--node can only be given once"))
+  }
+
   run(arguments.command, arguments.node) catch Refusal { reason } { complain(exit_refused, reason) }
 }

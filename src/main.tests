@@ -947,6 +947,12 @@ test "--node is taken once and refused twice, wherever it stands and whatever it
   })
 }
 
+test "a file that's named --node isn't a second one" with scenarios {
+  scenarios.run(main, autostart: false, files: [("--node", two_flows)], () => {
+    expect run_command("size --node a -- --node").exit_code == 0
+  })
+}
+
 // So that the last line's advice can be added to the end of a command.
 test "a later --packets, --seed or --shrink-to replaces an earlier one" with scenarios {
   options = "--packets 600 --seed 3 --shrink-to 90"
