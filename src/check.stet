@@ -76,6 +76,8 @@ pub fn Findings.pass(self) -> Bool {
 }
 
 pub fn Findings.count_over(self) -> Int {
+  claim (result == 0) == @pass()
+
   @memories.count(memory => memory.bytes.is_over())
     + @deadlines.count(deadline => deadline.nanoseconds.is_over())
 }

@@ -131,9 +131,10 @@ fn check_limits(network: Network, layout: Layout, bounds: Bounds, node: Text?) -
   claim if succeeds and result == 5 { not check.limits_are_met(network, layout, bounds) }
 
   findings = Findings(network, layout, bounds)
+  over = findings.count_over()
   shown = if node is some(name) { findings.of_node(network, name) } else { findings }
-  io.with_stdout(add => report.findings(network, findings, shown, add)) catch e { return lost(e) }
-  if findings.pass() { return 0 }
+  io.with_stdout(add => report.findings(network, shown, over, add)) catch e { return lost(e) }
+  if over == 0 { return 0 }
   if not shown.pass() { return exit_limit_exceeded }
 
   complain(

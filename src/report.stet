@@ -104,17 +104,17 @@ pub fn simulation<E>(
 }
 
 // The last line counts the rows that are shown, and then any others that are over. Its verdict is
-// the whole network's.
-pub fn findings<E>(network: Network, whole: Findings, shown: Findings, add: fn([u8]) fails E) {
+// the whole network's, which has `over_in_all` such rows.
+pub fn findings<E>(network: Network, shown: Findings, over_in_all: Int, add: fn([u8]) fails E) {
   Findings { memories, deadlines } = shown
   if not memories.is_empty() { memory_table(memories, add) }
   if not deadlines.is_empty() { deadline_table(network, deadlines, add) }
 
   full = out_of(memories.count(memory => memory.bytes.is_over()), memories.size)
   missed = out_of(deadlines.count(deadline => deadline.nanoseconds.is_over()), deadlines.size)
-  hidden = whole.count_over() - shown.count_over()
+  hidden = over_in_all - shown.count_over()
   more = if hidden > 0 { " (and {hidden.with_commas()} more in rows not shown)" } else { "" }
-  add("{outcome(whole.pass())}: {full} memories and {missed} deadlines exceeded{more}\n")
+  add("{outcome(over_in_all == 0)}: {full} memories and {missed} deadlines exceeded{more}\n")
 }
 
 fn memory_table<E>(memories: [MemoryUse], add: fn([u8]) fails E) {
