@@ -56,5 +56,27 @@ for command in size simulate check; do
   grep '^[dfs][0-9]' part | tr -s ' ' | cmp - picked
 done
 
+# Rows that are over and not shown are counted, however many there are.
+sed 's/deadline=10s/deadline=1ns/' cells.net > late.net
+"$PROGRAM" check late.net --node d0_0 > part && exit 1
+shown=$(grep -c OVER part)
+hidden=$(echo $((5000 - shown)) | sed 's/...$/,&/')
+[ "$(tail -n 1 part)" = \
+  "FAILED: 0 of 1 memories and $shown of $shown deadlines exceeded (and $hidden more in rows not shown)" ]
+
+# 5,000 bursts meet at a third size of cell, where each takes 1,280B in packets of 129B. This is the
+# shortest run with no remark.
+awk 'BEGIN {
+  print "priorities p\nlink c -> d rate=10Mbit/s latency=1us\nnode c cell=128B"
+  for (f = 0; f < 5000; f++) {
+    print "link a" f " -> b" f " rate=1Gbit/s latency=1us\nlink b" f " -> c rate=1Gbit/s latency=1us"
+    print "node a" f " cell=512B\nnode b" f " cell=256B"
+    print "flow f" f " priority=p packet=256B burst=645B smallest=84B rate=1kbit/s route=a" f ",b" f ",c,d"
+  }
+}' > three.net
+"$PROGRAM" simulate three.net --packets 1440000 > results
+[ "$(tail -n 1 results)" = 'passed: 1,440,000 packets sent, 0 dropped, 0 late' ]
+[ "$(awk '$1 == "c->d" { print $4 }' results)" = 6,400,000 ]
+
 seconds=$(($(date +%s) - started))
 [ "$seconds" -le 30 ] || { echo "it took $seconds seconds"; exit 1; }
