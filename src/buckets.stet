@@ -78,14 +78,14 @@ pub spec fn Bucket.is_within(self, other: Bucket) -> Bool {
     and @rate == other.rate
 }
 
-// Some packets from `smallest` to `packet` add up to just these bytes. If any do, the fewest do.
-pub spec fn Bucket.can_split(self, bytes: Int) -> Bool {
-  bytes.ceil_div(@packet) * @smallest <= bytes
+// This many packets from `smallest` to `packet` can add up to just these bytes.
+pub spec fn Bucket.can_split(self, bytes: Int, count: Int) -> Bool {
+  count * @smallest <= bytes <= count * @packet
 }
 
 // The bucket of a greedy source, whose burst is just what it sends at once.
 pub inline fn Bucket.as_cut(self, cut: Cut) -> Bucket {
-  claim result.is_within(self) and result.can_split(result.burst)
+  claim result.is_within(self) and result.can_split(result.burst, result.packets_per_burst)
   claim if cut is :at(length) {
     result.packet == length and @burst - result.burst < @smallest
   }
@@ -112,14 +112,16 @@ fn Bucket.cut_to(self, length: u32) -> Bucket {
 }
 
 // The next packet of a burst is as long as it can be, while leaving `smallest` for each later one.
-pub inline fn next_length(unsent: u32, smallest: u32, packet: u32) -> u32 {
-  later = (unsent - 1) / packet
+pub inline fn next_length(unsent: u32, later: u32, smallest: u32, packet: u32) -> u32 {
   min(packet, unsent - later * smallest)
 }
 
 pub fn Bucket.first_length(self, cut: Cut) -> u32 {
   match cut {
-    :whole => next_length(@as_cut(cut).burst, @smallest, @packet)
+    :whole => {
+      sent = @as_cut(cut)
+      next_length(sent.burst, sent.packets_per_burst - 1, @smallest, @packet)
+    }
     :at(length) => length
   }
 }

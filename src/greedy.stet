@@ -26,6 +26,7 @@ type Sender {
   smallest: u32,
   packet: u32,
   unsent: u32,
+  later: u32,                             // how many packets of that turn come after the next one
   last: ProofOnly<Int> = proof_only(-1),  // the time of its latest turn that's over
 }
 
@@ -52,10 +53,11 @@ pub fn send<E>(starts: [Start], buckets: [Bucket], limit: Int, add: fn([Release]
     Bucket { smallest, packet, burst, packets_per_burst, rate, period, change, .. } = bucket
     spec courses = courses + [Course { flow: start.flow, start: start.time, bucket }]
     sources.push(Source { time: start.time, change, rate, period })
-    senders.push(Sender { flow: start.flow, smallest, packet, unsent: burst })
+    later = packets_per_burst - 1
+    senders.push(Sender { flow: start.flow, smallest, packet, unsent: burst, later })
     (soonest, last_start) = (min(soonest, start.time), max(last_start, start.time))
     frequency += 1.0 / F64(period)
-    extra_in_bursts += packets_per_burst - 1
+    extra_in_bursts += later
   }
 
   var schedule = Schedule { bits: u64(starts.size - 1).bit_width() }, count = 0
@@ -198,11 +200,12 @@ simd fn Schedule.fill(
     at = turn & ((1 << @bits) - 1)
     edit sender = senders[at]
     time = @base + (turn >> @bits)
-    while sender.unsent > sender.packet {
+    while sender.later > 0 {
       spec (before, earlier) = (senders.list(), sent + batch[..made])
-      length = next_length(sender.unsent, sender.smallest, sender.packet)
+      length = next_length(sender.unsent, sender.later, sender.smallest, sender.packet)
       batch[made] = Release { time, flow: sender.flow, bytes: length }
       sender.unsent -= length
+      sender.later -= 1
       proof release_is_paid_for(self, taken, before, span, earlier, sender, batch[made])
       made += 1
       if made == batch.size {

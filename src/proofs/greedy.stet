@@ -118,10 +118,11 @@ spec fn Sender.can_pay(self, course: Course, sent: [Release]) -> Bool {
     and @packet == bucket.packet
     and if @last < course.start {
       1 <= @unsent <= bucket.burst
-        and bucket.can_split(@unsent)
+        and bucket.can_split(@unsent, @later + 1)
         and owed + picobits(@unsent) <= bucket.rate * course.start
     } else {
       @unsent == @packet
+        and @later == 0
         and is_turn(bucket, @last - course.start)
         and owed + saved_at(bucket, @last - course.start) <= bucket.rate * @last
     }
@@ -195,17 +196,19 @@ proof fn release_is_paid_for(
 
   spec turn = schedule.turns[taken]
   spec (at, time) = (source_of(turn, schedule.bits), time_of(turn, schedule.base, schedule.bits))
-  spec (sender, is_over) = (senders[at], senders[at].unsent <= senders[at].packet)
+  spec (sender, is_over) = (senders[at], senders[at].later == 0)
 
   require (release.time, release.flow, release.bytes)
-    == (time, sender.flow, next_length(sender.unsent, sender.smallest, sender.packet))
+    == (time, sender.flow, next_length(sender.unsent, sender.later, sender.smallest, sender.packet))
   require after.flow == sender.flow,
     after.smallest == sender.smallest,
     after.packet == sender.packet
   require if is_over {
-    after.unsent == sender.packet and after.last == time
+    after.unsent == sender.packet and after.later == 0 and after.last == time
   } else {
-    after.unsent == sender.unsent - release.bytes and after.last == sender.last
+    after.unsent == sender.unsent - release.bytes
+      and after.later == sender.later - 1
+      and after.last == sender.last
   }
 
   claim schedule.is_under_way(
