@@ -151,6 +151,8 @@ are printed. A *tally* is a simulation's record of peaks, delays, and dropped or
   packet is too short or too long, and no flow sends more than it may in any span of time
   (src/buckets.stet). Handing the buckets to the sources, and their releases to a simulator, is only
   tested.
+- **No packets that a bucket allows at once add up to more** than the whole burst that's worked out for
+  it (src/buckets.stet). That a run sends all of that burst is only tested.
 - **A simulated latency that varies keeps to its range,** and gives no packet an earlier arrival than the
   one sent before it (src/pacing.stet). That the event simulator uses those times, and keeps the order of
   packets that arrive together, is only tested.
