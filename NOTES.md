@@ -60,10 +60,10 @@ None.
   the flows' bunches, each rounded up. A bunch is a flow's burst, and what its rate sends in the summed
   widths of the ranges on its route, apart from the last link's. It's divided by `smallest` if the flow
   has any queue with cells of over 1B, and otherwise by `packet`.
-- Let C be the most different sizes of cell over 1B that any one flow's queues have, or 1 if there are none.
-- If W is over 4,194,304, the last line ends `(bursts were cut short)`. Otherwise, with fewer than
-  12 × W × C packets, it also says to try that many. That goes for `FAILED` too, but if a flow sent nothing,
-  that remark stands alone.
+- Let C be the most different sizes of cell over 1B that any one flow's queues have, or 1 if there are
+  none. If W is over 4,194,304, the last line ends `(bursts were cut short)`. Otherwise, with fewer than
+  12 × W × C packets, it also says to try that many. That goes for `FAILED` too, but if a flow sent
+  nothing, that remark stands alone.
 - A `node` line goes anywhere below a link that names the node, once at most, with a `cell`, a `memory`
   or both. It covers every link that leaves the node, even one that's declared further down.
 - A `memory` of over 1000MB is refused, like any other size, though a node's queues may need more.
