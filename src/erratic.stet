@@ -59,6 +59,7 @@ simd fn fill(
 
   var rng = shared_rng, made = 0
   while made < batch.size and turns.first() is some((at, now)) {
+    // Each source will have the tokens for its next packet when its turn comes.
     invariant are_ready(sources, turns.times, sent + batch[..made], buckets)
 
     spec (earlier, before, times) = (sent + batch[..made], sources.list(), turns.times)

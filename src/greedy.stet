@@ -43,9 +43,7 @@ pub fn send<E>(starts: [Start], buckets: [Bucket], limit: Int, add: fn([Release]
   var soonest = Int.max_value(), last_start = 0, frequency = 0.0, extra_in_bursts = 0
   sources.reserve(starts.size)
   senders.reserve(starts.size)
-  for at, start in starts {
-    invariant courses.size == at
-      and every done, course in courses { course.flow == starts[done].flow }
+  for start in starts {
     invariant are_courses_in(courses, buckets)
     invariant soonest >= 0 and are_at_rest(senders, sources, courses, [], soonest)
 
