@@ -2,12 +2,12 @@
 import ./analysis { Bounds }
 import ./cells
 import ./check { DeadlineUse, Findings, MemoryUse }
+import ./lanes
 import ./layout { Layout }
 import ./network { Network }
 import ./selection { Selection }
 import ./simulator { Tally }
 import ./tables { Column, Row }
-import ./trial
 import ./units { to_nanoseconds, to_tenths_of_percent }
 
 pub fn sizes<E>(
@@ -180,6 +180,6 @@ fn remark(network: Network, tally: Tally) -> Text {
     return " ({untested.with_noun("flow")} sent nothing, so try more packets)"
   }
 
-  enough = trial.packets_for_whole_bursts(network) else return " (bursts were cut short)"
+  enough = lanes.packets_for_every_burst(network) else return " (bursts were cut short)"
   if tally.sent() < enough { " (bursts were cut short, so try --packets {enough})" } else { "" }
 }

@@ -14,13 +14,15 @@ import ./units { ByteCount, max_time }
 // Tight sources are greedy ones whose starts have at most a picosecond's play.
 pub type Manner = tight | greedy | erratic
 
-// How greedy sources that meet cells send their bursts. All others send theirs whole.
+// How the flows that meet cells send their bursts in an aligned round. All others send theirs
+// whole.
 pub type Lengths =
   | whole
-  // An aligned round keeps to full packets, which can take more cells than a whole burst does.
+  // They keep to full packets, which can take more cells than a whole burst does.
   | full
-  // The packets take the most cells per byte. Each size of cell on a flow's route has its turn.
-  | costliest(turn: Size)
+  // They take the most cells per byte, for one of the sizes of cell on each flow's route. The index
+  // wraps round on a route that has fewer.
+  | costliest(cell_index: Size)
 
 // A round sends `length` packets, unless its sources are too slow for that.
 pub type Plan {
@@ -166,8 +168,8 @@ pub fn Traffic.aligned(self, limit: Int, edit rng: random.Rng, lengths: Lengths 
     for edit start in starts {
       (flow, along) = (@network.flows[start.flow], @cells[start.flow])
       if along.is_empty() { continue }
-      length = if lengths is :costliest(turn) {
-        cells.costliest_length(flow, along[turn % along.size])
+      length = if lengths is :costliest(cell_index) {
+        cells.costliest_length(flow, along[cell_index % along.size])
       } else {
         flow.packet
       }
@@ -183,12 +185,13 @@ pub fn Traffic.aligned(self, limit: Int, edit rng: random.Rng, lengths: Lengths 
 
 // The bursts of one queue and of the more urgent ones are timed to reach their link together, just
 // after it has begun the largest less urgent packet. In half of the rounds they're a little ragged.
+// In a costly round, the queue's own flows send the packets that take the most of its cells.
 pub fn Traffic.converging(
   self,
   target: Size,
   limit: Int,
   edit rng: random.Rng,
-  lengths: Lengths = :whole,
+  is_costly: Bool = false,
 ) -> Plan {
   // Even a tight round has a picosecond's play, or the same flow would win every tie.
   spread = if rng.chance(0.5) { 1 } else { some_fraction(@bounds.queues[target].wait, edit rng) }
@@ -216,11 +219,7 @@ pub fn Traffic.converging(
         starts[earlier.size + done].flow == @approaches[id].starts[done].flow
       }
 
-      aimed = if lengths is :costliest(_) and id == target {
-        @costliest_for(target, start)
-      } else {
-        start
-      }
+      aimed = if is_costly and id == target { @costliest_for(target, start) } else { start }
 
       starts.push(Start { ..aimed, time: aimed.time + rng.between(0, spread) })
     }

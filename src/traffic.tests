@@ -37,7 +37,7 @@ fn expect_lawful_traffic(network: Network, edit rng: random.Rng) {
     traffic.converging(target, limit: 150, edit rng),
     traffic.scattered(limit: 150, edit rng),
     traffic.aligned(limit: 150, edit rng, :costliest(target)),
-    traffic.converging(target, limit: 150, edit rng, :costliest(0)),
+    traffic.converging(target, limit: 150, edit rng, is_costly: true),
     traffic.aligned(limit: 150, edit rng, :full),
   ]
 
@@ -183,7 +183,7 @@ fn expect_plain_traffic(network: Network, edit rng: random.Rng, most_packets: In
         plain_traffic.aligned(network, costly_turn, lengths is :full, edit plain_rng),
       )
       1 => (
-        traffic.converging(target, limit, edit rng, lengths),
+        traffic.converging(target, limit, edit rng, is_costly: lengths is :costliest(_)),
         plain_traffic.converging(
           network,
           layout,

@@ -2,24 +2,15 @@
 import parallel
 import random
 import ./analysis { Bounds }
-import ./curves { from_bytes }
+import ./lanes { Lane, Series, Work }
 import ./layout { Layout }
 import ./network { Network }
 import ./pacing { Pacing }
 import ./repeats { Repeats }
 import ./simulator { Simulator, Tally }
 import ./sweep { GaveUp, Sweep }
-import ./traffic { Lengths, Plan, Traffic }
+import ./traffic { Plan, Traffic }
 import ./wiring { Wiring }
-
-type Strategy = aligned | converging | scattered
-
-// The work is split in a fixed way, so that a seed gives the same result on every machine.
-const lanes_per_strategy = 4
-const lanes = lanes_per_strategy * Strategy.all.size
-
-// The simulator has all of a round's releases in memory at once.
-const max_round_packets = 1 << 22
 
 // What the lanes of a run share.
 type Trial {
@@ -29,8 +20,18 @@ type Trial {
   traffic: Traffic,
   packets: Size,
   seed: Int,
-  // The converging lanes take these queues in turn, so each is aimed at once before any is again.
+  // The converging lanes work through these queues, so each is aimed at once before any is again.
   targets: List<Size>,
+}
+
+fn Trial.new(network: Network, layout: Layout, bounds: Bounds, packets: Size, seed: Int) -> Trial {
+  proved require layout.fits(network)
+  claim result.bounds == bounds
+
+  var targets = List<Size>.filled_by(layout.queues.size, id => id), shuffler = random.new(seed)
+  shuffler.shuffle(edit targets)
+  traffic = Traffic(network, layout, bounds)
+  Trial { network, layout, bounds, traffic, packets, seed, targets }
 }
 
 // Sends exactly `packets` packets, shared equally among the strategies.
@@ -38,57 +39,17 @@ pub fn run(network: Network, layout: Layout, bounds: Bounds, packets: Size, seed
   proved require layout.fits(network)
   claim result.agrees_with(bounds)
 
-  var targets = List<Size>.filled_by(layout.queues.size, id => id), shuffler = random.new(seed)
-  shuffler.shuffle(edit targets)
-
-  trial = Trial {
-    network,
-    layout,
-    bounds,
-    traffic: Traffic(network, layout, bounds),
-    packets,
-    seed,
-    targets,
-  }
-
+  trial = Trial(network, layout, bounds, packets, seed)
   wiring = Wiring.of(network, layout, bounds)
-
-  // The later strategies take longer, so they go first, and the cores finish at about the same
-  // time.
-  slowest_first = List.filled_by(lanes, lane => lane).sorted_by(lane => -(lane % Strategy.all.size))
-  tallies = parallel.map(slowest_first, lane => trial.run_lane(lane, wiring))
+  tallies = parallel.map(Lane.all, lane => trial.run_lane(lane, wiring))
 
   var total = tallies[0]
   for tally in tallies[1..] { total.add(tally) }
   total
 }
 
-// A run of this many packets gives each lane room for a round with every flow's burst, once for
-// each size of cell on a route. The aligned lanes begin with such rounds. Returns none if no round
-// can be that long.
-pub fn packets_for_whole_bursts(network: Network) -> Int? {
-  var in_bunches = 0, most_cell_sizes = 1
-  for flow in 0..network.flows.size {
-    cell_sizes = network.cells_along(flow).size
-    most_cell_sizes = max(most_cell_sizes, cell_sizes)
-    in_bunches += packets_in_bunch(network, flow, meets_cells: cell_sizes > 0)
-    if in_bunches > max_round_packets { return none }
-  }
-
-  lanes * in_bunches * most_cell_sizes
-}
-
-// A flow's burst and what can catch up with it, in the shortest packets that a round may cut it
-// into.
-fn packets_in_bunch(network: Network, id: Size, meets_cells: Bool) -> Int {
-  flow = network.flows[id]
-  bunch = from_bytes(flow.burst) + i128(flow.rate) * network.jitter_of(id)
-  length = if meets_cells { flow.smallest } else { flow.packet }
-  curves.to_bytes(bunch).ceil_div(length)
-}
-
 // If a sweep can't finish the lane, the simulator starts it again.
-fn Trial.run_lane(self, lane: Int, wiring: Wiring?) -> Tally {
+fn Trial.run_lane(self, lane: Lane, wiring: Wiring?) -> Tally {
   claim if wiring is none or (wiring is some(tables) and tables.has_limits_of(@bounds)) {
     result.agrees_with(@bounds)
   }
@@ -100,7 +61,7 @@ fn Trial.run_lane(self, lane: Int, wiring: Wiring?) -> Tally {
   @simulate_lane(lane)
 }
 
-fn Trial.sweep_lane(self, lane: Int, wiring: Wiring) -> Tally {
+fn Trial.sweep_lane(self, lane: Lane, wiring: Wiring) -> Tally {
   claim if succeeds and wiring.has_limits_of(@bounds) { result.agrees_with(@bounds) }
 
   var sweeper = Sweep(wiring, sweep.usual_window(wiring)), earlier = Repeats(wiring)
@@ -125,12 +86,11 @@ fn Trial.sweep_lane(self, lane: Int, wiring: Wiring) -> Tally {
   sweeper.finish()
 }
 
-fn Trial.simulate_lane(self, lane: Int) -> Tally {
+fn Trial.simulate_lane(self, lane: Lane) -> Tally {
   claim result.agrees_with(@bounds)
 
-  // The pacings have a generator of their own, so that the traffic is the same as a sweep's. A
-  // strategy's lanes each begin with a different one, since long rounds may leave no room for more.
-  var pacer = random.stream(@seed, 1 + lanes + lane), choice = lane / Strategy.all.size
+  // The pacings have a generator of their own, so that the traffic is the same as a sweep's.
+  var pacer = random.stream(@seed, 1 + lanes.count + lane.number), choice = lane.pacing
   var simulator = Simulator(@network, @layout, @bounds)
   @each_round(lane, (plan, edit rng) => {
     releases = @traffic.releases(plan, edit rng)
@@ -143,37 +103,29 @@ fn Trial.simulate_lane(self, lane: Int) -> Tally {
 }
 
 // `run_round` returns how many packets it sent.
-fn Trial.each_round<E>(self, lane: Int, run_round: fn(Plan, edit random.Rng) -> Int fails E) {
-  var rng = random.stream(@seed, 1 + lane)
-  var unsent = @packets / lanes + Int(lane < @packets % lanes), turn = lane / Strategy.all.size
-  strategy = Strategy.all[lane % Strategy.all.size]
+fn Trial.each_round<E>(self, lane: Lane, run_round: fn(Plan, edit random.Rng) -> Int fails E) {
   cell_sizes = @traffic.most_cell_sizes()
-  meets_cells = cell_sizes > 0
+  work = lane.work(cell_sizes)
+  var rng = random.stream(@seed, 1 + lane.number), unsent: Int = lane.share_of(@packets), round = 0
   while unsent > 0 {
-    // Where there are cells, a strategy's lanes pair up, and one of each pair wastes them.
-    step = if meets_cells { turn / 2 } else { turn }
-    lengths: Lengths = match turn % lanes_per_strategy {
-      1 | 3 if meets_cells => :costliest(step)
-      2 if meets_cells => :full
-      else => :whole
-    }
-
-    // The two costly aligned lanes take alternate sizes of cell. Each shares its packets among the
-    // sizes that it has yet to try, so that a long round can't crowd one out.
-    rounds_due = if strategy is :aligned and lengths is :costliest(_) and step < cell_sizes {
-      (cell_sizes - step).ceil_div(2)
-    } else {
-      1
-    }
-
-    limit = min(unsent.ceil_div(rounds_due), max_round_packets)
-    plan = match strategy {
-      :aligned => @traffic.aligned(limit, edit rng, lengths)
-      :converging => @traffic.converging(@targets[step % @targets.size], limit, edit rng, lengths)
-      :scattered => @traffic.scattered(limit, edit rng)
-    }
-
-    unsent -= run_round(plan, edit rng)
-    turn += lanes_per_strategy
+    limit = work.round_limit(round, unsent, cell_sizes)
+    unsent -= run_round(@plan(work, round, limit, edit rng), edit rng)
+    round += 1
   }
+}
+
+fn Trial.plan(self, work: Work, round: Size, limit: Int, edit rng: random.Rng) -> Plan {
+  match work {
+    :aligned => @traffic.aligned(limit, edit rng)
+    :full_aligned => @traffic.aligned(limit, edit rng, :full)
+    :costly_aligned(sizes) => @traffic.aligned(limit, edit rng, :costliest(sizes.at(round)))
+    :converging(queues) => @traffic.converging(@target(queues, round), limit, edit rng)
+    :costly_converging(queues) =>
+      @traffic.converging(@target(queues, round), limit, edit rng, is_costly: true)
+    :scattered => @traffic.scattered(limit, edit rng)
+  }
+}
+
+fn Trial.target(self, queues: Series, round: Size) -> Size {
+  @targets[queues.at(round) % @targets.size]
 }

@@ -155,7 +155,7 @@ test "bursts fill each size of cell on their routes" {
     """)
   layout = Layout(network)
   bounds = cells.allot(network, layout, analysis.analyse(network, layout))
-  packets = packets_for_whole_bursts(network) else panic("its bursts are small")
+  packets = lanes.packets_for_every_burst(network) else panic("its bursts are small")
   tally = run(network, layout, bounds, if is_alone { packets } else { 200 * packets }, seed)
   expect tally.queues.map(queue => queue.peak) == [101 * 128, network.flows.size * 65 * 200]
   expect tally.is_clean()
@@ -181,7 +181,7 @@ test "the shortest run with no remark sends whole bursts of full and of costly p
   network = samples.with_cells(description.parse(text), edit rng)
   layout = Layout(network)
   bounds = cells.allot(network, layout, analysis.analyse(network, layout))
-  packets = packets_for_whole_bursts(network) else panic("its bursts are small")
+  packets = lanes.packets_for_every_burst(network) else panic("its bursts are small")
   tally = run(network, layout, bounds, packets, seed)
   for id, flow in network.flows {
     (cell, peak) = (network.cell_of(id), tally.queues[id].peak)
@@ -198,13 +198,11 @@ test "the shortest run with no remark sends whole bursts of full and of costly p
 fn bursts_sent(network: Network, packets: Size, seed: Int) -> List<Set<List<Int>>> {
   layout = Layout(network)
   bounds = analysis.analyse(network, layout)
-  traffic = Traffic(network, layout, bounds)
-  targets = List<Size>.filled_by(layout.queues.size, id => id)
-  trial = Trial { network, layout, bounds, traffic, packets, seed, targets }
+  trial = Trial(network, layout, bounds, packets, seed)
   var bursts = List.filled(network.flows.size, Set<List<Int>>())
-  for lane in 0..lanes {
+  for lane in Lane.all {
     trial.each_round(lane, (plan, edit rng) => {
-      releases = traffic.releases(plan, edit rng)
+      releases = trial.traffic.releases(plan, edit rng)
       for key, together in releases.group_by(release => (release.flow, release.time)) {
         bursts[key.0].add(together.map(release => Int(release.bytes)))
       }
@@ -240,7 +238,7 @@ test "a run with no remark has sent each burst whole, and at each of its costlie
 ) {
   var rng = random.new(seed)
   network = line_of_cells(edit rng)
-  enough = packets_for_whole_bursts(network) else panic("its bursts are small")
+  enough = lanes.packets_for_every_burst(network) else panic("its bursts are small")
   for id, bursts in bursts_sent(network, packets: enough + rng.below(2) * rng.below(enough), seed) {
     flow = network.flows[id]
     whole = min(flow.burst / flow.smallest * flow.packet, flow.burst)
@@ -268,7 +266,7 @@ test "sending whole bursts doesn't spare the cells that fewer, longer packets ta
     """)
   layout = Layout(network)
   bounds = cells.allot(network, layout, analysis.analyse(network, layout))
-  packets = packets_for_whole_bursts(network) else panic("its burst is small")
+  packets = lanes.packets_for_every_burst(network) else panic("its burst is small")
   expect run(network, layout, bounds, packets, seed: each(1..=8)).queues[0].peak >= peak
 }
 
@@ -285,61 +283,6 @@ test "in the sample tram, each queue gets 40% full and each flow reaches half of
 
   for id, bound in bounds.delays { expect bound / 2 <= tally.flows[id].worst_delay <= bound }
   expect tally.dropped() == 0
-}
-
-// The flow sends a byte in each millisecond.
-test "the packets for whole bursts count bunches, and the shortest packets where there are cells" {
-  (first, second, last, node, in_bunch) = each(
-    ("0s", "0s", "0s..9s", "", 2),
-    ("0s..0.001ns", "0s", "0s", "", 3),
-    ("1s..1.1s", "0s..200ms", "0s", "", 5),
-    ("0s", "0s", "0s", "node a cell=1B\nnode d cell=64B", 2),
-    ("0s", "0s", "0s", "node c cell=2B", 7),
-    ("0s..100ms", "0s", "0s", "node a cell=64B", 10),
-  )
-  network = description.parse("""
-    priorities only
-    link a -> b rate=8Mbit/s latency={first}
-    link b -> c rate=8Mbit/s latency={second}
-    link c -> d rate=8Mbit/s latency={last}
-    flow f priority=only packet=100B smallest=30B burst=200B rate=8kbit/s route=a,b,c,d
-    {node}
-    """)
-  expect packets_for_whole_bursts(network) == 12 * in_bunch
-}
-
-// The last node has no queue, and flow g's cell isn't on f's route.
-test "the packets for whole bursts count the most sizes of cell on any one route" {
-  (nodes, sizes) = each(
-    ("node a cell=64B\nnode b cell=64B\nnode c cell=1B\nnode d cell=32B", 1),
-    ("node a cell=64B\nnode b cell=32B\nnode c cell=64B", 2),
-    ("node a cell=64B\nnode b cell=32B\nnode c cell=16B", 3),
-  )
-  network = description.parse("""
-    priorities only
-    link a -> b rate=8Mbit/s latency=0s
-    link b -> c rate=8Mbit/s latency=0s
-    link c -> d rate=8Mbit/s latency=0s
-    link e -> d rate=8Mbit/s latency=0s
-    flow f priority=only packet=100B smallest=30B burst=200B rate=8kbit/s route=a,b,c,d
-    flow g priority=only packet=100B smallest=1B burst=4194297B rate=8kbit/s route=e,d
-    node e cell=8B
-    {nodes}
-    """)
-
-  // Only one round's packets are held against the most that a round can have.
-  expect packets_for_whole_bursts(network) == 12 * 4_194_304 * sizes
-}
-
-test "bunches of more packets than an Int can count are too many for a round" {
-  var text = "priorities p\n"
-  for id in 0..100 {
-    text.add("link a -> b{id} rate=1000Gbit/s latency=0s..863000s\n")
-    text.add("link b{id} -> c rate=1000Gbit/s latency=0s\n")
-    text.add("flow f{id} priority=p packet=1B burst=1B rate=1000Gbit/s route=a,b{id},c\n")
-  }
-
-  expect packets_for_whole_bursts(description.parse(text)) is none
 }
 
 test "a seed repeats its run, and another seed doesn't" {
@@ -458,9 +401,7 @@ test "a sweep finishes each strategy's lane in the sample tram" {
   layout = Layout(network)
   bounds = analysis.analyse(network, layout)
   wiring = Wiring.of(network, layout, bounds) else panic("the tram suits a sweep")
-  traffic = Traffic(network, layout, bounds)
-  targets = List<Size>.filled_by(layout.queues.size, id => id)
-  trial = Trial { network, layout, bounds, traffic, packets: 60_000, seed: 1, targets }
-  lane = each(0..3)
+  trial = Trial(network, layout, bounds, packets: 60_000, seed: 1)
+  lane = each(Lane.aligned_a, :converging_a, :scattered_a)
   expect trial.sweep_lane(lane, wiring) == trial.simulate_lane(lane)
 }
