@@ -1,7 +1,7 @@
 // A run is split into twelve lanes, four for each strategy, which share its packets equally. Each
 // lane sends one kind of round until its packets are used up. The split is fixed, so that a seed
 // gives the same result however many cores there are.
-import ./curves { from_bytes }
+import ./bunches { RouteCells }
 import ./network { Network }
 
 // The simulator has all of a round's releases in memory at once.
@@ -80,22 +80,14 @@ pub fn Work.round_limit(self, round: Size, unsent: Int, cell_sizes: Size) -> Int
 // `aligned_a` may use them all, for the whole bursts. `aligned_b` and `aligned_d` each share theirs
 // among at most C sizes of cell, which leaves at least W for each size.
 pub fn packets_for_every_burst(network: Network) -> Int? {
-  var in_bunches = 0, most_cell_sizes = 1
-  for flow in 0..network.flows.size {
-    cell_sizes = network.cells_along(flow).size
-    most_cell_sizes = max(most_cell_sizes, cell_sizes)
-    in_bunches += packets_in_bunch(network, flow, meets_cells: cell_sizes > 0)
+  cells = RouteCells(network)
+  var in_bunches = 0
+  for id, flow in network.flows {
+    // A flow that meets cells may have its burst cut into its shortest packets.
+    length = if cells.along[id].is_empty() { flow.packet } else { flow.smallest }
+    in_bunches += bunches.packets_allowed(network, id, length)
     if in_bunches > max_round_packets { return none }
   }
 
-  count * in_bunches * most_cell_sizes
-}
-
-// A flow's burst and what can catch up with it, in the shortest packets that a round may cut it
-// into.
-fn packets_in_bunch(network: Network, id: Size, meets_cells: Bool) -> Int {
-  flow = network.flows[id]
-  bunch = from_bytes(flow.burst) + i128(flow.rate) * network.jitter_of(id)
-  length = if meets_cells { flow.smallest } else { flow.packet }
-  curves.to_bytes(bunch).ceil_div(length)
+  count * in_bunches * max(cells.most_sizes, 1)
 }

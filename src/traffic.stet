@@ -2,14 +2,14 @@
 import random
 import ./analysis { Bounds }
 import ./buckets { Bucket, Cut, Start }
+import ./bunches { RouteCells }
 import ./cells
-import ./curves { from_bytes }
 import ./erratic
 import ./greedy
 import ./layout { Layout, are_in_order }
 import ./network { Network }
 import ./simulator { Release }
-import ./units { ByteCount, max_time }
+import ./units { max_time }
 
 // Tight sources are greedy ones whose starts have at most a picosecond's play.
 pub type Manner = tight | greedy | erratic
@@ -46,11 +46,11 @@ pub type Traffic {
   network: read Network,
   layout: read Layout,
   bounds: read Bounds,
-  byte_times: List<Int>,  // for each link
-  priorities: List<Size>,  // for each flow
-  buckets: List<Bucket>,  // for each flow
-  bunches: List<Int>,  // for each flow, the most full packets that can reach a queue at once
-  cells: List<List<ByteCount>>,  // for each flow, those along its route
+  byte_times: List<Int>,    // for each link
+  priorities: List<Size>,   // for each flow
+  buckets: List<Bucket>,    // for each flow
+  full_bunches: List<Int>,  // for each flow, the full packets in its bunch
+  pub readonly cells: RouteCells,
   approaches: List<Approach>,  // for each queue
 }
   claim are_in_order(@layout.queues) and @approaches.size == @layout.queues.size
@@ -113,26 +113,13 @@ pub fn Traffic.new(network: Network, layout: Layout, bounds: Bounds) -> Traffic 
     byte_times,
     priorities,
     buckets: flow_buckets,
-    bunches: List.filled_by(
+    full_bunches: List.filled_by(
       network.flows.size,
-      flow => largest_bunch(network, flow, network.flows[flow].packet),
+      flow => bunches.packets_sent(network, flow, network.flows[flow].packet),
     ),
-    cells: List.filled_by(network.flows.size, flow => network.cells_along(flow)),
+    cells: RouteCells(network),
     approaches,
   }
-}
-
-// The most sizes of cell, apart from 1B, that any one flow meets.
-pub fn Traffic.most_cell_sizes(self) -> Int {
-  var most = 0
-  for along in @cells { most = max(most, along.size) }
-  most
-}
-
-// A flow's burst, and the packets that can catch up with it on the links before its last queue.
-fn largest_bunch(network: Network, id: Size, length: ByteCount) -> Int {
-  (flow, jitter) = (network.flows[id], network.jitter_of(id))
-  flow.burst.ceil_div(length) + Int(i128(flow.rate) * jitter / from_bytes(length))
 }
 
 // The flow's first packet then reaches the link at `meeting`, if nothing is in its way and each
@@ -166,7 +153,7 @@ pub fn Traffic.aligned(self, limit: Int, edit rng: random.Rng, lengths: Lengths 
   var starts = @all_at_once()
   if lengths is not :whole {
     for edit start in starts {
-      (flow, along) = (@network.flows[start.flow], @cells[start.flow])
+      (flow, along) = (@network.flows[start.flow], @cells.along[start.flow])
       if along.is_empty() { continue }
       length = if lengths is :costliest(cell_index) {
         cells.costliest_length(flow, along[cell_index % along.size])
@@ -274,10 +261,10 @@ fn Traffic.plan(
 
 inline fn Traffic.bunch_of(self, start: Start) -> Int {
   if start.cut is :at(length) and length != @buckets[start.flow].packet {
-    return largest_bunch(@network, start.flow, length)
+    return bunches.packets_sent(@network, start.flow, length)
   }
 
-  @bunches[start.flow]
+  @full_bunches[start.flow]
 }
 
 pub fn Plan.first_time(self) -> Int {

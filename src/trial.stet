@@ -104,7 +104,7 @@ fn Trial.simulate_lane(self, lane: Lane) -> Tally {
 
 // `run_round` returns how many packets it sent.
 fn Trial.each_round<E>(self, lane: Lane, run_round: fn(Plan, edit random.Rng) -> Int fails E) {
-  cell_sizes = @traffic.most_cell_sizes()
+  cell_sizes = @traffic.cells.most_sizes
   work = lane.work(cell_sizes)
   var rng = random.stream(@seed, 1 + lane.number), unsent: Int = lane.share_of(@packets), round = 0
   while unsent > 0 {
