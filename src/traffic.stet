@@ -73,39 +73,11 @@ pub fn Traffic.new(network: Network, layout: Layout, bounds: Bounds) -> Traffic 
   claim result.buckets.size == network.flows.size
   claim every id, flow in network.flows { result.buckets[id].is_of(flow) }
 
-  proof analysis.no_queue_is_visited_twice(network, layout)
   priorities = network.flows.map(flow => flow.priority)
   byte_times = network.links.map(link => link.byte_time())
   flow_buckets = network.flows.map(flow => Bucket(flow))
-  var approaches = List.filled_by(layout.queues.size, id => Approach {
-    starts: layout.visits(id).map(visit => {
-      start_to_meet(network, byte_times, flow_buckets, visit.flow, :whole, layout.queues[id].link)
-    }),
-    blocker: none,
-  })
-
-  // This doesn't rely on the queue's own `blocking`, which is part of what's being tested.
-  for id in reverse 0..approaches.size {
-    invariant approaches.size == layout.queues.size and every at, approach in approaches {
-      approach.suits(layout.queues[at].priority, priorities)
-    }
-
-    ahead = layout.next_more_urgent(id) else continue
-    largest = approaches[id].starts.max_by(start => network.flows[start.flow].packet)
-      else panic("a queue has a flow")
-
-    // A whole burst might not begin with a full packet.
-    (cut, link) = (Cut.at(flow_buckets[largest.flow].packet), layout.queues[id].link)
-    var blocker = start_to_meet(network, byte_times, flow_buckets, largest.flow, cut, link)
-    blocker.time -= 1
-    if approaches[id].blocker is some(below)
-        and network.flows[below.flow].packet > network.flows[blocker.flow].packet {
-      blocker = below
-    }
-
-    approaches[ahead].blocker = blocker
-  }
-
+  var approaches = aim_flows(network, layout, byte_times, flow_buckets)
+  choose_blockers(edit approaches, network, layout, byte_times, flow_buckets)
   Traffic {
     network,
     layout,
@@ -119,6 +91,63 @@ pub fn Traffic.new(network: Network, layout: Layout, bounds: Bounds) -> Traffic 
     ),
     cells: RouteCells(network),
     approaches,
+  }
+}
+
+spec fn suit_queues(approaches: [Approach], network: Network, layout: Layout) -> Bool {
+  approaches.size == layout.queues.size and every id, approach in approaches {
+    approach.suits(layout.queues[id].priority, network.flows.map(flow => flow.priority))
+  }
+}
+
+// Aims the whole bursts of each queue's own flows at it, with no blocker yet.
+fn aim_flows(
+  network: Network,
+  layout: Layout,
+  byte_times: [Int],
+  buckets: [Bucket],
+) -> List<Approach> {
+  proved require layout.fits(network)
+  claim suit_queues(result, network, layout)
+
+  proof analysis.no_queue_is_visited_twice(network, layout)
+  List.filled_by(layout.queues.size, id => Approach {
+    starts: layout.visits(id).map(visit => {
+      start_to_meet(network, byte_times, buckets, visit.flow, :whole, layout.queues[id].link)
+    }),
+    blocker: none,
+  })
+}
+
+// Gives each queue the largest packet of the less urgent ones on its link. This doesn't rely on the
+// queue's own `blocking`, which is part of what's being tested.
+fn choose_blockers(
+  edit approaches: [Approach],
+  network: Network,
+  layout: Layout,
+  byte_times: [Int],
+  buckets: [Bucket],
+) {
+  proved require are_in_order(layout.queues) and suit_queues(approaches, network, layout)
+  claim suit_queues(approaches, network, layout)
+
+  for id in reverse 0..approaches.size {
+    invariant suit_queues(approaches, network, layout)
+
+    ahead = layout.next_more_urgent(id) else continue
+    largest = approaches[id].starts.max_by(start => network.flows[start.flow].packet)
+      else panic("a queue has a flow")
+
+    // A whole burst might not begin with a full packet.
+    (cut, link) = (Cut.at(buckets[largest.flow].packet), layout.queues[id].link)
+    var blocker = start_to_meet(network, byte_times, buckets, largest.flow, cut, link)
+    blocker.time -= 1
+    if approaches[id].blocker is some(below)
+        and network.flows[below.flow].packet > network.flows[blocker.flow].packet {
+      blocker = below
+    }
+
+    approaches[ahead].blocker = blocker
   }
 }
 
