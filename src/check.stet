@@ -3,6 +3,7 @@ import ./analysis { Bounds }
 import ./cells
 import ./layout { Layout }
 import ./network { Network, Refusal }
+import ./selection { Selection }
 import ./units { to_nanoseconds }
 
 // Each memory holds all of its node's queues at once.
@@ -38,7 +39,9 @@ pub data DeadlineUse { flow: Size, nanoseconds: Usage }
 pub data Findings { memories: List<MemoryUse>, deadlines: List<DeadlineUse> }
 
 pub fn Findings.new(network: Network, layout: Layout, bounds: Bounds) -> Findings {
-  claim if succeeds { result.pass() == limits_are_met(network, layout, bounds) }
+  claim if succeeds {
+    result.are_within_limits() == limits_are_met(network, layout, bounds)
+  }
 
   (memories, deadlines) = (memory_uses(network, layout, bounds), deadline_uses(network, bounds))
   if memories.is_empty() and deadlines.is_empty() {
@@ -50,36 +53,51 @@ pub fn Findings.new(network: Network, layout: Layout, bounds: Bounds) -> Finding
   Findings { memories, deadlines }
 }
 
-// A node's memory, and the deadlines of the flows whose routes name it.
-pub fn Findings.of_node(self, network: Network, node: Str) -> Findings {
+pub spec fn Findings.are_within_limits(self) -> Bool {
+  (every memory in @memories { not memory.bytes.is_over() })
+    and every deadline in @deadlines { not deadline.nanoseconds.is_over() }
+}
+
+// The rows of one table that are shown, and how many of its rows are over their limits.
+pub data Rows<T> { shown: List<T>, shown_over: Int, hidden_over: Int }
+
+fn sift<T>(take rows: List<T>, is_shown: fn(T) -> Bool, is_over: fn(T) -> Bool) -> Rows<T> {
+  over = rows.count(is_over)
+  rows.retain(is_shown)
+  shown_over = rows.count(is_over)
+  Rows { shown: rows, shown_over, hidden_over: over - shown_over }
+}
+
+// All that `check` has to say. It passes or fails for the whole network, whichever rows are shown.
+pub data Summary { memories: Rows<MemoryUse>, deadlines: Rows<DeadlineUse> }
+
+pub fn Summary.shown_over(self) -> Int { @memories.shown_over + @deadlines.shown_over }
+pub fn Summary.hidden_over(self) -> Int { @memories.hidden_over + @deadlines.hidden_over }
+pub fn Summary.passes(self) -> Bool { @shown_over() + @hidden_over() == 0 }
+
+pub fn Findings.summary(take self, network: Network, shown: Selection) -> Summary {
+  claim if succeeds { result.passes() == (old self).are_within_limits() }
   claim if succeeds {
-    every memory in result.memories { @memories.has(memory) }
+    every memory in result.memories.shown { (old self).memories.has(memory) }
   }
 
   claim if succeeds {
-    every deadline in result.deadlines { @deadlines.has(deadline) }
+    every deadline in result.deadlines.shown { (old self).deadlines.has(deadline) }
   }
 
-  memories = @memories.filter(memory => memory.node == node)
-  deadlines = @deadlines.filter(deadline => network.route_names(deadline.flow, node))
-  if memories.is_empty() and deadlines.is_empty() {
-    lacks = "node `{node}` has no `memory` and none of its flows has a `deadline`"
+  memories =
+    sift(take @memories, memory => shown.has_node(memory.node), memory => memory.bytes.is_over())
+  deadlines = sift(
+    take @deadlines,
+    deadline => shown.has_flow(network, deadline.flow),
+    deadline => deadline.nanoseconds.is_over(),
+  )
+  if shown is :node(name) and memories.shown.is_empty() and deadlines.shown.is_empty() {
+    lacks = "node `{name}` has no `memory` and none of its flows has a `deadline`"
     fail Refusal { reason: "there's nothing to check, since {lacks}" }
   }
 
-  Findings { memories, deadlines }
-}
-
-pub fn Findings.pass(self) -> Bool {
-  @memories.all(memory => not memory.bytes.is_over())
-    and @deadlines.all(deadline => not deadline.nanoseconds.is_over())
-}
-
-pub fn Findings.count_over(self) -> Int {
-  claim (result == 0) == @pass()
-
-  @memories.count(memory => memory.bytes.is_over())
-    + @deadlines.count(deadline => deadline.nanoseconds.is_over())
+  Summary { memories, deadlines }
 }
 
 fn memory_uses(network: Network, layout: Layout, bounds: Bounds) -> List<MemoryUse> {

@@ -57,14 +57,14 @@ fn run(command: Command, node: Text?) -> u8 {
   network = read_network(file) catch io.Error(e) { return complain(exit_unreadable, "{e}") }
   layout = Layout(network)
   bounds = cells.allot(network, layout, analysis.analyse(network, layout))
-  shown = select_rows(network, layout, node) catch OffRoute { name } {
+  shown = Selection(network, node) catch OffRoute { name } {
     return complain(exit_wrong_command, "--node: `{name}` is on no flow's route")
   }
 
   match command {
     :size(_) => print_sizes(network, layout, bounds, shown)
     :simulate(_, options) => run_simulation(network, layout, bounds, options, shown)
-    :check(_) => check_limits(network, layout, bounds, node)
+    :check(_) => check_limits(network, layout, bounds, shown)
   }
 }
 
@@ -73,11 +73,6 @@ fn read_network(file: cli.FileOrDash) -> Network {
   if input.size() is some(size) { parser.expect_bytes(size) }
   while input.next() is some(piece) { parser.add(piece) }
   parser.finish()
-}
-
-fn select_rows(network: Network, layout: Layout, node: Text?) -> Selection {
-  name = node else return Selection.whole(network, layout)
-  Selection.of_node(network, layout, name)
 }
 
 fn print_sizes(network: Network, layout: Layout, bounds: Bounds, shown: Selection) -> u8 {
@@ -123,19 +118,17 @@ fn exit_code_of(tally: Tally, bounds: ProofOnly<Bounds>) -> u8 {
 }
 
 // Every limit is judged, whichever rows are printed.
-fn check_limits(network: Network, layout: Layout, bounds: Bounds, node: Text?) -> u8 {
+fn check_limits(network: Network, layout: Layout, bounds: Bounds, shown: Selection) -> u8 {
   proved require network.may_be_sized()
     and layout.fits(network)
     and cells.are_safe(bounds, network, layout)
   claim if succeeds and result == 0 { check.limits_are_met(network, layout, bounds) }
   claim if succeeds and result == 5 { not check.limits_are_met(network, layout, bounds) }
 
-  findings = Findings(network, layout, bounds)
-  over = findings.count_over()
-  shown = if node is some(name) { findings.of_node(network, name) } else { findings }
-  io.with_stdout(add => report.findings(network, shown, over, add)) catch e { return lost(e) }
-  if over == 0 { return 0 }
-  if not shown.pass() { return exit_limit_exceeded }
+  summary = Findings(network, layout, bounds).summary(network, shown)
+  io.with_stdout(add => report.limits(network, summary, add)) catch e { return lost(e) }
+  if summary.passes() { return 0 }
+  if summary.shown_over() > 0 { return exit_limit_exceeded }
 
   complain(
     exit_limit_exceeded,

@@ -1,7 +1,7 @@
 // Lays out the results as tables. Every figure is rounded up.
 import ./analysis { Bounds }
 import ./cells
-import ./check { DeadlineUse, Findings, MemoryUse }
+import ./check { DeadlineUse, MemoryUse, Rows, Summary }
 import ./lanes
 import ./layout { Layout }
 import ./network { Network }
@@ -21,6 +21,7 @@ pub fn sizes<E>(
     and layout.fits(network)
     and cells.are_safe(bounds, network, layout)
 
+  (queues, flows) = (shown.queues(network, layout), shown.flows(network))
   link_names = network.links.map(link => link.name())
   queue_columns = [
     count("flows"),
@@ -28,9 +29,9 @@ pub fn sizes<E>(
     microseconds("wait (us)"),
     count("size (B)"),
   ]
-  if not shown.queues.is_empty() {
-    tables.write("link", queue_columns, shown.queues.size, row => {
-      id = shown.queues[row]
+  if not queues.is_empty() {
+    tables.write("link", queue_columns, queues.size, row => {
+      id = queues[row]
       (queue, bound) = (layout.queues[id], bounds.queues[id])
       load = to_tenths_of_percent(layout.loads[queue.link], network.links[queue.link].rate)
       Row {
@@ -44,8 +45,8 @@ pub fn sizes<E>(
   }
 
   flow_columns = [count("hops"), microseconds("delay bound (us)")]
-  tables.write("flow", flow_columns, shown.flows.size, row => {
-    id = shown.flows[row]
+  tables.write("flow", flow_columns, flows.size, row => {
+    id = flows[row]
     Row {
       name: network.flow_name(id),
       priority: network.priorities[network.flows[id].priority],
@@ -65,11 +66,12 @@ pub fn simulation<E>(
 ) {
   proved require network.may_be_sized()
 
+  (queues, flows) = (shown.queues(network, layout), shown.flows(network))
   link_names = network.links.map(link => link.name())
   queue_columns = [count("size (B)"), count("peak (B)"), percent("filled"), count("dropped")]
-  if not shown.queues.is_empty() {
-    tables.write("link", queue_columns, shown.queues.size, row => {
-      id = shown.queues[row]
+  if not queues.is_empty() {
+    tables.write("link", queue_columns, queues.size, row => {
+      id = queues[row]
       (queue, size, seen) = (layout.queues[id], bounds.queues[id].size, tally.queues[id])
       Row {
         name: link_names[queue.link],
@@ -88,8 +90,8 @@ pub fn simulation<E>(
     percent("reached"),
     count("late"),
   ]
-  tables.write("flow", flow_columns, shown.flows.size, row => {
-    id = shown.flows[row]
+  tables.write("flow", flow_columns, flows.size, row => {
+    id = flows[row]
     (bound, seen) = (bounds.delays[id], tally.flows[id])
     (worst, reached) =
       (to_nanoseconds(seen.worst_delay), to_tenths_of_percent(seen.worst_delay, bound))
@@ -103,18 +105,16 @@ pub fn simulation<E>(
   add("\n{verdict(network, tally)}\n")
 }
 
-// The last line counts the rows that are shown, and then any others that are over. Its verdict is
-// the whole network's, which has `over_in_all` such rows.
-pub fn findings<E>(network: Network, shown: Findings, over_in_all: Int, add: fn([u8]) fails E) {
-  Findings { memories, deadlines } = shown
-  if not memories.is_empty() { memory_table(memories, add) }
-  if not deadlines.is_empty() { deadline_table(network, deadlines, add) }
+// The last line counts the rows that are shown, and then any others that are over.
+pub fn limits<E>(network: Network, summary: Summary, add: fn([u8]) fails E) {
+  Summary { memories, deadlines } = summary
+  if not memories.shown.is_empty() { memory_table(memories.shown, add) }
+  if not deadlines.shown.is_empty() { deadline_table(network, deadlines.shown, add) }
 
-  full = out_of(memories.count(memory => memory.bytes.is_over()), memories.size)
-  missed = out_of(deadlines.count(deadline => deadline.nanoseconds.is_over()), deadlines.size)
-  hidden = over_in_all - shown.count_over()
+  counts = "{over_of_shown(memories)} memories and {over_of_shown(deadlines)} deadlines"
+  hidden = summary.hidden_over()
   more = if hidden > 0 { " (and {hidden.with_commas()} more in rows not shown)" } else { "" }
-  add("{outcome(over_in_all == 0)}: {full} memories and {missed} deadlines exceeded{more}\n")
+  add("{outcome(summary.passes())}: {counts} exceeded{more}\n")
 }
 
 fn memory_table<E>(memories: [MemoryUse], add: fn([u8]) fails E) {
@@ -157,7 +157,9 @@ fn deadline_table<E>(network: Network, deadlines: [DeadlineUse], add: fn([u8]) f
   add("\n")
 }
 
-fn out_of(part: Int, whole: Int) -> Text { "{part.with_commas()} of {whole.with_commas()}" }
+fn over_of_shown<T>(rows: Rows<T>) -> Text {
+  "{rows.shown_over.with_commas()} of {rows.shown.size.with_commas()}"
+}
 
 fn outcome(has_passed: Bool) -> Str {
   if has_passed { "passed" } else { "FAILED" }

@@ -128,12 +128,11 @@ fn expect_plain_reports(network: Network, edit rng: random.Rng) {
   }
 
   var output = List<u8>()
-  whole = Selection.whole(network, layout)
-  sizes(network, layout, bounds, whole, bytes => output.extend(bytes))
+  sizes(network, layout, bounds, shown: :whole, bytes => output.extend(bytes))
   expect output.utf8() == plain_sizes(network, layout, bounds)
 
   output.clear()
-  simulation(network, layout, bounds, tally, whole, bytes => output.extend(bytes))
+  simulation(network, layout, bounds, tally, shown: :whole, bytes => output.extend(bytes))
   expect output.utf8() == plain_simulation(network, layout, bounds, tally)
 }
 

@@ -2,8 +2,9 @@
 import ./layout { Layout }
 import ./network { Network }
 
-// Positions in the layout's queues and in the network's flows, in the order of the whole report.
-pub data Selection { queues: List<Size>, flows: List<Size> }
+pub type Selection =
+  | whole
+  | node(name: Text)  // its memory, its outgoing links' queues, and the flows that name it
 
 // No flow's route names the node that was asked for.
 pub data OffRoute { name: Text }
@@ -15,33 +16,65 @@ pub spec fn is_on_route(node: Str, flow: Int, network: Network) -> Bool {
   }
 }
 
-pub fn Selection.whole(network: Network, layout: Layout) -> Selection {
-  claim result.queues.size == layout.queues.size and every row, id in result.queues { id == row }
-  claim result.flows.size == network.flows.size and every row, id in result.flows { id == row }
-
-  Selection {
-    queues: List<Size>.filled_by(layout.queues.size, id => id),
-    flows: List<Size>.filled_by(network.flows.size, id => id),
+// What `--node` asks for, if it was given.
+pub fn Selection.new(network: Network, node: Text?) -> Selection {
+  claim if node is none { succeeds and result is :whole }
+  claim if node is some(name) {
+    succeeds == any id in 0..network.flows.size { is_on_route(name, id, network) }
   }
+
+  claim if succeeds and node is some(name) { result is :node(chosen) and chosen == name }
+
+  name = node else return :whole
+  for id in 0..network.flows.size {
+    if network.route_names(id, name) { return :node(name) }
+  }
+
+  fail OffRoute { name }
 }
 
-// The queues of the links that leave a node, and the flows whose routes name it.
-pub fn Selection.of_node(network: Network, layout: Layout, node: Str) -> Selection {
-  claim succeeds == any id in 0..network.flows.size { is_on_route(node, id, network) }
-  claim if succeeds {
-    every id in 0..network.flows.size { result.flows.has(id) == is_on_route(node, id, network) }
+pub fn Selection.has_node(self, node: Str) -> Bool {
+  :node(name) = self else return true
+  name == node
+}
+
+pub fn Selection.has_flow(self, network: Network, flow: Size) -> Bool {
+  :node(name) = self else return true
+  network.route_names(flow, name)
+}
+
+// Positions in the layout's queues, in the order of the whole report.
+pub fn Selection.queues(self, network: Network, layout: Layout) -> List<Size> {
+  claim if self is :whole {
+    result.size == layout.queues.size and every row, id in result { id == row }
   }
 
-  claim if succeeds {
+  claim if self is :node(name) {
     every id, queue in layout.queues {
-      result.queues.has(id) == (network.links.get(queue.link) is some(link) and link.from == node)
+      result.has(id) == (network.links.get(queue.link) is some(link) and link.from == name)
     }
   }
 
-  var selection = Selection.whole(network, layout)
-  selection.queues.retain(id => network.links[layout.queues[id].link].from == node)
-  selection.flows.retain(id => network.route_names(id, node))
-  if selection.flows.is_empty() { fail OffRoute { name: node } }
+  var ids = List<Size>.filled_by(layout.queues.size, id => id)
+  if self is :whole { return ids }
 
-  selection
+  ids.retain(id => @has_node(network.links[layout.queues[id].link].from))
+  ids
+}
+
+// Positions in the network's flows, in the order of the whole report.
+pub fn Selection.flows(self, network: Network) -> List<Size> {
+  claim if self is :whole {
+    result.size == network.flows.size and every row, id in result { id == row }
+  }
+
+  claim if self is :node(name) {
+    every id in 0..network.flows.size { result.has(id) == is_on_route(name, id, network) }
+  }
+
+  var ids = List<Size>.filled_by(network.flows.size, id => id)
+  if self is :whole { return ids }
+
+  ids.retain(id => @has_flow(network, id))
+  ids
 }
