@@ -21,37 +21,21 @@ pub fn sizes<E>(
     and layout.fits(network)
     and cells.are_safe(bounds, network, layout)
 
-  (queues, flows) = (shown.queues(network, layout), shown.flows(network))
-  link_names = network.links.map(link => link.name())
   queue_columns = [
     count("flows"),
     percent("link load"),
     microseconds("wait (us)"),
     count("size (B)"),
   ]
-  if not queues.is_empty() {
-    tables.write("link", queue_columns, queues.size, row => {
-      id = queues[row]
-      (queue, bound) = (layout.queues[id], bounds.queues[id])
-      load = to_tenths_of_percent(layout.loads[queue.link], network.links[queue.link].rate)
-      Row {
-        name: link_names[queue.link],
-        priority: network.priorities[queue.priority],
-        numbers: [layout.visits(id).size, load, to_nanoseconds(bound.wait), bound.size],
-      }
-    }, add)
-
-    add("\n")
-  }
+  queue_table(network, layout, shown, queue_columns, id => {
+    (link, bound) = (layout.queues[id].link, bounds.queues[id])
+    load = to_tenths_of_percent(layout.loads[link], network.links[link].rate)
+    [layout.visits(id).size, load, to_nanoseconds(bound.wait), bound.size]
+  }, add)
 
   flow_columns = [count("hops"), microseconds("delay bound (us)")]
-  tables.write("flow", flow_columns, flows.size, row => {
-    id = flows[row]
-    Row {
-      name: network.flow_name(id),
-      priority: network.priorities[network.flows[id].priority],
-      numbers: [network.route(id).size, to_nanoseconds(bounds.delays[id])],
-    }
+  flow_table(network, shown, flow_columns, id => {
+    [network.route(id).size, to_nanoseconds(bounds.delays[id])]
   }, add)
 }
 
@@ -66,22 +50,11 @@ pub fn simulation<E>(
 ) {
   proved require network.may_be_sized()
 
-  (queues, flows) = (shown.queues(network, layout), shown.flows(network))
-  link_names = network.links.map(link => link.name())
   queue_columns = [count("size (B)"), count("peak (B)"), percent("filled"), count("dropped")]
-  if not queues.is_empty() {
-    tables.write("link", queue_columns, queues.size, row => {
-      id = queues[row]
-      (queue, size, seen) = (layout.queues[id], bounds.queues[id].size, tally.queues[id])
-      Row {
-        name: link_names[queue.link],
-        priority: network.priorities[queue.priority],
-        numbers: [size, seen.peak, to_tenths_of_percent(seen.peak, size), seen.dropped],
-      }
-    }, add)
-
-    add("\n")
-  }
+  queue_table(network, layout, shown, queue_columns, id => {
+    (size, seen) = (bounds.queues[id].size, tally.queues[id])
+    [size, seen.peak, to_tenths_of_percent(seen.peak, size), seen.dropped]
+  }, add)
 
   flow_columns = [
     count("packets"),
@@ -90,19 +63,13 @@ pub fn simulation<E>(
     percent("reached"),
     count("late"),
   ]
-  tables.write("flow", flow_columns, flows.size, row => {
-    id = flows[row]
+  flow_table(network, shown, flow_columns, id => {
     (bound, seen) = (bounds.delays[id], tally.flows[id])
-    (worst, reached) =
-      (to_nanoseconds(seen.worst_delay), to_tenths_of_percent(seen.worst_delay, bound))
-    Row {
-      name: network.flow_name(id),
-      priority: network.priorities[network.flows[id].priority],
-      numbers: [seen.sent, to_nanoseconds(bound), worst, reached, seen.late],
-    }
+    reached = to_tenths_of_percent(seen.worst_delay, bound)
+    [seen.sent, to_nanoseconds(bound), to_nanoseconds(seen.worst_delay), reached, seen.late]
   }, add)
 
-  add("\n{verdict(network, tally)}\n")
+  add("\n{last_line_of_run(network, tally)}\n")
 }
 
 // The last line counts the rows that are shown, and then any others that are over.
@@ -117,14 +84,52 @@ pub fn limits<E>(network: Network, summary: Summary, add: fn([u8]) fails E) {
   add("{outcome(summary.passes())}: {counts} exceeded{more}\n")
 }
 
+// Writes the queues that are shown and then a blank line, or nothing if there are none.
+inline fn queue_table<n, E>(
+  network: Network,
+  layout: Layout,
+  shown: Selection,
+  columns: [Column; n],
+  numbers_of: fn(Size) -> [Int; n],
+  add: fn([u8]) fails E,
+) {
+  ids = shown.queues(network, layout)
+  if ids.is_empty() { return }
+
+  link_names = network.links.map(link => link.name())
+  tables.write("link", columns, ids.size, row => {
+    queue = layout.queues[ids[row]]
+    Row {
+      name: link_names[queue.link],
+      priority: network.priorities[queue.priority],
+      numbers: numbers_of(ids[row]),
+    }
+  }, add)
+
+  add("\n")
+}
+
+// Every selection has a flow, so this table is never empty.
+inline fn flow_table<n, E>(
+  network: Network,
+  shown: Selection,
+  columns: [Column; n],
+  numbers_of: fn(Size) -> [Int; n],
+  add: fn([u8]) fails E,
+) {
+  ids = shown.flows(network)
+  tables.write("flow", columns, ids.size, row => {
+    flow_row(network, ids[row], numbers_of(ids[row]))
+  }, add)
+}
+
+inline fn flow_row<n>(network: Network, flow: Size, take numbers: [Int; n]) -> Row<n> {
+  priority = network.priorities[network.flows[flow].priority]
+  Row { name: network.flow_name(flow), priority, numbers }
+}
+
 fn memory_table<E>(memories: [MemoryUse], add: fn([u8]) fails E) {
-  columns = [
-    count("queues"),
-    count("needs (B)"),
-    count("memory (B)"),
-    percent("used"),
-    ok_or_over(),
-  ]
+  columns = [count("queues"), count("needs (B)"), count("memory (B)"), percent("used"), verdict()]
   tables.write("node", columns, memories.size, id => {
     MemoryUse { queues, bytes, .. } = memories[id]
     used = to_tenths_of_percent(bytes.amount, bytes.limit)
@@ -142,16 +147,12 @@ fn deadline_table<E>(network: Network, deadlines: [DeadlineUse], add: fn([u8]) f
     microseconds("delay bound (us)"),
     microseconds("deadline (us)"),
     percent("used"),
-    ok_or_over(),
+    verdict(),
   ]
   tables.write("flow", columns, deadlines.size, id => {
     (flow, time) = (deadlines[id].flow, deadlines[id].nanoseconds)
     used = to_tenths_of_percent(time.amount, time.limit)
-    Row {
-      name: network.flow_name(flow),
-      priority: network.priorities[network.flows[flow].priority],
-      numbers: [time.amount, time.limit, used, Int(time.is_over())],
-    }
+    flow_row(network, flow, [time.amount, time.limit, used, Int(time.is_over())])
   }, add)
 
   add("\n")
@@ -168,9 +169,9 @@ fn outcome(has_passed: Bool) -> Str {
 fn count(title: Str) -> Column { Column { title, style: :count } }
 fn microseconds(title: Str) -> Column { Column { title, style: :microseconds } }
 fn percent(title: Str) -> Column { Column { title, style: :percent } }
-fn ok_or_over() -> Column { Column { title: "verdict", style: :verdict } }
+fn verdict() -> Column { Column { title: "verdict", style: :verdict } }
 
-fn verdict(network: Network, tally: Tally) -> Text {
+fn last_line_of_run(network: Network, tally: Tally) -> Text {
   counts = "{tally.sent().with_noun("packet")} sent, {tally.dropped().with_commas()} dropped, {tally.late().with_commas()} late"
   "{outcome(tally.is_clean())}: {counts}{remark(network, tally)}"
 }

@@ -66,7 +66,8 @@ fn plain_simulation(network: Network, layout: Layout, bounds: Bounds, tally: Tal
     ])
   }
 
-  "{format_table(queue_rows)}\n{format_table(flow_rows)}\n{verdict(network, tally)}\n"
+  last_line = last_line_of_run(network, tally)
+  "{format_table(queue_rows)}\n{format_table(flow_rows)}\n{last_line}\n"
 }
 
 // Every table has two columns of names, and then numbers.
@@ -184,6 +185,6 @@ test "the last line says if bursts were cut short, whether the run passed or fai
     flows: [FlowTally { sent: 1 }, FlowTally { sent: sent - 1 }],
   }
 
-  expect verdict(network, tally)
+  expect last_line_of_run(network, tally)
     == "{word}: {sent.with_noun("packet")} sent, {dropped} dropped, 0 late{ending}"
 }
