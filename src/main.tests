@@ -304,8 +304,8 @@ test "bursts that aren't whole numbers of packets overflow a shrunk queue" with 
 
   with_tool(() => {
     shrunk = run_command("simulate - --shrink-to 70 --packets 480", input)
-    expect shrunk.exit_code == 4 and queue_column(shrunk.stdout, 2, count: 1) == [21_014]
-    expect queue_column(run_command("simulate - --packets 480", input).stdout, 3, count: 1)
+    expect shrunk.exit_code == 4 and queue_column(shrunk.stdout, "size (B)") == [21_014]
+    expect queue_column(run_command("simulate - --packets 480", input).stdout, "peak (B)")
       == [30_000]
   })
 }
@@ -369,7 +369,7 @@ test "at the advised count, the costliest burst for a third size of cell overflo
     for seed in 1..=20 {
       options = "{advice.trim_suffix(")\n")} --shrink-to 90 --seed {seed}"
       shrunk = run_command("simulate - {options}", three_cells)
-      expect shrunk.exit_code == 4 and queue_column(shrunk.stdout, 5, count: 3)[2] > 0
+      expect shrunk.exit_code == 4 and queue_column(shrunk.stdout, "dropped")[2] > 0
     }
   })
 }
@@ -379,7 +379,7 @@ test "a shrunk queue is rounded up to a whole cell" with scenarios {
   (percent, size, exit_code) = each((78, 512, 0), (77, 448, 4), (1, 64, 4))
   with_tool(() => {
     result = run_command("simulate - --packets 600 --shrink-to {percent}", input: door)
-    expect result.exit_code == exit_code and queue_column(result.stdout, 2, count: 1) == [size]
+    expect result.exit_code == exit_code and queue_column(result.stdout, "size (B)") == [size]
   })
 }
 
@@ -395,12 +395,12 @@ test "queues that are too small overflow, and the run fails" with scenarios {
 test "simulate bunches packets up, and so overflows a queue of half the size" with scenarios {
   with_tool(() => {
     result = run_command("simulate -", input: bunching)
-    expect result.exit_code == 0 and queue_column(result.stdout, 3, count: 2)[1] >= 600
+    expect result.exit_code == 0 and queue_column(result.stdout, "peak (B)")[1] >= 600
     expect run_command("simulate - --shrink-to 50", input: bunching).exit_code == 4
 
     // At half size, a's queue can't hold a packet. At 70% it can, and a bunch overflows b's.
     shrunk = run_command("simulate - --shrink-to 70 --packets 1000", input: bunching)
-    expect queue_column(shrunk.stdout, 5, count: 2)[1] > 0
+    expect queue_column(shrunk.stdout, "dropped")[1] > 0
   })
 }
 
@@ -489,10 +489,17 @@ test "the remark goes once there are packets enough, unless no round could hold 
   })
 }
 
-// The numbers in one of the report's columns, for its first `count` queues.
-fn queue_column(report: Str, column: Int, count: Int) -> List<Int> {
-  report.lines()[1..=count]
-    .map(row => row.words().list()[column].replace(",", "").to_int() else panic("it's a number"))
+// The numbers under one heading of a report's table of queues.
+fn queue_column(report: Str, heading: Str) -> List<Int> {
+  (queues, _) = report.cut_text("\n\n")
+  rows = queues.lines().map(line => cells_in(line))
+  column = rows[0].find_where(cell => cell == heading) else panic("the table has that heading")
+  rows[1..].map(row => row[column].replace(",", "").to_int() else panic("it's a number"))
+}
+
+// Columns are at least two spaces apart.
+fn cells_in(line: Str) -> List<Text> {
+  line.split_text("  ").filter(cell => not cell.is_blank()).map(cell => "{cell.trim()}")
 }
 
 // The most bytes, up to `burst`, that packets from `smallest` to `packet` can add up to.
@@ -526,7 +533,7 @@ test "a run with no remark has tried every whole burst, and so has one that take
       expect report.ends_with(" late\n")
     }
 
-    if report.ends_with(" late\n") { expect queue_column(report, 3, bursts.size) == bursts }
+    if report.ends_with(" late\n") { expect queue_column(report, "peak (B)") == bursts }
   })
 }
 
@@ -918,13 +925,6 @@ test "a node that's on no flow's route is a wrong command line" with scenarios {
   })
 }
 
-test "a second --node is a wrong command line" with scenarios {
-  with_tool(() => {
-    refused = run_command("size - --node a --node c", input: over_elsewhere)
-    expect refused.exit_code == 2 and refused.stdout == "" and refused.stderr.contains("--node")
-  })
-}
-
 test "--node is taken once and refused twice, wherever it stands and whatever it names"
     with scenarios {
   (command, first) = (each("size", "simulate --packets=24", "check"), each("--node a", "--node=a"))
@@ -937,6 +937,7 @@ test "--node is taken once and refused twice, wherever it stands and whatever it
         "{first} {command} {second} -",
         "{first} {command} - {second}",
         "{command} {first} - {second}",
+        "{command} - {first} {second}",
         "{command} - {second} {first} {first}",
       ] {
         refused = run_command(line, input: over_elsewhere)
@@ -1025,13 +1026,7 @@ fn any_description(edit rng: random.Rng) -> (Text, List<List<Text>>) {
 // Picks a node's rows out of a whole table by their first words, and lays them out afresh. Returns
 // none if it has no rows.
 fn pick_rows(table_text: Str, node: Str, routes: [List<Text>]) -> Text? {
-  var rows = List<List<Text>>()
-  for line in table_text.lines() {
-    rows.push(
-      line.split_text("  ").filter(cell => not cell.is_blank()).map(cell => "{cell.trim()}")
-    )
-  }
-
+  var rows = table_text.lines().map(line => cells_in(line))
   heading = rows.remove(0)
   rows.retain(row => match heading[0][..] {
     "link" => row[0].starts_with("{node}->")
