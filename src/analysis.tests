@@ -200,7 +200,7 @@ fn expect_plain_bounds(network: Network) {
 
 test "it gives the plain version's bounds" (seed: u32, is_fast: Bool, is_tiny: Bool) {
   var rng = random.new(seed)
-  rates: [Int] = if is_fast { samples.fast_rates } else { [9600, 1_500_000, 100_000_000] }
+  rates = samples.link_rates(is_fast)
   largest_packet = if is_tiny { 3 } else { Int(10).pow(rng.between(3, 8)) }
   mesh = samples.mesh(edit rng, rates, largest_packet)
   ring = samples.busy_ring(edit rng, rates, min(largest_packet, 1500))

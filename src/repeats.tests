@@ -1,6 +1,4 @@
 import random
-import ./analysis
-import ./layout { Layout }
 import ./samples
 import ./simulator { Simulator, Tally }
 import ./traffic { Traffic }
@@ -8,8 +6,7 @@ import ./traffic { Traffic }
 test "a round only counts as a repeat if an earlier one had just the same tally" (seed: u32) {
   var rng = random.new(seed), network = samples.tiny(edit rng)
   if each(false, true) { network = samples.with_smallest(network, edit rng) }
-  layout = Layout(network)
-  bounds = analysis.analyse(network, layout)
+  (layout, bounds) = samples.sized(network)
   traffic = Traffic(network, layout, bounds)
   var repeats = Repeats(Wiring.of(network, layout, bounds) else panic("it suits a sweep"))
   var tallies = Map<List<Part>, Tally>(), skipped = 0
@@ -47,8 +44,7 @@ test "a round only counts as a repeat if an earlier one had just the same tally"
 test "once its memory is full, a new round is never taken for a repeat" {
   var rng = random.new(1)
   network = samples.tiny(edit rng)
-  layout = Layout(network)
-  bounds = analysis.analyse(network, layout)
+  (layout, bounds) = samples.sized(network)
   var repeats = Repeats(Wiring.of(network, layout, bounds) else panic("it suits a sweep"))
   for pass in 0..2 {
     for start in 0..max_parts + 10 {

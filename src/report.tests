@@ -15,8 +15,8 @@ fn plain_sizes(network: Network, layout: Layout, bounds: Bounds) -> Text {
       link.name(),
       network.priorities[queue.priority],
       layout.visits(id).size.with_commas(),
-      percent_text(layout.loads[queue.link], link.rate),
-      microseconds_text(bounds.queues[id].wait),
+      plain_percent(layout.loads[queue.link], link.rate),
+      plain_microseconds(bounds.queues[id].wait),
       bounds.queues[id].size.with_commas(),
     ])
   }
@@ -27,7 +27,7 @@ fn plain_sizes(network: Network, layout: Layout, bounds: Bounds) -> Text {
       network.flow_name(id),
       network.priorities[flow.priority],
       network.route(id).size.with_commas(),
-      microseconds_text(bounds.delays[id]),
+      plain_microseconds(bounds.delays[id]),
     ])
   }
 
@@ -45,7 +45,7 @@ fn plain_simulation(network: Network, layout: Layout, bounds: Bounds, tally: Tal
       network.priorities[queue.priority],
       size.with_commas(),
       seen.peak.with_commas(),
-      percent_text(seen.peak, size),
+      plain_percent(seen.peak, size),
       seen.dropped.with_commas(),
     ])
   }
@@ -59,9 +59,9 @@ fn plain_simulation(network: Network, layout: Layout, bounds: Bounds, tally: Tal
       network.flow_name(id),
       network.priorities[flow.priority],
       seen.sent.with_commas(),
-      microseconds_text(bound),
-      microseconds_text(seen.worst_delay),
-      percent_text(seen.worst_delay, bound),
+      plain_microseconds(bound),
+      plain_microseconds(seen.worst_delay),
+      plain_percent(seen.worst_delay, bound),
       seen.late.with_commas(),
     ])
   }
@@ -78,13 +78,13 @@ fn format_table(rows: [List<Text>]) -> Text {
 }
 
 // Writes a time in microseconds, rounded up to a nanosecond.
-fn microseconds_text(picoseconds: Int) -> Text {
+fn plain_microseconds(picoseconds: Int) -> Text {
   nanoseconds = picoseconds.ceil_div(1000)
   "{(nanoseconds / 1000).with_commas()}.{(nanoseconds % 1000).zero_pad(3)}"
 }
 
 // Writes a share as a percentage, rounded up to a tenth.
-fn percent_text(part: Int, whole: Int) -> Text {
+fn plain_percent(part: Int, whole: Int) -> Text {
   require whole >= 1
 
   tenths = (i128(part) * 1000 + whole - 1) / whole

@@ -1,8 +1,27 @@
-// Small, busy networks for tests.
+// Small, busy networks for tests, and the steps from any network to its bounds.
 import random
+import ./analysis { Bounds }
+import ./cells
 import ./description
 import ./layout { Layout }
 import ./network { Flow, Latency, Link, Network, Node }
+
+// A byte takes 8, 16 or nearly 27 picoseconds.
+pub const fast_rates = [1_000_000_000_000, 500_000_000_000, 300_000_000_000]
+
+// Real links' rates. The first two have to be rounded.
+pub const slow_rates = [9600, 1_500_000, 100_000_000]
+
+pub fn link_rates(is_fast: Bool) -> [Int; 3] {
+  if is_fast { fast_rates } else { slow_rates }
+}
+
+// A network's queues, and the sizes and bounds that the commands would give it.
+pub fn sized(network: Network) -> (Layout, Bounds) {
+  layout = Layout(network)
+  bounds = cells.allot(network, layout, analysis.analyse(network, layout))
+  (layout, bounds)
+}
 
 // Makes a ring of five nodes with links both ways, and loads it until some link is nearly or
 // exactly full. Each link gets one of `rates`. A byte may take only a few picoseconds, so that ties
@@ -85,9 +104,6 @@ pub fn with_cells(network: Network, edit rng: random.Rng) -> Network {
 
   changed
 }
-
-// A byte takes 8, 16 or nearly 27 picoseconds.
-pub const fast_rates = [1_000_000_000_000, 500_000_000_000, 300_000_000_000]
 
 // Makes six nodes with a link from each to every later one, so that streams often merge and part,
 // and flows of up to seven priorities. No link is overloaded if its rate is at least 30bit/s.

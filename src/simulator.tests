@@ -191,8 +191,8 @@ test "packets that arrive together keep their order, whatever their priorities" 
     flow first priority=low packet=10B burst=10B rate=1bit/s route=a,b,c
     flow second priority=low packet=5B burst=5B rate=1bit/s route=a,b,c
     """)
-  layout = Layout(network)
-  var simulator = Simulator(network, layout, analysis.analyse(network, layout))
+  (layout, bounds) = samples.sized(network)
+  var simulator = Simulator(network, layout, bounds)
   releases = [(1, 10), (2, 5), (0, 1)].map(((flow, bytes)) => Release {
     time: 0,
     flow: u32(flow),

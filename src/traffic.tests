@@ -1,4 +1,3 @@
-import ./analysis
 import ./description
 import ./network { Flow }
 import ./plain_traffic
@@ -21,15 +20,14 @@ fn keeps_to_bucket(flow: Flow, releases: [Release]) -> Bool {
 
 test "every strategy's traffic is in order and keeps to its buckets" (seed: u32, is_fast: Bool) {
   var rng = random.new(seed)
-  rates: [Int] = if is_fast { samples.fast_rates } else { [9600, 1_500_000, 100_000_000] }
+  rates = samples.link_rates(is_fast)
   network = samples.busy_ring(edit rng, rates, largest_packet: 40)
   expect_lawful_traffic(network, edit rng)
   expect_lawful_traffic(samples.with_cells(network, edit rng), edit rng)
 }
 
 fn expect_lawful_traffic(network: Network, edit rng: random.Rng) {
-  layout = Layout(network)
-  bounds = analysis.analyse(network, layout)
+  (layout, bounds) = samples.sized(network)
   target = rng.below(layout.queues.size)
   traffic = Traffic(network, layout, bounds)
   plans = [
@@ -52,8 +50,7 @@ fn expect_lawful_traffic(network: Network, edit rng: random.Rng) {
 }
 
 fn aligned_releases(network: Network, limit: Int) -> List<Release> {
-  layout = Layout(network)
-  bounds = analysis.analyse(network, layout)
+  (layout, bounds) = samples.sized(network)
   traffic = Traffic(network, layout, bounds)
   var rng = random.new(1)
   traffic.releases(traffic.aligned(limit, edit rng), edit rng)
@@ -122,8 +119,7 @@ test "converging bursts meet at their link, a picosecond behind the largest less
     flow small priority=low packet=10B burst=10B rate=1bit/s route=c,d
     flow large priority=low packet=1000B burst=1000B rate=1bit/s route=b,c,d
     """)
-  layout = Layout(network)
-  bounds = analysis.analyse(network, layout)
+  (layout, bounds) = samples.sized(network)
   var rng = random.new(1), simulator = Simulator(network, layout, bounds)
   traffic = Traffic(network, layout, bounds)
   for _ in 0..50 {
@@ -147,8 +143,7 @@ test "a shortened first packet still meets the others just behind a full less ur
     flow urgent priority=high {bucket} route=a,c,d
     flow blocker priority=low {bucket} route=b,c,d
     """)
-  layout = Layout(network)
-  bounds = analysis.analyse(network, layout)
+  (layout, bounds) = samples.sized(network)
   var rng = random.new(1), simulator = Simulator(network, layout, bounds)
   traffic = Traffic(network, layout, bounds)
   for _ in 0..50 {
@@ -169,8 +164,7 @@ test "a source too slow for the clock ends its round early" {
 }
 
 fn expect_plain_traffic(network: Network, edit rng: random.Rng, most_packets: Int = 300) {
-  layout = Layout(network)
-  bounds = analysis.analyse(network, layout)
+  (layout, bounds) = samples.sized(network)
   traffic = Traffic(network, layout, bounds)
   for strategy in 0..7 {
     (target, limit) = (rng.below(layout.queues.size), rng.between(1, most_packets))
@@ -206,7 +200,7 @@ fn expect_plain_traffic(network: Network, edit rng: random.Rng, most_packets: In
 
 test "it makes the plain version's traffic" (seed: u32, is_fast: Bool, is_tiny: Bool) {
   var rng = random.new(seed)
-  rates: [Int] = if is_fast { samples.fast_rates } else { [9600, 1_500_000, 100_000_000] }
+  rates = samples.link_rates(is_fast)
   network = samples.mesh(edit rng, rates, largest_packet: if is_tiny { 3 } else { 1500 })
   expect_plain_traffic(network, edit rng)
   with_ranges = samples.with_ranges(network, edit rng)

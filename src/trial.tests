@@ -9,22 +9,21 @@ import ./simulator { Release }
 const tram: Str = embed "../examples/tram.net"
 
 fn expect_safe(network: Network, packets: Size, seed: Int) {
-  layout = Layout(network)
-  bounds = cells.allot(network, layout, analysis.analyse(network, layout))
+  (layout, bounds) = samples.sized(network)
   tally = run(network, layout, bounds, packets, seed)
   expect (tally.sent(), tally.dropped(), tally.late()) == (packets, 0, 0)
 }
 
 test "no packet is dropped or late in a busy network" (seed: u32, is_fast: Bool, is_tiny: Bool) {
   var rng = random.new(seed)
-  rates: [Int] = if is_fast { samples.fast_rates } else { [9600, 1_500_000, 100_000_000] }
+  rates = samples.link_rates(is_fast)
   network = samples.busy_ring(edit rng, rates, largest_packet: if is_tiny { 3 } else { 1500 })
   expect_safe(network, packets: 3001, seed)
 }
 
 test "no packet is dropped or late when latencies vary" (seed: u32, is_fast: Bool, is_ring: Bool) {
   var rng = random.new(seed)
-  rates: [Int] = if is_fast { samples.fast_rates } else { [9600, 1_500_000, 100_000_000] }
+  rates = samples.link_rates(is_fast)
   largest_packet = [3, 1500][rng.below(2)]
   network = if is_ring {
     samples.busy_ring(edit rng, rates, largest_packet)
@@ -97,8 +96,8 @@ test "no timing of three flows over two links breaks a bound" {
     flow y priority={second} packet=5B burst=5B rate=250Gbit/s route=a,b
     flow z priority={second} packet=3B burst=6B rate=500Gbit/s route=b,c
     """)
-  layout = Layout(network)
-  var simulator = Simulator(network, layout, analysis.analyse(network, layout))
+  (layout, bounds) = samples.sized(network)
+  var simulator = Simulator(network, layout, bounds)
   for y_start in 0..=200 {
     for z_start in 0..=200 {
       var releases = List<Release>()
@@ -127,8 +126,7 @@ test "a lone flow fills its queues and reaches its bound, however wide the range
     link c -> d rate=8Mbit/s latency=0s
     flow f priority=only packet=100B burst=100B rate=400kbit/s route=a,b,c,d
     """)
-  layout = Layout(network)
-  bounds = analysis.analyse(network, layout)
+  (layout, bounds) = samples.sized(network)
   tally = run(network, layout, bounds, packets: 12 * 1001, seed)
 
   for id in 1..3 {
@@ -153,8 +151,7 @@ test "bursts fill each size of cell on their routes" {
     flow f {fields} route=a,b,c
     {other}
     """)
-  layout = Layout(network)
-  bounds = cells.allot(network, layout, analysis.analyse(network, layout))
+  (layout, bounds) = samples.sized(network)
   packets = lanes.packets_for_every_burst(network) else panic("its bursts are small")
   tally = run(network, layout, bounds, if is_alone { packets } else { 200 * packets }, seed)
   expect tally.queues.map(queue => queue.peak) == [101 * 128, network.flows.size * 65 * 200]
@@ -179,8 +176,7 @@ test "the shortest run with no remark sends whole bursts of full and of costly p
   }
 
   network = samples.with_cells(description.parse(text), edit rng)
-  layout = Layout(network)
-  bounds = cells.allot(network, layout, analysis.analyse(network, layout))
+  (layout, bounds) = samples.sized(network)
   packets = lanes.packets_for_every_burst(network) else panic("its bursts are small")
   tally = run(network, layout, bounds, packets, seed)
   for id, flow in network.flows {
@@ -196,8 +192,7 @@ test "the shortest run with no remark sends whole bursts of full and of costly p
 
 // The lengths of the packets that each flow sent at one instant, anywhere in a run.
 fn bursts_sent(network: Network, packets: Size, seed: Int) -> List<Set<List<Int>>> {
-  layout = Layout(network)
-  bounds = analysis.analyse(network, layout)
+  (layout, bounds) = samples.sized(network)
   trial = Trial(network, layout, bounds, packets, seed)
   var bursts = List.filled(network.flows.size, Set<List<Int>>())
   for lane in Lane.all {
@@ -264,8 +259,7 @@ test "sending whole bursts doesn't spare the cells that fewer, longer packets ta
     node a cell={cell}B
     flow f priority=only {bucket} rate=1bit/s route=a,b
     """)
-  layout = Layout(network)
-  bounds = cells.allot(network, layout, analysis.analyse(network, layout))
+  (layout, bounds) = samples.sized(network)
   packets = lanes.packets_for_every_burst(network) else panic("its burst is small")
   expect run(network, layout, bounds, packets, seed: each(1..=8)).queues[0].peak >= peak
 }
@@ -273,8 +267,7 @@ test "sending whole bursts doesn't spare the cells that fewer, longer packets ta
 // The loosest queues are two hops after a slow link, since only the latest link's shaping counts.
 test "in the sample tram, each queue gets 40% full and each flow reaches half of its bound" {
   network = description.parse(tram)
-  layout = Layout(network)
-  bounds = analysis.analyse(network, layout)
+  (layout, bounds) = samples.sized(network)
   tally = run(network, layout, bounds, packets: 200_000, seed: 1)
 
   for id, bound in bounds.queues {
@@ -288,8 +281,7 @@ test "in the sample tram, each queue gets 40% full and each flow reaches half of
 test "a seed repeats its run, and another seed doesn't" {
   var rng = random.new(5)
   network = samples.busy_ring(edit rng, samples.fast_rates, largest_packet: 100)
-  layout = Layout(network)
-  bounds = analysis.analyse(network, layout)
+  (layout, bounds) = samples.sized(network)
   [first, again, other] = [1, 1, 2].map(seed => run(network, layout, bounds, packets: 1000, seed))
     else panic("three seeds give three tallies")
   expect first == again and first != other
@@ -335,8 +327,8 @@ fn plain_run(network: Network, layout: Layout, bounds: Bounds, packets: Size, se
 }
 
 fn expect_plain_run(network: Network, packets: Size, seed: Int, percent: Int = 100) {
-  layout = Layout(network)
-  var bounds = cells.allot(network, layout, analysis.analyse(network, layout))
+  (layout, safe) = samples.sized(network)
+  var bounds = copy safe
   for edit queue in bounds.queues { queue.size = (queue.size * percent).ceil_div(100) }
   expect run(network, layout, bounds, packets, seed)
     == plain_run(network, layout, bounds, packets, seed)
@@ -347,7 +339,7 @@ test "a run is the plain version's, even with queues that are too small" (
   is_ring: Bool,
 ) {
   var rng = random.new(seed)
-  rates: [Int] = if rng.chance(0.5) { samples.fast_rates } else { [9600, 1_500_000, 100_000_000] }
+  rates = samples.link_rates(is_fast: rng.chance(0.5))
   largest_packet = [3, 1500, 100_000][rng.below(3)]
   network = if is_ring {
     samples.busy_ring(edit rng, rates, min(largest_packet, 1500))
@@ -398,8 +390,7 @@ test "a run of a tiny network, in which most rounds repeat, is the plain version
 // Otherwise the simulator would quietly take over, and only the time would show it.
 test "a sweep finishes each strategy's lane in the sample tram" {
   network = description.parse(tram)
-  layout = Layout(network)
-  bounds = analysis.analyse(network, layout)
+  (layout, bounds) = samples.sized(network)
   wiring = Wiring.of(network, layout, bounds) else panic("the tram suits a sweep")
   trial = Trial(network, layout, bounds, packets: 60_000, seed: 1)
   lane = each(Lane.aligned_a, :converging_a, :scattered_a)

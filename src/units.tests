@@ -1,10 +1,11 @@
 import ./tables { Style }
 
-fn microseconds_text(picoseconds: Int) -> Text {
+// These two are the real code, put together as a report does. report.tests has the plain models.
+fn printed_microseconds(picoseconds: Int) -> Text {
   Style.microseconds.text(to_nanoseconds(picoseconds))
 }
 
-fn percent_text(part: Int, whole: Int) -> Text {
+fn printed_percent(part: Int, whole: Int) -> Text {
   Style.percent.text(to_tenths_of_percent(part, whole))
 }
 
@@ -42,9 +43,9 @@ expect [999, 1000, 67_200, 100_000_000].map(rate => rate_text(rate))
   == ["999bit/s", "1kbit/s", "67.2kbit/s", "100Mbit/s"]
 
 test "a printed time is never early, and is less than a nanosecond late" (time: Time) {
-  printed = parse_time("{microseconds_text(time).replace(",", "")}us")
+  printed = parse_time("{printed_microseconds(time).replace(",", "")}us")
   expect time <= printed < time + 1000
 }
 
-expect microseconds_text(1_234_000_001) == "1,234.001"
-expect [0, 1, 3].map(part => percent_text(part, 3)) == ["0.0%", "33.4%", "100.0%"]
+expect printed_microseconds(1_234_000_001) == "1,234.001"
+expect [0, 1, 3].map(part => printed_percent(part, 3)) == ["0.0%", "33.4%", "100.0%"]
