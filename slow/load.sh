@@ -9,29 +9,18 @@ folder=$(mktemp -d)
 trap 'rm -r "$folder"' EXIT
 
 # 5,000 flows between random devices on a line of 12 switches. The busiest link is 70% loaded.
-awk 'BEGIN {
-  switches = 12; devices = 8
-  split("brake traction door video", priority)
-  print "priorities brake traction door video"
-  for (s = 0; s < switches; s++) {
-    if (s > 0) print "link s" (s - 1) " <-> s" s " rate=1Gbit/s latency=3us"
-    for (d = 0; d < devices; d++) print "link d" s "_" d " <-> s" s " rate=100Mbit/s latency=2us"
-  }
-
-  seed = 1; all = switches * devices
+awk "$(cat "$(dirname "$0")/../test/switch_line.awk")"'
+BEGIN {
+  all = switches * devices
   for (f = 0; f < 5000; f++) {
     sender = below(all); receiver = (sender + 1 + below(all - 1)) % all
     from = int(sender / devices); to = int(receiver / devices)
-    route = "d" from "_" (sender % devices) ",s" from
-    for (s = from; s != to; ) { s += (to > from ? 1 : -1); route = route ",s" s }
-    route = route ",d" to "_" (receiver % devices)
-    class = 1 + below(4); packet = 84 + below(1455); burst = packet * (1 + below(4))
-    print "flow f" f " priority=" priority[class] " packet=" packet "B burst=" burst "B" \
-      " rate=" (50 + below(990)) "kbit/s route=" route
+    route = route_between(from, sender % devices, to, receiver % devices)
+    class = 1 + below(4); packet = 84 + below(1455)
+    burst = packet * (1 + below(4)); rate = 50 + below(990)
+    print_flow(f, class, packet, burst, rate, route)
   }
-}
-
-function below(n) { seed = seed * 16807 % 2147483647; return seed % n }' > "$folder/line.net"
+}' > "$folder/line.net"
 
 measure() {
   label=$1

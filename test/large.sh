@@ -2,28 +2,16 @@
 # Runs the built program at full size: 5,000 flows over a line of 12 switches, and 5 million packets.
 set -eu
 
-awk 'BEGIN {
-  switches = 12; devices = 8; flows = 5000
-  split("brake traction door video", priority)
-  print "priorities brake traction door video"
-  for (s = 0; s < switches; s++) {
-    if (s > 0) print "link s" (s - 1) " <-> s" s " rate=1Gbit/s latency=3us"
-    for (d = 0; d < devices; d++) print "link d" s "_" d " <-> s" s " rate=100Mbit/s latency=2us"
-  }
-
-  seed = 1
-  for (f = 0; f < flows; f++) {
-    from = below(switches); to = below(switches); sender = below(devices)
-    route = "d" from "_" sender ",s" from
-    for (s = from; s != to; ) { s += (to > from ? 1 : -1); route = route ",s" s }
-    route = route ",d" to "_" ((sender + 1 + below(devices - 1)) % devices)
+awk "$(cat "$(dirname "$0")/switch_line.awk")"'
+BEGIN {
+  for (f = 0; f < 5000; f++) {
+    from = below(switches); to = below(switches)
+    sender = below(devices); receiver = (sender + 1 + below(devices - 1)) % devices
     class = 1 + below(4); packet = 84 + below(class == 4 ? 1455 : 100 * class)
-    print "flow f" f " priority=" priority[class] " packet=" packet "B burst=" packet * (1 + below(4)) "B" \
-      " rate=" (10 + below(450 * class)) "kbit/s route=" route
+    burst = packet * (1 + below(4)); rate = 10 + below(450 * class)
+    print_flow(f, class, packet, burst, rate, route_between(from, sender, to, receiver))
   }
-}
-
-function below(n) { seed = seed * 16807 % 2147483647; return seed % n }' > large.net
+}' > large.net
 
 started=$(date +%s)
 "$PROGRAM" size large.net > sizes
