@@ -102,9 +102,9 @@ packets would be enough, if any would.
 Each round also chooses how latencies vary. They're drawn at random, or all the longest, or *bunched*: each
 link holds its first packet for the longest time and hurries those behind it, once or again and again.
 
-There are two simulators, which give the same results. The *sweep* (src/sweep.stet) takes thousands of
+There are two simulators, which give the same results. The *sweep* (src/simulation/sweep/sweep.stet) takes thousands of
 packets through one link at a time, and only counts the packets of a round that it has run before. It
-gives up if a packet is dropped or late, and the *event simulator* (src/simulator.stet), which is about
+gives up if a packet is dropped or late, and the *event simulator* (src/simulation/simulator.stet), which is about
 four times slower, starts that part of the run again. So a run that `--shrink-to` makes overflow is
 slower. The event simulator also takes what doesn't suit a sweep: cells, latencies that vary, links that
 feed each other in a circle, over 16 priorities on a link, packets of over 65,535 bytes, huge bursts, and
@@ -118,24 +118,24 @@ are printed. A *tally* is a simulation's record of peaks, delays, and dropped or
 
 ### Proved
 
-- **An overloaded or circular network gets no sizes,** and no simulation (src/layout.stet). Each flow
+- **An overloaded or circular network gets no sizes,** and no simulation (src/sizing/layout.stet). Each flow
   keeps the name and the route that it was added with, and no route is empty (src/network.stet).
 - **Every hop of every route is counted,** in the queue of its link and priority.
 - **Each queue's size and wait allow for** all that its flows can bring, however earlier latencies
   vary, the largest less urgent packet, all more urgent traffic, and a packet keeping its room until it
   has all gone. **Each flow's delay bound allows for** every queue on its route, and each link's longest
-  latency. These are the inequalities of network calculus, in src/safety.stet, for every span of whole
+  latency. These are the inequalities of network calculus, in src/sizing/safety.stet, for every span of whole
   picoseconds up to 106 days. `size` only prints bounds that meet them, or that did before they were
   turned into cells.
 - **A queue of cells holds any mix of its flows' packets** that its size in bytes would, at every length
   from `smallest` to `packet`. Cells change no wait or delay bound, and no size at a node that isn't
-  described (src/cells.stet).
+  described (src/sizing/cells.stet).
 - **`check` only exits with 0** if each memory holds the sum of its node's safe sizes, and no delay bound
   is over its deadline. It only exits with 5 if such a sum or bound is over its limit, though real traffic
-  might never reach it (src/check.stet). That covers the whole network, even with `--node`.
+  might never reach it (src/reporting/check.stet). That covers the whole network, even with `--node`.
 - **The rows chosen for a node** in `size` and `simulate` are just the queues of the links that leave it
   and the flows that cross a link to or from it. A name is refused if, and only if, there's no such flow
-  (src/selection.stet). Each row that `check` keeps for a node is one of the whole report's. That it keeps
+  (src/reporting/selection.stet). Each row that `check` keeps for a node is one of the whole report's. That it keeps
   the right ones is only tested.
 - **No queue's size in bytes is too small** for one of its packets, for any one burst that starts there,
   or for what the links before it can bunch up of any one flow. That's the size before it's turned into
@@ -144,17 +144,17 @@ are printed. A *tally* is a simulation's record of peaks, delays, and dropped or
 - **A flow is only refused as too slow** at a queue where both of its delay bounds, from step 3 above,
   are over 10 days. Refusing a queue for its own wait is only tested.
 - **Each operation on curves** meets its min-plus definition or errs on the safe side of it
-  (src/curves.stet and src/shaping.stet).
+  (src/sizing/curves.stet and src/sizing/shaping.stet).
 - **Rounding is towards safety** for a link's rate and a queue's bytes, and in the functions that give a
   report its nanoseconds and percentages.
 - **The simulated sources keep to their buckets.** In each round, the releases are in order of time, no
   packet is too short or too long, and no flow sends more than it may in any span of time
-  (src/buckets.stet). Handing the buckets to the sources, and their releases to a simulator, is only
+  (src/simulation/traffic/buckets.stet). Handing the buckets to the sources, and their releases to a simulator, is only
   tested.
 - **No packets that a bucket allows at once add up to more** than the whole burst that's worked out for
-  it (src/buckets.stet). That a run sends all of that burst is only tested.
+  it (src/simulation/traffic/buckets.stet). That a run sends all of that burst is only tested.
 - **A simulated latency that varies keeps to its range,** and gives no packet an earlier arrival than the
-  one sent before it (src/pacing.stet). That the event simulator uses those times, and keeps the order of
+  one sent before it (src/simulation/pacing.stet). That the event simulator uses those times, and keeps the order of
   packets that arrive together, is only tested.
 - **A simulation only exits with 0** if its tally has no dropped packet, and no delay over its bound.
   That holds for either simulator, with whatever sizes and bounds it's given. No peak in a tally is over
@@ -196,3 +196,23 @@ are printed. A *tally* is a simulation's record of peaks, delays, and dropped or
 Arithmetic and indexes that aren't proved stop the program if they go out of range. So does a number
 that's too large for the sweep to pack, or a source that would start before time 0. Only
 hashes, and the tricks that read eight bytes of text at once, are meant to wrap.
+
+## Finding your way round
+
+| Where | What's there |
+|-|-|
+| src/main.stet | The command line, and all input and output |
+| src/network.stet, src/units.stet | A network and its quantities, which every other part uses |
+| src/reading/ | Reading a description |
+| src/sizing/ | Finding the queues (layout.stet), bounding them (analysis.stet) and allotting their cells |
+| src/simulation/ | A run (trial.stet), what each of its lanes sends, and the event simulator |
+| src/simulation/traffic/ | The bursts and the sources that send them, for either simulator |
+| src/simulation/sweep/ | The sweep, and all that only it needs |
+| src/reporting/ | Choosing rows, judging memories and deadlines, and writing tables |
+| src/command_tests/ | Tests of the whole command, with a file for each command or rule |
+| test/, slow/ | Scripts that try the built program at full size, and time it |
+
+A module's tests are beside it, in a `.tests` file, and its longer proofs are in `proofs/`. The
+`plain_*.tests` files are slow, simple models that the real code has to match, so they're kept apart from
+it. To check a change, run `stet prove --thorough` and then `stet test --thorough --scripts`. NOTES.md has
+the rules that must always hold, and the finer ones that this page leaves out.

@@ -2,16 +2,16 @@
 import cli
 import io
 import system
-import ./analysis { Bounds }
-import ./cells
-import ./check { Findings }
-import ./description
-import ./layout { Layout }
 import ./network { Network, Refusal }
-import ./report
-import ./selection { OffRoute, Selection }
-import ./simulator { Tally }
-import ./trial
+import ./reading/description
+import ./reporting/check { Findings }
+import ./reporting/report
+import ./reporting/selection { OffRoute, Selection }
+import ./simulation/simulator { Tally }
+import ./simulation/trial
+import ./sizing/analysis { Bounds }
+import ./sizing/cells
+import ./sizing/layout { Layout }
 
 // Calculates safe queue sizes and delay bounds for a tram's control network.
 data Arguments {

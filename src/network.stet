@@ -1,5 +1,5 @@
 // A network as its description gives it. Priorities, links and flows are known by their positions.
-import ./curves { picobits_per_byte }
+import ./sizing/curves { picobits_per_byte }
 import ./units { ByteCount, Deadline, Rate, Time }
 
 // One direction of a cable. Its sender has a first-in, first-out queue for each priority, always

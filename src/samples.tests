@@ -1,10 +1,10 @@
 // Small, busy networks for tests, and the steps from any network to its bounds.
 import random
-import ./analysis { Bounds }
-import ./cells
-import ./description
-import ./layout { Layout }
 import ./network { Flow, Latency, Link, Network, Node }
+import ./reading/description
+import ./sizing/analysis { Bounds }
+import ./sizing/cells
+import ./sizing/layout { Layout }
 
 // A byte takes 8, 16 or nearly 27 picoseconds.
 pub const fast_rates = [1_000_000_000_000, 500_000_000_000, 300_000_000_000]

@@ -2,8 +2,8 @@
 //
 // The ranges are far beyond any tram's. They're here so that the product of a rate and a time
 // always fits in an i128, and the sum of a few times in an Int.
-import ./lookup
-import ./words
+import ./reading/lookup
+import ./reading/words
 
 pub const max_bytes = 1_000_000_000
 pub const max_rate = 1_000_000_000_000

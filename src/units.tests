@@ -1,4 +1,4 @@
-import ./tables { Style }
+import ./reporting/tables { Style }
 
 // These two are the real code, put together as a report does. report.tests has the plain models.
 fn printed_microseconds(picoseconds: Int) -> Text {

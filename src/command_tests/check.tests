@@ -1,7 +1,7 @@
 // How `check` judges memories and deadlines.
 import random
 import server/scenarios { CommandResult, run_command }
-import ../main { door, with_tool }
+import /src/main { door, with_tool }
 
 // The switch's memory and the brake's deadline are only just enough.
 const limited = """

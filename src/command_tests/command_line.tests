@@ -1,6 +1,6 @@
 // Wrong command lines, repeated options and the help.
 import server/scenarios { CommandResult, run_command }
-import ../main { over_elsewhere, two_flows, with_files, with_tool }
+import /src/main { over_elsewhere, two_flows, with_files, with_tool }
 
 test "a missing file or a wrong command line exits with 2" with scenarios {
   with_tool(() => {

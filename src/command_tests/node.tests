@@ -1,6 +1,6 @@
 // What each command prints with --node, and when it's refused.
 import server/scenarios { CommandResult, run_command }
-import ../main { door, over_elsewhere, two_flows, with_tool }
+import /src/main { door, over_elsewhere, two_flows, with_tool }
 
 // No flow crosses the link from `spare`, and no link leaves `bogie`.
 const two_switches = """

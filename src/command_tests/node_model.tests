@@ -2,7 +2,7 @@
 import random
 import unicode
 import server/scenarios { run_command }
-import ../main { cells_in, with_tool }
+import /src/main { cells_in, with_tool }
 
 // Each name is the start or the end of another.
 const stops: List<Text> = ["a", "ab", "b", "aß", "漢a"]

@@ -1,6 +1,6 @@
 // A description that is refused gets a reason, and no report.
 import server/scenarios { CommandResult, run_command }
-import ../main { bunching, door, two_flows, with_tool }
+import /src/main { bunching, door, two_flows, with_tool }
 
 test "a refused description gets a reason and no sizes" with scenarios {
   (good, bad, reason) = each(

@@ -1,7 +1,7 @@
 // The remark on the last line of a simulation that may be too short, and its advice.
 import random
 import server/scenarios { CommandResult, run_command }
-import ../main { queue_column, with_tool }
+import /src/main { queue_column, with_tool }
 
 // A burst in five packets of 129B takes ten of c's cells.
 const three_cells = """

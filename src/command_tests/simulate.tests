@@ -1,6 +1,6 @@
 // What `simulate` sends and prints, at the safe sizes and with --shrink-to.
 import server/scenarios { CommandResult, run_command }
-import ../main { bunching, door, queue_column, two_flows, with_tool }
+import /src/main { bunching, door, queue_column, two_flows, with_tool }
 
 test "simulate says how close each queue and flow came" with scenarios {
   stdout = """

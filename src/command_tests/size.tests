@@ -1,6 +1,6 @@
 // The sizes and bounds that `size` prints.
 import server/scenarios { CommandResult, run_command }
-import ../main { bunching, two_flows, with_tool }
+import /src/main { bunching, two_flows, with_tool }
 
 test "size prints each queue and each flow" with scenarios {
   stdout = """
