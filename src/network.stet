@@ -31,24 +31,25 @@ pub data Flow {
 pub data Node { cell: ByteCount, memory: ByteCount? = none }
 
 // The flows' names and routes are kept end to end, since thousands of small lists are slow to make.
+// The offsets say where each begins, and where the last one ends.
 pub type Network {
   pub priorities: List<Text>,
   pub links: List<Link>,
   pub nodes: Map<Text, Node> = Map(),  // only those that are described, in that order
   pub readonly flows: List<Flow> = [],
   names: Text = "",
-  name_bounds: List<Size> = [0],
+  name_offsets: List<Size> = [0],
   routes: List<u32> = [],
-  route_bounds: List<Size> = [0],
+  route_offsets: List<Size> = [0],
 }
   // Each flow has a name and a route, and nothing is left over.
-  claim @name_bounds.size == @flows.size + 1 and @name_bounds[@flows.size] == @names.size
-  claim @route_bounds.size == @flows.size + 1 and @route_bounds[@flows.size] == @routes.size
-  claim @name_bounds[0] == 0 and @route_bounds[0] == 0
-  claim every id in 0..@flows.size { @name_bounds[id] <= @name_bounds[id + 1] <= @names.size }
-  claim every bound in @name_bounds { @names.is_boundary(bound) }
+  claim @name_offsets.size == @flows.size + 1 and @name_offsets[@flows.size] == @names.size
+  claim @route_offsets.size == @flows.size + 1 and @route_offsets[@flows.size] == @routes.size
+  claim @name_offsets[0] == 0 and @route_offsets[0] == 0
+  claim every id in 0..@flows.size { @name_offsets[id] <= @name_offsets[id + 1] <= @names.size }
+  claim every offset in @name_offsets { @names.is_boundary(offset) }
   // No route is empty.
-  claim every id in 0..@flows.size { @route_bounds[id] < @route_bounds[id + 1] <= @routes.size }
+  claim every id in 0..@flows.size { @route_offsets[id] < @route_offsets[id + 1] <= @routes.size }
 
 pub fn Network.new(take priorities: List<Text>, take links: List<Link>) -> Network {
   Network { priorities, links }
@@ -57,8 +58,8 @@ pub fn Network.new(take priorities: List<Text>, take links: List<Link>) -> Netwo
 // Makes room, which costs nothing until it's used, so that the lists needn't move as they grow.
 pub fn Network.reserve(edit self, flows: Size, hops: Size) {
   @flows.reserve(flows)
-  @name_bounds.reserve(flows)
-  @route_bounds.reserve(flows)
+  @name_offsets.reserve(flows)
+  @route_offsets.reserve(flows)
   @routes.reserve(hops)
 }
 
@@ -76,15 +77,15 @@ pub fn Network.add_flow(edit self, name: Str, flow: Flow, route: [u32]) {
 
   @flows.push(flow)
   @names.add(name)
-  @name_bounds.push(@names.size)
+  @name_offsets.push(@names.size)
   @routes.extend(route)
-  @route_bounds.push(@routes.size)
+  @route_offsets.push(@routes.size)
 }
 
 pub fn Network.flow_name(self, flow: Size) -> Str {
   require flow < @flows.size
 
-  @names[@name_bounds[flow]..@name_bounds[flow + 1]]
+  @names[@name_offsets[flow]..@name_offsets[flow + 1]]
 }
 
 // The links that a flow crosses, in order.
@@ -92,7 +93,7 @@ pub fn Network.route(self, flow: Size) -> [u32] {
   require flow < @flows.size
   claim result.size > 0
 
-  @routes[@route_bounds[flow]..@route_bounds[flow + 1]]
+  @routes[@route_offsets[flow]..@route_offsets[flow + 1]]
 }
 
 // Whether a node is at the start, in the middle or at the end of a flow's route.

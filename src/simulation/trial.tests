@@ -287,7 +287,9 @@ test "a seed repeats its run, and another seed doesn't" {
   expect first == again and first != other
 }
 
-// The plain version: every round is made and simulated the plain way.
+// The plain version: every round is made and simulated the plain way. It works out each lane's
+// rounds from its number, and not from the table in lanes.stet. A strategy's rounds are numbered
+// across its four lanes.
 fn plain_run(network: Network, layout: Layout, bounds: Bounds, packets: Size, seed: Int) -> Tally {
   var targets = List<Size>.filled_by(layout.queues.size, id => id), shuffler = random.new(seed)
   shuffler.shuffle(edit targets)
@@ -297,9 +299,9 @@ fn plain_run(network: Network, layout: Layout, bounds: Bounds, packets: Size, se
   var simulator = Simulator(network, layout, bounds)
   for lane in 0..12 {
     var rng = random.stream(seed, 1 + lane), pacer = random.stream(seed, 13 + lane)
-    var unsent = packets / 12 + Int(lane < packets % 12), turn = lane / 3
+    var unsent = packets / 12 + Int(lane < packets % 12), round = lane / 3
     while unsent > 0 {
-      step = if has_cells { turn / 2 } else { turn }
+      step = if has_cells { round / 2 } else { round }
       is_costly = has_cells and lane / 3 is 1 | 3
       is_full = has_cells and lane / 3 == 2
       target = targets[step % targets.size]
@@ -316,10 +318,10 @@ fn plain_run(network: Network, layout: Layout, bounds: Bounds, packets: Size, se
       }
 
       releases = plan.releases(network, limit: min(unsent.ceil_div(shares), 1 << 22), edit rng)
-      choice = if turn < 4 { turn } else { pacer.below(4) }
+      choice = if round < 4 { round } else { pacer.below(4) }
       simulator.run_round(releases, Pacing.choose(choice, edit pacer))
       unsent -= releases.size
-      turn += 4
+      round += 4
     }
   }
 

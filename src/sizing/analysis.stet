@@ -30,12 +30,12 @@ pub fn analyse(network: Network, layout: Layout) -> Bounds {
   var traffic_down_to = List.filled(layout.queues.size, curves.silence)
 
   spec var steps = layout.queues.map(_ => no_step())
-  proof turns_rise_along_paths(network, layout)
-  for turn, id in layout.order {
+  proof ordinals_rise_along_paths(network, layout)
+  for ordinal, id in layout.order {
     invariant steps.size == layout.queues.size and journeys.size == network.flows.size
-    invariant have_come_to(turn, journeys, steps, network, layout)
+    invariant have_come_to(ordinal, journeys, steps, network, layout)
     invariant every done, step in steps {
-      if layout.turn(done) < turn {
+      if layout.ordinal(done) < ordinal {
         step.is_safe(done, queues[done], network, layout)
           and follows_more_urgent(steps, done, layout)
           and traffic_down_to[done].burst == step.urgent.burst + step.total.burst
@@ -48,7 +48,7 @@ pub fn analyse(network: Network, layout: Layout) -> Bounds {
     (bound, total, step) = take_step(id, network, layout, urgent, edit journeys, edit scratch)
     queues[id] = bound
     traffic_down_to[id] = urgent.plus(total)
-    proof step_keeps_up(turn, steps, step, network, layout)
+    proof step_keeps_up(ordinal, steps, step, network, layout)
     spec steps = steps.with_item_at(id, step)
   }
 

@@ -202,11 +202,11 @@ proof fn others_do_not_count(network: Network, ids: [u32], start: Int, end: Int,
   claim found.is_right(network, ids)
 }
 
-// Each queue has room for its visits, from its own bound to the next one's.
-spec fn has_room(network: Network, ids: [u32], queues: [Queue], bounds: [Size]) -> Bool {
-  bounds.size == queues.size + 1 and bounds[0] == 0 and every id, queue in queues {
-    bounds[id + 1] > bounds[id]
-      and bounds[id + 1] - bounds[id] == visit_count(network, ids, queue.link, queue.priority)
+// Each queue has room for its visits, from its own offset to the next one's.
+spec fn has_room(network: Network, ids: [u32], queues: [Queue], offsets: [Size]) -> Bool {
+  offsets.size == queues.size + 1 and offsets[0] == 0 and every id, queue in queues {
+    offsets[id + 1] > offsets[id]
+      and offsets[id + 1] - offsets[id] == visit_count(network, ids, queue.link, queue.priority)
   }
 }
 
@@ -220,7 +220,7 @@ spec fn has_every_queue(network: Network, queues: [Queue]) -> Bool {
   }
 }
 
-// Returns the queues, and the bounds between their visits.
+// Returns the queues, and the offsets at which their visits begin and end.
 fn find_queues(network: Network, ids: [u32]) -> (List<Queue>, List<Size>) {
   proved require is_by_priority(network, ids)
   claim are_queues_of(network, result.0) and has_every_queue(network, result.0)
@@ -230,9 +230,9 @@ fn find_queues(network: Network, ids: [u32]) -> (List<Queue>, List<Size>) {
   all.sort_by_int(found => found.queue.link)
   prove every found in all { found.is_right(network, ids) }
   prove has_queues(network, ids, all)
-  var queues = all.map(found => found.queue), bounds: List<Size> = [0]
+  var queues = all.map(found => found.queue), offsets: List<Size> = [0]
   prove has_every_queue(network, queues)
-  for id, found in all { bounds.push(bounds[id] + found.visits) }
+  for id, found in all { offsets.push(offsets[id] + found.visits) }
 
   note_blocking(edit queues)
   prove every id, queue in queues {
@@ -248,7 +248,7 @@ fn find_queues(network: Network, ids: [u32]) -> (List<Queue>, List<Size>) {
     }
   }
 
-  (queues, bounds)
+  (queues, offsets)
 }
 
 fn note_blocking(edit queues: [Queue]) {

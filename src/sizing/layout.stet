@@ -40,19 +40,20 @@ pub spec fn Queue.is_before(self, other: Queue) -> Bool {
   @link < other.link or (@link == other.link and @priority < other.priority)
 }
 
-// Every queue's visits are kept end to end, and so are its feeders.
+// Every queue's visits are kept end to end, and so are its feeders. The offsets say where each
+// queue's begin, and where the last one's end.
 pub type Layout {
   pub readonly queues: List<Queue>,    // by link, and then with the most urgent first
   pub readonly loads: List<Int>,       // each link's traffic, in bits per second
   pub readonly order: List<u32> = [],  // each queue, after all that it depends on
   all_visits: List<Visit>,
-  visit_bounds: List<Size>,
+  visit_offsets: List<Size>,
   all_feeders: List<u32>,
-  feeder_bounds: List<Size>,
+  feeder_offsets: List<Size>,
   pub readonly paths: ProofOnly<List<List<Place>>>,  // for each flow and hop
 }
-  claim cuts_up(@visit_bounds, @queues.size, @all_visits.size)
-  claim cuts_up(@feeder_bounds, @queues.size, @all_feeders.size)
+  claim cuts_up(@visit_offsets, @queues.size, @all_visits.size)
+  claim cuts_up(@feeder_offsets, @queues.size, @all_feeders.size)
 
 // Which of a queue's visits is a given hop of a flow.
 pub spec data Place { queue: Int, slot: Int }
@@ -84,34 +85,36 @@ pub spec fn Layout.follows_routes(self, network: Network) -> Bool {
     }
 }
 
-spec fn cuts_up(bounds: [Size], pieces: Int, size: Int) -> Bool {
-  bounds.size == pieces + 1 and every at in 0..pieces { bounds[at] <= bounds[at + 1] <= size }
+spec fn cuts_up(offsets: [Size], pieces: Int, size: Int) -> Bool {
+  offsets.size == pieces + 1 and every at in 0..pieces { offsets[at] <= offsets[at + 1] <= size }
 }
 
 // In place of a queue, this stands for the sources that hand their packets straight to one.
 pub const sources = u32.max_value()
 
-// The position of a queue in `order`.
-pub spec fn turn_in(order: [u32], queue: Int) -> Int {
+// A queue's *ordinal* is its position in `order`.
+pub spec fn ordinal_in(order: [u32], queue: Int) -> Int {
   order.find_where(each => each == queue) else -1
 }
 
-pub spec fn Layout.turn(self, queue: Int) -> Int { turn_in(@order, queue) }
+pub spec fn Layout.ordinal(self, queue: Int) -> Int { ordinal_in(@order, queue) }
 
 pub spec fn Layout.has_safe_order(self) -> Bool { @is_safe_order(@order) }
 
-// Each queue has one turn, which is after those of its feeders and the more urgent on its link.
+// Each queue has one ordinal, which is after those of its feeders and the more urgent on its link.
 pub spec fn Layout.is_safe_order(self, order: [u32]) -> Bool {
   order.size == @queues.size
     and @queues.size <= sources
-    and (every turn, queue in order { queue < @queues.size and turn_in(order, queue) == turn })
+    and (every ordinal, queue in order {
+      queue < @queues.size and ordinal_in(order, queue) == ordinal
+    })
     and every queue in 0..@queues.size {
-      0 <= turn_in(order, queue)
+      0 <= ordinal_in(order, queue)
         and (if queue > 0 and @queues[queue - 1].link == @queues[queue].link {
-          turn_in(order, queue - 1) < turn_in(order, queue)
+          ordinal_in(order, queue - 1) < ordinal_in(order, queue)
         })
         and every feeder in @feeders(queue) {
-          feeder == sources or 0 <= turn_in(order, feeder) < turn_in(order, queue)
+          feeder == sources or 0 <= ordinal_in(order, feeder) < ordinal_in(order, queue)
         }
     }
 }
@@ -127,16 +130,16 @@ pub fn Layout.new(network: Network) -> Layout {
   loads = add_up_loads(network)
   check_loads(network, loads)
   by_priority = flows_by_priority(network)
-  (queues, visit_bounds) = find_queues(network, by_priority)
-  var placing = place_visits(network, by_priority, queues, visit_bounds)
-  (all_feeders, feeder_bounds) = find_feeders(edit placing.visits, visit_bounds)
+  (queues, visit_offsets) = find_queues(network, by_priority)
+  var placing = place_visits(network, by_priority, queues, visit_offsets)
+  (all_feeders, feeder_offsets) = find_feeders(edit placing.visits, visit_offsets)
   var layout = Layout {
     queues,
     loads,
     all_visits: take placing.visits,
-    visit_bounds,
+    visit_offsets,
     all_feeders,
-    feeder_bounds,
+    feeder_offsets,
     paths: placing.paths,
   }
 
@@ -150,7 +153,7 @@ pub fn Layout.new(network: Network) -> Layout {
 pub fn Layout.visits(self, queue: Size) -> [Visit] {
   require queue < @queues.size
 
-  @all_visits[@visit_bounds[queue]..@visit_bounds[queue + 1]]
+  @all_visits[@visit_offsets[queue]..@visit_offsets[queue + 1]]
 }
 
 // The queues that a queue's packets come from, which may include `sources`, in the order of their
@@ -158,7 +161,7 @@ pub fn Layout.visits(self, queue: Size) -> [Visit] {
 pub fn Layout.feeders(self, queue: Size) -> [u32] {
   require queue < @queues.size
 
-  @all_feeders[@feeder_bounds[queue]..@feeder_bounds[queue + 1]]
+  @all_feeders[@feeder_offsets[queue]..@feeder_offsets[queue + 1]]
 }
 
 // The queues that a flow passes through.

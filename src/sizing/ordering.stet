@@ -12,8 +12,8 @@ fn Layout.dependency_order(self, network: Network) -> List<u32> {
     fail Refusal { reason: @describe_circle(network, cycle.nodes.reversed().map(id => Size(id))) }
   }
 
-  proof each_has_one_turn(order)
-  prove every (queue, needed) in edges { 0 <= turn_in(order, needed) < turn_in(order, queue) }
+  proof each_has_one_ordinal(order)
+  prove every (queue, needed) in edges { 0 <= ordinal_in(order, needed) < ordinal_in(order, queue) }
   order
 }
 
@@ -38,35 +38,35 @@ spec fn Layout.has_dependencies(self, id: Int, edges: [(Int, Int)]) -> Bool {
     and every feeder in @feeders(id) { feeder == sources or edges.has((id, Int(feeder))) }
 }
 
-// If there are only as many turns as queues, none is left for a queue to have twice.
-proof fn each_has_one_turn(order: [u32]) {
-  require every queue in 0..order.size { turn_in(order, queue) >= 0 }
-  claim every turn, queue in order { turn_in(order, queue) == turn }
+// If there are only as many ordinals as queues, none is left for a queue to have twice.
+proof fn each_has_one_ordinal(order: [u32]) {
+  require every queue in 0..order.size { ordinal_in(order, queue) >= 0 }
+  claim every ordinal, queue in order { ordinal_in(order, queue) == ordinal }
 
-  pigeonhole_in_range(range_list(0, order.size), queue => turn_in(order, queue), 0, order.size)
+  pigeonhole_in_range(range_list(0, order.size), queue => ordinal_in(order, queue), 0, order.size)
 }
 
-// The turn of the queue of a link and a priority.
-spec fn Layout.turn_at(self, link: Int, priority: Int) -> Int {
-  @turn(@queues.find_where(queue => queue.link == link and queue.priority == priority) else -1)
+// The ordinal of the queue of a link and a priority.
+spec fn Layout.ordinal_at(self, link: Int, priority: Int) -> Int {
+  @ordinal(@queues.find_where(queue => queue.link == link and queue.priority == priority) else -1)
 }
 
 proof fn feeder_goes_first(layout: Layout, network: Network, priority: Int, from: Int, to: Int) {
   require layout.fits(network), network.feeds(priority, from, to)
-  claim layout.turn_at(from, priority) < layout.turn_at(to, priority)
+  claim layout.ordinal_at(from, priority) < layout.ordinal_at(to, priority)
 
   prove every id, queue in layout.queues {
-    layout.turn_at(queue.link, queue.priority) == layout.turn(id)
+    layout.ordinal_at(queue.link, queue.priority) == layout.ordinal(id)
   }
 
   prove every path in layout.paths {
     every hop in 1..path.size {
-      layout.turn(path[hop - 1].queue) < layout.turn(path[hop].queue)
+      layout.ordinal(path[hop - 1].queue) < layout.ordinal(path[hop].queue)
     }
   }
 }
 
-// The turns would have to rise all the way round a circle.
+// The ordinals would have to rise all the way round a circle.
 proof fn order_rules_out_circles(layout: Layout, network: Network) {
   require layout.fits(network)
   claim network.has_no_circle()
@@ -75,18 +75,18 @@ proof fn order_rules_out_circles(layout: Layout, network: Network) {
     every links: List<u32> { not network.has_circle(priority, links) }
   } by {
     if network.has_circle(priority, links) {
-      turns_rise(layout, network, priority, links, links.size - 1)
+      ordinals_rise(layout, network, priority, links, links.size - 1)
     }
   }
 }
 
-proof fn turns_rise(layout: Layout, network: Network, priority: Int, links: [u32], at: Int) {
+proof fn ordinals_rise(layout: Layout, network: Network, priority: Int, links: [u32], at: Int) {
   require layout.fits(network), network.has_circle(priority, links), 1 <= at < links.size
   decreases at
-  claim layout.turn_at(links[0], priority) < layout.turn_at(links[at], priority)
+  claim layout.ordinal_at(links[0], priority) < layout.ordinal_at(links[at], priority)
 
   feeder_goes_first(layout, network, priority, links[at - 1], links[at])
-  if at > 1 { turns_rise(layout, network, priority, links, at - 1) }
+  if at > 1 { ordinals_rise(layout, network, priority, links, at - 1) }
 }
 
 // Each queue in `circle` feeds the next, and the last feeds the first.

@@ -11,60 +11,60 @@ type Placing {
   paths: ProofOnly<List<List<Place>>>,
 }
 
-spec fn room(bounds: [Size], queue: Int) -> Int { bounds[queue + 1] - bounds[queue] }
+spec fn room(offsets: [Size], queue: Int) -> Int { offsets[queue + 1] - offsets[queue] }
 
-spec fn are_rising(bounds: [Size]) -> Bool {
-  every later in 0..bounds.size {
-    every at in 0..later { bounds[at] < bounds[later] }
+spec fn are_rising(offsets: [Size]) -> Bool {
+  every later in 0..offsets.size {
+    every at in 0..later { offsets[at] < offsets[later] }
   }
 }
 
 // Each link's cursor is in the first of its queues that isn't full.
-spec fn Placing.has_cursors(self, queues: [Queue], bounds: [Size]) -> Bool {
-  bounds.size == queues.size + 1 and @filled.size == queues.size and every id, queue in queues {
+spec fn Placing.has_cursors(self, queues: [Queue], offsets: [Size]) -> Bool {
+  offsets.size == queues.size + 1 and @filled.size == queues.size and every id, queue in queues {
     is_first =
-      id == 0 or queues[id - 1].link != queue.link or @filled[id - 1] == room(bounds, id - 1)
+      id == 0 or queues[id - 1].link != queue.link or @filled[id - 1] == room(offsets, id - 1)
     queue.link < @cursors.size
-      and 0 <= @filled[id] <= room(bounds, id)
-      and if is_first and @filled[id] < room(bounds, id) {
-        @cursors[queue.link] == (id, bounds[id] + @filled[id])
+      and 0 <= @filled[id] <= room(offsets, id)
+      and if is_first and @filled[id] < room(offsets, id) {
+        @cursors[queue.link] == (id, offsets[id] + @filled[id])
       }
   }
 }
 
 // The places in the paths are the ones that have been filled, and each has its own visit.
-spec fn Placing.matches_paths(self, bounds: [Size]) -> Bool {
-  bounds.size == @filled.size + 1
-    and (every id, count in @filled { bounds[id] + count <= @visits.size })
+spec fn Placing.matches_paths(self, offsets: [Size]) -> Bool {
+  offsets.size == @filled.size + 1
+    and (every id, count in @filled { offsets[id] + count <= @visits.size })
     and (every flow, path in @paths {
       every hop, place in path {
         0 <= place.queue < @filled.size
           and 0 <= place.slot < @filled[place.queue]
-          and @visits[bounds[place.queue] + place.slot].flow == flow
-          and @visits[bounds[place.queue] + place.slot].input == queue_before(path, hop)
+          and @visits[offsets[place.queue] + place.slot].flow == flow
+          and @visits[offsets[place.queue] + place.slot].input == queue_before(path, hop)
       }
     })
     and every queue, count in @filled {
       every slot in 0..count {
-        flow = @visits[bounds[queue] + slot].flow
+        flow = @visits[offsets[queue] + slot].flow
         flow < @paths.size and @paths[flow].has(Place { queue, slot })
       }
     }
 }
 
-fn Placing.new(network: Network, queues: [Queue], bounds: [Size]) -> Placing {
-  proved require bounds.size == queues.size + 1 and are_rising(bounds) and are_in_order(queues)
-  claim result.has_cursors(queues, bounds) and result.matches_paths(bounds)
-  claim result.cursors.size == network.links.size and result.visits.size == bounds[queues.size]
+fn Placing.new(network: Network, queues: [Queue], offsets: [Size]) -> Placing {
+  proved require offsets.size == queues.size + 1 and are_rising(offsets) and are_in_order(queues)
+  claim result.has_cursors(queues, offsets) and result.matches_paths(offsets)
+  claim result.cursors.size == network.links.size and result.visits.size == offsets[queues.size]
   claim every count in result.filled { count == 0 }
   claim result.paths.size == network.flows.size and every path in result.paths { path.size == 0 }
 
   var cursors = List.filled(network.links.size, (0, 0))
-  for id, queue in reverse queues { cursors[queue.link] = (id, bounds[id]) }
+  for id, queue in reverse queues { cursors[queue.link] = (id, offsets[id]) }
 
   Placing {
     cursors,
-    visits: List.filled(bounds[queues.size], Visit { flow: 0, input: 0 }),
+    visits: List.filled(offsets[queues.size], Visit { flow: 0, input: 0 }),
     filled: proof_only(queues.map(_ => 0)),
     paths: proof_only(network.flows.map(_ => List<Place>())),
   }
@@ -78,22 +78,22 @@ inline fn Placing.put(
   visit: Visit,
   link: u32,
   queues: [Queue],
-  bounds: [Size],
+  offsets: [Size],
 ) -> u32 {
-  proved require are_rising(bounds) and are_in_order(queues)
-  proved require @has_cursors(queues, bounds) and @matches_paths(bounds)
+  proved require are_rising(offsets) and are_in_order(queues)
+  proved require @has_cursors(queues, offsets) and @matches_paths(offsets)
   proved require 0 <= target < queues.size and queues[target].link == link
-  proved require @filled[target] < room(bounds, target)
+  proved require @filled[target] < room(offsets, target)
   proved require every id, queue in queues {
     if queue.link == link and id != target {
-      @filled[id] == if id < target { room(bounds, id) } else { 0 }
+      @filled[id] == if id < target { room(offsets, id) } else { 0 }
     }
   }
 
   proved require visit.flow < @paths.size
   proved require visit.input == queue_before(@paths[visit.flow], @paths[visit.flow].size)
-  claim @has_cursors(queues, bounds)
-  claim @matches_paths(bounds)
+  claim @has_cursors(queues, offsets)
+  claim @matches_paths(offsets)
   claim result == target and @cursors.size == old @cursors.size and @visits.size == old @visits.size
   spec place = Place { queue: target, slot: (old @filled)[target] }
   claim @filled == (old @filled).with_item_at(target, place.slot + 1)
@@ -102,9 +102,9 @@ inline fn Placing.put(
   (queue, at) = @cursors[link]
 
   // The cursor is at its queue's first free place.
-  prove queue == target and at == bounds[target] + place.slot
+  prove queue == target and at == offsets[target] + place.slot
   @visits[at] = visit
-  @cursors[link] = (queue + Int(at + 1 == bounds[queue + 1]), at + 1)
+  @cursors[link] = (queue + Int(at + 1 == offsets[queue + 1]), at + 1)
   @filled = proof_only(@filled.with_item_at(target, place.slot + 1))
   @paths = proof_only(@paths.with_item_at(visit.flow, @paths[visit.flow] + [place]))
   u32(queue)
@@ -128,19 +128,19 @@ inline fn Placing.add_flow(
   ids: [u32],
   at: Size,
   queues: [Queue],
-  bounds: [Size],
+  offsets: [Size],
 ) {
   proved require is_by_priority(network, ids) and at < ids.size
   proved require are_in_order(queues) and has_every_queue(network, queues)
-  proved require has_room(network, ids, queues, bounds) and are_rising(bounds)
-  proved require @has_cursors(queues, bounds) and @matches_paths(bounds)
+  proved require has_room(network, ids, queues, offsets) and are_rising(offsets)
+  proved require @has_cursors(queues, offsets) and @matches_paths(offsets)
   proved require @cursors.size == network.links.size
   proved require @paths.size == network.flows.size and @paths[ids[at]].size == 0
   proved require every id, queue in queues {
     @filled[id] == visit_count(network, ids[..at], queue.link, queue.priority)
   }
 
-  claim @has_cursors(queues, bounds) and @matches_paths(bounds)
+  claim @has_cursors(queues, offsets) and @matches_paths(offsets)
   claim @cursors.size == old @cursors.size and @visits.size == old @visits.size
   claim every id, queue in queues {
     @filled[id] == visit_count(network, ids[..at + 1], queue.link, queue.priority)
@@ -157,7 +157,7 @@ inline fn Placing.add_flow(
   spec priority = priority_of(network, flow)
   var from = sources
   for hop, link in route {
-    invariant @has_cursors(queues, bounds) and @matches_paths(bounds)
+    invariant @has_cursors(queues, offsets) and @matches_paths(offsets)
 
     invariant @paths[flow].size == hop and from == queue_before(@paths[flow], hop)
     invariant every id, queue in queues {
@@ -179,11 +179,11 @@ inline fn Placing.add_flow(
       counts_are_so_far(network, ids, at, queue.link, queue.priority)
     }
 
-    from = @put(proof_only(target), Visit { flow, input: from }, link, queues, bounds)
+    from = @put(proof_only(target), Visit { flow, input: from }, link, queues, offsets)
   }
 }
 
-// When a flow's turn comes, the more urgent queues have had all of their visits, the less urgent
+// When a flow is placed, the more urgent queues have had all of their visits, the less urgent
 // have had none, and its own have room for it.
 spec fn counts_so_far(network: Network, ids: [u32], at: Int, link: Int, priority: Int) -> Bool {
   (so_far, all) =
@@ -203,20 +203,20 @@ proof fn counts_are_so_far(network: Network, ids: [u32], at: Int, link: Int, pri
   claim counts_so_far(network, ids, at, link, priority)
 }
 
-fn place_visits(network: Network, ids: [u32], queues: [Queue], bounds: [Size]) -> Placing {
+fn place_visits(network: Network, ids: [u32], queues: [Queue], offsets: [Size]) -> Placing {
   proved require is_by_priority(network, ids)
   proved require are_in_order(queues) and has_every_queue(network, queues)
-  proved require has_room(network, ids, queues, bounds)
-  claim result.matches_paths(bounds)
-    and are_rising(bounds)
-    and result.visits.size == bounds[queues.size]
+  proved require has_room(network, ids, queues, offsets)
+  claim result.matches_paths(offsets)
+    and are_rising(offsets)
+    and result.visits.size == offsets[queues.size]
   claim result.filled.size == queues.size
-    and every id, count in result.filled { count == room(bounds, id) }
+    and every id, count in result.filled { count == room(offsets, id) }
   claim result.paths.size == network.flows.size and every flow, path in result.paths {
     path.size == network.route(flow).size and starts_route(network, queues, flow, path)
   }
 
-  var placing = Placing(network, queues, bounds)
+  var placing = Placing(network, queues, offsets)
   for at in 0..ids.size {
     invariant every later in at..ids.size { placing.paths[ids[later]].size == 0 }
     invariant every flow in ids[..at] {
@@ -224,7 +224,7 @@ fn place_visits(network: Network, ids: [u32], queues: [Queue], bounds: [Size]) -
         and starts_route(network, queues, flow, placing.paths[flow])
     }
 
-    placing.add_flow(network, ids, at, queues, bounds)
+    placing.add_flow(network, ids, at, queues, offsets)
   }
 
   placing
@@ -236,13 +236,13 @@ spec fn Visit.comes_from(self, from: Int, feeders: [u32], first: Int, end: Int) 
 }
 
 // Turns each visit's `input` from a queue into a position among its own queue's feeders. Returns
-// all of the feeders, and the bounds between them.
-fn find_feeders(edit visits: [Visit], bounds: [Size]) -> (List<u32>, List<Size>) {
-  proved require bounds.size >= 1 and are_rising(bounds)
-  spec count = bounds.size - 1
-  proved require bounds[count] == visits.size
+// all of the feeders, and the offsets at which each queue's begin and end.
+fn find_feeders(edit visits: [Visit], offsets: [Size]) -> (List<u32>, List<Size>) {
+  proved require offsets.size >= 1 and are_rising(offsets)
+  spec count = offsets.size - 1
+  proved require offsets[count] == visits.size
   proved require every queue in 0..count {
-    every at in bounds[queue]..bounds[queue + 1] {
+    every at in offsets[queue]..offsets[queue + 1] {
       visits[at].input < count or visits[at].input == sources
     }
   }
@@ -250,24 +250,24 @@ fn find_feeders(edit visits: [Visit], bounds: [Size]) -> (List<u32>, List<Size>)
   claim cuts_up(result.1, count, result.0.size)
   claim every at, visit in visits { visit.flow == (old visits)[at].flow }
   claim every queue in 0..count {
-    every at in bounds[queue]..bounds[queue + 1] {
+    every at in offsets[queue]..offsets[queue + 1] {
       visits[at].comes_from((old visits)[at].input, result.0, result.1[queue], result.1[queue + 1])
     }
   }
 
-  queue_count = bounds.size - 1
-  var feeders = List<u32>(), feeder_bounds: List<Size> = [0]
+  queue_count = offsets.size - 1
+  var feeders = List<u32>(), feeder_offsets: List<Size> = [0]
 
   // Where each queue, and then the sources, was last put in `feeders`
   var positions = List.filled(queue_count + 1, -1)
   for queue in 0..queue_count {
-    invariant cuts_up(feeder_bounds, queue, feeders.size) and feeder_bounds[queue] == feeders.size
+    invariant cuts_up(feeder_offsets, queue, feeders.size) and feeder_offsets[queue] == feeders.size
 
-    number_inputs(edit visits[bounds[queue]..bounds[queue + 1]], edit feeders, edit positions)
-    feeder_bounds.push(feeders.size)
+    number_inputs(edit visits[offsets[queue]..offsets[queue + 1]], edit feeders, edit positions)
+    feeder_offsets.push(feeders.size)
   }
 
-  (feeders, feeder_bounds)
+  (feeders, feeder_offsets)
 }
 
 spec fn are_positions(positions: [Int], feeders: [u32], count: Int) -> Bool {

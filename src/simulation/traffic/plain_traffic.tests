@@ -32,17 +32,17 @@ fn costliest(flow: Flow, cell: Int) -> Int? {
   best
 }
 
-// Every flow fires at one instant. The least urgent go first, so that they get in the way. In a
-// costly turn, each takes as many as it can of the next size of cell on its route. In a full
-// one, those that meet cells keep to full packets.
-pub fn aligned(network: Network, costly_turn: Int?, is_full: Bool, edit rng: random.Rng) -> Plan {
+// Every flow fires at one instant. The least urgent go first, so that they get in the way. Given a
+// `cell_index`, each takes as many as it can of that size of cell on its route. In a full round,
+// those that meet cells keep to full packets.
+pub fn aligned(network: Network, cell_index: Int?, is_full: Bool, edit rng: random.Rng) -> Plan {
   var starts = List.filled_by(network.flows.size, flow => {
     along = network.cells_along(flow)
     if is_full and along.size > 0 {
       return Start { flow, time: 0, length: network.flows[flow].packet }
     }
 
-    cell = if costly_turn is some(turn) and along.size > 0 { along[turn % along.size] } else { 1 }
+    cell = if cell_index is some(index) and along.size > 0 { along[index % along.size] } else { 1 }
     Start { flow, time: 0, length: costliest(network.flows[flow], cell) }
   })
 

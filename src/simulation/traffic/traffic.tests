@@ -169,12 +169,12 @@ fn expect_plain_traffic(network: Network, edit rng: random.Rng, most_packets: In
   for strategy in 0..7 {
     (target, limit) = (rng.below(layout.queues.size), rng.between(1, most_packets))
     lengths = [Lengths.whole, :costliest(target), :full][strategy / 3]
-    costly_turn: Int? = if lengths is :costliest(turn) { turn } else { none }
+    cell_index: Int? = if lengths is :costliest(index) { index } else { none }
     var plain_rng = copy rng
     (plan, plain_plan) = match strategy % 3 {
       0 => (
         traffic.aligned(limit, edit rng, lengths),
-        plain_traffic.aligned(network, costly_turn, lengths is :full, edit plain_rng),
+        plain_traffic.aligned(network, cell_index, lengths is :full, edit plain_rng),
       )
       1 => (
         traffic.converging(target, limit, edit rng, is_costly: lengths is :costliest(_)),
@@ -183,7 +183,7 @@ fn expect_plain_traffic(network: Network, edit rng: random.Rng, most_packets: In
           layout,
           bounds,
           target,
-          costly_turn is not none,
+          cell_index is not none,
           edit plain_rng,
         ),
       )

@@ -32,21 +32,21 @@ spec fn are_alike_but_for(visits: [Visit], before: [Journey], after: [Journey]) 
   }
 }
 
-spec fn turns_rise(layout: Layout, path: [Place]) -> Bool {
+spec fn ordinals_rise(layout: Layout, path: [Place]) -> Bool {
   every later in 0..path.size {
     every hop in 0..later {
-      layout.turn(path[hop].queue) < layout.turn(path[later].queue)
+      layout.ordinal(path[hop].queue) < layout.ordinal(path[later].queue)
     }
   }
 }
 
-proof fn turns_rise_along_paths(network: Network, layout: Layout) {
+proof fn ordinals_rise_along_paths(network: Network, layout: Layout) {
   require layout.fits(network)
-  claim every path in layout.paths { turns_rise(layout, path) }
+  claim every path in layout.paths { ordinals_rise(layout, path) }
 
-  prove every path in layout.paths { turns_rise(layout, path) } by {
+  prove every path in layout.paths { ordinals_rise(layout, path) } by {
     prove every hop in 1..path.size {
-      layout.turn(path[hop - 1].queue) < layout.turn(path[hop].queue)
+      layout.ordinal(path[hop - 1].queue) < layout.ordinal(path[hop].queue)
     }
   }
 }
@@ -55,7 +55,7 @@ pub proof fn no_queue_is_visited_twice(network: Network, layout: Layout) {
   require layout.fits(network)
   claim every id in 0..layout.queues.size { layout.visits(id).all_distinct(visit => visit.flow) }
 
-  turns_rise_along_paths(network, layout)
+  ordinals_rise_along_paths(network, layout)
   prove every id in 0..layout.queues.size {
     layout.visits(id).all_distinct(visit => visit.flow)
   } by {
@@ -65,13 +65,13 @@ pub proof fn no_queue_is_visited_twice(network: Network, layout: Layout) {
 
 proof fn visits_are_distinct(network: Network, layout: Layout, id: Int) {
   require layout.follows_routes(network), 0 <= id < layout.queues.size
-  require every path in layout.paths { turns_rise(layout, path) }
+  require every path in layout.paths { ordinals_rise(layout, path) }
   claim layout.visits(id).all_distinct(visit => visit.flow)
 }
 
-// A flow has crossed the queues of its path whose turns are past, and waits before the next.
+// A flow has crossed the queues of its path that have lower ordinals, and waits before the next.
 spec fn has_come_to(
-  turn: Int,
+  ordinal: Int,
   journey: Journey,
   flow: Int,
   steps: [Step],
@@ -80,58 +80,58 @@ spec fn has_come_to(
 ) -> Bool {
   path = layout.paths[flow]
   (every place in path {
-    if layout.turn(place.queue) < turn {
+    if layout.ordinal(place.queue) < ordinal {
       steps[place.queue].before.size == network.flows.size
         and steps[place.queue].after.size == network.flows.size
     }
   })
     and (every hop, place in path {
-      if layout.turn(place.queue) < turn {
+      if layout.ordinal(place.queue) < ordinal {
         steps[place.queue].before[flow] == journey_after(steps, network, flow, path[..hop])
       }
     })
     and every hops in 0..path.size + 1 {
-      if (hops == 0 or layout.turn(path[hops - 1].queue) < turn)
-          and (hops == path.size or layout.turn(path[hops].queue) >= turn) {
+      if (hops == 0 or layout.ordinal(path[hops - 1].queue) < ordinal)
+          and (hops == path.size or layout.ordinal(path[hops].queue) >= ordinal) {
         journey == journey_after(steps, network, flow, path[..hops])
       }
     }
 }
 
 spec fn have_come_to(
-  turn: Int,
+  ordinal: Int,
   journeys: [Journey],
   steps: [Step],
   network: Network,
   layout: Layout,
 ) -> Bool {
-  every flow, journey in journeys { has_come_to(turn, journey, flow, steps, network, layout) }
+  every flow, journey in journeys { has_come_to(ordinal, journey, flow, steps, network, layout) }
 }
 
-proof fn step_keeps_up(turn: Int, steps: [Step], step: Step, network: Network, layout: Layout) {
-  require layout.fits(network), 0 <= turn < layout.order.size, steps.size == layout.queues.size
-  require every path in layout.paths { turns_rise(layout, path) }
+proof fn step_keeps_up(ordinal: Int, steps: [Step], step: Step, network: Network, layout: Layout) {
+  require layout.fits(network), 0 <= ordinal < layout.order.size, steps.size == layout.queues.size
+  require every path in layout.paths { ordinals_rise(layout, path) }
   require step.before.size == network.flows.size
-  require have_come_to(turn, step.before, steps, network, layout)
-  require are_alike_but_for(layout.visits(layout.order[turn]), step.before, step.after)
+  require have_come_to(ordinal, step.before, steps, network, layout)
+  require are_alike_but_for(layout.visits(layout.order[ordinal]), step.before, step.after)
   claim have_come_to(
-    turn + 1,
+    ordinal + 1,
     step.after,
-    steps.with_item_at(layout.order[turn], step),
+    steps.with_item_at(layout.order[ordinal], step),
     network,
     layout,
   )
 
-  id = Int(layout.order[turn])
+  id = Int(layout.order[ordinal])
   prove every flow, journey in step.after {
-    has_come_to(turn + 1, journey, flow, steps.with_item_at(id, step), network, layout)
+    has_come_to(ordinal + 1, journey, flow, steps.with_item_at(id, step), network, layout)
   } by {
-    flow_keeps_up(turn, id, flow, steps, step, network, layout)
+    flow_keeps_up(ordinal, id, flow, steps, step, network, layout)
   }
 }
 
 proof fn flow_keeps_up(
-  turn: Int,
+  ordinal: Int,
   id: Int,
   flow: Int,
   steps: [Step],
@@ -143,15 +143,23 @@ proof fn flow_keeps_up(
     layout.paths.size == network.flows.size,
     0 <= id < steps.size
   require step.before.size == network.flows.size, step.after.size == network.flows.size
-  require turns_rise(layout, layout.paths[flow]), layout.turn(id) == turn
+  require ordinals_rise(layout, layout.paths[flow]), layout.ordinal(id) == ordinal
   require every place in layout.paths[flow] {
-    0 <= place.queue < steps.size and (layout.turn(place.queue) == turn) == (place.queue == id)
+    0 <= place.queue < steps.size
+      and (layout.ordinal(place.queue) == ordinal) == (place.queue == id)
   }
 
-  require has_come_to(turn, step.before[flow], flow, steps, network, layout)
+  require has_come_to(ordinal, step.before[flow], flow, steps, network, layout)
   require step.after[flow] == step.before[flow]
     or any place in layout.paths[flow] { place.queue == id }
-  claim has_come_to(turn + 1, step.after[flow], flow, steps.with_item_at(id, step), network, layout)
+  claim has_come_to(
+    ordinal + 1,
+    step.after[flow],
+    flow,
+    steps.with_item_at(id, step),
+    network,
+    layout,
+  )
 }
 
 // What's more urgent than a queue is the one just ahead of it, and what's more urgent than that.
