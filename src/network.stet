@@ -64,6 +64,8 @@ pub fn Network.reserve(edit self, flows: Size, hops: Size) {
 }
 
 pub fn Network.add_flow(edit self, name: Str, flow: Flow, route: [u32]) {
+  // The program's callers have to prove this, so no description can make it fail. Tests build
+  // networks too, and aren't proved, so the plain `require` checks theirs when they run.
   require route.size > 0
   proved require route.size > 0
 

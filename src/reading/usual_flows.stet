@@ -1,5 +1,6 @@
-// A quick way to read the lines that make up nearly all of a large description. It never refuses
-// one: whatever is wrong or unusual is left to `declare`.
+// A quick way to read a flow that has just the five required fields. It never refuses a line, but
+// leaves whatever is wrong or unusual to `declare`, which is slower. That includes every flow with
+// a `smallest` or a `deadline`, so a description that gives those throughout gains nothing here.
 part of description
 
 const name_bytes = ascii_set_where(byte => byte is '-'..=';' | '?'..='~')
@@ -15,7 +16,8 @@ fn Parser.read_usual_flow(edit self, text: Str, start: Int) -> Int? {
   name = text[name_start..at]
   if name.is_empty() { return none }
 
-  // There are five fields, so if none is missing then none is repeated.
+  // This reads five fields, so if no required one is missing then none is repeated. An optional
+  // one isn't recognised here, and nor is anything but a comment after the fifth.
   var priority: u32? = none, packet = 0, burst = 0, rate = 0, hops = 0
   for _ in 0..5 {
     if bytes.get(at) != ' ' { return none }

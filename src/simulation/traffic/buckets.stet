@@ -4,7 +4,7 @@ part proofs/buckets
 import /src/network { Flow }
 import /src/simulation/simulator { Release }
 import /src/sizing/curves { from_bytes }
-import /src/units { Rate, Time, max_time }
+import /src/units { ByteCount, Rate, Time, max_time }
 
 // No source sends later than this, which leaves an Int plenty of room for the packets' journeys.
 pub const horizon = 4 * max_time
@@ -51,22 +51,24 @@ pub spec fn Bucket.is_of(self, flow: Flow) -> Bool {
 pub fn Bucket.new(flow: Flow) -> Bucket {
   claim result.is_of(flow)
 
-  cost = from_bytes(flow.packet)
-  period = curves.divide_up(cost, flow.rate)
+  Bucket.of(flow.smallest, flow.packet, flow.burst, flow.rate)
+}
+
+fn Bucket.of(smallest: ByteCount, packet: ByteCount, burst: ByteCount, rate: Rate) -> Bucket {
+  require smallest <= packet <= burst
+
+  cost = from_bytes(packet)
+  period = curves.divide_up(cost, rate)
   Bucket {
-    smallest: u32(flow.smallest),
-    packet: u32(flow.packet),
-    burst: u32(flow.burst),
-    packets_per_burst: u32(flow.burst.ceil_div(flow.packet)),
-    rate: flow.rate,
-    refill_time: Int(min(from_bytes(flow.burst) / flow.rate, max_time)),
+    smallest: u32(smallest),
+    packet: u32(packet),
+    burst: u32(burst),
+    packets_per_burst: u32(burst.ceil_div(packet)),
+    rate,
+    refill_time: Int(min(from_bytes(burst) / rate, max_time)),
     period: Int(min(period, horizon + 1)),
     // A bucket that only holds one packet has no room for change.
-    change: if flow.burst > flow.packet and period <= horizon {
-      Int(period * flow.rate - cost)
-    } else {
-      0
-    },
+    change: if burst > packet and period <= horizon { Int(period * rate - cost) } else { 0 },
   }
 }
 
@@ -98,17 +100,23 @@ pub inline fn Bucket.as_cut(self, cut: Cut) -> Bucket {
   }
 
   match cut {
+    // If the burst has room for `smallest` in each of its packets, shortening some sends all of it.
+    // Otherwise one packet has to go, and the most that the others can send is to be full.
     :whole => if @packets_per_burst * @smallest <= @burst { self } else { @cut_to(@packet) }
+
+    // This is only a shortcut past the divisions. If the packets stay full, and no remainder can be
+    // too short, `cut_to` would give this same bucket.
     :at(length) => if length == @packet and @smallest == 1 { self } else { @cut_to(length) }
   }
 }
 
+// A bucket for packets of this length, whose burst leaves out a remainder that's too short to send.
 fn Bucket.cut_to(self, length: u32) -> Bucket {
   require @smallest <= length <= @packet
 
   remainder = @burst % length
   burst = if remainder < @smallest { @burst - remainder } else { @burst }
-  Bucket(Flow { priority: 0, smallest: @smallest, packet: length, burst, rate: @rate })
+  Bucket.of(@smallest, packet: length, burst, @rate)
 }
 
 // The next packet of a burst is as long as it can be, while leaving `smallest` for each later one.
