@@ -27,8 +27,6 @@ None.
 These are the rules that neither SPEC.md nor README.md gives.
 
 ### Descriptions
-- A description needs no end mark. So a file that's cut short after a line, or after a node of its last
-  route, gets sizes for the traffic that's left in it.
 - A name is any word without `,`, `=`, `<`, `>`, `#`, control characters, or blank or invisible ones. A
   reason gives the first blank or invisible one, even where the name is only mentioned, as in a route.
 - A number that isn't a whole count of bytes, bits per second or picoseconds is refused, not rounded.
@@ -48,13 +46,8 @@ These are the rules that neither SPEC.md nor README.md gives.
   to a picosecond, so 1.5Mbit/s counts as 1.499999Mbit/s, and 999Gbit/s as 889Gbit/s. 10M, 100M and
   1Gbit/s are exact.
 - If a packet arrives just as another finishes, both count against the queue.
-- A network is only refused as too slow if a queue's wait or a flow's delay bound would be over 10 days.
-- Bounds grow quickly along a long, busy line. With 40 switches at 88% load, the least urgent queues get
-  hundreds of megabytes. With 60 at 98%, the bounds pass 10 days, and the network is refused.
 
 ### Simulations
-- A simulation sends exactly the packets that were asked for, and its seed decides the result, with
-  the latencies.
 - Simulated peaks and drops count whole cells, and `--shrink-to` rounds up to a whole cell.
 - A whole burst goes in as few packets as it can, the longest first: 1500B in packets of 600B to 1000B is
   900B and 600B. The less urgent packet that a converging round puts in the way is still a full one.
@@ -75,8 +68,6 @@ These are the rules that neither SPEC.md nor README.md gives.
   different sizes of cell over 1B that any one flow's queues have, or 1 if there are none.
 
 ### Reports and options
-- Printed times are rounded up to a nanosecond and percentages to a tenth, so a queue that's shown as
-  100.0% full may have a few bytes left. Only the `dropped` column means an overflow.
 - In `check`, a need or a bound that equals its limit is `ok`. A deadline's `used` is worked out from the
   bound as it's printed, in whole nanoseconds.
 - `--node` matches whole names. Rows keep their order, columns are as wide as the printed rows need, and a
