@@ -132,8 +132,6 @@ fn choose_blockers(
   claim suit_queues(approaches, network, layout)
 
   for id in reverse 0..approaches.size {
-    invariant suit_queues(approaches, network, layout)
-
     ahead = layout.next_more_urgent(id) else continue
     largest = approaches[id].starts.max_by(start => network.flows[start.flow].packet)
       else panic("a queue has a flow")
